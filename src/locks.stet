@@ -1,0 +1,23 @@
+// The terms that the rest of the package works in. Tasks, locks and sites are numbered from 0, in
+// the order that the traces first mention them.
+
+pub type TaskId = Size
+pub type LockId = Size
+pub type SiteId = Size
+
+pub type Mode = shared | exclusive
+
+// One acquisition of a lock.
+pub data Hold { lock: LockId, mode: Mode, site: SiteId }
+
+// Whether a task that has a lock in one mode keeps out a task that wants it in the other.
+pub fn conflicts(a: Mode, b: Mode) -> Bool {
+  claim result == not (a is :shared and b is :shared)
+
+  a is :exclusive or b is :exclusive
+}
+
+// Whether a task with this hold already has all that `wanted` would give it.
+pub fn Hold.covers(self, wanted: Hold) -> Bool {
+  @lock == wanted.lock and (@mode is :exclusive or wanted.mode is :shared)
+}
