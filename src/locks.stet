@@ -10,6 +10,9 @@ pub type Mode = shared | exclusive
 // One acquisition of a lock.
 pub data Hold { lock: LockId, mode: Mode, site: SiteId }
 
+// A blocking nested acquisition: `task` was prepared to wait for `wanted` while it had `held`.
+pub data Request { task: TaskId, held: List<Hold>, wanted: Hold }
+
 // Whether a task that has a lock in one mode keeps out a task that wants it in the other.
 pub fn conflicts(a: Mode, b: Mode) -> Bool {
   claim result == not (a is :shared and b is :shared)

@@ -1,0 +1,18 @@
+// Numbers names from 0, in the order that they're first seen.
+
+pub type Names { names: Set<Text> = Set() }
+
+pub fn Names.new() -> Names { Names {} }
+
+pub fn Names.count(self) -> Size { @names.size }
+
+pub fn Names.name(self, id: Size) -> Str { @names.key_at(id) }
+
+// The name's number, or for a new name, the number that `add` would give it.
+pub fn Names.peek(self, name: Str) -> Size { @names.position(name) else @names.size }
+
+pub fn Names.add(edit self, name: Str) -> Size {
+  id = @peek(name)
+  if id == @names.size { @names.add(name) }
+  id
+}
