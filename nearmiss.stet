@@ -3,12 +3,19 @@
 pub module
 
 import ./src/holdings { Holdings }
-import ./src/locks { Hold, Request, TaskId }
+import ./src/lock_graph { LockGraph }
+import ./src/locks { Hold, Request, Step, TaskId }
 import ./src/names { Names }
+import ./src/report
 import ./src/timeline { Timeline }
 
 // `:shared` or `:exclusive`.
 pub type Mode = locks.Mode
+
+pub type Verdict = report.Verdict
+pub type Cycle = report.Cycle
+pub type Participant = report.Participant
+pub type Acquisition = report.Acquisition
 
 // An event that can't follow the ones before it. A trace with one has lost or reordered events, or
 // uses one name for two things, and an analysis of it could dismiss a real deadlock.
@@ -110,6 +117,28 @@ pub fn Recorder.release(edit self, task: Str, lock: Str) fails TraceError {
   if not @holdings.release(@tasks.peek(task), @locks.peek(lock)) {
     fail TraceError { task, problem: :not_held(lock) }
   }
+}
+
+// Judges all that has been recorded so far. Recording can go on afterward.
+pub fn Recorder.analyze(self) -> Verdict {
+  match LockGraph.of(@locks.count(), @requests).order() {
+    :sorted(order) => :order(order.map(lock => copy @locks.name(lock)))
+    :conflict(steps) => :inconclusive(@name_cycle(steps))
+  }
+}
+
+fn Recorder.name_cycle(self, steps: [Step]) -> Cycle {
+  participants = steps.map(step => Participant {
+    task: @tasks.name(step.task),
+    holds: @name_hold(step.link.held),
+    wants: @name_hold(step.link.wanted),
+  })
+
+  Cycle { participants }
+}
+
+fn Recorder.name_hold(self, hold: Hold) -> Acquisition {
+  Acquisition { lock: @locks.name(hold.lock), mode: hold.mode, site: @sites.name(hold.site) }
 }
 
 fn Recorder.check_running(self, task: Str) {

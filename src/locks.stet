@@ -13,6 +13,12 @@ pub data Hold { lock: LockId, mode: Mode, site: SiteId }
 // A blocking nested acquisition: `task` was prepared to wait for `wanted` while it had `held`.
 pub data Request { task: TaskId, held: List<Hold>, wanted: Hold }
 
+// A habit of the code: wanting one lock while holding another. Cycles are made of these.
+pub data Link { held: Hold, wanted: Hold }
+
+// A link, with a task that was seen to make it.
+pub data Step { task: TaskId, link: Link }
+
 // Whether a task that has a lock in one mode keeps out a task that wants it in the other.
 pub fn conflicts(a: Mode, b: Mode) -> Bool {
   claim result == not (a is :shared and b is :shared)

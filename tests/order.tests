@@ -1,0 +1,42 @@
+import nearmiss
+import ./scripts { outline, recorded }
+
+// The suggested order, or the cycle that rules one out.
+fn order(lines: [Str]) -> Text {
+  match recorded(lines).analyze() {
+    :order(locks) => locks.join(" ")
+    :inconclusive(cycle) => "none: {outline(cycle)}"
+  }
+}
+
+test "an empty trace has an empty order" { expect order([]) == "" }
+
+test "the order has every lock, even one that was never nested or never won" {
+  expect order(["t: ( +a ) ( +b ) !c"]) == "a b c"
+}
+
+test "one order agrees with all the tasks and runs" {
+  expect order(["t: ( +c +d )", "u: ( +b/s +c/s )", "next", "t: ( +a +b )"]) == "a b c d"
+}
+
+test "hand-over-hand locking is ordered" {
+  expect order(["u: ( +c ) ( +b )", "t: +a +b -a +c -b -c"]) == "a b c"
+}
+
+test "an attempt may go against the order" {
+  expect order(["u: ( +b ?a ) ( +b !a )", "t: ( +a +b )"]) == "a b"
+}
+
+test "a lock that was won by an attempt comes before what's requested under it" {
+  expect order(["u: ( +b )", "t: ( ?a +b )"]) == "a b"
+}
+
+test "taking a held lock again doesn't go against the order" {
+  expect order(["t: ( +a +b +a )"]) == "a b"
+}
+
+test "no order is suggested against a nested acquisition, however harmless" {
+  expect order(["t: ( +a +b ) ( +b +c ) ( +c +a )"]) == "none: t a>b, t b>c, t c>a"
+  expect order(["t: ( +a/s +b/s )", "u: ( +b/s +a/s )"]) == "none: t a>b, u b>a"
+  expect order(["t: ( +a/s +a )"]) == "none: t a>a"
+}

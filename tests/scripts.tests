@@ -1,0 +1,43 @@
+// A short way to write traces in tests.
+
+import nearmiss { Cycle, Mode, Recorder }
+
+// Records lines such as "t: begin +a +b -b -a finish", or "next" for another run. `+a` acquires a,
+// `?a` tries for it and succeeds, `!a` tries and fails, and `-a` releases it. `+a/s` is shared, and
+// `+a@x` is at site x. `( … )` releases what was taken inside it.
+pub fn recorded(lines: [Str]) -> Recorder {
+  var recorder = Recorder.new()
+  for line in lines {
+    (task, words) = line.cut(':')
+    if words is some(events) { record(edit recorder, task, events) } else { recorder.next_run() }
+  }
+
+  recorder
+}
+
+fn record(edit recorder: Recorder, task: Str, events: Str) {
+  var taken = List<Str>()
+  for word in events.words() {
+    (rest, named_site) = word[1..].cut('@')
+    (lock, shared_mark) = rest.cut('/')
+    site = named_site else "here"
+    mode: Mode = if shared_mark is none { :exclusive } else { :shared }
+    match word[0] {
+      'b' => recorder.begin(task)
+      'f' => recorder.finish(task)
+      '+' => recorder.acquire(task, lock, site, mode)
+      '?' | '!' => recorder.try_acquire(task, lock, site, word[0] == '?', mode)
+      '-' => recorder.release(task, lock)
+      '(' => taken.clear()
+      ')' => for held in reverse taken { recorder.release(task, held) }
+      else => panic("an unknown event")
+    }
+
+    if word[0] is '+' | '?' { taken.push(lock) }
+  }
+}
+
+// A cycle as in "t a>b, u b>a".
+pub fn outline(cycle: Cycle) -> Text {
+  cycle.participants.map(one => "{one.task} {one.holds.lock}>{one.wants.lock}").join(", ")
+}
