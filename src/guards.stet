@@ -1,0 +1,60 @@
+// The guard rule: requests can't wait at the same time if they hold one lock in conflicting modes.
+
+import ./locks { Hold, LockId, Mode, conflicts }
+
+// The locks that each of some requests held. One is exclusive if each held it exclusively.
+pub type Guards { modes: Map<LockId, Mode> }
+
+// The guards of one request.
+pub fn Guards.of(held: [Hold]) -> Guards {
+  claim every lock: LockId {
+    result.modes.has(lock) == held.any(hold => hold.lock == lock)
+  }
+
+  claim every lock: LockId {
+    (result.modes.get(lock) == :exclusive)
+      == held.any(hold => hold.lock == lock and hold.mode is :exclusive)
+  }
+
+  var modes = Map<LockId, Mode>()
+  for hold in held {
+    if hold.mode is :exclusive or not modes.has(hold.lock) { modes[hold.lock] = hold.mode }
+  }
+
+  Guards { modes }
+}
+
+// The guards of two sets of requests, taken together.
+pub fn Guards.common_with(self, other: Guards) -> Guards {
+  claim result.are_among(self) and result.are_among(other)
+
+  var modes = Map<LockId, Mode>()
+  for lock, mode in @modes {
+    other_mode = other.modes.get(lock) else continue
+    modes[lock] = if mode is :exclusive { other_mode } else { :shared }
+  }
+
+  Guards { modes }
+}
+
+// Whether some guard keeps all of these requests from waiting beside any of the others.
+pub fn Guards.exclude(self, other: Guards) -> Bool {
+  claim result == any lock, mode in @modes {
+    other.modes.has(lock) and (mode is :exclusive or other.modes[lock] is :exclusive)
+  }
+
+  @modes.any((lock, mode) => other.modes.get(lock) is some(held) and conflicts(mode, held))
+}
+
+// Whether `other` has each of these guards, at least as strongly.
+spec fn Guards.are_among(self, other: Guards) -> Bool {
+  every lock, mode in @modes {
+    other.modes.has(lock) and (mode is :shared or other.modes[lock] is :exclusive)
+  }
+}
+
+// Dismissing requests in bulk dismisses none that would have stood on their own.
+pub proof fn bulk_dismissal_is_safe(a: Guards, b: Guards, other: Guards) {
+  claim if a.common_with(b).exclude(other) { a.exclude(other) and b.exclude(other) }
+  claim a.exclude(b) == b.exclude(a)
+}
