@@ -3,14 +3,19 @@
 pub module
 
 import ./src/holdings { Holdings }
+import ./src/links { Links }
 import ./src/lock_graph { LockGraph }
 import ./src/locks { Hold, Request, Step, TaskId }
 import ./src/names { Names }
 import ./src/report
+import ./src/search
 import ./src/timeline { Timeline }
 
 // `:shared` or `:exclusive`.
 pub type Mode = locks.Mode
+
+// The most tasks that a cycle may have.
+pub type CycleLength = Int where it >= 2
 
 pub type Verdict = report.Verdict
 pub type Cycle = report.Cycle
@@ -120,11 +125,19 @@ pub fn Recorder.release(edit self, task: Str, lock: Str) fails TraceError {
 }
 
 // Judges all that has been recorded so far. Recording can go on afterward.
-pub fn Recorder.analyze(self) -> Verdict {
-  match LockGraph.of(@locks.count(), @requests).order() {
+pub fn Recorder.analyze(self, max_length: CycleLength) -> Verdict {
+  nestings = LockGraph.of(@locks.count(), @requests)
+  match nestings.order() {
     :sorted(order) => :order(order.map(lock => copy @locks.name(lock)))
-    :conflict(steps) => :inconclusive(@name_cycle(steps))
+    :conflict(steps) => @judge_cycles(nestings, @name_cycle(steps), max_length)
   }
+}
+
+fn Recorder.judge_cycles(self, nestings: LockGraph, example: Cycle, max_length: Int) -> Verdict {
+  cyclic = Links.of(@requests, @timeline, nestings.components())
+  suspects = search.find_suspects(cyclic, max_length)
+  if suspects.is_empty() { return :inconclusive(example) }
+  :suspects(suspects.map(steps => @name_cycle(steps)))
 }
 
 fn Recorder.name_cycle(self, steps: [Step]) -> Cycle {

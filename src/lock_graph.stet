@@ -36,6 +36,9 @@ pub fn LockGraph.order(self) -> Ordering {
   :sorted(locks.map(lock => Size(lock)))
 }
 
+// A number for each lock, which it shares with the locks that are on a cycle with it.
+pub fn LockGraph.components(self) -> List<u32> { @earlier.strongly_connected_components().labels }
+
 fn LockGraph.shortest_cycle_through(self, lock: LockId) -> List<Step> {
   path = @earlier.shortest_path(lock, other => other == lock) else panic("the lock is on a cycle")
   List.filled_by(path.size - 1, at => @examples[(path[at], path[at + 1])]).reversed()

@@ -13,5 +13,8 @@ pub type Verdict =
   // Every lock that was seen, in an order that all the blocking nested acquisitions follow.
   | order(List<Text>)
 
-  // This cycle rules out an order.
+  // The cycles that could deadlock, shortest first. There's at least one.
+  | suspects(List<Cycle>)
+
+  // There's no suspect within the chosen length, but this cycle rules out an order.
   | inconclusive(Cycle)

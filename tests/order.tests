@@ -3,8 +3,9 @@ import ./scripts { outline, recorded }
 
 // The suggested order, or the cycle that rules one out.
 fn order(lines: [Str]) -> Text {
-  match recorded(lines).analyze() {
+  match recorded(lines).analyze(max_length: 3) {
     :order(locks) => locks.join(" ")
+    :suspects(_) => "suspects"
     :inconclusive(cycle) => "none: {outline(cycle)}"
   }
 }
