@@ -16,6 +16,9 @@ pub data Request { task: TaskId, held: List<Hold>, wanted: Hold }
 // A habit of the code: wanting one lock while holding another. Cycles are made of these.
 pub data Link { held: Hold, wanted: Hold }
 
+// The only way to wait for a lock that's already held is to want a shared one exclusively.
+pub fn Link.is_upgrade(self) -> Bool { @held.lock == @wanted.lock }
+
 // A link, with a task that was seen to make it.
 pub data Step { task: TaskId, link: Link }
 

@@ -1,6 +1,7 @@
 // Finds the cycles that different tasks could enter together.
 //
-// Only cycles that pass through each lock once are searched, since any other has one inside it.
+// A cycle either passes through each of its locks once, or is two readers upgrading one lock. Any
+// other has a shorter one of those inside it.
 
 import ./links { LinkId, Links }
 import ./locks { Link, LockId, Step, conflicts }
@@ -12,6 +13,7 @@ type Suspect { path: List<LinkId>, steps: List<Step> }
 pub fn find_suspects(links: Links, max_length: Int) -> List<List<Step>> {
   var suspects = List<Suspect>(), is_done = List.filled(links.outgoing.size, false)
   for start in busiest_first(links) {
+    suspects.append(rival_upgrades(links, start))
     suspects.append(cycles_through(links, start, is_done, max_length))
     is_done[start] = true
   }
@@ -29,6 +31,20 @@ fn busiest_first(links: Links) -> List<LockId> {
 
   starts.sort_by_int(lock => -(links.outgoing[lock].size + links.incoming[lock].size))
   starts
+}
+
+// Two readers that both upgrade wait for each other. They may be running the same code.
+fn rival_upgrades(links: Links, lock: LockId) -> List<Suspect> {
+  upgrades = links.outgoing[lock].filter(id => links.link(id).is_upgrade())
+  var suspects = List<Suspect>()
+  for at, first in upgrades {
+    for second in upgrades[at..] {
+      steps = links.with_tasks([first, second]) else continue
+      suspects.push(Suspect.of([first, second], steps))
+    }
+  }
+
+  suspects
 }
 
 // A depth-first search, which gives a path up as soon as it's dismissed or can't close in time.
@@ -74,7 +90,7 @@ fn distances_to(links: Links, goal: LockId, is_done: [Bool], limit: Int) -> Map<
 
 // Whether the path's last link waits for this one, which leads to a lock that none has wanted yet.
 fn can_extend(links: Links, path: [LinkId], link: Link) -> Bool {
-  if link.held.lock == link.wanted.lock { return false }
+  if link.is_upgrade() { return false }
   last = path.last() else return true
   waits_for(links.link(last), link)
     and path.all(id => links.link(id).wanted.lock != link.wanted.lock)

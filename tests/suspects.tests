@@ -85,3 +85,18 @@ test "a cycle can draw on several runs, and a repeated run adds nothing" {
   expect suspects(run + run) == []
   expect suspects(run + ["t: begin", "u: begin"]) == ["t a>b, u b>a"]
 }
+
+test "two readers that upgrade the same lock are a suspect" {
+  expect suspects(["t: ( +a/s +a )", "u: ( +a/s +a )", "v: ( +a/s +a )"]) == ["t a>a, u a>a"]
+  expect suspects(["t: ( +a/s +a@1 )", "u: ( +a/s +a@2 )"]) == ["t a>a, u a>a"]
+}
+
+test "an upgrade is no suspect if it's alone, guarded or only an attempt" {
+  expect suspects(["t: ( +a/s +a )", "u: ( +a/s )"]) == []
+  expect suspects(["t: ( +g +a/s +a )", "u: ( +g +a/s +a )"]) == []
+  expect suspects(["t: ( +a/s +a )", "u: ( +a/s ?a )"]) == []
+}
+
+test "an upgrade waits for a reader that wants another of the upgrader's locks" {
+  expect suspects(["t: ( +a/s +b +a )", "u: ( +a/s +b )"]) == ["u a>b, t b>a"]
+}
