@@ -18,6 +18,7 @@ pub type Mode = locks.Mode
 pub type CycleLength = Int where it >= 2
 
 pub type Verdict = report.Verdict
+pub type Unsearched = report.Unsearched
 pub type Cycle = report.Cycle
 pub type Participant = report.Participant
 pub type Acquisition = report.Acquisition
@@ -135,9 +136,10 @@ pub fn Recorder.analyze(self, max_length: CycleLength) -> Verdict {
 
 fn Recorder.judge_cycles(self, nestings: LockGraph, example: Cycle, max_length: Int) -> Verdict {
   cyclic = Links.of(@requests, @timeline, nestings.components())
-  suspects = search.find_suspects(cyclic, max_length)
-  if suspects.is_empty() { return :inconclusive(example) }
-  :suspects(suspects.map(steps => @name_cycle(steps)))
+  suspects = search.find_suspects(cyclic, min(max_length, cyclic.length_bound))
+  if not suspects.is_empty() { return :suspects(suspects.map(steps => @name_cycle(steps))) }
+  if max_length >= cyclic.length_bound { return :all_dismissed(example) }
+  :inconclusive(Unsearched { example, length_needed: cyclic.length_bound })
 }
 
 fn Recorder.name_cycle(self, steps: [Step]) -> Cycle {

@@ -1,7 +1,7 @@
 // The links that lie on some cycle of locks, each with the group of requests that made it.
 
 import ./groups { GroupId, Groups }
-import ./locks { Link, Request, Step }
+import ./locks { Link, Request, Step, TaskId }
 import ./timeline { Timeline }
 
 // Links are numbered in the order that they were first seen.
@@ -14,6 +14,9 @@ pub type Links {
   // The links in which each lock is held, and those in which it's wanted.
   pub readonly outgoing: List<List<LinkId>>,
   pub readonly incoming: List<List<LinkId>>,
+
+  // No suspect is longer than this.
+  pub readonly length_bound: Int,
 }
 
 type Entry { link: Link, group: GroupId }
@@ -25,6 +28,7 @@ pub fn Links.of(requests: Set<Request>, timeline: Timeline, components: [u32]) -
     entries: [],
     outgoing: List.filled(components.size, []),
     incoming: List.filled(components.size, []),
+    length_bound: length_bound(requests, components),
   }
 
   var sightings = Map<Link, List<(Int, GroupId)>>()
@@ -46,6 +50,26 @@ pub fn Links.of(requests: Set<Request>, timeline: Timeline, components: [u32]) -
   }
 
   links
+}
+
+// A suspect stays in one component, and each of its links needs a task of its own. Each needs a
+// lock of its own too, except that two upgrades make do with one.
+fn length_bound(requests: Set<Request>, components: [u32]) -> Int {
+  var lock_counts = List.filled(components.size, 0), tasks = Map<u32, Set<TaskId>>()
+  for component in components { lock_counts[component] += 1 }
+  for request in requests {
+    component = components[request.wanted.lock]
+    if request.held.any(held => components[held.lock] == component) {
+      tasks.get_or_insert(component, Set()).add(request.task)
+    }
+  }
+
+  var bound = 0
+  for component, its_tasks in tasks {
+    bound = max(bound, min(its_tasks.size, max(lock_counts[component], 2)))
+  }
+
+  bound
 }
 
 pub fn Links.link(self, id: LinkId) -> Link { @entries[id].link }

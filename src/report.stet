@@ -16,5 +16,11 @@ pub type Verdict =
   // The cycles that could deadlock, shortest first. There's at least one.
   | suspects(List<Cycle>)
 
-  // There's no suspect within the chosen length, but this cycle rules out an order.
-  | inconclusive(Cycle)
+  // No cycle of any length could deadlock, but this one rules out an order.
+  | all_dismissed(Cycle)
+
+  // There's neither an order nor a suspect within the chosen length, and there may be a longer one.
+  | inconclusive(Unsearched)
+
+// `example` rules out an order. A search up to `length_needed` would leave no cycle out.
+pub data Unsearched { example: Cycle, length_needed: Int }

@@ -6,7 +6,8 @@ fn order(lines: [Str]) -> Text {
   match recorded(lines).analyze(max_length: 3) {
     :order(locks) => locks.join(" ")
     :suspects(_) => "suspects"
-    :inconclusive(cycle) => "none: {outline(cycle)}"
+    :all_dismissed(cycle) => "none: {outline(cycle)}"
+    :inconclusive(_) => "inconclusive"
   }
 }
 

@@ -100,3 +100,18 @@ test "an upgrade is no suspect if it's alone, guarded or only an attempt" {
 test "an upgrade waits for a reader that wants another of the upgrader's locks" {
   expect suspects(["t: ( +a/s +b +a )", "u: ( +a/s +b )"]) == ["u a>b, t b>a"]
 }
+
+test "a search that's too short says so, and how long a search would settle it" {
+  recorder = recorded(["t: ( +a +b )", "u: ( +b +c )", "v: ( +c +a )"])
+  :inconclusive(unsearched) = recorder.analyze(max_length: 2) else panic("it's inconclusive")
+  expect outline(unsearched.example) == "t a>b, u b>c, v c>a" and unsearched.length_needed == 3
+  expect recorder.analyze(unsearched.length_needed) is :suspects(_)
+}
+
+test "a short search is enough if there are too few tasks or locks for a longer cycle" {
+  two_tasks = recorded(["t: ( +a +b ) ( +b +c )", "u: ( +c +a )", "v: ( +x +y )"])
+  expect two_tasks.analyze(max_length: 2) is :all_dismissed(_)
+
+  two_locks = recorded(["t: ( +g +a +b )", "u: ( +g +b +a )", "v: ( +g +b +a )"])
+  expect two_locks.analyze(max_length: 2) is :all_dismissed(_)
+}
