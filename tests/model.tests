@@ -1,0 +1,120 @@
+// A slow, plain reading of SPEC.md and NOTES.md, which calls nothing of the package's.
+
+import nearmiss { Acquisition, Participant, Problem }
+
+pub type Action = begin | finish | acquire(Acquisition) | attempt(Acquisition, Bool) | release(Text)
+
+pub data Event { run: Int, task: Text, action: Action }
+
+// A participant, with all that it held.
+data Waiter { participant: Participant, held: List<Acquisition> }
+
+pub type Model { events: List<Event> = [], waiters: List<Waiter> = [] }
+
+pub fn Model.new() -> Model { Model {} }
+
+fn clash(a: Acquisition, b: Acquisition) -> Bool {
+  a.lock == b.lock and (a.mode, b.mode) != (:shared, :shared)
+}
+
+fn is_reentry(held: [Acquisition], again: Acquisition) -> Bool {
+  held.any(hold => hold.lock == again.lock and (hold.mode, again.mode) != (:shared, :exclusive))
+}
+
+pub fn Model.held(self, run: Int, task: Str) -> List<Acquisition> {
+  var held = List<Acquisition>()
+  for event in @events {
+    if event.run != run or event.task != task { continue }
+    match event.action {
+      :acquire(taken) | :attempt(taken, true) => held.push(taken)
+      :release(lock) =>
+        _ = held.remove(held.find_last_where(hold => hold.lock == lock) else panic("held"))
+      else => {}
+    }
+  }
+
+  held
+}
+
+fn Model.appears(self, run: Int, task: Str) -> Bool {
+  @events.any(event => event.run == run and event.task == task)
+}
+
+pub fn Model.problem(self, event: Event) -> Problem? {
+  if event.action is :begin and @appears(event.run, event.task) { return :already_began }
+  if @events.has(Event { ..event, action: :finish }) { return :already_finished }
+  match event.action {
+    :acquire(taken) | :attempt(taken, true) => {
+      others = Set.of(@events.map(other => other.task)).filter(task => task != event.task)
+      is_taken = others.any(task => @held(event.run, task).any(hold => clash(hold, taken)))
+      if is_taken { :held_by_another(taken.lock) } else { none }
+    }
+    :release(lock) if not @held(event.run, event.task).any(hold => hold.lock == lock) =>
+      :not_held(lock)
+    else => none
+  }
+}
+
+pub fn Model.add(edit self, event: Event) {
+  held = @held(event.run, event.task)
+  if event.action is :acquire(wants) and not is_reentry(held, wants) {
+    for at, holds in held {
+      if is_reentry(held[..at], holds) { continue }
+      @waiters.push_unique(Waiter {
+        participant: Participant { task: event.task, holds, wants },
+        held,
+      })
+    }
+  }
+
+  @events.push(event)
+}
+
+pub fn Model.locks(self) -> Set<Text> {
+  Set.of(@events.filter_map(event => match event.action {
+    :acquire(taken) | :attempt(taken, _) => some(taken.lock)
+    else => none
+  }))
+}
+
+pub fn Model.nestings(self) -> List<Participant> { @waiters.map(waiter => waiter.participant) }
+
+fn Model.finished_before(self, run: Int, first: Str, second: Str) -> Bool {
+  finish = @events.find(Event { run, task: first, action: :finish }) else return false
+  begin = @events.find(Event { run, task: second, action: :begin }) else return false
+  finish < begin
+}
+
+fn Model.are_ordered(self, a: Str, b: Str) -> Bool {
+  runs =
+    Set.of(@events.map(event => event.run)).filter(run => @appears(run, a) and @appears(run, b))
+  runs.size > 0 and runs.all(run => @finished_before(run, a, b) or @finished_before(run, b, a))
+}
+
+fn Model.can_wait_together(self, a: Waiter, b: Waiter) -> Bool {
+  a.participant.task != b.participant.task
+    and not a.held.any(ours => b.held.any(theirs => clash(ours, theirs)))
+    and not @are_ordered(a.participant.task, b.participant.task)
+}
+
+// Every cycle that tasks could enter together, of any length and from each of its participants.
+pub fn Model.cycles(self) -> List<List<Participant>> {
+  @waiters.flat_map(first => @cycles_from([first]))
+}
+
+fn Model.cycles_from(self, path: [Waiter]) -> List<List<Participant>> {
+  wants = path[path.size - 1].participant.wants
+  var cycles = List<List<Participant>>()
+  if path.size >= 2 and clash(wants, path[0].participant.holds) {
+    cycles.push(path.map(waiter => waiter.participant))
+  }
+
+  for next in @waiters {
+    if clash(wants, next.participant.holds)
+        and path.all(waiter => @can_wait_together(waiter, next)) {
+      cycles.append(@cycles_from(path + [next]))
+    }
+  }
+
+  cycles
+}
