@@ -24,3 +24,33 @@ pub type Verdict =
 
 // `example` rules out an order. A search up to `length_needed` would leave no cycle out.
 pub data Unsearched { example: Cycle, length_needed: Int }
+
+pub Verdict is Shown {
+  fn text(self) -> Text {
+    match self {
+      :order(locks) if locks.is_empty() => "No locks were seen."
+      :order(locks) => "Every blocking acquisition follows this order: {locks.join(", ")}"
+      :suspects(cycles) => {
+        listed = cycles.map(cycle => "{cycle}").join("\n\n")
+        "{cycles.size.with_noun("possible deadlock", "possible deadlocks")}:\n{listed}"
+      }
+      :all_dismissed(example) =>
+        "Every cycle was dismissed, but this one rules out a lock order:\n{example}"
+      :inconclusive(unsearched) => """
+        No suspect was found, but there may be a longer one, of up to {unsearched.length_needed} tasks.
+        This cycle rules out a lock order:
+        {unsearched.example}
+        """
+    }
+  }
+}
+
+pub Cycle is Shown {
+  fn text(self) -> Text {
+    @participants.map(one => "  {one.task} holds {one.holds} and wants {one.wants}").join("\n")
+  }
+}
+
+pub Acquisition is Shown {
+  fn text(self) -> Text { "{@lock} ({@mode.name}, at {@site})" }
+}
