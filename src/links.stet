@@ -1,6 +1,7 @@
 // The links that lie on some cycle of locks, each with the group of requests that made it.
 
 import ./groups { GroupId, Groups }
+import ./guards { Guards }
 import ./locks { Link, Request, Step, TaskId }
 import ./timeline { Timeline }
 
@@ -23,21 +24,20 @@ type Entry { link: Link, group: GroupId }
 
 // Locks that lie on a cycle together have the same number in `components`.
 pub fn Links.of(requests: Set<Request>, timeline: Timeline, components: [u32]) -> Links {
+  candidates = without_globally_guarded(on_cycles(requests, components), components)
   var links = Links {
     groups: Groups.new(),
     entries: [],
     outgoing: List.filled(components.size, []),
     incoming: List.filled(components.size, []),
-    length_bound: length_bound(requests, components),
+    length_bound: length_bound(candidates, components),
   }
 
   var sightings = Map<Link, List<(Int, GroupId)>>()
-  for request in requests {
-    on_cycles =
-      request.held.filter(held => components[held.lock] == components[request.wanted.lock])
-    if on_cycles.is_empty() { continue }
+  for request in candidates {
     group = links.groups.add(request, timeline)
-    for held in on_cycles {
+    for held in request.held {
+      if components[held.lock] != components[request.wanted.lock] { continue }
       sightings.get_or_insert(Link { held, wanted: request.wanted }, []).push((request.task, group))
     }
   }
@@ -52,16 +52,42 @@ pub fn Links.of(requests: Set<Request>, timeline: Timeline, components: [u32]) -
   links
 }
 
+fn on_cycles(requests: Set<Request>, components: [u32]) -> List<read Request> {
+  var kept = List<read Request>()
+  for request in requests {
+    component = components[request.wanted.lock]
+    if request.held.any(held => components[held.lock] == component) { kept.push(request) }
+  }
+
+  kept
+}
+
+// Leaves out each request that a guard keeps apart from all the others in its component. Code under
+// one big lock may nest the rest in every order, and the search would try each pair of its links.
+fn without_globally_guarded(
+  take requests: List<read Request>,
+  components: [u32],
+) -> List<read Request> {
+  var common = Map<u32, Guards>()
+  for request in requests {
+    guards = Guards.of(request.held)
+    edit so_far = common.get_or_insert(components[request.wanted.lock], guards)
+    so_far = so_far.common_with(guards)
+  }
+
+  requests.retain(
+    request => not Guards.of(request.held).exclude(common[components[request.wanted.lock]])
+  )
+  requests
+}
+
 // A suspect stays in one component, and each of its links needs a task of its own. Each needs a
 // lock of its own too, except that two upgrades make do with one.
-fn length_bound(requests: Set<Request>, components: [u32]) -> Int {
+fn length_bound(requests: [read Request], components: [u32]) -> Int {
   var lock_counts = List.filled(components.size, 0), tasks = Map<u32, Set<TaskId>>()
   for component in components { lock_counts[component] += 1 }
   for request in requests {
-    component = components[request.wanted.lock]
-    if request.held.any(held => components[held.lock] == component) {
-      tasks.get_or_insert(component, Set()).add(request.task)
-    }
+    tasks.get_or_insert(components[request.wanted.lock], Set()).add(request.task)
   }
 
   var bound = 0

@@ -50,6 +50,7 @@ fn rival_upgrades(links: Links, lock: LockId) -> List<Suspect> {
 // A depth-first search, which gives a path up as soon as it's dismissed or can't close in time.
 fn cycles_through(links: Links, start: LockId, is_done: [Bool], max_length: Int) -> List<Suspect> {
   distances = distances_to(links, start, is_done, max_length - 1)
+  closing = links.incoming[start].group_by(id => links.link(id).held.lock)
   var suspects = List<Suspect>(), path = List<LinkId>()
   var pending = links.outgoing[start].map(id => (0, id))
   while pending.pop() is some((depth, id)) {
@@ -61,7 +62,11 @@ fn cycles_through(links: Links, start: LockId, is_done: [Bool], max_length: Int)
     path.push(id)
     steps = links.with_tasks(path) else continue
     if link.wanted.lock != start {
-      for next in links.outgoing[link.wanted.lock] { pending.push((depth + 1, next)) }
+      lock = link.wanted.lock
+      must_close = path.size + 1 == max_length
+      for next in if must_close { closing[lock][..] } else { links.outgoing[lock][..] } {
+        pending.push((path.size, next))
+      }
     } else if waits_for(link, steps[0].link) {
       suspects.push(Suspect.of(path, steps))
     }

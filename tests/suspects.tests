@@ -112,6 +112,11 @@ test "a short search is enough if there are too few tasks or locks for a longer 
   two_tasks = recorded(["t: ( +a +b ) ( +b +c )", "u: ( +c +a )", "v: ( +x +y )"])
   expect two_tasks.analyze(max_length: 2) is :all_dismissed(_)
 
-  two_locks = recorded(["t: ( +g +a +b )", "u: ( +g +b +a )", "v: ( +g +b +a )"])
+  two_locks = recorded(["t: ( +a +b ) finish", "u: begin ( +b +a )", "v: begin ( +b +a )"])
   expect two_locks.analyze(max_length: 2) is :all_dismissed(_)
+}
+
+test "a short search is enough if one guard covers every cycle" {
+  recorder = recorded(["t: ( +g +a +b )", "u: ( +g +b +c )", "v: ( +g +c +a )"])
+  expect recorder.analyze(max_length: 2) is :all_dismissed(_)
 }
