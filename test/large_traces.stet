@@ -1,0 +1,103 @@
+// Runs traces far larger than the tests', each of a shape that could make the analysis blow up.
+
+import nearmiss { Cycle, Recorder, TraceError }
+import random
+
+fn main() {
+  timed("10 million events that follow one order", many_events)
+  timed("200,000 tasks that run one after another", tasks_in_turn)
+  timed("a ring of 1,000 philosophers", long_ring)
+  timed("500 locks nested in every order", every_order)
+  timed("500 locks nested in every order, under one guard", every_order_guarded)
+  timed("1,000 locks held at once", deep_nesting)
+}
+
+fn timed(title: Str, scenario: fn() fails TraceError) {
+  start = Clock.monotonic()
+  scenario()
+  Console.print("{title}: {Clock.monotonic() - start}")
+}
+
+fn many_events() {
+  tasks = names("task", 8)
+  locks = names("lock", 1000)
+  var recorder = Recorder.new(), rng = random.new(1)
+  for at in 1..locks.size { nest(edit recorder, tasks[0], [locks[at - 1], locks[at]]) }
+  for _ in 0..2_500_000 {
+    inner = 1 + rng.below(locks.size - 1)
+    nest(edit recorder, tasks[rng.below(tasks.size)], [locks[rng.below(inner)], locks[inner]])
+  }
+
+  check(recorder.analyze(max_length: 4) == :order(locks))
+}
+
+fn tasks_in_turn() {
+  var recorder = Recorder.new()
+  for at, task in names("task", 200_000) {
+    recorder.begin(task)
+    nest(edit recorder, task, if at % 2 == 0 { ["a", "b"] } else { ["b", "a"] })
+    recorder.finish(task)
+  }
+
+  check(recorder.analyze(max_length: 4) is :all_dismissed(_))
+
+  // One pair that overlaps is found among them all.
+  for task in ["x", "y"] { recorder.begin(task) }
+  nest(edit recorder, "x", ["a", "b"])
+  nest(edit recorder, "y", ["b", "a"])
+  check(recorder.analyze(max_length: 4) is :suspects([cycle]) and tasks_of(cycle) == ["x", "y"])
+}
+
+fn long_ring() {
+  philosophers = names("philosopher", 1000)
+  forks = names("fork", philosophers.size)
+  var recorder = Recorder.new()
+  for at, philosopher in philosophers {
+    nest(edit recorder, philosopher, [forks[at], forks[(at + 1) % forks.size]])
+  }
+
+  check(recorder.analyze(max_length: 999) is :inconclusive(rest) and rest.length_needed == 1000)
+  check(recorder.analyze(max_length: 1000) is :suspects([ring]) and tasks_of(ring) == philosophers)
+}
+
+fn every_order() {
+  check(all_pairs(500, []).analyze(max_length: 2) is :suspects(all) and all.size == 500 * 499 / 2)
+}
+
+fn every_order_guarded() {
+  check(all_pairs(500, ["guard"]).analyze(max_length: 500) is :all_dismissed(_))
+}
+
+// Each pair of locks is nested one way by one task, and the other way by another.
+fn all_pairs(count: Size, guards: [Text]) -> Recorder {
+  locks = names("lock", count)
+  var recorder = Recorder.new()
+  for at, low in locks {
+    for high in locks[at + 1..] {
+      nest(edit recorder, "up", guards + [low, high])
+      nest(edit recorder, "down", guards + [high, low])
+    }
+  }
+
+  recorder
+}
+
+fn deep_nesting() {
+  locks = names("lock", 1000)
+  var recorder = Recorder.new()
+  nest(edit recorder, "task", locks)
+  check(recorder.analyze(max_length: 4) == :order(locks))
+}
+
+fn nest(edit recorder: Recorder, task: Str, locks: [Text]) {
+  for lock in locks { recorder.acquire(task, lock, "here") }
+  for lock in reverse locks { recorder.release(task, lock) }
+}
+
+fn names(kind: Str, count: Size) -> List<Text> { List.filled_by(count, n => "{kind} {n}") }
+
+fn tasks_of(cycle: Cycle) -> List<Text> { cycle.participants.map(one => one.task) }
+
+fn check(is_right: Bool) {
+  if not is_right { panic("the verdict is wrong") }
+}
