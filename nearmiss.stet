@@ -4,8 +4,8 @@ pub module
 
 import ./src/holdings { Holdings }
 import ./src/links { Links }
-import ./src/lock_graph { LockGraph }
-import ./src/locks { Hold, Request, Step, TaskId }
+import ./src/lock_graph { LockGraph, comes_before }
+import ./src/locks { Hold, LockId, Request, Step, TaskId }
 import ./src/names { Names }
 import ./src/report
 import ./src/search
@@ -127,9 +127,18 @@ pub fn Recorder.release(edit self, task: Str, lock: Str) fails TraceError {
 
 // Judges all that has been recorded so far. Recording can go on afterward.
 pub fn Recorder.analyze(self, max_length: CycleLength) -> Verdict {
+  claim if result is :order(order) { @lists_each_lock_once(order) }
+  claim if result is :order(order) {
+    every request in @requests {
+      every held in request.held {
+        comes_before(order, @locks.name(held.lock), @locks.name(request.wanted.lock))
+      }
+    }
+  }
+
   nestings = LockGraph.of(@locks.count(), @requests)
   match nestings.order() {
-    :sorted(order) => :order(order.map(lock => copy @locks.name(lock)))
+    :sorted(order) => :order(@name_locks(order))
     :conflict(steps) => @judge_cycles(nestings, @name_cycle(steps), max_length)
   }
 }
@@ -140,6 +149,26 @@ fn Recorder.judge_cycles(self, nestings: LockGraph, example: Cycle, max_length: 
   if not suspects.is_empty() { return :suspects(suspects.map(steps => @name_cycle(steps))) }
   if max_length >= cyclic.length_bound { return :all_dismissed(example) }
   :inconclusive(Unsearched { example, length_needed: cyclic.length_bound })
+}
+
+fn Recorder.name_locks(self, order: [LockId]) -> List<Text> {
+  claim result.size == order.size
+  claim every at, lock in order { result[at] == @locks.name(lock) }
+  claim every first in 0..@locks.count() {
+    every second in 0..@locks.count() {
+      if comes_before(order, first, second) {
+        comes_before(result, @locks.name(first), @locks.name(second))
+      }
+    }
+  }
+
+  names = order.map(lock => copy @locks.name(lock))
+  prove every at, lock in order { @locks.peek(names[at]) == lock }
+  prove every at in 0..order.size {
+    every lock in order[..at] { names[..at].has(@locks.name(lock)) }
+  }
+
+  names
 }
 
 fn Recorder.name_cycle(self, steps: [Step]) -> Cycle {
@@ -172,4 +201,9 @@ fn Recorder.see_task(edit self, task: Str) -> TaskId {
   id = @tasks.add(task)
   @timeline.see(id)
   id
+}
+
+// Names are distinct, so there's no room for a repeat.
+spec fn Recorder.lists_each_lock_once(self, order: [Text]) -> Bool {
+  order.size == @locks.count() and every lock in 0..@locks.count() { order.has(@locks.name(lock)) }
 }

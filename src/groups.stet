@@ -41,8 +41,10 @@ pub fn Groups.add(edit self, request: Request, timeline: Timeline) -> GroupId {
 
 // Adds a group of all these groups' requests. Picking is quickest if they're in order of task,
 // since neighbors then ran at about the same time.
+// allow(deep-input): each call halves the list.
 pub fn Groups.add_union(edit self, parts: [GroupId]) -> GroupId {
   require parts.size > 0
+  claim terminates
 
   if parts.size == 1 { return parts[0] }
   left = @add_union(parts[..parts.size / 2])

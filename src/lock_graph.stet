@@ -15,9 +15,20 @@ pub type LockGraph {
 pub type Ordering = sorted(List<LockId>) | conflict(List<Step>)
 
 pub fn LockGraph.of(lock_count: Size, requests: Set<Request>) -> LockGraph {
+  claim result.lock_count() == lock_count
+  claim every request in requests {
+    every held in request.held { result.nests(held.lock, request.wanted.lock) }
+  }
+
   var examples = Map<(Int, Int), Step>()
   for request in requests {
-    for held in request.held {
+    invariant every done in requests { _rest.has(done) or has_pairs(examples, done) }
+
+    spec before = examples
+    for at, held in request.held {
+      invariant every pair, _ in before { examples.has(pair) }
+      invariant every done in request.held[..at] { examples.has((request.wanted.lock, done.lock)) }
+
       step = Step { task: request.task, link: Link { held, wanted: request.wanted } }
       _ = examples.get_or_insert((request.wanted.lock, held.lock), step)
     }
@@ -25,10 +36,33 @@ pub fn LockGraph.of(lock_count: Size, requests: Set<Request>) -> LockGraph {
 
   earlier = Graph.from_edges(lock_count, examples.keys())
     else panic("a graph has room for 2^30 locks, and as many pairs of them")
-  LockGraph { examples, earlier }
+  graph = LockGraph { examples, earlier }
+  prove every (wanted, held), _ in graph.examples { graph.nests(held, wanted) }
+  graph
+}
+
+spec fn has_pairs(examples: Map<(Int, Int), Step>, request: Request) -> Bool {
+  every held in request.held { examples.has((request.wanted.lock, held.lock)) }
+}
+
+pub spec fn LockGraph.lock_count(self) -> Int { @earlier.node_count }
+
+// Whether `wanted` was requested while `held` was held.
+pub spec fn LockGraph.nests(self, held: Int, wanted: Int) -> Bool {
+  0 <= wanted < @earlier.node_count and any lock in @earlier.successors(wanted) { lock == held }
 }
 
 pub fn LockGraph.order(self) -> Ordering {
+  claim if result is :sorted(order) {
+    order.size == @lock_count() and every lock in 0..@lock_count() { order.has(lock) }
+  }
+
+  claim if result is :sorted(order) {
+    every held: LockId, wanted: LockId {
+      if @nests(held, wanted) { comes_before(order, held, wanted) }
+    }
+  }
+
   locks = @earlier.reverse_toposort() catch cycle {
     return :conflict(@shortest_cycle_through(cycle.nodes[0]))
   }
@@ -42,4 +76,10 @@ pub fn LockGraph.components(self) -> List<u32> { @earlier.strongly_connected_com
 fn LockGraph.shortest_cycle_through(self, lock: LockId) -> List<Step> {
   path = @earlier.shortest_path(lock, other => other == lock) else panic("the lock is on a cycle")
   List.filled_by(path.size - 1, at => @examples[(path[at], path[at + 1])]).reversed()
+}
+
+pub spec fn comes_before<T: Exact>(order: [T], first: T, second: T) -> Bool {
+  order.has(second) and every at, item in order {
+    if item == second { order[..at].has(first) }
+  }
 }

@@ -6,7 +6,11 @@ pub fn Names.new() -> Names { Names {} }
 
 pub fn Names.count(self) -> Size { @names.size }
 
-pub fn Names.name(self, id: Size) -> Str { @names.key_at(id) }
+pub fn Names.name(self, id: Size) -> Str {
+  claim @peek(result) == id
+
+  @names.key_at(id)
+}
 
 // The name's number, or for a new name, the number that `add` would give it.
 pub fn Names.peek(self, name: Str) -> Size { @names.position(name) else @names.size }
