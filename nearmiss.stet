@@ -56,6 +56,8 @@ pub fn Recorder.new() -> Recorder { Recorder {} }
 
 // Starts the trace of another run, in which no lock is held and no task has begun.
 pub fn Recorder.next_run(edit self) {
+  claim @remembers(old self)
+
   @timeline.next_run()
   @holdings = Holdings.new()
 }
@@ -63,6 +65,7 @@ pub fn Recorder.next_run(edit self) {
 // The task began. Without this event, it counts as running from the start of the run.
 pub fn Recorder.begin(edit self, task: Str) fails TraceError {
   claim if fails { identical(self, old self) }
+  claim @remembers(old self)
 
   if @timeline.has_begun(@tasks.peek(task)) { fail TraceError { task, problem: :already_began } }
   @timeline.begin(@tasks.add(task))
@@ -71,6 +74,7 @@ pub fn Recorder.begin(edit self, task: Str) fails TraceError {
 // The task finished. Without this event, it counts as running until the end of the run.
 pub fn Recorder.finish(edit self, task: Str) fails TraceError {
   claim if fails { identical(self, old self) }
+  claim @remembers(old self)
 
   @check_running(task)
   @timeline.finish(@tasks.add(task))
@@ -80,6 +84,10 @@ pub fn Recorder.finish(edit self, task: Str) fails TraceError {
 pub fn Recorder.acquire(edit self, task: Str, lock: Str, site: Str, mode: Mode = :exclusive)
     fails TraceError {
   claim if fails { identical(self, old self) }
+  claim @remembers(old self)
+  claim if succeeds and not (old self).has(task, lock, mode) {
+    @has_request((old self).held_by(task), lock)
+  }
 
   @check_running(task)
   @check_available(task, lock, mode)
@@ -106,7 +114,9 @@ pub fn Recorder.try_acquire(
   mode: Mode = :exclusive,
 ) fails TraceError {
   claim if fails { identical(self, old self) }
+  claim @remembers(old self)
   claim identical(@requests, old @requests)
+  claim if not succeeded { identical(@holdings, old @holdings) }
 
   @check_running(task)
   if succeeded { @check_available(task, lock, mode) }
@@ -118,6 +128,7 @@ pub fn Recorder.try_acquire(
 // The task undid its latest acquisition of the lock.
 pub fn Recorder.release(edit self, task: Str, lock: Str) fails TraceError {
   claim if fails { identical(self, old self) }
+  claim @remembers(old self)
 
   @check_running(task)
   if not @holdings.release(@tasks.peek(task), @locks.peek(lock)) {
@@ -201,6 +212,28 @@ fn Recorder.see_task(edit self, task: Str) -> TaskId {
   id = @tasks.add(task)
   @timeline.see(id)
   id
+}
+
+spec fn Recorder.held_by(self, task: Str) -> [Hold] { @holdings.held_by(@tasks.peek(task)) }
+
+// Whether the task holds the lock, at least as strongly as `mode`.
+spec fn Recorder.has(self, task: Str, lock: Str, mode: Mode) -> Bool {
+  any hold in @held_by(task) {
+    hold.lock == @locks.peek(lock) and (hold.mode is :exclusive or mode is :shared)
+  }
+}
+
+// Whether the lock is on record as wanted under all these holds. With none, there's nothing to
+// record.
+spec fn Recorder.has_request(self, held: [Hold], lock: Str) -> Bool {
+  held.is_empty() or any request in @requests {
+    request.held == held and @locks.name(request.wanted.lock) == lock
+  }
+}
+
+// Whether every earlier request is still here, and is still about the same locks.
+spec fn Recorder.remembers(self, earlier: Recorder) -> Bool {
+  @requests.has_all(earlier.requests) and @locks.extends(earlier.locks)
 }
 
 // Names are distinct, so there's no room for a repeat.

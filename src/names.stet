@@ -20,3 +20,9 @@ pub fn Names.add(edit self, name: Str) -> Size {
   if id == @names.size { @names.add(name) }
   id
 }
+
+// Whether each earlier name has kept its number.
+pub spec fn Names.extends(self, earlier: Names) -> Bool {
+  earlier.names.size <= @names.size
+    and every id in 0..earlier.names.size { @names.key_at(id) == earlier.names.key_at(id) }
+}
