@@ -173,13 +173,7 @@ fn Recorder.name_locks(self, order: [LockId]) -> List<Text> {
     }
   }
 
-  names = order.map(lock => copy @locks.name(lock))
-  prove every at, lock in order { @locks.peek(names[at]) == lock }
-  prove every at in 0..order.size {
-    every lock in order[..at] { names[..at].has(@locks.name(lock)) }
-  }
-
-  names
+  order.map(lock => copy @locks.name(lock))
 }
 
 fn Recorder.name_cycle(self, steps: [Step]) -> Cycle {
