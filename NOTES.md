@@ -23,3 +23,17 @@
 4. A suggested order has every lock once, and agrees with every blocking nested acquisition.
 5. I'm never told that all is well while a longer cycle could still deadlock.
 6. An event that can't have happened is refused, and leaves what I've recorded as it was.
+
+## Other rules
+- Taking a lock that the task already holds, at least as strongly, is neither a wait nor a nesting.
+- Asking to hold a shared lock exclusively is a wait. It rules out any order, and two tasks that
+  could both do it are a suspect.
+- A release undoes the task's latest acquisition of that lock. To record a downgrade, release the
+  lock and then record a shared attempt that succeeded.
+- A lock that an attempt won is held like any other: it can be a guard, and others can wait for it.
+- Cycles with the same locks, modes and sites are one suspect, shown with one choice of tasks.
+  Suspects come shortest first, and longer ones than `max_length` may exist beside them.
+- A suspect passes through each lock once, apart from two upgrades of one lock.
+- The order also lists locks that were never nested, or only tried for.
+- A task may finish, and a run may end, with locks still held. They stay held until the next run.
+- A task's name can't be used again in the same run after it has finished.
