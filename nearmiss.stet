@@ -85,6 +85,7 @@ pub fn Recorder.acquire(edit self, task: Str, lock: Str, site: Str, mode: Mode =
     fails TraceError {
   claim if fails { identical(self, old self) }
   claim @remembers(old self)
+  claim if succeeds { @locks.has(lock) }
   claim if succeeds and not (old self).has(task, lock, mode) {
     @has_request((old self).held_by(task), lock)
   }
@@ -115,6 +116,7 @@ pub fn Recorder.try_acquire(
 ) fails TraceError {
   claim if fails { identical(self, old self) }
   claim @remembers(old self)
+  claim if succeeds { @locks.has(lock) }
   claim identical(@requests, old @requests)
   claim if not succeeded { identical(@holdings, old @holdings) }
 
@@ -232,5 +234,5 @@ spec fn Recorder.remembers(self, earlier: Recorder) -> Bool {
 
 // Names are distinct, so there's no room for a repeat.
 spec fn Recorder.lists_each_lock_once(self, order: [Text]) -> Bool {
-  order.size == @locks.count() and every lock in 0..@locks.count() { order.has(@locks.name(lock)) }
+  order.size == @locks.count() and every lock: Text { order.has(lock) == @locks.has(lock) }
 }

@@ -73,6 +73,16 @@ test "a task begins before its other events, and has none after it finishes" {
   expect recorder.begin("t") succeeds
 }
 
+test "a lock that a finished task kept stays held until the next run" {
+  var recorder = Recorder.new()
+  recorder.acquire("t", "a", "here")
+  recorder.finish("t")
+  expect recorder.acquire("u", "a", "here") fails TraceError { problem: :held_by_another(_), .. }
+
+  recorder.next_run()
+  expect recorder.acquire("u", "a", "here") succeeds
+}
+
 fn message(problem: Problem) -> Text { "{TraceError { task: "t", problem }}" }
 
 test message {

@@ -21,6 +21,8 @@ pub fn Names.add(edit self, name: Str) -> Size {
   id
 }
 
+pub spec fn Names.has(self, name: Str) -> Bool { @names.has(name) }
+
 // Whether each earlier name has kept its number.
 pub spec fn Names.extends(self, earlier: Names) -> Bool {
   earlier.names.size <= @names.size

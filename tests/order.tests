@@ -37,6 +37,10 @@ test "taking a held lock again doesn't go against the order" {
   expect order(["t: ( +a +b +a )"]) == "a b"
 }
 
+test "a downgrade, recorded as a release and an attempt, doesn't go against the order" {
+  expect order(["t: +a +b -a ?a/s", "u: ( +a/s )", "t: -b -a"]) == "a b"
+}
+
 test "no order is suggested against a nested acquisition, however harmless" {
   expect order(["t: ( +a +b ) ( +b +c ) ( +c +a )"]) == "none: t a>b, t b>c, t c>a"
   expect order(["t: ( +a/s +b/s )", "u: ( +b/s +a/s )"]) == "none: t a>b, u b>a"
