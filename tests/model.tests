@@ -97,22 +97,23 @@ fn Model.can_wait_together(self, a: Waiter, b: Waiter) -> Bool {
     and not @are_ordered(a.participant.task, b.participant.task)
 }
 
-// Every cycle that tasks could enter together, of any length and from each of its participants.
-pub fn Model.cycles(self) -> List<List<Participant>> {
-  @waiters.flat_map(first => @cycles_from([first]))
+// Every cycle that tasks could enter together, from each of its participants.
+pub fn Model.cycles(self, max_length: Int = Int.max_value()) -> List<List<Participant>> {
+  @waiters.flat_map(first => @cycles_from([first], max_length))
 }
 
-fn Model.cycles_from(self, path: [Waiter]) -> List<List<Participant>> {
+fn Model.cycles_from(self, path: [Waiter], max_length: Int) -> List<List<Participant>> {
   wants = path[path.size - 1].participant.wants
   var cycles = List<List<Participant>>()
   if path.size >= 2 and clash(wants, path[0].participant.holds) {
     cycles.push(path.map(waiter => waiter.participant))
   }
 
+  if path.size == max_length { return cycles }
   for next in @waiters {
     if clash(wants, next.participant.holds)
         and path.all(waiter => @can_wait_together(waiter, next)) {
-      cycles.append(@cycles_from(path + [next]))
+      cycles.append(@cycles_from(path + [next], max_length))
     }
   }
 

@@ -1,6 +1,6 @@
 // Compares the package with the model, on random traces that include impossible events.
 
-import nearmiss { Acquisition, Cycle, Participant, Problem, Recorder }
+import nearmiss { Acquisition, Cycle, Mode, Participant, Problem, Recorder }
 import random { Rng }
 import ./model { Action, Event, Model }
 
@@ -39,6 +39,11 @@ fn Trace.step(edit self, task: Str, action: Action) {
   if problem is none { @model.add(event) }
 }
 
+fn Trace.next_run(edit self) {
+  @run += 1
+  @recorder.next_run()
+}
+
 // A task takes a few locks, and usually lets go of all that it holds.
 fn Trace.burst(edit self, edit rng: Rng) {
   task = "t{rng.below(@shape.tasks)}"
@@ -73,10 +78,69 @@ fn random_trace(edit rng: Rng) -> Trace {
   var trace = Trace { shape }
   for _ in 0..rng.between(1, 14) {
     trace.burst(edit rng)
-    if rng.chance(0.1) {
-      trace.run += 1
-      trace.recorder.next_run()
+    if rng.chance(0.1) { trace.next_run() }
+  }
+
+  trace
+}
+
+// A task takes two neighboring locks of a ring, under each guard that's given a mode.
+fn Trace.nest(edit self, task: Str, first: Int, guards: [Mode?]) {
+  for at, guard in guards {
+    mode = guard else continue
+    @step(task, :acquire(Acquisition { lock: "g{at}", mode, site: "s" }))
+  }
+
+  for lock in first..first + 2 {
+    @step(task, :acquire(Acquisition {
+      lock: "l{lock % @shape.locks}",
+      mode: :exclusive,
+      site: "s",
+    }))
+  }
+
+  for hold in @model.held(@run, task) { @step(task, :release(hold.lock)) }
+}
+
+// Dozens of tasks share a few habits over several runs. Nearly all are kept apart, by taking turns
+// or by guards, so the verdict hangs on the one or two exceptions that a bulk dismissal could hide.
+fn crowded_trace(edit rng: Rng) -> Trace {
+  shape = Shape {
+    tasks: rng.between(12, 40),
+    locks: rng.between(2, 3),
+    share_rate: 0.0,
+    is_ring: true,
+  }
+
+  exception_rate = [0.0, 1.0, 3.0][rng.below(3)] / F64(shape.tasks)
+  is_guarded = rng.chance(0.5)
+  takes_turns = not is_guarded or rng.chance(0.3)
+  firsts = List.filled_by(shape.tasks, _ => rng.below(shape.locks))
+  var trace = Trace { shape }, order = List.filled_by(shape.tasks, task => task)
+  for _ in 0..rng.between(2, 4) {
+    if rng.chance(0.3) { rng.shuffle(edit order) }
+    absence_rate = [0.0, exception_rate, 0.5][rng.below(3)]
+    var running = List<Text>()
+    for number in order {
+      if rng.chance(absence_rate) { continue }
+      task = "t{number}"
+      if takes_turns and not rng.chance(exception_rate) {
+        for earlier in running { trace.step(earlier, :finish) }
+        running.clear()
+      }
+
+      trace.step(task, :begin)
+      running.push(task)
+      guards = List.filled_by(if is_guarded { 2 } else { 0 }, at => {
+        usual: Mode = if at == 1 and number % 2 == 0 { :shared } else { :exclusive }
+        unusual: Mode? = if rng.chance(0.5) { none } else { Mode.shared }
+        if rng.chance(exception_rate) { unusual } else { some(usual) }
+      })
+
+      trace.nest(task, firsts[number], guards)
     }
+
+    trace.next_run()
   }
 
   trace
@@ -89,10 +153,10 @@ fn habit(cycle: [Participant]) -> Text {
   turns.sorted()[0]
 }
 
-fn expect_suspects(suspects: [Cycle], possible: [List<Participant>], max_length: Int) {
+fn expect_suspects(suspects: [Cycle], possible: [List<Participant>]) {
   wanted = possible.filter(cycle => {
     is_simple = Set.of(cycle.map(one => one.holds.lock)).size == cycle.size
-    cycle.size <= max_length and (is_simple or cycle.size == 2)
+    is_simple or cycle.size == 2
   })
 
   found = suspects.map(suspect => habit(suspect.participants))
@@ -120,25 +184,25 @@ fn expect_rules_out_an_order(cycle: Cycle, model: Model) {
 
 // Returns the verdict's kind, with the length of the longest suspect.
 fn compare(trace: Trace, max_length: Int) -> Text {
-  possible = trace.model.cycles()
+  model = trace.model
   match trace.recorder.analyze(max_length) {
     :suspects(suspects) => {
-      expect_suspects(suspects, possible, max_length)
+      expect_suspects(suspects, model.cycles(max_length))
       "suspects of {suspects[suspects.size - 1].participants.size}"
     }
     :order(order) => {
-      expect possible.is_empty()
-      expect_order(order, trace.model)
+      expect model.cycles().is_empty()
+      expect_order(order, model)
       "order"
     }
     :all_dismissed(example) => {
-      expect possible.is_empty()
-      expect_rules_out_an_order(example, trace.model)
+      expect model.cycles().is_empty()
+      expect_rules_out_an_order(example, model)
       "all dismissed"
     }
     :inconclusive(unsearched) => {
-      expect possible.all(cycle => cycle.size > max_length)
-      expect_rules_out_an_order(unsearched.example, trace.model)
+      expect model.cycles(max_length).is_empty()
+      expect_rules_out_an_order(unsearched.example, model)
       expect unsearched.length_needed > max_length
       expect compare(trace, unsearched.length_needed) != "inconclusive"
       "inconclusive"
@@ -160,4 +224,18 @@ test "random traces reach every verdict, and long cycles" {
 
   expect kinds.has_all(Set.of(["order", "all dismissed", "inconclusive"]))
   expect kinds.has_all(Set.of(["suspects of 2", "suspects of 3", "suspects of 4", "suspects of 5"]))
+}
+
+test "the package agrees with the model on crowded traces" (seed: u64) {
+  set_time_limit(120s)
+  var rng = random.new(seed)
+  _ = compare(crowded_trace(edit rng), rng.between(2, 3))
+}
+
+test "crowded traces are often dismissed, and often not" {
+  set_time_limit(120s)
+  var rng = random.new(1), kinds = Map<Text, Int>()
+  for _ in 0..300 { kinds.increment(compare(crowded_trace(edit rng), 3)) }
+  expect kinds["all dismissed"] >= 100
+  expect kinds["suspects of 2"] >= 50 and kinds["suspects of 3"] >= 5
 }
