@@ -15,45 +15,121 @@ pub data Span { begin: Int, end: Int }
 pub type Lifetime = Map<RunId, Span>
 
 pub type Timeline {
-  run: RunId = 0,
-  tick: Int = run_start,
+  pub readonly run: RunId = 0,
+  next_tick: Int = run_start + 1,
   lifetimes: Map<TaskId, Lifetime> = Map(),
 }
+  claim @next_tick > run_start
+  claim every task: TaskId, run: RunId {
+    if @span(task, run) is some(span) {
+      run <= @run
+        and span.begin < @next_tick
+        and run_start <= span.begin < span.end
+        and (span.end == run_end or span.end < @next_tick)
+    }
+  }
 
-pub fn Timeline.new() -> Timeline { Timeline {} }
+pub fn Timeline.new() -> Timeline {
+  claim every task: TaskId, run: RunId { result.span(task, run) is none }
 
-pub fn Timeline.next_run(edit self) { @run += 1 }
-
-// The lifetime of a task that has been seen.
-pub fn Timeline.lifetime(self, task: TaskId) -> read Lifetime { @lifetimes[task] }
-
-// Whether the task has done anything in this run.
-pub fn Timeline.has_begun(self, task: TaskId) -> Bool { @current_span(task) is not none }
-
-pub fn Timeline.has_finished(self, task: TaskId) -> Bool {
-  @current_span(task) is some(span) and span.end != run_end
+  Timeline {}
 }
 
-fn Timeline.current_span(self, task: TaskId) -> Span? { (try @lifetimes.get(task)).get(@run) }
+pub fn Timeline.next_run(edit self) {
+  claim @run == old @run + 1
+  claim every task: TaskId, run: RunId { @span(task, run) == (old self).span(task, run) }
+  claim every task: TaskId { not @has_begun(task) }
+
+  @run += 1
+}
+
+// The lifetime of a task that has been seen.
+pub fn Timeline.lifetime(self, task: TaskId) -> read Lifetime {
+  claim every run: RunId { result.get(run) == @span(task, run) }
+
+  @lifetimes[task]
+}
+
+// Whether the task has done anything in this run.
+pub fn Timeline.has_begun(self, task: TaskId) -> Bool { @span(task, @run) is not none }
+
+pub fn Timeline.has_finished(self, task: TaskId) -> Bool {
+  @span(task, @run) is some(span) and span.end != run_end
+}
+
+pub fn Timeline.span(self, task: TaskId, run: RunId) -> Span? {
+  (try @lifetimes.get(task)).get(run)
+}
 
 // Notes that the task takes part in this run. Unless it has begun, it was there from the start.
 pub fn Timeline.see(edit self, task: TaskId) {
+  claim @agrees_apart_from(task, old self) and @has_begun(task)
+  claim @has_finished(task) == (old self).has_finished(task)
+  claim @has_orderings_of(old self)
+
   if not @has_begun(task) { @begin_at(task, run_start) }
 }
 
 pub fn Timeline.begin(edit self, task: TaskId) {
-  @tick += 1
-  @begin_at(task, @tick)
+  proved require not @has_begun(task)
+  claim @agrees_apart_from(task, old self) and @has_begun(task) and not @has_finished(task)
+
+  // It comes after just the tasks that have finished by now.
+  claim every first: TaskId, second: TaskId, run: RunId {
+    @finished_before(first, second, run)
+      == if second == task and run == @run {
+        (old self).has_finished(first)
+      } else {
+        (old self).finished_before(first, second, run)
+      }
+  }
+
+  @begin_at(task, @take_tick())
 }
 
 fn Timeline.begin_at(edit self, task: TaskId, tick: Int) {
+  proved require run_start <= tick < @next_tick
+
   @lifetimes.get_or_insert(task, Map())[@run] = Span { begin: tick, end: run_end }
 }
 
 pub fn Timeline.finish(edit self, task: TaskId) {
+  proved require not @has_finished(task)
+  claim @agrees_apart_from(task, old self) and @has_finished(task)
+  claim @has_orderings_of(old self)
+
   @see(task)
-  @tick += 1
-  @lifetimes[task][@run].end = @tick
+  tick = @take_tick()
+  @lifetimes[task][@run].end = tick
+}
+
+fn Timeline.take_tick(edit self) -> Int {
+  @next_tick += 1
+  @next_tick - 1
 }
 
 pub fn Span.overlaps(self, other: Span) -> Bool { @begin <= other.end and other.begin <= @end }
+
+pub spec fn Timeline.knows(self, task: TaskId) -> Bool {
+  any run: RunId { @span(task, run) is not none }
+}
+
+// Whether `first` finished before `second` began, in that run.
+pub spec fn Timeline.finished_before(self, first: TaskId, second: TaskId, run: RunId) -> Bool {
+  @span(first, run) is some(earlier)
+    and @span(second, run) is some(later)
+    and earlier.end < later.begin
+}
+
+pub spec fn Timeline.has_orderings_of(self, other: Timeline) -> Bool {
+  every first: TaskId, second: TaskId, run: RunId {
+    @finished_before(first, second, run) == other.finished_before(first, second, run)
+  }
+}
+
+// Whether the two can differ only in this task's part in the current run.
+pub spec fn Timeline.agrees_apart_from(self, task: TaskId, other: Timeline) -> Bool {
+  @run == other.run and every any_task: TaskId, run: RunId {
+    (any_task == task and run == @run) or @span(any_task, run) == other.span(any_task, run)
+  }
+}
