@@ -2,6 +2,8 @@
 
 pub module
 
+part src/terms
+
 import ./src/holdings { Holdings }
 import ./src/links { Links }
 import ./src/lock_graph { LockGraph, comes_before }
@@ -9,7 +11,7 @@ import ./src/locks { Hold, LockId, Request, Step, TaskId }
 import ./src/names { Names }
 import ./src/report
 import ./src/search
-import ./src/timeline { Timeline }
+import ./src/timeline { RunId, Timeline }
 
 // `:shared` or `:exclusive`.
 pub type Mode = locks.Mode
@@ -51,12 +53,30 @@ pub type Recorder {
   holdings: Holdings = Holdings.new(),
   requests: Set<Request> = Set(),
 }
+  // Every number has a name.
+  claim every task: TaskId, lock: LockId {
+    every hold in @holdings.unreleased(task, lock) {
+      task < @tasks.count() and lock < @locks.count() and hold.site < @sites.count()
+    }
+  }
+  claim every task: TaskId { @timeline.knows(task) == (task < @tasks.count()) }
+  claim every request in @requests {
+    request.task < @tasks.count()
+      and @can_name(request.wanted)
+      and every held in request.held { @can_name(held) }
+  }
+  claim every pub method { @remembers(old self) }
 
-pub fn Recorder.new() -> Recorder { Recorder {} }
+pub fn Recorder.new() -> Recorder {
+  claim result.requests.is_empty() and result.locks.count() == 0 and result.is_at_start_of_run()
+
+  Recorder {}
+}
 
 // Starts the trace of another run, in which no lock is held and no task has begun.
 pub fn Recorder.next_run(edit self) {
-  claim @remembers(old self)
+  claim @is_at_start_of_run() and @timeline.has_orderings_of(old @timeline)
+  claim identical(self, Recorder { ..old self, timeline: @timeline, holdings: @holdings })
 
   @timeline.next_run()
   @holdings = Holdings.new()
@@ -64,8 +84,19 @@ pub fn Recorder.next_run(edit self) {
 
 // The task began. Without this event, it counts as running from the start of the run.
 pub fn Recorder.begin(edit self, task: Str) fails TraceError {
+  claim fails == (old self).has_begun(task)
   claim if fails { identical(self, old self) }
-  claim @remembers(old self)
+  claim if succeeds { @is_running(task) and @only_timed(task, old self) }
+  claim if succeeds {
+    every first: TaskId, second: TaskId, run: RunId {
+      @timeline.finished_before(first, second, run)
+        == if second == @tasks.peek(task) and run == @timeline.run {
+          (old @timeline).has_finished(first)
+        } else {
+          (old @timeline).finished_before(first, second, run)
+        }
+    }
+  }
 
   if @timeline.has_begun(@tasks.peek(task)) { fail TraceError { task, problem: :already_began } }
   @timeline.begin(@tasks.add(task))
@@ -73,8 +104,10 @@ pub fn Recorder.begin(edit self, task: Str) fails TraceError {
 
 // The task finished. Without this event, it counts as running until the end of the run.
 pub fn Recorder.finish(edit self, task: Str) fails TraceError {
+  claim fails == (old self).has_finished(task)
   claim if fails { identical(self, old self) }
-  claim @remembers(old self)
+  claim if succeeds { @has_finished(task) and @only_timed(task, old self) }
+  claim @timeline.has_orderings_of(old @timeline)
 
   @check_running(task)
   @timeline.finish(@tasks.add(task))
@@ -83,24 +116,38 @@ pub fn Recorder.finish(edit self, task: Str) fails TraceError {
 // The task took the lock at `site`, by a call that would have waited for it.
 pub fn Recorder.acquire(edit self, task: Str, lock: Str, site: Str, mode: Mode = :exclusive)
     fails TraceError {
+  spec may_wait = not (old self).has(task, lock, mode)
+  claim fails == ((old self).has_finished(task) or (old self).keeps_out(task, lock, mode))
   claim if fails { identical(self, old self) }
-  claim @remembers(old self)
-  claim if succeeds { @locks.has(lock) }
-  claim if succeeds and not (old self).has(task, lock, mode) {
-    @has_request((old self).held_by(task), lock)
+  claim if succeeds {
+    @saw(task, lock, old self) and @took(task, lock, site, mode, old self)
+  }
+
+  // If it's nested and may wait, it's recorded as it was made. Nothing else is.
+  claim if succeeds {
+    every request: Request {
+      @requests.has(request)
+        == ((old @requests).has(request)
+          or (may_wait
+            and not request.held.is_empty()
+            and request.task == @tasks.peek(task)
+            and request.held == (old self).held_by(task)
+            and request.wanted == @hold(lock, site, mode)))
+    }
+  }
+
+  // No lock that the task has taken and not released is forgotten.
+  claim if succeeds and may_wait {
+    every held: Text {
+      (old self).unreleased(task, held).is_empty() or @nests(held, lock)
+    }
   }
 
   @check_running(task)
   @check_available(task, lock, mode)
   id = @see_task(task)
-  wanted = Hold { lock: @locks.add(lock), mode, site: @sites.add(site) }
-  held = @holdings.held_by(id)
-
-  // A task never waits for what it already has.
-  if not held.is_empty() and not held.any(hold => hold.covers(wanted)) {
-    @requests.put(Request { task: id, held, wanted })
-  }
-
+  wanted = @see_lock(lock, site, mode)
+  @note_request(id, wanted)
   @holdings.add(id, wanted)
 }
 
@@ -114,23 +161,29 @@ pub fn Recorder.try_acquire(
   succeeded: Bool,
   mode: Mode = :exclusive,
 ) fails TraceError {
+  claim fails
+    == ((old self).has_finished(task) or succeeded and (old self).keeps_out(task, lock, mode))
   claim if fails { identical(self, old self) }
-  claim @remembers(old self)
-  claim if succeeds { @locks.has(lock) }
+  claim if succeeds { @saw(task, lock, old self) }
+  claim if succeeds and succeeded { @took(task, lock, site, mode, old self) }
   claim identical(@requests, old @requests)
   claim if not succeeded { identical(@holdings, old @holdings) }
 
   @check_running(task)
   if succeeded { @check_available(task, lock, mode) }
   id = @see_task(task)
-  hold = Hold { lock: @locks.add(lock), mode, site: @sites.add(site) }
+  hold = @see_lock(lock, site, mode)
   if succeeded { @holdings.add(id, hold) }
 }
 
 // The task undid its latest acquisition of the lock.
 pub fn Recorder.release(edit self, task: Str, lock: Str) fails TraceError {
+  spec before = (old self).unreleased(task, lock)
+  claim fails == ((old self).has_finished(task) or before.is_empty())
   claim if fails { identical(self, old self) }
-  claim @remembers(old self)
+  claim if succeeds { @unreleased(task, lock) == before[..before.size - 1] }
+  claim @holds_agree_apart_from(task, lock, old self)
+  claim identical(self, Recorder { ..old self, holdings: @holdings })
 
   @check_running(task)
   if not @holdings.release(@tasks.peek(task), @locks.peek(lock)) {
@@ -210,29 +263,37 @@ fn Recorder.see_task(edit self, task: Str) -> TaskId {
   id
 }
 
-spec fn Recorder.held_by(self, task: Str) -> [Hold] { @holdings.held_by(@tasks.peek(task)) }
+fn Recorder.see_lock(edit self, lock: Str, site: Str, mode: Mode) -> Hold {
+  Hold { lock: @locks.add(lock), mode, site: @sites.add(site) }
+}
 
-// Whether the task holds the lock, at least as strongly as `mode`.
-spec fn Recorder.has(self, task: Str, lock: Str, mode: Mode) -> Bool {
-  any hold in @held_by(task) {
-    hold.lock == @locks.peek(lock) and (hold.mode is :exclusive or mode is :shared)
+fn Recorder.note_request(edit self, task: TaskId, wanted: Hold) {
+  spec may_wait = every hold in (old @holdings).unreleased(task, wanted.lock) {
+    hold.mode is :shared and wanted.mode is :exclusive
   }
-}
 
-// Whether the lock is on record as wanted under all these holds. With none, there's nothing to
-// record.
-spec fn Recorder.has_request(self, held: [Hold], lock: Str) -> Bool {
-  held.is_empty() or any request in @requests {
-    request.held == held and @locks.name(request.wanted.lock) == lock
+  proved require task < @tasks.count() and @can_name(wanted)
+  claim identical(self, Recorder { ..old self, requests: @requests })
+  claim every request: Request {
+    @requests.has(request)
+      == ((old @requests).has(request)
+        or (may_wait
+          and not request.held.is_empty()
+          and request.task == task
+          and request.held == @holdings.held_by(task)
+          and request.wanted == wanted))
   }
-}
 
-// Whether every earlier request is still here, and is still about the same locks.
-spec fn Recorder.remembers(self, earlier: Recorder) -> Bool {
-  @requests.has_all(earlier.requests) and @locks.extends(earlier.locks)
-}
+  claim every lock: LockId {
+    if may_wait and not @holdings.unreleased(task, lock).is_empty() {
+      @has_nesting(lock, wanted.lock)
+    }
+  }
 
-// Names are distinct, so there's no room for a repeat.
-spec fn Recorder.lists_each_lock_once(self, order: [Text]) -> Bool {
-  order.size == @locks.count() and every lock: Text { order.has(lock) == @locks.has(lock) }
+  held = @holdings.held_by(task)
+
+  // A task never waits for what it already has.
+  if not held.is_empty() and not held.any(hold => hold.covers(wanted)) {
+    @requests.put(Request { task, held, wanted })
+  }
 }

@@ -26,6 +26,12 @@ pub fn Holdings.held_by(self, task: TaskId) -> List<Hold> {
     result.has(hold) == is_fresh(@unreleased(task, hold.lock), hold)
   }
 
+  claim every lock: LockId {
+    every taken in @unreleased(task, lock) {
+      any hold in result { hold.covers(taken) }
+    }
+  }
+
   holds = @tasks.get(task) else return []
   holds.list()
 }
@@ -74,6 +80,8 @@ pub fn Holdings.release(edit self, task: TaskId, lock: LockId) -> Bool {
 
 // The task's acquisitions of the lock that it hasn't released, oldest first.
 pub spec fn Holdings.unreleased(self, task: TaskId, lock: LockId) -> [Hold] {
+  claim every hold in result { hold.lock == lock }
+
   if @tasks.get(task) is some(holds) { holds.unreleased(lock) } else { [] }
 }
 

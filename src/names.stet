@@ -16,6 +16,13 @@ pub fn Names.name(self, id: Size) -> Str {
 pub fn Names.peek(self, name: Str) -> Size { @names.position(name) else @names.size }
 
 pub fn Names.add(edit self, name: Str) -> Size {
+  claim result == (old self).peek(name) and result == @peek(name) and result < @count()
+  claim @extends(old self)
+  claim every other: Text { @has(other) == (other == name or (old self).has(other)) }
+  claim every other: Text {
+    if (old self).has(other) { @peek(other) == (old self).peek(other) }
+  }
+
   id = @peek(name)
   if id == @names.size { @names.add(name) }
   id

@@ -30,7 +30,7 @@ pub type Timeline {
   }
 
 pub fn Timeline.new() -> Timeline {
-  claim every task: TaskId, run: RunId { result.span(task, run) is none }
+  claim every task: TaskId { not result.knows(task) }
 
   Timeline {}
 }
@@ -38,7 +38,9 @@ pub fn Timeline.new() -> Timeline {
 pub fn Timeline.next_run(edit self) {
   claim @run == old @run + 1
   claim every task: TaskId, run: RunId { @span(task, run) == (old self).span(task, run) }
-  claim every task: TaskId { not @has_begun(task) }
+  claim every task: TaskId {
+    not @has_begun(task) and @knows(task) == (old self).knows(task)
+  }
 
   @run += 1
 }
@@ -110,9 +112,7 @@ fn Timeline.take_tick(edit self) -> Int {
 
 pub fn Span.overlaps(self, other: Span) -> Bool { @begin <= other.end and other.begin <= @end }
 
-pub spec fn Timeline.knows(self, task: TaskId) -> Bool {
-  any run: RunId { @span(task, run) is not none }
-}
+pub spec fn Timeline.knows(self, task: TaskId) -> Bool { @lifetimes.has(task) }
 
 // Whether `first` finished before `second` began, in that run.
 pub spec fn Timeline.finished_before(self, first: TaskId, second: TaskId, run: RunId) -> Bool {
@@ -127,9 +127,11 @@ pub spec fn Timeline.has_orderings_of(self, other: Timeline) -> Bool {
   }
 }
 
-// Whether the two can differ only in this task's part in the current run.
+// Whether this differs from `other` at most in the task's part in the current run.
 pub spec fn Timeline.agrees_apart_from(self, task: TaskId, other: Timeline) -> Bool {
-  @run == other.run and every any_task: TaskId, run: RunId {
-    (any_task == task and run == @run) or @span(any_task, run) == other.span(any_task, run)
-  }
+  @run == other.run
+    and (every known: TaskId { @knows(known) == (known == task or other.knows(known)) })
+    and every any_task: TaskId, run: RunId {
+      (any_task == task and run == @run) or @span(any_task, run) == other.span(any_task, run)
+    }
 }

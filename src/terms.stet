@@ -1,0 +1,109 @@
+// The terms that a Recorder's claims are stated in.
+
+part of nearmiss
+
+// The task's acquisitions of the lock in this run that it hasn't released, oldest first.
+spec fn Recorder.unreleased(self, task: Str, lock: Str) -> [Hold] {
+  @holdings.unreleased(@tasks.peek(task), @locks.peek(lock))
+}
+
+// The same of all the locks, leaving out reentries.
+spec fn Recorder.held_by(self, task: Str) -> [Hold] { @holdings.held_by(@tasks.peek(task)) }
+
+// Whether the task holds the lock, at least as strongly as `mode`.
+spec fn Recorder.has(self, task: Str, lock: Str, mode: Mode) -> Bool {
+  any hold in @unreleased(task, lock) { hold.mode is :exclusive or mode is :shared }
+}
+
+// Whether another task holds the lock, other than as one reader beside another.
+spec fn Recorder.keeps_out(self, task: Str, lock: Str, mode: Mode) -> Bool {
+  any other: TaskId {
+    other != @tasks.peek(task) and any hold in @holdings.unreleased(other, @locks.peek(lock)) {
+      hold.mode is :exclusive or mode is :exclusive
+    }
+  }
+}
+
+spec fn Recorder.has_begun(self, task: Str) -> Bool { @timeline.has_begun(@tasks.peek(task)) }
+
+spec fn Recorder.has_finished(self, task: Str) -> Bool { @timeline.has_finished(@tasks.peek(task)) }
+
+spec fn Recorder.is_running(self, task: Str) -> Bool {
+  @has_begun(task) and not @has_finished(task)
+}
+
+spec fn Recorder.is_at_start_of_run(self) -> Bool {
+  every task: Text, lock: Text { @unreleased(task, lock).is_empty() and not @has_begun(task) }
+}
+
+spec fn Recorder.hold(self, lock: Str, site: Str, mode: Mode) -> Hold {
+  Hold { lock: @locks.peek(lock), mode, site: @sites.peek(site) }
+}
+
+spec fn Recorder.can_name(self, hold: Hold) -> Bool {
+  hold.lock < @locks.count() and hold.site < @sites.count()
+}
+
+// Whether `wanted` is on record as requested while `held` was held.
+spec fn Recorder.nests(self, held: Str, wanted: Str) -> Bool {
+  @has_nesting(@locks.peek(held), @locks.peek(wanted))
+}
+
+spec fn Recorder.has_nesting(self, held: LockId, wanted: LockId) -> Bool {
+  any request in @requests {
+    request.wanted.lock == wanted and any hold in request.held { hold.lock == held }
+  }
+}
+
+// Whether every earlier request is still here, and is still about the same names.
+spec fn Recorder.remembers(self, earlier: Recorder) -> Bool {
+  @requests.has_all(earlier.requests)
+    and @tasks.extends(earlier.tasks)
+    and @locks.extends(earlier.locks)
+    and @sites.extends(earlier.sites)
+}
+
+// Whether nothing has changed but when this task ran.
+spec fn Recorder.only_timed(self, task: Str, earlier: Recorder) -> Bool {
+  identical(@requests, earlier.requests)
+    and identical(@holdings, earlier.holdings)
+    and identical(@locks, earlier.locks)
+    and @timeline.agrees_apart_from(@tasks.peek(task), earlier.timeline)
+}
+
+// Whether the task now counts as running and the lock as seen, and no other task or lock is
+// affected.
+spec fn Recorder.saw(self, task: Str, lock: Str, earlier: Recorder) -> Bool {
+  @is_running(task)
+    and @timeline.agrees_apart_from(@tasks.peek(task), earlier.timeline)
+    and @timeline.has_orderings_of(earlier.timeline)
+    and every name: Text {
+      @locks.has(name) == (name == lock or earlier.locks.has(name))
+    }
+}
+
+// Whether the task has this one acquisition more, and all other holds are as they were.
+spec fn Recorder.took(
+  self,
+  task: Str,
+  lock: Str,
+  site: Str,
+  mode: Mode,
+  earlier: Recorder,
+) -> Bool {
+  @sites.has(site)
+    and @unreleased(task, lock) == earlier.unreleased(task, lock) + [@hold(lock, site, mode)]
+    and @holds_agree_apart_from(task, lock, earlier)
+}
+
+spec fn Recorder.holds_agree_apart_from(self, task: Str, lock: Str, earlier: Recorder) -> Bool {
+  every any_task: Text, any_lock: Text {
+    (any_task == task and any_lock == lock)
+      or @unreleased(any_task, any_lock) == earlier.unreleased(any_task, any_lock)
+  }
+}
+
+// Names are distinct, so there's no room for a repeat.
+spec fn Recorder.lists_each_lock_once(self, order: [Text]) -> Bool {
+  order.size == @locks.count() and every lock: Text { order.has(lock) == @locks.has(lock) }
+}
