@@ -1,7 +1,8 @@
 // The task rules: a task can't wait beside itself, or beside one that it never overlaps.
 
+import ./deadlocks { ran_in_turn }
 import ./locks { TaskId }
-import ./timeline { Lifetime, RunId, Span }
+import ./timeline { Lifetime, RunId, Span, Timeline }
 
 // One or more tasks. `only_task` is none if there are several.
 pub type Crowd { only_task: TaskId?, runs: Map<RunId, Presence> }
@@ -14,6 +15,12 @@ pub fn Crowd.of(task: TaskId, lifetime: Lifetime) -> Crowd {
   claim every run: RunId { result.runs.has(run) == lifetime.has(run) }
   claim every run, presence in result.runs {
     presence.has_everyone and presence.span == lifetime[run]
+  }
+
+  claim every timeline: Timeline {
+    if every run: RunId { lifetime.get(run) == timeline.span(task, run) } {
+      result.includes(task, timeline) and result.is_only(task, timeline)
+    }
   }
 
   var runs = Map<RunId, Presence>()
@@ -104,7 +111,7 @@ spec fn Crowd.is_ordered_with(self, other: Crowd) -> Bool {
 }
 
 // Whether all that this says of its tasks is true of those in `part`.
-spec fn Crowd.stands_for(self, part: Crowd) -> Bool {
+pub spec fn Crowd.stands_for(self, part: Crowd) -> Bool {
   has_its_spans = every run, inner in part.runs {
     @runs.has(run)
       and @runs[run].span.begin <= inner.span.begin
@@ -122,4 +129,51 @@ spec fn Crowd.stands_for(self, part: Crowd) -> Bool {
 pub proof fn bulk_dismissal_is_safe(a: Crowd, b: Crowd, other: Crowd) {
   claim if a.union(b).is_apart_from(other) { a.is_apart_from(other) and b.is_apart_from(other) }
   claim a.is_apart_from(b) == b.is_apart_from(a)
+}
+
+// Whether all that this says of its tasks is true of that one.
+pub spec fn Crowd.includes(self, task: TaskId, timeline: Timeline) -> Bool {
+  opaque
+  (@only_task is none or @only_task == task) and every run: RunId {
+    if timeline.span(task, run) is some(span) {
+      @runs.has(run) and @runs[run].span.begin <= span.begin and span.end <= @runs[run].span.end
+    } else {
+      not @runs.has(run) or not @runs[run].has_everyone
+    }
+  }
+}
+
+// Whether this says all that there is to say of that task.
+pub spec fn Crowd.is_only(self, task: TaskId, timeline: Timeline) -> Bool {
+  opaque
+  @only_task == task and every run: RunId {
+    if timeline.span(task, run) is some(span) {
+      @runs.has(run) and @runs[run].span == span and @runs[run].has_everyone
+    } else {
+      not @runs.has(run)
+    }
+  }
+}
+
+pub proof fn union_includes(whole: Crowd, part: Crowd, task: TaskId, timeline: Timeline) {
+  about whole.stands_for(part), part.includes(task, timeline)
+  claim if whole.stands_for(part) and part.includes(task, timeline) {
+    whole.includes(task, timeline)
+  }
+}
+
+pub proof fn apartness_follows_the_rule(
+  a: Crowd,
+  b: Crowd,
+  a_task: TaskId,
+  b_task: TaskId,
+  timeline: Timeline,
+) {
+  require a.includes(a_task, timeline) and b.includes(b_task, timeline)
+
+  spec are_apart = a_task == b_task or ran_in_turn(timeline, a_task, b_task)
+  claim if a.is_apart_from(b) { are_apart }
+  claim if a.is_only(a_task, timeline) and b.is_only(b_task, timeline) and not a.is_apart_from(b) {
+    not are_apart
+  }
 }

@@ -1,5 +1,6 @@
 // The guard rule: requests can't wait at the same time if they hold one lock in conflicting modes.
 
+import ./deadlocks { share_a_guard }
 import ./locks { Hold, LockId, Mode, conflicts }
 
 // The locks that each of some requests held. One is exclusive if each held it exclusively.
@@ -16,6 +17,8 @@ pub fn Guards.of(held: [Hold]) -> Guards {
       == held.any(hold => hold.lock == lock and hold.mode is :exclusive)
   }
 
+  claim result.are_held_by(held) and result.are_all_of(held)
+
   var modes = Map<LockId, Mode>()
   for hold in held {
     if hold.mode is :exclusive or not modes.has(hold.lock) { modes[hold.lock] = hold.mode }
@@ -27,6 +30,9 @@ pub fn Guards.of(held: [Hold]) -> Guards {
 // The guards of two sets of requests, taken together.
 pub fn Guards.common_with(self, other: Guards) -> Guards {
   claim result.are_among(self) and result.are_among(other)
+  claim every held: List<Hold> {
+    if @are_held_by(held) or other.are_held_by(held) { result.are_held_by(held) }
+  }
 
   var modes = Map<LockId, Mode>()
   for lock, mode in @modes {
@@ -57,4 +63,30 @@ spec fn Guards.are_among(self, other: Guards) -> Bool {
 pub proof fn bulk_dismissal_is_safe(a: Guards, b: Guards, other: Guards) {
   claim if a.common_with(b).exclude(other) { a.exclude(other) and b.exclude(other) }
   claim a.exclude(b) == b.exclude(a)
+}
+
+// Whether these holds include each guard, at least as strongly.
+pub spec fn Guards.are_held_by(self, held: [Hold]) -> Bool {
+  opaque
+  every lock, mode in @modes {
+    any hold in held {
+      hold.lock == lock and (mode is :shared or hold.mode is :exclusive)
+    }
+  }
+}
+
+// Whether each of these holds is a guard, at least as strongly.
+pub spec fn Guards.are_all_of(self, held: [Hold]) -> Bool {
+  opaque
+  every hold in held {
+    @modes.has(hold.lock) and (hold.mode is :shared or @modes[hold.lock] is :exclusive)
+  }
+}
+
+pub proof fn exclusion_follows_the_rule(a: Guards, b: Guards, a_held: [Hold], b_held: [Hold]) {
+  require a.are_held_by(a_held) and b.are_held_by(b_held)
+  claim if a.exclude(b) { share_a_guard(a_held, b_held) }
+  claim if a.are_all_of(a_held) and b.are_all_of(b_held) and not a.exclude(b) {
+    not share_a_guard(a_held, b_held)
+  }
 }
