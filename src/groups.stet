@@ -4,14 +4,22 @@
 // what its requests have in common, and one test can then dismiss all of them.
 
 import ./crowds { Crowd }
+
 import ./guards { Guards }
-import ./locks { Request, TaskId }
+import ./locks { Hold, Request, TaskId }
 import ./timeline { Timeline }
 
 pub type GroupId = Size
 type CrowdId = Size
 
-type Group { crowd: CrowdId, guards: Frozen<Guards>, size: Int, members: Members }
+type Group {
+  crowd: CrowdId,
+  guards: Frozen<Guards>,
+  size: Int,
+  members: Members,
+  requests: ProofOnly<List<Request>>,
+}
+
 type Members = request_by(TaskId) | halves(GroupId, GroupId)
 
 pub type Groups {
@@ -22,12 +30,61 @@ pub type Groups {
   group_unions: Map<(GroupId, GroupId), GroupId> = Map(),
   crowd_unions: Map<(CrowdId, CrowdId), CrowdId> = Map(),
   task_crowds: Map<TaskId, CrowdId> = Map(),
-}
 
-pub fn Groups.new() -> Groups { Groups {} }
+  pub readonly timeline: ProofOnly<Timeline>,
+}
+  // What a group says of its requests is true of each.
+  claim every group in @groups {
+    group.crowd < @crowds.size and every request in group.requests {
+      group.guards.are_held_by(request.held)
+        and @crowds[group.crowd].includes(request.task, @timeline)
+    }
+  }
+
+  // A group is one request, which it describes exactly, or else two earlier groups.
+  claim every group in @groups { group.size == group.requests.size and group.size > 0 }
+  claim every group in @groups {
+    if group.members is :request_by(task) {
+      group.size == 1
+        and group.requests[0].task == task
+        and group.guards.are_all_of(group.requests[0].held)
+        and @crowds[group.crowd].is_only(task, @timeline)
+    }
+  }
+  claim every id, group in @groups {
+    if group.members is :halves(left, right) {
+      left < id
+        and right < id
+        and group.requests == @groups[left].requests + @groups[right].requests
+    }
+  }
+
+  // What's shared is what would have been built.
+  claim every (left, right), id in @group_unions {
+    id < @groups.size and @groups[id].members == :halves(left, right)
+  }
+  claim every (a, b), id in @crowd_unions {
+    max(a, b) < id < @crowds.size
+      and @crowds[id].stands_for(@crowds[a])
+      and @crowds[id].stands_for(@crowds[b])
+  }
+  claim every task, id in @task_crowds {
+    id < @crowds.size
+      and @crowds[id].includes(task, @timeline)
+      and @crowds[id].is_only(task, @timeline)
+  }
+
+pub fn Groups.new(timeline: ProofOnly<Timeline>) -> Groups {
+  claim identical(result.timeline, timeline)
+
+  Groups { timeline }
+}
 
 // Adds a group of one request.
 pub fn Groups.add(edit self, request: Request, timeline: Timeline) -> GroupId {
+  proved require identical(timeline, @timeline) and timeline.knows(request.task)
+  claim @extends(old self) and result < @count() and @requests(result) == [request]
+
   if not @task_crowds.has(request.task) {
     @task_crowds[request.task] = @crowds.size
     @crowds.push(Crowd.of(request.task, timeline.lifetime(request.task)))
@@ -35,16 +92,26 @@ pub fn Groups.add(edit self, request: Request, timeline: Timeline) -> GroupId {
 
   crowd = @task_crowds[request.task]
   guards = Frozen.of(Guards.of(request.held))
-  @groups.push(Group { crowd, guards, size: 1, members: :request_by(request.task) })
+  @groups.push(Group {
+    crowd,
+    guards,
+    size: 1,
+    members: :request_by(request.task),
+    requests: proof_only([request]),
+  })
+
   @groups.size - 1
 }
 
-// Adds a group of all these groups' requests. Picking is quickest if they're in order of task,
-// since neighbors then ran at about the same time.
+// Joins groups of one request into a group of them all. Picking is quickest if they're in order of
+// task, since neighbors then ran at about the same time.
 // allow(deep-input): each call halves the list.
 pub fn Groups.add_union(edit self, parts: [GroupId]) -> GroupId {
   require parts.size > 0
+  proved require every part in parts { part < @count() and @requests(part).size == 1 }
   claim terminates
+  claim @extends(old self) and result < @count() and @requests(result).size == parts.size
+  claim every at, part in parts { @requests(result)[at] == (old self).requests(part)[0] }
 
   if parts.size == 1 { return parts[0] }
   left = @add_union(parts[..parts.size / 2])
@@ -54,12 +121,21 @@ pub fn Groups.add_union(edit self, parts: [GroupId]) -> GroupId {
   crowd = @add_crowd_union(@groups[left].crowd, @groups[right].crowd)
   guards = common_guards(@groups[left].guards, @groups[right].guards)
   size = @groups[left].size + @groups[right].size
+  requests: ProofOnly<List<Request>> = proof_only(@requests(left) + @requests(right))
   @group_unions[(left, right)] = @groups.size
-  @groups.push(Group { crowd, guards, size, members: :halves(left, right) })
+  @groups.push(Group { crowd, guards, size, members: :halves(left, right), requests })
   @groups.size - 1
 }
 
 fn Groups.add_crowd_union(edit self, a: CrowdId, b: CrowdId) -> CrowdId {
+  proved require a < @crowds.size and b < @crowds.size
+  claim identical(@groups, old @groups)
+    and identical(@timeline, old @timeline)
+    and identical(@group_unions, old @group_unions)
+  claim result < @crowds.size
+    and @crowds[result].stands_for((old @crowds)[a])
+    and @crowds[result].stands_for((old @crowds)[b])
+
   if a == b { return a }
   if @crowd_unions.get((a, b)) is some(known) { return known }
   @crowd_unions[(a, b)] = @crowds.size
@@ -68,6 +144,10 @@ fn Groups.add_crowd_union(edit self, a: CrowdId, b: CrowdId) -> CrowdId {
 }
 
 fn common_guards(a: Frozen<Guards>, b: Frozen<Guards>) -> Frozen<Guards> {
+  claim every held: List<Hold> {
+    if a.are_held_by(held) or b.are_held_by(held) { result.are_held_by(held) }
+  }
+
   if a == b { a } else { Frozen.of(a.common_with(b)) }
 }
 
@@ -127,4 +207,17 @@ fn Groups.are_apart(self, a: Group, b: Group) -> Bool {
 fn Groups.task_of(self, group: GroupId) -> TaskId {
   :request_by(task) = @groups[group].members else panic("it's a group of one request")
   task
+}
+
+pub spec fn Groups.count(self) -> Int { @groups.size }
+
+pub spec fn Groups.requests(self, group: Int) -> [Request] {
+  if @groups.get(group) is some(it) { it.requests } else { [] }
+}
+
+// Whether each earlier group is as it was.
+pub spec fn Groups.extends(self, earlier: Groups) -> Bool {
+  identical(@timeline, earlier.timeline)
+    and earlier.count() <= @count()
+    and every group in 0..earlier.count() { @requests(group) == earlier.requests(group) }
 }

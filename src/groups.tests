@@ -1,5 +1,3 @@
-import ./locks { Hold }
-
 // Tasks 0 and 1 overlap, as do 1 and 2, and 2 and 3. Tasks 4 and 5 run throughout.
 fn staggered() -> Timeline {
   var timeline = Timeline.new()
@@ -14,7 +12,7 @@ fn staggered() -> Timeline {
 
 // Picks from groups of requests, each of which is a task and the lock that it holds.
 fn picked(requests: [List<(Int, Int)>]) -> List<TaskId>? {
-  var groups = Groups.new(), path = List<GroupId>(), tasks = List<TaskId>()
+  var groups = Groups.new(proof_only(staggered())), path = List<GroupId>(), tasks = List<TaskId>()
   for group in requests {
     parts = group.map(((task, lock)) => {
       held = Hold { lock, mode: :exclusive, site: 0 }

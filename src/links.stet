@@ -26,7 +26,7 @@ type Entry { link: Link, group: GroupId }
 pub fn Links.of(requests: Set<Request>, timeline: Timeline, components: [u32]) -> Links {
   candidates = without_globally_guarded(on_cycles(requests, components), components)
   var links = Links {
-    groups: Groups.new(),
+    groups: Groups.new(proof_only(timeline)),
     entries: [],
     outgoing: List.filled(components.size, []),
     incoming: List.filled(components.size, []),
