@@ -38,3 +38,11 @@ pub spec fn can_wait_together(timeline: Timeline, a: Request, b: Request) -> Boo
 pub proof fn waiting_together_is_mutual(timeline: Timeline, a: Request, b: Request) {
   claim can_wait_together(timeline, a, b) == can_wait_together(timeline, b, a)
 }
+
+pub spec fn can_all_wait(timeline: Timeline, requests: [Request]) -> Bool {
+  every i in 0..requests.size {
+    every j in 0..requests.size {
+      i == j or can_wait_together(timeline, requests[i], requests[j])
+    }
+  }
+}

@@ -5,6 +5,7 @@
 
 import ./crowds { Crowd }
 
+import ./deadlocks { can_all_wait, can_wait_together }
 import ./guards { Guards }
 import ./locks { Hold, Request, TaskId }
 import ./timeline { Timeline }
@@ -151,37 +152,100 @@ fn common_guards(a: Frozen<Guards>, b: Frozen<Guards>) -> Frozen<Guards> {
   if a == b { a } else { Frozen.of(a.common_with(b)) }
 }
 
-// Returns the task of a request from each group, or none if no such requests could all be waiting.
+// Narrows each group to one request, or returns none if no such requests could all be waiting.
 // A search adds one group at a time, so those before the last must have passed this already.
-pub fn Groups.pick(self, groups: [GroupId]) -> List<TaskId>? {
+pub fn Groups.pick(self, groups: [GroupId]) -> List<GroupId>? {
+  proved require groups.size > 0 and every group in groups { group < @count() }
+  proved require @are_checked(groups, groups.size - 1)
+  claim if result is some(picked) { @is_pick_from(picked, groups) }
+  claim every chosen: List<Request> {
+    if @can_choose(chosen, groups) { result is not none }
+  }
+
   last = groups.size - 1
 
   // If two groups alone have no pick, finding that out first saves trying all the others' requests.
-  for earlier in groups[..last] { _ = try @narrow([earlier, groups[last]], 1) }
+  for at, earlier in groups[..last] {
+    prove every chosen: List<Request> {
+      if @can_choose(chosen, groups) {
+        @can_choose([chosen[at], chosen[last]], [earlier, groups[last]])
+      }
+    }
+
+    _ = try @narrow([earlier, groups[last]], 1)
+  }
+
   @narrow(groups, last)
 }
 
 // Halves the groups until each is one request. Only the one at `unchecked` may be apart from
 // another.
-fn Groups.narrow(self, groups: [GroupId], unchecked: Size) -> List<TaskId>? {
+fn Groups.narrow(self, groups: [GroupId], unchecked: Size) -> List<GroupId>? {
+  proved require unchecked < groups.size and every group in groups { group < @count() }
+  proved require @are_checked(groups, unchecked)
+  claim terminates
+  claim if result is some(picked) { @is_pick_from(picked, groups) }
+  claim every chosen: List<Request> {
+    if @can_choose(chosen, groups) { result is not none }
+  }
+
   var pending: List<(List<GroupId>, Size)> = [(copy groups, unchecked)]
   while pending.pop() is some((choice, changed)) {
-    if @is_apart_from_any(choice, changed) { continue }
-    at = @smallest_to_halve(choice) else return choice.map(group => @task_of(group))
-    :halves(left, right) = @groups[choice[at]].members else panic("it has several requests")
-    for half in [right, left] {
-      var narrower = copy choice
-      narrower[at] = half
-      pending.push((narrower, at))
+    decreases pending.sum(entry => tree_size(@request_count(entry.0)))
+    invariant every entry in pending {
+      @are_within(entry.0, groups) and entry.1 < groups.size and @are_checked(entry.0, entry.1)
     }
+
+    invariant every chosen: List<Request> {
+      if @can_choose(chosen, groups) {
+        any entry in pending { @can_choose(chosen, entry.0) }
+      }
+    }
+
+    if @is_apart_from_any(choice, changed) { continue }
+    at = @smallest_to_halve(choice) else return choice
+    (left, right) = @halve(choice, at)
+    pending.push((right, at))
+    pending.push((left, at))
   }
 
   none
 }
 
+// The two choices in which the group at `at` gives way to one of its halves.
+fn Groups.halve(self, choice: [GroupId], at: Size) -> (List<GroupId>, List<GroupId>) {
+  proved require every group in choice { group < @count() }
+  proved require at < choice.size and @requests(choice[at]).size > 1 and @are_checked(choice, -1)
+  claim @are_within(result.0, choice) and @are_checked(result.0, at)
+  claim @are_within(result.1, choice) and @are_checked(result.1, at)
+  claim every chosen: List<Request> {
+    if @can_choose(chosen, choice) {
+      @can_choose(chosen, result.0) or @can_choose(chosen, result.1)
+    }
+  }
+
+  claim tree_size(@request_count(result.0)) + tree_size(@request_count(result.1))
+    < tree_size(@request_count(choice))
+
+  :halves(left, right) = @groups[choice[at]].members else never
+  var with_left = copy choice, with_right = copy choice
+  with_left[at] = left
+  with_right[at] = right
+  proof fewer_requests_take_under_half(@request_count(with_left), @request_count(choice))
+  proof fewer_requests_take_under_half(@request_count(with_right), @request_count(choice))
+  (with_left, with_right)
+}
+
 // Taking the smallest settles one group before the next, starting with the one that has least
 // choice.
 fn Groups.smallest_to_halve(self, choice: [GroupId]) -> Size? {
+  proved require every group in choice { group < @count() }
+  claim if result is some(at) {
+    at < choice.size and @requests(choice[at]).size > 1
+  } else {
+    every group in choice { @requests(group).size == 1 }
+  }
+
   var smallest: Size? = none
   for at, group in choice {
     size = @groups[group].size
@@ -193,19 +257,71 @@ fn Groups.smallest_to_halve(self, choice: [GroupId]) -> Size? {
 }
 
 fn Groups.is_apart_from_any(self, choice: [GroupId], at: Size) -> Bool {
+  proved require at < choice.size and every group in choice { group < @count() }
+  claim if result {
+    every chosen: List<Request> { not @can_choose(chosen, choice) }
+  }
+
+  claim if not result and @are_checked(choice, at) { @are_checked(choice, -1) }
+
   for other_at, other in choice {
-    if other_at != at and @are_apart(@groups[choice[at]], @groups[other]) { return true }
+    if other_at != at and @are_apart(choice[at], other) { return true }
   }
 
   false
 }
 
-fn Groups.are_apart(self, a: Group, b: Group) -> Bool {
+fn Groups.are_apart(self, first: GroupId, second: GroupId) -> Bool {
+  proved require first < @count() and second < @count()
+  claim if result {
+    every a in @requests(first) {
+      every b in @requests(second) { not can_wait_together(@timeline, a, b) }
+    }
+  }
+
+  claim result or (@is_checked(first, second) and @is_checked(second, first))
+
+  a = @groups[first]
+  b = @groups[second]
+  prove every ours in a.requests {
+    every theirs in b.requests {
+      if a.guards.exclude(b.guards) or @crowds[a.crowd].is_apart_from(@crowds[b.crowd]) {
+        not can_wait_together(@timeline, ours, theirs)
+      }
+    }
+  } by {
+    guards.exclusion_follows_the_rule(a.guards, b.guards, ours.held, theirs.held)
+    crowds.apartness_follows_the_rule(
+      @crowds[a.crowd],
+      @crowds[b.crowd],
+      ours.task,
+      theirs.task,
+      @timeline,
+    )
+  }
+
+  proof {
+    ours = a.requests[0]
+    theirs = b.requests[0]
+    guards.exclusion_follows_the_rule(a.guards, b.guards, ours.held, theirs.held)
+    crowds.apartness_follows_the_rule(
+      @crowds[a.crowd],
+      @crowds[b.crowd],
+      ours.task,
+      theirs.task,
+      @timeline,
+    )
+    deadlocks.waiting_together_is_mutual(@timeline, ours, theirs)
+  }
+
   a.guards.exclude(b.guards) or @crowds[a.crowd].is_apart_from(@crowds[b.crowd])
 }
 
-fn Groups.task_of(self, group: GroupId) -> TaskId {
-  :request_by(task) = @groups[group].members else panic("it's a group of one request")
+pub fn Groups.task_of(self, group: GroupId) -> TaskId {
+  proved require @requests(group).size == 1
+  claim result == @requests(group)[0].task
+
+  :request_by(task) = @groups[group].members else never
   task
 }
 
@@ -220,4 +336,58 @@ pub spec fn Groups.extends(self, earlier: Groups) -> Bool {
   identical(@timeline, earlier.timeline)
     and earlier.count() <= @count()
     and every group in 0..earlier.count() { @requests(group) == earlier.requests(group) }
+}
+
+// Whether these requests, one from each group, could all be waiting.
+pub spec fn Groups.can_choose(self, chosen: [Request], groups: [GroupId]) -> Bool {
+  chosen.size == groups.size
+    and can_all_wait(@timeline, chosen)
+    and every at, group in groups { @requests(group).has(chosen[at]) }
+}
+
+// The same, where each request is given as a group of its own.
+pub spec fn Groups.is_pick_from(self, picked: [GroupId], groups: [GroupId]) -> Bool {
+  @are_within(picked, groups)
+    and @are_checked(picked, -1)
+    and every group in picked { @requests(group).size == 1 }
+}
+
+// Whether each part has only requests of the group at the same position.
+pub spec fn Groups.are_within(self, parts: [GroupId], groups: [GroupId]) -> Bool {
+  parts.size == groups.size and every at, part in parts {
+    part < @count() and every request in @requests(part) { @requests(groups[at]).has(request) }
+  }
+}
+
+// Whether every two groups are checked, leaving out the one at `unchecked`, which is -1 for none.
+pub spec fn Groups.are_checked(self, groups: [GroupId], unchecked: Int) -> Bool {
+  every i in 0..groups.size {
+    every j in 0..groups.size {
+      i == j or i == unchecked or j == unchecked or @is_checked(groups[i], groups[j])
+    }
+  }
+}
+
+// Two groups of one request each have to be able to wait together. Larger ones are checked again as
+// they're halved.
+pub spec fn Groups.is_checked(self, a: GroupId, b: GroupId) -> Bool {
+  @requests(a).size != 1
+    or @requests(b).size != 1
+    or can_wait_together(@timeline, @requests(a)[0], @requests(b)[0])
+}
+
+spec fn Groups.request_count(self, groups: [GroupId]) -> Int {
+  groups.sum(group => @requests(group).size)
+}
+
+// The most choices that narrowing may try, for groups that have this many requests in all.
+spec fn tree_size(request_count: Int) -> Int {
+  claim result >= 1
+
+  if request_count <= 0 { 1 } else { 1 + 2 * tree_size(request_count - 1) }
+}
+
+proof fn fewer_requests_take_under_half(fewer: Int, more: Int) {
+  require 0 <= fewer < more
+  claim 2 * tree_size(fewer) < tree_size(more)
 }

@@ -20,7 +20,7 @@ fn picked(requests: [List<(Int, Int)>]) -> List<TaskId>? {
     })
 
     path.push(groups.add_union(parts))
-    tasks = try groups.pick(path)
+    tasks = (try groups.pick(path)).map(picked => groups.task_of(picked))
   }
 
   tasks

@@ -103,6 +103,6 @@ pub fn Links.link(self, id: LinkId) -> Link { @entries[id].link }
 // Gives each link of a path a task, so that all of them could be waiting at once, if that can be
 // done. It must have been done for the path without its last link.
 pub fn Links.with_tasks(self, path: [LinkId]) -> List<Step>? {
-  tasks = try @groups.pick(path.map(id => @entries[id].group))
-  List.filled_by(path.size, at => Step { task: tasks[at], link: @link(path[at]) })
+  picked = try @groups.pick(path.map(id => @entries[id].group))
+  List.filled_by(path.size, at => Step { task: @groups.task_of(picked[at]), link: @link(path[at]) })
 }
