@@ -4,6 +4,7 @@ pub module
 
 part src/terms
 
+import ./src/deadlocks { is_deadlock, is_simple }
 import ./src/holdings { Holdings }
 import ./src/links { Links }
 import ./src/lock_graph { LockGraph, comes_before }
@@ -62,6 +63,7 @@ pub type Recorder {
   claim every task: TaskId { @timeline.knows(task) == (task < @tasks.count()) }
   claim every request in @requests {
     request.task < @tasks.count()
+      and request.is_valid(@locks.count())
       and @can_name(request.wanted)
       and every held in request.held { @can_name(held) }
   }
@@ -193,6 +195,7 @@ pub fn Recorder.release(edit self, task: Str, lock: Str) fails TraceError {
 
 // Judges all that has been recorded so far. Recording can go on afterward.
 pub fn Recorder.analyze(self, max_length: CycleLength) -> Verdict {
+  claim if result is :suspects(cycles) { @are_suspects(cycles, max_length) }
   claim if result is :order(order) { @lists_each_lock_once(order) }
   claim if result is :order(order) {
     every request in @requests {
@@ -209,7 +212,16 @@ pub fn Recorder.analyze(self, max_length: CycleLength) -> Verdict {
   }
 }
 
-fn Recorder.judge_cycles(self, nestings: LockGraph, example: Cycle, max_length: Int) -> Verdict {
+fn Recorder.judge_cycles(
+  self,
+  nestings: LockGraph,
+  example: Cycle,
+  max_length: CycleLength,
+) -> Verdict {
+  proved require nestings.lock_count() == @locks.count()
+  claim result is not :order(_)
+  claim if result is :suspects(cycles) { @are_suspects(cycles, max_length) }
+
   cyclic = Links.of(@requests, @timeline, nestings.components())
   suspects = search.find_suspects(cyclic, min(max_length, cyclic.length_bound))
   if not suspects.is_empty() { return :suspects(suspects.map(steps => @name_cycle(steps))) }
@@ -232,6 +244,8 @@ fn Recorder.name_locks(self, order: [LockId]) -> List<Text> {
 }
 
 fn Recorder.name_cycle(self, steps: [Step]) -> Cycle {
+  claim @shows(result, steps)
+
   participants = steps.map(step => Participant {
     task: @tasks.name(step.task),
     holds: @name_hold(step.link.held),

@@ -1,7 +1,7 @@
 // What a possible deadlock is, in the words of SPEC.md and NOTES.md. The claims judge the analysis
 // by these terms, so they must call none of its code.
 
-import ./locks { Hold, Request, TaskId }
+import ./locks { Hold, Request, Step, TaskId }
 import ./timeline { RunId, Timeline }
 
 // Whether two tasks couldn't both have these, or one would wait for the other's.
@@ -45,4 +45,49 @@ pub spec fn can_all_wait(timeline: Timeline, requests: [Request]) -> Bool {
       i == j or can_wait_together(timeline, requests[i], requests[j])
     }
   }
+}
+
+// Whether one of these requests had just this task, and these locks, modes and sites.
+pub spec fn is_recorded(step: Step, requests: Set<Request>) -> Bool {
+  requests.has(step.request) and step.task == step.request.task and step.request.makes(step.link)
+}
+
+pub spec fn can_all_be_reached(timeline: Timeline, steps: [Step]) -> Bool {
+  every i in 0..steps.size {
+    every j in 0..steps.size {
+      i == j or can_wait_together(timeline, steps[i].request, steps[j].request)
+    }
+  }
+}
+
+// Each waits for the next, and the last for the first.
+pub spec fn closes(cycle: [Step]) -> Bool {
+  cycle.size >= 2
+    and clash(cycle[cycle.size - 1].link.wanted, cycle[0].link.held)
+    and every at in 1..cycle.size { clash(cycle[at - 1].link.wanted, cycle[at].link.held) }
+}
+
+// A cycle of recorded requests that different tasks could enter together.
+pub spec fn is_deadlock(cycle: [Step], requests: Set<Request>, timeline: Timeline) -> Bool {
+  closes(cycle)
+    and can_all_be_reached(timeline, cycle)
+    and every step in cycle { is_recorded(step, requests) }
+}
+
+// Whether it passes through each lock once, or else has just two steps.
+pub spec fn is_simple(cycle: [Step]) -> Bool {
+  cycle.size == 2 or cycle.all_distinct(step => step.link.wanted.lock)
+}
+
+pub proof fn may_start_anywhere(
+  cycle: [Step],
+  first: Int,
+  requests: Set<Request>,
+  timeline: Timeline,
+) {
+  require 0 <= first < cycle.size
+
+  spec turned = cycle[first..] + cycle[..first]
+  claim if is_deadlock(cycle, requests, timeline) { is_deadlock(turned, requests, timeline) }
+  claim if is_simple(cycle) { is_simple(turned) }
 }

@@ -7,7 +7,7 @@ import ./crowds { Crowd }
 
 import ./deadlocks { can_all_wait, can_wait_together }
 import ./guards { Guards }
-import ./locks { Hold, Request, TaskId }
+import ./locks { Hold, Link, Request, Step, TaskId }
 import ./timeline { Timeline }
 
 pub type GroupId = Size
@@ -317,12 +317,15 @@ fn Groups.are_apart(self, first: GroupId, second: GroupId) -> Bool {
   a.guards.exclude(b.guards) or @crowds[a.crowd].is_apart_from(@crowds[b.crowd])
 }
 
-pub fn Groups.task_of(self, group: GroupId) -> TaskId {
+// The link, as made by a group's only request.
+pub fn Groups.step(self, group: GroupId, link: Link) -> Step {
   proved require @requests(group).size == 1
-  claim result == @requests(group)[0].task
+  claim result.link == link
+    and result.request == @requests(group)[0]
+    and result.task == result.request.task
 
   :request_by(task) = @groups[group].members else never
-  task
+  Step { task, link, request: proof_only(@requests(group)[0]) }
 }
 
 pub spec fn Groups.count(self) -> Int { @groups.size }

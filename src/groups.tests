@@ -10,6 +10,9 @@ fn staggered() -> Timeline {
   timeline
 }
 
+const any_hold = Hold { lock: 99, mode: :exclusive, site: 0 }
+const any_link = Link { held: any_hold, wanted: any_hold }
+
 // Picks from groups of requests, each of which is a task and the lock that it holds.
 fn picked(requests: [List<(Int, Int)>]) -> List<TaskId>? {
   var groups = Groups.new(proof_only(staggered())), path = List<GroupId>(), tasks = List<TaskId>()
@@ -20,7 +23,7 @@ fn picked(requests: [List<(Int, Int)>]) -> List<TaskId>? {
     })
 
     path.push(groups.add_union(parts))
-    tasks = (try groups.pick(path)).map(picked => groups.task_of(picked))
+    tasks = (try groups.pick(path)).map(picked => groups.step(picked, any_link).task)
   }
 
   tasks

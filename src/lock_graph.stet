@@ -29,7 +29,12 @@ pub fn LockGraph.of(lock_count: Size, requests: Set<Request>) -> LockGraph {
       invariant every pair, _ in before { examples.has(pair) }
       invariant every done in request.held[..at] { examples.has((request.wanted.lock, done.lock)) }
 
-      step = Step { task: request.task, link: Link { held, wanted: request.wanted } }
+      step = Step {
+        task: request.task,
+        link: Link { held, wanted: request.wanted },
+        request: proof_only(request),
+      }
+
       _ = examples.get_or_insert((request.wanted.lock, held.lock), step)
     }
   }
@@ -71,7 +76,11 @@ pub fn LockGraph.order(self) -> Ordering {
 }
 
 // A number for each lock, which it shares with the locks that are on a cycle with it.
-pub fn LockGraph.components(self) -> List<u32> { @earlier.strongly_connected_components().labels }
+pub fn LockGraph.components(self) -> List<u32> {
+  claim result.size == @lock_count()
+
+  @earlier.strongly_connected_components().labels
+}
 
 fn LockGraph.shortest_cycle_through(self, lock: LockId) -> List<Step> {
   path = @earlier.shortest_path(lock, other => other == lock) else panic("the lock is on a cycle")

@@ -19,8 +19,8 @@ pub data Link { held: Hold, wanted: Hold }
 // The only way to wait for a lock that's already held is to want a shared one exclusively.
 pub fn Link.is_upgrade(self) -> Bool { @held.lock == @wanted.lock }
 
-// A link, with a task that was seen to make it.
-pub data Step { task: TaskId, link: Link }
+// A link, with a task that was seen to make it, and the request in which it did.
+pub data Step { task: TaskId, link: Link, request: ProofOnly<Request> }
 
 // Whether a task that has a lock in one mode keeps out a task that wants it in the other.
 pub fn conflicts(a: Mode, b: Mode) -> Bool {
@@ -32,4 +32,14 @@ pub fn conflicts(a: Mode, b: Mode) -> Bool {
 // Whether a task with this hold already has all that `wanted` would give it.
 pub fn Hold.covers(self, wanted: Hold) -> Bool {
   @lock == wanted.lock and (@mode is :exclusive or wanted.mode is :shared)
+}
+
+// Whether it's a wait, and names only locks that are numbered below `lock_count`.
+pub spec fn Request.is_valid(self, lock_count: Int) -> Bool {
+  @wanted.lock < lock_count
+    and every hold in @held { hold.lock < lock_count and not hold.covers(@wanted) }
+}
+
+pub spec fn Request.makes(self, link: Link) -> Bool {
+  @wanted == link.wanted and @held.has(link.held)
 }

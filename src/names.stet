@@ -7,7 +7,7 @@ pub fn Names.new() -> Names { Names {} }
 pub fn Names.count(self) -> Size { @names.size }
 
 pub fn Names.name(self, id: Size) -> Str {
-  claim @peek(result) == id
+  claim @stands_for(id, result)
 
   @names.key_at(id)
 }
@@ -35,3 +35,5 @@ pub spec fn Names.extends(self, earlier: Names) -> Bool {
   earlier.names.size <= @names.size
     and every id in 0..earlier.names.size { @names.key_at(id) == earlier.names.key_at(id) }
 }
+
+pub spec fn Names.stands_for(self, id: Int, name: Str) -> Bool { @has(name) and @peek(name) == id }

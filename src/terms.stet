@@ -107,3 +107,34 @@ spec fn Recorder.holds_agree_apart_from(self, task: Str, lock: Str, earlier: Rec
 spec fn Recorder.lists_each_lock_once(self, order: [Text]) -> Bool {
   order.size == @locks.count() and every lock: Text { order.has(lock) == @locks.has(lock) }
 }
+
+// Whether there are some, and each shows a deadlock that's within the length.
+spec fn Recorder.are_suspects(self, cycles: [Cycle], max_length: Int) -> Bool {
+  cycles.size > 0 and every cycle in cycles {
+    any steps: List<Step> {
+      @shows(cycle, steps)
+        and @could_deadlock(steps)
+        and is_simple(steps)
+        and steps.size <= max_length
+    }
+  }
+}
+
+spec fn Recorder.could_deadlock(self, steps: [Step]) -> Bool {
+  is_deadlock(steps, @requests, @timeline)
+}
+
+// Whether the cycle is these steps, in the user's own names.
+spec fn Recorder.shows(self, cycle: Cycle, steps: [Step]) -> Bool {
+  cycle.participants.size == steps.size and every at, one in cycle.participants {
+    @tasks.stands_for(steps[at].task, one.task)
+      and @shows_hold(one.holds, steps[at].link.held)
+      and @shows_hold(one.wants, steps[at].link.wanted)
+  }
+}
+
+spec fn Recorder.shows_hold(self, shown: Acquisition, hold: Hold) -> Bool {
+  @locks.stands_for(hold.lock, shown.lock)
+    and shown.mode == hold.mode
+    and @sites.stands_for(hold.site, shown.site)
+}
