@@ -219,6 +219,10 @@ fn Recorder.judge_cycles(
   max_length: CycleLength,
 ) -> Verdict {
   proved require nestings.lock_count() == @locks.count()
+  proved require every request in @requests {
+    every held in request.held { nestings.nests(held.lock, request.wanted.lock) }
+  }
+
   claim result is not :order(_)
   claim if result is :suspects(cycles) { @are_suspects(cycles, max_length) }
 

@@ -91,3 +91,40 @@ pub proof fn may_start_anywhere(
   claim if is_deadlock(cycle, requests, timeline) { is_deadlock(turned, requests, timeline) }
   claim if is_simple(cycle) { is_simple(turned) }
 }
+
+// Whether no lock is wanted under one with a higher number in `components`.
+pub spec fn never_descends(requests: Set<Request>, components: [u32]) -> Bool {
+  every request in requests {
+    request.is_valid(components.size)
+      and every held in request.held { components[held.lock] <= components[request.wanted.lock] }
+  }
+}
+
+pub spec fn stays_in_one_component(cycle: [Step], components: [u32]) -> Bool {
+  every step in cycle {
+    max(step.link.held.lock, step.link.wanted.lock) < components.size
+      and cycle[0].link.held.lock < components.size
+      and components[step.link.held.lock] == components[cycle[0].link.held.lock]
+      and components[step.link.wanted.lock] == components[cycle[0].link.held.lock]
+  }
+}
+
+// Numbers that never descend can only come back to where they started by staying level.
+pub proof fn deadlock_stays_level(
+  cycle: [Step],
+  requests: Set<Request>,
+  timeline: Timeline,
+  components: [u32],
+) {
+  require is_deadlock(cycle, requests, timeline) and never_descends(requests, components)
+  claim stays_in_one_component(cycle, components)
+
+  levels = cycle.map(step => Int(components[step.link.held.lock]))
+  prove every at in 1..levels.size { levels[at - 1] <= levels[at] }
+  rises_throughout(levels)
+}
+
+proof fn rises_throughout(levels: [Int]) {
+  require every at in 1..levels.size { levels[at - 1] <= levels[at] }
+  claim every level in levels { levels[0] <= level <= levels[levels.size - 1] }
+}

@@ -1,9 +1,12 @@
 // The links that lie on some cycle of locks, each with the group of requests that made it.
 
-import ./deadlocks { can_all_be_reached, is_recorded }
+import ./deadlocks {
+  can_all_be_reached, is_deadlock, is_recorded, is_simple, never_descends, share_a_guard,
+  stays_in_one_component,
+}
 import ./groups { GroupId, Groups }
 import ./guards { Guards }
-import ./locks { Link, Request, Step, TaskId }
+import ./locks { Hold, Link, Request, Step, TaskId }
 import ./timeline { Timeline }
 
 // Links are numbered in the order that they were first seen.
@@ -49,13 +52,21 @@ type Entry { link: Link, group: GroupId }
 
 // Locks that lie on a cycle together have the same number in `components`.
 pub fn Links.of(requests: Set<Request>, timeline: Timeline, components: [u32]) -> Links {
-  proved require every request in requests {
-    timeline.knows(request.task) and request.is_valid(components.size)
-  }
-
+  proved require every request in requests { timeline.knows(request.task) }
+  proved require never_descends(requests, components)
+    and every component in components { component < components.size }
   claim identical(result.requests, requests) and identical(result.timeline(), timeline)
 
-  candidates = without_globally_guarded(on_cycles(requests, components), components)
+  // Nothing that a deadlock needs is left out.
+  claim every cycle: List<Step> {
+    if is_deadlock(cycle, requests, timeline) {
+      (every step in cycle { result.has(step) })
+        and (cycle.size <= result.length_bound or not is_simple(cycle))
+    }
+  }
+
+  candidates = find_candidates(requests, components, proof_only(timeline))
+  bound = length_bound(candidates, components)
   var groups = Groups.new(proof_only(timeline))
   sightings = find_sightings(candidates, components, timeline, edit groups)
   spec singles = groups
@@ -64,7 +75,7 @@ pub fn Links.of(requests: Set<Request>, timeline: Timeline, components: [u32]) -
     entries: [],
     outgoing: List.filled(components.size, []),
     incoming: List.filled(components.size, []),
-    length_bound: length_bound(candidates, components),
+    length_bound: bound,
     requests: proof_only(requests),
   }
 
@@ -72,11 +83,58 @@ pub fn Links.of(requests: Set<Request>, timeline: Timeline, components: [u32]) -
     invariant links.groups.extends(singles)
       and links.outgoing.size == components.size
       and identical(links.requests, requests)
+    invariant links.length_bound == bound
+    invariant every done, its_sightings in sightings {
+      _rest.has(done)
+        or every (_, part) in its_sightings { links.lists(done, singles.requests(part)[0]) }
+    }
 
     links.add(link, by_task.sorted().map(((_, part)) => part))
   }
 
+  prove every cycle: List<Step> {
+    if are_candidates(cycle, candidates, components) {
+      every step in cycle { links.has(step) }
+    }
+  } by {
+    prove every step in cycle { links.has(step) } by {
+      prove are_all_sighted(step.request, step.request.held.size, components, sightings, singles)
+      prove step.link == Link { held: step.link.held, wanted: step.request.wanted }
+      prove sightings.get(step.link) is some(by_task)
+        and any (_, part) in by_task { singles.requests(part) == [step.request] }
+    }
+  }
+
   links
+}
+
+// The requests that may be part of a deadlock.
+fn find_candidates(
+  requests: Set<Request>,
+  components: [u32],
+  timeline: ProofOnly<Timeline>,
+) -> List<read Request> {
+  proved require never_descends(requests, components)
+  claim every request in result { requests.has(request) }
+  claim every cycle: List<Step> {
+    if is_deadlock(cycle, requests, timeline) { are_candidates(cycle, result, components) }
+  }
+
+  cyclic = on_cycles(requests, components)
+  spec before = cyclic
+  candidates = without_globally_guarded(cyclic, components)
+  prove every cycle: List<Step> {
+    if is_deadlock(cycle, requests, timeline) { are_candidates(cycle, candidates, components) }
+  } by {
+    deadlocks.deadlock_stays_level(cycle, requests, timeline, components)
+    prove every step in cycle { before.has(step.request) }
+    prove every at in 0..cycle.size { candidates.has(cycle[at].request) } by {
+      other = cycle[if at == 0 { 1 } else { 0 }]
+      prove not share_a_guard(cycle[at].request.held, other.request.held)
+    }
+  }
+
+  candidates
 }
 
 // Adds a group for each request, and lists those that made each link, with their tasks.
@@ -92,14 +150,25 @@ fn find_sightings(
   }
 
   claim groups.extends(old groups) and are_sightings_in(result, requests, groups)
+  claim every request in requests {
+    are_all_sighted(request, request.held.size, components, result, groups)
+  }
 
   var sightings = Map<Link, List<(Int, GroupId)>>()
-  for request in requests {
+  for at, request in requests {
     invariant groups.extends(old groups) and are_sightings_in(sightings, requests, groups)
+    invariant every done in requests[..at] {
+      are_all_sighted(done, done.held.size, components, sightings, groups)
+    }
 
     group = groups.add(request, timeline)
-    for held in request.held {
+    for held_at, held in request.held {
       invariant are_sightings_in(sightings, requests, groups)
+      invariant every done in requests[..at] {
+        are_all_sighted(done, done.held.size, components, sightings, groups)
+      }
+
+      invariant are_all_sighted(request, held_at, components, sightings, groups)
 
       if components[held.lock] != components[request.wanted.lock] { continue }
       sightings.get_or_insert(Link { held, wanted: request.wanted }, []).push((request.task, group))
@@ -125,13 +194,24 @@ fn Links.add(edit self, link: Link, parts: [GroupId]) {
     and identical(@requests, old @requests)
     and @length_bound == old @length_bound
 
+  claim every part in parts { @lists(link, (old @groups).requests(part)[0]) }
+  claim every other: Link, request: Request {
+    if (old self).lists(other, request) { @lists(other, request) }
+  }
+
   @outgoing[link.held.lock].push(@entries.size)
   @incoming[link.wanted.lock].push(@entries.size)
   @entries.push(Entry { link, group: @groups.add_union(parts) })
 }
 
 fn on_cycles(requests: Set<Request>, components: [u32]) -> List<read Request> {
+  proved require every request in requests { request.is_valid(components.size) }
   claim every request in result { requests.has(request) }
+  claim every request in requests {
+    if any held in request.held { components[held.lock] == components[request.wanted.lock] } {
+      result.has(request)
+    }
+  }
 
   var kept = List<read Request>()
   for request in requests {
@@ -148,33 +228,92 @@ fn without_globally_guarded(
   take requests: List<read Request>,
   components: [u32],
 ) -> List<read Request> {
+  proved require every request in requests { request.wanted.lock < components.size }
   claim every request in result { requests.has(request) }
-
-  var common = Map<u32, Guards>()
-  for request in requests {
-    guards = Guards.of(request.held)
-    edit so_far = common.get_or_insert(components[request.wanted.lock], guards)
-    so_far = so_far.common_with(guards)
+  claim every request in requests {
+    result.has(request) or every other in requests {
+      components[other.wanted.lock] != components[request.wanted.lock]
+        or share_a_guard(request.held, other.held)
+    }
   }
 
-  requests.retain(
-    request => not Guards.of(request.held).exclude(common[components[request.wanted.lock]])
-  )
+  var common = Map<u32, Guards>()
+  for at, request in requests {
+    invariant every done in requests[..at] {
+      common.get(components[done.wanted.lock]) is some(shared) and shared.are_held_by(done.held)
+    }
+
+    own = Guards.of(request.held)
+    edit so_far = common.get_or_insert(components[request.wanted.lock], own)
+    so_far = so_far.common_with(own)
+  }
+
+  requests.retain(request => not is_guarded_by(request, common[components[request.wanted.lock]]))
   requests
+}
+
+fn is_guarded_by(request: Request, common: Guards) -> Bool {
+  claim every held: List<Hold> {
+    if result and common.are_held_by(held) { share_a_guard(request.held, held) }
+  }
+
+  own = Guards.of(request.held)
+  prove every held: List<Hold> {
+    if own.exclude(common) and common.are_held_by(held) { share_a_guard(request.held, held) }
+  } by {
+    guards.exclusion_follows_the_rule(own, common, request.held, held)
+  }
+
+  own.exclude(common)
 }
 
 // A suspect stays in one component, and each of its links needs a task of its own. Each needs a
 // lock of its own too, except that two upgrades make do with one.
 fn length_bound(requests: [read Request], components: [u32]) -> Size {
+  proved require every request in requests { request.wanted.lock < components.size }
+  proved require every component in components { component < components.size }
+  claim every cycle: List<Step> {
+    if are_candidates(cycle, requests, components) and is_simple(cycle) { cycle.size <= result }
+  }
+
   var lock_counts = List.filled(components.size, 0), tasks = Map<u32, Set<TaskId>>()
-  for component in components { lock_counts[component] += 1 }
-  for request in requests {
+  for at, component in components {
+    invariant lock_counts.size == components.size
+    invariant every label, count in lock_counts { count == locks_in(label, components, at).size }
+
+    lock_counts[component] += 1
+  }
+
+  for at, request in requests {
+    invariant every component, _ in tasks { component < components.size }
+    invariant every done in requests[..at] {
+      tasks.get(components[done.wanted.lock]) is some(its_tasks) and its_tasks.has(done.task)
+    }
+
     tasks.get_or_insert(components[request.wanted.lock], Set()).add(request.task)
   }
 
   var bound: Size = 0
   for component, its_tasks in tasks {
+    invariant every done, done_tasks in tasks {
+      _rest.has(done) or bound >= min(done_tasks.size, max(lock_counts[done], 2))
+    }
+
     bound = max(bound, min(its_tasks.size, max(lock_counts[component], 2)))
+  }
+
+  prove every cycle: List<Step> {
+    if are_candidates(cycle, requests, components) and is_simple(cycle) { cycle.size <= bound }
+  } by {
+    component = components[cycle[0].link.held.lock]
+    pigeonhole(cycle, step => step.request.task, tasks[component].keys())
+    if cycle.size != 2 {
+      pigeonhole(
+        cycle,
+        step => Int(step.link.wanted.lock),
+        locks_in(component, components, components.size),
+      )
+    }
   }
 
   bound
@@ -233,5 +372,49 @@ spec fn are_sightings_in(
         and requests.has(groups.requests(part)[0])
         and groups.requests(part)[0].makes(link)
     }
+  }
+}
+
+// Whether each link that the request makes within a component, by its first `count` holds, is
+// listed with it.
+spec fn are_all_sighted(
+  request: Request,
+  count: Int,
+  components: [u32],
+  sightings: Map<Link, List<(Int, GroupId)>>,
+  groups: Groups,
+) -> Bool {
+  every at, held in request.held {
+    if at < count and components.get(held.lock) == components.get(request.wanted.lock) {
+      sightings.get(Link { held, wanted: request.wanted }) is some(by_task)
+        and any (_, part) in by_task { groups.requests(part) == [request] }
+    }
+  }
+}
+
+// Whether the steps are made by these requests, within one component, and each by another task.
+spec fn are_candidates(cycle: [Step], requests: [read Request], components: [u32]) -> Bool {
+  cycle.size > 0
+    and stays_in_one_component(cycle, components)
+    and cycle.all_distinct(step => step.request.task)
+    and every step in cycle { requests.has(step.request) and step.request.makes(step.link) }
+}
+
+// The locks of a component, of those that are numbered below `end`.
+spec fn locks_in(component: Int, components: [u32], end: Int) -> [Int] {
+  require 0 <= end <= components.size
+  claim result.size <= end
+    and every lock in 0..end { components[lock] != component or result.has(lock) }
+
+  if end == 0 { return [] }
+  locks_in(component, components, end - 1)
+    + if components[end - 1] == component { [end - 1] } else { [] }
+}
+
+pub spec fn Links.has(self, step: Step) -> Bool { @lists(step.link, step.request) }
+
+spec fn Links.lists(self, link: Link, request: Request) -> Bool {
+  any entry in @entries {
+    entry.link == link and @groups.requests(entry.group).has(request)
   }
 }

@@ -75,11 +75,24 @@ pub fn LockGraph.order(self) -> Ordering {
   :sorted(locks.map(lock => Size(lock)))
 }
 
-// A number for each lock, which it shares with the locks that are on a cycle with it.
+// A number for each lock, which it shares with the locks that are on a cycle with it. The library
+// only tests that, and a wrong number would hide a deadlock, so what matters is checked here.
 pub fn LockGraph.components(self) -> List<u32> {
-  claim result.size == @lock_count()
+  claim result.size == @lock_count() and every component in result { component < result.size }
+  claim every held in 0..result.size {
+    every wanted in 0..result.size {
+      if @nests(held, wanted) { result[held] <= result[wanted] }
+    }
+  }
 
-  @earlier.strongly_connected_components().labels
+  labels = @earlier.strongly_connected_components().labels
+  for wanted, label in labels {
+    if @earlier.successors(wanted).any(held => labels[held] > label) {
+      panic("a component's number is above that of any other that it reaches")
+    }
+  }
+
+  labels
 }
 
 fn LockGraph.shortest_cycle_through(self, lock: LockId) -> List<Step> {
