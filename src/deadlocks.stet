@@ -90,6 +90,7 @@ pub proof fn may_start_anywhere(
   spec turned = cycle[first..] + cycle[..first]
   claim if is_deadlock(cycle, requests, timeline) { is_deadlock(turned, requests, timeline) }
   claim if is_simple(cycle) { is_simple(turned) }
+  claim (every step in cycle { turned.has(step) }) and every step in turned { cycle.has(step) }
 }
 
 // Whether no lock is wanted under one with a higher number in `components`.
@@ -127,4 +128,11 @@ pub proof fn deadlock_stays_level(
 proof fn rises_throughout(levels: [Int]) {
   require every at in 1..levels.size { levels[at - 1] <= levels[at] }
   claim every level in levels { levels[0] <= level <= levels[levels.size - 1] }
+}
+
+// A simple cycle is settled by its links, wherever it starts and whichever tasks make them.
+pub spec fn have_same_links(a: [Step], b: [Step]) -> Bool {
+  a.size == b.size and every ours in a {
+    any theirs in b { ours.link == theirs.link }
+  }
 }

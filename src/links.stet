@@ -335,7 +335,18 @@ pub fn Links.with_tasks(self, path: [LinkId]) -> List<Step>? {
     and @is_checked(path[..path.size - 1])
   claim if result is some(steps) { @is_checked(path) and @gives_tasks(steps, path) }
 
-  picked = try @groups.pick(path.map(id => @entries[id].group))
+  claim every cycle: List<Step> {
+    if @leads_into(path, cycle) and can_all_be_reached(@timeline(), cycle) { result is not none }
+  }
+
+  groups = path.map(id => @entries[id].group)
+  prove every cycle: List<Step> {
+    if @leads_into(path, cycle) and can_all_be_reached(@timeline(), cycle) {
+      @groups.can_choose(cycle[..path.size].map(step => step.request), groups)
+    }
+  }
+
+  picked = try @groups.pick(groups)
   List.filled_by(path.size, at => @groups.step(picked[at], @link(path[at])))
 }
 
@@ -411,10 +422,24 @@ spec fn locks_in(component: Int, components: [u32], end: Int) -> [Int] {
     + if components[end - 1] == component { [end - 1] } else { [] }
 }
 
-pub spec fn Links.has(self, step: Step) -> Bool { @lists(step.link, step.request) }
+pub spec fn Links.has(self, step: Step) -> Bool {
+  any id in 0..@count() { @stands_for(id, step) }
+}
 
 spec fn Links.lists(self, link: Link, request: Request) -> Bool {
   any entry in @entries {
     entry.link == link and @groups.requests(entry.group).has(request)
   }
+}
+
+// Whether the step is that link, as made by one of the requests in its group.
+pub spec fn Links.stands_for(self, id: Int, step: Step) -> Bool {
+  0 <= id < @count()
+    and @entries[id].link == step.link
+    and @groups.requests(@entries[id].group).has(step.request)
+}
+
+// Whether the cycle starts with the path's links.
+pub spec fn Links.leads_into(self, path: [LinkId], cycle: [Step]) -> Bool {
+  path.size <= cycle.size and every at, id in path { @stands_for(id, cycle[at]) }
 }

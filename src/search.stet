@@ -3,7 +3,9 @@
 // A cycle either passes through each of its locks once, or is two readers upgrading one lock. Any
 // other has a shorter one of those inside it.
 
-import ./deadlocks { is_deadlock, is_simple }
+part proofs/search
+
+import ./deadlocks { have_same_links, is_deadlock, is_simple }
 import ./links { LinkId, Links }
 import ./locks { Link, LockId, Step, conflicts }
 
@@ -16,22 +18,74 @@ pub fn find_suspects(links: Links, max_length: Size) -> List<List<Step>> {
     is_suspect(links, cycle) and cycle.size <= max(max_length, 2)
   }
 
-  var suspects = List<Suspect>(), is_done = List.filled(links.outgoing.size, false)
-  for start in busiest_first(links) {
-    invariant are_suspects(links, suspects, max(max_length, 2))
+  claim every cycle: List<Step> {
+    if is_wanted(links, cycle, max_length) {
+      any found in result { have_same_links(cycle, found) }
+    }
+  }
 
-    suspects.append(rival_upgrades(links, start))
-    suspects.append(cycles_through(links, start, is_done, max_length))
+  var suspects = List<Suspect>(), is_done = List.filled(links.outgoing.size, false)
+  starts = busiest_first(links)
+  for at, start in starts {
+    invariant are_suspects(links, suspects, max(max_length, 2))
+    invariant is_done.size == links.outgoing.size and every done in starts[..at] { is_done[done] }
+    invariant every cycle: List<Step> {
+      if is_wanted(links, cycle, max_length) { avoids(cycle, is_done) or includes(suspects, cycle) }
+    }
+
+    suspects.append(suspects_at(links, start, is_done, max_length))
     is_done[start] = true
+  }
+
+  prove every cycle: List<Step> {
+    if is_wanted(links, cycle, max_length) { includes(suspects, cycle) }
+  } by {
+    prove links.has(cycle[0])
+    prove starts.has(cycle[0].link.held.lock)
   }
 
   suspects.sort_by(suspect => (suspect.path.size, suspect.path[..]))
   suspects.map(suspect => suspect.steps)
 }
 
+// The suspects in which `start` is held, and no lock that's done.
+fn suspects_at(links: Links, start: LockId, is_done: [Bool], max_length: Size) -> List<Suspect> {
+  proved require start < links.outgoing.size and is_done.size == links.outgoing.size
+  claim are_suspects(links, result, max(max_length, 2))
+  claim every cycle: List<Step> {
+    if is_wanted(links, cycle, max_length)
+        and avoids(cycle, is_done)
+        and any step in cycle { step.link.held.lock == start } {
+      includes(result, cycle)
+    }
+  }
+
+  var suspects = rival_upgrades(links, start)
+  suspects.append(cycles_through(links, start, is_done, max_length))
+  prove every cycle: List<Step> {
+    if is_wanted(links, cycle, max_length)
+        and avoids(cycle, is_done)
+        and any step in cycle { step.link.held.lock == start } {
+      includes(suspects, cycle)
+    }
+  } by {
+    first = cycle.find_where(step => step.link.held.lock == start) else 0
+    turned = cycle[first..] + cycle[..first]
+    deadlocks.may_start_anywhere(cycle, first, links.requests, links.timeline())
+    prove is_wanted(links, turned, max_length)
+      and avoids(turned, is_done)
+      and turned[0].link.held.lock == start
+    is_rivals_or_due(links, turned, is_done, max_length)
+    prove includes(suspects, turned)
+  }
+
+  suspects
+}
+
 // A lock that's done is left out of later searches, so it pays to be rid of the busy ones early.
 fn busiest_first(links: Links) -> List<LockId> {
   claim every lock in result { lock < links.outgoing.size }
+  claim every lock, outgoing in links.outgoing { outgoing.is_empty() or result.has(lock) }
 
   var starts = List<LockId>()
   for lock, outgoing in links.outgoing {
@@ -46,18 +100,41 @@ fn busiest_first(links: Links) -> List<LockId> {
 fn rival_upgrades(links: Links, lock: LockId) -> List<Suspect> {
   proved require lock < links.outgoing.size
   claim are_suspects(links, result, 2)
+  claim every cycle: List<Step> {
+    if are_rivals(links, cycle, lock) { includes(result, cycle) }
+  }
 
   upgrades = links.outgoing[lock].filter(id => links.link(id).is_upgrade())
   var suspects = List<Suspect>()
   prove every id in upgrades { upgrades_lock(links, id, lock) }
+  prove every id in 0..links.count() {
+    if upgrades_lock(links, id, lock) { upgrades.has(id) }
+  } by {
+    prove links.outgoing[lock].has(id)
+  }
+
   for at, first in upgrades {
     invariant are_suspects(links, suspects, 2)
-
-    for second in upgrades[at..] {
-      invariant are_suspects(links, suspects, 2)
-
-      if as_rivals(links, first, second) is some(suspect) { suspects.push(suspect) }
+    invariant every i in 0..at {
+      every j in i..upgrades.size { has_tried(links, upgrades[i], upgrades[j], suspects) }
     }
+
+    for next in at..upgrades.size {
+      invariant are_suspects(links, suspects, 2)
+      invariant every i in 0..at {
+        every j in i..upgrades.size { has_tried(links, upgrades[i], upgrades[j], suspects) }
+      }
+
+      invariant every j in at..next { has_tried(links, first, upgrades[j], suspects) }
+
+      if as_rivals(links, first, upgrades[next]) is some(suspect) { suspects.push(suspect) }
+    }
+  }
+
+  prove every cycle: List<Step> {
+    if are_rivals(links, cycle, lock) { includes(suspects, cycle) }
+  } by {
+    rivals_were_tried(links, cycle, lock, upgrades, suspects)
   }
 
   suspects
@@ -68,6 +145,19 @@ fn as_rivals(links: Links, first: LinkId, second: LinkId) -> Suspect? {
     and links.link(first).is_upgrade()
     and upgrades_lock(links, second, links.link(first).held.lock)
   claim if result is some(suspect) { is_suspect(links, suspect.steps) and suspect.steps.size == 2 }
+  claim every cycle: List<Step> {
+    if is_pair(links, first, second, cycle) {
+      result is some(suspect) and have_same_links(cycle, suspect.steps)
+    }
+  }
+
+  prove every cycle: List<Step> {
+    if is_pair(links, first, second, cycle) {
+      links.leads_into([first, second], cycle)
+        or (links.leads_into([first, second], [cycle[1], cycle[0]])
+          and deadlocks.can_all_be_reached(links.timeline(), [cycle[1], cycle[0]]))
+    }
+  }
 
   steps = try links.with_tasks([first, second])
   prove deadlocks.closes(steps)
@@ -79,14 +169,22 @@ fn as_rivals(links: Links, first: LinkId, second: LinkId) -> Suspect? {
 fn cycles_through(links: Links, start: LockId, is_done: [Bool], max_length: Size) -> List<Suspect> {
   proved require start < links.outgoing.size and is_done.size == links.outgoing.size
   claim are_suspects(links, result, max_length)
+  claim every cycle: List<Step> {
+    if is_due(links, cycle, start, is_done, max_length) { includes(result, cycle) }
+  }
 
-  distances = distances_to(links, start, is_done, max_length - 1)
-  closing = closing_links(links, start)
-  var suspects = List<Suspect>(), path = List<LinkId>()
-  var pending = links.outgoing[start].map(id => (0, id))
+  search = Search.new(links, start, is_done, max_length)
+  var suspects = List<Suspect>(), path = List<LinkId>(), pending = List<(Int, LinkId)>()
+  push_all(edit pending, 0, links.outgoing[start])
+  prove every cycle: List<Step> {
+    if is_due(links, cycle, start, is_done, max_length) { is_pending(links, path, pending, cycle) }
+  } by {
+    prove links.has(cycle[0]) and cycle[0].link.held.lock == start
+    prove any id in links.outgoing[start] { links.stands_for(id, cycle[0]) }
+  }
+
   while pending.pop() is some((depth, id)) {
     invariant are_suspects(links, suspects, max_length)
-
     invariant is_chain(links, path)
     invariant every entry in pending {
       0 <= entry.0 <= path.size and entry.1 < links.count() and links.is_checked(path[..entry.0])
@@ -96,41 +194,119 @@ fn cycles_through(links: Links, start: LockId, is_done: [Bool], max_length: Size
       every earlier in 0..later { pending[earlier].0 <= pending[later].0 }
     }
 
-    path.truncate(depth)
-    link = links.link(id)
-    distance = distances.get(link.wanted.lock) else continue
-    if depth + 1 + distance > max_length or not can_extend(links, path, id) { continue }
+    invariant every cycle: List<Step> {
+      if is_due(links, cycle, start, is_done, max_length) {
+        includes(suspects, cycle) or is_pending(links, path, pending, cycle)
+      }
+    }
 
-    path.push(id)
-    steps = links.with_tasks(path) else continue
-    if link.wanted.lock != start {
-      lock = link.wanted.lock
-      must_close = path.size + 1 == max_length
-      push_all(
-        edit pending,
-        path.size,
-        if must_close { closing[lock][..] } else { links.outgoing[lock][..] },
-      )
-    } else if waits_for(link, steps[0].link) {
-      proof closed_chain_is_suspect(links, path, steps)
-      suspects.push(Suspect.of(path, steps))
+    path.truncate(depth)
+    match search.try_link(links, edit path, id) {
+      :dead_end => {}
+      :closed(suspect) => suspects.push(suspect)
+      :open => push_all(edit pending, path.size, search.next_links(links, path))
     }
   }
 
   suspects
 }
 
+// What a search from one lock works out before it starts.
+type Search {
+  start: LockId,
+  max_length: Size,
+  distances: Map<LockId, Int>,
+  closing: Map<LockId, List<LinkId>>,
+  is_done: ProofOnly<List<Bool>>,
+}
+
+type Outcome = dead_end | open | closed(Suspect)
+
+fn Search.new(links: Links, start: LockId, is_done: [Bool], max_length: Size) -> Search {
+  proved require start < links.outgoing.size and is_done.size == links.outgoing.size
+  claim result.start == start
+    and result.max_length == max_length
+    and result.is_done == is_done
+    and result.suits(links)
+
+  Search {
+    start,
+    max_length,
+    distances: distances_to(links, start, is_done, max_length - 1),
+    closing: closing_links(links, start),
+    is_done: proof_only(is_done),
+  }
+}
+
+// Adds the link to the path, unless that's plainly a dead end.
+fn Search.try_link(self, links: Links, edit path: List<LinkId>, id: LinkId) -> Outcome {
+  proved require @suits(links)
+    and is_chain(links, path)
+    and links.is_checked(path)
+    and id < links.count()
+  claim is_chain(links, path)
+    and (path == old path + [id] or result is :dead_end and path == old path)
+  claim if result is :open { links.is_checked(path) and @can_go_on(links, path) }
+  claim if result is :closed(suspect) {
+    is_suspect(links, suspect.steps) and suspect.steps.size <= @max_length
+  }
+
+  claim every cycle: List<Step> {
+    if is_due(links, cycle, @start, @is_done, @max_length)
+        and links.leads_into(old path + [id], cycle) {
+      result is :open or (result is :closed(suspect) and have_same_links(cycle, suspect.steps))
+    }
+  }
+
+  prove every cycle: List<Step> {
+    if is_due(links, cycle, @start, @is_done, @max_length)
+        and links.leads_into(path + [id], cycle) {
+      is_chain(links, path + [id])
+        and deadlocks.can_all_be_reached(links.timeline(), cycle)
+        and (links.link(id).wanted.lock != @start
+          or (path.size + 1 == cycle.size and waits_for(links.link(id), cycle[0].link)))
+        and @distances.get(links.link(id).wanted.lock) is some(distance)
+        and path.size + 1 + distance <= @max_length
+    }
+  } by {
+    rest_is_within_reach(links, cycle, path.size, @distances, @start, @is_done, @max_length)
+    start_of_due_cycle(links, cycle, path + [id], @start, @is_done, @max_length)
+  }
+
+  link = links.link(id)
+  distance = @distances.get(link.wanted.lock) else return :dead_end
+  if path.size + 1 + distance > @max_length or not can_extend(links, path, id) { return :dead_end }
+
+  path.push(id)
+  steps = links.with_tasks(path) else return :dead_end
+  if link.wanted.lock != @start { return :open }
+  if not waits_for(link, steps[0].link) { return :dead_end }
+  proof closed_chain_is_suspect(links, path, steps)
+  :closed(Suspect.of(path, steps))
+}
+
+// The links that are worth trying after an open path.
+fn Search.next_links(self, links: Links, path: [LinkId]) -> [LinkId] {
+  proved require @suits(links) and @can_go_on(links, path)
+  claim result.size <= links.count() and every id in result { id < links.count() }
+  claim every cycle: List<Step> {
+    if is_due(links, cycle, @start, @is_done, @max_length) and links.leads_into(path, cycle) {
+      path.size < cycle.size and any id in result { links.stands_for(id, cycle[path.size]) }
+    }
+  } by {
+    start_of_due_cycle(links, cycle, path, @start, @is_done, @max_length)
+    prove links.has(cycle[path.size])
+  }
+
+  lock = links.link(path[path.size - 1]).wanted.lock
+  must_close = path.size + 1 == @max_length
+  if must_close { @closing[lock][..] } else { links.outgoing[lock][..] }
+}
+
 // The links in which `goal` is wanted, by the lock that's held.
 fn closing_links(links: Links, goal: LockId) -> Map<LockId, List<LinkId>> {
   proved require goal < links.outgoing.size
-  claim every _, ids in result {
-    ids.size <= links.count() and every id in ids { id < links.count() }
-  }
-
-  claim every id in 0..links.count() {
-    link = links.link(id)
-    if link.wanted.lock == goal { result.get(link.held.lock) is some(ids) and ids.has(id) }
-  }
+  claim are_closing_links(links, result, goal)
 
   var closing = Map<LockId, List<LinkId>>()
   for at, id in links.incoming[goal] {
@@ -157,14 +333,35 @@ fn push_all(edit pending: List<(Int, LinkId)>, depth: Size, ids: [LinkId]) {
 // The fewest links from each lock to `goal`, for the locks that are within `limit` and not done.
 fn distances_to(links: Links, goal: LockId, is_done: [Bool], limit: Int) -> Map<LockId, Int> {
   proved require goal < links.outgoing.size and is_done.size == links.outgoing.size
-  claim every _, distance in result { distance >= 0 }
+  claim are_distances(links, result, goal, is_done, limit)
 
   // The map is in order of distance, so it's also the queue.
   var distances = Map.of_pairs([(goal, 0)]), at = 0
   while at < distances.size and distances.value_at(at) < limit {
+    invariant 0 <= at <= distances.size and is_queue(links, distances, goal, at)
+    invariant every done in 0..at {
+      every into in links.incoming[distances.key_at(done)] {
+        is_reached(links, into, distances, is_done, distances.value_at(done) + 1)
+      }
+    }
+
     lock = distances.key_at(at)
     distance = distances.value_at(at) + 1
-    for id in links.incoming[lock] {
+    for next, id in links.incoming[lock] {
+      invariant at < distances.size
+        and is_queue(links, distances, goal, at)
+        and distances.key_at(at) == lock
+        and distances.value_at(at) + 1 == distance
+      invariant every done in 0..at {
+        every into in links.incoming[distances.key_at(done)] {
+          is_reached(links, into, distances, is_done, distances.value_at(done) + 1)
+        }
+      }
+
+      invariant every done in links.incoming[lock][..next] {
+        is_reached(links, done, distances, is_done, distance)
+      }
+
       held = links.link(id).held.lock
       if not is_done[held] { _ = distances.get_or_insert(held, distance) }
     }
@@ -193,7 +390,7 @@ fn waits_for(waiter: Link, holder: Link) -> Bool {
 
 fn Suspect.of(path: [LinkId], steps: [Step]) -> Suspect {
   proved require path.size == steps.size and path.size > 0
-  claim result.steps.size == steps.size
+  claim result.steps.size == steps.size and every step in steps { result.steps.has(step) }
   claim every links: Links {
     if is_suspect(links, steps) { is_suspect(links, result.steps) }
   }
@@ -208,34 +405,15 @@ fn Suspect.of(path: [LinkId], steps: [Step]) -> Suspect {
   Suspect { path: path[first..] + path[..first], steps: steps[first..] + steps[..first] }
 }
 
+// A deadlock of the kind that's reported.
 pub spec fn is_suspect(links: Links, cycle: [Step]) -> Bool {
   opaque
   is_deadlock(cycle, links.requests, links.timeline()) and is_simple(cycle)
 }
 
-// Whether each link waits for the next, and no two want the same lock.
-spec fn is_chain(links: Links, path: [LinkId]) -> Bool {
-  (every id in path { id < links.count() and not links.link(id).is_upgrade() })
-    and (every at in 1..path.size { waits_for(links.link(path[at - 1]), links.link(path[at])) })
-    and every later in 0..path.size {
-      every earlier in 0..later {
-        links.link(path[earlier]).wanted.lock != links.link(path[later]).wanted.lock
-      }
-    }
-}
-
-spec fn are_suspects(links: Links, suspects: [Suspect], max_length: Int) -> Bool {
-  every suspect in suspects {
-    is_suspect(links, suspect.steps) and suspect.steps.size <= max_length
-  }
-}
-
-spec fn upgrades_lock(links: Links, id: LinkId, lock: LockId) -> Bool {
-  id < links.count() and links.link(id).is_upgrade() and links.link(id).held.lock == lock
-}
-
-proof fn closed_chain_is_suspect(links: Links, path: [LinkId], steps: [Step]) {
-  require path.size > 0 and is_chain(links, path) and links.gives_tasks(steps, path)
-  require waits_for(links.link(path[path.size - 1]), steps[0].link)
-  claim is_suspect(links, steps)
+// A suspect that's short enough, and whose steps are all among the links.
+pub spec fn is_wanted(links: Links, cycle: [Step], max_length: Int) -> Bool {
+  is_suspect(links, cycle)
+    and 2 <= cycle.size <= max_length
+    and every step in cycle { links.has(step) }
 }
