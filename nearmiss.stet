@@ -195,7 +195,28 @@ pub fn Recorder.release(edit self, task: Str, lock: Str) fails TraceError {
 
 // Judges all that has been recorded so far. Recording can go on afterward.
 pub fn Recorder.analyze(self, max_length: CycleLength) -> Verdict {
+  // A deadlock is never called harmless, and one that's short enough always gives a suspect.
+  claim every cycle: List<Step> {
+    if @could_deadlock(cycle) {
+      result is :suspects(_) or (result is :inconclusive(_) and cycle.size > max_length)
+    }
+  } by {
+    deadlocks.has_a_simple_one(cycle, @requests, @timeline)
+  }
+
   claim if result is :suspects(cycles) { @are_suspects(cycles, max_length) }
+  claim every cycle: List<Step> {
+    if @could_deadlock(cycle) and is_simple(cycle) and cycle.size <= max_length {
+      result is :suspects(cycles) and @reports(cycles, cycle)
+    }
+  }
+
+  claim if result is :inconclusive(rest) {
+    rest.length_needed > max_length and every cycle: List<Step> {
+      if @could_deadlock(cycle) and is_simple(cycle) { cycle.size <= rest.length_needed }
+    }
+  }
+
   claim if result is :order(order) { @lists_each_lock_once(order) }
   claim if result is :order(order) {
     every request in @requests {
@@ -207,7 +228,15 @@ pub fn Recorder.analyze(self, max_length: CycleLength) -> Verdict {
 
   nestings = LockGraph.of(@locks.count(), @requests)
   match nestings.order() {
-    :sorted(order) => :order(@name_locks(order))
+    :sorted(order) => {
+      prove every cycle: List<Step> {
+        if @could_deadlock(cycle) { false }
+      } by {
+        lock_graph.order_rules_out(cycle, order, @requests, @timeline)
+      }
+
+      :order(@name_locks(order))
+    }
     :conflict(steps) => @judge_cycles(nestings, @name_cycle(steps), max_length)
   }
 }
@@ -224,6 +253,22 @@ fn Recorder.judge_cycles(
   }
 
   claim result is not :order(_)
+  claim if result is :all_dismissed(_) {
+    every cycle: List<Step> { not (@could_deadlock(cycle) and is_simple(cycle)) }
+  }
+
+  claim every cycle: List<Step> {
+    if @could_deadlock(cycle) and is_simple(cycle) and cycle.size <= max_length {
+      result is :suspects(cycles) and @reports(cycles, cycle)
+    }
+  }
+
+  claim if result is :inconclusive(rest) {
+    rest.length_needed > max_length and every cycle: List<Step> {
+      if @could_deadlock(cycle) and is_simple(cycle) { cycle.size <= rest.length_needed }
+    }
+  }
+
   claim if result is :suspects(cycles) { @are_suspects(cycles, max_length) }
 
   cyclic = Links.of(@requests, @timeline, nestings.components())

@@ -125,7 +125,7 @@ pub proof fn deadlock_stays_level(
   rises_throughout(levels)
 }
 
-proof fn rises_throughout(levels: [Int]) {
+pub proof fn rises_throughout(levels: [Int]) {
   require every at in 1..levels.size { levels[at - 1] <= levels[at] }
   claim every level in levels { levels[0] <= level <= levels[levels.size - 1] }
 }
@@ -135,4 +135,56 @@ pub spec fn have_same_links(a: [Step], b: [Step]) -> Bool {
   a.size == b.size and every ours in a {
     any theirs in b { ours.link == theirs.link }
   }
+}
+
+// A cycle that passes through a lock twice has a shorter one inside it.
+pub proof fn has_a_simple_one(cycle: [Step], requests: Set<Request>, timeline: Timeline) {
+  require is_deadlock(cycle, requests, timeline) and cycle.size <= Size.max_items()
+  decreases cycle.size
+  claim any simple: List<Step> {
+    is_deadlock(simple, requests, timeline) and is_simple(simple) and simple.size <= cycle.size
+  }
+
+  prove every j in 0..cycle.size {
+    every i in 0..j {
+      if cycle.size > 2 and cycle[i].link.wanted.lock == cycle[j].link.wanted.lock {
+        any simple: List<Step> {
+          is_deadlock(simple, requests, timeline)
+            and is_simple(simple)
+            and simple.size <= cycle.size
+        }
+      }
+    }
+  } by {
+    takes_a_shortcut(cycle, i, j, requests, timeline)
+    has_a_simple_one(shortcut(cycle, i, j), requests, timeline)
+  }
+}
+
+spec fn shortcut(cycle: [Step], i: Int, j: Int) -> [Step] {
+  require 0 <= i < j < cycle.size
+  claim result.size < cycle.size
+
+  if j > i + 1 { cycle[i + 1..j + 1] } else { cycle[..j] + cycle[j + 1..] }
+}
+
+// Two tasks hold the lock, so both are readers, and each of the two that want it waits for both.
+proof fn takes_a_shortcut(
+  cycle: [Step],
+  i: Int,
+  j: Int,
+  requests: Set<Request>,
+  timeline: Timeline,
+) {
+  require is_deadlock(cycle, requests, timeline) and cycle.size > 2
+  require 0 <= i < j < cycle.size and cycle[i].link.wanted.lock == cycle[j].link.wanted.lock
+  claim is_deadlock(shortcut(cycle, i, j), requests, timeline)
+
+  first = cycle[i + 1]
+  second = cycle[if j + 1 < cycle.size { j + 1 } else { 0 }]
+  prove can_wait_together(timeline, first.request, second.request)
+  prove not clash(first.link.held, second.link.held)
+  prove clash(cycle[j].link.wanted, first.link.held)
+    and clash(cycle[i].link.wanted, second.link.held)
+  prove closes(shortcut(cycle, i, j))
 }

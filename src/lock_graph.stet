@@ -1,7 +1,9 @@
 // Which locks were held while which others were requested, whoever did it and in whatever mode.
 
 import graph { Graph }
+import ./deadlocks { is_deadlock }
 import ./locks { Link, LockId, Request, Step }
+import ./timeline { Timeline }
 
 pub type LockGraph {
   // The first sighting of each pair of locks, by the lock that was wanted and the one held.
@@ -103,5 +105,28 @@ fn LockGraph.shortest_cycle_through(self, lock: LockId) -> List<Step> {
 pub spec fn comes_before<T: Exact>(order: [T], first: T, second: T) -> Bool {
   order.has(second) and every at, item in order {
     if item == second { order[..at].has(first) }
+  }
+}
+
+// Each lock of a deadlock would have to come before the next, all the way round.
+pub proof fn order_rules_out(
+  cycle: [Step],
+  order: [LockId],
+  requests: Set<Request>,
+  timeline: Timeline,
+) {
+  require every request in requests {
+    every held in request.held { comes_before(order, held.lock, request.wanted.lock) }
+  }
+
+  claim not is_deadlock(cycle, requests, timeline)
+
+  if is_deadlock(cycle, requests, timeline) {
+    levels = cycle.map(step => order.find(step.link.held.lock) else 0)
+    prove every at, step in cycle { levels[at] < (order.find(step.link.wanted.lock) else 0) } by {
+      prove comes_before(order, step.link.held.lock, step.link.wanted.lock)
+    }
+
+    deadlocks.rises_throughout(levels)
   }
 }

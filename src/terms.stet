@@ -138,3 +138,12 @@ spec fn Recorder.shows_hold(self, shown: Acquisition, hold: Hold) -> Bool {
     and shown.mode == hold.mode
     and @sites.stands_for(hold.site, shown.site)
 }
+
+// Whether one of the cycles has the same locks, modes and sites as these steps.
+spec fn Recorder.reports(self, cycles: [Cycle], steps: [Step]) -> Bool {
+  any cycle in cycles {
+    any shown: List<Step> {
+      @shows(cycle, shown) and deadlocks.have_same_links(steps, shown)
+    }
+  }
+}
