@@ -2,6 +2,9 @@
 
 pub module
 
+must only panic explicitly
+must terminate
+
 part src/terms
 
 import ./src/deadlocks { is_deadlock, is_simple }
@@ -195,6 +198,8 @@ pub fn Recorder.release(edit self, task: Str, lock: Str) fails TraceError {
 
 // Judges all that has been recorded so far. Recording can go on afterward.
 pub fn Recorder.analyze(self, max_length: CycleLength) -> Verdict {
+  claim terminates
+
   // A deadlock is never called harmless, and one that's short enough always gives a suspect.
   claim every cycle: List<Step> {
     if @could_deadlock(cycle) {
@@ -217,6 +222,8 @@ pub fn Recorder.analyze(self, max_length: CycleLength) -> Verdict {
     }
   }
 
+  claim if result is :all_dismissed(example) { @shows_a_conflict(example) }
+  claim if result is :inconclusive(rest) { @shows_a_conflict(rest.example) }
   claim if result is :order(order) { @lists_each_lock_once(order) }
   claim if result is :order(order) {
     every request in @requests {
@@ -253,6 +260,8 @@ fn Recorder.judge_cycles(
   }
 
   claim result is not :order(_)
+  claim if result is :all_dismissed(cycle) { cycle == example }
+  claim if result is :inconclusive(rest) { rest.example == example }
   claim if result is :all_dismissed(_) {
     every cycle: List<Step> { not (@could_deadlock(cycle) and is_simple(cycle)) }
   }
@@ -279,6 +288,7 @@ fn Recorder.judge_cycles(
 }
 
 fn Recorder.name_locks(self, order: [LockId]) -> List<Text> {
+  proved require every lock in order { lock < @locks.count() }
   claim result.size == order.size
   claim every at, lock in order { result[at] == @locks.name(lock) }
   claim every first in 0..@locks.count() {
@@ -293,6 +303,7 @@ fn Recorder.name_locks(self, order: [LockId]) -> List<Text> {
 }
 
 fn Recorder.name_cycle(self, steps: [Step]) -> Cycle {
+  proved require every step in steps { deadlocks.is_recorded(step, @requests) }
   claim @shows(result, steps)
 
   participants = steps.map(step => Participant {
@@ -305,6 +316,8 @@ fn Recorder.name_cycle(self, steps: [Step]) -> Cycle {
 }
 
 fn Recorder.name_hold(self, hold: Hold) -> Acquisition {
+  proved require @can_name(hold)
+
   Acquisition { lock: @locks.name(hold.lock), mode: hold.mode, site: @sites.name(hold.site) }
 }
 

@@ -74,6 +74,14 @@ pub spec fn is_deadlock(cycle: [Step], requests: Set<Request>, timeline: Timelin
     and every step in cycle { is_recorded(step, requests) }
 }
 
+// A cycle of recorded requests, whoever made them and in whatever modes. No order agrees with it.
+pub spec fn rules_out_an_order(cycle: [Step], requests: Set<Request>) -> Bool {
+  cycle.size > 0
+    and cycle[cycle.size - 1].link.wanted.lock == cycle[0].link.held.lock
+    and (every at in 1..cycle.size { cycle[at - 1].link.wanted.lock == cycle[at].link.held.lock })
+    and every step in cycle { is_recorded(step, requests) }
+}
+
 // Whether it passes through each lock once, or else has just two steps.
 pub spec fn is_simple(cycle: [Step]) -> Bool {
   cycle.size == 2 or cycle.all_distinct(step => step.link.wanted.lock)

@@ -4,7 +4,6 @@
 // what its requests have in common, and one test can then dismiss all of them.
 
 import ./crowds { Crowd }
-
 import ./deadlocks { can_all_wait, can_wait_together }
 import ./guards { Guards }
 import ./locks { Hold, Link, Request, Step, TaskId }
@@ -109,6 +108,7 @@ pub fn Groups.add(edit self, request: Request, timeline: Timeline) -> GroupId {
 // allow(deep-input): each call halves the list.
 pub fn Groups.add_union(edit self, parts: [GroupId]) -> GroupId {
   require parts.size > 0
+  decreases parts.size
   proved require every part in parts { part < @count() and @requests(part).size == 1 }
   claim terminates
   claim @extends(old self) and result < @count() and @requests(result).size == parts.size

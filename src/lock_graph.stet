@@ -1,7 +1,7 @@
 // Which locks were held while which others were requested, whoever did it and in whatever mode.
 
 import graph { Graph }
-import ./deadlocks { is_deadlock }
+import ./deadlocks { is_deadlock, is_recorded, rules_out_an_order }
 import ./locks { Link, LockId, Request, Step }
 import ./timeline { Timeline }
 
@@ -11,13 +11,21 @@ pub type LockGraph {
 
   // Each lock leads to those that have to come before it.
   earlier: Graph,
+
+  pub readonly requests: ProofOnly<Set<Request>>,
 }
+  claim are_examples_from(@examples, @requests)
+  claim every (wanted, held), _ in @examples {
+    0 <= wanted < @earlier.node_count
+      and 0 <= held < @earlier.node_count
+      and any lock in @earlier.successors(wanted) { lock == held }
+  }
 
 // An order of all the locks, or a cycle that rules one out.
 pub type Ordering = sorted(List<LockId>) | conflict(List<Step>)
 
 pub fn LockGraph.of(lock_count: Size, requests: Set<Request>) -> LockGraph {
-  claim result.lock_count() == lock_count
+  claim result.lock_count() == lock_count and identical(result.requests, requests)
   claim every request in requests {
     every held in request.held { result.nests(held.lock, request.wanted.lock) }
   }
@@ -26,8 +34,11 @@ pub fn LockGraph.of(lock_count: Size, requests: Set<Request>) -> LockGraph {
   for request in requests {
     invariant every done in requests { _rest.has(done) or has_pairs(examples, done) }
 
+    invariant are_examples_from(examples, requests)
+
     spec before = examples
     for at, held in request.held {
+      invariant are_examples_from(examples, requests)
       invariant every pair, _ in before { examples.has(pair) }
       invariant every done in request.held[..at] { examples.has((request.wanted.lock, done.lock)) }
 
@@ -43,9 +54,13 @@ pub fn LockGraph.of(lock_count: Size, requests: Set<Request>) -> LockGraph {
 
   earlier = Graph.from_edges(lock_count, examples.keys())
     else panic("a graph has room for 2^30 locks, and as many pairs of them")
-  graph = LockGraph { examples, earlier }
-  prove every (wanted, held), _ in graph.examples { graph.nests(held, wanted) }
-  graph
+  LockGraph { examples, earlier, requests: proof_only(requests) }
+}
+
+spec fn are_examples_from(examples: Map<(Int, Int), Step>, requests: Set<Request>) -> Bool {
+  every (wanted, held), step in examples {
+    is_recorded(step, requests) and step.link.wanted.lock == wanted and step.link.held.lock == held
+  }
 }
 
 spec fn has_pairs(examples: Map<(Int, Int), Step>, request: Request) -> Bool {
@@ -55,13 +70,11 @@ spec fn has_pairs(examples: Map<(Int, Int), Step>, request: Request) -> Bool {
 pub spec fn LockGraph.lock_count(self) -> Int { @earlier.node_count }
 
 // Whether `wanted` was requested while `held` was held.
-pub spec fn LockGraph.nests(self, held: Int, wanted: Int) -> Bool {
-  0 <= wanted < @earlier.node_count and any lock in @earlier.successors(wanted) { lock == held }
-}
+pub spec fn LockGraph.nests(self, held: Int, wanted: Int) -> Bool { @examples.has((wanted, held)) }
 
 pub fn LockGraph.order(self) -> Ordering {
   claim if result is :sorted(order) {
-    order.size == @lock_count() and every lock in 0..@lock_count() { order.has(lock) }
+    order.size == @lock_count() and every lock: LockId { order.has(lock) == (lock < @lock_count()) }
   }
 
   claim if result is :sorted(order) {
@@ -69,6 +82,8 @@ pub fn LockGraph.order(self) -> Ordering {
       if @nests(held, wanted) { comes_before(order, held, wanted) }
     }
   }
+
+  claim if result is :conflict(cycle) { rules_out_an_order(cycle, @requests) }
 
   locks = @earlier.reverse_toposort() catch cycle {
     return :conflict(@shortest_cycle_through(cycle.nodes[0]))
@@ -88,8 +103,8 @@ pub fn LockGraph.components(self) -> List<u32> {
   }
 
   labels = @earlier.strongly_connected_components().labels
-  for wanted, label in labels {
-    if @earlier.successors(wanted).any(held => labels[held] > label) {
+  for (wanted, held), _ in @examples {
+    if labels[held] > labels[wanted] {
       panic("a component's number is above that of any other that it reaches")
     }
   }
@@ -97,9 +112,22 @@ pub fn LockGraph.components(self) -> List<u32> {
   labels
 }
 
+// The library only tests the cycles and paths that it finds, so they're checked here.
 fn LockGraph.shortest_cycle_through(self, lock: LockId) -> List<Step> {
+  claim rules_out_an_order(result, @requests)
+
+  if lock >= @earlier.node_count { panic("a cycle is made of the graph's locks") }
   path = @earlier.shortest_path(lock, other => other == lock) else panic("the lock is on a cycle")
-  List.filled_by(path.size - 1, at => @examples[(path[at], path[at + 1])]).reversed()
+  if path.size < 2 or path[0] != path[path.size - 1] { panic("the path leads back to its start") }
+  List.filled_by(path.size - 1, at => @example(path[at], path[at + 1])).reversed()
+}
+
+fn LockGraph.example(self, wanted: Int, held: Int) -> Step {
+  claim is_recorded(result, @requests)
+    and result.link.wanted.lock == wanted
+    and result.link.held.lock == held
+
+  @examples.get((wanted, held)) else panic("a path follows the graph's edges")
 }
 
 pub spec fn comes_before<T: Exact>(order: [T], first: T, second: T) -> Bool {

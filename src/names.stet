@@ -7,6 +7,7 @@ pub fn Names.new() -> Names { Names {} }
 pub fn Names.count(self) -> Size { @names.size }
 
 pub fn Names.name(self, id: Size) -> Str {
+  proved require id < @count()
   claim @stands_for(id, result)
 
   @names.key_at(id)

@@ -168,6 +168,7 @@ fn as_rivals(links: Links, first: LinkId, second: LinkId) -> Suspect? {
 // A depth-first search, which gives a path up as soon as it's dismissed or can't close in time.
 fn cycles_through(links: Links, start: LockId, is_done: [Bool], max_length: Size) -> List<Suspect> {
   proved require start < links.outgoing.size and is_done.size == links.outgoing.size
+  claim terminates
   claim are_suspects(links, result, max_length)
   claim every cycle: List<Step> {
     if is_due(links, cycle, start, is_done, max_length) { includes(result, cycle) }
@@ -184,6 +185,7 @@ fn cycles_through(links: Links, start: LockId, is_done: [Bool], max_length: Size
   }
 
   while pending.pop() is some((depth, id)) {
+    decreases pending.sum(entry => tree_size(links.count(), max_length - entry.0))
     invariant are_suspects(links, suspects, max_length)
     invariant is_chain(links, path)
     invariant every entry in pending {
@@ -204,7 +206,11 @@ fn cycles_through(links: Links, start: LockId, is_done: [Bool], max_length: Size
     match search.try_link(links, edit path, id) {
       :dead_end => {}
       :closed(suspect) => suspects.push(suspect)
-      :open => push_all(edit pending, path.size, search.next_links(links, path))
+      :open => {
+        next = search.next_links(links, path)
+        proof branches_are_smaller(next, links.count(), max_length, depth)
+        push_all(edit pending, path.size, next)
+      }
     }
   }
 
@@ -335,9 +341,9 @@ fn distances_to(links: Links, goal: LockId, is_done: [Bool], limit: Int) -> Map<
   proved require goal < links.outgoing.size and is_done.size == links.outgoing.size
   claim are_distances(links, result, goal, is_done, limit)
 
-  // The map is in order of distance, so it's also the queue.
-  var distances = Map.of_pairs([(goal, 0)]), at = 0
-  while at < distances.size and distances.value_at(at) < limit {
+  // The map is in order of distance, so it's also the queue. No lock is queued twice.
+  var distances = Map.of_pairs([(goal, 0)])
+  for at in 0..links.outgoing.size {
     invariant 0 <= at <= distances.size and is_queue(links, distances, goal, at)
     invariant every done in 0..at {
       every into in links.incoming[distances.key_at(done)] {
@@ -345,6 +351,7 @@ fn distances_to(links: Links, goal: LockId, is_done: [Bool], limit: Int) -> Map<
       }
     }
 
+    if at == distances.size or distances.value_at(at) >= limit { break }
     lock = distances.key_at(at)
     distance = distances.value_at(at) + 1
     for next, id in links.incoming[lock] {
@@ -365,10 +372,9 @@ fn distances_to(links: Links, goal: LockId, is_done: [Bool], limit: Int) -> Map<
       held = links.link(id).held.lock
       if not is_done[held] { _ = distances.get_or_insert(held, distance) }
     }
-
-    at += 1
   }
 
+  proof pigeonhole_in_range(distances.keys(), key => key, 0, links.outgoing.size)
   distances
 }
 

@@ -147,3 +147,9 @@ spec fn Recorder.reports(self, cycles: [Cycle], steps: [Step]) -> Bool {
     }
   }
 }
+
+spec fn Recorder.shows_a_conflict(self, cycle: Cycle) -> Bool {
+  any steps: List<Step> {
+    @shows(cycle, steps) and deadlocks.rules_out_an_order(steps, @requests)
+  }
+}

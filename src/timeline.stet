@@ -47,6 +47,7 @@ pub fn Timeline.next_run(edit self) {
 
 // The lifetime of a task that has been seen.
 pub fn Timeline.lifetime(self, task: TaskId) -> read Lifetime {
+  proved require @knows(task)
   claim every run: RunId { result.get(run) == @span(task, run) }
 
   @lifetimes[task]

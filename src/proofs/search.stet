@@ -196,6 +196,19 @@ proof fn rest_is_within_reach(
   }
 }
 
+// The most links that the search may try from one, with this many to choose from at each level.
+spec fn tree_size(branching: Size, levels: Int) -> Int {
+  claim result >= 1
+
+  if levels <= 0 { 1 } else { 1 + branching * tree_size(branching, levels - 1) }
+}
+
+proof fn branches_are_smaller(ids: [LinkId], branching: Size, max_length: Size, depth: Size) {
+  require ids.size <= branching and depth < max_length
+  claim ids.map(id => (depth + 1, id)).sum(entry => tree_size(branching, max_length - entry.0))
+    < tree_size(branching, max_length - depth)
+}
+
 // ## Distances
 
 // No lock seems further from the goal than it is, up to the limit.
