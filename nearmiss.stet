@@ -71,6 +71,11 @@ pub type Recorder {
       and every held in request.held { @can_name(held) }
   }
   claim every pub method { @remembers(old self) }
+  claim every pub method {
+    every held: Text, wanted: Text {
+      if (old self).nests(held, wanted) { @nests(held, wanted) }
+    }
+  }
 
 pub fn Recorder.new() -> Recorder {
   claim result.requests.is_empty() and result.locks.count() == 0 and result.is_at_start_of_run()
@@ -80,7 +85,11 @@ pub fn Recorder.new() -> Recorder {
 
 // Starts the trace of another run, in which no lock is held and no task has begun.
 pub fn Recorder.next_run(edit self) {
-  claim @is_at_start_of_run() and @timeline.has_orderings_of(old @timeline)
+  claim @is_at_start_of_run() and @timeline.run == old @timeline.run + 1
+  claim every task: TaskId, run: RunId {
+    @timeline.span(task, run) == (old @timeline).span(task, run)
+  }
+
   claim identical(self, Recorder { ..old self, timeline: @timeline, holdings: @holdings })
 
   @timeline.next_run()
@@ -230,6 +239,12 @@ pub fn Recorder.analyze(self, max_length: CycleLength) -> Verdict {
       every held in request.held {
         comes_before(order, @locks.name(held.lock), @locks.name(request.wanted.lock))
       }
+    }
+  }
+
+  claim if result is :order(order) {
+    every held: Text, wanted: Text {
+      if @nests(held, wanted) { comes_before(order, held, wanted) }
     }
   }
 

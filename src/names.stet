@@ -38,3 +38,8 @@ pub spec fn Names.extends(self, earlier: Names) -> Bool {
 }
 
 pub spec fn Names.stands_for(self, id: Int, name: Str) -> Bool { @has(name) and @peek(name) == id }
+
+// Two names never share a number, unless both are new.
+pub proof fn numbers_are_distinct(names: Names, known: Str, other: Str) {
+  claim if names.has(known) and names.peek(known) == names.peek(other) { known == other }
+}

@@ -11,12 +11,15 @@ import ./locks { Link, LockId, Step, conflicts }
 
 // `path` starts with the link that was seen first, and `steps` follow it.
 type Suspect { path: List<LinkId>, steps: List<Step> }
+  claim @path.size == @steps.size
 
 // Every suspect with at most `max_length` links, shortest first.
 pub fn find_suspects(links: Links, max_length: Size) -> List<List<Step>> {
   claim every cycle in result {
     is_suspect(links, cycle) and cycle.size <= max(max_length, 2)
   }
+
+  claim every at in 1..result.size { result[at - 1].size <= result[at].size }
 
   claim every cycle: List<Step> {
     if is_wanted(links, cycle, max_length) {

@@ -108,9 +108,13 @@ spec fn Recorder.lists_each_lock_once(self, order: [Text]) -> Bool {
   order.size == @locks.count() and every lock: Text { order.has(lock) == @locks.has(lock) }
 }
 
-// Whether there are some, and each shows a deadlock that's within the length.
+// Whether there are some, shortest first, and each shows a deadlock that's within the length.
 spec fn Recorder.are_suspects(self, cycles: [Cycle], max_length: Int) -> Bool {
-  cycles.size > 0 and every cycle in cycles {
+  is_shortest_first = every at in 1..cycles.size {
+    cycles[at - 1].participants.size <= cycles[at].participants.size
+  }
+
+  cycles.size > 0 and is_shortest_first and every cycle in cycles {
     any steps: List<Step> {
       @shows(cycle, steps)
         and @could_deadlock(steps)
