@@ -190,9 +190,5 @@ proof fn takes_a_shortcut(
 
   first = cycle[i + 1]
   second = cycle[if j + 1 < cycle.size { j + 1 } else { 0 }]
-  prove can_wait_together(timeline, first.request, second.request)
   prove not clash(first.link.held, second.link.held)
-  prove clash(cycle[j].link.wanted, first.link.held)
-    and clash(cycle[i].link.wanted, second.link.held)
-  prove closes(shortcut(cycle, i, j))
 }

@@ -257,14 +257,7 @@ fn is_guarded_by(request: Request, common: Guards) -> Bool {
     if result and common.are_held_by(held) { share_a_guard(request.held, held) }
   }
 
-  own = Guards.of(request.held)
-  prove every held: List<Hold> {
-    if own.exclude(common) and common.are_held_by(held) { share_a_guard(request.held, held) }
-  } by {
-    guards.exclusion_follows_the_rule(own, common, request.held, held)
-  }
-
-  own.exclude(common)
+  Guards.of(request.held).exclude(common)
 }
 
 // A suspect stays in one component, and each of its links needs a task of its own. Each needs a

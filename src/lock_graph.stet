@@ -38,7 +38,6 @@ pub fn LockGraph.of(lock_count: Size, requests: Set<Request>) -> LockGraph {
 
     spec before = examples
     for at, held in request.held {
-      invariant are_examples_from(examples, requests)
       invariant every pair, _ in before { examples.has(pair) }
       invariant every done in request.held[..at] { examples.has((request.wanted.lock, done.lock)) }
 

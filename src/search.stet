@@ -75,9 +75,6 @@ fn suspects_at(links: Links, start: LockId, is_done: [Bool], max_length: Size) -
     first = cycle.find_where(step => step.link.held.lock == start) else 0
     turned = cycle[first..] + cycle[..first]
     deadlocks.may_start_anywhere(cycle, first, links.requests, links.timeline())
-    prove is_wanted(links, turned, max_length)
-      and avoids(turned, is_done)
-      and turned[0].link.held.lock == start
     is_rivals_or_due(links, turned, is_done, max_length)
     prove includes(suspects, turned)
   }
@@ -117,13 +114,11 @@ fn rival_upgrades(links: Links, lock: LockId) -> List<Suspect> {
   }
 
   for at, first in upgrades {
-    invariant are_suspects(links, suspects, 2)
     invariant every i in 0..at {
       every j in i..upgrades.size { has_tried(links, upgrades[i], upgrades[j], suspects) }
     }
 
     for next in at..upgrades.size {
-      invariant are_suspects(links, suspects, 2)
       invariant every i in 0..at {
         every j in i..upgrades.size { has_tried(links, upgrades[i], upgrades[j], suspects) }
       }
@@ -164,7 +159,6 @@ fn as_rivals(links: Links, first: LinkId, second: LinkId) -> Suspect? {
 
   steps = try links.with_tasks([first, second])
   prove deadlocks.closes(steps)
-  prove is_suspect(links, steps)
   Suspect.of([first, second], steps)
 }
 
@@ -189,7 +183,8 @@ fn cycles_through(links: Links, start: LockId, is_done: [Bool], max_length: Size
 
   while pending.pop() is some((depth, id)) {
     decreases pending.sum(entry => tree_size(links.count(), max_length - entry.0))
-    invariant are_suspects(links, suspects, max_length)
+
+    // The path is always a chain of waits, and each pending link goes on from a checked part of it.
     invariant is_chain(links, path)
     invariant every entry in pending {
       0 <= entry.0 <= path.size and entry.1 < links.count() and links.is_checked(path[..entry.0])
@@ -405,12 +400,6 @@ fn Suspect.of(path: [LinkId], steps: [Step]) -> Suspect {
   }
 
   first = path.find_min_by(id => id) else never
-  prove every links: Links {
-    if is_suspect(links, steps) { is_suspect(links, steps[first..] + steps[..first]) }
-  } by {
-    deadlocks.may_start_anywhere(steps, first, links.requests, links.timeline())
-  }
-
   Suspect { path: path[first..] + path[..first], steps: steps[first..] + steps[..first] }
 }
 

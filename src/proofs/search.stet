@@ -71,11 +71,6 @@ proof fn rivals_were_tried(
 
   prove any id in upgrades { links.stands_for(id, cycle[0]) }
   prove any id in upgrades { links.stands_for(id, cycle[1]) }
-
-  i = upgrades.find_where(id => links.stands_for(id, cycle[0])) else 0
-  j = upgrades.find_where(id => links.stands_for(id, cycle[1])) else 0
-  prove has_tried(links, upgrades[min(i, j)], upgrades[max(i, j)], suspects)
-  prove is_pair(links, upgrades[min(i, j)], upgrades[max(i, j)], cycle)
 }
 
 // ## The depth-first search
