@@ -1,5 +1,7 @@
 // The links that lie on some cycle of locks, each with the group of requests that made it.
 
+part proofs/links
+
 import ./deadlocks {
   can_all_be_reached, is_deadlock, is_recorded, is_simple, never_descends, share_a_guard,
   stays_in_one_component,
@@ -363,66 +365,8 @@ pub spec fn Links.is_checked(self, path: [LinkId]) -> Bool {
   }
 }
 
-// Whether each link is listed with some groups, and each of those is one request that made it.
-spec fn are_sightings_in(
-  sightings: Map<Link, List<(Int, GroupId)>>,
-  requests: [read Request],
-  groups: Groups,
-) -> Bool {
-  every link, by_task in sightings {
-    by_task.size > 0 and every (_, part) in by_task {
-      part < groups.count()
-        and groups.requests(part).size == 1
-        and requests.has(groups.requests(part)[0])
-        and groups.requests(part)[0].makes(link)
-    }
-  }
-}
-
-// Whether each link that the request makes within a component, by its first `count` holds, is
-// listed with it.
-spec fn are_all_sighted(
-  request: Request,
-  count: Int,
-  components: [u32],
-  sightings: Map<Link, List<(Int, GroupId)>>,
-  groups: Groups,
-) -> Bool {
-  every at, held in request.held {
-    if at < count and components.get(held.lock) == components.get(request.wanted.lock) {
-      sightings.get(Link { held, wanted: request.wanted }) is some(by_task)
-        and any (_, part) in by_task { groups.requests(part) == [request] }
-    }
-  }
-}
-
-// Whether the steps are made by these requests, within one component, and each by another task.
-spec fn are_candidates(cycle: [Step], requests: [read Request], components: [u32]) -> Bool {
-  cycle.size > 0
-    and stays_in_one_component(cycle, components)
-    and cycle.all_distinct(step => step.request.task)
-    and every step in cycle { requests.has(step.request) and step.request.makes(step.link) }
-}
-
-// The locks of a component, of those that are numbered below `end`.
-spec fn locks_in(component: Int, components: [u32], end: Int) -> [Int] {
-  require 0 <= end <= components.size
-  claim result.size <= end
-    and every lock in 0..end { components[lock] != component or result.has(lock) }
-
-  if end == 0 { return [] }
-  locks_in(component, components, end - 1)
-    + if components[end - 1] == component { [end - 1] } else { [] }
-}
-
 pub spec fn Links.has(self, step: Step) -> Bool {
   any id in 0..@count() { @stands_for(id, step) }
-}
-
-spec fn Links.lists(self, link: Link, request: Request) -> Bool {
-  any entry in @entries {
-    entry.link == link and @groups.requests(entry.group).has(request)
-  }
 }
 
 // Whether the step is that link, as made by one of the requests in its group.
