@@ -87,7 +87,11 @@ pub spec fn is_simple(cycle: [Step]) -> Bool {
 
 // A simple cycle is settled by its links, wherever it starts and whichever tasks make them.
 pub spec fn have_same_links(a: [Step], b: [Step]) -> Bool {
-  a.size == b.size and every ours in a {
-    any theirs in b { ours.link == theirs.link }
+  a.size == b.size and has_links_of(a, b) and has_links_of(b, a)
+}
+
+spec fn has_links_of(a: [Step], b: [Step]) -> Bool {
+  every theirs in b {
+    any ours in a { ours.link == theirs.link }
   }
 }

@@ -286,6 +286,12 @@ fn Search.try_link(self, links: Links, edit path: List<LinkId>, id: LinkId) -> O
   if link.wanted.lock != @start { return :open }
   if not waits_for(link, steps[0].link) { return :dead_end }
   proof closed_chain_is_suspect(links, path, steps)
+  prove every cycle: List<Step> {
+    if links.leads_into(path, cycle) and path.size == cycle.size { have_same_links(cycle, steps) }
+  } by {
+    prove every at, step in steps { step.link == cycle[at].link }
+  }
+
   :closed(Suspect.of(path, steps))
 }
 
@@ -394,7 +400,7 @@ fn waits_for(waiter: Link, holder: Link) -> Bool {
 
 fn Suspect.of(path: [LinkId], steps: [Step]) -> Suspect {
   proved require path.size == steps.size and path.size > 0
-  claim result.steps.size == steps.size and every step in steps { result.steps.has(step) }
+  claim have_same_links(steps, result.steps)
   claim every links: Links {
     if is_suspect(links, steps) { is_suspect(links, result.steps) }
   }
