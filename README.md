@@ -68,17 +68,45 @@ A habit that repeats is stored once for each task. Ten million events on 1,000 l
 suspects grow exponentially with `max_length`, so start with 3 or 4.
 
 ## How sure it is
-**Proved,** for every call that returns:
-- A suggested order lists each lock once. If a task held one lock while it made a blocking call for
-  another that it didn't have, the held one comes first, whatever was recorded later. Keeping track
-  of what each task holds is only tested.
-- A nonblocking attempt is never recorded as a request, and one that fails takes no lock.
-- A refused event leaves the recorder as it was. Which events are refused is only tested.
-- The checks for a shared guard, the same task, and tasks that ran in turn follow the rules above.
-  When one of them dismisses two groups at once, it would have dismissed each of them. The times that
-  they're given, and the search's use of them, are only tested.
+Here a *deadlock* is a cycle of recorded acquisitions, each waiting for the next, that none of the
+rules above dismisses. [src/deadlocks.stet](src/deadlocks.stet) defines it, and the claims are in
+[nearmiss.stet](nearmiss.stet).
 
-**Only tested:** that the search finds every suspect, once, and nothing else; that an order is
-suggested whenever there is one; and the choice between `:all_dismissed` and `:inconclusive`. These
-are compared with a brute-force model on random traces. Small programs are also run under every
-schedule, and any that can get stuck has to yield a suspect from a run that didn't.
+**Proved of recording,** for every call that returns:
+- A task holds just what it has taken in this run and not released, and one task comes before another
+  just if its `finish` was recorded before the other's `begin`.
+- A blocking call for a lock that the task doesn't have as strongly, made while it holds any, is
+  recorded with its task, mode and site, and all that it held. Nothing else is, so an attempt never
+  counts as waiting. No later event loses one.
+- An event is refused just if it's a late `begin`, follows its task's `finish`, releases a lock that
+  the task doesn't hold, or takes one that another task's hold rules out. It then changes nothing.
+
+**Proved of verdicts:**
+- Each suspect is a deadlock within `max_length`, shown with the tasks, locks, modes and sites that
+  were recorded. The shortest come first.
+- If there's a deadlock within `max_length`, the verdict is `:suspects`. Each one that has two tasks,
+  or passes through each of its locks once, is listed, though perhaps with other tasks.
+- If there's a deadlock of any length, the verdict is neither `:order` nor `:all_dismissed`. After
+  `:inconclusive`, a search up to `length_needed` would find one.
+- A suggested order lists each lock once, and agrees with every recorded acquisition.
+- `analyze` always ends, though it may take very long, and no index or lookup in the package fails.
+
+**Checked on every call:** Stet's `graph` library only tests the components and paths that it finds,
+so `analyze` checks them, and would panic at a wrong one. The proofs that no deadlock is missed rest
+on that. So does the proof that the cycle in `:all_dismissed` or `:inconclusive` was recorded and
+closes, which is why an order is suggested whenever there is one.
+
+**Only tested:** that no suspect is listed twice; that a search up to `length_needed` is never
+`:inconclusive` again; which problem a `TraceError` names; and the printed text.
+
+**Where the proofs stop.** They assume the claims of `graph` and Stet's standard library, and that
+their unproved code works as documented. Nor can they show that the definition of a deadlock is the
+right one. So the package is also compared with a brute-force model on random traces, both small ones
+and ones with up to 40 tasks over several runs. Small programs are run under every schedule too, and
+any that can get stuck has to yield a suspect from a run that didn't.
+
+The package can still panic if it runs out of memory or stack, if a 64-bit counter overflows, or if
+there are over 2^30 locks or nested pairs of them. `stet add` doesn't try the claims, so it warns of
+those 5 counters, and of 2 loops that `stet prove deps` shows to end. In your own program,
+`claim terminates` can be proved of a function that calls `analyze`, but `must terminate` is refused
+for those two loops.
