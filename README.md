@@ -68,13 +68,13 @@ A habit that repeats is stored once for each task. Ten million events on 1,000 l
 suspects grow exponentially with `max_length`, so start with 3 or 4.
 
 ## How sure it is
-Here a *deadlock* is a cycle of recorded acquisitions, each waiting for the next, that none of the
-rules above dismisses. [src/deadlocks.stet](src/deadlocks.stet) defines it, and the claims are in
+Here a *deadlock* is a cycle of blocking nested acquisitions, each waiting for the next, that none of
+the rules above dismisses. [src/deadlocks.stet](src/deadlocks.stet) defines it, and the claims are in
 [nearmiss.stet](nearmiss.stet).
 
 **Proved of recording,** for every call that returns:
-- A task holds just what it has taken in this run and not released, and one task comes before another
-  just if its `finish` was recorded before the other's `begin`.
+- A task holds just what it has taken in this run and not released. In each run, one task comes
+  before another just if its `finish` was recorded before the other's `begin`.
 - A blocking call for a lock that the task doesn't have as strongly, made while it holds any, is
   recorded with its task, mode and site, and all that it held. Nothing else is, so an attempt never
   counts as waiting. No later event loses one.
@@ -88,7 +88,7 @@ rules above dismisses. [src/deadlocks.stet](src/deadlocks.stet) defines it, and 
   or passes through each of its locks once, is listed, though perhaps with other tasks.
 - If there's a deadlock of any length, the verdict is neither `:order` nor `:all_dismissed`. After
   `:inconclusive`, a search up to `length_needed` would find one.
-- A suggested order lists each lock once, and agrees with every recorded acquisition.
+- A suggested order lists each lock once, and agrees with every blocking nested acquisition.
 - `analyze` always ends, though it may take very long, and no index or lookup in the package fails.
 
 **Checked on every call:** Stet's `graph` library only tests the components and paths that it finds,
@@ -107,6 +107,6 @@ any that can get stuck has to yield a suspect from a run that didn't.
 
 The package can still panic if it runs out of memory or stack, if a 64-bit counter overflows, or if
 there are over 2^30 locks or nested pairs of them. `stet add` doesn't try the claims, so it warns of
-those 5 counters, and of 2 loops that `stet prove deps` shows to end. In your own program,
-`claim terminates` can be proved of a function that calls `analyze`, but `must terminate` is refused
-for those two loops.
+the calls of `panic`, of 5 counters, and of 2 loops that `stet prove deps` shows to end. In your own
+program, `claim terminates` can be proved of a function that calls `analyze`, but `must terminate` is
+refused for those two loops.
