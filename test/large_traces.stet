@@ -2,30 +2,33 @@
 
 import nearmiss { Cycle, Recorder, TraceError }
 import random
+import tasks { Limits }
 
 fn main() {
   timed("10 million events that follow one order", many_events)
   timed("200,000 tasks that run one after another", tasks_in_turn)
+  timed("200,000 tasks that take turns in two different orders", tasks_in_any_order)
   timed("a ring of 1,000 philosophers", long_ring)
   timed("500 locks nested in every order", every_order)
   timed("500 locks nested in every order, under one guard", every_order_guarded)
   timed("1,000 locks held at once", deep_nesting)
 }
 
+// Each takes a few seconds at most, so only a blowup would reach the limit.
 fn timed(title: Str, scenario: fn() fails TraceError) {
   start = Clock.monotonic()
-  scenario()
+  tasks.isolated(limits: Limits { cpu: :total(60s) }, () => scenario())
   Console.print("{title}: {Clock.monotonic() - start}")
 }
 
 fn many_events() {
-  tasks = names("task", 8)
+  workers = names("task", 8)
   locks = names("lock", 1000)
   var recorder = Recorder.new(), rng = random.new(1)
-  for at in 1..locks.size { nest(edit recorder, tasks[0], [locks[at - 1], locks[at]]) }
+  for at in 1..locks.size { nest(edit recorder, workers[0], [locks[at - 1], locks[at]]) }
   for _ in 0..2_500_000 {
     inner = 1 + rng.below(locks.size - 1)
-    nest(edit recorder, tasks[rng.below(tasks.size)], [locks[rng.below(inner)], locks[inner]])
+    nest(edit recorder, workers[rng.below(workers.size)], [locks[rng.below(inner)], locks[inner]])
   }
 
   check(recorder.analyze(max_length: 4) == :order(locks))
@@ -46,6 +49,23 @@ fn tasks_in_turn() {
   nest(edit recorder, "x", ["a", "b"])
   nest(edit recorder, "y", ["b", "a"])
   check(recorder.analyze(max_length: 4) is :suspects([cycle]) and tasks_of(cycle) == ["x", "y"])
+}
+
+fn tasks_in_any_order() {
+  var recorder = Recorder.new(), rng = random.new(1), order = List.filled_by(200_000, n => n)
+  for _ in 0..2 {
+    for number in order {
+      task = "task {number}"
+      recorder.begin(task)
+      nest(edit recorder, task, if number % 2 == 0 { ["a", "b"] } else { ["b", "a"] })
+      recorder.finish(task)
+    }
+
+    recorder.next_run()
+    rng.shuffle(edit order)
+  }
+
+  check(recorder.analyze(max_length: 4) is :all_dismissed(_))
 }
 
 fn long_ring() {
