@@ -2,6 +2,7 @@
 // fails by running out of time, so don't give it more.
 
 import nearmiss { Recorder }
+import random { Rng }
 
 fn nest(edit recorder: Recorder, task: Str, locks: [Int]) {
   for lock in locks { recorder.acquire(task, "l{lock}", "here") }
@@ -26,4 +27,58 @@ test "a task that breaks the order after the workers have finished is dismissed 
   recorder.begin("shutdown")
   nest(edit recorder, "shutdown", [59, 0])
   expect recorder.analyze(max_length: 60) is :all_dismissed(_)
+}
+
+// The task begins, nests some pairs of locks in any order, and finishes.
+fn take_a_turn(edit recorder: Recorder, edit rng: Rng, task: Str, lock_count: Size) {
+  recorder.begin(task)
+  for _ in 0..rng.between(1, 3) {
+    nest(edit recorder, task, [rng.below(lock_count), rng.below(lock_count)])
+  }
+
+  recorder.finish(task)
+}
+
+test "tasks that ran alone are dismissed at any length, whenever they ran" (seed: u64) {
+  var rng = random.new(seed), recorder = Recorder.new()
+
+  // Step 0 is the workers', and each of the others is one task's.
+  var steps = List.filled_by(rng.between(2, 5), n => n)
+  keeps_names = rng.chance(0.5)
+  for run in 0..rng.between(1, 3) {
+    rng.shuffle(edit steps)
+    for step in steps {
+      if step == 0 {
+        workers = List.filled_by(16, n => if keeps_names { "w{n}" } else { "w{n} of run {run}" })
+        work_in_order(edit recorder, workers, lock_count: 36)
+      } else {
+        take_a_turn(edit recorder, edit rng, "t{step}", lock_count: 36)
+      }
+    }
+
+    recorder.next_run()
+  }
+
+  expect recorder.analyze(max_length: 36) is :all_dismissed(_) | :order(_)
+}
+
+test "if all the tasks take turns, the shortest search settles it" (seed: u64) {
+  var rng = random.new(seed), recorder = Recorder.new()
+  var tasks = List.filled_by(rng.between(2, 12), n => "t{n}")
+  run_count = rng.between(1, 4)
+
+  // They all meet in one run, and any may miss the others.
+  full_run = rng.below(run_count)
+  for run in 0..run_count {
+    rng.shuffle(edit tasks)
+    for task in tasks {
+      if run == full_run or rng.chance(0.7) {
+        take_a_turn(edit recorder, edit rng, task, lock_count: 5)
+      }
+    }
+
+    recorder.next_run()
+  }
+
+  expect recorder.analyze(max_length: 2) is :all_dismissed(_) | :order(_)
 }
