@@ -3,12 +3,13 @@
 part proofs/links
 
 import ./deadlocks {
-  can_all_be_reached, is_deadlock, is_recorded, is_simple, never_descends, share_a_guard,
-  stays_in_one_component,
+  can_all_be_reached, is_deadlock, is_recorded, is_simple, never_descends, ran_in_turn,
+  share_a_guard, stays_in_one_component,
 }
 import ./groups { GroupId, Groups }
 import ./guards { Guards }
 import ./locks { Hold, Link, Request, Step, TaskId }
+import ./loners { are_loners, find_loners }
 import ./timeline { Timeline }
 
 // Links are numbered in the order that they were first seen.
@@ -67,7 +68,7 @@ pub fn Links.of(requests: Set<Request>, timeline: Timeline, components: [u32]) -
     }
   }
 
-  candidates = find_candidates(requests, components, proof_only(timeline))
+  candidates = find_candidates(requests, components, timeline)
   bound = length_bound(candidates, components)
   var groups = Groups.new(proof_only(timeline))
   sightings = find_sightings(candidates, components, timeline, edit groups)
@@ -114,8 +115,9 @@ pub fn Links.of(requests: Set<Request>, timeline: Timeline, components: [u32]) -
 fn find_candidates(
   requests: Set<Request>,
   components: [u32],
-  timeline: ProofOnly<Timeline>,
+  timeline: Timeline,
 ) -> List<read Request> {
+  proved require every request in requests { timeline.knows(request.task) }
   proved require never_descends(requests, components)
   claim every request in result { requests.has(request) }
   claim every cycle: List<Step> {
@@ -124,12 +126,19 @@ fn find_candidates(
 
   cyclic = on_cycles(requests, components)
   spec before = cyclic
-  candidates = without_globally_guarded(cyclic, components)
+  concurrent = without_loners(cyclic, components, timeline)
+  spec overlapping = concurrent
+  candidates = without_globally_guarded(concurrent, components)
   prove every cycle: List<Step> {
     if is_deadlock(cycle, requests, timeline) { are_candidates(cycle, candidates, components) }
   } by {
     deadlocks.deadlock_stays_level(cycle, requests, timeline, components)
     prove every step in cycle { before.has(step.request) }
+    prove every at in 0..cycle.size { overlapping.has(cycle[at].request) } by {
+      other = cycle[if at == 0 { 1 } else { 0 }]
+      prove other.task != cycle[at].task and not ran_in_turn(timeline, cycle[at].task, other.task)
+    }
+
     prove every at in 0..cycle.size { candidates.has(cycle[at].request) } by {
       other = cycle[if at == 0 { 1 } else { 0 }]
       prove not share_a_guard(cycle[at].request.held, other.request.held)
@@ -224,6 +233,64 @@ fn on_cycles(requests: Set<Request>, components: [u32]) -> List<read Request> {
   kept
 }
 
+// Leaves out each request whose task ran in turn with all the others in its component. Such a task
+// may close countless cycles, and the search might only come to it at the end of each.
+fn without_loners(
+  take requests: List<read Request>,
+  components: [u32],
+  timeline: Timeline,
+) -> List<read Request> {
+  proved require every request in requests {
+    request.wanted.lock < components.size and timeline.knows(request.task)
+  }
+
+  claim every request in result { requests.has(request) }
+  claim every request in requests {
+    result.has(request) or every other in requests {
+      components[other.wanted.lock] != components[request.wanted.lock]
+        or other.task == request.task
+        or ran_in_turn(timeline, request.task, other.task)
+    }
+  }
+
+  // A few tasks with many runs may make any number of components, so each team is judged once.
+  var by_team = Map<List<TaskId>, Set<TaskId>>(), loners = Map<u32, Set<TaskId>>()
+  teams = tasks_by_component(requests, components)
+  for component, tasks in teams {
+    invariant every team, found in by_team { are_loners(found, team, timeline) }
+    invariant every done, done_tasks in teams {
+      _rest.has(done)
+        or (loners.get(done) is some(found) and are_loners(found, done_tasks.keys(), timeline))
+    }
+
+    team = tasks.keys().sorted()
+    loners[component] = by_team.get_or_insert_by(team, () => find_loners(team, timeline))
+  }
+
+  requests.retain(request => not loners[components[request.wanted.lock]].has(request.task))
+  requests
+}
+
+fn tasks_by_component(requests: [read Request], components: [u32]) -> Map<u32, Set<TaskId>> {
+  proved require every request in requests { request.wanted.lock < components.size }
+  claim are_tasks_of(result, requests, components)
+  claim every request in requests {
+    result.get(components[request.wanted.lock]) is some(tasks) and tasks.has(request.task)
+  }
+
+  var tasks = Map<u32, Set<TaskId>>()
+  for at, request in requests {
+    invariant are_tasks_of(tasks, requests, components)
+    invariant every done in requests[..at] {
+      tasks.get(components[done.wanted.lock]) is some(its_tasks) and its_tasks.has(done.task)
+    }
+
+    tasks.get_or_insert(components[request.wanted.lock], Set()).add(request.task)
+  }
+
+  tasks
+}
+
 // Leaves out each request that a guard keeps apart from all the others in its component. Code under
 // one big lock may nest the rest in every order, and the search would try each pair of its links.
 fn without_globally_guarded(
@@ -271,7 +338,7 @@ fn length_bound(requests: [read Request], components: [u32]) -> Size {
     if are_candidates(cycle, requests, components) and is_simple(cycle) { cycle.size <= result }
   }
 
-  var lock_counts = List.filled(components.size, 0), tasks = Map<u32, Set<TaskId>>()
+  var lock_counts = List.filled(components.size, 0)
   for at, component in components {
     invariant lock_counts.size == components.size
     invariant every label, count in lock_counts { count == locks_in(label, components, at).size }
@@ -279,15 +346,7 @@ fn length_bound(requests: [read Request], components: [u32]) -> Size {
     lock_counts[component] += 1
   }
 
-  for at, request in requests {
-    invariant every component, _ in tasks { component < components.size }
-    invariant every done in requests[..at] {
-      tasks.get(components[done.wanted.lock]) is some(its_tasks) and its_tasks.has(done.task)
-    }
-
-    tasks.get_or_insert(components[request.wanted.lock], Set()).add(request.task)
-  }
-
+  tasks = tasks_by_component(requests, components)
   var bound: Size = 0
   for component, its_tasks in tasks {
     invariant every done, done_tasks in tasks {

@@ -20,6 +20,7 @@ pub type Timeline {
   lifetimes: Map<TaskId, Lifetime> = Map(),
 }
   claim @next_tick > run_start
+  claim every _, lifetime in @lifetimes { not lifetime.is_empty() }
   claim every task: TaskId, run: RunId {
     if @span(task, run) is some(span) {
       run <= @run
@@ -48,7 +49,7 @@ pub fn Timeline.next_run(edit self) {
 // The lifetime of a task that has been seen.
 pub fn Timeline.lifetime(self, task: TaskId) -> read Lifetime {
   proved require @knows(task)
-  claim every run: RunId { result.get(run) == @span(task, run) }
+  claim not result.is_empty() and every run: RunId { result.get(run) == @span(task, run) }
 
   @lifetimes[task]
 }

@@ -8,6 +8,7 @@ fn main() {
   timed("10 million events that follow one order", many_events)
   timed("200,000 tasks that run one after another", tasks_in_turn)
   timed("200,000 tasks that take turns in two different orders", tasks_in_any_order)
+  timed("200,000 tasks that run two at a time", tasks_in_pairs)
   timed("a ring of 1,000 philosophers", long_ring)
   timed("500 locks nested in every order", every_order)
   timed("500 locks nested in every order, under one guard", every_order_guarded)
@@ -63,6 +64,21 @@ fn tasks_in_any_order() {
 
     recorder.next_run()
     rng.shuffle(edit order)
+  }
+
+  check(recorder.analyze(max_length: 4) is :all_dismissed(_))
+}
+
+// No task is alone, but the two of a pair have the same habit.
+fn tasks_in_pairs() {
+  var recorder = Recorder.new()
+  for at in 0..100_000 {
+    pair = names("task {at}", 2)
+    for task in pair { recorder.begin(task) }
+    for task in pair {
+      nest(edit recorder, task, if at % 2 == 0 { ["a", "b"] } else { ["b", "a"] })
+      recorder.finish(task)
+    }
   }
 
   check(recorder.analyze(max_length: 4) is :all_dismissed(_))

@@ -114,6 +114,9 @@ test "a short search is enough if there are too few tasks or locks for a longer 
 
   two_locks = recorded(["t: ( +a +b ) finish", "u: begin ( +b +a )", "v: begin ( +b +a )"])
   expect two_locks.analyze(max_length: 2) is :all_dismissed(_)
+
+  readers = recorded(["t: ( +a/s +b/s )", "u: ( +b/s +a/s )", "v: ( +b/s +a/s )"])
+  expect readers.analyze(max_length: 2) is :all_dismissed(_)
 }
 
 test "a short search is enough if one guard covers every cycle" {

@@ -10,6 +10,19 @@ spec fn are_candidates(cycle: [Step], requests: [read Request], components: [u32
     and every step in cycle { requests.has(step.request) and step.request.makes(step.link) }
 }
 
+// Whether each of these components and tasks is that of a request.
+spec fn are_tasks_of(
+  tasks: Map<u32, Set<TaskId>>,
+  requests: [read Request],
+  components: [u32],
+) -> Bool {
+  every component, its_tasks in tasks {
+    components.has(component) and every task in its_tasks {
+      any request in requests { request.task == task }
+    }
+  }
+}
+
 // Whether each link is listed with some groups, and each of those is one request that made it.
 spec fn are_sightings_in(
   sightings: Map<Link, List<(Int, GroupId)>>,
