@@ -1,8 +1,8 @@
 // Runs traces far larger than the tests', each of a shape that could make the analysis blow up.
 
-import nearmiss { Cycle, Recorder, TraceError }
+import nearmiss { Cycle, Recorder, TraceError, Verdict }
 import random
-import tasks { Limits }
+import tasks { Limits, StopReport }
 
 fn main() {
   timed("10 million events that follow one order", many_events)
@@ -13,10 +13,11 @@ fn main() {
   timed("500 locks nested in every order", every_order)
   timed("500 locks nested in every order, under one guard", every_order_guarded)
   timed("1,000 locks held at once", deep_nesting)
+  timed("1,000 runs of 64 tasks", many_runs)
 }
 
 // Each takes a few seconds at most, so only a blowup would reach the limit.
-fn timed(title: Str, scenario: fn() fails TraceError) {
+fn timed(title: Str, scenario: fn() fails TraceError | StopReport) {
   start = Clock.monotonic()
   tasks.isolated(limits: Limits { cpu: :total(60s) }, () => scenario())
   Console.print("{title}: {Clock.monotonic() - start}")
@@ -123,6 +124,26 @@ fn deep_nesting() {
   var recorder = Recorder.new()
   nest(edit recorder, "task", locks)
   check(recorder.analyze(max_length: 4) == :order(locks))
+}
+
+// In each run, each task nests one pair of locks, in either order.
+fn many_runs() {
+  workers = names("task", 64)
+  locks = names("lock", 100)
+  var recorder = Recorder.new(), rng = random.new(1)
+  for _ in 0..1000 {
+    for worker in workers {
+      nest(edit recorder, worker, [locks[rng.below(100)], locks[rng.below(100)]])
+    }
+
+    recorder.next_run()
+  }
+
+  check(analyze_within(recorder, memory: 200 << 20) is :suspects(_))
+}
+
+fn analyze_within(recorder: Recorder, memory: Int) -> Verdict {
+  tasks.isolated(limits: Limits { memory }, () => recorder.analyze(max_length: 2))
 }
 
 fn nest(edit recorder: Recorder, task: Str, locks: [Text]) {
