@@ -14,6 +14,7 @@ fn main() {
   timed("500 locks nested in every order, under one guard", every_order_guarded)
   timed("1,000 locks held at once", deep_nesting)
   timed("1,000 runs of 64 tasks", many_runs)
+  timed("long histories of several shapes", long_histories)
 }
 
 // Each takes a few seconds at most, so only a blowup would reach the limit.
@@ -140,6 +141,37 @@ fn many_runs() {
   }
 
   check(analyze_within(recorder, memory: 200 << 20) is :suspects(_))
+}
+
+// However the runs are made up, the analysis takes memory in proportion to their events.
+fn long_histories() {
+  var rng = random.new(1)
+  for _ in 0..12 {
+    task_count = rng.between(20, 200)
+    locks = names("lock", rng.between(20, 200))
+    absence_rate = [0.0, 0.1, 0.5][rng.below(3)]
+    most_at_once = [2, 8, task_count][rng.below(3)]
+    var recorder = Recorder.new(), workers = names("task", task_count), event_count = 0
+    for _ in 0..rng.between(10_000, 30_000) / task_count {
+      if rng.chance(0.5) { rng.shuffle(edit workers) }
+      var running = Deque<Text>()
+      for worker in workers {
+        if rng.chance(absence_rate) { continue }
+        if running.size == most_at_once and running.pop_front() is some(done) {
+          recorder.finish(done)
+        }
+
+        recorder.begin(worker)
+        running.push_back(worker)
+        nest(edit recorder, worker, [locks[rng.below(locks.size)], locks[rng.below(locks.size)]])
+        event_count += 5
+      }
+
+      recorder.next_run()
+    }
+
+    check(analyze_within(recorder, memory: 500 * event_count) is :suspects(_))
+  }
 }
 
 fn analyze_within(recorder: Recorder, memory: Int) -> Verdict {
