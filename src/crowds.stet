@@ -28,6 +28,8 @@ pub fn Crowd.of(task: TaskId, lifetime: Lifetime) -> Crowd {
   Crowd { only_task: task, runs }
 }
 
+pub fn Crowd.run_count(self) -> Size { @runs.size }
+
 pub fn Crowd.union(self, other: Crowd) -> Crowd {
   claim result.stands_for(self) and result.stands_for(other)
 

@@ -3,14 +3,14 @@
 // A group may hold the requests of a million tasks, so it's kept as a binary tree. Each node knows
 // what its requests have in common, and one test can then dismiss all of them.
 
-import ./crowds { Crowd }
+import ./crowds
 import ./deadlocks { can_all_wait, can_wait_together }
 import ./guards { Guards }
 import ./locks { Hold, Link, Request, Step, TaskId }
+import ./roster { CrowdId, Roster }
 import ./timeline { Timeline }
 
 pub type GroupId = Size
-type CrowdId = Size
 
 type Group {
   crowd: CrowdId,
@@ -24,20 +24,15 @@ type Members = request_by(TaskId) | halves(GroupId, GroupId)
 
 pub type Groups {
   groups: List<Group> = [],
-  crowds: List<Crowd> = [],
+  roster: Roster,
 
-  // The same requests and tasks turn up in many groups, which share what was built for them.
+  // The same requests turn up in many groups, which share what was built for them.
   group_unions: Map<(GroupId, GroupId), GroupId> = Map(),
-  crowd_unions: Map<(CrowdId, CrowdId), CrowdId> = Map(),
-  task_crowds: Map<TaskId, CrowdId> = Map(),
-
-  pub readonly timeline: ProofOnly<Timeline>,
 }
   // What a group says of its requests is true of each.
   claim every group in @groups {
-    group.crowd < @crowds.size and every request in group.requests {
-      group.guards.are_held_by(request.held)
-        and @crowds[group.crowd].includes(request.task, @timeline)
+    group.crowd < @roster.count() and every request in group.requests {
+      group.guards.are_held_by(request.held) and @roster.includes(group.crowd, request.task)
     }
   }
 
@@ -48,7 +43,7 @@ pub type Groups {
       group.size == 1
         and group.requests[0].task == task
         and group.guards.are_all_of(group.requests[0].held)
-        and @crowds[group.crowd].is_only(task, @timeline)
+        and @roster.crowd(group.crowd).is_only(task, @timeline())
     }
   }
   claim every id, group in @groups {
@@ -63,34 +58,21 @@ pub type Groups {
   claim every (left, right), id in @group_unions {
     id < @groups.size and @groups[id].members == :halves(left, right)
   }
-  claim every (a, b), id in @crowd_unions {
-    max(a, b) < id < @crowds.size
-      and @crowds[id].stands_for(@crowds[a])
-      and @crowds[id].stands_for(@crowds[b])
-  }
-  claim every task, id in @task_crowds {
-    id < @crowds.size
-      and @crowds[id].includes(task, @timeline)
-      and @crowds[id].is_only(task, @timeline)
-  }
 
-pub fn Groups.new(timeline: ProofOnly<Timeline>) -> Groups {
-  claim identical(result.timeline, timeline)
+// The roster has each task whose requests will be added.
+pub fn Groups.new(take roster: Roster) -> Groups {
+  claim identical(result.timeline(), roster.timeline)
+  claim every task: TaskId { result.knows(task) == roster.has(task) }
 
-  Groups { timeline }
+  Groups { roster }
 }
 
 // Adds a group of one request.
-pub fn Groups.add(edit self, request: Request, timeline: Timeline) -> GroupId {
-  proved require identical(timeline, @timeline) and timeline.knows(request.task)
+pub fn Groups.add(edit self, request: Request) -> GroupId {
+  proved require @knows(request.task)
   claim @extends(old self) and result < @count() and @requests(result) == [request]
 
-  if not @task_crowds.has(request.task) {
-    @task_crowds[request.task] = @crowds.size
-    @crowds.push(Crowd.of(request.task, timeline.lifetime(request.task)))
-  }
-
-  crowd = @task_crowds[request.task]
+  crowd = @roster.only(request.task)
   guards = Frozen.of(Guards.of(request.held))
   @groups.push(Group {
     crowd,
@@ -119,29 +101,13 @@ pub fn Groups.add_union(edit self, parts: [GroupId]) -> GroupId {
   right = @add_union(parts[parts.size / 2..])
   if @group_unions.get((left, right)) is some(known) { return known }
 
-  crowd = @add_crowd_union(@groups[left].crowd, @groups[right].crowd)
+  crowd = @roster.join(@groups[left].crowd, @groups[right].crowd)
   guards = common_guards(@groups[left].guards, @groups[right].guards)
   size = @groups[left].size + @groups[right].size
   requests: ProofOnly<List<Request>> = proof_only(@requests(left) + @requests(right))
   @group_unions[(left, right)] = @groups.size
   @groups.push(Group { crowd, guards, size, members: :halves(left, right), requests })
   @groups.size - 1
-}
-
-fn Groups.add_crowd_union(edit self, a: CrowdId, b: CrowdId) -> CrowdId {
-  proved require a < @crowds.size and b < @crowds.size
-  claim identical(@groups, old @groups)
-    and identical(@timeline, old @timeline)
-    and identical(@group_unions, old @group_unions)
-  claim result < @crowds.size
-    and @crowds[result].stands_for((old @crowds)[a])
-    and @crowds[result].stands_for((old @crowds)[b])
-
-  if a == b { return a }
-  if @crowd_unions.get((a, b)) is some(known) { return known }
-  @crowd_unions[(a, b)] = @crowds.size
-  @crowds.push(@crowds[a].union(@crowds[b]))
-  @crowds.size - 1
 }
 
 fn common_guards(a: Frozen<Guards>, b: Frozen<Guards>) -> Frozen<Guards> {
@@ -275,7 +241,7 @@ fn Groups.are_apart(self, first: GroupId, second: GroupId) -> Bool {
   proved require first < @count() and second < @count()
   claim if result {
     every a in @requests(first) {
-      every b in @requests(second) { not can_wait_together(@timeline, a, b) }
+      every b in @requests(second) { not can_wait_together(@timeline(), a, b) }
     }
   }
 
@@ -285,18 +251,19 @@ fn Groups.are_apart(self, first: GroupId, second: GroupId) -> Bool {
   b = @groups[second]
   prove every ours in a.requests {
     every theirs in b.requests {
-      if a.guards.exclude(b.guards) or @crowds[a.crowd].is_apart_from(@crowds[b.crowd]) {
-        not can_wait_together(@timeline, ours, theirs)
+      if a.guards.exclude(b.guards)
+          or @roster.crowd(a.crowd).is_apart_from(@roster.crowd(b.crowd)) {
+        not can_wait_together(@timeline(), ours, theirs)
       }
     }
   } by {
     guards.exclusion_follows_the_rule(a.guards, b.guards, ours.held, theirs.held)
     crowds.apartness_follows_the_rule(
-      @crowds[a.crowd],
-      @crowds[b.crowd],
+      @roster.crowd(a.crowd),
+      @roster.crowd(b.crowd),
       ours.task,
       theirs.task,
-      @timeline,
+      @timeline(),
     )
   }
 
@@ -305,16 +272,16 @@ fn Groups.are_apart(self, first: GroupId, second: GroupId) -> Bool {
     theirs = b.requests[0]
     guards.exclusion_follows_the_rule(a.guards, b.guards, ours.held, theirs.held)
     crowds.apartness_follows_the_rule(
-      @crowds[a.crowd],
-      @crowds[b.crowd],
+      @roster.crowd(a.crowd),
+      @roster.crowd(b.crowd),
       ours.task,
       theirs.task,
-      @timeline,
+      @timeline(),
     )
-    deadlocks.waiting_together_is_mutual(@timeline, ours, theirs)
+    deadlocks.waiting_together_is_mutual(@timeline(), ours, theirs)
   }
 
-  a.guards.exclude(b.guards) or @crowds[a.crowd].is_apart_from(@crowds[b.crowd])
+  a.guards.exclude(b.guards) or @roster.crowd(a.crowd).is_apart_from(@roster.crowd(b.crowd))
 }
 
 // The link, as made by a group's only request.
@@ -328,6 +295,10 @@ pub fn Groups.step(self, group: GroupId, link: Link) -> Step {
   Step { task, link, request: proof_only(@requests(group)[0]) }
 }
 
+pub spec fn Groups.timeline(self) -> Timeline { @roster.timeline }
+
+pub spec fn Groups.knows(self, task: TaskId) -> Bool { @roster.has(task) }
+
 pub spec fn Groups.count(self) -> Int { @groups.size }
 
 pub spec fn Groups.requests(self, group: Int) -> [Request] {
@@ -336,7 +307,8 @@ pub spec fn Groups.requests(self, group: Int) -> [Request] {
 
 // Whether each earlier group is as it was.
 pub spec fn Groups.extends(self, earlier: Groups) -> Bool {
-  identical(@timeline, earlier.timeline)
+  identical(@timeline(), earlier.timeline())
+    and (every task: TaskId { @knows(task) == earlier.knows(task) })
     and earlier.count() <= @count()
     and every group in 0..earlier.count() { @requests(group) == earlier.requests(group) }
 }
@@ -344,7 +316,7 @@ pub spec fn Groups.extends(self, earlier: Groups) -> Bool {
 // Whether these requests, one from each group, could all be waiting.
 pub spec fn Groups.can_choose(self, chosen: [Request], groups: [GroupId]) -> Bool {
   chosen.size == groups.size
-    and can_all_wait(@timeline, chosen)
+    and can_all_wait(@timeline(), chosen)
     and every at, group in groups { @requests(group).has(chosen[at]) }
 }
 
@@ -376,7 +348,7 @@ pub spec fn Groups.are_checked(self, groups: [GroupId], unchecked: Int) -> Bool 
 pub spec fn Groups.is_checked(self, a: GroupId, b: GroupId) -> Bool {
   @requests(a).size != 1
     or @requests(b).size != 1
-    or can_wait_together(@timeline, @requests(a)[0], @requests(b)[0])
+    or can_wait_together(@timeline(), @requests(a)[0], @requests(b)[0])
 }
 
 spec fn Groups.request_count(self, groups: [GroupId]) -> Int {

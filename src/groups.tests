@@ -15,11 +15,12 @@ const any_link = Link { held: any_hold, wanted: any_hold }
 
 // Picks from groups of requests, each of which is a task and the lock that it holds.
 fn picked(requests: [List<(Int, Int)>]) -> List<TaskId>? {
-  var groups = Groups.new(proof_only(staggered())), path = List<GroupId>(), tasks = List<TaskId>()
+  var groups = Groups.new(Roster.of(Set.of([0, 1, 2, 3, 4, 5]), staggered()))
+  var path = List<GroupId>(), tasks = List<TaskId>()
   for group in requests {
     parts = group.map(((task, lock)) => {
       held = Hold { lock, mode: :exclusive, site: 0 }
-      groups.add(Request { task, held: [held], wanted: Hold { ..held, lock: 99 } }, staggered())
+      groups.add(Request { task, held: [held], wanted: Hold { ..held, lock: 99 } })
     })
 
     path.push(groups.add_union(parts))

@@ -10,6 +10,7 @@ import ./groups { GroupId, Groups }
 import ./guards { Guards }
 import ./locks { Hold, Link, Request, Step, TaskId }
 import ./loners { are_loners, find_loners }
+import ./roster { Roster }
 import ./timeline { Timeline }
 
 // Links are numbered in the order that they were first seen.
@@ -70,8 +71,9 @@ pub fn Links.of(requests: Set<Request>, timeline: Timeline, components: [u32]) -
 
   candidates = find_candidates(requests, components, timeline)
   bound = length_bound(candidates, components)
-  var groups = Groups.new(proof_only(timeline))
-  sightings = find_sightings(candidates, components, timeline, edit groups)
+  tasks = Set.of(candidates.map(request => request.task).sorted())
+  var groups = Groups.new(Roster.of(tasks, timeline))
+  sightings = find_sightings(candidates, components, edit groups)
   spec singles = groups
   var links = Links {
     groups,
@@ -92,6 +94,9 @@ pub fn Links.of(requests: Set<Request>, timeline: Timeline, components: [u32]) -
         or every (_, part) in its_sightings { links.lists(done, singles.requests(part)[0]) }
     }
 
+    // The link is one that a recorded request made, so its locks are known.
+    spec first = singles.requests(by_task[0].1)[0]
+    prove requests.has(first) and first.makes(link) and first.is_valid(components.size)
     links.add(link, by_task.sorted().map(((_, part)) => part))
   }
 
@@ -152,12 +157,10 @@ fn find_candidates(
 fn find_sightings(
   requests: [read Request],
   components: [u32],
-  timeline: Timeline,
   edit groups: Groups,
 ) -> Map<Link, List<(Int, GroupId)>> {
-  proved require identical(timeline, groups.timeline)
   proved require every request in requests {
-    timeline.knows(request.task) and request.is_valid(components.size)
+    groups.knows(request.task) and request.is_valid(components.size)
   }
 
   claim groups.extends(old groups) and are_sightings_in(result, requests, groups)
@@ -172,7 +175,7 @@ fn find_sightings(
       are_all_sighted(done, done.held.size, components, sightings, groups)
     }
 
-    group = groups.add(request, timeline)
+    group = groups.add(request)
     for held_at, held in request.held {
       invariant are_sightings_in(sightings, requests, groups)
       invariant every done in requests[..at] {
@@ -404,7 +407,7 @@ pub fn Links.with_tasks(self, path: [LinkId]) -> List<Step>? {
   List.filled_by(path.size, at => @groups.step(picked[at], @link(path[at])))
 }
 
-pub spec fn Links.timeline(self) -> Timeline { @groups.timeline }
+pub spec fn Links.timeline(self) -> Timeline { @groups.timeline() }
 
 // Whether the steps are the path's links, as made by recorded requests that could all be waiting.
 pub spec fn Links.gives_tasks(self, steps: [Step], path: [LinkId]) -> Bool {

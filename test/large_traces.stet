@@ -9,6 +9,7 @@ fn main() {
   timed("200,000 tasks that run one after another", tasks_in_turn)
   timed("200,000 tasks that take turns in two different orders", tasks_in_any_order)
   timed("200,000 tasks that run two at a time", tasks_in_pairs)
+  timed("40 runs of tasks in pairs, among others that never finish", pairs_among_others)
   timed("a ring of 1,000 philosophers", long_ring)
   timed("500 locks nested in every order", every_order)
   timed("500 locks nested in every order, under one guard", every_order_guarded)
@@ -71,19 +72,36 @@ fn tasks_in_any_order() {
   check(recorder.analyze(max_length: 4) is :all_dismissed(_))
 }
 
-// No task is alone, but the two of a pair have the same habit.
 fn tasks_in_pairs() {
   var recorder = Recorder.new()
-  for at in 0..100_000 {
-    pair = names("task {at}", 2)
-    for task in pair { recorder.begin(task) }
-    for task in pair {
-      nest(edit recorder, task, if at % 2 == 0 { ["a", "b"] } else { ["b", "a"] })
-      recorder.finish(task)
+  for at in 0..100_000 { run_pair(edit recorder, at) }
+  check(recorder.analyze(max_length: 4) is :all_dismissed(_))
+}
+
+// If the pairs were summed up along with their neighbors, they couldn't be dismissed in bulk.
+fn pairs_among_others() {
+  var recorder = Recorder.new()
+  for _ in 0..40 {
+    nest(edit recorder, "contrary", ["y", "x"])
+    for at in 0..10_000 {
+      nest(edit recorder, "other {at}", ["x", "y"])
+      run_pair(edit recorder, at)
     }
+
+    recorder.next_run()
   }
 
-  check(recorder.analyze(max_length: 4) is :all_dismissed(_))
+  check(recorder.analyze(max_length: 4) is :suspects([cycle]) and tasks_of(cycle).has("contrary"))
+}
+
+// Two tasks overlap, so neither is alone. They have the same habit, and the next two the opposite.
+fn run_pair(edit recorder: Recorder, at: Int) {
+  pair = names("task {at}", 2)
+  for task in pair { recorder.begin(task) }
+  for task in pair {
+    nest(edit recorder, task, if at % 2 == 0 { ["a", "b"] } else { ["b", "a"] })
+    recorder.finish(task)
+  }
 }
 
 fn long_ring() {
