@@ -99,6 +99,7 @@ pub fn Recorder.next_run(edit self) {
 // The task began. Without this event, it counts as running from the start of the run.
 pub fn Recorder.begin(edit self, task: Str) fails TraceError {
   claim fails == (old self).has_begun(task)
+  claim if fails error { error.task == task and error.problem is :already_began }
   claim if fails { identical(self, old self) }
   claim if succeeds { @is_running(task) and @only_timed(task, old self) }
   claim if succeeds {
@@ -119,6 +120,7 @@ pub fn Recorder.begin(edit self, task: Str) fails TraceError {
 // The task finished. Without this event, it counts as running until the end of the run.
 pub fn Recorder.finish(edit self, task: Str) fails TraceError {
   claim fails == (old self).has_finished(task)
+  claim if fails error { error.task == task and error.problem is :already_finished }
   claim if fails { identical(self, old self) }
   claim if succeeds { @has_finished(task) and @only_timed(task, old self) }
   claim @timeline.has_orderings_of(old @timeline)
@@ -132,6 +134,7 @@ pub fn Recorder.acquire(edit self, task: Str, lock: Str, site: Str, mode: Mode =
     fails TraceError {
   spec may_wait = not (old self).has(task, lock, mode)
   claim fails == ((old self).has_finished(task) or (old self).keeps_out(task, lock, mode))
+  claim if fails error { (old self).blames(error, task, :held_by_another(lock)) }
   claim if fails { identical(self, old self) }
   claim if succeeds {
     @saw(task, lock, old self) and @took(task, lock, site, mode, old self)
@@ -177,6 +180,7 @@ pub fn Recorder.try_acquire(
 ) fails TraceError {
   claim fails
     == ((old self).has_finished(task) or succeeded and (old self).keeps_out(task, lock, mode))
+  claim if fails error { (old self).blames(error, task, :held_by_another(lock)) }
   claim if fails { identical(self, old self) }
   claim if succeeds { @saw(task, lock, old self) }
   claim if succeeds and succeeded { @took(task, lock, site, mode, old self) }
@@ -194,6 +198,7 @@ pub fn Recorder.try_acquire(
 pub fn Recorder.release(edit self, task: Str, lock: Str) fails TraceError {
   spec before = (old self).unreleased(task, lock)
   claim fails == ((old self).has_finished(task) or before.is_empty())
+  claim if fails error { (old self).blames(error, task, :not_held(lock)) }
   claim if fails { identical(self, old self) }
   claim if succeeds { @unreleased(task, lock) == before[..before.size - 1] }
   claim @holds_agree_apart_from(task, lock, old self)
@@ -231,6 +236,16 @@ pub fn Recorder.analyze(self, max_length: CycleLength) -> Verdict {
     }
   }
 
+  // The length that's needed doesn't depend on `max_length`.
+  claim if result is :inconclusive(rest) {
+    rest.length_needed
+      == Links.of(
+        @requests,
+        @timeline,
+        LockGraph.of(@locks.count(), @requests).components(),
+      ).length_bound
+  }
+
   claim if result is :all_dismissed(example) { @shows_a_conflict(example) }
   claim if result is :inconclusive(rest) { @shows_a_conflict(rest.example) }
   claim if result is :order(order) { @lists_each_lock_once(order) }
@@ -263,6 +278,15 @@ pub fn Recorder.analyze(self, max_length: CycleLength) -> Verdict {
   }
 }
 
+// The search that an inconclusive verdict asks for is never inconclusive too.
+pub proof fn length_needed_settles_it(recorder: Recorder, first: CycleLength, second: CycleLength) {
+  claim if recorder.analyze(first) returns earlier and recorder.analyze(second) returns later {
+    if earlier is :inconclusive(rest) and second >= rest.length_needed {
+      later is not :inconclusive(_)
+    }
+  }
+}
+
 fn Recorder.judge_cycles(
   self,
   nestings: LockGraph,
@@ -276,7 +300,11 @@ fn Recorder.judge_cycles(
 
   claim result is not :order(_)
   claim if result is :all_dismissed(cycle) { cycle == example }
-  claim if result is :inconclusive(rest) { rest.example == example }
+  claim if result is :inconclusive(rest) {
+    rest.example == example
+      and rest.length_needed == Links.of(@requests, @timeline, nestings.components()).length_bound
+  }
+
   claim if result is :all_dismissed(_) {
     every cycle: List<Step> { not (@could_deadlock(cycle) and is_simple(cycle)) }
   }

@@ -32,6 +32,12 @@ spec fn Recorder.is_running(self, task: Str) -> Bool {
   @has_begun(task) and not @has_finished(task)
 }
 
+// Whether the error names this task and problem, or says that the task has finished, if it has.
+spec fn Recorder.blames(self, error: TraceError, task: Str, problem: Problem) -> Bool {
+  error.task == task
+    and error.problem == if @has_finished(task) { :already_finished } else { problem }
+}
+
 spec fn Recorder.is_at_start_of_run(self) -> Bool {
   every task: Text, lock: Text { @unreleased(task, lock).is_empty() and not @has_begun(task) }
 }
