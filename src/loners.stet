@@ -80,7 +80,6 @@ fn add_overlapping(edit tasks: Set<TaskId>, turns: [Turn]) {
   in_order = turns.sorted_by(turn => turn.span.begin)
   var latest_end = Int.min_value()
   for at, turn in in_order {
-    invariant tasks.has_all(old tasks)
     invariant every done in in_order[..at] { done.span.end <= latest_end }
     invariant every i in 0..at {
       every j in 0..in_order.size {

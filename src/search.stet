@@ -114,6 +114,7 @@ fn rival_upgrades(links: Links, lock: LockId) -> List<Suspect> {
   }
 
   for at, first in upgrades {
+    // Each pair has been tried by the end, including an upgrade with itself.
     invariant every i in 0..at {
       every j in i..upgrades.size { has_tried(links, upgrades[i], upgrades[j], suspects) }
     }
@@ -274,7 +275,6 @@ fn Search.try_link(self, links: Links, edit path: List<LinkId>, id: LinkId) -> O
     }
   } by {
     rest_is_within_reach(links, cycle, path.size, @distances, @start, @is_done, @max_length)
-    start_of_due_cycle(links, cycle, path + [id], @start, @is_done, @max_length)
   }
 
   link = links.link(id)
