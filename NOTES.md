@@ -3,16 +3,24 @@
 ## Open questions
 - **What if there's no suspect, and no order either?** SPEC.md promises one or the other, but no
   order agrees with a cycle, even one that's dismissed or too long to search. The answer then says
-  which of those it may be, and shows one such cycle.
+  which of those it may be, and shows one such cycle. So a single harmless upgrade leaves a program
+  with no order. The alternative is to suggest one anyway, with a list of its exceptions.
 - **Does "finished before another began" include luck?** It's taken as written: the order of the
   events in the trace decides. A task with no `begin` counts as running from the start of its run,
-  and one with no `finish` until the end, so a user who trusts only joins records only those.
+  and one with no `finish` until the end, so a user who trusts only joins records only those. Two
+  tasks are dismissed even if they ran in one order in one run and the opposite in the next, which
+  suggests luck. The alternative is to ask for the same order in every run.
 - **How do several runs combine?** A name means the same task or lock in every run, and a cycle may
-  draw on several runs. Two tasks are ordered if they shared a run, and never overlapped in any.
+  draw on several runs. Two tasks are ordered if they shared a run, and never overlapped in any. So a
+  further run can remove a suspect, even if it takes no locks. And if "thread 1" nests two locks one
+  way in one run and the other way in the next, that's dismissed as a single task, though a pool may
+  have given that name to different jobs. The alternative is to dismiss only within one run.
 - **Is a lock a guard if only one of the two held it exclusively?** Yes, since they still can't both
   hold it. A lock that both held shared isn't.
 - **Can a reader wait for a reader?** No. On a lock that lets a queued writer hold up new readers it
-  could, by way of a third task. Such a cycle isn't a suspect, but it does rule out a lock order.
+  could, by way of a third task. Such a cycle isn't a suspect, and it rules out a lock order only if
+  no task in it takes a lock again. So a reader that takes its lock twice, with a writer queued in
+  between, gets an `:order`. The alternative is an option for locks that prefer writers.
 
 ## Rules that must always hold
 1. If different tasks could enter a cycle together, and it's within my chosen length, I'm told of

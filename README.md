@@ -58,14 +58,25 @@ follow the earlier ones, such as taking a lock that another task still holds, fa
 | `:inconclusive(rest)` | There's no order, and no suspect this short. A search up to `rest.length_needed` would settle it. |
 
 A cycle is dismissed if two of its participants are the same task, held one guard lock that either
-had exclusively, or ran one after the other. A reader doesn't wait for a reader. Only locks that are
-in the traces are judged, so a suspect may be harmless for a reason that they don't show, and code
-that never ran may still deadlock. [NOTES.md](NOTES.md) has the finer rules.
+had exclusively, or ran one after the other. Only locks that are in the traces are judged, so a
+suspect may be harmless for a reason that they don't show, and code that never ran may still
+deadlock. [NOTES.md](NOTES.md) has the finer rules.
+
+A reader doesn't wait for a reader, and taking a lock that the task already has, at least as
+strongly, is neither a wait nor a nested acquisition. So if your locks make new readers queue behind
+a waiting writer, as Go's `RWMutex` does, **the deadlocks that come of that aren't found.** A task
+that reads one lock twice over even gets an `:order`.
 
 ## Cost
 A habit that repeats is stored once for each task. Ten million events on 1,000 locks take about
-3 seconds, and a million short tasks about 4 seconds and 1 GB. At worst, the search and the number of
-suspects grow exponentially with `max_length`, so start with 3 or 4.
+3 seconds, a million short tasks about 4 seconds and 1 GB, and 2,000 runs of 64 tasks under a second
+and 130 MB. Three things cost much more:
+- **Long searches.** At worst, the search and the number of suspects grow exponentially with
+  `max_length`, so start with 3 or 4. A search up to `length_needed` may be out of reach.
+- **Many locks held at once.** Memory grows with the square of their number: 4,000 take 1 GB.
+- **Many tasks that have to be dismissed pair by pair.** Time grows with the square of their number:
+  40,000 take about 30 seconds. That can happen if different guards keep different pairs apart, or if
+  tasks run a few at a time, in a new order each run.
 
 ## How sure it is
 Here a *deadlock* is a cycle of blocking nested acquisitions, each waiting for the next, that none of
@@ -79,7 +90,8 @@ the rules above dismisses. [src/deadlocks.stet](src/deadlocks.stet) defines it, 
   recorded with its task, mode and site, and all that it held. Nothing else is, so an attempt never
   counts as waiting. No later event loses one.
 - An event is refused just if it's a late `begin`, follows its task's `finish`, releases a lock that
-  the task doesn't hold, or takes one that another task's hold rules out. It then changes nothing.
+  the task doesn't hold, or takes one that another task's hold rules out. It then changes nothing,
+  and its `TraceError` names that task, problem and lock.
 
 **Proved of verdicts:**
 - Each suspect is a deadlock within `max_length`, shown with the tasks, locks, modes and sites that
@@ -88,6 +100,7 @@ the rules above dismisses. [src/deadlocks.stet](src/deadlocks.stet) defines it, 
   or passes through each of its locks once, is listed, though perhaps with other tasks.
 - If there's a deadlock of any length, the verdict is neither `:order` nor `:all_dismissed`. After
   `:inconclusive`, a search up to `length_needed` would find one.
+- A search up to `length_needed` is never `:inconclusive` again.
 - A suggested order lists each lock once, and agrees with every blocking nested acquisition.
 - `analyze` always ends, though it may take very long, and no index or lookup in the package fails.
 
@@ -96,8 +109,8 @@ so `analyze` checks them, and would panic at a wrong one. The proofs that no dea
 on that. So does the proof that the cycle in `:all_dismissed` or `:inconclusive` was recorded and
 closes, which is why an order is suggested whenever there is one.
 
-**Only tested:** that no suspect is listed twice; that a search up to `length_needed` is never
-`:inconclusive` again; which problem a `TraceError` names; and the printed text.
+**Only tested:** that no suspect is listed twice; the printed text; and time and memory, on traces of
+some awkward shapes.
 
 **Where the proofs stop.** They assume the claims of `graph` and Stet's standard library, and that
 their unproved code works as documented. Nor can they show that the definition of a deadlock is the

@@ -37,6 +37,11 @@ test "taking a held lock again doesn't go against the order" {
   expect order(["t: ( +a +b +a )"]) == "a b"
 }
 
+// NOTES.md asks whether this should stand, since it can deadlock on a lock that prefers writers.
+test "reading a lock twice over doesn't rule out an order, even if another task writes it" {
+  expect order(["t: ( +a/s +a/s )", "u: ( +a )"]) == "a"
+}
+
 test "a downgrade, recorded as a release and an attempt, doesn't go against the order" {
   expect order(["t: +a +b -a ?a/s", "u: ( +a/s )", "t: -b -a"]) == "a b"
 }
