@@ -18,9 +18,9 @@
 - **Is a lock a guard if only one of the two held it exclusively?** Yes, since they still can't both
   hold it. A lock that both held shared isn't.
 - **Can a reader wait for a reader?** No. On a lock that lets a queued writer hold up new readers it
-  could, by way of a third task. Such a cycle isn't a suspect, and it rules out a lock order only if
-  no task in it takes a lock again. So a reader that takes its lock twice, with a writer queued in
-  between, gets an `:order`. The alternative is an option for locks that prefer writers.
+  could, by way of a third task. Such a cycle isn't a suspect. It does rule out a lock order, unless
+  a task in it is taking a lock again: a reader that takes its lock twice can deadlock with a writer,
+  and gets an `:order`. The alternative is an option for locks that prefer writers.
 
 ## Rules that must always hold
 1. If different tasks could enter a cycle together, and it's within my chosen length, I'm told of
