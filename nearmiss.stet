@@ -50,6 +50,7 @@ TraceError is Shown {
 // Takes the events of one or more runs, in the order that they happened. Tasks, locks and sites are
 // names of your choice, and a name means the same thing in every run.
 pub type Recorder {
+  prefers_writers: Bool,
   tasks: Names = Names.new(),
   locks: Names = Names.new(),
   sites: Names = Names.new(),
@@ -70,17 +71,21 @@ pub type Recorder {
       and @can_name(request.wanted)
       and every held in request.held { @can_name(held) }
   }
-  claim every pub method { @remembers(old self) }
+  claim every pub method {
+    @remembers(old self) and @prefers_writers == old @prefers_writers
+  }
   claim every pub method {
     every held: Text, wanted: Text {
       if (old self).nests(held, wanted) { @nests(held, wanted) }
     }
   }
 
-pub fn Recorder.new() -> Recorder {
+// Pass `prefers_writers: true` if a writer that's waiting for a lock holds up new readers of it.
+pub fn Recorder.new(prefers_writers: Bool = false) -> Recorder {
+  claim result.prefers_writers == prefers_writers
   claim result.requests.is_empty() and result.locks.count() == 0 and result.is_at_start_of_run()
 
-  Recorder {}
+  Recorder { prefers_writers }
 }
 
 // Starts the trace of another run, in which no lock is held and no task has begun.
@@ -132,7 +137,7 @@ pub fn Recorder.finish(edit self, task: Str) fails TraceError {
 // The task took the lock at `site`, by a call that would have waited for it.
 pub fn Recorder.acquire(edit self, task: Str, lock: Str, site: Str, mode: Mode = :exclusive)
     fails TraceError {
-  spec may_wait = not (old self).has(task, lock, mode)
+  spec may_wait = (old self).may_wait(task, lock, mode)
   claim fails == ((old self).has_finished(task) or (old self).keeps_out(task, lock, mode))
   claim if fails error { (old self).blames(error, task, :held_by_another(lock)) }
   claim if fails { identical(self, old self) }
@@ -388,7 +393,7 @@ fn Recorder.see_lock(edit self, lock: Str, site: Str, mode: Mode) -> Hold {
 
 fn Recorder.note_request(edit self, task: TaskId, wanted: Hold) {
   spec may_wait = every hold in (old @holdings).unreleased(task, wanted.lock) {
-    hold.mode is :shared and wanted.mode is :exclusive
+    hold.mode is :shared and (wanted.mode is :exclusive or old @prefers_writers)
   }
 
   proved require task < @tasks.count() and @can_name(wanted)
@@ -410,9 +415,6 @@ fn Recorder.note_request(edit self, task: TaskId, wanted: Hold) {
   }
 
   held = @holdings.held_by(task)
-
-  // A task never waits for what it already has.
-  if not held.is_empty() and not held.any(hold => hold.covers(wanted)) {
-    @requests.put(Request { task, held, wanted })
-  }
+  if held.any(hold => hold.admits(wanted, @prefers_writers)) { return }
+  if not held.is_empty() { @requests.put(Request { task, held, wanted }) }
 }

@@ -37,8 +37,7 @@ pub type Links {
   }
   claim @incoming.size == @outgoing.size
   claim every entry in @entries {
-    max(entry.link.held.lock, entry.link.wanted.lock) < @outgoing.size
-      and not entry.link.held.covers(entry.link.wanted)
+    max(entry.link.held.lock, entry.link.wanted.lock) < @outgoing.size and entry.link.is_valid()
   }
   claim every lock, ids in @outgoing {
     ids.size <= @entries.size
@@ -195,7 +194,7 @@ fn find_sightings(
 fn Links.add(edit self, link: Link, parts: [GroupId]) {
   proved require parts.size > 0
     and max(link.held.lock, link.wanted.lock) < @outgoing.size
-    and not link.held.covers(link.wanted)
+    and link.is_valid()
   proved require every part in parts {
     part < @groups.count()
       and @groups.requests(part).size == 1

@@ -16,8 +16,10 @@ pub data Request { task: TaskId, held: List<Hold>, wanted: Hold }
 // A habit of the code: wanting one lock while holding another. Cycles are made of these.
 pub data Link { held: Hold, wanted: Hold }
 
-// The only way to wait for a lock that's already held is to want a shared one exclusively.
-pub fn Link.is_upgrade(self) -> Bool { @held.lock == @wanted.lock }
+// Whether it wants exclusively the lock that it holds shared.
+pub fn Link.is_upgrade(self) -> Bool {
+  @held.lock == @wanted.lock and @held.mode is :shared and @wanted.mode is :exclusive
+}
 
 // A link, with a task that was seen to make it, and the request in which it did.
 pub data Step { task: TaskId, link: Link, request: ProofOnly<Request> }
@@ -34,11 +36,22 @@ pub fn Hold.covers(self, wanted: Hold) -> Bool {
   @lock == wanted.lock and (@mode is :exclusive or wanted.mode is :shared)
 }
 
-// Whether it's a wait, and names only locks that are numbered below `lock_count`.
-pub spec fn Request.is_valid(self, lock_count: Int) -> Bool {
-  @wanted.lock < lock_count
-    and every hold in @held { hold.lock < lock_count and not hold.covers(@wanted) }
+// Whether a task with this hold is sure to get `wanted` at once. If the lock prefers writers, one
+// that's queued holds up even a task that's reading already.
+pub fn Hold.admits(self, wanted: Hold, prefers_writers: Bool) -> Bool {
+  @covers(wanted) and (@mode is :exclusive or not prefers_writers)
 }
+
+// Whether it's a wait on some kind of lock, and names only locks that are numbered below
+// `lock_count`.
+pub spec fn Request.is_valid(self, lock_count: Int) -> Bool {
+  @wanted.lock < lock_count and every hold in @held {
+    hold.lock < lock_count and (hold.lock != @wanted.lock or hold.mode is :shared)
+  }
+}
+
+// No task waits for a lock that it has exclusively.
+pub spec fn Link.is_valid(self) -> Bool { @held.lock != @wanted.lock or @held.mode is :shared }
 
 pub spec fn Request.makes(self, link: Link) -> Bool {
   @wanted == link.wanted and @held.has(link.held)

@@ -10,9 +10,12 @@ spec fn Recorder.unreleased(self, task: Str, lock: Str) -> [Hold] {
 // The same of all the locks, leaving out reentries.
 spec fn Recorder.held_by(self, task: Str) -> [Hold] { @holdings.held_by(@tasks.peek(task)) }
 
-// Whether the task holds the lock, at least as strongly as `mode`.
-spec fn Recorder.has(self, task: Str, lock: Str, mode: Mode) -> Bool {
-  any hold in @unreleased(task, lock) { hold.mode is :exclusive or mode is :shared }
+// Whether a blocking call could wait. It can't if the task has the lock exclusively, nor if it's
+// reading again and no writer can get ahead of it.
+spec fn Recorder.may_wait(self, task: Str, lock: Str, mode: Mode) -> Bool {
+  every hold in @unreleased(task, lock) {
+    hold.mode is :shared and (mode is :exclusive or @prefers_writers)
+  }
 }
 
 // Whether another task holds the lock, other than as one reader beside another.

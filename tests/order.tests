@@ -2,8 +2,8 @@ import nearmiss
 import ./scripts { outline, recorded }
 
 // The suggested order, or the cycle that rules one out.
-fn order(lines: [Str]) -> Text {
-  match recorded(lines).analyze(max_length: 3) {
+fn order(lines: [Str], prefers_writers: Bool = false) -> Text {
+  match recorded(lines, prefers_writers).analyze(max_length: 3) {
     :order(locks) => locks.join(" ")
     :suspects(_) => "suspects"
     :all_dismissed(cycle) => "none: {outline(cycle)}"
@@ -37,9 +37,19 @@ test "taking a held lock again doesn't go against the order" {
   expect order(["t: ( +a +b +a )"]) == "a b"
 }
 
-// NOTES.md asks whether this should stand, since it can deadlock on a lock that prefers writers.
 test "reading a lock twice over doesn't rule out an order, even if another task writes it" {
   expect order(["t: ( +a/s +a/s )", "u: ( +a )"]) == "a"
+}
+
+test "if locks prefer writers, reading one twice over rules out an order, even with no writer" {
+  expect order(["t: ( +a/s +a/s )", "u: ( +a/s +a/s )"], prefers_writers: true) == "none: t a>a"
+  expect order(["t: ( ?a/s +a/s )"], prefers_writers: true) == "none: t a>a"
+}
+
+test "if locks prefer writers, a second read is still no wait as an attempt, or under a write" {
+  expect order(["reader: ( +rw/s ?rw/s )", "writer: ( +rw )"], prefers_writers: true) == "rw"
+  expect order(["reader: ( +rw +rw/s )", "writer: ( +rw )"], prefers_writers: true) == "rw"
+  expect order(["t: ( +a +b +a/s +a/s +a )"], prefers_writers: true) == "a b"
 }
 
 test "a downgrade, recorded as a release and an attempt, doesn't go against the order" {

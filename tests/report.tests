@@ -33,6 +33,14 @@ test "a verdict with neither suspects nor an order says why" {
     """
 }
 
+test "a repeated read is shown with the task's first hold" {
+  verdict = recorded(["t: ( +a/s@1 ?a/s@2 +a/s@3 )"], prefers_writers: true).analyze(max_length: 2)
+  expect "{verdict}" == """
+    Every cycle was dismissed, but this one rules out a lock order:
+      t holds a (shared, at 1) and wants a (shared, at 3)
+    """
+}
+
 test "a refusal reads as a sentence in another package too" {
   _ = recorded(["t: -a"]) catch error {
     expect "{error}" == "task t releases a, which it doesn't hold"

@@ -5,8 +5,8 @@ import nearmiss { Cycle, Mode, Recorder }
 // Records lines such as "t: begin +a +b -b -a finish", or "next" for another run. `+a` acquires a,
 // `?a` tries for it and succeeds, `!a` tries and fails, and `-a` releases it. `+a/s` is shared, and
 // `+a@x` is at site x. `( … )` releases what was taken inside it.
-pub fn recorded(lines: [Str]) -> Recorder {
-  var recorder = Recorder.new()
+pub fn recorded(lines: [Str], prefers_writers: Bool = false) -> Recorder {
+  var recorder = Recorder.new(prefers_writers)
   for line in lines {
     (task, words) = line.cut(':')
     if words is some(events) { record(edit recorder, task, events) } else { recorder.next_run() }
