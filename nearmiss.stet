@@ -145,13 +145,13 @@ pub fn Recorder.acquire(edit self, task: Str, lock: Str, site: Str, mode: Mode =
     @saw(task, lock, old self) and @took(task, lock, site, mode, old self)
   }
 
-  // If it's nested and may wait, it's recorded as it was made. Nothing else is.
+  // If it may wait, and is nested or may be queued, it's recorded as it was made. Nothing else is.
   claim if succeeds {
     every request: Request {
       @requests.has(request)
         == ((old @requests).has(request)
           or (may_wait
-            and not request.held.is_empty()
+            and @counts(request)
             and request.task == @tasks.peek(task)
             and request.held == (old self).held_by(task)
             and request.wanted == @hold(lock, site, mode)))
@@ -257,7 +257,8 @@ pub fn Recorder.analyze(self, max_length: CycleLength) -> Verdict {
   claim if result is :order(order) {
     every request in @requests {
       every held in request.held {
-        comes_before(order, @locks.name(held.lock), @locks.name(request.wanted.lock))
+        request.is_queued
+          or comes_before(order, @locks.name(held.lock), @locks.name(request.wanted.lock))
       }
     }
   }
@@ -300,7 +301,9 @@ fn Recorder.judge_cycles(
 ) -> Verdict {
   proved require nestings.lock_count() == @locks.count()
   proved require every request in @requests {
-    every held in request.held { nestings.nests(held.lock, request.wanted.lock) }
+    every held in request.held {
+      request.is_queued or nestings.nests(held.lock, request.wanted.lock)
+    }
   }
 
   claim result is not :order(_)
@@ -402,7 +405,7 @@ fn Recorder.note_request(edit self, task: TaskId, wanted: Hold) {
     @requests.has(request)
       == ((old @requests).has(request)
         or (may_wait
-          and not request.held.is_empty()
+          and @counts(request)
           and request.task == task
           and request.held == @holdings.held_by(task)
           and request.wanted == wanted))
@@ -416,5 +419,9 @@ fn Recorder.note_request(edit self, task: TaskId, wanted: Hold) {
 
   held = @holdings.held_by(task)
   if held.any(hold => hold.admits(wanted, @prefers_writers)) { return }
+  if @prefers_writers and wanted.mode is :exclusive {
+    @requests.put(Request { task, held, wanted, is_queued: true })
+  }
+
   if not held.is_empty() { @requests.put(Request { task, held, wanted }) }
 }

@@ -3,7 +3,7 @@
 
 part proofs/deadlocks
 
-import ./locks { Hold, Request, Step, TaskId }
+import ./locks { Hold, Link, Request, Step, TaskId }
 import ./timeline { RunId, Timeline }
 
 // Whether two tasks couldn't both have these, or one would wait for the other's.
@@ -58,11 +58,18 @@ pub spec fn can_all_be_reached(timeline: Timeline, steps: [Step]) -> Bool {
   }
 }
 
+// Only a reader waits behind a queued writer, and that writer only counts as waiting for a reader.
+pub spec fn is_held_up_by(waiter: Link, next: Link) -> Bool {
+  clash(waiter.wanted, next.held)
+    and (not next.is_queued() or waiter.wanted.mode is :shared)
+    and (not waiter.is_queued() or next.held.mode is :shared)
+}
+
 // Each waits for the next, and the last for the first.
 pub spec fn closes(cycle: [Step]) -> Bool {
   cycle.size >= 2
-    and clash(cycle[cycle.size - 1].link.wanted, cycle[0].link.held)
-    and every at in 1..cycle.size { clash(cycle[at - 1].link.wanted, cycle[at].link.held) }
+    and is_held_up_by(cycle[cycle.size - 1].link, cycle[0].link)
+    and every at in 1..cycle.size { is_held_up_by(cycle[at - 1].link, cycle[at].link) }
 }
 
 // A cycle of recorded requests that different tasks could enter together.
@@ -72,17 +79,18 @@ pub spec fn is_deadlock(cycle: [Step], requests: Set<Request>, timeline: Timelin
     and every step in cycle { is_recorded(step, requests) }
 }
 
-// A cycle of recorded requests, whoever made them and in whatever modes. No order agrees with it.
+// A cycle of nested acquisitions, whoever made them and in whatever modes. No order agrees with it.
 pub spec fn rules_out_an_order(cycle: [Step], requests: Set<Request>) -> Bool {
   cycle.size > 0
     and cycle[cycle.size - 1].link.wanted.lock == cycle[0].link.held.lock
     and (every at in 1..cycle.size { cycle[at - 1].link.wanted.lock == cycle[at].link.held.lock })
-    and every step in cycle { is_recorded(step, requests) }
+    and every step in cycle { is_recorded(step, requests) and not step.link.is_queued() }
 }
 
-// Whether it passes through each lock once, or else has just two steps.
+// Whether it passes through each lock once, or else has just two steps. A queued writer is part of
+// the same pass as the reader behind it.
 pub spec fn is_simple(cycle: [Step]) -> Bool {
-  cycle.size == 2 or cycle.all_distinct(step => step.link.wanted.lock)
+  cycle.size == 2 or cycle.all_distinct(step => (step.link.wanted.lock, step.link.is_queued()))
 }
 
 // A simple cycle is settled by its links, wherever it starts and whichever tasks make them.

@@ -8,7 +8,7 @@ import ./deadlocks {
 }
 import ./groups { GroupId, Groups }
 import ./guards { Guards }
-import ./locks { Hold, Link, Request, Step, TaskId }
+import ./locks { Hold, Link, LockId, Request, Step, TaskId }
 import ./loners { are_loners, find_loners }
 import ./roster { Roster }
 import ./timeline { Timeline }
@@ -105,7 +105,13 @@ pub fn Links.of(requests: Set<Request>, timeline: Timeline, components: [u32]) -
     }
   } by {
     prove every step in cycle { links.has(step) } by {
-      prove are_all_sighted(step.request, step.request.held.size, components, sightings, singles)
+      prove are_all_sighted(
+        step.request,
+        step.request.obstacles().size,
+        components,
+        sightings,
+        singles,
+      )
       prove step.link == Link { held: step.link.held, wanted: step.request.wanted }
       prove sightings.get(step.link) is some(by_task)
         and any (_, part) in by_task { singles.requests(part) == [step.request] }
@@ -128,7 +134,8 @@ fn find_candidates(
     if is_deadlock(cycle, requests, timeline) { are_candidates(cycle, result, components) }
   }
 
-  cyclic = on_cycles(requests, components)
+  var cyclic = on_cycles(requests, components)
+  cyclic.append(queued_between(cyclic, requests))
   spec before = cyclic
   concurrent = without_loners(cyclic, components, timeline)
   spec overlapping = concurrent
@@ -164,21 +171,21 @@ fn find_sightings(
 
   claim groups.extends(old groups) and are_sightings_in(result, requests, groups)
   claim every request in requests {
-    are_all_sighted(request, request.held.size, components, result, groups)
+    are_all_sighted(request, request.obstacles().size, components, result, groups)
   }
 
   var sightings = Map<Link, List<(Int, GroupId)>>()
   for at, request in requests {
     invariant groups.extends(old groups) and are_sightings_in(sightings, requests, groups)
     invariant every done in requests[..at] {
-      are_all_sighted(done, done.held.size, components, sightings, groups)
+      are_all_sighted(done, done.obstacles().size, components, sightings, groups)
     }
 
     group = groups.add(request)
-    for held_at, held in request.held {
+    for held_at, held in request.obstacles() {
       invariant are_sightings_in(sightings, requests, groups)
       invariant every done in requests[..at] {
-        are_all_sighted(done, done.held.size, components, sightings, groups)
+        are_all_sighted(done, done.obstacles().size, components, sightings, groups)
       }
 
       invariant are_all_sighted(request, held_at, components, sightings, groups)
@@ -217,22 +224,44 @@ fn Links.add(edit self, link: Link, parts: [GroupId]) {
   @entries.push(Entry { link, group: @groups.add_union(parts) })
 }
 
+// The nested acquisitions that lie on a cycle of locks.
 fn on_cycles(requests: Set<Request>, components: [u32]) -> List<read Request> {
   proved require every request in requests { request.is_valid(components.size) }
   claim every request in result { requests.has(request) }
   claim every request in requests {
-    if any held in request.held { components[held.lock] == components[request.wanted.lock] } {
+    if not request.is_queued
+        and any held in request.held { components[held.lock] == components[request.wanted.lock] } {
       result.has(request)
     }
   }
 
   var kept = List<read Request>()
   for request in requests {
+    if request.is_queued { continue }
     component = components[request.wanted.lock]
     if request.held.any(held => components[held.lock] == component) { kept.push(request) }
   }
 
   kept
+}
+
+// The writers that are queued for a lock which one of `nested` wants shared, and one holds shared.
+fn queued_between(nested: [read Request], requests: Set<Request>) -> List<read Request> {
+  var wanted = Set<LockId>(), held = Set<LockId>()
+  for request in nested {
+    if request.wanted.mode is :shared { wanted.add(request.wanted.lock) }
+    for hold in request.held {
+      if hold.mode is :shared { held.add(hold.lock) }
+    }
+  }
+
+  var writers = List<read Request>()
+  for request in requests {
+    lock = request.wanted.lock
+    if request.is_queued and wanted.has(lock) and held.has(lock) { writers.push(request) }
+  }
+
+  writers
 }
 
 // Leaves out each request whose task ran in turn with all the others in its component. Such a task
@@ -332,7 +361,8 @@ fn is_guarded_by(request: Request, common: Guards) -> Bool {
 }
 
 // A suspect stays in one component, and each of its links needs a task of its own. Each needs a
-// lock of its own too, except that two upgrades make do with one.
+// stop of its own too, except that two upgrades make do with one. A lock is one stop, or two if a
+// writer may be queued for it.
 fn length_bound(requests: [read Request], components: [u32]) -> Size {
   proved require every request in requests { request.wanted.lock < components.size }
   proved require every component in components { component < components.size }
@@ -340,22 +370,29 @@ fn length_bound(requests: [read Request], components: [u32]) -> Size {
     if are_candidates(cycle, requests, components) and is_simple(cycle) { cycle.size <= result }
   }
 
-  var lock_counts = List.filled(components.size, 0)
-  for at, component in components {
-    invariant lock_counts.size == components.size
-    invariant every label, count in lock_counts { count == locks_in(label, components, at).size }
+  var has_queue = List.filled(components.size, false)
+  for request in requests {
+    if request.is_queued { has_queue[request.wanted.lock] = true }
+  }
 
-    lock_counts[component] += 1
+  var stop_counts = List.filled(components.size, 0)
+  for at, component in components {
+    invariant stop_counts.size == components.size
+    invariant every label, count in stop_counts {
+      count == stops_in(label, components, has_queue, at).size
+    }
+
+    stop_counts[component] += if has_queue[at] { 2 } else { 1 }
   }
 
   tasks = tasks_by_component(requests, components)
   var bound: Size = 0
   for component, its_tasks in tasks {
     invariant every done, done_tasks in tasks {
-      _rest.has(done) or bound >= min(done_tasks.size, max(lock_counts[done], 2))
+      _rest.has(done) or bound >= min(done_tasks.size, max(stop_counts[done], 2))
     }
 
-    bound = max(bound, min(its_tasks.size, max(lock_counts[component], 2)))
+    bound = max(bound, min(its_tasks.size, max(stop_counts[component], 2)))
   }
 
   prove every cycle: List<Step> {
@@ -366,8 +403,8 @@ fn length_bound(requests: [read Request], components: [u32]) -> Size {
     if cycle.size != 2 {
       pigeonhole(
         cycle,
-        step => Int(step.link.wanted.lock),
-        locks_in(component, components, components.size),
+        step => (Int(step.link.wanted.lock), step.link.is_queued()),
+        stops_in(component, components, has_queue, components.size),
       )
     }
   }

@@ -25,9 +25,12 @@ pub type LockGraph {
 pub type Ordering = sorted(List<LockId>) | conflict(List<Step>)
 
 pub fn LockGraph.of(lock_count: Size, requests: Set<Request>) -> LockGraph {
+  proved require every request in requests { request.is_valid(lock_count) }
   claim result.lock_count() == lock_count and identical(result.requests, requests)
   claim every request in requests {
-    every held in request.held { result.nests(held.lock, request.wanted.lock) }
+    every held in request.held {
+      request.is_queued or result.nests(held.lock, request.wanted.lock)
+    }
   }
 
   var examples = Map<(Int, Int), Step>()
@@ -36,6 +39,7 @@ pub fn LockGraph.of(lock_count: Size, requests: Set<Request>) -> LockGraph {
 
     invariant are_examples_from(examples, requests)
 
+    if request.is_queued { continue }
     spec before = examples
     for at, held in request.held {
       invariant every pair, _ in before { examples.has(pair) }
@@ -58,12 +62,15 @@ pub fn LockGraph.of(lock_count: Size, requests: Set<Request>) -> LockGraph {
 
 spec fn are_examples_from(examples: Map<(Int, Int), Step>, requests: Set<Request>) -> Bool {
   every (wanted, held), step in examples {
-    is_recorded(step, requests) and step.link.wanted.lock == wanted and step.link.held.lock == held
+    is_recorded(step, requests)
+      and not step.link.is_queued()
+      and step.link.wanted.lock == wanted
+      and step.link.held.lock == held
   }
 }
 
 spec fn has_pairs(examples: Map<(Int, Int), Step>, request: Request) -> Bool {
-  every held in request.held { examples.has((request.wanted.lock, held.lock)) }
+  request.is_queued or every held in request.held { examples.has((request.wanted.lock, held.lock)) }
 }
 
 pub spec fn LockGraph.lock_count(self) -> Int { @earlier.node_count }
@@ -123,6 +130,7 @@ fn LockGraph.shortest_cycle_through(self, lock: LockId) -> List<Step> {
 
 fn LockGraph.example(self, wanted: Int, held: Int) -> Step {
   claim is_recorded(result, @requests)
+    and not result.link.is_queued()
     and result.link.wanted.lock == wanted
     and result.link.held.lock == held
 
@@ -143,7 +151,9 @@ pub proof fn order_rules_out(
   timeline: Timeline,
 ) {
   require every request in requests {
-    every held in request.held { comes_before(order, held.lock, request.wanted.lock) }
+    every held in request.held {
+      request.is_queued or comes_before(order, held.lock, request.wanted.lock)
+    }
   }
 
   claim not is_deadlock(cycle, requests, timeline)

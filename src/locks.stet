@@ -10,11 +10,26 @@ pub type Mode = shared | exclusive
 // One acquisition of a lock.
 pub data Hold { lock: LockId, mode: Mode, site: SiteId }
 
-// A blocking nested acquisition: `task` was prepared to wait for `wanted` while it had `held`.
-pub data Request { task: TaskId, held: List<Hold>, wanted: Hold }
+// `task` was prepared to wait for `wanted` while it had `held`. That's a blocking nested
+// acquisition, unless it `is_queued`. Then it stands for a writer's place in the lock's queue, and
+// `held` is only its guards. If locks prefer writers, a nested write is recorded both ways.
+pub data Request { task: TaskId, held: List<Hold>, wanted: Hold, is_queued: Bool = false }
+
+// What others may wait for. A queued writer keeps new readers out as if it had the lock already.
+pub fn Request.obstacles(self) -> List<Hold> {
+  if @is_queued { [@wanted] } else { @held }
+}
 
 // A habit of the code: wanting one lock while holding another. Cycles are made of these.
 pub data Link { held: Hold, wanted: Hold }
+
+// A queued writer's link has its request on both sides. No holder's link looks like that, since a
+// task never waits for a lock that it has exclusively.
+pub fn Link.is_queued(self) -> Bool { @held == @wanted and @wanted.mode is :exclusive }
+
+// A reader goes on to a lock, and so does the writer that it waits behind. A simple cycle makes
+// each such stop once.
+pub fn Link.stop(self) -> (LockId, Bool) { (@wanted.lock, @is_queued()) }
 
 // Whether it wants exclusively the lock that it holds shared.
 pub fn Link.is_upgrade(self) -> Bool {
@@ -45,14 +60,18 @@ pub fn Hold.admits(self, wanted: Hold, prefers_writers: Bool) -> Bool {
 // Whether it's a wait on some kind of lock, and names only locks that are numbered below
 // `lock_count`.
 pub spec fn Request.is_valid(self, lock_count: Int) -> Bool {
-  @wanted.lock < lock_count and every hold in @held {
-    hold.lock < lock_count and (hold.lock != @wanted.lock or hold.mode is :shared)
-  }
+  @wanted.lock < lock_count
+    and (not @is_queued or @wanted.mode is :exclusive)
+    and every hold in @held {
+      hold.lock < lock_count and (hold.lock != @wanted.lock or hold.mode is :shared)
+    }
 }
 
 // No task waits for a lock that it has exclusively.
-pub spec fn Link.is_valid(self) -> Bool { @held.lock != @wanted.lock or @held.mode is :shared }
+pub spec fn Link.is_valid(self) -> Bool {
+  @is_queued() or @held.lock != @wanted.lock or @held.mode is :shared
+}
 
 pub spec fn Request.makes(self, link: Link) -> Bool {
-  @wanted == link.wanted and @held.has(link.held)
+  @wanted == link.wanted and @is_queued == link.is_queued() and (@is_queued or @held.has(link.held))
 }

@@ -4,7 +4,13 @@ import ./locks { Mode }
 
 pub data Acquisition { lock: Text, mode: Mode, site: Text }
 
+// A holder, or a queued writer. That keeps new readers out as if it had the lock already, so its
+// `holds` is the same as its `wants`.
 pub data Participant { task: Text, holds: Acquisition, wants: Acquisition }
+
+// Whether it's a writer that's queued for the lock that it `wants`. This isn't a field, because a
+// new field would break the patterns in users' programs.
+pub fn Participant.is_queued(self) -> Bool { @holds == @wants and @wants.mode is :exclusive }
 
 // Each participant wants the lock that the next one holds, and the last wants the first one's.
 pub data Cycle { participants: List<Participant> }
@@ -46,9 +52,12 @@ pub Verdict is Shown {
 }
 
 pub Cycle is Shown {
-  fn text(self) -> Text {
-    @participants.map(one => "  {one.task} holds {one.holds} and wants {one.wants}").join("\n")
-  }
+  fn text(self) -> Text { @participants.map(one => "  {describe(one)}").join("\n") }
+}
+
+fn describe(one: Participant) -> Text {
+  if one.is_queued() { return "{one.task} is queued for {one.wants}" }
+  "{one.task} holds {one.holds} and wants {one.wants}"
 }
 
 pub Acquisition is Shown {

@@ -1,7 +1,7 @@
 // Finds the cycles that different tasks could enter together.
 //
 // A cycle either passes through each of its locks once, or is two readers upgrading one lock. Any
-// other has a shorter one of those inside it.
+// other has a shorter one of those inside it. A queued writer is a link from a lock to itself.
 
 part proofs/search
 
@@ -9,7 +9,7 @@ import ./deadlocks { have_same_links, is_deadlock, is_simple }
 import ./links { LinkId, Links }
 import ./locks { Link, LockId, Step, conflicts }
 
-// `path` starts with the link that was seen first, and `steps` follow it.
+// `path` starts with the holder's link that was seen first, and `steps` follow it.
 type Suspect { path: List<LinkId>, steps: List<Step> }
   claim @path.size == @steps.size
 
@@ -163,7 +163,8 @@ fn as_rivals(links: Links, first: LinkId, second: LinkId) -> Suspect? {
   Suspect.of([first, second], steps)
 }
 
-// A depth-first search, which gives a path up as soon as it's dismissed or can't close in time.
+// A depth-first search, which gives a path up as soon as it's dismissed or can't close in time. If
+// a cycle has a writer that's queued for `start`, its path begins with that writer.
 fn cycles_through(links: Links, start: LockId, is_done: [Bool], max_length: Size) -> List<Suspect> {
   proved require start < links.outgoing.size and is_done.size == links.outgoing.size
   claim terminates
@@ -283,7 +284,7 @@ fn Search.try_link(self, links: Links, edit path: List<LinkId>, id: LinkId) -> O
 
   path.push(id)
   steps = links.with_tasks(path) else return :dead_end
-  if link.wanted.lock != @start { return :open }
+  if link.is_queued() or link.wanted.lock != @start { return :open }
   if not waits_for(link, steps[0].link) { return :dead_end }
   proof closed_chain_is_suspect(links, path, steps)
   prove every cycle: List<Step> {
@@ -382,7 +383,7 @@ fn distances_to(links: Links, goal: LockId, is_done: [Bool], limit: Int) -> Map<
   distances
 }
 
-// Whether the path's last link waits for this one, which leads to a lock that none has wanted yet.
+// Whether the path's last link waits for this one, which makes a stop that none has made yet.
 fn can_extend(links: Links, path: [LinkId], id: LinkId) -> Bool {
   proved require is_chain(links, path) and id < links.count()
   claim result == is_chain(links, path + [id])
@@ -391,11 +392,16 @@ fn can_extend(links: Links, path: [LinkId], id: LinkId) -> Bool {
   if link.is_upgrade() { return false }
   last = path.last() else return true
   waits_for(links.link(last), link)
-    and path.all(earlier => links.link(earlier).wanted.lock != link.wanted.lock)
+    and path.all(earlier => links.link(earlier).stop() != link.stop())
 }
 
-fn waits_for(waiter: Link, holder: Link) -> Bool {
-  waiter.wanted.lock == holder.held.lock and conflicts(waiter.wanted.mode, holder.held.mode)
+fn waits_for(waiter: Link, next: Link) -> Bool {
+  claim result == deadlocks.is_held_up_by(waiter, next)
+
+  if waiter.wanted.lock != next.held.lock { return false }
+  if next.is_queued() { return waiter.wanted.mode is :shared }
+  if waiter.is_queued() { return next.held.mode is :shared }
+  conflicts(waiter.wanted.mode, next.held.mode)
 }
 
 fn Suspect.of(path: [LinkId], steps: [Step]) -> Suspect {
@@ -405,7 +411,10 @@ fn Suspect.of(path: [LinkId], steps: [Step]) -> Suspect {
     if is_suspect(links, steps) { is_suspect(links, result.steps) }
   }
 
-  first = path.find_min_by(id => id) else never
+  first = List
+      .filled_by(path.size, at => (steps[at].link.is_queued(), path[at]))
+      .find_min_by(key => key)
+    else never
   Suspect { path: path[first..] + path[..first], steps: steps[first..] + steps[..first] }
 }
 

@@ -60,7 +60,19 @@ spec fn Recorder.nests(self, held: Str, wanted: Str) -> Bool {
 
 spec fn Recorder.has_nesting(self, held: LockId, wanted: LockId) -> Bool {
   any request in @requests {
-    request.wanted.lock == wanted and any hold in request.held { hold.lock == held }
+    not request.is_queued
+      and request.wanted.lock == wanted
+      and any hold in request.held { hold.lock == held }
+  }
+}
+
+// Whether a call that may wait counts as this kind of request: as a queued writer's if it's
+// exclusive and the locks prefer writers, and as a nested acquisition if the task holds any lock.
+spec fn Recorder.counts(self, request: Request) -> Bool {
+  if request.is_queued {
+    @prefers_writers and request.wanted.mode is :exclusive
+  } else {
+    not request.held.is_empty()
   }
 }
 
@@ -141,6 +153,7 @@ spec fn Recorder.could_deadlock(self, steps: [Step]) -> Bool {
 spec fn Recorder.shows(self, cycle: Cycle, steps: [Step]) -> Bool {
   cycle.participants.size == steps.size and every at, one in cycle.participants {
     @tasks.stands_for(steps[at].task, one.task)
+      and one.is_queued() == steps[at].link.is_queued()
       and @shows_hold(one.holds, steps[at].link.held)
       and @shows_hold(one.wants, steps[at].link.wanted)
   }

@@ -37,7 +37,11 @@ fn record(edit recorder: Recorder, task: Str, events: Str) {
   }
 }
 
-// A cycle as in "t a>b, u b>a".
+// A cycle as in "t a>b, u b>a", where "w >a" is a writer that's queued for a.
 pub fn outline(cycle: Cycle) -> Text {
-  cycle.participants.map(one => "{one.task} {one.holds.lock}>{one.wants.lock}").join(", ")
+  outlines = cycle.participants.map(one => {
+    "{one.task} {if one.is_queued() { "" } else { one.holds.lock }}>{one.wants.lock}"
+  })
+
+  outlines.join(", ")
 }

@@ -23,8 +23,9 @@ pub proof fn may_start_anywhere(
 // Whether no lock is wanted under one with a higher number in `components`.
 pub spec fn never_descends(requests: Set<Request>, components: [u32]) -> Bool {
   every request in requests {
-    request.is_valid(components.size)
-      and every held in request.held { components[held.lock] <= components[request.wanted.lock] }
+    request.is_valid(components.size) and every held in request.held {
+      request.is_queued or components[held.lock] <= components[request.wanted.lock]
+    }
   }
 }
 

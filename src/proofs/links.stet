@@ -48,7 +48,7 @@ spec fn are_all_sighted(
   sightings: Map<Link, List<(Int, GroupId)>>,
   groups: Groups,
 ) -> Bool {
-  every at, held in request.held {
+  every at, held in request.obstacles() {
     if at < count and components.get(held.lock) == components.get(request.wanted.lock) {
       sightings.get(Link { held, wanted: request.wanted }) is some(by_task)
         and any (_, part) in by_task { groups.requests(part) == [request] }
@@ -62,13 +62,17 @@ spec fn Links.lists(self, link: Link, request: Request) -> Bool {
   }
 }
 
-// The locks of a component, of those that are numbered below `end`.
-spec fn locks_in(component: Int, components: [u32], end: Int) -> [Int] {
-  require 0 <= end <= components.size
-  claim result.size <= end
-    and every lock in 0..end { components[lock] != component or result.has(lock) }
+// The stops of a component, at the locks that are numbered below `end`.
+spec fn stops_in(component: Int, components: [u32], has_queue: [Bool], end: Int) -> [(Int, Bool)] {
+  require 0 <= end <= components.size and has_queue.size == components.size
+  claim result.size <= 2 * end and every lock in 0..end {
+    if components[lock] == component {
+      result.has((lock, false)) and (not has_queue[lock] or result.has((lock, true)))
+    }
+  }
 
   if end == 0 { return [] }
-  locks_in(component, components, end - 1)
-    + if components[end - 1] == component { [end - 1] } else { [] }
+  earlier = stops_in(component, components, has_queue, end - 1)
+  if components[end - 1] != component { return earlier }
+  earlier + [(end - 1, false)] + if has_queue[end - 1] { [(end - 1, true)] } else { [] }
 }

@@ -93,13 +93,13 @@ spec fn is_due(
     and every step in cycle { links.has(step) and not step.link.is_upgrade() }
 }
 
-// Whether each link waits for the next, and no two want the same lock.
+// Whether each link waits for the next, and no two make the same stop.
 spec fn is_chain(links: Links, path: [LinkId]) -> Bool {
   (every id in path { id < links.count() and not links.link(id).is_upgrade() })
     and (every at in 1..path.size { waits_for(links.link(path[at - 1]), links.link(path[at])) })
     and every later in 0..path.size {
       every earlier in 0..later {
-        links.link(path[earlier]).wanted.lock != links.link(path[later]).wanted.lock
+        links.link(path[earlier]).stop() != links.link(path[later]).stop()
       }
     }
 }
