@@ -411,10 +411,8 @@ fn Suspect.of(path: [LinkId], steps: [Step]) -> Suspect {
     if is_suspect(links, steps) { is_suspect(links, result.steps) }
   }
 
-  first = List
-      .filled_by(path.size, at => (steps[at].link.is_queued(), path[at]))
-      .find_min_by(key => key)
-    else never
+  ranks = List.filled_by(path.size, at => (steps[at].link.is_queued(), path[at]))
+  first = ranks.find_min_by(rank => rank) else never
   Suspect { path: path[first..] + path[..first], steps: steps[first..] + steps[..first] }
 }
 

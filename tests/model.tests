@@ -7,11 +7,11 @@ pub type Action = begin | finish | acquire(Acquisition) | attempt(Acquisition, B
 pub data Event { run: Int, task: Text, action: Action }
 
 // A participant, with all that it held.
-data Waiter { participant: Participant, held: List<Acquisition> }
+data Waiter { participant: Participant, held: List<Acquisition>, is_queued: Bool }
 
-pub type Model { events: List<Event> = [], waiters: List<Waiter> = [] }
+pub type Model { prefers_writers: Bool, events: List<Event> = [], waiters: List<Waiter> = [] }
 
-pub fn Model.new() -> Model { Model {} }
+pub fn Model.new(prefers_writers: Bool) -> Model { Model { prefers_writers } }
 
 fn clash(a: Acquisition, b: Acquisition) -> Bool {
   a.lock == b.lock and (a.mode, b.mode) != (:shared, :shared)
@@ -19,6 +19,12 @@ fn clash(a: Acquisition, b: Acquisition) -> Bool {
 
 fn is_reentry(held: [Acquisition], again: Acquisition) -> Bool {
   held.any(hold => hold.lock == again.lock and (hold.mode, again.mode) != (:shared, :exclusive))
+}
+
+fn Model.may_wait(self, held: [Acquisition], wants: Acquisition) -> Bool {
+  modes = held.filter(hold => hold.lock == wants.lock).map(hold => hold.mode)
+  if modes.has(:exclusive) { return false }
+  modes.is_empty() or wants.mode is :exclusive or @prefers_writers
 }
 
 pub fn Model.held(self, run: Int, task: Str) -> List<Acquisition> {
@@ -57,12 +63,21 @@ pub fn Model.problem(self, event: Event) -> Problem? {
 
 pub fn Model.add(edit self, event: Event) {
   held = @held(event.run, event.task)
-  if event.action is :acquire(wants) and not is_reentry(held, wants) {
+  if event.action is :acquire(wants) and @may_wait(held, wants) {
+    if @prefers_writers and wants.mode is :exclusive {
+      @waiters.push_unique(Waiter {
+        participant: Participant { task: event.task, holds: wants, wants },
+        held,
+        is_queued: true,
+      })
+    }
+
     for at, holds in held {
       if is_reentry(held[..at], holds) { continue }
       @waiters.push_unique(Waiter {
         participant: Participant { task: event.task, holds, wants },
         held,
+        is_queued: false,
       })
     }
   }
@@ -77,7 +92,9 @@ pub fn Model.locks(self) -> Set<Text> {
   }))
 }
 
-pub fn Model.nestings(self) -> List<Participant> { @waiters.map(waiter => waiter.participant) }
+pub fn Model.nestings(self) -> List<Participant> {
+  @waiters.filter(waiter => not waiter.is_queued).map(waiter => waiter.participant)
+}
 
 fn Model.finished_before(self, run: Int, first: Str, second: Str) -> Bool {
   finish = @events.find(Event { run, task: first, action: :finish }) else return false
@@ -97,22 +114,45 @@ fn Model.can_wait_together(self, a: Waiter, b: Waiter) -> Bool {
     and not @are_ordered(a.participant.task, b.participant.task)
 }
 
-// Every cycle that tasks could enter together, from each of its participants.
-pub fn Model.cycles(self, max_length: Int = Int.max_value()) -> List<List<Participant>> {
-  @waiters.flat_map(first => @cycles_from([first], max_length))
-}
-
-fn Model.cycles_from(self, path: [Waiter], max_length: Int) -> List<List<Participant>> {
-  wants = path[path.size - 1].participant.wants
-  var cycles = List<List<Participant>>()
-  if path.size >= 2 and clash(wants, path[0].participant.holds) {
-    cycles.push(path.map(waiter => waiter.participant))
+fn waits_for(waiter: Waiter, next: Waiter) -> Bool {
+  wants = waiter.participant.wants
+  if next.is_queued {
+    return wants.mode is :shared and wants.lock == next.participant.wants.lock
   }
 
+  holds = next.participant.holds
+  if waiter.is_queued {
+    holds.mode is :shared and holds.lock == wants.lock
+  } else {
+    clash(wants, holds)
+  }
+}
+
+// Every cycle that tasks could enter together and that may be listed, from each of its holders.
+pub fn Model.suspects(self, max_length: Int) -> List<List<Participant>> {
+  listed = @cycles(max_length).filter(cycle => {
+    locks = cycle.filter(one => not one.is_queued).map(one => one.participant.holds.lock)
+    Set.of(locks).size == locks.size or cycle.size == 2
+  })
+
+  listed.map(cycle => cycle.map(waiter => waiter.participant))
+}
+
+pub fn Model.has_cycle(self, max_length: Int = Int.max_value()) -> Bool {
+  not @cycles(max_length).is_empty()
+}
+
+fn Model.cycles(self, max_length: Int) -> List<List<Waiter>> {
+  @waiters.filter(first => not first.is_queued).flat_map(first => @cycles_from([first], max_length))
+}
+
+fn Model.cycles_from(self, path: [Waiter], max_length: Int) -> List<List<Waiter>> {
+  last = path[path.size - 1]
+  var cycles = List<List<Waiter>>()
+  if path.size >= 2 and waits_for(last, path[0]) { cycles.push(copy path) }
   if path.size == max_length { return cycles }
   for next in @waiters {
-    if clash(wants, next.participant.holds)
-        and path.all(waiter => @can_wait_together(waiter, next)) {
+    if waits_for(last, next) and path.all(waiter => @can_wait_together(waiter, next)) {
       cycles.append(@cycles_from(path + [next], max_length))
     }
   }

@@ -25,11 +25,10 @@ fn record(edit recorder: Recorder, event: Event) -> Problem? {
 // What a trace is drawn from. It varies, so that some are crowded and some have long cycles.
 data Shape { tasks: Int, locks: Int, share_rate: F64, is_ring: Bool }
 
-type Trace {
-  shape: Shape,
-  run: Int = 0,
-  recorder: Recorder = Recorder.new(),
-  model: Model = Model.new(),
+type Trace { shape: Shape, run: Int = 0, recorder: Recorder, model: Model }
+
+fn Trace.new(shape: Shape, prefers_writers: Bool) -> Trace {
+  Trace { shape, recorder: Recorder.new(prefers_writers), model: Model.new(prefers_writers) }
 }
 
 fn Trace.step(edit self, task: Str, action: Action) {
@@ -67,7 +66,7 @@ fn Trace.burst(edit self, edit rng: Rng) {
   if rng.chance(0.2) { @step(task, :finish) }
 }
 
-fn random_trace(edit rng: Rng) -> Trace {
+fn random_trace(edit rng: Rng, prefers_writers: Bool) -> Trace {
   shape = Shape {
     tasks: rng.between(2, 6),
     locks: rng.between(2, 5),
@@ -75,7 +74,7 @@ fn random_trace(edit rng: Rng) -> Trace {
     is_ring: rng.chance(0.4),
   }
 
-  var trace = Trace { shape }
+  var trace = Trace.new(shape, prefers_writers)
   for _ in 0..rng.between(1, 14) {
     trace.burst(edit rng)
     if rng.chance(0.1) { trace.next_run() }
@@ -84,19 +83,15 @@ fn random_trace(edit rng: Rng) -> Trace {
   trace
 }
 
-// A task takes two neighboring locks of a ring, under each guard that's given a mode.
-fn Trace.nest(edit self, task: Str, first: Int, guards: [Mode?]) {
+// A task takes a neighboring lock of a ring in each mode, under each guard that's given a mode.
+fn Trace.nest(edit self, task: Str, first: Int, modes: [Mode], guards: [Mode?]) {
   for at, guard in guards {
     mode = guard else continue
     @step(task, :acquire(Acquisition { lock: "g{at}", mode, site: "s" }))
   }
 
-  for lock in first..first + 2 {
-    @step(task, :acquire(Acquisition {
-      lock: "l{lock % @shape.locks}",
-      mode: :exclusive,
-      site: "s",
-    }))
+  for at, mode in modes {
+    @step(task, :acquire(Acquisition { lock: "l{(first + at) % @shape.locks}", mode, site: "s" }))
   }
 
   for hold in @model.held(@run, task) { @step(task, :release(hold.lock)) }
@@ -104,10 +99,11 @@ fn Trace.nest(edit self, task: Str, first: Int, guards: [Mode?]) {
 
 // Dozens of tasks share a few habits over several runs. Nearly all are kept apart, by taking turns
 // or by guards, so the verdict hangs on the one or two exceptions that a bulk dismissal could hide.
-fn crowded_trace(edit rng: Rng) -> Trace {
+// If the locks prefer writers, a third of the tasks write one lock, and the rest nest two reads.
+fn crowded_trace(edit rng: Rng, prefers_writers: Bool) -> Trace {
   shape = Shape {
     tasks: rng.between(12, 40),
-    locks: rng.between(2, 3),
+    locks: if prefers_writers { rng.between(1, 2) } else { rng.between(2, 3) },
     share_rate: 0.0,
     is_ring: true,
   }
@@ -116,7 +112,7 @@ fn crowded_trace(edit rng: Rng) -> Trace {
   is_guarded = rng.chance(0.5)
   takes_turns = not is_guarded or rng.chance(0.3)
   firsts = List.filled_by(shape.tasks, _ => rng.below(shape.locks))
-  var trace = Trace { shape }, order = List.filled_by(shape.tasks, task => task)
+  var trace = Trace.new(shape, prefers_writers), order = List.filled_by(shape.tasks, task => task)
   for _ in 0..rng.between(2, 4) {
     if rng.chance(0.3) { rng.shuffle(edit order) }
     absence_rate = [0.0, exception_rate, 0.5][rng.below(3)]
@@ -137,7 +133,15 @@ fn crowded_trace(edit rng: Rng) -> Trace {
         if rng.chance(exception_rate) { unusual } else { some(usual) }
       })
 
-      trace.nest(task, firsts[number], guards)
+      modes: List<Mode> = if not prefers_writers {
+        [:exclusive, :exclusive]
+      } else if number % 3 == 0 {
+        [:exclusive]
+      } else {
+        [:shared, :shared]
+      }
+
+      trace.nest(task, firsts[number], modes, guards)
     }
 
     trace.next_run()
@@ -153,12 +157,7 @@ fn habit(cycle: [Participant]) -> Text {
   turns.sorted()[0]
 }
 
-fn expect_suspects(suspects: [Cycle], possible: [List<Participant>]) {
-  wanted = possible.filter(cycle => {
-    is_simple = Set.of(cycle.map(one => one.holds.lock)).size == cycle.size
-    is_simple or cycle.size == 2
-  })
-
+fn expect_suspects(suspects: [Cycle], wanted: [List<Participant>]) {
   found = suspects.map(suspect => habit(suspect.participants))
   expect found.sorted() == Set.of(wanted.map(cycle => habit(cycle))).keys().sorted()
   expect suspects.all(suspect => wanted.has(suspect.participants))
@@ -182,26 +181,28 @@ fn expect_rules_out_an_order(cycle: Cycle, model: Model) {
   }
 }
 
-// Returns the verdict's kind, with the length of the longest suspect.
+// Returns the verdict's kind, with the longest suspect's length and number of queued writers.
 fn compare(trace: Trace, max_length: Int) -> Text {
   model = trace.model
   match trace.recorder.analyze(max_length) {
     :suspects(suspects) => {
-      expect_suspects(suspects, model.cycles(max_length))
-      "suspects of {suspects[suspects.size - 1].participants.size}"
+      expect_suspects(suspects, model.suspects(max_length))
+      longest = suspects[suspects.size - 1].participants
+      queued = longest.count(one => one.is_queued())
+      "suspects of {longest.size}{if queued > 0 { ", {queued} queued" } else { "" }}"
     }
     :order(order) => {
-      expect model.cycles().is_empty()
+      expect not model.has_cycle()
       expect_order(order, model)
       "order"
     }
     :all_dismissed(example) => {
-      expect model.cycles().is_empty()
+      expect not model.has_cycle()
       expect_rules_out_an_order(example, model)
       "all dismissed"
     }
     :inconclusive(unsearched) => {
-      expect model.cycles(max_length).is_empty()
+      expect not model.has_cycle(max_length)
       expect_rules_out_an_order(unsearched.example, model)
       expect unsearched.length_needed > max_length
       expect compare(trace, unsearched.length_needed) != "inconclusive"
@@ -212,14 +213,14 @@ fn compare(trace: Trace, max_length: Int) -> Text {
 
 test "the package agrees with the model" (seed: u64) {
   var rng = random.new(seed)
-  _ = compare(random_trace(edit rng), rng.between(2, 5))
+  _ = compare(random_trace(edit rng, prefers_writers: each(false, true)), rng.between(2, 5))
 }
 
 test "random traces reach every verdict, and long cycles" {
   set_time_limit(120s)
   var rng = random.new(1), kinds = Set<Text>()
   for _ in 0..1500 {
-    kinds.add(compare(random_trace(edit rng), rng.between(2, 5)))
+    kinds.add(compare(random_trace(edit rng, prefers_writers: false), rng.between(2, 5)))
   }
 
   expect kinds.has_all(Set.of(["order", "all dismissed", "inconclusive"]))
@@ -229,13 +230,77 @@ test "random traces reach every verdict, and long cycles" {
 test "the package agrees with the model on crowded traces" (seed: u64) {
   set_time_limit(120s)
   var rng = random.new(seed)
-  _ = compare(crowded_trace(edit rng), rng.between(2, 3))
+  _ = compare(crowded_trace(edit rng, prefers_writers: false), rng.between(2, 3))
 }
 
 test "crowded traces are often dismissed, and often not" {
   set_time_limit(120s)
   var rng = random.new(1), kinds = Map<Text, Int>()
-  for _ in 0..300 { kinds.increment(compare(crowded_trace(edit rng), 3)) }
+  for _ in 0..300 {
+    kinds.increment(compare(crowded_trace(edit rng, prefers_writers: false), 3))
+  }
+
   expect kinds["all dismissed"] >= 100
   expect kinds["suspects of 2"] >= 50 and kinds["suspects of 3"] >= 5
+}
+
+// Each task has a few short habits on a ring of locks, so that long cycles need queued writers.
+fn readers_and_writers(edit rng: Rng) -> Trace {
+  shape = Shape {
+    tasks: rng.between(3, 20),
+    locks: rng.between(2, 4),
+    share_rate: 0.8,
+    is_ring: true,
+  }
+
+  var trace = Trace.new(shape, prefers_writers: true)
+  for _ in 0..rng.between(4, 14) {
+    modes: List<Mode> = if rng.chance(0.4) {
+      [:exclusive]
+    } else {
+      List.filled_by(2, _ => if rng.chance(shape.share_rate) { Mode.shared } else { :exclusive })
+    }
+
+    guard: Mode? = if rng.chance(0.2) { Mode.all[rng.below(2)] } else { none }
+    trace.nest("t{rng.below(shape.tasks)}", rng.below(shape.locks), modes, [guard])
+  }
+
+  trace
+}
+
+test "the package agrees with the model on cycles with up to three queued writers" {
+  set_time_limit(120s)
+  var rng = random.new(1), kinds = Set<Text>()
+  for _ in 0..1500 {
+    kinds.add(compare(random_trace(edit rng, prefers_writers: true), rng.between(2, 5)))
+    kinds.add(compare(readers_and_writers(edit rng), rng.between(2, 6)))
+  }
+
+  expect kinds.has_all(Set.of(["order", "all dismissed", "inconclusive", "suspects of 3"]))
+  for length, queued in [0, 0, 1, 1, 2, 2, 3] {
+    expect queued == 0 or kinds.has("suspects of {length}, {queued} queued")
+  }
+}
+
+test "the package agrees with the model on crowds of readers and writers" {
+  set_time_limit(120s)
+  var rng = random.new(1), kinds = Map<Text, Int>()
+  for _ in 0..300 {
+    kinds.increment(compare(crowded_trace(edit rng, prefers_writers: true), 4))
+  }
+
+  expect kinds["all dismissed"] >= 100 and kinds["suspects of 2, 1 queued"] >= 25
+}
+
+fn habits(seed: u64, prefers_writers: Bool, max_length: Int) -> Set<Text> {
+  var rng = random.new(seed)
+  verdict = random_trace(edit rng, prefers_writers).recorder.analyze(max_length)
+  :suspects(cycles) = verdict else return Set()
+  Set.of(cycles.map(cycle => habit(cycle.participants)))
+}
+
+test "saying that locks prefer writers loses no suspect" (seed: u64) {
+  max_length = each(2, 5)
+  expect habits(seed, prefers_writers: true, max_length)
+    .has_all(habits(seed, prefers_writers: false, max_length))
 }

@@ -8,11 +8,15 @@ data Claim { lock: Int, mode: Mode }
 type Instruction = lock(Claim) | unlock(Int)
 type Program = List<Instruction>
 
-fn random_program(edit rng: Rng) -> Program {
+fn random_program(edit rng: Rng, lock_count: Int, share_rate: F64) -> Program {
   var program = Program(), held = List<Int>()
   for _ in 0..rng.between(2, 4) {
-    lock = rng.below(4)
-    program.push(:lock(Claim { lock, mode: if rng.chance(0.4) { :shared } else { :exclusive } }))
+    lock = rng.below(lock_count)
+    program.push(:lock(Claim {
+      lock,
+      mode: if rng.chance(share_rate) { :shared } else { :exclusive },
+    }))
+
     held.push(lock)
     if rng.chance(0.25) { program.push(:unlock(held.remove(rng.below(held.size)))) }
   }
@@ -50,14 +54,28 @@ fn can_step(programs: [Program], progress: [Int], task: Size) -> Bool {
   true
 }
 
-fn can_get_stuck(programs: [Program]) -> Bool {
+// Whether the task is about to read a lock that it doesn't have exclusively, and another task is
+// about to write it. That task may have joined the queue by now, or may not have.
+fn may_be_behind_a_writer(programs: [Program], progress: [Int], task: Size) -> Bool {
+  programs[task].get(progress[task]) is some(:lock(wanted))
+    and wanted.mode is :shared
+    and not claims_after(programs[task][..progress[task]]).has(Claim { ..wanted, mode: :exclusive })
+    and List
+      .filled_by(programs.size, other => programs[other].get(progress[other]))
+      .has(some(:lock(Claim { ..wanted, mode: :exclusive })))
+}
+
+fn can_get_stuck(programs: [Program], prefers_writers: Bool) -> Bool {
   start = List.filled(programs.size, 0)
   var seen = Set.of([start]), pending: List<List<Int>> = [start]
   while pending.pop() is some(progress) {
     var can_move = false
     for task in 0..programs.size {
       if not can_step(programs, progress, task) { continue }
-      can_move = true
+      if not (prefers_writers and may_be_behind_a_writer(programs, progress, task)) {
+        can_move = true
+      }
+
       var next = copy progress
       next[task] += 1
       if seen.add(next) { pending.push(next) }
@@ -70,8 +88,8 @@ fn can_get_stuck(programs: [Program]) -> Bool {
 }
 
 // The tasks all begin together, and happen to run one at a time.
-fn lucky_run(programs: [Program]) -> Recorder {
-  var recorder = Recorder.new()
+fn lucky_run(programs: [Program], prefers_writers: Bool) -> Recorder {
+  var recorder = Recorder.new(prefers_writers)
   for task in 0..programs.size { recorder.begin("{task}") }
   for task, program in programs {
     for at, instruction in program {
@@ -91,10 +109,36 @@ test "a program that can deadlock has a suspect, even in a run that didn't" {
   set_time_limit(120s)
   var rng = random.new(2), stuck_count = 0
   for _ in 0..600 {
-    programs = List.filled_by(rng.between(2, 3), _ => random_program(edit rng))
-    if not can_get_stuck(programs) { continue }
+    programs = List.filled_by(
+      rng.between(2, 3),
+      _ => random_program(edit rng, lock_count: 4, share_rate: 0.4),
+    )
+    if not can_get_stuck(programs, prefers_writers: false) { continue }
     stuck_count += 1
-    expect lucky_run(programs).analyze(max_length: programs.size) is :suspects(_)
+    expect lucky_run(programs, prefers_writers: false).analyze(max_length: programs.size)
+      is :suspects(_)
+  }
+
+  expect stuck_count > 100
+}
+
+test "a program that can only deadlock through a queued writer has a suspect with one" {
+  set_time_limit(120s)
+  var rng = random.new(3), stuck_count = 0
+  for _ in 0..600 {
+    programs = List.filled_by(
+      rng.between(2, 4),
+      _ => random_program(edit rng, lock_count: 5, share_rate: 0.75),
+    )
+    if not can_get_stuck(programs, prefers_writers: true)
+        or can_get_stuck(programs, prefers_writers: false) {
+      continue
+    }
+
+    stuck_count += 1
+    expect lucky_run(programs, prefers_writers: true).analyze(max_length: programs.size)
+        is :suspects(cycles)
+      and cycles.any(cycle => cycle.participants.any(one => one.is_queued()))
   }
 
   expect stuck_count > 100
