@@ -24,6 +24,9 @@ pub type Links {
   pub readonly outgoing: List<List<LinkId>>,
   pub readonly incoming: List<List<LinkId>>,
 
+  // The links in which each lock is held shared, which are all that a queued writer can wait for.
+  pub readonly reading: List<List<LinkId>>,
+
   // No suspect is longer than this.
   pub readonly length_bound: Size,
 
@@ -35,7 +38,7 @@ pub type Links {
       @requests.has(request) and request.makes(entry.link)
     }
   }
-  claim @incoming.size == @outgoing.size
+  claim @incoming.size == @outgoing.size and @reading.size == @outgoing.size
   claim every entry in @entries {
     max(entry.link.held.lock, entry.link.wanted.lock) < @outgoing.size and entry.link.is_valid()
   }
@@ -49,6 +52,12 @@ pub type Links {
   }
   claim every id, entry in @entries {
     @outgoing[entry.link.held.lock].has(id) and @incoming[entry.link.wanted.lock].has(id)
+  }
+  claim every ids in @reading {
+    ids.size <= @entries.size and every id in ids { id < @entries.size }
+  }
+  claim every id, entry in @entries {
+    entry.link.held.mode is :exclusive or @reading[entry.link.held.lock].has(id)
   }
 
 type Entry { link: Link, group: GroupId }
@@ -79,6 +88,7 @@ pub fn Links.of(requests: Set<Request>, timeline: Timeline, components: [u32]) -
     entries: [],
     outgoing: List.filled(components.size, []),
     incoming: List.filled(components.size, []),
+    reading: List.filled(components.size, []),
     length_bound: bound,
     requests: proof_only(requests),
   }
@@ -221,6 +231,7 @@ fn Links.add(edit self, link: Link, parts: [GroupId]) {
 
   @outgoing[link.held.lock].push(@entries.size)
   @incoming[link.wanted.lock].push(@entries.size)
+  if link.held.mode is :shared { @reading[link.held.lock].push(@entries.size) }
   @entries.push(Entry { link, group: @groups.add_union(parts) })
 }
 

@@ -309,9 +309,13 @@ fn Search.next_links(self, links: Links, path: [LinkId]) -> [LinkId] {
     prove links.has(cycle[path.size])
   }
 
-  lock = links.link(path[path.size - 1]).wanted.lock
+  last = links.link(path[path.size - 1])
+  lock = last.wanted.lock
   must_close = path.size + 1 == @max_length
-  if must_close { @closing[lock][..] } else { links.outgoing[lock][..] }
+
+  // The links from `start` to itself include all its queued writers, and there may be many.
+  if must_close and lock != @start { return @closing[lock][..] }
+  if last.is_queued() { links.reading[lock][..] } else { links.outgoing[lock][..] }
 }
 
 // The links in which `goal` is wanted, by the lock that's held.

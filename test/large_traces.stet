@@ -1,6 +1,6 @@
 // Runs traces far larger than the tests', each of a shape that could make the analysis blow up.
 
-import nearmiss { Cycle, Recorder, TraceError, Verdict }
+import nearmiss { Cycle, Mode, Recorder, TraceError, Verdict }
 import random
 import tasks { Limits, StopReport }
 
@@ -16,6 +16,10 @@ fn main() {
   timed("1,000 locks held at once", deep_nesting)
   timed("1,000 runs of 64 tasks", many_runs)
   timed("long histories of several shapes", long_histories)
+  timed("50,000 tasks that read twice, and 50,000 that write", readers_and_writers)
+  timed("a reader, and writers at 200,000 sites", many_writer_sites)
+  timed("200,000 readers and writers that take turns in any order", readers_and_writers_in_turn)
+  timed("a ring of 500 readers, with a writer for each lock", ring_of_readers)
 }
 
 // Each takes a few seconds at most, so only a blowup would reach the limit.
@@ -192,12 +196,65 @@ fn long_histories() {
   }
 }
 
+fn readers_and_writers() {
+  var recorder = Recorder.new(prefers_writers: true)
+  for task in names("reader", 50_000) { nest(edit recorder, task, ["rw", "rw"], :shared) }
+  for task in names("writer", 50_000) { nest(edit recorder, task, ["rw"]) }
+  check(
+    recorder.analyze(max_length: 4) is :suspects([cycle])
+      and tasks_of(cycle) == ["reader 0", "writer 0"]
+  )
+}
+
+fn many_writer_sites() {
+  var recorder = Recorder.new(prefers_writers: true)
+  nest(edit recorder, "reader", ["rw", "rw"], :shared)
+  for site in names("site", 200_000) {
+    recorder.acquire("writer", "rw", site)
+    recorder.release("writer", "rw")
+  }
+
+  for max_length in [2, 4] {
+    check(recorder.analyze(max_length) is :suspects(all) and all.size == 200_000)
+  }
+}
+
+fn readers_and_writers_in_turn() {
+  var recorder = Recorder.new(prefers_writers: true), rng = random.new(1)
+  var order = List.filled_by(200_000, n => n)
+  for _ in 0..2 {
+    for number in order {
+      task = "task {number}"
+      recorder.begin(task)
+      nest(edit recorder, task, ["rw", "rw"], if number % 2 == 0 { :shared } else { :exclusive })
+      recorder.finish(task)
+    }
+
+    recorder.next_run()
+    rng.shuffle(edit order)
+  }
+
+  check(recorder.analyze(max_length: 4) is :all_dismissed(_))
+}
+
+fn ring_of_readers() {
+  locks = names("lock", 500)
+  var recorder = Recorder.new(prefers_writers: true)
+  for at, lock in locks {
+    nest(edit recorder, "reader {at}", [lock, locks[(at + 1) % locks.size]], :shared)
+    nest(edit recorder, "writer {at}", [lock])
+  }
+
+  check(recorder.analyze(max_length: 999) is :inconclusive(rest) and rest.length_needed == 1000)
+  check(recorder.analyze(max_length: 1000) is :suspects([ring]) and ring.participants.size == 1000)
+}
+
 fn analyze_within(recorder: Recorder, memory: Int) -> Verdict {
   tasks.isolated(limits: Limits { memory }, () => recorder.analyze(max_length: 2))
 }
 
-fn nest(edit recorder: Recorder, task: Str, locks: [Text]) {
-  for lock in locks { recorder.acquire(task, lock, "here") }
+fn nest(edit recorder: Recorder, task: Str, locks: [Text], mode: Mode = :exclusive) {
+  for lock in locks { recorder.acquire(task, lock, "here", mode) }
   for lock in reverse locks { recorder.release(task, lock) }
 }
 
