@@ -144,29 +144,32 @@ fn find_candidates(
     if is_deadlock(cycle, requests, timeline) { are_candidates(cycle, result, components) }
   }
 
-  var cyclic = on_cycles(requests, components)
-  cyclic.append(queued_between(cyclic, requests))
-  spec before = cyclic
-  concurrent = without_loners(cyclic, components, timeline)
-  spec overlapping = concurrent
-  candidates = without_globally_guarded(concurrent, components)
-  prove every cycle: List<Step> {
-    if is_deadlock(cycle, requests, timeline) { are_candidates(cycle, candidates, components) }
-  } by {
-    deadlocks.deadlock_stays_level(cycle, requests, timeline, components)
-    prove every step in cycle { before.has(step.request) }
-    prove every at in 0..cycle.size { overlapping.has(cycle[at].request) } by {
-      other = cycle[if at == 0 { 1 } else { 0 }]
-      prove other.task != cycle[at].task and not ran_in_turn(timeline, cycle[at].task, other.task)
-    }
+  // A deadlock has two holders, unless it's just a repeated read and a queued writer. So holders
+  // are first judged among themselves, or one writer that ran beside them all would keep them all
+  // in.
+  cyclic = on_cycles(requests, components)
+  rereads = cyclic.filter(request => request.is_reread())
+  holders = without_isolated(cyclic, components, timeline)
+  waiters = holders.filter(request => not request.is_reread()) + rereads
+  writers = queued_between(waiters, requests)
+  if writers.is_empty() {
+    holders
+  } else {
+    without_isolated(waiters + writers, components, timeline)
+  }
+}
 
-    prove every at in 0..cycle.size { candidates.has(cycle[at].request) } by {
-      other = cycle[if at == 0 { 1 } else { 0 }]
-      prove not share_a_guard(cycle[at].request.held, other.request.held)
-    }
+// Leaves out some requests that can't wait beside any other in their component.
+fn without_isolated(
+  take requests: List<read Request>,
+  components: [u32],
+  timeline: Timeline,
+) -> List<read Request> {
+  proved require every request in requests {
+    request.wanted.lock < components.size and timeline.knows(request.task)
   }
 
-  candidates
+  without_globally_guarded(without_loners(requests, components, timeline), components)
 }
 
 // Adds a group for each request, and lists those that made each link, with their tasks.

@@ -20,6 +20,11 @@ pub fn Request.obstacles(self) -> List<Hold> {
   if @is_queued { [@wanted] } else { @held }
 }
 
+// Whether it's a read of a lock that the task holds already.
+pub fn Request.is_reread(self) -> Bool {
+  @wanted.mode is :shared and @held.any(hold => hold.lock == @wanted.lock)
+}
+
 // A habit of the code: wanting one lock while holding another. Cycles are made of these.
 pub data Link { held: Hold, wanted: Hold }
 

@@ -1,11 +1,11 @@
 // Traces whose verdict is plain, but that a careless search would take hours over. A test here
 // fails by running out of time, so don't give it more.
 
-import nearmiss { Recorder }
+import nearmiss { Mode, Recorder }
 import random { Rng }
 
-fn nest(edit recorder: Recorder, task: Str, locks: [Int]) {
-  for lock in locks { recorder.acquire(task, "l{lock}", "here") }
+fn nest(edit recorder: Recorder, task: Str, locks: [Int], mode: Mode = :exclusive) {
+  for lock in locks { recorder.acquire(task, "l{lock}", "here", mode) }
   for lock in reverse locks { recorder.release(task, "l{lock}") }
 }
 
@@ -26,6 +26,17 @@ test "a task that breaks the order after the workers have finished is dismissed 
   work_in_order(edit recorder, List.filled_by(12, n => "worker {n}"), lock_count: 60)
   recorder.begin("shutdown")
   nest(edit recorder, "shutdown", [59, 0])
+  expect recorder.analyze(max_length: 60) is :all_dismissed(_)
+}
+
+test "that task is dismissed too if a writer that may be queued ran beside it" {
+  var recorder = Recorder.new(prefers_writers: true)
+  nest(edit recorder, "flusher", [0])
+  nest(edit recorder, "reader", [0, 1], :shared)
+  work_in_order(edit recorder, List.filled_by(12, n => "worker {n}"), lock_count: 60)
+  recorder.finish("reader")
+  recorder.begin("shutdown")
+  nest(edit recorder, "shutdown", [59, 0], :shared)
   expect recorder.analyze(max_length: 60) is :all_dismissed(_)
 }
 
