@@ -3,8 +3,8 @@
 part proofs/links
 
 import ./deadlocks {
-  can_all_be_reached, is_deadlock, is_recorded, is_simple, never_descends, ran_in_turn,
-  share_a_guard, stays_in_one_component,
+  can_all_be_reached, can_wait_together, is_deadlock, is_recorded, is_simple, never_descends,
+  ran_in_turn, share_a_guard, stays_in_one_component,
 }
 import ./groups { GroupId, Groups }
 import ./guards { Guards }
@@ -148,15 +148,56 @@ fn find_candidates(
   // are first judged among themselves, or one writer that ran beside them all would keep them all
   // in.
   cyclic = on_cycles(requests, components)
+  spec nested = cyclic
   rereads = cyclic.filter(request => request.is_reread())
   holders = without_isolated(cyclic, components, timeline)
   waiters = holders.filter(request => not request.is_reread()) + rereads
   writers = queued_between(waiters, requests)
-  if writers.is_empty() {
+  spec kept_holders = holders
+  spec kept_waiters = waiters
+  spec kept_writers = writers
+  candidates = if writers.is_empty() {
     holders
   } else {
     without_isolated(waiters + writers, components, timeline)
   }
+
+  prove every cycle: List<Step> {
+    if is_deadlock(cycle, requests, timeline) { are_candidates(cycle, candidates, components) }
+  } by {
+    deadlocks.deadlock_stays_level(cycle, requests, timeline, components)
+    prove every step in cycle { step.link.is_queued() or nested.has(step.request) }
+    prove every at, step in cycle {
+      step.link.is_queued()
+        or deadlocks.holder_after(cycle, at) == at
+        or kept_holders.has(step.request)
+    } by {
+      deadlocks.leads_to_a_holder(cycle, at)
+    }
+
+    prove every at, step in cycle { step.link.is_queued() or kept_waiters.has(step.request) } by {
+      deadlocks.leads_to_a_holder(cycle, at)
+      prove deadlocks.holder_after(cycle, at) != at
+        or step.link.is_queued()
+        or step.request.is_reread()
+    }
+
+    prove every at, step in cycle {
+      not step.link.is_queued() or kept_writers.has(step.request)
+    } by {
+      reader = cycle[deadlocks.before(cycle, at)]
+      holder = cycle[deadlocks.after(cycle, at)]
+      prove deadlocks.is_held_up_by(reader.link, step.link)
+        and deadlocks.is_held_up_by(step.link, holder.link)
+    }
+
+    prove every at, step in cycle { candidates.has(step.request) } by {
+      other = cycle[deadlocks.after(cycle, at)]
+      prove can_wait_together(timeline, step.request, other.request)
+    }
+  }
+
+  candidates
 }
 
 // Leaves out some requests that can't wait beside any other in their component.
@@ -167,6 +208,14 @@ fn without_isolated(
 ) -> List<read Request> {
   proved require every request in requests {
     request.wanted.lock < components.size and timeline.knows(request.task)
+  }
+
+  claim every request in result { requests.has(request) }
+  claim every request in requests {
+    result.has(request) or every other in requests {
+      components[other.wanted.lock] != components[request.wanted.lock]
+        or not can_wait_together(timeline, request, other)
+    }
   }
 
   without_globally_guarded(without_loners(requests, components, timeline), components)
@@ -261,16 +310,42 @@ fn on_cycles(requests: Set<Request>, components: [u32]) -> List<read Request> {
 
 // The writers that are queued for a lock which one of `nested` wants shared, and one holds shared.
 fn queued_between(nested: [read Request], requests: Set<Request>) -> List<read Request> {
+  claim every request in result { requests.has(request) }
+  claim every request in requests {
+    lock = request.wanted.lock
+    if request.is_queued
+        and (any reader in nested { reader.wanted.lock == lock and reader.wanted.mode is :shared })
+        and any holder in nested {
+          any hold in holder.held { hold.lock == lock and hold.mode is :shared }
+        } {
+      result.has(request)
+    }
+  }
+
   var wanted = Set<LockId>(), held = Set<LockId>()
-  for request in nested {
+  for at, request in nested {
+    invariant every done in nested[..at] {
+      (done.wanted.mode is :exclusive or wanted.has(done.wanted.lock))
+        and has_reads(held, done.held)
+    }
+
     if request.wanted.mode is :shared { wanted.add(request.wanted.lock) }
-    for hold in request.held {
+    for held_at, hold in request.held {
+      invariant every done in nested[..at] { has_reads(held, done.held) }
+      invariant has_reads(held, request.held[..held_at])
+
       if hold.mode is :shared { held.add(hold.lock) }
     }
   }
 
   var writers = List<read Request>()
   for request in requests {
+    invariant every done in requests {
+      _rest.has(done)
+        or writers.has(done)
+        or not (done.is_queued and wanted.has(done.wanted.lock) and held.has(done.wanted.lock))
+    }
+
     lock = request.wanted.lock
     if request.is_queued and wanted.has(lock) and held.has(lock) { writers.push(request) }
   }
@@ -385,7 +460,10 @@ fn length_bound(requests: [read Request], components: [u32]) -> Size {
   }
 
   var has_queue = List.filled(components.size, false)
-  for request in requests {
+  for at, request in requests {
+    invariant has_queue.size == components.size
+    invariant every done in requests[..at] { not done.is_queued or has_queue[done.wanted.lock] }
+
     if request.is_queued { has_queue[request.wanted.lock] = true }
   }
 
@@ -415,6 +493,10 @@ fn length_bound(requests: [read Request], components: [u32]) -> Size {
     component = components[cycle[0].link.held.lock]
     pigeonhole(cycle, step => step.request.task, tasks[component].keys())
     if cycle.size != 2 {
+      prove every step in cycle {
+        not step.link.is_queued() or has_queue[step.link.wanted.lock]
+      }
+
       pigeonhole(
         cycle,
         step => (Int(step.link.wanted.lock), step.link.is_queued()),

@@ -160,10 +160,13 @@ pub proof fn order_rules_out(
 
   if is_deadlock(cycle, requests, timeline) {
     levels = cycle.map(step => order.find(step.link.held.lock) else 0)
-    prove every at, step in cycle { levels[at] < (order.find(step.link.wanted.lock) else 0) } by {
-      prove comes_before(order, step.link.held.lock, step.link.wanted.lock)
+    prove every at, step in cycle {
+      levels[at] + Int(not step.link.is_queued()) <= (order.find(step.link.wanted.lock) else 0)
+    } by {
+      prove step.link.is_queued() or comes_before(order, step.link.held.lock, step.link.wanted.lock)
     }
 
     deadlocks.rises_throughout(levels)
+    prove not cycle[0].link.is_queued() or not cycle[1].link.is_queued()
   }
 }

@@ -72,7 +72,11 @@ fn suspects_at(links: Links, start: LockId, is_done: [Bool], max_length: Size) -
       includes(suspects, cycle)
     }
   } by {
-    first = cycle.find_where(step => step.link.held.lock == start) else 0
+    holder = cycle.find_where(step => step.link.held.lock == start) else 0
+    waiter = deadlocks.before(cycle, holder)
+    first = if cycle[waiter].link.is_queued() { waiter } else { holder }
+    prove deadlocks.is_held_up_by(cycle[waiter].link, cycle[holder].link)
+    prove deadlocks.is_held_up_by(cycle[deadlocks.before(cycle, waiter)].link, cycle[waiter].link)
     turned = cycle[first..] + cycle[..first]
     deadlocks.may_start_anywhere(cycle, first, links.requests, links.timeline())
     is_rivals_or_due(links, turned, is_done, max_length)
@@ -269,7 +273,8 @@ fn Search.try_link(self, links: Links, edit path: List<LinkId>, id: LinkId) -> O
         and links.leads_into(path + [id], cycle) {
       is_chain(links, path + [id])
         and deadlocks.can_all_be_reached(links.timeline(), cycle)
-        and (links.link(id).wanted.lock != @start
+        and (links.link(id).is_queued()
+          or links.link(id).wanted.lock != @start
           or (path.size + 1 == cycle.size and waits_for(links.link(id), cycle[0].link)))
         and @distances.get(links.link(id).wanted.lock) is some(distance)
         and path.size + 1 + distance <= @max_length

@@ -58,6 +58,35 @@ pub proof fn rises_throughout(levels: [Int]) {
   claim every level in levels { levels[0] <= level <= levels[levels.size - 1] }
 }
 
+// The position of the holder that a step waits for, by way of any queued writer.
+pub spec fn holder_after(cycle: [Step], at: Int) -> Int {
+  require 0 <= at < cycle.size
+  claim 0 <= result < cycle.size
+
+  next = after(cycle, at)
+  if cycle[next].link.is_queued() { after(cycle, next) } else { next }
+}
+
+pub spec fn after(cycle: [Step], at: Int) -> Int {
+  if at + 1 < cycle.size { at + 1 } else { 0 }
+}
+
+pub spec fn before(cycle: [Step], at: Int) -> Int {
+  if at > 0 { at - 1 } else { cycle.size - 1 }
+}
+
+// Queued writers are never neighbors.
+pub proof fn leads_to_a_holder(cycle: [Step], at: Int) {
+  require closes(cycle) and 0 <= at < cycle.size
+
+  spec holder = cycle[holder_after(cycle, at)].link
+  claim not holder.is_queued() and holder.held.lock == cycle[at].link.wanted.lock
+
+  next = after(cycle, at)
+  prove is_held_up_by(cycle[at].link, cycle[next].link)
+  prove is_held_up_by(cycle[next].link, cycle[after(cycle, next)].link)
+}
+
 // A cycle that passes through a lock twice has a shorter one inside it.
 pub proof fn has_a_simple_one(cycle: [Step], requests: Set<Request>, timeline: Timeline) {
   require is_deadlock(cycle, requests, timeline) and cycle.size <= Size.max_items()
@@ -68,7 +97,7 @@ pub proof fn has_a_simple_one(cycle: [Step], requests: Set<Request>, timeline: T
 
   prove every j in 0..cycle.size {
     every i in 0..j {
-      if cycle.size > 2 and cycle[i].link.wanted.lock == cycle[j].link.wanted.lock {
+      if cycle.size > 2 and cycle[i].link.stop() == cycle[j].link.stop() {
         any simple: List<Step> {
           is_deadlock(simple, requests, timeline)
             and is_simple(simple)
@@ -77,8 +106,13 @@ pub proof fn has_a_simple_one(cycle: [Step], requests: Set<Request>, timeline: T
       }
     }
   } by {
-    takes_a_shortcut(cycle, i, j, requests, timeline)
-    has_a_simple_one(shortcut(cycle, i, j), requests, timeline)
+    leads_to_a_holder(cycle, i)
+    leads_to_a_holder(cycle, j)
+    prove holder_after(cycle, i) != holder_after(cycle, j)
+    first = min(holder_after(cycle, i), holder_after(cycle, j))
+    second = max(holder_after(cycle, i), holder_after(cycle, j))
+    takes_a_shortcut(cycle, first, second, requests, timeline)
+    has_a_simple_one(shortcut(cycle, first, second), requests, timeline)
   }
 }
 
@@ -86,10 +120,10 @@ spec fn shortcut(cycle: [Step], i: Int, j: Int) -> [Step] {
   require 0 <= i < j < cycle.size
   claim result.size < cycle.size
 
-  if j > i + 1 { cycle[i + 1..j + 1] } else { cycle[..j] + cycle[j + 1..] }
+  if j > i + 1 { cycle[i..j] } else { cycle[..i] + cycle[j..] }
 }
 
-// Two tasks hold the lock, so both are readers, and each of the two that want it waits for both.
+// Two tasks hold the lock, so both are readers, and whatever waits for one of them waits for both.
 proof fn takes_a_shortcut(
   cycle: [Step],
   i: Int,
@@ -98,10 +132,11 @@ proof fn takes_a_shortcut(
   timeline: Timeline,
 ) {
   require is_deadlock(cycle, requests, timeline) and cycle.size > 2
-  require 0 <= i < j < cycle.size and cycle[i].link.wanted.lock == cycle[j].link.wanted.lock
+  require 0 <= i < j < cycle.size and cycle[i].link.held.lock == cycle[j].link.held.lock
+  require not cycle[i].link.is_queued() and not cycle[j].link.is_queued()
   claim is_deadlock(shortcut(cycle, i, j), requests, timeline)
 
-  first = cycle[i + 1]
-  second = cycle[if j + 1 < cycle.size { j + 1 } else { 0 }]
-  prove not clash(first.link.held, second.link.held)
+  prove not clash(cycle[i].link.held, cycle[j].link.held)
+  prove is_held_up_by(cycle[j - 1].link, cycle[i].link)
+  prove is_held_up_by(cycle[before(cycle, i)].link, cycle[j].link)
 }

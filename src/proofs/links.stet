@@ -56,6 +56,10 @@ spec fn are_all_sighted(
   }
 }
 
+spec fn has_reads(locks: Set<LockId>, holds: [Hold]) -> Bool {
+  every hold in holds { hold.mode is :exclusive or locks.has(hold.lock) }
+}
+
 spec fn Links.lists(self, link: Link, request: Request) -> Bool {
   any entry in @entries {
     entry.link == link and @groups.requests(entry.group).has(request)

@@ -18,9 +18,23 @@ spec fn avoids(cycle: [Step], is_done: [Bool]) -> Bool {
 
 proof fn is_rivals_or_due(links: Links, cycle: [Step], is_done: [Bool], max_length: Int) {
   require is_wanted(links, cycle, max_length) and avoids(cycle, is_done)
+  require not cycle[cycle.size - 1].link.is_queued()
 
   spec start = cycle[0].link.held.lock
   claim are_rivals(links, cycle, start) or is_due(links, cycle, start, is_done, max_length)
+
+  prove every step in cycle { step.link.is_valid() }
+  if cycle.all_distinct(step => step.link.stop()) {
+    // An upgrade would make the same stop as the task that waits for it.
+    prove every at, step in cycle { not step.link.is_upgrade() } by {
+      waiter = deadlocks.before(cycle, at)
+      prove deadlocks.is_held_up_by(cycle[waiter].link, step.link)
+      prove deadlocks.is_held_up_by(cycle[deadlocks.before(cycle, waiter)].link, cycle[waiter].link)
+    }
+  } else {
+    prove cycle.size == 2 and cycle[0].link.stop() == cycle[1].link.stop()
+    prove are_rivals(links, cycle, start)
+  }
 }
 
 // ## Rival upgrades
@@ -34,7 +48,7 @@ spec fn are_rivals(links: Links, cycle: [Step], lock: LockId) -> Bool {
   cycle.size == 2
     and deadlocks.can_all_be_reached(links.timeline(), cycle)
     and every step in cycle {
-      links.has(step) and step.link.held.lock == lock and step.link.wanted.lock == lock
+      links.has(step) and step.link.is_upgrade() and step.link.held.lock == lock
     }
 }
 
@@ -87,8 +101,9 @@ spec fn is_due(
   deadlocks.closes(cycle)
     and cycle.size <= max_length
     and cycle[0].link.held.lock == start
+    and not cycle[cycle.size - 1].link.is_queued()
     and deadlocks.can_all_be_reached(links.timeline(), cycle)
-    and cycle.all_distinct(step => step.link.wanted.lock)
+    and cycle.all_distinct(step => step.link.stop())
     and avoids(cycle, is_done)
     and every step in cycle { links.has(step) and not step.link.is_upgrade() }
 }
@@ -120,12 +135,12 @@ spec fn Search.suits(self, links: Links) -> Bool {
     and are_closing_links(links, @closing, @start)
 }
 
-// Whether the path isn't back at the start yet, and has room to get there.
+// Whether the path hasn't come back to the start yet, and has room to get there.
 spec fn Search.can_go_on(self, links: Links, path: [LinkId]) -> Bool {
   path.last() is some(id)
     and id < links.count()
     and @distances.get(links.link(id).wanted.lock) is some(distance)
-    and distance > 0
+    and (distance > 0 or links.link(id).is_queued())
     and path.size + distance <= @max_length
 }
 
@@ -159,13 +174,13 @@ proof fn start_of_due_cycle(
 
   spec last = cycle[path.size - 1].link
   claim is_chain(links, path) and deadlocks.can_all_be_reached(links.timeline(), cycle)
-  claim (last.wanted.lock == start) == (path.size == cycle.size)
+  claim (last.wanted.lock == start and not last.is_queued()) == (path.size == cycle.size)
   claim if path.size == cycle.size {
     waits_for(last, cycle[0].link)
   } else {
     next = cycle[path.size]
     links.has(next)
-      and next.link.held.lock == last.wanted.lock
+      and waits_for(last, next.link)
       and (path.size + 1 < max_length or next.link.wanted.lock == start)
   }
 }
