@@ -5,7 +5,7 @@ pub module
 must only panic explicitly
 must terminate
 
-part src/terms
+part src/terms, src/proofs/queued_writers
 
 import ./src/deadlocks { is_deadlock, is_simple }
 import ./src/holdings { Holdings }
@@ -70,6 +70,9 @@ pub type Recorder {
       and request.is_valid(@locks.count())
       and @can_name(request.wanted)
       and every held in request.held { @can_name(held) }
+  }
+  claim every request in @requests {
+    @prefers_writers or not (request.is_queued or request.is_reread())
   }
   claim every pub method {
     @remembers(old self) and @prefers_writers == old @prefers_writers

@@ -179,3 +179,13 @@ spec fn Recorder.shows_a_conflict(self, cycle: Cycle) -> Bool {
     @shows(cycle, steps) and deadlocks.rules_out_an_order(steps, @requests)
   }
 }
+
+// Whether the one before this participant wants its lock shared, and the next one holds it shared.
+spec fn is_between_readers(participants: [Participant], at: Int) -> Bool {
+  require 0 <= at < participants.size
+
+  lock = participants[at].wants.lock
+  behind = participants[if at > 0 { at - 1 } else { participants.size - 1 }].wants
+  ahead = participants[if at + 1 < participants.size { at + 1 } else { 0 }].holds
+  behind.lock == lock and behind.mode is :shared and ahead.lock == lock and ahead.mode is :shared
+}

@@ -1,0 +1,70 @@
+// What preferring writers can and can't do to the suspects.
+
+part of nearmiss
+
+// A suspect has a queued writer only if the locks prefer writers, and then between two readers.
+pub proof fn writers_queue_between_readers(recorder: Recorder, max_length: CycleLength) {
+  claim if recorder.analyze(max_length) returns verdict and verdict is :suspects(cycles) {
+    every cycle in cycles {
+      every at, one in cycle.participants {
+        if one.is_queued() {
+          recorder.prefers_writers and is_between_readers(cycle.participants, at)
+        }
+      }
+    }
+  }
+
+  prove every cycle: Cycle, steps: List<Step> {
+    if recorder.shows(cycle, steps) and recorder.could_deadlock(steps) {
+      every at, one in cycle.participants {
+        if one.is_queued() {
+          recorder.prefers_writers and is_between_readers(cycle.participants, at)
+        }
+      }
+    }
+  } by {
+    prove every at, one in cycle.participants {
+      if one.is_queued() {
+        recorder.prefers_writers and is_between_readers(cycle.participants, at)
+      }
+    } by {
+      behind = deadlocks.before(steps, at)
+      ahead = deadlocks.after(steps, at)
+      prove deadlocks.is_held_up_by(steps[behind].link, steps[at].link)
+      prove deadlocks.is_held_up_by(steps[at].link, steps[ahead].link)
+      prove cycle.participants[behind].wants.lock == one.wants.lock
+      prove cycle.participants[ahead].holds.lock == one.wants.lock
+    }
+  }
+}
+
+// Given the same events, a recorder whose locks prefer writers differs only in having more
+// requests.
+pub proof fn more_requests_lose_no_suspect(
+  fewer: Recorder,
+  more: Recorder,
+  max_length: CycleLength,
+) {
+  require more.requests.has_all(fewer.requests)
+  require identical(more, Recorder {
+    ..fewer,
+    prefers_writers: more.prefers_writers,
+    requests: more.requests,
+  })
+
+  claim if fewer.analyze(max_length) returns before and more.analyze(max_length) returns after {
+    if before is :suspects(cycles) {
+      after is :suspects(kept) and every cycle in cycles {
+        any steps: List<Step> { more.shows(cycle, steps) and more.reports(kept, steps) }
+      }
+    }
+  }
+
+  prove every cycle: Cycle, steps: List<Step> {
+    fewer.shows(cycle, steps) == more.shows(cycle, steps)
+  }
+
+  prove every steps: List<Step> {
+    if fewer.could_deadlock(steps) { more.could_deadlock(steps) }
+  }
+}
