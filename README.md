@@ -47,6 +47,9 @@ acquisition just after the lock is taken, and a release just before it's let go.
 follow the earlier ones, such as taking a lock that another task still holds, fails with a
 `TraceError`. If two tasks may have missed each other only by luck, leave out `begin` and `finish`.
 
+A name means the same task in every run, and a task never deadlocks with itself. So name a pool's
+tasks by job, and not by thread, or two jobs that one thread happened to run are dismissed.
+
 ## Verdicts
 `analyze(max_length)` looks for cycles of up to that many tasks. Print its verdict, or match on it.
 
@@ -62,15 +65,28 @@ had exclusively, or ran one after the other. Only locks that are in the traces a
 suspect may be harmless for a reason that they don't show, and code that never ran may still
 deadlock. [NOTES.md](NOTES.md) has the finer rules.
 
-A reader doesn't wait for a reader, and taking a lock that the task already has, at least as
-strongly, is neither a wait nor a nested acquisition. So if your locks make new readers queue behind
-a waiting writer, as Go's `RWMutex` does, **the deadlocks that come of that aren't found.** A task
-that reads one lock twice over even gets an `:order`.
+## Locks that prefer writers
+By default a reader doesn't wait for a reader, and taking a lock that the task already has, at least
+as strongly, is neither a wait nor a nested acquisition. But many read-write locks make new readers
+queue behind a waiting writer, as Go's `RWMutex` does. **If any of yours does, or you aren't sure,
+use `Recorder.new(prefers_writers: true)`,** or the deadlocks that come of that aren't found:
+```text
+1 possible deadlock:
+  reader holds rw (shared, at get:1) and wants rw (shared, at len:1)
+  writer is queued for rw (exclusive, at put:1)
+```
+- The option holds for all the recorder's locks and runs, so a program with both kinds of lock may
+  get extra suspects.
+- A queued writer is a participant, listed after the reader that waits behind it. Its `is_queued()` is
+  true, `wants` has its lock and site, and `holds` only repeats that.
+- It counts toward `max_length`, so two tasks that read two locks in opposite orders need 4.
+- A blocking read of a lock that the task holds only shared rules out an order, even with no writer.
 
 ## Cost
 A habit that repeats is stored once for each task. Ten million events on 1,000 locks take about
 3 seconds, a million short tasks about 4 seconds and 1 GB, and 2,000 runs of 64 tasks under a second
-and 130 MB. Three things cost much more:
+and 130 MB. With `prefers_writers`, each blocking exclusive request is stored too, so a nested one
+takes twice the memory. Three things cost much more:
 - **Long searches.** At worst, the search and the number of suspects grow exponentially with
   `max_length`, so start with 3 or 4. A search up to `length_needed` may be out of reach.
 - **Many locks held at once.** Memory grows with the square of their number: 4,000 take 1 GB.
@@ -79,27 +95,33 @@ and 130 MB. Three things cost much more:
   tasks run a few at a time, in a new order each run.
 
 ## How sure it is
-Here a *deadlock* is a cycle of blocking nested acquisitions, each waiting for the next, that none of
-the rules above dismisses. [src/deadlocks.stet](src/deadlocks.stet) defines it, and the claims are in
-[nearmiss.stet](nearmiss.stet).
+Here a *deadlock* is a cycle of blocking nested acquisitions and any queued writers, each waiting for
+the next, that none of the rules above dismisses. [src/deadlocks.stet](src/deadlocks.stet) defines it,
+and the claims are in [nearmiss.stet](nearmiss.stet) and its parts. They hold with `prefers_writers`
+on or off.
 
 **Proved of recording,** for every call that returns:
 - A task holds just what it has taken in this run and not released. In each run, one task comes
   before another just if its `finish` was recorded before the other's `begin`.
-- A blocking call for a lock that the task doesn't have as strongly, made while it holds any, is
-  recorded with its task, mode and site, and all that it held. Nothing else is, so an attempt never
-  counts as waiting. No later event loses one.
+- A blocking call that may wait, made while the task holds any lock, is recorded with its task, mode
+  and site, and all that it held. With `prefers_writers`, that includes a repeated read, and every
+  exclusive call that may wait is recorded in the same way as a queued writer. Nothing else is, so an
+  attempt never counts as waiting, and is never queued. No later event loses one.
 - An event is refused just if it's a late `begin`, follows its task's `finish`, releases a lock that
   the task doesn't hold, or takes one that another task's hold rules out. It then changes nothing,
   and its `TraceError` names that task, problem and lock.
 
 **Proved of verdicts:**
 - Each suspect is a deadlock within `max_length`, shown with the tasks, locks, modes and sites that
-  were recorded. The shortest come first.
+  were recorded, and `is_queued()` picks out just its queued writers. The shortest come first.
+- A suspect has a queued writer only with `prefers_writers`, and only between a task that wants that
+  lock shared and one that holds it shared.
 - If there's a deadlock within `max_length`, the verdict is `:suspects`. Each one that has two tasks,
   or passes through each of its locks once, is listed, though perhaps with other tasks.
 - If there's a deadlock of any length, the verdict is neither `:order` nor `:all_dismissed`. After
   `:inconclusive`, a search up to `length_needed` would find one.
+- If two recorders differ only in that one has recorded more waits, it lists each of the other's
+  suspects, though perhaps with other tasks.
 - A search up to `length_needed` is never `:inconclusive` again.
 - A suggested order lists each lock once, and agrees with every blocking nested acquisition.
 - `analyze` always ends, though it may take very long, and no index or lookup in the package fails.
@@ -109,14 +131,16 @@ so `analyze` checks them, and would panic at a wrong one. The proofs that no dea
 on that. So does the proof that the cycle in `:all_dismissed` or `:inconclusive` was recorded and
 closes, which is why an order is suggested whenever there is one.
 
-**Only tested:** that no suspect is listed twice; the printed text; and time and memory, on traces of
-some awkward shapes.
+**Only tested:** that no suspect is listed twice, or starts with a queued writer; that turning
+`prefers_writers` on changes nothing but to record more waits, and so loses no suspect; the printed
+text; and time and memory, on traces of some awkward shapes.
 
 **Where the proofs stop.** They assume the claims of `graph` and Stet's standard library, and that
 their unproved code works as documented. Nor can they show that the definition of a deadlock is the
 right one. So the package is also compared with a brute-force model on random traces, both small ones
 and ones with up to 40 tasks over several runs. Small programs are run under every schedule too, and
-any that can get stuck has to yield a suspect from a run that didn't.
+any that can get stuck has to yield a suspect from a run that didn't. Both are done with
+`prefers_writers` on and off.
 
 The package can still panic if it runs out of memory or stack, if a 64-bit counter overflows, or if
 there are over 2^30 locks or nested pairs of them. `stet add` doesn't try the claims, so it warns of
