@@ -167,6 +167,8 @@ pub proof fn order_rules_out(
     }
 
     deadlocks.rises_throughout(levels)
+
+    // A queued writer stays level, but there's always a holder too.
     prove not cycle[0].link.is_queued() or not cycle[1].link.is_queued()
   }
 }

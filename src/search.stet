@@ -76,7 +76,6 @@ fn suspects_at(links: Links, start: LockId, is_done: [Bool], max_length: Size) -
     waiter = deadlocks.before(cycle, holder)
     first = if cycle[waiter].link.is_queued() { waiter } else { holder }
     prove deadlocks.is_held_up_by(cycle[waiter].link, cycle[holder].link)
-    prove deadlocks.is_held_up_by(cycle[deadlocks.before(cycle, waiter)].link, cycle[waiter].link)
     turned = cycle[first..] + cycle[..first]
     deadlocks.may_start_anywhere(cycle, first, links.requests, links.timeline())
     is_rivals_or_due(links, turned, is_done, max_length)
@@ -128,6 +127,7 @@ fn rival_upgrades(links: Links, lock: LockId) -> List<Suspect> {
         every j in i..upgrades.size { has_tried(links, upgrades[i], upgrades[j], suspects) }
       }
 
+      // So far, `first` has been tried with those before `next`.
       invariant every j in at..next { has_tried(links, first, upgrades[j], suspects) }
 
       if as_rivals(links, first, upgrades[next]) is some(suspect) { suspects.push(suspect) }

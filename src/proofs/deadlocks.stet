@@ -81,10 +81,6 @@ pub proof fn leads_to_a_holder(cycle: [Step], at: Int) {
 
   spec holder = cycle[holder_after(cycle, at)].link
   claim not holder.is_queued() and holder.held.lock == cycle[at].link.wanted.lock
-
-  next = after(cycle, at)
-  prove is_held_up_by(cycle[at].link, cycle[next].link)
-  prove is_held_up_by(cycle[next].link, cycle[after(cycle, next)].link)
 }
 
 // A cycle that passes through a lock twice has a shorter one inside it.
@@ -107,8 +103,9 @@ pub proof fn has_a_simple_one(cycle: [Step], requests: Set<Request>, timeline: T
     }
   } by {
     leads_to_a_holder(cycle, i)
+
+    // So the two steps lead to two holders of one lock.
     leads_to_a_holder(cycle, j)
-    prove holder_after(cycle, i) != holder_after(cycle, j)
     first = min(holder_after(cycle, i), holder_after(cycle, j))
     second = max(holder_after(cycle, i), holder_after(cycle, j))
     takes_a_shortcut(cycle, first, second, requests, timeline)
@@ -138,5 +135,7 @@ proof fn takes_a_shortcut(
 
   prove not clash(cycle[i].link.held, cycle[j].link.held)
   prove is_held_up_by(cycle[j - 1].link, cycle[i].link)
+
+  // If the two are neighbors, the shortcut skips the first instead.
   prove is_held_up_by(cycle[before(cycle, i)].link, cycle[j].link)
 }

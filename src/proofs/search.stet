@@ -23,7 +23,6 @@ proof fn is_rivals_or_due(links: Links, cycle: [Step], is_done: [Bool], max_leng
   spec start = cycle[0].link.held.lock
   claim are_rivals(links, cycle, start) or is_due(links, cycle, start, is_done, max_length)
 
-  prove every step in cycle { step.link.is_valid() }
   if cycle.all_distinct(step => step.link.stop()) {
     // An upgrade would make the same stop as the task that waits for it.
     prove every at, step in cycle { not step.link.is_upgrade() } by {
@@ -31,9 +30,6 @@ proof fn is_rivals_or_due(links: Links, cycle: [Step], is_done: [Bool], max_leng
       prove deadlocks.is_held_up_by(cycle[waiter].link, step.link)
       prove deadlocks.is_held_up_by(cycle[deadlocks.before(cycle, waiter)].link, cycle[waiter].link)
     }
-  } else {
-    prove cycle.size == 2 and cycle[0].link.stop() == cycle[1].link.stop()
-    prove are_rivals(links, cycle, start)
   }
 }
 
