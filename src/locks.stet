@@ -32,8 +32,8 @@ pub data Link { held: Hold, wanted: Hold }
 // task never waits for a lock that it has exclusively.
 pub fn Link.is_queued(self) -> Bool { @held == @wanted and @wanted.mode is :exclusive }
 
-// A reader goes on to a lock, and so does the writer that it waits behind. A simple cycle makes
-// each such stop once.
+// The lock that it waits for, and whether as a queued writer. A cycle that passes through a lock
+// once may stop there twice: for a reader, and for the writer that the reader waits behind.
 pub fn Link.stop(self) -> (LockId, Bool) { (@wanted.lock, @is_queued()) }
 
 // Whether it wants exclusively the lock that it holds shared.
