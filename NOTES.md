@@ -1,21 +1,28 @@
 # Notes
 
 ## Open questions
-- **Does a task that has upgraded a lock still hold it shared?** It's taken to, since it hasn't let go
-  of its read. So a writer can be queued for it, and that cycle is a suspect beside the shorter one in
-  which the reader waits for the upgraded hold itself. The alternative is to list only the shorter.
+- **Which task is at fault when a start is refused because the started task has already appeared?**
+  It's taken to be the starter, since every other error names the task whose event it was. The
+  problem, `:already_appeared`, names the other.
+- **Does a reentry change which request a task makes?** It's taken not to, since the task holds no
+  more than it did, and the site that's shown is the first. The alternative would tell more requests
+  apart, so fewer runs would count for each.
 
 ## Rules that must always hold
 1. If different tasks could enter a cycle together, and it's within my chosen length, I'm told of
    it, once, with the sites where its locks were taken. If my locks prefer writers, that includes a
    cycle through a queued writer, with the writer's site.
 2. I'm never shown a suspect in which two participants are the same task, held the same exclusive
-   guard, or ran one after the other. A queued writer is a participant.
+   guard, ran one after the other, or made requests that starts and joins keep apart. A queued writer
+   is a participant.
 3. A nonblocking attempt never counts as waiting, and is never queued.
 4. A suggested order has every lock once, and agrees with every blocking nested acquisition.
 5. I'm never told that all is well while a longer cycle could still deadlock.
 6. An event that can't have happened is refused, and leaves what I've recorded as it was.
 7. Saying that my locks prefer writers never loses a suspect.
+8. Starts and joins never hide a cycle whose tasks could have entered it together in another schedule
+   of the same run. A request that's made once where it's safe, and again where it isn't, is still
+   reported.
 
 ## Other rules
 - No order agrees with a cycle, even one that's dismissed or too long to search. If there's no
@@ -32,6 +39,8 @@
   again a lock that it holds shared, unless the locks prefer writers.
 - Asking to hold a shared lock exclusively is a wait. It rules out any order, and two tasks that
   could both do it are a suspect.
+- A task that has upgraded a lock still holds it shared. So a writer can be queued for it, and that
+  cycle is a suspect beside the shorter one in which a reader waits for the upgraded hold itself.
 - A release undoes the task's latest acquisition of that lock. To record a downgrade, release the
   lock and then record a shared attempt that succeeded.
 - A lock that an attempt won is held like any other: it can be a guard, and others can wait for it.
@@ -41,6 +50,27 @@
 - The order also lists locks that were never nested, or only tried for.
 - A task may finish, and a run may end, with locks still held. They stay held until the next run.
 - A task's name can't be used again in the same run after it has finished.
+
+### Starts and joins
+- All that a task did before starting another comes before all that the started task does. All that a
+  joined task did comes before all that the joiner does afterward. These orderings chain through any
+  tasks, even ones that take no locks. Locks, begins and finishes add nothing to a chain.
+- A request is made when the task asks for the lock that it wants, whenever it took the ones that it
+  holds. That goes for a queued writer too.
+- Requests are the same if the task is, and so are all the locks held and wanted, with their modes and
+  sites. The order in which the held ones were taken doesn't matter.
+- Two requests are kept apart if some run had both, and in every run that had both, each making of one
+  came before or after each making of the other. A run with no starts or joins counts too.
+- A start isn't a begin, and a join isn't a finish. Both tasks of either take part in that run, so
+  with no `begin` they count as running from its start.
+- A task that has appeared in this run, even just by being joined, can't be started. A started task
+  may still record its `begin`, if it has done nothing else.
+- Any task may join any other, even one that's new or already joined. Locks that the joined task still
+  holds stay held.
+- Whatever a joined task does later in that run is refused as `:already_joined`, even if it has also
+  finished.
+- A task can't start or join itself, and once it has finished, it can't start or join another.
+- Each run begins with no task started or joined.
 
 ### If the locks prefer writers
 - It's an option of a new recorder, off by default, and holds for all its locks and runs. The same
