@@ -8,6 +8,7 @@ must terminate
 part src/terms, src/proofs/queued_writers
 
 import ./src/deadlocks { is_deadlock, is_simple }
+import ./src/handoffs { Handoff }
 import ./src/holdings { Holdings }
 import ./src/links { Links }
 import ./src/lock_graph { LockGraph, comes_before }
@@ -33,8 +34,19 @@ pub type Acquisition = report.Acquisition
 // uses one name for two things, and an analysis of it could dismiss a real deadlock.
 pub data TraceError { task: Text, problem: Problem }
 
-// The last two name the lock.
-pub type Problem = already_began | already_finished | not_held(Text) | held_by_another(Text)
+pub type Problem =
+  | already_began
+  | already_finished
+
+  // These two name the lock.
+  | not_held(Text)
+  | held_by_another(Text)
+
+  // This names the task that would have been started.
+  | already_appeared(Text)
+  | already_joined
+  | starts_itself
+  | joins_itself
 
 TraceError is Shown {
   fn text(self) -> Text {
@@ -43,6 +55,11 @@ TraceError is Shown {
       :already_finished => "task {@task} does something after it has finished"
       :not_held(lock) => "task {@task} releases {lock}, which it doesn't hold"
       :held_by_another(lock) => "task {@task} takes {lock}, which another task still holds"
+      :already_appeared(other) =>
+        "task {@task} starts {other}, which has already appeared in this run"
+      :already_joined => "task {@task} does something after it has been joined"
+      :starts_itself => "task {@task} starts itself"
+      :joins_itself => "task {@task} joins itself"
     }
   }
 }
@@ -91,13 +108,14 @@ pub fn Recorder.new(prefers_writers: Bool = false) -> Recorder {
   Recorder { prefers_writers }
 }
 
-// Starts the trace of another run, in which no lock is held and no task has begun.
+// Starts the trace of another run, in which no lock is held and no task has appeared.
 pub fn Recorder.next_run(edit self) {
   claim @is_at_start_of_run() and @timeline.run == old @timeline.run + 1
   claim every task: TaskId, run: RunId {
     @timeline.span(task, run) == (old @timeline).span(task, run)
   }
 
+  claim identical(@timeline.handoffs, old @timeline.handoffs)
   claim identical(self, Recorder { ..old self, timeline: @timeline, holdings: @holdings })
 
   @timeline.next_run()
@@ -106,8 +124,13 @@ pub fn Recorder.next_run(edit self) {
 
 // The task began. Without this event, it counts as running from the start of the run.
 pub fn Recorder.begin(edit self, task: Str) fails TraceError {
-  claim fails == (old self).has_begun(task)
-  claim if fails error { error.task == task and error.problem is :already_began }
+  claim fails == ((old self).has_begun(task) or (old self).was_joined(task))
+  claim if fails error {
+    error.task == task
+      and error.problem
+        == if (old self).was_joined(task) { :already_joined } else { :already_began }
+  }
+
   claim if fails { identical(self, old self) }
   claim if succeeds { @is_running(task) and @only_timed(task, old self) }
   claim if succeeds {
@@ -121,14 +144,16 @@ pub fn Recorder.begin(edit self, task: Str) fails TraceError {
     }
   }
 
-  if @timeline.has_begun(@tasks.peek(task)) { fail TraceError { task, problem: :already_began } }
+  id = @tasks.peek(task)
+  if @timeline.was_joined(id) { fail TraceError { task, problem: :already_joined } }
+  if @timeline.has_begun(id) { fail TraceError { task, problem: :already_began } }
   @timeline.begin(@tasks.add(task))
 }
 
 // The task finished. Without this event, it counts as running until the end of the run.
 pub fn Recorder.finish(edit self, task: Str) fails TraceError {
-  claim fails == (old self).has_finished(task)
-  claim if fails error { error.task == task and error.problem is :already_finished }
+  claim fails == (old self).is_over(task)
+  claim if fails error { (old self).blames(error, task, :already_finished) }
   claim if fails { identical(self, old self) }
   claim if succeeds { @has_finished(task) and @only_timed(task, old self) }
   claim @timeline.has_orderings_of(old @timeline)
@@ -137,11 +162,61 @@ pub fn Recorder.finish(edit self, task: Str) fails TraceError {
   @timeline.finish(@tasks.add(task))
 }
 
+// The task started another. All that it has done so far comes before all that `other` does.
+pub fn Recorder.start(edit self, task: Str, other: Str) fails TraceError {
+  claim fails == ((old self).is_over(task) or task == other or (old self).has_appeared(other))
+  claim if fails error {
+    (old self).blames(
+      error,
+      task,
+      if task == other { :starts_itself } else { :already_appeared(other) },
+    )
+  }
+
+  claim if fails { identical(self, old self) }
+  claim if succeeds {
+    @only_paired(task, other, old self) and @handed_off(task, other, old self)
+  }
+
+  claim every name: Text { @was_joined(name) == (old self).was_joined(name) }
+
+  @check_running(task)
+  if task == other { fail TraceError { task, problem: :starts_itself } }
+  if @timeline.has_appeared(@tasks.peek(other)) {
+    fail TraceError { task, problem: :already_appeared(other) }
+  }
+
+  id = @tasks.add(task)
+  @timeline.start(id, @tasks.add(other))
+}
+
+// The task waited for another to end. All that `other` did comes before all that the task does
+// next.
+pub fn Recorder.join(edit self, task: Str, other: Str) fails TraceError {
+  claim fails == ((old self).is_over(task) or task == other)
+  claim if fails error { (old self).blames(error, task, :joins_itself) }
+  claim if fails { identical(self, old self) }
+  claim if succeeds {
+    @only_paired(task, other, old self) and @handed_off(other, task, old self)
+  }
+
+  claim if succeeds {
+    every name: Text {
+      @was_joined(name) == (name == other or (old self).was_joined(name))
+    }
+  }
+
+  @check_running(task)
+  if task == other { fail TraceError { task, problem: :joins_itself } }
+  id = @tasks.add(task)
+  @timeline.join(id, @tasks.add(other))
+}
+
 // The task took the lock at `site`, by a call that would have waited for it.
 pub fn Recorder.acquire(edit self, task: Str, lock: Str, site: Str, mode: Mode = :exclusive)
     fails TraceError {
   spec may_wait = (old self).may_wait(task, lock, mode)
-  claim fails == ((old self).has_finished(task) or (old self).keeps_out(task, lock, mode))
+  claim fails == ((old self).is_over(task) or (old self).keeps_out(task, lock, mode))
   claim if fails error { (old self).blames(error, task, :held_by_another(lock)) }
   claim if fails { identical(self, old self) }
   claim if succeeds {
@@ -186,8 +261,7 @@ pub fn Recorder.try_acquire(
   succeeded: Bool,
   mode: Mode = :exclusive,
 ) fails TraceError {
-  claim fails
-    == ((old self).has_finished(task) or succeeded and (old self).keeps_out(task, lock, mode))
+  claim fails == ((old self).is_over(task) or succeeded and (old self).keeps_out(task, lock, mode))
   claim if fails error { (old self).blames(error, task, :held_by_another(lock)) }
   claim if fails { identical(self, old self) }
   claim if succeeds { @saw(task, lock, old self) }
@@ -205,7 +279,7 @@ pub fn Recorder.try_acquire(
 // The task undid its latest acquisition of the lock.
 pub fn Recorder.release(edit self, task: Str, lock: Str) fails TraceError {
   spec before = (old self).unreleased(task, lock)
-  claim fails == ((old self).has_finished(task) or before.is_empty())
+  claim fails == ((old self).is_over(task) or before.is_empty())
   claim if fails error { (old self).blames(error, task, :not_held(lock)) }
   claim if fails { identical(self, old self) }
   claim if succeeds { @unreleased(task, lock) == before[..before.size - 1] }
@@ -376,9 +450,9 @@ fn Recorder.name_hold(self, hold: Hold) -> Acquisition {
 }
 
 fn Recorder.check_running(self, task: Str) {
-  if @timeline.has_finished(@tasks.peek(task)) {
-    fail TraceError { task, problem: :already_finished }
-  }
+  id = @tasks.peek(task)
+  if @timeline.was_joined(id) { fail TraceError { task, problem: :already_joined } }
+  if @timeline.has_finished(id) { fail TraceError { task, problem: :already_finished } }
 }
 
 fn Recorder.check_available(self, task: Str, lock: Str, mode: Mode) {

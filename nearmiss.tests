@@ -83,11 +83,77 @@ test "a lock that a finished task kept stays held until the next run" {
   expect recorder.acquire("u", "a", "here") succeeds
 }
 
+test "a refused start or join names the task at fault, and changes nothing" {
+  var recorder = Recorder.new()
+  recorder.start("main", "w")
+  recorder.acquire("w", "a", "here")
+  recorder.join("main", "w")
+
+  over = TraceError { task: "w", problem: :already_joined }
+  expect recorder.start("main", "w") fails TraceError {
+    task: "main",
+    problem: :already_appeared("w"),
+  }
+
+  expect recorder.release("w", "a") fails error and error == over
+  expect recorder.finish("w") fails error and error == over
+  expect recorder.start("w", "x") fails error and error == over
+  expect recorder.join("w", "main") fails error and error == over
+  expect recorder.join("main", "main") fails TraceError { task: "main", problem: :joins_itself }
+  expect recorder.start("y", "y") fails TraceError { task: "y", problem: :starts_itself }
+  expect recorder.acquire("main", "a", "here") fails TraceError {
+    task: "main",
+    problem: :held_by_another("a"),
+  }
+
+  expect recorder.join("other", "w") succeeds
+  expect recorder.start("main", "x") succeeds
+  expect recorder.start("main", "y") succeeds
+  expect recorder.join("main", "z") succeeds
+  recorder.next_run()
+  expect recorder.start("main", "w") succeeds
+  expect recorder.acquire("w", "a", "here") succeeds
+}
+
+test "a started task may begin, if it has done nothing else" {
+  var recorder = Recorder.new()
+  for task in ["idle", "trier", "starter", "joiner"] { recorder.start("main", task) }
+  recorder.try_acquire("trier", "a", "here", succeeded: false)
+  recorder.start("starter", "child")
+  recorder.join("joiner", "child")
+  expect recorder.begin("idle") succeeds
+  for task in ["main", "idle", "trier", "starter", "joiner"] {
+    expect recorder.begin(task) fails TraceError { problem: :already_began, .. }
+  }
+}
+
+test "a task that was only joined is over, and can't be started" {
+  var recorder = Recorder.new()
+  recorder.join("main", "z")
+  over = TraceError { task: "z", problem: :already_joined }
+  expect recorder.begin("z") fails error and error == over
+  expect recorder.acquire("z", "a", "here") fails error and error == over
+  expect recorder.try_acquire("z", "a", "here", succeeded: false) fails error and error == over
+  expect recorder.start("main", "z") fails TraceError { problem: :already_appeared("z"), .. }
+}
+
+test "a finished task can be joined, but can't start or join another" {
+  var recorder = Recorder.new()
+  recorder.finish("t")
+  expect recorder.start("t", "u") fails TraceError { task: "t", problem: :already_finished }
+  expect recorder.join("t", "u") fails TraceError { task: "t", problem: :already_finished }
+  expect recorder.join("u", "t") succeeds
+}
+
 fn message(problem: Problem) -> Text { "{TraceError { task: "t", problem }}" }
 
 test message {
-  :already_began        => "task t begins, but has already appeared in this run"
-  :already_finished     => "task t does something after it has finished"
-  :not_held("a")        => "task t releases a, which it doesn't hold"
-  :held_by_another("a") => "task t takes a, which another task still holds"
+  :already_began         => "task t begins, but has already appeared in this run"
+  :already_finished      => "task t does something after it has finished"
+  :not_held("a")         => "task t releases a, which it doesn't hold"
+  :held_by_another("a")  => "task t takes a, which another task still holds"
+  :already_appeared("u") => "task t starts u, which has already appeared in this run"
+  :already_joined        => "task t does something after it has been joined"
+  :starts_itself         => "task t starts itself"
+  :joins_itself          => "task t joins itself"
 }

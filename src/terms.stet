@@ -27,22 +27,28 @@ spec fn Recorder.keeps_out(self, task: Str, lock: Str, mode: Mode) -> Bool {
   }
 }
 
+spec fn Recorder.has_appeared(self, task: Str) -> Bool { @timeline.has_appeared(@tasks.peek(task)) }
+
 spec fn Recorder.has_begun(self, task: Str) -> Bool { @timeline.has_begun(@tasks.peek(task)) }
 
 spec fn Recorder.has_finished(self, task: Str) -> Bool { @timeline.has_finished(@tasks.peek(task)) }
 
-spec fn Recorder.is_running(self, task: Str) -> Bool {
-  @has_begun(task) and not @has_finished(task)
-}
+spec fn Recorder.was_joined(self, task: Str) -> Bool { @timeline.was_joined(@tasks.peek(task)) }
 
-// Whether the error names this task and problem, or says that the task has finished, if it has.
+spec fn Recorder.is_over(self, task: Str) -> Bool { @has_finished(task) or @was_joined(task) }
+
+spec fn Recorder.is_running(self, task: Str) -> Bool { @has_begun(task) and not @is_over(task) }
+
+// Whether the error names this task and problem, or says why the task is over, if it is.
 spec fn Recorder.blames(self, error: TraceError, task: Str, problem: Problem) -> Bool {
-  error.task == task
-    and error.problem == if @has_finished(task) { :already_finished } else { problem }
+  if error.task != task { return false }
+  if @was_joined(task) { return error.problem is :already_joined }
+  if @has_finished(task) { error.problem is :already_finished } else { error.problem == problem }
 }
 
 spec fn Recorder.is_at_start_of_run(self) -> Bool {
-  every task: Text, lock: Text { @unreleased(task, lock).is_empty() and not @has_begun(task) }
+  @timeline.is_at_start_of_run()
+    and every task: Text, lock: Text { @unreleased(task, lock).is_empty() }
 }
 
 spec fn Recorder.hold(self, lock: Str, site: Str, mode: Mode) -> Hold {
@@ -90,6 +96,21 @@ spec fn Recorder.only_timed(self, task: Str, earlier: Recorder) -> Bool {
     and identical(@holdings, earlier.holdings)
     and identical(@locks, earlier.locks)
     and @timeline.agrees_apart_from(@tasks.peek(task), earlier.timeline)
+}
+
+// Whether the task has now done something, and `other` takes part in this run, and no lock,
+// request, begin or finish is affected.
+spec fn Recorder.only_paired(self, task: Str, other: Str, earlier: Recorder) -> Bool {
+  identical(self, Recorder { ..earlier, tasks: @tasks, timeline: @timeline })
+    and @tasks.has(task)
+    and @tasks.has(other)
+    and @timeline.agrees_apart_from_pair(@tasks.peek(task), @tasks.peek(other), earlier.timeline)
+}
+
+// Whether the handoffs are those of `earlier`, and then this one.
+spec fn Recorder.handed_off(self, from: Str, to: Str, earlier: Recorder) -> Bool {
+  handoff = Handoff { from: @tasks.peek(from), to: @tasks.peek(to) }
+  @timeline.handoffs.has_one_more(@timeline.run, handoff, earlier.timeline.handoffs)
 }
 
 // Whether the task now counts as running and the lock as seen, and no other task or lock is

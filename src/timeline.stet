@@ -1,5 +1,6 @@
-// When each task was running, in each run.
+// When each task was running, in each run, and who started and joined whom.
 
+import ./handoffs { Handoff, Handoffs }
 import ./locks { TaskId }
 
 pub type RunId = Int
@@ -18,7 +19,17 @@ pub type Timeline {
   pub readonly run: RunId = 0,
   next_tick: Int = run_start + 1,
   lifetimes: Map<TaskId, Lifetime> = Map(),
+  pub readonly handoffs: Handoffs = Handoffs.new(),
+
+  // The tasks that have been started or joined in this run, and have done nothing themselves.
+  idle: Set<TaskId> = Set(),
+
+  // The tasks that have been joined in this run.
+  joined: Set<TaskId> = Set(),
 }
+  claim every task in @joined { @has_appeared(task) }
+  claim every task in @idle { @has_appeared(task) and not @has_finished(task) }
+  claim every run: RunId { run <= @run or @handoffs.of(run).is_empty() }
   claim @next_tick > run_start
   claim every _, lifetime in @lifetimes { not lifetime.is_empty() }
   claim every task: TaskId, run: RunId {
@@ -32,6 +43,7 @@ pub type Timeline {
 
 pub fn Timeline.new() -> Timeline {
   claim every task: TaskId { not result.knows(task) }
+  claim result.is_at_start_of_run()
 
   Timeline {}
 }
@@ -39,11 +51,12 @@ pub fn Timeline.new() -> Timeline {
 pub fn Timeline.next_run(edit self) {
   claim @run == old @run + 1
   claim every task: TaskId, run: RunId { @span(task, run) == (old self).span(task, run) }
-  claim every task: TaskId {
-    not @has_begun(task) and @knows(task) == (old self).knows(task)
-  }
+  claim every task: TaskId { @knows(task) == (old self).knows(task) }
+  claim @is_at_start_of_run() and identical(@handoffs, old @handoffs)
 
   @run += 1
+  @idle = Set()
+  @joined = Set()
 }
 
 // The lifetime of a task that has been seen.
@@ -54,8 +67,15 @@ pub fn Timeline.lifetime(self, task: TaskId) -> read Lifetime {
   @lifetimes[task]
 }
 
+// Whether the task takes part in this run, if only by being started or joined.
+pub fn Timeline.has_appeared(self, task: TaskId) -> Bool { @span(task, @run) is not none }
+
 // Whether the task has done anything in this run.
-pub fn Timeline.has_begun(self, task: TaskId) -> Bool { @span(task, @run) is not none }
+pub fn Timeline.has_begun(self, task: TaskId) -> Bool {
+  @has_appeared(task) and not @idle.has(task)
+}
+
+pub fn Timeline.was_joined(self, task: TaskId) -> Bool { @joined.has(task) }
 
 pub fn Timeline.has_finished(self, task: TaskId) -> Bool {
   @span(task, @run) is some(span) and span.end != run_end
@@ -65,13 +85,14 @@ pub fn Timeline.span(self, task: TaskId, run: RunId) -> Span? {
   (try @lifetimes.get(task)).get(run)
 }
 
-// Notes that the task takes part in this run. Unless it has begun, it was there from the start.
+// Notes that the task does something in this run. Unless it has begun, it was there from the start.
 pub fn Timeline.see(edit self, task: TaskId) {
   claim @agrees_apart_from(task, old self) and @has_begun(task)
   claim @has_finished(task) == (old self).has_finished(task)
   claim @has_orderings_of(old self)
 
-  if not @has_begun(task) { @begin_at(task, run_start) }
+  if not @has_appeared(task) { @begin_at(task, run_start) }
+  _ = @idle.swap_remove(task)
 }
 
 pub fn Timeline.begin(edit self, task: TaskId) {
@@ -89,6 +110,7 @@ pub fn Timeline.begin(edit self, task: TaskId) {
   }
 
   @begin_at(task, @take_tick())
+  _ = @idle.swap_remove(task)
 }
 
 fn Timeline.begin_at(edit self, task: TaskId, tick: Int) {
@@ -107,6 +129,40 @@ pub fn Timeline.finish(edit self, task: TaskId) {
   @lifetimes[task][@run].end = tick
 }
 
+pub fn Timeline.start(edit self, task: TaskId, started: TaskId) {
+  claim @agrees_apart_from_pair(task, started, old self)
+  claim @handoffs.has_one_more(@run, Handoff { from: task, to: started }, old @handoffs)
+  claim every other: TaskId { @was_joined(other) == (old self).was_joined(other) }
+
+  @see_pair(task, started)
+  @handoffs.add(@run, Handoff { from: task, to: started })
+}
+
+pub fn Timeline.join(edit self, task: TaskId, joined: TaskId) {
+  claim @agrees_apart_from_pair(task, joined, old self)
+  claim @handoffs.has_one_more(@run, Handoff { from: joined, to: task }, old @handoffs)
+  claim every other: TaskId {
+    @was_joined(other) == (other == joined or (old self).was_joined(other))
+  }
+
+  @see_pair(task, joined)
+  @handoffs.add(@run, Handoff { from: joined, to: task })
+  @joined.add(joined)
+}
+
+// Notes that `task` does something to `other`, which then takes part in this run too.
+fn Timeline.see_pair(edit self, task: TaskId, other: TaskId) {
+  claim @agrees_apart_from_pair(task, other, old self)
+  claim identical(self, Timeline { ..old self, lifetimes: @lifetimes, idle: @idle })
+
+  if not @has_appeared(other) {
+    @begin_at(other, run_start)
+    @idle.add(other)
+  }
+
+  @see(task)
+}
+
 fn Timeline.take_tick(edit self) -> Int {
   @next_tick += 1
   @next_tick - 1
@@ -115,6 +171,11 @@ fn Timeline.take_tick(edit self) -> Int {
 pub fn Span.overlaps(self, other: Span) -> Bool { @begin <= other.end and other.begin <= @end }
 
 pub spec fn Timeline.knows(self, task: TaskId) -> Bool { @lifetimes.has(task) }
+
+pub spec fn Timeline.is_at_start_of_run(self) -> Bool {
+  @handoffs.of(@run).is_empty()
+    and every task: TaskId { not @has_appeared(task) and not @was_joined(task) }
+}
 
 // Whether `first` finished before `second` began, in that run.
 pub spec fn Timeline.finished_before(self, first: TaskId, second: TaskId, run: RunId) -> Bool {
@@ -132,8 +193,29 @@ pub spec fn Timeline.has_orderings_of(self, other: Timeline) -> Bool {
 // Whether this differs from `other` at most in the task's part in the current run.
 pub spec fn Timeline.agrees_apart_from(self, task: TaskId, other: Timeline) -> Bool {
   @run == other.run
+    and identical(@handoffs, other.handoffs)
+    and identical(@joined, other.joined)
+    and (every rest: TaskId { rest == task or @has_begun(rest) == other.has_begun(rest) })
     and (every known: TaskId { @knows(known) == (known == task or other.knows(known)) })
     and every any_task: TaskId, run: RunId {
       (any_task == task and run == @run) or @span(any_task, run) == other.span(any_task, run)
     }
+}
+
+// Whether `task` has now done something in this run, `other` takes part in it, and no begin or
+// finish has changed.
+pub spec fn Timeline.agrees_apart_from_pair(
+  self,
+  task: TaskId,
+  other: TaskId,
+  earlier: Timeline,
+) -> Bool {
+  @run == earlier.run and @has_orderings_of(earlier) and every one: TaskId {
+    is_in_pair = one == task or one == other
+    @knows(one) == (is_in_pair or earlier.knows(one))
+      and @has_appeared(one) == (is_in_pair or earlier.has_appeared(one))
+      and @has_begun(one) == (one == task or earlier.has_begun(one))
+      and @has_finished(one) == earlier.has_finished(one)
+      and every run: RunId { run == @run or @span(one, run) == earlier.span(one, run) }
+  }
 }

@@ -1,0 +1,36 @@
+// The starts and joins of each run.
+
+import ./locks { TaskId }
+import ./timeline { RunId }
+
+// All that `from` has done so far comes before all that `to` does from now on. A start is a handoff
+// to the task that's started, and a join is one from the task that's joined.
+pub data Handoff { from: TaskId, to: TaskId }
+
+pub type Handoffs {
+  // Only the runs that had any are here.
+  logs: Map<RunId, List<Handoff>> = Map(),
+}
+
+pub fn Handoffs.new() -> Handoffs {
+  claim every run: RunId { result.of(run).is_empty() }
+
+  Handoffs {}
+}
+
+// The run's handoffs, in the order that they happened.
+pub fn Handoffs.of(self, run: RunId) -> [Handoff] {
+  if @logs.get(run) is some(log) { log[..] } else { [] }
+}
+
+pub fn Handoffs.add(edit self, run: RunId, handoff: Handoff) {
+  claim @has_one_more(run, handoff, old self)
+
+  @logs.get_or_insert(run, []).push(handoff)
+}
+
+// Whether this is `earlier`, with that handoff at the end of that run.
+pub spec fn Handoffs.has_one_more(self, run: RunId, handoff: Handoff, earlier: Handoffs) -> Bool {
+  @of(run) == earlier.of(run) + [handoff]
+    and every other: RunId { other == run or @of(other) == earlier.of(other) }
+}
