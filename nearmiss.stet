@@ -13,6 +13,7 @@ import ./src/holdings { Holdings }
 import ./src/links { Links }
 import ./src/lock_graph { LockGraph, comes_before }
 import ./src/locks { Hold, LockId, Request, Step, TaskId }
+import ./src/makings { Making }
 import ./src/names { Names }
 import ./src/report
 import ./src/search
@@ -73,7 +74,6 @@ pub type Recorder {
   sites: Names = Names.new(),
   timeline: Timeline = Timeline.new(),
   holdings: Holdings = Holdings.new(),
-  requests: Set<Request> = Set(),
 }
   // Every number has a name.
   claim every task: TaskId, lock: LockId {
@@ -82,13 +82,13 @@ pub type Recorder {
     }
   }
   claim every task: TaskId { @timeline.knows(task) == (task < @tasks.count()) }
-  claim every request in @requests {
+  claim every request in @requests() {
     request.task < @tasks.count()
       and request.is_valid(@locks.count())
       and @can_name(request.wanted)
       and every held in request.held { @can_name(held) }
   }
-  claim every request in @requests {
+  claim every request in @requests() {
     @prefers_writers or not (request.is_queued or request.is_reread())
   }
   claim every pub method {
@@ -103,7 +103,7 @@ pub type Recorder {
 // Pass `prefers_writers: true` if a writer that's waiting for a lock holds up new readers of it.
 pub fn Recorder.new(prefers_writers: Bool = false) -> Recorder {
   claim result.prefers_writers == prefers_writers
-  claim result.requests.is_empty() and result.locks.count() == 0 and result.is_at_start_of_run()
+  claim result.requests().is_empty() and result.locks.count() == 0 and result.is_at_start_of_run()
 
   Recorder { prefers_writers }
 }
@@ -115,7 +115,7 @@ pub fn Recorder.next_run(edit self) {
     @timeline.span(task, run) == (old @timeline).span(task, run)
   }
 
-  claim identical(@timeline.handoffs, old @timeline.handoffs)
+  claim identical(@timeline.handoffs, old @timeline.handoffs) and @has_makings_of(old self)
   claim identical(self, Recorder { ..old self, timeline: @timeline, holdings: @holdings })
 
   @timeline.next_run()
@@ -223,16 +223,16 @@ pub fn Recorder.acquire(edit self, task: Str, lock: Str, site: Str, mode: Mode =
     @saw(task, lock, old self) and @took(task, lock, site, mode, old self)
   }
 
-  // If it may wait, and is nested or may be queued, it's recorded as it was made. Nothing else is.
+  // If it may wait, and is nested or may be queued, it's recorded as it was made, and as made now.
+  // Nothing else is.
   claim if succeeds {
     every request: Request {
-      @requests.has(request)
-        == ((old @requests).has(request)
-          or (may_wait
-            and @counts(request)
-            and request.task == @tasks.peek(task)
-            and request.held == (old self).held_by(task)
-            and request.wanted == @hold(lock, site, mode)))
+      is_made = may_wait
+        and @counts(request)
+        and request.task == @tasks.peek(task)
+        and request.held == (old self).held_by(task)
+        and request.wanted == @hold(lock, site, mode)
+      @records(request, is_made, old self)
     }
   }
 
@@ -266,7 +266,7 @@ pub fn Recorder.try_acquire(
   claim if fails { identical(self, old self) }
   claim if succeeds { @saw(task, lock, old self) }
   claim if succeeds and succeeded { @took(task, lock, site, mode, old self) }
-  claim identical(@requests, old @requests)
+  claim @has_makings_of(old self)
   claim if not succeeded { identical(@holdings, old @holdings) }
 
   @check_running(task)
@@ -302,7 +302,7 @@ pub fn Recorder.analyze(self, max_length: CycleLength) -> Verdict {
       result is :suspects(_) or (result is :inconclusive(_) and cycle.size > max_length)
     }
   } by {
-    deadlocks.has_a_simple_one(cycle, @requests, @timeline)
+    deadlocks.has_a_simple_one(cycle, @requests(), @timeline)
   }
 
   claim if result is :suspects(cycles) { @are_suspects(cycles, max_length) }
@@ -322,9 +322,9 @@ pub fn Recorder.analyze(self, max_length: CycleLength) -> Verdict {
   claim if result is :inconclusive(rest) {
     rest.length_needed
       == Links.of(
-        @requests,
+        @requests(),
         @timeline,
-        LockGraph.of(@locks.count(), @requests).components(),
+        LockGraph.of(@locks.count(), @requests()).components(),
       ).length_bound
   }
 
@@ -332,7 +332,7 @@ pub fn Recorder.analyze(self, max_length: CycleLength) -> Verdict {
   claim if result is :inconclusive(rest) { @shows_a_conflict(rest.example) }
   claim if result is :order(order) { @lists_each_lock_once(order) }
   claim if result is :order(order) {
-    every request in @requests {
+    every request in @requests() {
       every held in request.held {
         request.is_queued
           or comes_before(order, @locks.name(held.lock), @locks.name(request.wanted.lock))
@@ -346,13 +346,13 @@ pub fn Recorder.analyze(self, max_length: CycleLength) -> Verdict {
     }
   }
 
-  nestings = LockGraph.of(@locks.count(), @requests)
+  nestings = LockGraph.of(@locks.count(), @requests())
   match nestings.order() {
     :sorted(order) => {
       prove every cycle: List<Step> {
         if @could_deadlock(cycle) { false }
       } by {
-        lock_graph.order_rules_out(cycle, order, @requests, @timeline)
+        lock_graph.order_rules_out(cycle, order, @requests(), @timeline)
       }
 
       :order(@name_locks(order))
@@ -370,6 +370,8 @@ pub proof fn length_needed_settles_it(recorder: Recorder, first: CycleLength, se
   }
 }
 
+fn Recorder.requests(self) -> read Set<Request> { @timeline.makings.requests }
+
 fn Recorder.judge_cycles(
   self,
   nestings: LockGraph,
@@ -377,7 +379,7 @@ fn Recorder.judge_cycles(
   max_length: CycleLength,
 ) -> Verdict {
   proved require nestings.lock_count() == @locks.count()
-  proved require every request in @requests {
+  proved require every request in @requests() {
     every held in request.held {
       request.is_queued or nestings.nests(held.lock, request.wanted.lock)
     }
@@ -387,7 +389,7 @@ fn Recorder.judge_cycles(
   claim if result is :all_dismissed(cycle) { cycle == example }
   claim if result is :inconclusive(rest) {
     rest.example == example
-      and rest.length_needed == Links.of(@requests, @timeline, nestings.components()).length_bound
+      and rest.length_needed == Links.of(@requests(), @timeline, nestings.components()).length_bound
   }
 
   claim if result is :all_dismissed(_) {
@@ -408,7 +410,7 @@ fn Recorder.judge_cycles(
 
   claim if result is :suspects(cycles) { @are_suspects(cycles, max_length) }
 
-  cyclic = Links.of(@requests, @timeline, nestings.components())
+  cyclic = Links.of(@requests(), @timeline, nestings.components())
   suspects = search.find_suspects(cyclic, min(max_length, cyclic.length_bound))
   if not suspects.is_empty() { return :suspects(suspects.map(steps => @name_cycle(steps))) }
   if max_length >= cyclic.length_bound { return :all_dismissed(example) }
@@ -431,7 +433,7 @@ fn Recorder.name_locks(self, order: [LockId]) -> List<Text> {
 }
 
 fn Recorder.name_cycle(self, steps: [Step]) -> Cycle {
-  proved require every step in steps { deadlocks.is_recorded(step, @requests) }
+  proved require every step in steps { deadlocks.is_recorded(step, @requests()) }
   claim @shows(result, steps)
 
   participants = steps.map(step => Participant {
@@ -477,15 +479,15 @@ fn Recorder.note_request(edit self, task: TaskId, wanted: Hold) {
   }
 
   proved require task < @tasks.count() and @can_name(wanted)
-  claim identical(self, Recorder { ..old self, requests: @requests })
+  claim identical(self, Recorder { ..old self, timeline: @timeline })
+  claim @timeline.agrees_apart_from_makings(old @timeline)
   claim every request: Request {
-    @requests.has(request)
-      == ((old @requests).has(request)
-        or (may_wait
-          and @counts(request)
-          and request.task == task
-          and request.held == @holdings.held_by(task)
-          and request.wanted == wanted))
+    is_made = may_wait
+      and @counts(request)
+      and request.task == task
+      and request.held == @holdings.held_by(task)
+      and request.wanted == wanted
+    @records(request, is_made, old self)
   }
 
   claim every lock: LockId {
@@ -497,8 +499,8 @@ fn Recorder.note_request(edit self, task: TaskId, wanted: Hold) {
   held = @holdings.held_by(task)
   if held.any(hold => hold.admits(wanted, @prefers_writers)) { return }
   if @prefers_writers and wanted.mode is :exclusive {
-    @requests.put(Request { task, held, wanted, is_queued: true })
+    @timeline.add_request(Request { task, held, wanted, is_queued: true })
   }
 
-  if not held.is_empty() { @requests.put(Request { task, held, wanted }) }
+  if not held.is_empty() { @timeline.add_request(Request { task, held, wanted }) }
 }

@@ -1,6 +1,6 @@
 // Each request, as the locks that were held and then the one that was wanted.
 fn Recorder.nestings(self) -> List<Text> {
-  @requests.map(request => {
+  @requests().map(request => {
     held = request.held.map(hold => @locks.name(hold.lock)).join(" ")
     "{held} > {@locks.name(request.wanted.lock)}"
   })

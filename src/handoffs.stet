@@ -1,4 +1,4 @@
-// The starts and joins of each run.
+// The starts and joins of each run. Time in a run is told by how many of them there have been.
 
 import ./locks { TaskId }
 import ./timeline { RunId }
@@ -34,3 +34,13 @@ pub spec fn Handoffs.has_one_more(self, run: RunId, handoff: Handoff, earlier: H
   @of(run) == earlier.of(run) + [handoff]
     and every other: RunId { other == run or @of(other) == earlier.of(other) }
 }
+
+// Whether that's the time just after the task's latest handoff, or 0 if it has had none. A task's
+// time stands still between its own handoffs, so a habit that it repeats there is stored once.
+pub spec fn is_time_of(log: [Handoff], task: TaskId, time: Int) -> Bool {
+  0 <= time <= log.size
+    and (time == 0 or log[time - 1].involves(task))
+    and every at in time..log.size { not log[at].involves(task) }
+}
+
+spec fn Handoff.involves(self, task: TaskId) -> Bool { @from == task or @to == task }

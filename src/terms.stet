@@ -65,7 +65,7 @@ spec fn Recorder.nests(self, held: Str, wanted: Str) -> Bool {
 }
 
 spec fn Recorder.has_nesting(self, held: LockId, wanted: LockId) -> Bool {
-  any request in @requests {
+  any request in @requests() {
     not request.is_queued
       and request.wanted.lock == wanted
       and any hold in request.held { hold.lock == held }
@@ -82,9 +82,24 @@ spec fn Recorder.counts(self, request: Request) -> Bool {
   }
 }
 
+// Whether the request is on record just as it was, with a making at this moment too if `is_made`.
+spec fn Recorder.records(self, request: Request, is_made: Bool, earlier: Recorder) -> Bool {
+  @requests().has(request) == (is_made or earlier.requests().has(request))
+    and every making: Making {
+      @timeline.makings.has(request, making)
+        == ((is_made and making == earlier.timeline.now(request.task))
+          or earlier.timeline.makings.has(request, making))
+    }
+}
+
+// Whether it has the same requests, made at the same times.
+spec fn Recorder.has_makings_of(self, other: Recorder) -> Bool {
+  identical(@timeline.makings, other.timeline.makings)
+}
+
 // Whether every earlier request is still here, and is still about the same names.
 spec fn Recorder.remembers(self, earlier: Recorder) -> Bool {
-  @requests.has_all(earlier.requests)
+  @requests().has_all(earlier.requests())
     and @tasks.extends(earlier.tasks)
     and @locks.extends(earlier.locks)
     and @sites.extends(earlier.sites)
@@ -92,7 +107,7 @@ spec fn Recorder.remembers(self, earlier: Recorder) -> Bool {
 
 // Whether nothing has changed but when this task ran.
 spec fn Recorder.only_timed(self, task: Str, earlier: Recorder) -> Bool {
-  identical(@requests, earlier.requests)
+  @has_makings_of(earlier)
     and identical(@holdings, earlier.holdings)
     and identical(@locks, earlier.locks)
     and @timeline.agrees_apart_from(@tasks.peek(task), earlier.timeline)
@@ -167,7 +182,7 @@ spec fn Recorder.are_suspects(self, cycles: [Cycle], max_length: Int) -> Bool {
 }
 
 spec fn Recorder.could_deadlock(self, steps: [Step]) -> Bool {
-  is_deadlock(steps, @requests, @timeline)
+  is_deadlock(steps, @requests(), @timeline)
 }
 
 // Whether the cycle is these steps, in the user's own names.
@@ -197,7 +212,7 @@ spec fn Recorder.reports(self, cycles: [Cycle], steps: [Step]) -> Bool {
 
 spec fn Recorder.shows_a_conflict(self, cycle: Cycle) -> Bool {
   any steps: List<Step> {
-    @shows(cycle, steps) and deadlocks.rules_out_an_order(steps, @requests)
+    @shows(cycle, steps) and deadlocks.rules_out_an_order(steps, @requests())
   }
 }
 

@@ -1,9 +1,11 @@
-// When each task was running, in each run, and who started and joined whom.
+// What happened when, in each run: when each task was running, who started and joined whom, and
+// when each request was made.
 
-import ./handoffs { Handoff, Handoffs }
-import ./locks { TaskId }
+import ./handoffs { Handoff, Handoffs, is_time_of }
+import ./locks { Request, TaskId }
+import ./makings { Making, Makings }
 
-pub type RunId = Int
+pub type RunId = Int where it >= 0
 
 // A tick counts the begins and finishes so far. These two stand in for one that wasn't recorded.
 const run_start = 0
@@ -20,6 +22,10 @@ pub type Timeline {
   next_tick: Int = run_start + 1,
   lifetimes: Map<TaskId, Lifetime> = Map(),
   pub readonly handoffs: Handoffs = Handoffs.new(),
+  pub readonly makings: Makings = Makings.new(),
+
+  // The time just after each task's latest handoff in this run.
+  times: Map<TaskId, Size> = Map(),
 
   // The tasks that have been started or joined in this run, and have done nothing themselves.
   idle: Set<TaskId> = Set(),
@@ -30,6 +36,9 @@ pub type Timeline {
   claim every task in @joined { @has_appeared(task) }
   claim every task in @idle { @has_appeared(task) and not @has_finished(task) }
   claim every run: RunId { run <= @run or @handoffs.of(run).is_empty() }
+  claim every task: TaskId {
+    is_time_of(@handoffs.of(@run), task, @times.get(task) else 0)
+  }
   claim @next_tick > run_start
   claim every _, lifetime in @lifetimes { not lifetime.is_empty() }
   claim every task: TaskId, run: RunId {
@@ -43,7 +52,7 @@ pub type Timeline {
 
 pub fn Timeline.new() -> Timeline {
   claim every task: TaskId { not result.knows(task) }
-  claim result.is_at_start_of_run()
+  claim result.is_at_start_of_run() and result.makings.requests.is_empty()
 
   Timeline {}
 }
@@ -53,8 +62,10 @@ pub fn Timeline.next_run(edit self) {
   claim every task: TaskId, run: RunId { @span(task, run) == (old self).span(task, run) }
   claim every task: TaskId { @knows(task) == (old self).knows(task) }
   claim @is_at_start_of_run() and identical(@handoffs, old @handoffs)
+  claim identical(@makings, old @makings)
 
   @run += 1
+  @times = Map()
   @idle = Set()
   @joined = Set()
 }
@@ -89,6 +100,7 @@ pub fn Timeline.span(self, task: TaskId, run: RunId) -> Span? {
 pub fn Timeline.see(edit self, task: TaskId) {
   claim @agrees_apart_from(task, old self) and @has_begun(task)
   claim @has_finished(task) == (old self).has_finished(task)
+  claim identical(self, Timeline { ..old self, lifetimes: @lifetimes, idle: @idle })
   claim @has_orderings_of(old self)
 
   if not @has_appeared(task) { @begin_at(task, run_start) }
@@ -135,7 +147,7 @@ pub fn Timeline.start(edit self, task: TaskId, started: TaskId) {
   claim every other: TaskId { @was_joined(other) == (old self).was_joined(other) }
 
   @see_pair(task, started)
-  @handoffs.add(@run, Handoff { from: task, to: started })
+  @hand_off(Handoff { from: task, to: started })
 }
 
 pub fn Timeline.join(edit self, task: TaskId, joined: TaskId) {
@@ -146,7 +158,7 @@ pub fn Timeline.join(edit self, task: TaskId, joined: TaskId) {
   }
 
   @see_pair(task, joined)
-  @handoffs.add(@run, Handoff { from: joined, to: task })
+  @hand_off(Handoff { from: joined, to: task })
   @joined.add(joined)
 }
 
@@ -161,6 +173,32 @@ fn Timeline.see_pair(edit self, task: TaskId, other: TaskId) {
   }
 
   @see(task)
+}
+
+fn Timeline.hand_off(edit self, handoff: Handoff) {
+  claim @handoffs.has_one_more(@run, handoff, old @handoffs)
+  claim identical(self, Timeline { ..old self, handoffs: @handoffs, times: @times })
+
+  @handoffs.add(@run, handoff)
+  time = @handoffs.of(@run).size
+  @times[handoff.from] = time
+  @times[handoff.to] = time
+}
+
+// When a request that the task makes now is made.
+pub fn Timeline.now(self, task: TaskId) -> Making {
+  claim result.run == @run and is_time_of(@handoffs.of(@run), task, result.time)
+
+  Making { run: @run, time: @times.get(task) else 0 }
+}
+
+// Notes that the request's task makes it now.
+pub fn Timeline.add_request(edit self, take request: Request) {
+  claim @agrees_apart_from_makings(old self)
+  claim @makings.has_one_more(old request, @now((old request).task), old @makings)
+
+  making = @now(request.task)
+  @makings.add(request, making)
 }
 
 fn Timeline.take_tick(edit self) -> Int {
@@ -202,6 +240,10 @@ pub spec fn Timeline.agrees_apart_from(self, task: TaskId, other: Timeline) -> B
     }
 }
 
+pub spec fn Timeline.agrees_apart_from_makings(self, other: Timeline) -> Bool {
+  identical(self, Timeline { ..other, makings: @makings })
+}
+
 // Whether `task` has now done something in this run, `other` takes part in it, and no begin or
 // finish has changed.
 pub spec fn Timeline.agrees_apart_from_pair(
@@ -210,12 +252,15 @@ pub spec fn Timeline.agrees_apart_from_pair(
   other: TaskId,
   earlier: Timeline,
 ) -> Bool {
-  @run == earlier.run and @has_orderings_of(earlier) and every one: TaskId {
-    is_in_pair = one == task or one == other
-    @knows(one) == (is_in_pair or earlier.knows(one))
-      and @has_appeared(one) == (is_in_pair or earlier.has_appeared(one))
-      and @has_begun(one) == (one == task or earlier.has_begun(one))
-      and @has_finished(one) == earlier.has_finished(one)
-      and every run: RunId { run == @run or @span(one, run) == earlier.span(one, run) }
-  }
+  @run == earlier.run
+    and identical(@makings, earlier.makings)
+    and @has_orderings_of(earlier)
+    and every one: TaskId {
+      is_in_pair = one == task or one == other
+      @knows(one) == (is_in_pair or earlier.knows(one))
+        and @has_appeared(one) == (is_in_pair or earlier.has_appeared(one))
+        and @has_begun(one) == (one == task or earlier.has_begun(one))
+        and @has_finished(one) == earlier.has_finished(one)
+        and every run: RunId { run == @run or @span(one, run) == earlier.span(one, run) }
+    }
 }

@@ -26,3 +26,13 @@ test "each run starts with no task begun or finished" {
   timeline.next_run()
   expect not timeline.has_begun(0) and not timeline.has_finished(0)
 }
+
+test "a task's time moves on only with its own starts and joins, and is 0 in a new run" {
+  var timeline = Timeline.new()
+  timeline.start(0, 1)
+  timeline.start(0, 2)
+  timeline.join(3, 2)
+  expect [0, 1, 3, 4].map(task => timeline.now(task).time) == [2, 1, 3, 0]
+  timeline.next_run()
+  expect timeline.now(0) == Making { run: 1, time: 0 }
+}

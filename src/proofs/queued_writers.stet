@@ -39,18 +39,25 @@ pub proof fn writers_queue_between_readers(recorder: Recorder, max_length: Cycle
 }
 
 // Given the same events, a recorder whose locks prefer writers differs only in having more
-// requests.
+// requests. Those that both have were made at the same times.
 pub proof fn more_requests_lose_no_suspect(
   fewer: Recorder,
   more: Recorder,
   max_length: CycleLength,
 ) {
-  require more.requests.has_all(fewer.requests)
+  require more.requests().has_all(fewer.requests())
   require identical(more, Recorder {
     ..fewer,
     prefers_writers: more.prefers_writers,
-    requests: more.requests,
+    timeline: more.timeline,
   })
+
+  require more.timeline.agrees_apart_from_makings(fewer.timeline)
+  require every request in fewer.requests() {
+    every making: Making {
+      more.timeline.makings.has(request, making) == fewer.timeline.makings.has(request, making)
+    }
+  }
 
   claim if fewer.analyze(max_length) returns before and more.analyze(max_length) returns after {
     if before is :suspects(cycles) {
