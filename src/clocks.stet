@@ -1,0 +1,129 @@
+// Vector clocks, each of which has a time for every task.
+//
+// A copy for each start or join would take memory in the square of the number of tasks. So a clock
+// is a binary tree that never changes, and shares all that it can with those that it was made from.
+
+import ./locks { TaskId }
+
+pub type ClockId = Size
+
+// The clock in which every time is 0.
+pub const blank = 0
+
+// Task 0's time, and clocks for the odd tasks and the other even ones, each numbered from 0 again.
+data Node { time: Size, odd: ClockId, even: ClockId }
+
+pub type Clocks {
+  nodes: List<Node> = [Node { time: 0, odd: blank, even: blank }],
+
+  // Many tasks may join the same one, and they share what was built for the first.
+  merges: Map<(ClockId, ClockId), ClockId> = Map(),
+}
+  claim are_trees(@nodes)
+  claim every (a, b), merged in @merges { max(a, b) < @count() and @is_merge(merged, a, b) }
+
+pub fn Clocks.new() -> Clocks { Clocks {} }
+
+pub fn Clocks.get(self, clock: ClockId, task: TaskId) -> Size {
+  proved require clock < @count()
+  claim result == @time(clock, task)
+
+  var at = clock, rest = task
+  while rest > 0 and at != blank {
+    invariant at < @count() and @time(at, rest) == @time(clock, task)
+    decreases rest
+
+    at = if rest % 2 == 1 { @nodes[at].odd } else { @nodes[at].even }
+    rest = (rest - 1) / 2
+  }
+
+  @nodes[at].time
+}
+
+// A clock like this one, but with that time for the task.
+// allow(deep-input): each call halves the task's number.
+pub fn Clocks.with_time(edit self, clock: ClockId, task: TaskId, time: Size) -> ClockId {
+  decreases task
+  proved require clock < @count()
+  claim terminates
+  claim @extends(old self) and result < @count()
+  claim every other: TaskId {
+    @time(result, other) == if other == task { time } else { (old self).time(clock, other) }
+  }
+
+  var node = copy @nodes[clock]
+  if task == 0 {
+    node.time = time
+  } else if task % 2 == 1 {
+    node.odd = @with_time(node.odd, (task - 1) / 2, time)
+  } else {
+    node.even = @with_time(node.even, (task - 1) / 2, time)
+  }
+
+  @add(node)
+}
+
+// The later of the two clocks' times for each task. `known` is any clock that's nowhere later than
+// `a`, and the parts that `b` shares with it take no work.
+// allow(deep-input): a tree has a level for each bit of a task's number.
+pub fn Clocks.merge(edit self, a: ClockId, b: ClockId, known: ClockId) -> ClockId {
+  decreases a + b
+  proved require max(a, b) < @count() and known < @count()
+  proved require every task: TaskId { @time(known, task) <= @time(a, task) }
+  claim terminates
+  claim @extends(old self) and @is_merge(result, a, b)
+
+  if b == blank or b == a or b == known { return a }
+  if a == blank { return b }
+  if @merges.get((a, b)) is some(merged) { return merged }
+
+  ours = @nodes[a]
+  theirs = @nodes[b]
+  base = @nodes[known]
+  odd = @merge(ours.odd, theirs.odd, base.odd)
+  even = @merge(ours.even, theirs.even, base.even)
+  node = Node { time: max(ours.time, theirs.time), odd, even }
+  merged = if node == ours { a } else if node == theirs { b } else { @add(node) }
+  @merges[(a, b)] = merged
+  merged
+}
+
+fn Clocks.add(edit self, node: Node) -> ClockId {
+  proved require max(node.odd, node.even) < @count()
+  claim @extends(old self) and result < @count() and result != blank and @nodes[result] == node
+
+  @nodes.push(node)
+  @nodes.size - 1
+}
+
+pub spec fn Clocks.count(self) -> Int { @nodes.size }
+
+pub spec fn Clocks.time(self, clock: ClockId, task: TaskId) -> Int { time_in(@nodes, clock, task) }
+
+// Whether each earlier clock is as it was.
+pub spec fn Clocks.extends(self, earlier: Clocks) -> Bool {
+  earlier.count() <= @count() and every clock: ClockId, task: TaskId {
+    if clock < earlier.count() { @time(clock, task) == earlier.time(clock, task) }
+  }
+}
+
+pub spec fn Clocks.is_merge(self, merged: ClockId, a: ClockId, b: ClockId) -> Bool {
+  merged < @count()
+    and every task: TaskId { @time(merged, task) == max(@time(a, task), @time(b, task)) }
+}
+
+spec fn time_in(nodes: [Node], clock: ClockId, task: TaskId) -> Int {
+  decreases task
+  claim result >= 0
+
+  if clock == blank or clock >= nodes.size { return 0 }
+  node = nodes[clock]
+  if task == 0 { return node.time }
+  time_in(nodes, if task % 2 == 1 { node.odd } else { node.even }, (task - 1) / 2)
+}
+
+spec fn are_trees(nodes: [Node]) -> Bool {
+  nodes.size > 0
+    and nodes[blank] == Node { time: 0, odd: blank, even: blank }
+    and every id in 1..nodes.size { max(nodes[id].odd, nodes[id].even) < id }
+}
