@@ -3,6 +3,7 @@
 
 part proofs/deadlocks
 
+import ./handoffs { Handoff, Point }
 import ./locks { Hold, Link, Request, Step, TaskId }
 import ./timeline { RunId, Timeline }
 
@@ -28,6 +29,19 @@ pub spec fn ran_in_turn(timeline: Timeline, a: TaskId, b: TaskId) -> Bool {
       timeline.finished_before(a, b, run) or timeline.finished_before(b, a, run)
     }
   }
+}
+
+// Whether a chain of starts and joins leads from that point to the task, before that time.
+pub spec fn leads_to(log: [Handoff], from: Point, task: TaskId, time: Int) -> Bool {
+  if time <= from.time { return false }
+  if leads_to(log, from, task, time - 1) { return true }
+  last = log.get(time - 1) else return false
+  last.to == task and (last.from == from.task or leads_to(log, from, last.from, time - 1))
+}
+
+// Whether `a` comes before `b` in a run with these starts and joins, or is the same point.
+pub spec fn precedes(log: [Handoff], a: Point, b: Point) -> Bool {
+  (a.task == b.task and a.time <= b.time) or leads_to(log, a, b.task, b.time)
 }
 
 pub spec fn can_wait_together(timeline: Timeline, a: Request, b: Request) -> Bool {

@@ -7,6 +7,10 @@ import ./timeline { RunId }
 // to the task that's started, and a join is one from the task that's joined.
 pub data Handoff { from: TaskId, to: TaskId }
 
+// What a task does between two of its handoffs. `time` is just after the first, or 0 for the start
+// of the run.
+pub data Point { task: TaskId, time: Size }
+
 pub type Handoffs {
   // Only the runs that had any are here.
   logs: Map<RunId, List<Handoff>> = Map(),
@@ -38,9 +42,11 @@ pub spec fn Handoffs.has_one_more(self, run: RunId, handoff: Handoff, earlier: H
 // Whether that's the time just after the task's latest handoff, or 0 if it has had none. A task's
 // time stands still between its own handoffs, so a habit that it repeats there is stored once.
 pub spec fn is_time_of(log: [Handoff], task: TaskId, time: Int) -> Bool {
-  0 <= time <= log.size
-    and (time == 0 or log[time - 1].involves(task))
-    and every at in time..log.size { not log[at].involves(task) }
+  is_point(log, task, time) and every at in time..log.size { not log[at].involves(task) }
+}
+
+pub spec fn is_point(log: [Handoff], task: TaskId, time: Int) -> Bool {
+  time == 0 or (0 < time <= log.size and log[time - 1].involves(task))
 }
 
 spec fn Handoff.involves(self, task: TaskId) -> Bool { @from == task or @to == task }
