@@ -5,6 +5,7 @@ part proofs/deadlocks
 
 import ./handoffs { Handoff, Point }
 import ./locks { Hold, Link, Request, Step, TaskId }
+import ./makings { Making }
 import ./timeline { RunId, Timeline }
 
 // Whether two tasks couldn't both have these, or one would wait for the other's.
@@ -44,11 +45,49 @@ pub spec fn precedes(log: [Handoff], a: Point, b: Point) -> Bool {
   (a.task == b.task and a.time <= b.time) or leads_to(log, a, b.task, b.time)
 }
 
+// The order in which the held locks were taken makes no difference.
+pub spec fn are_the_same(a: Request, b: Request) -> Bool {
+  a.task == b.task
+    and a.wanted == b.wanted
+    and every hold: Hold { a.held.has(hold) == b.held.has(hold) }
+}
+
+pub spec fn was_made(timeline: Timeline, request: Request, making: Making) -> Bool {
+  opaque
+  any same: Request {
+    are_the_same(same, request) and timeline.makings.has(same, making)
+  }
+}
+
+// Some run had both, and in each that did, each making of one came before or after each of the
+// other.
+pub spec fn are_kept_apart(timeline: Timeline, a: Request, b: Request) -> Bool {
+  opaque
+  have_met = any ours: Making, theirs: Making {
+    was_made(timeline, a, ours) and was_made(timeline, b, theirs) and ours.run == theirs.run
+  }
+
+  have_met and every ours: Making, theirs: Making {
+    if was_made(timeline, a, ours) and was_made(timeline, b, theirs) and ours.run == theirs.run {
+      are_in_order(
+        timeline.handoffs.of(ours.run),
+        Point { task: a.task, time: ours.time },
+        Point { task: b.task, time: theirs.time },
+      )
+    }
+  }
+}
+
+pub spec fn are_in_order(log: [Handoff], a: Point, b: Point) -> Bool {
+  precedes(log, a, b) or precedes(log, b, a)
+}
+
 pub spec fn can_wait_together(timeline: Timeline, a: Request, b: Request) -> Bool {
   opaque
   a.task != b.task
     and not share_a_guard(a.held, b.held)
     and not ran_in_turn(timeline, a.task, b.task)
+    and not are_kept_apart(timeline, a, b)
 }
 
 pub spec fn can_all_wait(timeline: Timeline, requests: [Request]) -> Bool {

@@ -7,7 +7,9 @@ import ./crowds
 import ./deadlocks { can_all_wait, can_wait_together }
 import ./guards { Guards }
 import ./locks { Hold, Link, Request, Step, TaskId }
+import ./occasions { Occasions }
 import ./roster { CrowdId, Roster }
+import ./schedule { Schedule }
 import ./timeline { Timeline }
 
 pub type GroupId = Size
@@ -15,6 +17,7 @@ pub type GroupId = Size
 type Group {
   crowd: CrowdId,
   guards: Frozen<Guards>,
+  occasions: Frozen<Occasions>?,
   size: Int,
   members: Members,
   requests: ProofOnly<List<Request>>,
@@ -25,6 +28,9 @@ type Members = request_by(TaskId) | halves(GroupId, GroupId)
 pub type Groups {
   groups: List<Group> = [],
   roster: Roster,
+
+  // It's none if there were no starts or joins, and so are each group's occasions.
+  schedule: Schedule?,
 
   // The same requests turn up in many groups, which share what was built for them.
   group_unions: Map<(GroupId, GroupId), GroupId> = Map(),
@@ -60,11 +66,11 @@ pub type Groups {
   }
 
 // The roster has each task whose requests will be added.
-pub fn Groups.new(take roster: Roster) -> Groups {
+pub fn Groups.new(take roster: Roster, take schedule: Schedule?) -> Groups {
   claim identical(result.timeline(), roster.timeline)
   claim every task: TaskId { result.knows(task) == roster.has(task) }
 
-  Groups { roster }
+  Groups { roster, schedule }
 }
 
 // Adds a group of one request.
@@ -77,6 +83,11 @@ pub fn Groups.add(edit self, request: Request) -> GroupId {
   @groups.push(Group {
     crowd,
     guards,
+    occasions: if @schedule is some(schedule) {
+      Frozen.of(Occasions.of(request, schedule))
+    } else {
+      none
+    },
     size: 1,
     members: :request_by(request.task),
     requests: proof_only([request]),
@@ -106,7 +117,15 @@ pub fn Groups.add_union(edit self, parts: [GroupId]) -> GroupId {
   size = @groups[left].size + @groups[right].size
   requests: ProofOnly<List<Request>> = proof_only(@requests(left) + @requests(right))
   @group_unions[(left, right)] = @groups.size
-  @groups.push(Group { crowd, guards, size, members: :halves(left, right), requests })
+  @groups.push(Group {
+    crowd,
+    guards,
+    occasions: none,
+    size,
+    members: :halves(left, right),
+    requests,
+  })
+
   @groups.size - 1
 }
 
@@ -281,7 +300,18 @@ fn Groups.are_apart(self, first: GroupId, second: GroupId) -> Bool {
     deadlocks.waiting_together_is_mutual(@timeline(), ours, theirs)
   }
 
-  a.guards.exclude(b.guards) or @roster.crowd(a.crowd).is_apart_from(@roster.crowd(b.crowd))
+  a.guards.exclude(b.guards)
+    or @roster.crowd(a.crowd).is_apart_from(@roster.crowd(b.crowd))
+    or @are_kept_apart(first, second)
+}
+
+fn Groups.are_kept_apart(self, first: GroupId, second: GroupId) -> Bool {
+  proved require first < @count() and second < @count()
+
+  @schedule is some(schedule)
+    and @groups[first].occasions is some(ours)
+    and @groups[second].occasions is some(theirs)
+    and ours.is_apart_from(theirs, schedule)
 }
 
 // The link, as made by a group's only request.

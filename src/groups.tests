@@ -15,7 +15,7 @@ const any_link = Link { held: any_hold, wanted: any_hold }
 
 // Picks from groups of requests, each of which is a task and the lock that it holds.
 fn picked(requests: [List<(Int, Int)>]) -> List<TaskId>? {
-  var groups = Groups.new(Roster.of(Set.of([0, 1, 2, 3, 4, 5]), staggered()))
+  var groups = Groups.new(Roster.of(Set.of([0, 1, 2, 3, 4, 5]), staggered()), none)
   var path = List<GroupId>(), tasks = List<TaskId>()
   for group in requests {
     parts = group.map(((task, lock)) => {

@@ -13,7 +13,7 @@ pub data Point { task: TaskId, time: Size }
 
 pub type Handoffs {
   // Only the runs that had any are here.
-  logs: Map<RunId, List<Handoff>> = Map(),
+  pub readonly logs: Map<RunId, List<Handoff>> = Map(),
 }
 
 pub fn Handoffs.new() -> Handoffs {

@@ -11,6 +11,7 @@ import ./guards { Guards }
 import ./locks { Hold, Link, LockId, Request, Step, TaskId }
 import ./loners { are_loners, find_loners }
 import ./roster { Roster }
+import ./schedule { Schedule }
 import ./timeline { Timeline }
 
 // Links are numbered in the order that they were first seen.
@@ -80,7 +81,7 @@ pub fn Links.of(requests: Set<Request>, timeline: Timeline, components: [u32]) -
   candidates = find_candidates(requests, components, timeline)
   bound = length_bound(candidates, components)
   tasks = Set.of(candidates.map(request => request.task).sorted())
-  var groups = Groups.new(Roster.of(tasks, timeline))
+  var groups = Groups.new(Roster.of(tasks, timeline), Schedule.of(timeline))
   sightings = find_sightings(candidates, components, edit groups)
   spec singles = groups
   var links = Links {

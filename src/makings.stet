@@ -3,7 +3,7 @@
 // A run with no starts or joins still counts against two requests being kept apart, and a later run
 // may have some. So every making is kept, but one that repeats from run to run takes only a bit.
 
-import ./locks { Request }
+import ./locks { Hold, LockId, Request, SiteId, TaskId }
 import ./timeline { RunId }
 
 // The run in which a request was made, and its task's time in that run.
@@ -62,6 +62,46 @@ fn Batch.merged_with(self, other: Batch) -> Batch? {
 
   if @time != other.time or @block != other.block { return none }
   Batch { ..self, runs: @runs | other.runs }
+}
+
+fn Batch.list(self) -> List<Making> {
+  var makings = List<Making>()
+  for bit in 0..64 {
+    if (@runs >> bit) & 1 == 1 { makings.push(Making { run: @block * 64 + bit, time: @time }) }
+  }
+
+  makings
+}
+
+// Finds a request's makings, along with those in which its held locks were taken in another order.
+pub type MakingIndex { batches: Map<Identity, List<Batch>> }
+
+// What requests have in common if they're the same. Each hold has whether it's shared.
+data Identity { task: TaskId, held: List<(LockId, Bool, SiteId)>, wanted: Hold }
+
+fn Identity.of(request: Request) -> Identity {
+  var held = request.held.map(hold => (hold.lock, hold.mode is :shared, hold.site))
+  held.sort()
+  held.dedup()
+  Identity { task: request.task, held, wanted: request.wanted }
+}
+
+pub fn MakingIndex.of(makings: Makings) -> MakingIndex {
+  var batches = Map<Identity, List<Batch>>()
+  for (id, batch) in makings.earlier {
+    batches.get_or_insert(Identity.of(makings.requests.key_at(id)), []).push(batch)
+  }
+
+  for id, batch in makings.latest {
+    batches.get_or_insert(Identity.of(makings.requests.key_at(id)), []).push(batch)
+  }
+
+  MakingIndex { batches }
+}
+
+pub fn MakingIndex.get(self, request: Request) -> List<Making> {
+  batches = @batches.get(Identity.of(request)) else return []
+  batches.flat_map(batch => batch.list())
 }
 
 spec fn Batch.has(self, making: Making) -> Bool {

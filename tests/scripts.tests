@@ -4,7 +4,7 @@ import nearmiss { Cycle, Mode, Recorder }
 
 // Records lines such as "t: begin +a +b -b -a finish", or "next" for another run. `+a` acquires a,
 // `?a` tries for it and succeeds, `!a` tries and fails, and `-a` releases it. `+a/s` is shared, and
-// `+a@x` is at site x. `( … )` releases what was taken inside it.
+// `+a@x` is at site x. `( … )` releases what was taken inside it. `>u` starts u, and `<u` joins it.
 pub fn recorded(lines: [Str], prefers_writers: Bool = false) -> Recorder {
   var recorder = Recorder.new(prefers_writers)
   for line in lines {
@@ -25,6 +25,8 @@ fn record(edit recorder: Recorder, task: Str, events: Str) {
     match word[0] {
       'b' => recorder.begin(task)
       'f' => recorder.finish(task)
+      '>' => recorder.start(task, rest)
+      '<' => recorder.join(task, rest)
       '+' => recorder.acquire(task, lock, site, mode)
       '?' | '!' => recorder.try_acquire(task, lock, site, word[0] == '?', mode)
       '-' => recorder.release(task, lock)
