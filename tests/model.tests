@@ -2,14 +2,28 @@
 
 import nearmiss { Acquisition, Participant, Problem }
 
-pub type Action = begin | finish | acquire(Acquisition) | attempt(Acquisition, Bool) | release(Text)
+pub type Action =
+  | begin
+  | finish
+  | start(Text)
+  | join(Text)
+  | acquire(Acquisition)
+  | attempt(Acquisition, Bool)
+  | release(Text)
 
 pub data Event { run: Int, task: Text, action: Action }
 
 // A participant, with all that it held.
 data Waiter { participant: Participant, held: List<Acquisition>, is_queued: Bool }
 
-pub type Model { prefers_writers: Bool, events: List<Event> = [], waiters: List<Waiter> = [] }
+pub type Model {
+  prefers_writers: Bool,
+  events: List<Event> = [],
+  waiters: List<Waiter> = [],
+
+  // The positions of the events that made each request, by its `request_name`.
+  makings: Map<Text, List<Int>> = Map(),
+}
 
 pub fn Model.new(prefers_writers: Bool) -> Model { Model { prefers_writers } }
 
@@ -43,11 +57,19 @@ pub fn Model.held(self, run: Int, task: Str) -> List<Acquisition> {
 }
 
 fn Model.appears(self, run: Int, task: Str) -> Bool {
-  @events.any(event => event.run == run and event.task == task)
+  @events.any(event => {
+    event.run == run
+      and (event.task == task or event.action is :start(other) | :join(other) and other == task)
+  })
 }
 
 pub fn Model.problem(self, event: Event) -> Problem? {
-  if event.action is :begin and @appears(event.run, event.task) { return :already_began }
+  so_far = @events.filter(earlier => earlier.run == event.run)
+  if so_far.any(earlier => earlier.action == :join(event.task)) { return :already_joined }
+  if event.action is :begin and so_far.any(earlier => earlier.task == event.task) {
+    return :already_began
+  }
+
   if @events.has(Event { ..event, action: :finish }) { return :already_finished }
   match event.action {
     :acquire(taken) | :attempt(taken, true) => {
@@ -57,6 +79,9 @@ pub fn Model.problem(self, event: Event) -> Problem? {
     }
     :release(lock) if not @held(event.run, event.task).any(hold => hold.lock == lock) =>
       :not_held(lock)
+    :start(other) if other == event.task => :starts_itself
+    :start(other) if @appears(event.run, other) => :already_appeared(other)
+    :join(other) if other == event.task => :joins_itself
     else => none
   }
 }
@@ -64,6 +89,7 @@ pub fn Model.problem(self, event: Event) -> Problem? {
 pub fn Model.add(edit self, event: Event) {
   held = @held(event.run, event.task)
   if event.action is :acquire(wants) and @may_wait(held, wants) {
+    @makings.get_or_insert(request_name(event.task, held, wants), []).push(@events.size)
     if @prefers_writers and wants.mode is :exclusive {
       @waiters.push_unique(Waiter {
         participant: Participant { task: event.task, holds: wants, wants },
@@ -108,10 +134,45 @@ fn Model.are_ordered(self, a: Str, b: Str) -> Bool {
   runs.size > 0 and runs.all(run => @finished_before(run, a, b) or @finished_before(run, b, a))
 }
 
+fn request_name(task: Str, held: [Acquisition], wants: Acquisition) -> Text {
+  var holds = List<Text>()
+  for at, hold in held {
+    if not is_reentry(held[..at], hold) { holds.push("{hold}") }
+  }
+
+  "{task} holds {holds.sorted()} and wants {wants}"
+}
+
+// Whether starts and joins put the event at `first` before the one at `second`, which is later in
+// the same run.
+fn Model.comes_before(self, first: Int, second: Int) -> Bool {
+  var are_after = Set.of([@events[first].task])
+  for event in @events[first..second] {
+    if event.action is :start(other) and are_after.has(event.task) { are_after.add(other) }
+    if event.action is :join(other) and are_after.has(other) { are_after.add(event.task) }
+  }
+
+  are_after.has(@events[second].task)
+}
+
+fn Model.are_kept_apart(self, a: Waiter, b: Waiter) -> Bool {
+  var have_met = false
+  for ours in @makings[request_name(a.participant.task, a.held, a.participant.wants)] {
+    for theirs in @makings[request_name(b.participant.task, b.held, b.participant.wants)] {
+      if @events[ours].run != @events[theirs].run { continue }
+      if not @comes_before(min(ours, theirs), max(ours, theirs)) { return false }
+      have_met = true
+    }
+  }
+
+  have_met
+}
+
 fn Model.can_wait_together(self, a: Waiter, b: Waiter) -> Bool {
   a.participant.task != b.participant.task
     and not a.held.any(ours => b.held.any(theirs => clash(ours, theirs)))
     and not @are_ordered(a.participant.task, b.participant.task)
+    and not @are_kept_apart(a, b)
 }
 
 fn waits_for(waiter: Waiter, next: Waiter) -> Bool {

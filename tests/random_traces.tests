@@ -11,11 +11,14 @@ fn record(edit recorder: Recorder, event: Event) -> Problem? {
     match event.action {
       :begin => recorder.begin(task)
       :finish => recorder.finish(task)
+      :start(other) => recorder.start(task, other)
+      :join(other) => recorder.join(task, other)
       :acquire(it) => recorder.acquire(task, it.lock, it.site, it.mode)
       :attempt(it, succeeded) => recorder.try_acquire(task, it.lock, it.site, succeeded, it.mode)
       :release(lock) => recorder.release(task, lock)
     }
   } catch error {
+    expect error.task == task
     return error.problem
   }
 
@@ -303,4 +306,106 @@ test "saying that locks prefer writers loses no suspect" (seed: u64) {
   max_length = each(2, 5)
   expect habits(seed, prefers_writers: true, max_length)
     .has_all(habits(seed, prefers_writers: false, max_length))
+}
+
+// Any task starts or joins any other, between bursts and while it holds locks.
+fn tangled_trace(edit rng: Rng, prefers_writers: Bool) -> Trace {
+  shape = Shape {
+    tasks: rng.between(2, 7),
+    locks: rng.between(2, 4),
+    share_rate: [0.0, 0.3, 0.7][rng.below(3)],
+    is_ring: rng.chance(0.4),
+  }
+
+  var trace = Trace.new(shape, prefers_writers)
+  for _ in 0..rng.between(4, 20) {
+    trace.burst(edit rng)
+    for _ in 0..rng.below(4) {
+      other = "t{rng.below(shape.tasks)}"
+      trace.step(
+        "t{rng.below(shape.tasks)}",
+        if rng.chance(0.7) { :start(other) } else { :join(other) },
+      )
+    }
+
+    if rng.chance(0.15) { trace.next_run() }
+  }
+
+  trace
+}
+
+test "the package agrees with the model when tasks start and join each other" (seed: u64) {
+  set_time_limit(120s)
+  var rng = random.new(seed)
+  _ = compare(tangled_trace(edit rng, prefers_writers: each(false, true)), rng.between(2, 4))
+}
+
+// The task goes through some phases. In each, it starts a few helpers that share a habit, and waits
+// for them, either by itself or through a collector. A lone helper may have phases of its own.
+fn Trace.raise(edit self, edit plan: Rng, edit luck: Rng, task: Str, depth: Int, slip_rate: F64) {
+  for phase in 0..plan.between(2, 3) {
+    habit = plan.below(@shape.locks)
+    modes: List<Mode> = if plan.chance(@shape.share_rate) {
+      [:shared, :shared]
+    } else {
+      [:exclusive, :exclusive]
+    }
+
+    if plan.chance(0.4) { @nest(task, plan.below(@shape.locks), modes, []) }
+
+    var helpers = List.filled_by(plan.between(1, 4), at => "{task}.{phase}{at}")
+    is_nested = helpers.size == 1 and depth > 0
+    joiner = if plan.chance(0.3) { "{task}.{phase}c" } else { Text(task) }
+    if not is_nested { helpers.retain(_ => not luck.chance(slip_rate)) }
+    luck.shuffle(edit helpers)
+    for helper in helpers {
+      if not luck.chance(slip_rate) { @step(task, :start(helper)) }
+    }
+
+    for helper in helpers {
+      if is_nested { @raise(edit plan, edit luck, helper, depth - 1, slip_rate) }
+      @nest(helper, habit, modes, [])
+    }
+
+    if luck.chance(slip_rate) { @nest(task, luck.below(@shape.locks), modes, []) }
+    luck.shuffle(edit helpers)
+    for helper in helpers {
+      if not luck.chance(slip_rate) { @step(joiner, :join(helper)) }
+    }
+
+    if joiner != task { @step(task, :join(joiner)) }
+  }
+}
+
+// Dozens of tasks follow one plan over several runs. Nearly all their requests are kept apart, so
+// the verdict hangs on the one or two slips that a bulk dismissal could hide.
+fn family_trace(edit rng: Rng, prefers_writers: Bool) -> Trace {
+  shape = Shape {
+    tasks: 0,
+    locks: rng.between(2, 3),
+    share_rate: if prefers_writers { 0.5 } else { 0.0 },
+    is_ring: true,
+  }
+
+  seed = rng.below(1 << 30)
+  slip_rate = [0.0, 0.01, 0.05][rng.below(3)]
+  var trace = Trace.new(shape, prefers_writers)
+  for _ in 0..rng.between(1, 3) {
+    var plan = random.new(u64(seed))
+    trace.raise(edit plan, edit rng, "main", depth: 3, slip_rate)
+    trace.next_run()
+  }
+
+  trace
+}
+
+test "the package agrees with the model on families of tasks, which are often dismissed and often not" {
+  set_time_limit(120s)
+  prefers_writers = each(false, true)
+  var rng = random.new(1), kinds = Map<Text, Int>()
+  for _ in 0..400 {
+    kinds.increment(compare(family_trace(edit rng, prefers_writers), 3))
+  }
+
+  expect kinds["all dismissed"] >= 50 and kinds["suspects of 2"] >= 25
 }

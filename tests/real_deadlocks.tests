@@ -5,7 +5,7 @@ import nearmiss { Mode, Recorder }
 import random { Rng }
 
 data Claim { lock: Int, mode: Mode }
-type Instruction = lock(Claim) | unlock(Int)
+type Instruction = lock(Claim) | unlock(Int) | start(Size) | join(Size)
 type Program = List<Instruction>
 
 fn random_program(edit rng: Rng, lock_count: Int, share_rate: F64) -> Program {
@@ -32,6 +32,7 @@ fn claims_after(done: [Instruction]) -> List<Claim> {
       :lock(wanted) => claims.push(wanted)
       :unlock(lock) =>
         _ = claims.remove(claims.find_last_where(it => it.lock == lock) else panic("held"))
+      :start(_) | :join(_) => {}
     }
   }
 
@@ -39,8 +40,21 @@ fn claims_after(done: [Instruction]) -> List<Claim> {
 }
 
 // `progress` says how many instructions each task has run.
+fn is_started(programs: [Program], progress: [Int], task: Size) -> Bool {
+  for other, program in programs {
+    if program[progress[other]..].has(:start(task)) { return false }
+  }
+
+  true
+}
+
+fn next_instruction(programs: [Program], progress: [Int], task: Size) -> Instruction? {
+  if is_started(programs, progress, task) { programs[task].get(progress[task]) } else { none }
+}
+
 fn can_step(programs: [Program], progress: [Int], task: Size) -> Bool {
-  next = programs[task].get(progress[task]) else return false
+  next = next_instruction(programs, progress, task) else return false
+  if next is :join(other) { return progress[other] == programs[other].size }
   :lock(wanted) = next else return true
   for other, program in programs {
     if other == task { continue }
@@ -61,7 +75,7 @@ fn may_be_behind_a_writer(programs: [Program], progress: [Int], task: Size) -> B
     and wanted.mode is :shared
     and not claims_after(programs[task][..progress[task]]).has(Claim { ..wanted, mode: :exclusive })
     and List
-      .filled_by(programs.size, other => programs[other].get(progress[other]))
+      .filled_by(programs.size, other => next_instruction(programs, progress, other))
       .has(some(:lock(Claim { ..wanted, mode: :exclusive })))
 }
 
@@ -87,16 +101,22 @@ fn can_get_stuck(programs: [Program], prefers_writers: Bool) -> Bool {
   false
 }
 
+fn record(edit recorder: Recorder, task: Size, instruction: Instruction, site: Str) {
+  match instruction {
+    :lock(wanted) => recorder.acquire("{task}", "{wanted.lock}", site, wanted.mode)
+    :unlock(lock) => recorder.release("{task}", "{lock}")
+    :start(other) => recorder.start("{task}", "{other}")
+    :join(other) => recorder.join("{task}", "{other}")
+  }
+}
+
 // The tasks all begin together, and happen to run one at a time.
 fn lucky_run(programs: [Program], prefers_writers: Bool) -> Recorder {
   var recorder = Recorder.new(prefers_writers)
   for task in 0..programs.size { recorder.begin("{task}") }
   for task, program in programs {
     for at, instruction in program {
-      match instruction {
-        :lock(wanted) => recorder.acquire("{task}", "{wanted.lock}", "{task}:{at}", wanted.mode)
-        :unlock(lock) => recorder.release("{task}", "{lock}")
-      }
+      record(edit recorder, task, instruction, site: "{task}:{at}")
     }
 
     recorder.finish("{task}")
@@ -142,4 +162,55 @@ test "a program that can only deadlock through a queued writer has a suspect wit
   }
 
   expect stuck_count > 100
+}
+
+// Each task but the first is started by an earlier one, at any point. That task may join it later,
+// while holding no lock, since a join isn't judged as a wait. A task may run its code twice.
+fn random_family(edit rng: Rng) -> List<Program> {
+  var programs = List.filled_by(rng.between(2, 3), _ => {
+    program = random_program(edit rng, lock_count: 3, share_rate: 0.4)
+    if rng.chance(0.3) { program + program } else { program }
+  })
+
+  for task in reverse 1..programs.size {
+    edit starter = programs[rng.below(task)]
+    start_at = rng.below(starter.size + 1)
+    starter.insert(start_at, :start(task))
+    join_at = rng.between(start_at + 1, starter.size)
+    if claims_after(starter[..join_at]).is_empty() { starter.insert(join_at, :join(task)) }
+  }
+
+  programs
+}
+
+// Records a random schedule, unless it gets stuck. Every site is the same, so that requests repeat.
+fn random_run(edit rng: Rng, programs: [Program], prefers_writers: Bool) -> Recorder? {
+  var recorder = Recorder.new(prefers_writers), progress = List.filled(programs.size, 0)
+  for _ in 0..programs.sum(program => program.size) {
+    ready = List
+      .filled_by(programs.size, task => Size(task))
+      .filter(task => can_step(programs, progress, task))
+    task = try rng.choice(ready)
+    record(edit recorder, task, programs[task][progress[task]], site: "here")
+    progress[task] += 1
+  }
+
+  recorder
+}
+
+test "starts and joins hide no deadlock that another schedule could reach" {
+  set_time_limit(120s)
+  prefers_writers = each(false, true)
+  var rng = random.new(4), stuck_count = 0, dismissed_count = 0
+  for _ in 0..2000 {
+    programs = random_family(edit rng)
+    recorder = random_run(edit rng, programs, prefers_writers) else continue
+    verdict = recorder.analyze(max_length: programs.size)
+    if verdict is :all_dismissed(_) { dismissed_count += 1 }
+    if not can_get_stuck(programs, prefers_writers) { continue }
+    stuck_count += 1
+    expect verdict is :suspects(_)
+  }
+
+  expect stuck_count > 100 and dismissed_count > 100
 }
