@@ -73,7 +73,7 @@ pub fn Clocks.merge(edit self, a: ClockId, b: ClockId, known: ClockId) -> ClockI
   claim terminates
   claim @extends(old self) and @is_merge(result, a, b)
 
-  if b == blank or b == a or b == known { return a }
+  if adds_nothing(a, b, known) { return a }
   if a == blank { return b }
   if @merges.get((a, b)) is some(merged) { return merged }
 
@@ -84,8 +84,18 @@ pub fn Clocks.merge(edit self, a: ClockId, b: ClockId, known: ClockId) -> ClockI
   even = @merge(ours.even, theirs.even, base.even)
   node = Node { time: max(ours.time, theirs.time), odd, even }
   merged = if node == ours { a } else if node == theirs { b } else { @add(node) }
-  @merges[(a, b)] = merged
+
+  // A merge that follows just one branch is quick to repeat, and there are far more of those.
+  if not (adds_nothing(ours.odd, theirs.odd, base.odd)
+      or adds_nothing(ours.even, theirs.even, base.even)) {
+    @merges[(a, b)] = merged
+  }
+
   merged
+}
+
+fn adds_nothing(a: ClockId, b: ClockId, known: ClockId) -> Bool {
+  b == blank or b == a or b == known
 }
 
 fn Clocks.add(edit self, node: Node) -> ClockId {

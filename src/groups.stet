@@ -114,19 +114,20 @@ pub fn Groups.add_union(edit self, parts: [GroupId]) -> GroupId {
 
   crowd = @roster.join(@groups[left].crowd, @groups[right].crowd)
   guards = common_guards(@groups[left].guards, @groups[right].guards)
+  occasions = @joint_occasions(left, right)
   size = @groups[left].size + @groups[right].size
   requests: ProofOnly<List<Request>> = proof_only(@requests(left) + @requests(right))
   @group_unions[(left, right)] = @groups.size
-  @groups.push(Group {
-    crowd,
-    guards,
-    occasions: none,
-    size,
-    members: :halves(left, right),
-    requests,
-  })
+  @groups.push(Group { crowd, guards, occasions, size, members: :halves(left, right), requests })
 
   @groups.size - 1
+}
+
+fn Groups.joint_occasions(self, left: GroupId, right: GroupId) -> Frozen<Occasions>? {
+  proved require left < @count() and right < @count()
+
+  schedule = try @schedule
+  Frozen.of((try @groups[left].occasions).union(try @groups[right].occasions, schedule))
 }
 
 fn common_guards(a: Frozen<Guards>, b: Frozen<Guards>) -> Frozen<Guards> {

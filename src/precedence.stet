@@ -7,9 +7,15 @@ import ./locks { TaskId }
 
 // A task just after a handoff. Its clock has, for each task, the time before which a chain leads
 // from there to here.
-data State { task: TaskId, clock: ClockId }
+// `source` is a recent point of another task that comes before this one.
+data State { task: TaskId, clock: ClockId, source: Point? }
 
 data Entry { sender: State, receiver: State }
+
+pub type Side = before | after
+
+// How many tasks `bound` passes through. Giving up costs time later, but changes no answer.
+const most_steps = 64
 
 pub type Precedence {
   clocks: Clocks = Clocks.new(),
@@ -20,6 +26,9 @@ pub type Precedence {
   // The times of each task's first handoff from another, and just after its latest of any kind.
   origins: Map<TaskId, Size> = Map(),
   times: Map<TaskId, Size> = Map(),
+
+  // For each task, a point of another that comes after it.
+  exits: Map<TaskId, Point> = Map(),
   pub readonly log: ProofOnly<List<Handoff>>,
 }
 
@@ -35,7 +44,14 @@ fn Precedence.add(edit self, handoff: Handoff) {
   before = @state(@latest(handoff.to))
   merged = @clocks.merge(before.clock, sender.clock, @known_part(handoff.from, before))
   clock = @clocks.with_time(merged, handoff.from, now + 1)
-  @entries.push(Entry { sender, receiver: State { task: handoff.to, clock } })
+  source = @source_after(handoff, before.source)
+  @entries.push(Entry { sender, receiver: State { task: handoff.to, clock, source } })
+
+  // A task leads best to the one that started it, and otherwise to the last that it handed off to.
+  if not (@exits.get(handoff.from) is some(exit) and @starter(handoff.from) == exit.task) {
+    @exits[handoff.from] = Point { task: handoff.to, time: now + 1 }
+  }
+
   _ = @origins.get_or_insert(handoff.to, now)
   @times[handoff.from] = now + 1
   @times[handoff.to] = now + 1
@@ -51,6 +67,18 @@ fn Precedence.known_part(self, sender: TaskId, receiver: State) -> ClockId {
   if heard == 0 { blank } else { @entries[heard - 1].sender.clock }
 }
 
+// A task's own helper would only lead back to the task, so it's never the source.
+fn Precedence.source_after(self, handoff: Handoff, source: Point?) -> Point? {
+  sender = @latest(handoff.from)
+  is_older = source is some(current) and sender.time <= current.time
+  if is_older or @starter(handoff.from) == handoff.to { source } else { sender }
+}
+
+// The first task that handed off to this one, which for a started task is its starter.
+fn Precedence.starter(self, task: TaskId) -> TaskId? {
+  @entries[try @origins.get(task)].sender.task
+}
+
 fn Precedence.latest(self, task: TaskId) -> Point { Point { task, time: @times.get(task) else 0 } }
 
 fn Precedence.state(self, point: Point) -> State {
@@ -59,11 +87,53 @@ fn Precedence.state(self, point: Point) -> State {
     if entry.sender.task == point.task { return entry.sender }
   }
 
-  State { task: point.task, clock: blank }
+  State { task: point.task, clock: blank, source: none }
 }
 
 // Whether `a` comes before `b`, or is the same point.
 pub fn Precedence.has(self, a: Point, b: Point) -> Bool {
   if a.task == b.task { return a.time <= b.time }
   a.time < b.time and a.time < @clocks.get(@state(b).clock, a.task)
+}
+
+// Whether `a` is on that side of `b`, or is the same point.
+pub fn Precedence.lies(self, a: Point, side: Side, b: Point) -> Bool {
+  if side is :before { @has(a, b) } else { @has(b, a) }
+}
+
+// A point that's on that side of both, and as near to them as is easy to find.
+pub fn Precedence.bound(self, side: Side, first: Point?, second: Point?) -> Point? {
+  a = try first
+  b = try second
+  found = try @look_for_bound(side, a, b)
+  if @lies(found, side, a) and @lies(found, side, b) { found } else { none }
+}
+
+// Moves the two points from task to task, by the shorter step each time, until one passes the
+// other.
+fn Precedence.look_for_bound(self, side: Side, first: Point, second: Point) -> Point? {
+  var a = first, b = second
+  for _ in 0..most_steps {
+    if @lies(a, side, b) { return a }
+    if @lies(b, side, a) { return b }
+    match (@step(a, side), @step(b, side)) {
+      (some(ours), some(theirs)) => if (ours.time < theirs.time) == (side is :after) {
+        a = ours
+      } else {
+        b = theirs
+      }
+      (some(ours), none) => a = ours
+      (none, some(theirs)) => b = theirs
+      (none, none) => break
+    }
+  }
+
+  none
+}
+
+// A point of another task, on that side of this one.
+fn Precedence.step(self, point: Point, side: Side) -> Point? {
+  if side is :before { return @state(point).source }
+  exit = try @exits.get(point.task)
+  if exit.time > point.time { exit } else { none }
 }
