@@ -9,6 +9,7 @@ import ./deadlocks {
 import ./groups { GroupId, Groups }
 import ./guards { Guards }
 import ./locks { Hold, Link, LockId, Request, Step, TaskId }
+import ./lone_requests { find_lone_requests }
 import ./loners { are_loners, find_loners }
 import ./roster { Roster }
 import ./schedule { Schedule }
@@ -78,10 +79,11 @@ pub fn Links.of(requests: Set<Request>, timeline: Timeline, components: [u32]) -
     }
   }
 
-  candidates = find_candidates(requests, components, timeline)
+  schedule = Schedule.of(timeline)
+  candidates = find_candidates(requests, components, timeline, schedule)
   bound = length_bound(candidates, components)
   tasks = Set.of(candidates.map(request => request.task).sorted())
-  var groups = Groups.new(Roster.of(tasks, timeline), Schedule.of(timeline))
+  var groups = Groups.new(Roster.of(tasks, timeline), schedule)
   sightings = find_sightings(candidates, components, edit groups)
   spec singles = groups
   var links = Links {
@@ -137,6 +139,7 @@ fn find_candidates(
   requests: Set<Request>,
   components: [u32],
   timeline: Timeline,
+  schedule: read Schedule?,
 ) -> List<read Request> {
   proved require every request in requests { timeline.knows(request.task) }
   proved require never_descends(requests, components)
@@ -151,7 +154,7 @@ fn find_candidates(
   cyclic = on_cycles(requests, components)
   spec nested = cyclic
   rereads = cyclic.filter(request => request.is_reread())
-  holders = without_isolated(cyclic, components, timeline)
+  holders = without_isolated(cyclic, components, timeline, schedule)
   waiters = holders.filter(request => not request.is_reread()) + rereads
   writers = queued_between(waiters, requests)
   spec kept_holders = holders
@@ -160,7 +163,7 @@ fn find_candidates(
   candidates = if writers.is_empty() {
     holders
   } else {
-    without_isolated(waiters + writers, components, timeline)
+    without_isolated(waiters + writers, components, timeline, schedule)
   }
 
   prove every cycle: List<Step> {
@@ -206,6 +209,7 @@ fn without_isolated(
   take requests: List<read Request>,
   components: [u32],
   timeline: Timeline,
+  schedule: read Schedule?,
 ) -> List<read Request> {
   proved require every request in requests {
     request.wanted.lock < components.size and timeline.knows(request.task)
@@ -219,7 +223,8 @@ fn without_isolated(
     }
   }
 
-  without_globally_guarded(without_loners(requests, components, timeline), components)
+  kept = without_globally_guarded(without_loners(requests, components, timeline), components)
+  if schedule is some(known) { without_lone_requests(kept, components, known) } else { kept }
 }
 
 // Adds a group for each request, and lists those that made each link, with their tasks.
@@ -389,6 +394,23 @@ fn without_loners(
   }
 
   requests.retain(request => not loners[components[request.wanted.lock]].has(request.task))
+  requests
+}
+
+// The same of each request that starts and joins keep apart from all the others in its component.
+fn without_lone_requests(
+  take requests: List<read Request>,
+  components: [u32],
+  schedule: Schedule,
+) -> List<read Request> {
+  proved require every request in requests { request.wanted.lock < components.size }
+
+  var lone = Set<Request>()
+  for _, team in requests.group_by(request => components[request.wanted.lock]) {
+    for request in find_lone_requests(team, schedule) { lone.add(request) }
+  }
+
+  requests.retain(request => not lone.has(request))
   requests
 }
 

@@ -21,6 +21,7 @@ fn main() {
   timed("200,000 readers and writers that take turns in any order", readers_and_writers_in_turn)
   timed("a ring of 500 readers, with a writer for each lock", ring_of_readers)
   timed("100,000 workers, each joined before the next is started", joined_in_turn)
+  timed("the same workers, in two different orders", joined_in_any_order)
   timed("100,000 workers, each joined after the next is started", joined_late)
   timed("two waves of 50,000 workers", () => waves(50_000, helpers: 0))
   timed("two waves of 25,000 workers, each with two helpers", () => waves(25_000, helpers: 2))
@@ -275,6 +276,23 @@ fn joined_in_turn() {
     recorder.start("main", worker)
     work(edit recorder, worker, at)
     recorder.join("main", worker)
+  }
+
+  check_dismissed(recorder)
+}
+
+fn joined_in_any_order() {
+  var recorder = Recorder.new(), rng = random.new(1), order = List.filled_by(100_000, n => n)
+  for _ in 0..2 {
+    for number in order {
+      worker = "worker {number}"
+      recorder.start("main", worker)
+      work(edit recorder, worker, number)
+      recorder.join("main", worker)
+    }
+
+    recorder.next_run()
+    rng.shuffle(edit order)
   }
 
   check_dismissed(recorder)

@@ -40,6 +40,40 @@ test "that task is dismissed too if a writer that may be queued ran beside it" {
   expect recorder.analyze(max_length: 60) is :all_dismissed(_)
 }
 
+test "a task that breaks the order before it starts the workers and after it joins them is dismissed too" {
+  var recorder = Recorder.new(prefers_writers: each(false, true))
+  workers = List.filled_by(12, n => "worker {n}")
+  for _ in 0..2 {
+    nest(edit recorder, "main", [59, 0], each(Mode.all))
+    for worker in workers { recorder.start("main", worker) }
+    work_in_order(edit recorder, workers, lock_count: 60)
+    for worker in workers { recorder.join("main", worker) }
+    nest(edit recorder, "main", [58, 1])
+    recorder.next_run()
+  }
+
+  expect recorder.analyze(max_length: 60) is :all_dismissed(_)
+}
+
+test "if each task is joined before the next is started, the shortest search settles it" (
+  seed: u64,
+) {
+  var rng = random.new(seed), recorder = Recorder.new()
+  var tasks = List.filled_by(rng.between(2, 12), n => ("t{n}", rng.below(5), rng.below(5)))
+  for _ in 0..rng.between(1, 4) {
+    rng.shuffle(edit tasks)
+    for (task, outer, inner) in tasks {
+      recorder.start("main", task)
+      nest(edit recorder, task, [outer, inner])
+      recorder.join("main", task)
+    }
+
+    recorder.next_run()
+  }
+
+  expect recorder.analyze(max_length: 2) is :all_dismissed(_) | :order(_)
+}
+
 // The task begins, nests some pairs of locks in any order, and finishes.
 fn take_a_turn(edit recorder: Recorder, edit rng: Rng, task: Str, lock_count: Size) {
   recorder.begin(task)
