@@ -139,8 +139,10 @@ fn find_candidates(
   requests: Set<Request>,
   components: [u32],
   timeline: Timeline,
-  schedule: read Schedule?,
+  schedule: Schedule?,
 ) -> List<read Request> {
+  // Borrowing from the schedule too would make `Links.of` copy it.
+  from requests, components, timeline
   proved require every request in requests { timeline.knows(request.task) }
   proved require never_descends(requests, components)
   claim every request in result { requests.has(request) }
@@ -209,8 +211,9 @@ fn without_isolated(
   take requests: List<read Request>,
   components: [u32],
   timeline: Timeline,
-  schedule: read Schedule?,
+  schedule: Schedule?,
 ) -> List<read Request> {
+  from requests, components, timeline
   proved require every request in requests {
     request.wanted.lock < components.size and timeline.knows(request.task)
   }
@@ -403,6 +406,7 @@ fn without_lone_requests(
   components: [u32],
   schedule: Schedule,
 ) -> List<read Request> {
+  from requests
   proved require every request in requests { request.wanted.lock < components.size }
 
   var lone = Set<Request>()
