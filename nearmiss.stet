@@ -7,7 +7,7 @@ must terminate
 
 part src/terms, src/proofs/queued_writers
 
-import ./src/deadlocks { is_deadlock, is_simple }
+import ./src/deadlocks { is_deadlock, is_simple, was_made }
 import ./src/handoffs { Handoff }
 import ./src/holdings { Holdings }
 import ./src/links { Links }

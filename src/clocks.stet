@@ -3,12 +3,18 @@
 // A copy for each start or join would take memory in the square of the number of tasks. So a clock
 // is a binary tree that never changes, and shares all that it can with those that it was made from.
 
+part proofs/clocks
+
 import ./locks { TaskId }
 
 pub type ClockId = Size
 
 // The clock in which every time is 0.
 pub const blank = 0
+
+const all_tasks = Size.largest() + 1
+
+type End = Int where 0 <= it <= all_tasks
 
 // Task 0's time, and clocks for the odd tasks and the other even ones, each numbered from 0 again.
 data Node { time: Size, odd: ClockId, even: ClockId }
@@ -17,10 +23,10 @@ pub type Clocks {
   nodes: List<Node> = [Node { time: 0, odd: blank, even: blank }],
 
   // Many tasks may join the same one, and they share what was built for the first.
-  merges: Map<(ClockId, ClockId), ClockId> = Map(),
+  merges: Map<(ClockId, ClockId, End), ClockId> = Map(),
 }
   claim are_trees(@nodes)
-  claim every (a, b), merged in @merges { max(a, b) < @count() and @is_merge(merged, a, b) }
+  claim every (a, b, end), merged in @merges { is_merge(@nodes, merged, a, b, end) }
 
 pub fn Clocks.new() -> Clocks { Clocks {} }
 
@@ -44,9 +50,9 @@ pub fn Clocks.get(self, clock: ClockId, task: TaskId) -> Size {
 // allow(deep-input): each call halves the task's number.
 pub fn Clocks.with_time(edit self, clock: ClockId, task: TaskId, time: Size) -> ClockId {
   decreases task
-  proved require clock < @count()
+  proved require clock < @nodes.size
   claim terminates
-  claim @extends(old self) and result < @count()
+  claim extends(@nodes, old @nodes) and @extends(old self) and result < @count()
   claim every other: TaskId {
     @time(result, other) == if other == task { time } else { (old self).time(clock, other) }
   }
@@ -65,30 +71,43 @@ pub fn Clocks.with_time(edit self, clock: ClockId, task: TaskId, time: Size) -> 
 
 // The later of the two clocks' times for each task. `known` is any clock that's nowhere later than
 // `a`, and the parts that `b` shares with it take no work.
-// allow(deep-input): a tree has a level for each bit of a task's number.
 pub fn Clocks.merge(edit self, a: ClockId, b: ClockId, known: ClockId) -> ClockId {
-  decreases a + b
   proved require max(a, b) < @count() and known < @count()
   proved require every task: TaskId { @time(known, task) <= @time(a, task) }
+  claim @extends(old self) and result < @count()
+  claim every task: TaskId { @time(result, task) == max(@time(a, task), @time(b, task)) }
+
+  @merge_below(a, b, known, all_tasks)
+}
+
+// The same, of clocks that only stand for the tasks that are numbered below `end`.
+// allow(deep-input): a tree has a level for each bit of a task's number.
+fn Clocks.merge_below(edit self, a: ClockId, b: ClockId, known: ClockId, end: End) -> ClockId {
+  decreases a + b
+  proved require max(a, b) < @nodes.size
+    and known < @nodes.size
+    and is_behind(@nodes, known, a, end)
   claim terminates
-  claim @extends(old self) and @is_merge(result, a, b)
+  claim extends(@nodes, old @nodes) and is_merge(@nodes, result, a, b, end)
 
   if adds_nothing(a, b, known) { return a }
   if a == blank { return b }
-  if @merges.get((a, b)) is some(merged) { return merged }
+  if @merges.get((a, b, end)) is some(merged) { return merged }
 
   ours = @nodes[a]
   theirs = @nodes[b]
   base = @nodes[known]
-  odd = @merge(ours.odd, theirs.odd, base.odd)
-  even = @merge(ours.even, theirs.even, base.even)
+  proof halves_are_behind(@nodes, known, a, end)
+  odd = @merge_below(ours.odd, theirs.odd, base.odd, end / 2)
+  even = @merge_below(ours.even, theirs.even, base.even, (end - 1) / 2)
   node = Node { time: max(ours.time, theirs.time), odd, even }
   merged = if node == ours { a } else if node == theirs { b } else { @add(node) }
+  proof halves_make_a_merge(@nodes, merged, a, b, end)
 
   // A merge that follows just one branch is quick to repeat, and there are far more of those.
   if not (adds_nothing(ours.odd, theirs.odd, base.odd)
       or adds_nothing(ours.even, theirs.even, base.even)) {
-    @merges[(a, b)] = merged
+    @merges[(a, b, end)] = merged
   }
 
   merged
@@ -100,9 +119,17 @@ fn adds_nothing(a: ClockId, b: ClockId, known: ClockId) -> Bool {
 
 fn Clocks.add(edit self, node: Node) -> ClockId {
   proved require max(node.odd, node.even) < @count()
-  claim @extends(old self) and result < @count() and result != blank and @nodes[result] == node
+  claim extends(@nodes, old @nodes)
+    and result < @count()
+    and result != blank
+    and @nodes[result] == node
 
+  spec earlier = @nodes
   @nodes.push(node)
+  prove every (a, b, end), merged in @merges { is_merge(@nodes, merged, a, b, end) } by {
+    merge_stays(@nodes, earlier, merged, a, b, end)
+  }
+
   @nodes.size - 1
 }
 
@@ -115,25 +142,4 @@ pub spec fn Clocks.extends(self, earlier: Clocks) -> Bool {
   earlier.count() <= @count() and every clock: ClockId, task: TaskId {
     if clock < earlier.count() { @time(clock, task) == earlier.time(clock, task) }
   }
-}
-
-pub spec fn Clocks.is_merge(self, merged: ClockId, a: ClockId, b: ClockId) -> Bool {
-  merged < @count()
-    and every task: TaskId { @time(merged, task) == max(@time(a, task), @time(b, task)) }
-}
-
-spec fn time_in(nodes: [Node], clock: ClockId, task: TaskId) -> Int {
-  decreases task
-  claim result >= 0
-
-  if clock == blank or clock >= nodes.size { return 0 }
-  node = nodes[clock]
-  if task == 0 { return node.time }
-  time_in(nodes, if task % 2 == 1 { node.odd } else { node.even }, (task - 1) / 2)
-}
-
-spec fn are_trees(nodes: [Node]) -> Bool {
-  nodes.size > 0
-    and nodes[blank] == Node { time: 0, odd: blank, even: blank }
-    and every id in 1..nodes.size { max(nodes[id].odd, nodes[id].even) < id }
 }

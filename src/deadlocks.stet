@@ -1,9 +1,9 @@
 // What a possible deadlock is, in the words of SPEC.md and NOTES.md. The claims judge the analysis
 // by these terms, so they must call none of its code.
 
-part proofs/deadlocks
+part proofs/chains, proofs/deadlocks
 
-import ./handoffs { Handoff, Point }
+import ./handoffs { Handoff, Point, is_time_of }
 import ./locks { Hold, Link, Request, Step, TaskId }
 import ./makings { Making }
 import ./timeline { RunId, Timeline }
@@ -34,6 +34,9 @@ pub spec fn ran_in_turn(timeline: Timeline, a: TaskId, b: TaskId) -> Bool {
 
 // Whether a chain of starts and joins leads from that point to the task, before that time.
 pub spec fn leads_to(log: [Handoff], from: Point, task: TaskId, time: Int) -> Bool {
+  decreases time
+  claim if result { from.time < time }
+
   if time <= from.time { return false }
   if leads_to(log, from, task, time - 1) { return true }
   last = log.get(time - 1) else return false
@@ -42,11 +45,16 @@ pub spec fn leads_to(log: [Handoff], from: Point, task: TaskId, time: Int) -> Bo
 
 // Whether `a` comes before `b` in a run with these starts and joins, or is the same point.
 pub spec fn precedes(log: [Handoff], a: Point, b: Point) -> Bool {
+  opaque
+
+  claim if a.task == b.task { result == (a.time <= b.time) }
+
   (a.task == b.task and a.time <= b.time) or leads_to(log, a, b.task, b.time)
 }
 
 // The order in which the held locks were taken makes no difference.
 pub spec fn are_the_same(a: Request, b: Request) -> Bool {
+  opaque
   a.task == b.task
     and a.wanted == b.wanted
     and every hold: Hold { a.held.has(hold) == b.held.has(hold) }

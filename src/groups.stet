@@ -9,7 +9,7 @@ import ./guards { Guards }
 import ./locks { Hold, Link, Request, Step, TaskId }
 import ./occasions { Occasions }
 import ./roster { CrowdId, Roster }
-import ./schedule { Schedule }
+import ./schedule { Schedule, suits }
 import ./timeline { Timeline }
 
 pub type GroupId = Size
@@ -42,6 +42,13 @@ pub type Groups {
     }
   }
 
+  claim every group in @groups {
+    if group.occasions is some(occasions) {
+      every request in group.requests { occasions.include(request, @timeline()) }
+    }
+  }
+  claim suits(@schedule, @timeline())
+
   // A group is one request, which it describes exactly, or else two earlier groups.
   claim every group in @groups { group.size == group.requests.size and group.size > 0 }
   claim every group in @groups {
@@ -50,6 +57,9 @@ pub type Groups {
         and group.requests[0].task == task
         and group.guards.are_all_of(group.requests[0].held)
         and @roster.crowd(group.crowd).is_only(task, @timeline())
+        and if @schedule is not none {
+          group.occasions is some(occasions) and occasions.are_only(group.requests[0], @timeline())
+        }
     }
   }
   claim every id, group in @groups {
@@ -67,6 +77,7 @@ pub type Groups {
 
 // The roster has each task whose requests will be added.
 pub fn Groups.new(take roster: Roster, take schedule: Schedule?) -> Groups {
+  proved require suits(schedule, roster.timeline)
   claim identical(result.timeline(), roster.timeline)
   claim every task: TaskId { result.knows(task) == roster.has(task) }
 
@@ -125,6 +136,9 @@ pub fn Groups.add_union(edit self, parts: [GroupId]) -> GroupId {
 
 fn Groups.joint_occasions(self, left: GroupId, right: GroupId) -> Frozen<Occasions>? {
   proved require left < @count() and right < @count()
+  claim if result is some(occasions) {
+    every request in @requests(left) + @requests(right) { occasions.include(request, @timeline()) }
+  }
 
   schedule = try @schedule
   Frozen.of((try @groups[left].occasions).union(try @groups[right].occasions, schedule))
@@ -308,6 +322,17 @@ fn Groups.are_apart(self, first: GroupId, second: GroupId) -> Bool {
 
 fn Groups.are_kept_apart(self, first: GroupId, second: GroupId) -> Bool {
   proved require first < @count() and second < @count()
+  claim if result {
+    every a in @requests(first) {
+      every b in @requests(second) { deadlocks.are_kept_apart(@timeline(), a, b) }
+    }
+  }
+
+  claim if not result and @requests(first).size == 1 and @requests(second).size == 1 {
+    a = @requests(first)[0]
+    b = @requests(second)[0]
+    a.task == b.task or not deadlocks.are_kept_apart(@timeline(), a, b)
+  }
 
   @schedule is some(schedule)
     and @groups[first].occasions is some(ours)

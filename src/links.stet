@@ -3,8 +3,8 @@
 part proofs/links
 
 import ./deadlocks {
-  can_all_be_reached, can_wait_together, is_deadlock, is_recorded, is_simple, never_descends,
-  ran_in_turn, share_a_guard, stays_in_one_component,
+  are_kept_apart, can_all_be_reached, can_wait_together, is_deadlock, is_recorded, is_simple,
+  never_descends, ran_in_turn, share_a_guard, stays_in_one_component,
 }
 import ./groups { GroupId, Groups }
 import ./guards { Guards }
@@ -12,7 +12,7 @@ import ./locks { Hold, Link, LockId, Request, Step, TaskId }
 import ./lone_requests { find_lone_requests }
 import ./loners { are_loners, find_loners }
 import ./roster { Roster }
-import ./schedule { Schedule }
+import ./schedule { Schedule, suits }
 import ./timeline { Timeline }
 
 // Links are numbered in the order that they were first seen.
@@ -66,7 +66,10 @@ type Entry { link: Link, group: GroupId }
 
 // Locks that lie on a cycle together have the same number in `components`.
 pub fn Links.of(requests: Set<Request>, timeline: Timeline, components: [u32]) -> Links {
-  proved require every request in requests { timeline.knows(request.task) }
+  proved require every request in requests {
+    timeline.knows(request.task) and timeline.makings.requests.has(request)
+  }
+
   proved require never_descends(requests, components)
     and every component in components { component < components.size }
   claim identical(result.requests, requests) and identical(result.timeline(), timeline)
@@ -143,8 +146,11 @@ fn find_candidates(
 ) -> List<read Request> {
   // Borrowing from the schedule too would make `Links.of` copy it.
   from requests, components, timeline
-  proved require every request in requests { timeline.knows(request.task) }
-  proved require never_descends(requests, components)
+  proved require every request in requests {
+    timeline.knows(request.task) and timeline.makings.requests.has(request)
+  }
+
+  proved require never_descends(requests, components) and suits(schedule, timeline)
   claim every request in result { requests.has(request) }
   claim every cycle: List<Step> {
     if is_deadlock(cycle, requests, timeline) { are_candidates(cycle, result, components) }
@@ -214,8 +220,11 @@ fn without_isolated(
   schedule: Schedule?,
 ) -> List<read Request> {
   from requests, components, timeline
+  proved require suits(schedule, timeline)
   proved require every request in requests {
-    request.wanted.lock < components.size and timeline.knows(request.task)
+    request.wanted.lock < components.size
+      and timeline.knows(request.task)
+      and timeline.makings.requests.has(request)
   }
 
   claim every request in result { requests.has(request) }
@@ -407,11 +416,36 @@ fn without_lone_requests(
   schedule: Schedule,
 ) -> List<read Request> {
   from requests
-  proved require every request in requests { request.wanted.lock < components.size }
+  proved require every request in requests {
+    request.wanted.lock < components.size and schedule.timeline.makings.requests.has(request)
+  }
+
+  claim every request in result { requests.has(request) }
+  claim every request in requests {
+    result.has(request) or is_lone_in_component(request, requests, components, schedule.timeline)
+  }
 
   var lone = Set<Request>()
-  for _, team in requests.group_by(request => components[request.wanted.lock]) {
-    for request in find_lone_requests(team, schedule) { lone.add(request) }
+  for component, team in requests.group_by(request => components.get(request.wanted.lock)) {
+    invariant every request in lone {
+      is_lone_in_component(request, requests, components, schedule.timeline)
+    }
+
+    prove every request in team {
+      requests.has(request) and components.get(request.wanted.lock) == component
+    }
+
+    prove every request in requests {
+      components.get(request.wanted.lock) != component or team.has(request)
+    }
+
+    for request in find_lone_requests(team, schedule) {
+      invariant every found in lone {
+        is_lone_in_component(found, requests, components, schedule.timeline)
+      }
+
+      lone.add(request)
+    }
   }
 
   requests.retain(request => not lone.has(request))

@@ -3,6 +3,9 @@
 // A run with no starts or joins still counts against two requests being kept apart, and a later run
 // may have some. So every making is kept, but one that repeats from run to run takes only a bit.
 
+part proofs/makings
+
+import ./deadlocks { are_the_same }
 import ./locks { Hold, LockId, Request, SiteId, TaskId }
 import ./timeline { RunId }
 
@@ -11,8 +14,11 @@ pub data Making { run: RunId, time: Size }
 
 // Makings at one time, in some of 64 neighboring runs. `runs` has a bit for each.
 type Batch { time: Size, block: Block, runs: u64 }
+  claim every bit in 0..64 {
+    not has_bit(@runs, bit) or @block * 64 + bit <= Size.largest()
+  }
 
-type Block = Int where 0 <= it <= Int.max_value() / 64
+type Block = Int where 0 <= it <= Size.largest() / 64
 
 pub type Makings {
   pub readonly requests: Set<Request> = Set(),
@@ -25,6 +31,9 @@ pub type Makings {
 }
   claim @latest.size == @requests.size
   claim every (id, _) in @earlier { id < @requests.size }
+  claim every request in @requests {
+    any making: Making { @has(request, making) }
+  }
 
 pub fn Makings.new() -> Makings {
   claim result.requests.is_empty()
@@ -65,43 +74,18 @@ fn Batch.merged_with(self, other: Batch) -> Batch? {
 }
 
 fn Batch.list(self) -> List<Making> {
+  claim every making: Making { result.has(making) == @has(making) }
+
   var makings = List<Making>()
   for bit in 0..64 {
+    invariant every making: Making {
+      makings.has(making) == (@has(making) and making.run % 64 < bit)
+    }
+
     if (@runs >> bit) & 1 == 1 { makings.push(Making { run: @block * 64 + bit, time: @time }) }
   }
 
   makings
-}
-
-// Finds a request's makings, along with those in which its held locks were taken in another order.
-pub type MakingIndex { batches: Map<Identity, List<Batch>> }
-
-// What requests have in common if they're the same. Each hold has whether it's shared.
-data Identity { task: TaskId, held: List<(LockId, Bool, SiteId)>, wanted: Hold }
-
-fn Identity.of(request: Request) -> Identity {
-  var held = request.held.map(hold => (hold.lock, hold.mode is :shared, hold.site))
-  held.sort()
-  held.dedup()
-  Identity { task: request.task, held, wanted: request.wanted }
-}
-
-pub fn MakingIndex.of(makings: Makings) -> MakingIndex {
-  var batches = Map<Identity, List<Batch>>()
-  for (id, batch) in makings.earlier {
-    batches.get_or_insert(Identity.of(makings.requests.key_at(id)), []).push(batch)
-  }
-
-  for id, batch in makings.latest {
-    batches.get_or_insert(Identity.of(makings.requests.key_at(id)), []).push(batch)
-  }
-
-  MakingIndex { batches }
-}
-
-pub fn MakingIndex.get(self, request: Request) -> List<Making> {
-  batches = @batches.get(Identity.of(request)) else return []
-  batches.flat_map(batch => batch.list())
 }
 
 spec fn Batch.has(self, making: Making) -> Bool {
@@ -124,4 +108,73 @@ pub spec fn Makings.has_one_more(self, request: Request, making: Making, earlier
         @has(other, one) == ((other == request and one == making) or earlier.has(other, one))
       }
   }
+}
+
+// Finds a request's makings, along with those in which its held locks were taken in another order.
+pub type MakingIndex { batches: Map<Identity, List<Batch>> = Map() }
+
+// What requests have in common if they're the same. Each hold has whether it's shared.
+data Identity { task: TaskId, held: List<(LockId, Bool, SiteId)>, wanted: Hold }
+
+fn Identity.of(request: Request) -> Identity {
+  claim result.is_of(request)
+
+  var held = request.held.map(sortable)
+  held.sort()
+  held.dedup()
+  Identity { task: request.task, held, wanted: request.wanted }
+}
+
+fn sortable(hold: Hold) -> (LockId, Bool, SiteId) { (hold.lock, hold.mode is :shared, hold.site) }
+
+pub fn MakingIndex.of(makings: Makings) -> MakingIndex {
+  claim result.is_of(makings)
+
+  var index = MakingIndex {}
+  for at, (id, batch) in makings.earlier {
+    invariant every key: Identity, making: Making {
+      index.has(key, making) == makings.has_among(key, making, at, 0)
+    }
+
+    index.add(makings.requests.key_at(id), batch)
+  }
+
+  for id, batch in makings.latest {
+    invariant every key: Identity, making: Making {
+      index.has(key, making) == makings.has_among(key, making, makings.earlier.size, id)
+    }
+
+    index.add(makings.requests.key_at(id), batch)
+  }
+
+  index
+}
+
+fn MakingIndex.add(edit self, request: Request, batch: Batch) {
+  claim every key: Identity, making: Making {
+    @has(key, making) == ((old self).has(key, making) or (key.is_of(request) and batch.has(making)))
+  }
+
+  @batches.get_or_insert(Identity.of(request), []).push(batch)
+}
+
+pub fn MakingIndex.get(self, request: Request) -> List<Making> {
+  claim every makings: Makings, making: Making {
+    if @is_of(makings) {
+      result.has(making)
+        == any same: Request { are_the_same(same, request) and makings.has(same, making) }
+    }
+  }
+
+  batches = @batches.get(Identity.of(request)) else return []
+  var found = List<Making>()
+  for at, batch in batches {
+    invariant every making: Making {
+      found.has(making) == any done in batches[..at] { done.has(making) }
+    }
+
+    found.append(batch.list())
+  }
+
+  found
 }

@@ -1,13 +1,14 @@
 // Which points of one run come before which others, by its starts and joins.
 
+part proofs/precedence
+
 import ./clocks { ClockId, Clocks, blank }
 import ./deadlocks { leads_to, precedes }
-import ./handoffs { Handoff, Point, is_point }
+import ./handoffs { Handoff, Point, is_point, is_time_of }
 import ./locks { TaskId }
 
 // A task just after a handoff. Its clock has, for each task, the time before which a chain leads
-// from there to here.
-// `source` is a recent point of another task that comes before this one.
+// from there to here. `source` is a recent point of another task that comes before this one.
 data State { task: TaskId, clock: ClockId, source: Point? }
 
 data Entry { sender: State, receiver: State }
@@ -31,27 +32,48 @@ pub type Precedence {
   exits: Map<TaskId, Point> = Map(),
   pub readonly log: ProofOnly<List<Handoff>>,
 }
+  claim @entries.size <= @log.size and every _, origin in @origins { origin < @entries.size }
+  claim every task: TaskId { is_time_of(@log[..@entries.size], task, @latest(task).time) }
+  claim every at, entry in @entries {
+    entry.sender.task == @log[at].from
+      and entry.receiver.task == @log[at].to
+      and tells(@clocks, entry.sender.clock, @log, entry.sender.task, at)
+      and tells(@clocks, entry.receiver.clock, @log, entry.receiver.task, at + 1)
+  }
 
 pub fn Precedence.of(log: [Handoff]) -> Precedence {
+  claim result.log == log and result.is_complete()
+
   var precedence = Precedence { log: proof_only(log) }
-  for handoff in log { precedence.add(handoff) }
+  for at, handoff in log {
+    invariant precedence.log == log and precedence.entries.size == at
+
+    precedence.add(handoff)
+  }
+
   precedence
 }
 
 fn Precedence.add(edit self, handoff: Handoff) {
+  proved require @log.get(@entries.size) == handoff
+  claim identical(@log, old @log) and @entries.size == old @entries.size + 1
+
   now = @entries.size
-  sender = @state(@latest(handoff.from))
-  before = @state(@latest(handoff.to))
-  merged = @clocks.merge(before.clock, sender.clock, @known_part(handoff.from, before))
-  clock = @clocks.with_time(merged, handoff.from, now + 1)
+  sender = @current(handoff.from)
+  before = @current(handoff.to)
+  known = @known_part(handoff.from, before)
   source = @source_after(handoff, before.source)
-  @entries.push(Entry { sender, receiver: State { task: handoff.to, clock, source } })
 
   // A task leads best to the one that started it, and otherwise to the last that it handed off to.
   if not (@exits.get(handoff.from) is some(exit) and @starter(handoff.from) == exit.task) {
     @exits[handoff.from] = Point { task: handoff.to, time: now + 1 }
   }
 
+  spec earlier = @clocks
+  merged = @clocks.merge(before.clock, sender.clock, known)
+  clock = @clocks.with_time(merged, handoff.from, now + 1)
+  proof receiver_hears_all(earlier, before.clock, sender.clock, @clocks, clock, @log, now)
+  @entries.push(Entry { sender, receiver: State { task: handoff.to, clock, source } })
   _ = @origins.get_or_insert(handoff.to, now)
   @times[handoff.from] = now + 1
   @times[handoff.to] = now + 1
@@ -60,11 +82,26 @@ fn Precedence.add(edit self, handoff: Handoff) {
 // Most of a task's clock came from the task that started it, and whoever joins it usually has that
 // part already. This finds as much of that part as the receiver is sure to have.
 fn Precedence.known_part(self, sender: TaskId, receiver: State) -> ClockId {
+  proved require tells(@clocks, receiver.clock, @log, receiver.task, @entries.size)
+  claim result < @clocks.count()
+  claim every task: TaskId {
+    @clocks.time(result, task) <= @clocks.time(receiver.clock, task)
+  }
+
   origin = @origins.get(sender) else return blank
-  starter = @entries[origin].sender
-  heard = @clocks.get(receiver.clock, starter.task)
-  if starter.task == receiver.task or origin < heard { return starter.clock }
-  if heard == 0 { blank } else { @entries[heard - 1].sender.clock }
+  starter = @entries[origin].sender.task
+  heard = @clocks.get(receiver.clock, starter)
+  at = if starter == receiver.task { origin } else { min(origin, heard - 1) }
+  if at < 0 or @entries[at].sender.task != starter { return blank }
+  proof earlier_clock_is_behind(
+    @clocks,
+    @entries[at].sender.clock,
+    receiver.clock,
+    @log,
+    Point { task: starter, time: at },
+    Point { task: receiver.task, time: @entries.size },
+  )
+  @entries[at].sender.clock
 }
 
 // A task's own helper would only lead back to the task, so it's never the source.
@@ -81,10 +118,29 @@ fn Precedence.starter(self, task: TaskId) -> TaskId? {
 
 fn Precedence.latest(self, task: TaskId) -> Point { Point { task, time: @times.get(task) else 0 } }
 
+fn Precedence.current(self, task: TaskId) -> State {
+  claim result.task == task and tells(@clocks, result.clock, @log, task, @entries.size)
+
+  point = @latest(task)
+  state = @state(point)
+  proof clock_stays(@clocks, state.clock, @log, task, point.time, @entries.size)
+  state
+}
+
 fn Precedence.state(self, point: Point) -> State {
+  claim result.task == point.task and result.clock < @clocks.count()
+  claim if is_point(@log[..@entries.size], point.task, point.time) {
+    tells(@clocks, result.clock, @log, point.task, point.time)
+  } else {
+    result.clock == blank
+  }
+
   if @entries.get(point.time - 1) is some(entry) {
     if entry.receiver.task == point.task { return entry.receiver }
-    if entry.sender.task == point.task { return entry.sender }
+    if entry.sender.task == point.task {
+      proof clock_stays(@clocks, entry.sender.clock, @log, point.task, point.time - 1, point.time)
+      return entry.sender
+    }
   }
 
   State { task: point.task, clock: blank, source: none }
@@ -92,17 +148,29 @@ fn Precedence.state(self, point: Point) -> State {
 
 // Whether `a` comes before `b`, or is the same point.
 pub fn Precedence.has(self, a: Point, b: Point) -> Bool {
+  claim if result { precedes(@log, a, b) }
+  claim if @is_complete() and is_point(@log, b.task, b.time) { result == precedes(@log, a, b) }
+
   if a.task == b.task { return a.time <= b.time }
   a.time < b.time and a.time < @clocks.get(@state(b).clock, a.task)
 }
 
 // Whether `a` is on that side of `b`, or is the same point.
 pub fn Precedence.lies(self, a: Point, side: Side, b: Point) -> Bool {
+  claim if result { is_on(@log, a, side, b) }
+
   if side is :before { @has(a, b) } else { @has(b, a) }
 }
 
 // A point that's on that side of both, and as near to them as is easy to find.
 pub fn Precedence.bound(self, side: Side, first: Point?, second: Point?) -> Point? {
+  claim if result is some(found) {
+    first is some(a)
+      and second is some(b)
+      and is_on(@log, found, side, a)
+      and is_on(@log, found, side, b)
+  }
+
   a = try first
   b = try second
   found = try @look_for_bound(side, a, b)
@@ -136,4 +204,10 @@ fn Precedence.step(self, point: Point, side: Side) -> Point? {
   if side is :before { return @state(point).source }
   exit = try @exits.get(point.task)
   if exit.time > point.time { exit } else { none }
+}
+
+pub spec fn Precedence.is_complete(self) -> Bool { @entries.size == @log.size }
+
+pub spec fn is_on(log: [Handoff], a: Point, side: Side, b: Point) -> Bool {
+  if side is :before { precedes(log, a, b) } else { precedes(log, b, a) }
 }

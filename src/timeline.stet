@@ -1,11 +1,11 @@
 // What happened when, in each run: when each task was running, who started and joined whom, and
 // when each request was made.
 
-import ./handoffs { Handoff, Handoffs, is_time_of }
+import ./handoffs { Handoff, Handoffs, is_point, is_time_of }
 import ./locks { Request, TaskId }
 import ./makings { Making, Makings }
 
-pub type RunId = Int where it >= 0
+pub type RunId = Size
 
 // A tick counts the begins and finishes so far. These two stand in for one that wasn't recorded.
 const run_start = 0
@@ -38,6 +38,11 @@ pub type Timeline {
   claim every run: RunId { run <= @run or @handoffs.of(run).is_empty() }
   claim every task: TaskId {
     is_time_of(@handoffs.of(@run), task, @times.get(task) else 0)
+  }
+  claim every request: Request, making: Making {
+    if @makings.has(request, making) {
+      is_point(@handoffs.of(making.run), request.task, making.time)
+    }
   }
   claim @next_tick > run_start
   claim every _, lifetime in @lifetimes { not lifetime.is_empty() }

@@ -80,3 +80,16 @@ spec fn stops_in(component: Int, components: [u32], has_queue: [Bool], end: Int)
   if components[end - 1] != component { return earlier }
   earlier + [(end - 1, false)] + if has_queue[end - 1] { [(end - 1, true)] } else { [] }
 }
+
+spec fn is_lone_in_component(
+  request: Request,
+  requests: [read Request],
+  components: [u32],
+  timeline: Timeline,
+) -> Bool {
+  every other in requests {
+    components.get(other.wanted.lock) != components.get(request.wanted.lock)
+      or other == request
+      or are_kept_apart(timeline, request, other)
+  }
+}

@@ -55,7 +55,7 @@ pub proof fn more_requests_lose_no_suspect(
   require more.timeline.agrees_apart_from_makings(fewer.timeline)
   require every request in fewer.requests() {
     every making: Making {
-      more.timeline.makings.has(request, making) == fewer.timeline.makings.has(request, making)
+      was_made(more.timeline, request, making) == was_made(fewer.timeline, request, making)
     }
   }
 
@@ -73,5 +73,28 @@ pub proof fn more_requests_lose_no_suspect(
 
   prove every steps: List<Step> {
     if fewer.could_deadlock(steps) { more.could_deadlock(steps) }
+  } by {
+    prove every i, ours in steps {
+      every j, theirs in steps {
+        i == j or deadlocks.can_wait_together(more.timeline, ours.request, theirs.request)
+      }
+    } by {
+      if i != j {
+        deadlocks.other_requests_make_no_difference(
+          fewer.timeline, more.timeline, ours.request, theirs.request,
+        )
+      }
+    }
+  }
+
+  prove every cycles: List<Cycle> {
+    if fewer.are_suspects(cycles, max_length) {
+      any steps: List<Step> {
+        more.shows(cycles[0], steps)
+          and more.could_deadlock(steps)
+          and is_simple(steps)
+          and steps.size <= max_length
+      }
+    }
   }
 }
