@@ -5,10 +5,10 @@ pub module
 must only panic explicitly
 must terminate
 
-part src/terms, src/proofs/queued_writers
+part src/terms, src/proofs/queued_writers, src/proofs/starts_and_joins
 
 import ./src/deadlocks { is_deadlock, is_simple, was_made }
-import ./src/handoffs { Handoff }
+import ./src/handoffs { Handoff, Point }
 import ./src/holdings { Holdings }
 import ./src/links { Links }
 import ./src/lock_graph { LockGraph, comes_before }

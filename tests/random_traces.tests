@@ -409,3 +409,16 @@ test "the package agrees with the model on families of tasks, which are often di
 
   expect kinds["all dismissed"] >= 50 and kinds["suspects of 2"] >= 25
 }
+
+fn tangled_habits(seed: u64, prefers_writers: Bool) -> Set<Text> {
+  var rng = random.new(seed)
+  verdict = tangled_trace(edit rng, prefers_writers).recorder.analyze(max_length: 4)
+  :suspects(cycles) = verdict else return Set()
+  Set.of(cycles.map(cycle => habit(cycle.participants)))
+}
+
+test "preferring writers loses no suspect among tasks that start and join each other" (seed: u64) {
+  set_time_limit(120s)
+  expect tangled_habits(seed, prefers_writers: true)
+    .has_all(tangled_habits(seed, prefers_writers: false))
+}
