@@ -39,13 +39,14 @@ Tasks, locks and sites are names of your choice. `mode` is `:exclusive` unless y
 | `acquire(task, lock, site, mode)` | The task took the lock, by a call that would have waited. |
 | `try_acquire(task, lock, site, succeeded, mode)` | It tried for the lock, by a call that never waits. |
 | `release(task, lock)` | It let go of the lock. |
+| `start(task, other)`, `join(task, other)` | Optional. The task started the other, or waited for it to end. See [Starts and joins](#starts-and-joins). |
 | `begin(task)`, `finish(task)` | Optional. They let a cycle be dismissed if one task finished before another began. |
 | `next_run()` | Another trace of the same program starts here. |
 
 Give one recorder the events of all the tasks, in the order that they happened. So log an
 acquisition just after the lock is taken, and a release just before it's let go. An event that can't
 follow the earlier ones, such as taking a lock that another task still holds, fails with a
-`TraceError`. If two tasks may have missed each other only by luck, leave out `begin` and `finish`.
+`TraceError`, which names the task whose event it was.
 
 A name means the same task in every run, and a task never deadlocks with itself. So name a pool's
 tasks by job, and not by thread, or two jobs that one thread happened to run are dismissed.
@@ -61,9 +62,45 @@ tasks by job, and not by thread, or two jobs that one thread happened to run are
 | `:inconclusive(rest)` | There's no order, and no suspect this short. A search up to `rest.length_needed` would settle it. |
 
 A cycle is dismissed if two of its participants are the same task, held one guard lock that either
-had exclusively, or ran one after the other. Only locks that are in the traces are judged, so a
-suspect may be harmless for a reason that they don't show, and code that never ran may still
-deadlock. [NOTES.md](NOTES.md) has the finer rules.
+had exclusively, ran one after the other, or made requests that starts and joins keep apart. Only
+locks that are in the traces are judged, so a suspect may be harmless for a reason that they don't
+show, and code that never ran may still deadlock. [NOTES.md](NOTES.md) has the finer rules.
+
+## Starts and joins
+All that a task did before it started another comes before all that the other does. All that a joined
+task did comes before all that the joiner does afterward. These orderings chain through any number of
+tasks. Here `main` can nest locks in any order while it sets up and tears down:
+```stet
+set_up(edit recorder, "main")
+recorder.start("main", "worker")  // Log this just before the worker is started,
+work(edit recorder, "worker")
+recorder.join("main", "worker")   // and this just after the wait for it returns.
+tear_down(edit recorder, "main")
+```
+For a pool, the task that submits a job starts it, and any task that waits for its result joins it.
+Leave the pool's threads out, since it's luck which jobs share one.
+```stet
+for job in jobs { recorder.start("main", job) }  // As each is submitted.
+for job in jobs { work(edit recorder, job) }     // These can still be suspects together.
+for job in jobs { recorder.join("main", job) }   // As each result is awaited.
+```
+**Prefer these to `begin` and `finish`** wherever starting and waiting are what keep your tasks in
+order. They hold in every schedule, and can order just a part of a task. `begin` and `finish` only say
+what happened in this run, so they also dismiss two tasks that missed each other by luck. Keep those
+for whole tasks that something else is sure to keep in turn. If you record both kinds, either can
+dismiss a cycle.
+
+A task can only be started before it has appeared in the run, and does nothing after it's joined.
+
+A *request* is a task's asking for a lock while it holds others, or queuing as a writer, with all their
+modes and sites. Two are *kept apart* if some run had both, and in every run that did, each making of
+one came before or after each making of the other. That has three limits:
+- **Requests are judged in pairs.** A cycle of three or more is a suspect if no two of its requests are
+  kept apart, even if no one moment suits them all.
+- **Only runs that had both count.** Two requests that were never in one run aren't kept apart, and a
+  run that had just one of them says nothing against it.
+- **A join isn't judged as a wait.** Joining a task while holding a lock that it needs can deadlock,
+  and isn't reported.
 
 ## Locks that prefer writers
 By default a reader doesn't wait for a reader, and taking a lock that the task already has, at least
@@ -83,16 +120,20 @@ use `Recorder.new(prefers_writers: true)`,** or the deadlocks that come of that 
 - A blocking read of a lock that the task holds only shared rules out an order, even with no writer.
 
 ## Cost
-A habit that repeats is stored once for each task. Ten million events on 1,000 locks take about
+A habit that repeats is stored once for each task, with about 32 bytes for each 64 runs, and as much
+again whenever it's repeated after another of that task's starts or joins. Ten million events on 1,000 locks take about
 3 seconds, a million short tasks about 4 seconds and 1 GB, and 2,000 runs of 64 tasks under a second
 and 130 MB. With `prefers_writers`, each blocking exclusive request is stored too, so a nested one
-takes twice the memory. Three things cost much more:
+takes twice the memory. 100,000 tasks that are started and joined take about a second and 250 MB,
+and a million about 10 seconds and 2.5 GB. Four things cost much more:
 - **Long searches.** At worst, the search and the number of suspects grow exponentially with
   `max_length`, so start with 3 or 4. A search up to `length_needed` may be out of reach.
 - **Many locks held at once.** Memory grows with the square of their number: 4,000 take 1 GB.
 - **Many tasks that have to be dismissed pair by pair.** Time grows with the square of their number:
   40,000 take about 30 seconds. That can happen if different guards keep different pairs apart, or if
-  tasks run a few at a time, in a new order each run.
+  tasks run a few at a time, in a new order each run. If it's starts and joins that order them, 20,000
+  take about that long.
+- **Tangled joins.** 100,000 tasks that each join two earlier ones at random take 20 seconds and 2.5 GB.
 
 ## How sure it is
 Here a *deadlock* is a cycle of blocking nested acquisitions and any queued writers, each waiting for
@@ -102,14 +143,18 @@ on or off.
 
 **Proved of recording,** for every call that returns:
 - A task holds just what it has taken in this run and not released. In each run, one task comes
-  before another just if its `finish` was recorded before the other's `begin`.
+  ran before another just if its `finish` was recorded before the other's `begin`.
+- Each start and join is recorded, in order, and makes both tasks take part in the run. It changes no
+  lock, request, begin or finish, and no other event adds or loses one.
 - A blocking call that may wait, made while the task holds any lock, is recorded with its task, mode
   and site, and all that it held. With `prefers_writers`, that includes a repeated read, and every
   exclusive call that may wait is recorded in the same way as a queued writer. Nothing else is, so an
-  attempt never counts as waiting, and is never queued. No later event loses one.
-- An event is refused just if it's a late `begin`, follows its task's `finish`, releases a lock that
-  the task doesn't hold, or takes one that another task's hold rules out. It then changes nothing,
-  and its `TraceError` names that task, problem and lock.
+  attempt never counts as waiting, and is never queued. Each making is recorded with its run and its
+  place among the starts and joins. No later event loses one.
+- An event is refused just if it's a late `begin`, comes after its task has finished or been joined,
+  releases a lock that the task doesn't hold, takes one that another task's hold rules out, starts a
+  task that has already appeared, or starts or joins its own task. It then changes nothing, and its
+  `TraceError` names that task and problem, and any lock or other task.
 
 **Proved of verdicts:**
 - Each suspect is a deadlock within `max_length`, shown with the tasks, locks, modes and sites that
@@ -118,6 +163,8 @@ on or off.
   lock shared and one that holds it shared.
 - If there's a deadlock within `max_length`, the verdict is `:suspects`. Each one that has two tasks,
   or passes through each of its locks once, is listed, though perhaps with other tasks.
+- So no suspect has two requests that are kept apart. And starts and joins hide no cycle whose requests
+  one run made with none before another, however safely they were made at other times.
 - If there's a deadlock of any length, the verdict is neither `:order` nor `:all_dismissed`. After
   `:inconclusive`, a search up to `length_needed` would find one.
 - If two recorders differ only in that one has recorded more waits, it lists each of the other's
@@ -140,7 +187,8 @@ their unproved code works as documented. Nor can they show that the definition o
 right one. So the package is also compared with a brute-force model on random traces, both small ones
 and ones with up to 40 tasks over several runs. Small programs are run under every schedule too, and
 any that can get stuck has to yield a suspect from a run that didn't. Both are done with
-`prefers_writers` on and off.
+`prefers_writers` on and off, and with and without starts and joins. That a cycle which another
+schedule could reach has requests with none before another rests on those tests.
 
 The package can still panic if it runs out of memory or stack, if a 64-bit counter overflows, or if
 there are over 2^30 locks or nested pairs of them. `stet add` doesn't try the claims, so it warns of
