@@ -497,10 +497,32 @@ fn Recorder.note_request(edit self, task: TaskId, wanted: Hold) {
   }
 
   held = @holdings.held_by(task)
-  if held.any(hold => hold.admits(wanted, @prefers_writers)) { return }
-  if @prefers_writers and wanted.mode is :exclusive {
-    @timeline.add_request(Request { task, held, wanted, is_queued: true })
+
+  // Each hold is one of the task's acquisitions, so it has a name.
+  prove every hold in held {
+    @holdings.unreleased(task, hold.lock).has(hold) and @can_name(hold)
   }
 
-  if not held.is_empty() { @timeline.add_request(Request { task, held, wanted }) }
+  if held.any(hold => hold.admits(wanted, @prefers_writers)) { return }
+  if @prefers_writers and wanted.mode is :exclusive {
+    @add_request(Request { task, held, wanted, is_queued: true })
+  }
+
+  if held.is_empty() { return }
+  spec nested = Request { task, held, wanted }
+  @add_request(Request { task, held, wanted })
+
+  // A user's `stet add` has no saved proofs, and needs this to find the nesting.
+  prove @requests().has(nested)
+}
+
+fn Recorder.add_request(edit self, take request: Request) {
+  proved require request.task < @tasks.count() and request.is_valid(@locks.count())
+  proved require @can_name(request.wanted) and every held in request.held { @can_name(held) }
+  proved require @prefers_writers or not (request.is_queued or request.is_reread())
+  claim identical(self, Recorder { ..old self, timeline: @timeline })
+  claim @timeline.agrees_apart_from_makings(old @timeline)
+  claim every other: Request { @records(other, other == old request, old self) }
+
+  @timeline.add_request(request)
 }
