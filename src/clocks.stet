@@ -36,7 +36,6 @@ pub fn Clocks.get(self, clock: ClockId, task: TaskId) -> Size {
 
   var at = clock, rest = task
   while rest > 0 and at != blank {
-    invariant at < @count() and @time(at, rest) == @time(clock, task)
     decreases rest
 
     at = if rest % 2 == 1 { @nodes[at].odd } else { @nodes[at].even }
@@ -102,7 +101,6 @@ fn Clocks.merge_below(edit self, a: ClockId, b: ClockId, known: ClockId, end: En
   even = @merge_below(ours.even, theirs.even, base.even, (end - 1) / 2)
   node = Node { time: max(ours.time, theirs.time), odd, even }
   merged = if node == ours { a } else if node == theirs { b } else { @add(node) }
-  proof halves_make_a_merge(@nodes, merged, a, b, end)
 
   // A merge that follows just one branch is quick to repeat, and there are far more of those.
   if not (adds_nothing(ours.odd, theirs.odd, base.odd)

@@ -189,6 +189,8 @@ fn find_candidates(
 
     prove every at, step in cycle { step.link.is_queued() or kept_waiters.has(step.request) } by {
       deadlocks.leads_to_a_holder(cycle, at)
+
+      // A holder that only waits for itself, by way of a writer, is reading again.
       prove deadlocks.holder_after(cycle, at) != at
         or step.link.is_queued()
         or step.request.is_reread()
@@ -204,6 +206,7 @@ fn find_candidates(
     }
 
     prove every at, step in cycle { candidates.has(step.request) } by {
+      // It can wait beside the next step, so it isn't isolated.
       other = cycle[deadlocks.after(cycle, at)]
       prove can_wait_together(timeline, step.request, other.request)
     }

@@ -111,11 +111,9 @@ fn add_overlapping(edit requests: Set<Size>, turns: [Turn], precedence: Preceden
 fn add_unordered(edit requests: Set<Size>, turns: [Turn], side: Side, precedence: Precedence) {
   claim requests.has_all(old requests) and has_unordered(requests, turns, side, precedence.log)
 
-  // Each turn so far is on that side of one of these.
   var frontier = List<Point>()
   for at, turn in turns {
-    invariant requests.has_all(old requests)
-      and has_unordered(requests, turns[..at], side, precedence.log)
+    // Each turn so far is on that side of one in the frontier, so only those have to be asked.
     invariant every done in turns[..at] {
       any point in frontier { is_on(precedence.log, done.point, side, point) }
     }

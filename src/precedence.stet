@@ -137,10 +137,7 @@ fn Precedence.state(self, point: Point) -> State {
 
   if @entries.get(point.time - 1) is some(entry) {
     if entry.receiver.task == point.task { return entry.receiver }
-    if entry.sender.task == point.task {
-      proof clock_stays(@clocks, entry.sender.clock, @log, point.task, point.time - 1, point.time)
-      return entry.sender
-    }
+    if entry.sender.task == point.task { return entry.sender }
   }
 
   State { task: point.task, clock: blank, source: none }

@@ -44,7 +44,6 @@ pub proof fn precedence_is_transitive(log: [Handoff], a: Point, b: Point, c: Poi
 
   chains_link_up(log, a, b, c.task, c.time)
   if a.task == b.task and a.time <= b.time { chain_stretches(log, b, a, c.task, c.time, c.time) }
-  if b.task == c.task and b.time <= c.time { chain_stretches(log, a, a, b.task, b.time, c.time) }
 }
 
 // No new chain reaches a task while nothing is handed to it.
@@ -56,19 +55,6 @@ pub proof fn nothing_arrives(log: [Handoff], from: Point, task: TaskId, time: In
   if time < later { nothing_arrives(log, from, task, time, later - 1) }
 }
 
-// Nor does one leave a task while it hands nothing off.
-proof fn nothing_leaves(log: [Handoff], from: Point, later: Point, task: TaskId, time: Int) {
-  require from.task == later.task and from.time <= later.time <= log.size
-  require every at in from.time..later.time { log[at].from != from.task }
-  decreases time
-  claim leads_to(log, from, task, time) == leads_to(log, later, task, time)
-
-  if time > 0 {
-    nothing_leaves(log, from, later, task, time - 1)
-    if log.get(time - 1) is some(last) { nothing_leaves(log, from, later, last.from, time - 1) }
-  }
-}
-
 // A making is recorded at the time of its task's latest handoff. That orders it against other tasks
 // just as the time at which it was really made would, whatever happens later in the run.
 pub proof fn time_may_stand_still(log: [Handoff], recorded: Point, real: Point, other: Point) {
@@ -77,7 +63,6 @@ pub proof fn time_may_stand_still(log: [Handoff], recorded: Point, real: Point, 
   claim precedes(log, recorded, other) == precedes(log, real, other)
   claim precedes(log, other, recorded) == precedes(log, other, real)
 
-  nothing_leaves(log, recorded, real, other.task, other.time)
   nothing_arrives(log, other, real.task, recorded.time, real.time)
 }
 
@@ -100,7 +85,6 @@ pub proof fn other_requests_make_no_difference(
 
   claim can_wait_together(more, a, b) == can_wait_together(fewer, a, b)
 
-  prove every task: TaskId, run: RunId { more.span(task, run) == fewer.span(task, run) }
   prove ran_in_turn(more, a.task, b.task) == ran_in_turn(fewer, a.task, b.task)
   prove are_kept_apart(more, a, b) == are_kept_apart(fewer, a, b)
 }

@@ -76,14 +76,6 @@ proof fn halves_are_behind(nodes: [Node], known: ClockId, a: ClockId, end: End) 
   }
 }
 
-proof fn halves_make_a_merge(nodes: [Node], merged: ClockId, a: ClockId, b: ClockId, end: End) {
-  require are_trees(nodes) and max(a, b) < nodes.size and merged < nodes.size
-  require nodes[merged].time == max(nodes[a].time, nodes[b].time)
-  require is_merge(nodes, nodes[merged].odd, nodes[a].odd, nodes[b].odd, end / 2)
-  require is_merge(nodes, nodes[merged].even, nodes[a].even, nodes[b].even, (end - 1) / 2)
-  claim is_merge(nodes, merged, a, b, end)
-}
-
 proof fn merge_stays(
   nodes: [Node],
   earlier: [Node],

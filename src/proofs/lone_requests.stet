@@ -81,11 +81,4 @@ proof fn was_in_some_run(
   require at < requests.size and timeline.makings.requests.has(requests[at])
   require has_turns(runs, requests, requests.size, timeline)
   claim any _, run in runs { run.requests.has(at) }
-
-  prove every making: Making {
-    if timeline.makings.has(requests[at], making) { has_turn(runs, at, requests[at], making) }
-  } by {
-    prove deadlocks.are_the_same(requests[at], requests[at])
-    prove was_made(timeline, requests[at], making)
-  }
 }

@@ -38,12 +38,6 @@ proof fn clock_stays(
   require 0 <= time <= later <= log.size and every at in time..later { log[at].to != task }
   require tells(clocks, clock, log, task, time)
   claim tells(clocks, clock, log, task, later)
-
-  prove every from: Point {
-    leads_to(log, from, task, later) == leads_to(log, from, task, time)
-  } by {
-    deadlocks.nothing_arrives(log, from, task, time, later)
-  }
 }
 
 proof fn receiver_hears_all(
@@ -86,13 +80,10 @@ proof fn earlier_clock_is_behind(
     time = clocks.time(first, task)
     if time > 0 {
       from = Point { task, time: time - 1 }
-      prove leads_to(log, from, a.task, a.time)
       deadlocks.chains_link_up(log, from, a, b.task, b.time)
       if a.task == b.task and a.time <= b.time {
         deadlocks.chain_stretches(log, from, from, a.task, a.time, b.time)
       }
-
-      prove leads_to(log, from, b.task, b.time)
     }
   }
 }
