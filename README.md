@@ -97,8 +97,8 @@ modes and sites. Two are *kept apart* if some run had both, and in every run tha
 one came before or after each making of the other. That has three limits:
 - **Requests are judged in pairs.** A cycle of three or more is a suspect if no two of its requests are
   kept apart, even if no one moment suits them all.
-- **Only runs that had both count.** Two requests that were never in one run aren't kept apart, and a
-  run that had just one of them says nothing against it.
+- **Only runs that had both count.** Two requests that were never in one run aren't kept apart. A run
+  that had just one of them is ignored, even if the other could have been made beside it.
 - **A join isn't judged as a wait.** Joining a task while holding a lock that it needs can deadlock,
   and isn't reported.
 
@@ -163,8 +163,8 @@ on or off.
   lock shared and one that holds it shared.
 - If there's a deadlock within `max_length`, the verdict is `:suspects`. Each one that has two tasks,
   or passes through each of its locks once, is listed, though perhaps with other tasks.
-- So no suspect has two requests that are kept apart. And starts and joins hide no cycle whose requests
-  one run made with none before another, however safely they were made at other times.
+- No suspect has two requests that are kept apart. If one run made all of a cycle's requests with none
+  before another, starts and joins don't dismiss it, however safely they were made at other times.
 - If there's a deadlock of any length, the verdict is neither `:order` nor `:all_dismissed`. After
   `:inconclusive`, a search up to `length_needed` would find one.
 - If two recorders differ only in that one has recorded more waits, it lists each of the other's
@@ -187,8 +187,8 @@ their unproved code works as documented. Nor can they show that the definition o
 right one. So the package is also compared with a brute-force model on random traces, both small ones
 and ones with up to 40 tasks over several runs. Small programs are run under every schedule too, and
 any that can get stuck has to yield a suspect from a run that didn't. Both are done with
-`prefers_writers` on and off, and with and without starts and joins. That a cycle which another
-schedule could reach has requests with none before another rests on those tests.
+`prefers_writers` on and off, and with and without starts and joins. Only those runs show that
+"none before another" covers each cycle that another schedule could reach.
 
 The package can still panic if it runs out of memory or stack, if a 64-bit counter overflows, or if
 there are over 2^30 locks or nested pairs of them. `stet add` doesn't try the claims, so it warns of
