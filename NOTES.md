@@ -1,28 +1,29 @@
 # Notes
 
 ## Open questions
-- **Which task is at fault when a start is refused because the started task has already appeared?**
-  It's taken to be the starter, since every other error names the task whose event it was. The
-  problem, `:already_appeared`, names the other.
-- **Does a reentry change which request a task makes?** It's taken not to, since the task holds no
-  more than it did, and the site that's shown is the first. The alternative would tell more requests
-  apart, so fewer runs would count for each.
+- **What's the verdict if every suspect within `max_length` is known, but a longer one could be new?**
+  It's taken to be `:inconclusive`, and not `Nothing new`, since a build passes on that, and rule 5
+  forbids it. It prints as it always has, so "No suspect was found" there leaves out the known ones.
+  To say more, `Unsearched` would need another field, which would break users' patterns.
 
 ## Rules that must always hold
 1. If different tasks could enter a cycle together, and it's within my chosen length, I'm told of
    it, once, with the sites where its locks were taken. If my locks prefer writers, that includes a
-   cycle through a queued writer, with the writer's site.
+   cycle through a queued writer, with the writer's site. Only a known suspect may be left out.
 2. I'm never shown a suspect in which two participants are the same task, held the same exclusive
    guard, ran one after the other, or made requests that starts and joins keep apart. A queued writer
    is a participant.
 3. A nonblocking attempt never counts as waiting, and is never queued.
 4. A suggested order has every lock once, and agrees with every blocking nested acquisition.
-5. I'm never told that all is well while a longer cycle could still deadlock.
+5. I'm never told that all is well while a longer cycle could still deadlock, nor that there's nothing
+   new while a longer suspect could be new.
 6. An event that can't have happened is refused, and leaves what I've recorded as it was.
 7. Saying that my locks prefer writers never loses a suspect.
 8. Starts and joins never hide a cycle whose tasks could have entered it together in another schedule
    of the same run. A request that's made once where it's safe, and again where it isn't, is still
    reported.
+9. A suspect is never left out unless one known bug has all of its sites.
+10. With no known bugs, every answer is what it would be if there were no such thing.
 
 ## Other rules
 - No order agrees with a cycle, even one that's dismissed or too long to search. If there's no
@@ -58,13 +59,16 @@
 - A request is made when the task asks for the lock that it wants, whenever it took the ones that it
   holds. That goes for a queued writer too.
 - Requests are the same if the task is, and so are all the locks held and wanted, with their modes and
-  sites. The order in which the held ones were taken doesn't matter.
+  sites. The order in which the held ones were taken doesn't matter, and a reentry doesn't make a
+  request a different one.
 - Two requests are kept apart if some run had both, and in every run that had both, each making of one
   came before or after each making of the other. A run with no starts or joins counts too.
 - A start isn't a begin, and a join isn't a finish. Both tasks of either take part in that run, so
   with no `begin` they count as running from its start.
 - A task that has appeared in this run, even just by being joined, can't be started. A started task
   may still record its `begin`, if it has done nothing else.
+- A refused start blames the starter. If the other task has already appeared, the problem,
+  `:already_appeared`, names it.
 - Any task may join any other, even one that's new or already joined. Locks that the joined task still
   holds stay held.
 - Whatever a joined task does later in that run is refused as `:already_joined`, even if it has also
@@ -87,3 +91,15 @@
 - A blocking read of a lock that the task holds only shared is a blocking nested acquisition, so it
   rules out an order even if no writer was seen. The hold that's shown is the task's first.
 - A queued writer is listed right after the reader that waits behind it, so never first.
+
+### Known bugs
+- An analysis may be given a list of known bugs, each a list of sites. It holds for that one analysis.
+- A suspect is known if a single known bug has every site that it shows, held or wanted, a queued
+  writer's too. Any other is new. Sites must match exactly. Their order, repeats and extra sites make no
+  difference, nor do tasks, locks, modes, or the sites of other locks that were held.
+- If there are new suspects within `max_length`, the verdict lists and counts only those.
+- If there are only known ones, and no longer suspect could be new, the verdict is `:nothing_new`, with
+  the number of known suspects within `max_length`. If a longer one could be new, it's `:inconclusive`.
+- Longer suspects needn't be searched for among locks that lie on cycles together, if one known bug has
+  the sites of all the nestings and queued writers that could still deadlock there.
+- A known bug that's empty, or that covers no suspect within `max_length`, changes nothing.
