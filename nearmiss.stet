@@ -10,6 +10,7 @@ part src/terms, src/proofs/queued_writers, src/proofs/starts_and_joins
 import ./src/deadlocks { is_deadlock, is_simple, was_made }
 import ./src/handoffs { Handoff, Point }
 import ./src/holdings { Holdings }
+import ./src/known_bugs { KnownBugs }
 import ./src/links { Links }
 import ./src/lock_graph { LockGraph, comes_before }
 import ./src/locks { Hold, LockId, Request, Step, TaskId }
@@ -292,8 +293,9 @@ pub fn Recorder.release(edit self, task: Str, lock: Str) fails TraceError {
   }
 }
 
-// Judges all that has been recorded so far. Recording can go on afterward.
-pub fn Recorder.analyze(self, max_length: CycleLength) -> Verdict {
+// Judges all that has been recorded so far. Recording can go on afterward. Each of `known_bugs` is
+// a list of sites, and a suspect is set aside if one of them has every site that it shows.
+pub fn Recorder.analyze(self, max_length: CycleLength, known_bugs: [List<Text>] = []) -> Verdict {
   claim terminates
 
   // A deadlock is never called harmless, and one that's short enough always gives a suspect.
@@ -357,7 +359,7 @@ pub fn Recorder.analyze(self, max_length: CycleLength) -> Verdict {
 
       :order(@name_locks(order))
     }
-    :conflict(steps) => @judge_cycles(nestings, @name_cycle(steps), max_length)
+    :conflict(steps) => @judge_cycles(nestings, @name_cycle(steps), max_length, known_bugs)
   }
 }
 
@@ -377,6 +379,7 @@ fn Recorder.judge_cycles(
   nestings: LockGraph,
   example: Cycle,
   max_length: CycleLength,
+  known_bugs: [List<Text>],
 ) -> Verdict {
   proved require nestings.lock_count() == @locks.count()
   proved require every request in @requests() {
@@ -412,9 +415,15 @@ fn Recorder.judge_cycles(
 
   cyclic = Links.of(@requests(), @timeline, nestings.components())
   suspects = search.find_suspects(cyclic, min(max_length, cyclic.length_bound))
-  if not suspects.is_empty() { return :suspects(suspects.map(steps => @name_cycle(steps))) }
-  if max_length >= cyclic.length_bound { return :all_dismissed(example) }
-  :inconclusive(Unsearched { example, length_needed: cyclic.length_bound })
+  found_count = suspects.size
+  known = KnownBugs.of(known_bugs.map(bug => bug.map(site => @sites.peek(site))))
+  new = known.new_among(suspects)
+  if not new.is_empty() { return :suspects(new.map(steps => @name_cycle(steps))) }
+  if max_length < cyclic.length_bound {
+    return :inconclusive(Unsearched { example, length_needed: cyclic.length_bound })
+  }
+
+  if found_count > 0 { :nothing_new(found_count) } else { :all_dismissed(example) }
 }
 
 fn Recorder.name_locks(self, order: [LockId]) -> List<Text> {

@@ -19,16 +19,19 @@ pub type Verdict =
   // Every lock that was seen, in an order that all the blocking nested acquisitions follow.
   | order(List<Text>)
 
-  // The cycles that could deadlock, shortest first. There's at least one.
+  // The cycles that could deadlock and aren't known, shortest first. There's at least one.
   | suspects(List<Cycle>)
 
   // No cycle of any length could deadlock, but this one rules out an order.
   | all_dismissed(Cycle)
 
-  // There's neither an order nor a suspect within the chosen length, and there may be a longer one.
+  // There's no order, and no new suspect within the chosen length, but there may be a longer one.
   | inconclusive(Unsearched)
 
-// `example` rules out an order. A search up to `length_needed` would leave no cycle out.
+  // No suspect of any length is new, and this many within the chosen length are known.
+  | nothing_new(Int)
+
+// `example` rules out an order. A search up to `length_needed` would leave nothing new out.
 pub data Unsearched { example: Cycle, length_needed: Int }
 
 pub Verdict is Shown {
@@ -47,6 +50,7 @@ pub Verdict is Shown {
         This cycle rules out a lock order:
         {unsearched.example}
         """
+      :nothing_new(count) => "Nothing new: {count.with_noun("known suspect", "known suspects")}."
     }
   }
 }

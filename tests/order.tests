@@ -8,6 +8,7 @@ fn order(lines: [Str], prefers_writers: Bool = false) -> Text {
     :suspects(_) => "suspects"
     :all_dismissed(cycle) => "none: {outline(cycle)}"
     :inconclusive(_) => "inconclusive"
+    :nothing_new(_) => panic("no bug is known")
   }
 }
 

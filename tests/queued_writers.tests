@@ -16,6 +16,7 @@ fn suspects(lines: [Str]) -> List<Text> {
     :suspects(cycles) => cycles.map(cycle => outline(cycle))
     :all_dismissed(_) => []
     :order(_) | :inconclusive(_) => panic("there's no order, and the search is long enough")
+    :nothing_new(_) => panic("no bug is known")
   }
 }
 

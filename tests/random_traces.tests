@@ -211,6 +211,7 @@ fn compare(trace: Trace, max_length: Int) -> Text {
       expect compare(trace, unsearched.length_needed) != "inconclusive"
       "inconclusive"
     }
+    :nothing_new(_) => panic("no bug is known")
   }
 }
 

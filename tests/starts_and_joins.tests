@@ -15,6 +15,7 @@ fn suspects(lines: [Text], prefers_writers: Bool = false) -> List<Text> {
       cycles.map(cycle => cycle.participants.map(one => "{one.task} {one.wants.site}").join(", "))
     :all_dismissed(_) => []
     :order(_) | :inconclusive(_) => panic("there's no order, and the search is long enough")
+    :nothing_new(_) => panic("no bug is known")
   }
 }
 
