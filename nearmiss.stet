@@ -413,16 +413,15 @@ fn Recorder.judge_cycles(
 
   claim if result is :suspects(cycles) { @are_suspects(cycles, max_length) }
 
-  cyclic = Links.of(@requests(), @timeline, nestings.components())
-  suspects = search.find_suspects(cyclic, min(max_length, cyclic.length_bound))
+  components = nestings.components()
+  cyclic = Links.of(@requests(), @timeline, components)
+  var suspects = search.find_suspects(cyclic, min(max_length, cyclic.length_bound))
   found_count = suspects.size
   known = KnownBugs.of(known_bugs.map(bug => bug.map(site => @sites.peek(site))))
-  new = known.new_among(suspects)
-  if not new.is_empty() { return :suspects(new.map(steps => @name_cycle(steps))) }
-  if max_length < cyclic.length_bound {
-    return :inconclusive(Unsearched { example, length_needed: cyclic.length_bound })
-  }
-
+  seen = known.set_aside(edit suspects)
+  if not suspects.is_empty() { return :suspects(suspects.map(steps => @name_cycle(steps))) }
+  length_needed = known.length_bound(cyclic, components, seen)
+  if max_length < length_needed { return :inconclusive(Unsearched { example, length_needed }) }
   if found_count > 0 { :nothing_new(found_count) } else { :all_dismissed(example) }
 }
 

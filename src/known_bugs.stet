@@ -1,5 +1,6 @@
 // Tells the suspects that the user already knows from the new ones.
 
+import ./links { Links }
 import ./locks { SiteId, Step }
 
 // A known bug's position in the user's list.
@@ -17,18 +18,36 @@ pub fn KnownBugs.of(bugs: [List<SiteId>]) -> KnownBugs {
   KnownBugs { by_site }
 }
 
-// The suspects that no bug covers, in the same order.
-pub fn KnownBugs.new_among(self, take suspects: List<List<Step>>) -> List<List<Step>> {
-  if @by_site.is_empty() { return suspects }
+// Removes the suspects that a bug covers, and returns the bugs that covered any.
+pub fn KnownBugs.set_aside(self, edit suspects: List<List<Step>>) -> Set<BugId> {
+  var seen = Set<BugId>()
+  if @by_site.is_empty() { return seen }
 
   // One bug may give countless suspects, but they share a few sets of sites.
   var is_known = Map<List<SiteId>, Bool>()
   suspects.retain(cycle => {
     sites = sites_of(cycle)
-    not is_known.get_or_insert_by(sites, () => not @having(sites).is_empty())
+    not is_known.get_or_insert_by(sites, () => {
+      covering = @having(sites)
+      seen.extend(covering)
+      not covering.is_empty()
+    })
   })
 
-  suspects
+  seen
+}
+
+// No new suspect is longer than this. A component has none if one bug has all of its sites. Only
+// the bugs that were `seen` count, since one that covers no suspect has to change nothing.
+pub fn KnownBugs.length_bound(self, links: Links, components: [u32], seen: Set<BugId>) -> Size {
+  if seen.is_empty() { return links.length_bound }
+
+  var bound: Size = 0
+  for sites, longest in bounds_by_sites(links, components) {
+    if not @having(sites).any(bug => seen.has(bug)) { bound = max(bound, longest) }
+  }
+
+  bound
 }
 
 // The bugs that have all of these sites.
@@ -47,4 +66,23 @@ fn sites_of(cycle: [Step]) -> List<SiteId> {
   sites.sort()
   sites.dedup()
   sites
+}
+
+// The sites of each component's links, and how long a suspect among those sites could be.
+fn bounds_by_sites(links: Links, components: [u32]) -> Map<List<SiteId>, Size> {
+  var by_component = Map<u32, Set<SiteId>>()
+  for id in 0..links.count() {
+    link = links.link(id)
+    edit sites = by_component.get_or_insert(components[link.held.lock], Set())
+    sites.add(link.held.site)
+    sites.add(link.wanted.site)
+  }
+
+  var bounds = Map<List<SiteId>, Size>()
+  for component, sites in by_component {
+    edit bound = bounds.get_or_insert(sites.keys().sorted(), 0)
+    bound = max(bound, links.length_bounds[component])
+  }
+
+  bounds
 }

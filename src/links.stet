@@ -29,8 +29,9 @@ pub type Links {
   // The links in which each lock is held shared, which are all that a queued writer can wait for.
   pub readonly reading: List<List<LinkId>>,
 
-  // No suspect is longer than this.
+  // No suspect is longer than this, or than the bound of its own component.
   pub readonly length_bound: Size,
+  pub readonly length_bounds: List<Size>,
 
   pub readonly requests: ProofOnly<Set<Request>>,
 }
@@ -84,7 +85,8 @@ pub fn Links.of(requests: Set<Request>, timeline: Timeline, components: [u32]) -
 
   schedule = Schedule.of(timeline)
   candidates = find_candidates(requests, components, timeline, schedule)
-  bound = length_bound(candidates, components)
+  bounds = length_bounds(candidates, components)
+  bound = bounds.max() else 0
   tasks = Set.of(candidates.map(request => request.task).sorted())
   var groups = Groups.new(Roster.of(tasks, timeline), schedule)
   sightings = find_sightings(candidates, components, edit groups)
@@ -96,6 +98,7 @@ pub fn Links.of(requests: Set<Request>, timeline: Timeline, components: [u32]) -
     incoming: List.filled(components.size, []),
     reading: List.filled(components.size, []),
     length_bound: bound,
+    length_bounds: bounds,
     requests: proof_only(requests),
   }
 
@@ -516,11 +519,14 @@ fn is_guarded_by(request: Request, common: Guards) -> Bool {
 // A suspect stays in one component, and each of its links needs a task of its own. Each needs a
 // stop of its own too, except that two upgrades make do with one. A lock is one stop, or two if a
 // writer may be queued for it.
-fn length_bound(requests: [read Request], components: [u32]) -> Size {
+fn length_bounds(requests: [read Request], components: [u32]) -> List<Size> {
   proved require every request in requests { request.wanted.lock < components.size }
   proved require every component in components { component < components.size }
+  claim result.size == components.size
   claim every cycle: List<Step> {
-    if are_candidates(cycle, requests, components) and is_simple(cycle) { cycle.size <= result }
+    if are_candidates(cycle, requests, components) and is_simple(cycle) {
+      cycle.size <= result[components[cycle[0].link.held.lock]]
+    }
   }
 
   var has_queue = List.filled(components.size, false)
@@ -542,17 +548,20 @@ fn length_bound(requests: [read Request], components: [u32]) -> Size {
   }
 
   tasks = tasks_by_component(requests, components)
-  var bound: Size = 0
+  var bounds = List.filled(components.size, Size(0))
   for component, its_tasks in tasks {
+    invariant bounds.size == components.size
     invariant every done, done_tasks in tasks {
-      _rest.has(done) or bound >= min(done_tasks.size, max(stop_counts[done], 2))
+      _rest.has(done) or bounds[done] == min(done_tasks.size, max(stop_counts[done], 2))
     }
 
-    bound = max(bound, min(its_tasks.size, max(stop_counts[component], 2)))
+    bounds[component] = min(its_tasks.size, max(stop_counts[component], 2))
   }
 
   prove every cycle: List<Step> {
-    if are_candidates(cycle, requests, components) and is_simple(cycle) { cycle.size <= bound }
+    if are_candidates(cycle, requests, components) and is_simple(cycle) {
+      cycle.size <= bounds[components[cycle[0].link.held.lock]]
+    }
   } by {
     component = components[cycle[0].link.held.lock]
     pigeonhole(cycle, step => step.request.task, tasks[component].keys())
@@ -569,7 +578,7 @@ fn length_bound(requests: [read Request], components: [u32]) -> Size {
     }
   }
 
-  bound
+  bounds
 }
 
 pub fn Links.count(self) -> Size { @entries.size }

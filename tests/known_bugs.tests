@@ -113,3 +113,58 @@ test "a known suspect doesn't pass a search that's too short to find a new one" 
     and rest.length_needed == 3
   expect outlines(recorder.analyze(max_length: 3, known_bugs: [k])) == ["t c>d, u d>e, v e>c"]
 }
+
+// Five accounts form a ring, and each neighboring pair has a transfer each way, by its own task.
+fn large_bank() -> List<Text> {
+  ["hi", "ij", "jk", "kl", "lh"].flat_map(pair => [
+    does("to {pair}", pair, "bank"),
+    does("from {pair}", pair[1..] + pair[..1], "bank"),
+  ])
+}
+
+test "a short search passes if any longer suspect would be known too" {
+  known_bugs: List<List<Text>> = [k, ["bank:1", "bank:2"]]
+  recorder = trace(large_bank() + old_bug() + ring("bank"))
+  expect recorder.analyze(max_length: 2, known_bugs) == :nothing_new(6)
+  expect recorder.analyze(max_length: 5, known_bugs) == :nothing_new(9)
+}
+
+test "the length that's needed leaves out the locks whose suspects would all be known" {
+  recorder = trace(large_bank() + ring("new"))
+  expect recorder.analyze(max_length: 2, known_bugs: [["bank:1", "bank:2"]]) is :inconclusive(rest)
+    and rest.length_needed == 3
+}
+
+test "a longer suspect among a known bug's own locks can be new" {
+  recorder = trace(large_bank() + [does("audit", "hj", "audit")])
+  known_bugs: List<List<Text>> = [["bank:1", "bank:2"], ["audit:1", "audit:2"]]
+  expect recorder.analyze(max_length: 2, known_bugs) is :inconclusive(_)
+  expect outlines(recorder.analyze(max_length: 3, known_bugs))
+    == ["from hi i>h, audit h>j, from ij j>i"]
+}
+
+test "so can one that joins two known bugs" {
+  recorder = trace(old_bug() + [does("r", "bc", "z"), does("s", "cb", "z"), does("t", "ca", "x")])
+  known_bugs: List<List<Text>> = [k, ["z:1", "z:2"]]
+  expect recorder.analyze(max_length: 2, known_bugs) is :inconclusive(_)
+  expect outlines(recorder.analyze(max_length: 3, known_bugs)) == ["p a>b, r b>c, t c>a"]
+}
+
+test "other code that's dismissed in bulk doesn't keep a short search from passing" {
+  set_up = [does("main", "hj", "init") + " finish"]
+  begins = large_bank().map(line => "{line.cut(':').0}: begin")
+  expect trace(set_up + begins + large_bank())
+      .analyze(max_length: 2, known_bugs: [["bank:1", "bank:2"]])
+    == :nothing_new(5)
+}
+
+test "a bug that covers no suspect within the length doesn't settle a short search" {
+  longer: List<Text> = ["ring:1", "ring:2"]
+  alone = trace(ring("ring"))
+  expect alone.analyze(max_length: 2, known_bugs: [longer]) == alone.analyze(max_length: 2)
+
+  both = trace(old_bug() + ring("ring"))
+  expect both.analyze(max_length: 2, known_bugs: [k, longer])
+    == both.analyze(max_length: 2, known_bugs: [k])
+  expect both.analyze(max_length: 3, known_bugs: [k, longer]) == :nothing_new(2)
+}
