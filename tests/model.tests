@@ -220,3 +220,8 @@ fn Model.cycles_from(self, path: [Waiter], max_length: Int) -> List<List<Waiter>
 
   cycles
 }
+
+// Whether a single known bug has every site that the suspect shows.
+pub fn is_known(suspect: [Participant], known_bugs: [List<Text>]) -> Bool {
+  known_bugs.any(bug => suspect.all(one => bug.has(one.holds.site) and bug.has(one.wants.site)))
+}

@@ -2,7 +2,7 @@
 
 import nearmiss { Acquisition, Cycle, Mode, Participant, Problem, Recorder }
 import random { Rng }
-import ./model { Action, Event, Model }
+import ./model { Action, Event, Model, is_known }
 
 // Returns why the recorder refused the event, if it did.
 fn record(edit recorder: Recorder, event: Event) -> Problem? {
@@ -422,4 +422,107 @@ test "preferring writers loses no suspect among tasks that start and join each o
   set_time_limit(120s)
   expect tangled_habits(seed, prefers_writers: true)
     .has_all(tangled_habits(seed, prefers_writers: false))
+}
+
+// Tasks nest locks around a ring, and then any two, in a few functions with sites of their own.
+fn trace_of_functions(edit rng: Rng, prefers_writers: Bool) -> Trace {
+  shape = Shape {
+    tasks: rng.between(3, 5),
+    locks: rng.between(3, 4),
+    share_rate: [0.0, 0.5][rng.below(2)],
+    is_ring: true,
+  }
+
+  var trace = Trace.new(shape, prefers_writers)
+
+  // No lock is shared between modules, though their functions may be.
+  for module in 0..rng.between(1, 3) {
+    usual = rng.below(3)
+    for at in 0..shape.locks + rng.below(4) {
+      task = "t{rng.below(shape.tasks)}"
+      function = if rng.chance(0.85) { usual } else { rng.below(3) }
+      first = at % shape.locks
+      second = if at < shape.locks { (at + 1) % shape.locks } else { rng.below(shape.locks) }
+      for line, lock in [first, second] {
+        mode: Mode = if rng.chance(shape.share_rate) { :shared } else { :exclusive }
+        taken = Acquisition { lock: "m{module}.l{lock}", mode, site: "f{function}:{line}" }
+        trace.step(task, :acquire(taken))
+      }
+
+      for hold in trace.model.held(trace.run, task) { trace.step(task, :release(hold.lock)) }
+    }
+  }
+
+  trace
+}
+
+// Each bug has most of the sites of some functions. No trace has the last function.
+fn random_bugs(edit rng: Rng) -> List<List<Text>> {
+  List.filled_by(rng.below(4), _ => {
+    functions = ["f0", "f1", "f2", "f3"].filter(_ => rng.chance(0.6))
+    var sites = functions.flat_map(it => ["{it}:0", "{it}:1"]).filter(_ => rng.chance(0.95))
+    rng.shuffle(edit sites)
+    sites
+  })
+}
+
+// Returns the verdict's kind, and whether a pass left longer known suspects unsearched.
+fn compare_known(trace: Trace, max_length: Int, known_bugs: [List<Text>]) -> Text {
+  plain = trace.recorder.analyze(max_length)
+  verdict = trace.recorder.analyze(max_length, known_bugs)
+  found = trace.model.suspects(max_length)
+  used = known_bugs.filter(bug => found.any(suspect => is_known(suspect, [bug])))
+  expect verdict == trace.recorder.analyze(max_length, used)
+  if used.is_empty() {
+    expect verdict == plain
+    return "none known"
+  }
+
+  new = found.filter(suspect => not is_known(suspect, known_bugs))
+  match verdict {
+    :suspects(suspects) => {
+      expect not new.is_empty()
+      expect_suspects(suspects, new)
+      expect plain is :suspects(all)
+        and suspects == all.filter(it => not is_known(it.participants, known_bugs))
+      "some new"
+    }
+    :nothing_new(count) => {
+      of_any_length = trace.model.suspects(Int.max_value())
+      expect of_any_length.all(suspect => is_known(suspect, known_bugs))
+      expect count == Set.of(found.map(suspect => habit(suspect))).size
+      if of_any_length.size > found.size { "longer ones known" } else { "nothing new" }
+    }
+    :inconclusive(unsearched) => {
+      expect new.is_empty() and unsearched.length_needed > max_length
+      expect_rules_out_an_order(unsearched.example, trace.model)
+      settled = compare_known(trace, unsearched.length_needed, known_bugs)
+      expect not settled.starts_with("inconclusive")
+      "inconclusive, then {settled}"
+    }
+    :order(_) | :all_dismissed(_) => panic("there's a suspect")
+  }
+}
+
+test "the package agrees with the model on which suspects are new" (seed: u64) {
+  var rng = random.new(seed)
+  trace = trace_of_functions(edit rng, prefers_writers: each(false, true))
+  _ = compare_known(trace, rng.between(2, 4), random_bugs(edit rng))
+}
+
+test "random known bugs reach every verdict, and hide no longer suspect that's new" {
+  set_time_limit(120s)
+  prefers_writers = each(false, true)
+  var rng = random.new(1), kinds = Map<Text, Int>()
+  for _ in 0..2000 {
+    trace = trace_of_functions(edit rng, prefers_writers)
+    kinds.increment(compare_known(trace, rng.between(2, 3), random_bugs(edit rng)))
+  }
+
+  for kind in ["none known", "some new", "nothing new", "longer ones known"] {
+    expect kinds[kind] >= 10
+  }
+
+  expect kinds["inconclusive, then some new"] >= 10
+    and kinds["inconclusive, then nothing new"] >= 10
 }
