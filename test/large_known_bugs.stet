@@ -1,0 +1,83 @@
+// Runs analyses with many known suspects or many known bugs, which could make each other blow up.
+
+import nearmiss { Recorder }
+import ./large_traces { check, names, timed }
+
+fn main() {
+  timed("one bug among 100 accounts", one_bug)
+  timed("a copy of that bug for each of its 328,350 suspects", a_copy_for_each_suspect)
+  timed("200,000 bugs, each with a writer's site of its own", a_bug_for_each_writer)
+  timed("50,000 rings with the same bug, listed once for each", many_rings)
+}
+
+fn transfer(edit recorder: Recorder, task: Str, payer: Str, payee: Str, site: Str = "bank") {
+  recorder.acquire(task, payer, "{site}:1")
+  recorder.acquire(task, payee, "{site}:2")
+  recorder.release(task, payee)
+  recorder.release(task, payer)
+}
+
+// Each of 8 tellers makes every transfer among 100 accounts.
+fn bank() -> Recorder {
+  accounts = names("account", 100)
+  var recorder = Recorder.new()
+  for teller in names("teller", 8) {
+    for payer in accounts {
+      for payee in accounts { transfer(edit recorder, teller, payer, payee) }
+    }
+  }
+
+  recorder
+}
+
+// Each pair of accounts is a suspect, and each three are one in each direction.
+const bank_suspect_count = 100 * 99 / 2 + 100 * 99 * 98 / 3
+
+fn one_bug() {
+  known_bugs: List<List<Text>> = [["bank:1", "bank:2"]]
+  var recorder = bank()
+  check(recorder.analyze(max_length: 3, known_bugs) == :nothing_new(bank_suspect_count))
+
+  transfer(edit recorder, "audit", "account 0", "account 1", site: "audit")
+  check(recorder.analyze(max_length: 3, known_bugs) is :suspects(new) and new.size == 1 + 98)
+}
+
+// The list that a user would get by setting aside each suspect of an earlier analysis.
+fn bugs_of(recorder: Recorder, max_length: Int) -> List<List<Text>> {
+  :suspects(cycles) = recorder.analyze(max_length) else panic("there are suspects")
+  cycles.map(cycle => cycle.participants.flat_map(one => [one.holds.site, one.wants.site]))
+}
+
+fn a_copy_for_each_suspect() {
+  recorder = bank()
+  check(recorder.analyze(max_length: 3, bugs_of(recorder, 3)) == :nothing_new(bank_suspect_count))
+}
+
+fn a_bug_for_each_writer() {
+  var recorder = Recorder.new(prefers_writers: true)
+  for site in ["get:1", "get:2"] { recorder.acquire("reader", "rw", site, :shared) }
+  for _ in 0..2 { recorder.release("reader", "rw") }
+  for site in names("site", 200_000) {
+    recorder.acquire("writer", "rw", site)
+    recorder.release("writer", "rw")
+  }
+
+  known_bugs = bugs_of(recorder, 2)
+  check(recorder.analyze(max_length: 2, known_bugs) == :nothing_new(200_000))
+  check(recorder.analyze(max_length: 2, known_bugs[1..]) is :suspects([_]))
+}
+
+// Each ring has one suspect of two tasks, and one of three.
+fn many_rings() {
+  var recorder = Recorder.new()
+  for ring in names("ring", 50_000) {
+    locks = names(ring, 3)
+    for at, task in names("task", 3) {
+      transfer(edit recorder, task, locks[at], locks[(at + 1) % 3])
+    }
+
+    transfer(edit recorder, "task 1", locks[1], locks[0])
+  }
+
+  check(recorder.analyze(max_length: 2, bugs_of(recorder, 2)) == :nothing_new(50_000))
+}
