@@ -5,15 +5,15 @@ pub module
 must only panic explicitly
 must terminate
 
-part src/terms, src/proofs/queued_writers, src/proofs/starts_and_joins
+part src/terms, src/proofs/queued_writers, src/proofs/starts_and_joins, src/proofs/setting_aside
 
-import ./src/deadlocks { is_deadlock, is_simple, was_made }
+import ./src/deadlocks { is_deadlock, is_known, is_simple, was_made }
 import ./src/handoffs { Handoff, Point }
 import ./src/holdings { Holdings }
-import ./src/known_bugs { KnownBugs }
+import ./src/known_bugs { KnownBugs, longer_search_needs_no_more }
 import ./src/links { Links }
 import ./src/lock_graph { LockGraph, comes_before }
-import ./src/locks { Hold, LockId, Request, Step, TaskId }
+import ./src/locks { Hold, LockId, Request, SiteId, Step, TaskId }
 import ./src/makings { Making }
 import ./src/names { Names }
 import ./src/report
@@ -296,12 +296,16 @@ pub fn Recorder.release(edit self, task: Str, lock: Str) fails TraceError {
 // Judges all that has been recorded so far. Recording can go on afterward. Each of `known_bugs` is
 // a list of sites, and a suspect is set aside if one of them has every site that it shows.
 pub fn Recorder.analyze(self, max_length: CycleLength, known_bugs: [List<Text>] = []) -> Verdict {
+  spec bugs = @number_sites(known_bugs)
   claim terminates
 
-  // A deadlock is never called harmless, and one that's short enough always gives a suspect.
+  // A deadlock is never called harmless. With no known bugs, one that's short enough always gives a
+  // suspect.
   claim every cycle: List<Step> {
     if @could_deadlock(cycle) {
-      result is :suspects(_) or (result is :inconclusive(_) and cycle.size > max_length)
+      result is :suspects(_)
+        or (result is :inconclusive(_) and cycle.size > max_length)
+        or (result is :inconclusive(_) | :nothing_new(_) and not known_bugs.is_empty())
     }
   } by {
     deadlocks.has_a_simple_one(cycle, @requests(), @timeline)
@@ -309,19 +313,33 @@ pub fn Recorder.analyze(self, max_length: CycleLength, known_bugs: [List<Text>] 
 
   claim if result is :suspects(cycles) { @are_suspects(cycles, max_length) }
   claim every cycle: List<Step> {
-    if @could_deadlock(cycle) and is_simple(cycle) and cycle.size <= max_length {
+    if @is_new(cycle, bugs) and cycle.size <= max_length {
       result is :suspects(cycles) and @reports(cycles, cycle)
     }
   }
 
-  claim if result is :inconclusive(rest) {
-    rest.length_needed > max_length and every cycle: List<Step> {
-      if @could_deadlock(cycle) and is_simple(cycle) { cycle.size <= rest.length_needed }
+  claim every cycle: List<Step> {
+    if known_bugs.is_empty()
+        and @could_deadlock(cycle)
+        and is_simple(cycle)
+        and cycle.size <= max_length {
+      result is :suspects(cycles) and @reports(cycles, cycle)
     }
   }
 
-  // The length that's needed doesn't depend on `max_length`.
+  // A build that passes on this verdict has no new suspect, however long.
+  claim if result is :nothing_new(count) {
+    count > 0 and every cycle: List<Step> { not @is_new(cycle, bugs) }
+  }
+
   claim if result is :inconclusive(rest) {
+    rest.length_needed > max_length and every cycle: List<Step> {
+      if @is_new(cycle, bugs) { cycle.size <= rest.length_needed }
+    }
+  }
+
+  // With no known bugs, the length that's needed doesn't depend on `max_length`.
+  claim if result is :inconclusive(rest) and known_bugs.is_empty() {
     rest.length_needed
       == Links.of(
         @requests(),
@@ -359,16 +377,31 @@ pub fn Recorder.analyze(self, max_length: CycleLength, known_bugs: [List<Text>] 
 
       :order(@name_locks(order))
     }
-    :conflict(steps) => @judge_cycles(nestings, @name_cycle(steps), max_length, known_bugs)
+    :conflict(steps) =>
+      @judge_cycles(nestings, @name_cycle(steps), max_length, @number_sites(known_bugs))
   }
 }
 
 // The search that an inconclusive verdict asks for is never inconclusive too.
-pub proof fn length_needed_settles_it(recorder: Recorder, first: CycleLength, second: CycleLength) {
-  claim if recorder.analyze(first) returns earlier and recorder.analyze(second) returns later {
+pub proof fn length_needed_settles_it(
+  recorder: Recorder,
+  first: CycleLength,
+  second: CycleLength,
+  known_bugs: [List<Text>],
+) {
+  claim if recorder.analyze(first, known_bugs) returns earlier
+      and recorder.analyze(second, known_bugs) returns later {
     if earlier is :inconclusive(rest) and second >= rest.length_needed {
       later is not :inconclusive(_)
     }
+  }
+
+  if first <= second
+      and LockGraph.of(recorder.locks.count(), recorder.requests()) returns nestings
+      and nestings.components() returns components
+      and Links.of(recorder.requests(), recorder.timeline, components) returns links
+      and KnownBugs.of(recorder.number_sites(known_bugs)) returns known {
+    longer_search_needs_no_more(known, links, components, first, second)
   }
 }
 
@@ -379,7 +412,7 @@ fn Recorder.judge_cycles(
   nestings: LockGraph,
   example: Cycle,
   max_length: CycleLength,
-  known_bugs: [List<Text>],
+  bugs: [List<SiteId>],
 ) -> Verdict {
   proved require nestings.lock_count() == @locks.count()
   proved require every request in @requests() {
@@ -388,26 +421,42 @@ fn Recorder.judge_cycles(
     }
   }
 
-  claim result is not :order(_)
+  // The verdict is settled by what the search finds, which doesn't depend on the bugs.
+  spec links = Links.of(@requests(), @timeline, nestings.components())
+  spec all = search.find_suspects(links, min(max_length, links.length_bound))
+  spec sifted = KnownBugs.of(bugs).set_aside(all)
+  spec needed = KnownBugs.of(bugs).length_bound(links, nestings.components(), sifted.1)
+  claim match result {
+    :suspects(cycles) => sifted.0.size > 0 and @shows_each(cycles, sifted.0)
+    :inconclusive(rest) =>
+      sifted.0.size == 0 and max_length < needed and rest.length_needed == needed
+    :nothing_new(count) => sifted.0.size == 0 and max_length >= needed and count == all.size
+    :all_dismissed(_) => all.size == 0 and max_length >= needed
+    :order(_) => false
+  }
+
   claim if result is :all_dismissed(cycle) { cycle == example }
   claim if result is :inconclusive(rest) {
-    rest.example == example
-      and rest.length_needed == Links.of(@requests(), @timeline, nestings.components()).length_bound
+    rest.example == example and (rest.length_needed == links.length_bound or not bugs.is_empty())
   }
 
   claim if result is :all_dismissed(_) {
     every cycle: List<Step> { not (@could_deadlock(cycle) and is_simple(cycle)) }
   }
 
+  claim if result is :nothing_new(count) {
+    count > 0 and not bugs.is_empty() and every cycle: List<Step> { not @is_new(cycle, bugs) }
+  }
+
   claim every cycle: List<Step> {
-    if @could_deadlock(cycle) and is_simple(cycle) and cycle.size <= max_length {
+    if @is_new(cycle, bugs) and cycle.size <= max_length {
       result is :suspects(cycles) and @reports(cycles, cycle)
     }
   }
 
   claim if result is :inconclusive(rest) {
     rest.length_needed > max_length and every cycle: List<Step> {
-      if @could_deadlock(cycle) and is_simple(cycle) { cycle.size <= rest.length_needed }
+      if @is_new(cycle, bugs) { cycle.size <= rest.length_needed }
     }
   }
 
@@ -415,14 +464,57 @@ fn Recorder.judge_cycles(
 
   components = nestings.components()
   cyclic = Links.of(@requests(), @timeline, components)
-  var suspects = search.find_suspects(cyclic, min(max_length, cyclic.length_bound))
+  suspects = search.find_suspects(cyclic, min(max_length, cyclic.length_bound))
   found_count = suspects.size
-  known = KnownBugs.of(known_bugs.map(bug => bug.map(site => @sites.peek(site))))
-  seen = known.set_aside(edit suspects)
-  if not suspects.is_empty() { return :suspects(suspects.map(steps => @name_cycle(steps))) }
+  known = KnownBugs.of(bugs)
+  spec found = suspects
+  prove every cycle: List<Step> {
+    if @could_deadlock(cycle) and is_simple(cycle) and cycle.size <= max_length {
+      any same in found { deadlocks.have_same_links(cycle, same) }
+    }
+  }
+
+  (new, seen) = known.set_aside(suspects)
+  proof stays_shortest_first(found, bugs)
+  prove every cycle in new {
+    @could_deadlock(cycle) and is_simple(cycle) and cycle.size <= max_length
+  }
+
+  prove every cycle: List<Step> {
+    if @is_new(cycle, bugs) and cycle.size <= max_length {
+      any same in new { deadlocks.have_same_links(cycle, same) }
+    }
+  } by {
+    prove every same in found {
+      if deadlocks.have_same_links(cycle, same) { new.has(same) }
+    } by {
+      deadlocks.same_links_have_same_sites(cycle, same)
+    }
+  }
+
+  if not new.is_empty() {
+    cycles = new.map(steps => @name_cycle(steps))
+    prove every steps in new {
+      any cycle in cycles { @shows(cycle, steps) }
+    }
+
+    return :suspects(cycles)
+  }
+
   length_needed = known.length_bound(cyclic, components, seen)
+  prove every cycle: List<Step> {
+    if @is_new(cycle, bugs) { max_length < cycle.size <= length_needed }
+  } by {
+    prove cyclic.has_room_for(cycle, components)
+  }
+
   if max_length < length_needed { return :inconclusive(Unsearched { example, length_needed }) }
   if found_count > 0 { :nothing_new(found_count) } else { :all_dismissed(example) }
+}
+
+// A site that was never recorded gets a number that no acquisition has.
+fn Recorder.number_sites(self, bugs: [List<Text>]) -> List<List<SiteId>> {
+  bugs.map(bug => bug.map(site => @sites.peek(site)))
 }
 
 fn Recorder.name_locks(self, order: [LockId]) -> List<Text> {

@@ -4,7 +4,7 @@
 part proofs/chains, proofs/deadlocks
 
 import ./handoffs { Handoff, Point, is_time_of }
-import ./locks { Hold, Link, Request, Step, TaskId }
+import ./locks { Hold, Link, Request, SiteId, Step, TaskId }
 import ./makings { Making }
 import ./timeline { RunId, Timeline }
 
@@ -163,4 +163,15 @@ spec fn has_links_of(a: [Step], b: [Step]) -> Bool {
   every theirs in b {
     any ours in a { ours.link == theirs.link }
   }
+}
+
+// Whether the bug has every site that the cycle shows.
+pub spec fn is_covered_by(cycle: [Step], bug: [SiteId]) -> Bool {
+  every step in cycle {
+    bug.has(step.link.held.site) and bug.has(step.link.wanted.site)
+  }
+}
+
+pub spec fn is_known(cycle: [Step], bugs: [List<SiteId>]) -> Bool {
+  any bug in bugs { is_covered_by(cycle, bug) }
 }

@@ -42,6 +42,7 @@ pub type Links {
     }
   }
   claim @incoming.size == @outgoing.size and @reading.size == @outgoing.size
+  claim every bound in @length_bounds { bound <= @length_bound }
   claim every entry in @entries {
     max(entry.link.held.lock, entry.link.wanted.lock) < @outgoing.size and entry.link.is_valid()
   }
@@ -74,6 +75,7 @@ pub fn Links.of(requests: Set<Request>, timeline: Timeline, components: [u32]) -
   proved require never_descends(requests, components)
     and every component in components { component < components.size }
   claim identical(result.requests, requests) and identical(result.timeline(), timeline)
+  claim result.outgoing.size == components.size and result.length_bounds.size == components.size
 
   // Nothing that a deadlock needs is left out.
   claim every cycle: List<Step> {
@@ -83,10 +85,17 @@ pub fn Links.of(requests: Set<Request>, timeline: Timeline, components: [u32]) -
     }
   }
 
+  claim every cycle: List<Step> {
+    if is_deadlock(cycle, requests, timeline) and is_simple(cycle) {
+      result.has_room_for(cycle, components)
+    }
+  }
+
   schedule = Schedule.of(timeline)
   candidates = find_candidates(requests, components, timeline, schedule)
   bounds = length_bounds(candidates, components)
   bound = bounds.max() else 0
+  spec kept_bounds = bounds
   tasks = Set.of(candidates.map(request => request.task).sorted())
   var groups = Groups.new(Roster.of(tasks, timeline), schedule)
   sightings = find_sightings(candidates, components, edit groups)
@@ -106,7 +115,7 @@ pub fn Links.of(requests: Set<Request>, timeline: Timeline, components: [u32]) -
     invariant links.groups.extends(singles)
       and links.outgoing.size == components.size
       and identical(links.requests, requests)
-    invariant links.length_bound == bound
+    invariant links.length_bound == bound and links.length_bounds == kept_bounds
     invariant every done, its_sightings in sightings {
       _rest.has(done)
         or every (_, part) in its_sightings { links.lists(done, singles.requests(part)[0]) }
@@ -134,6 +143,7 @@ pub fn Links.of(requests: Set<Request>, timeline: Timeline, components: [u32]) -
       prove step.link == Link { held: step.link.held, wanted: step.request.wanted }
       prove sightings.get(step.link) is some(by_task)
         and any (_, part) in by_task { singles.requests(part) == [step.request] }
+      prove links.lists(step.link, step.request)
     }
   }
 
@@ -299,6 +309,7 @@ fn Links.add(edit self, link: Link, parts: [GroupId]) {
     and @outgoing.size == old @outgoing.size
     and identical(@requests, old @requests)
     and @length_bound == old @length_bound
+    and @length_bounds == old @length_bounds
 
   claim every part in parts { @lists(link, (old @groups).requests(part)[0]) }
   claim every other: Link, request: Request {
@@ -634,6 +645,15 @@ pub spec fn Links.is_checked(self, path: [LinkId]) -> Bool {
 
 pub spec fn Links.has(self, step: Step) -> Bool {
   any id in 0..@count() { @stands_for(id, step) }
+}
+
+// Whether the cycle is made of one component's links, and is within that component's bound.
+pub spec fn Links.has_room_for(self, cycle: [Step], components: [u32]) -> Bool {
+  cycle.size > 0
+    and stays_in_one_component(cycle, components)
+    and (every step in cycle { @has(step) })
+    and @length_bounds.get(components[cycle[0].link.held.lock]) is some(bound)
+    and cycle.size <= bound
 }
 
 // Whether the step is that link, as made by one of the requests in its group.

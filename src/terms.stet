@@ -185,6 +185,11 @@ spec fn Recorder.could_deadlock(self, steps: [Step]) -> Bool {
   is_deadlock(steps, @requests(), @timeline)
 }
 
+// Whether it's a suspect of any length, and no one bug has all of its sites.
+spec fn Recorder.is_new(self, steps: [Step], bugs: [List<SiteId>]) -> Bool {
+  @could_deadlock(steps) and is_simple(steps) and not is_known(steps, bugs)
+}
+
 // Whether the cycle is these steps, in the user's own names.
 spec fn Recorder.shows(self, cycle: Cycle, steps: [Step]) -> Bool {
   cycle.participants.size == steps.size and every at, one in cycle.participants {
@@ -193,6 +198,10 @@ spec fn Recorder.shows(self, cycle: Cycle, steps: [Step]) -> Bool {
       and @shows_hold(one.holds, steps[at].link.held)
       and @shows_hold(one.wants, steps[at].link.wanted)
   }
+}
+
+spec fn Recorder.shows_each(self, cycles: [Cycle], found: [List<Step>]) -> Bool {
+  cycles.size == found.size and every at, cycle in cycles { @shows(cycle, found[at]) }
 }
 
 spec fn Recorder.shows_hold(self, shown: Acquisition, hold: Hold) -> Bool {

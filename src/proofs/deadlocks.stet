@@ -139,3 +139,9 @@ proof fn takes_a_shortcut(
   // If the two are neighbors, the shortcut skips the first instead.
   prove is_held_up_by(cycle[before(cycle, i)].link, cycle[j].link)
 }
+
+pub proof fn same_links_have_same_sites(a: [Step], b: [Step]) {
+  claim if have_same_links(a, b) {
+    every bug: List<SiteId> { is_covered_by(a, bug) == is_covered_by(b, bug) }
+  }
+}

@@ -1,0 +1,128 @@
+// What a list of known bugs can and can't do to a verdict.
+
+part of nearmiss
+
+// Whether a single known bug has every site that the suspect shows, in the user's own names.
+spec fn is_listed(cycle: Cycle, known_bugs: [List<Text>]) -> Bool {
+  any bug in known_bugs {
+    every one in cycle.participants { bug.has(one.holds.site) and bug.has(one.wants.site) }
+  }
+}
+
+// The list takes just the known suspects out of the verdict. If there are none, it changes nothing.
+pub proof fn only_known_suspects_are_set_aside(
+  recorder: Recorder,
+  max_length: CycleLength,
+  known_bugs: [List<Text>],
+) {
+  claim if recorder.analyze(max_length) returns plain
+      and recorder.analyze(max_length, known_bugs) returns verdict {
+    if plain is :suspects(all) {
+      new = all.filter(cycle => not is_listed(cycle, known_bugs))
+      if new.size > 0 {
+        verdict is :suspects(cycles) and cycles == new
+      } else {
+        verdict is :inconclusive(_) or (verdict is :nothing_new(count) and count == all.size)
+      }
+    } else {
+      verdict == plain
+    }
+  }
+
+  if recorder.analyze(max_length) returns plain
+      and recorder.analyze(max_length, known_bugs) returns verdict
+      and LockGraph.of(recorder.locks.count(), recorder.requests()) returns nestings
+      and nestings.components() returns components
+      and Links.of(recorder.requests(), recorder.timeline, components) returns links
+      and search.find_suspects(links, min(max_length, links.length_bound)) returns found {
+    no_bugs = recorder.number_sites([])
+    bugs = recorder.number_sites(known_bugs)
+    new = found.filter(steps => not is_known(steps, bugs))
+    filter_all(found, steps => not is_known(steps, no_bugs))
+    prove KnownBugs.of(no_bugs).set_aside(found).0 == found
+    prove KnownBugs.of(bugs).set_aside(found).0 == new
+    if plain is :suspects(all) {
+      prove recorder.shows_each(all, found)
+      prove (verdict is :suspects(_)) == (new.size > 0)
+      names_agree_with_numbers(recorder, all, found, known_bugs)
+      prove all.filter(cycle => not is_listed(cycle, known_bugs)).size == new.size
+      if verdict is :suspects(cycles) {
+        is_shown_one_way(
+          recorder,
+          cycles,
+          all.filter(cycle => not is_listed(cycle, known_bugs)),
+          new,
+        )
+      }
+    } else if plain is :order(_) {
+      prove verdict == plain
+    } else {
+      prove found.is_empty()
+      prove KnownBugs.of(no_bugs).set_aside(found).1.is_empty()
+      prove KnownBugs.of(bugs).set_aside(found).1.is_empty()
+      prove verdict == plain
+    }
+  }
+}
+
+proof fn stays_shortest_first(found: [List<Step>], bugs: [List<SiteId>]) {
+  require every at in 1..found.size { found[at - 1].size <= found[at].size }
+  decreases found.size
+
+  spec new = found.filter(cycle => not is_known(cycle, bugs))
+  claim every at in 1..new.size { new[at - 1].size <= new[at].size }
+  claim every cycle in new { cycle.size <= found[found.size - 1].size }
+
+  if found.size > 0 { stays_shortest_first(found[..found.size - 1], bugs) }
+}
+
+// It makes no difference whether the suspects are named before or after they're set aside.
+proof fn names_agree_with_numbers(
+  recorder: Recorder,
+  cycles: [Cycle],
+  found: [List<Step>],
+  known_bugs: [List<Text>],
+) {
+  require recorder.shows_each(cycles, found)
+  decreases found.size
+
+  spec bugs = recorder.number_sites(known_bugs)
+  claim recorder.shows_each(
+    cycles.filter(cycle => not is_listed(cycle, known_bugs)),
+    found.filter(steps => not is_known(steps, bugs)),
+  )
+
+  if found.size > 0 {
+    last = found.size - 1
+    names_agree_with_numbers(recorder, cycles[..last], found[..last], known_bugs)
+    is_known_by_name(recorder, cycles[last], found[last], known_bugs)
+  }
+}
+
+proof fn is_shown_one_way(recorder: Recorder, a: [Cycle], b: [Cycle], found: [List<Step>]) {
+  require recorder.shows_each(a, found) and recorder.shows_each(b, found)
+  claim a == b
+
+  prove every at, cycle in a { cycle.participants == b[at].participants } by {
+    prove every i, one in cycle.participants { one == b[at].participants[i] }
+  }
+}
+
+proof fn is_known_by_name(
+  recorder: Recorder,
+  cycle: Cycle,
+  steps: [Step],
+  known_bugs: [List<Text>],
+) {
+  require recorder.shows(cycle, steps)
+
+  spec bugs = recorder.number_sites(known_bugs)
+  claim is_listed(cycle, known_bugs) == is_known(steps, bugs)
+
+  prove every id, bug in known_bugs {
+    every at, one in cycle.participants {
+      bug.has(one.holds.site) == bugs[id].has(steps[at].link.held.site)
+        and bug.has(one.wants.site) == bugs[id].has(steps[at].link.wanted.site)
+    }
+  }
+}
