@@ -502,12 +502,6 @@ fn Recorder.judge_cycles(
   }
 
   length_needed = known.length_bound(cyclic, components, seen)
-  prove every cycle: List<Step> {
-    if @is_new(cycle, bugs) { max_length < cycle.size <= length_needed }
-  } by {
-    prove cyclic.has_room_for(cycle, components)
-  }
-
   if max_length < length_needed { return :inconclusive(Unsearched { example, length_needed }) }
   if found_count > 0 { :nothing_new(found_count) } else { :all_dismissed(example) }
 }

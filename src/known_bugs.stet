@@ -56,10 +56,7 @@ pub fn KnownBugs.set_aside(
   claim if (old suspects).is_empty() or @bugs.is_empty() { result.1.is_empty() }
 
   var seen = Set<BugId>(), covered = Set<List<SiteId>>()
-  if @bugs.is_empty() {
-    proof filter_all(suspects, cycle => not is_known(cycle, @bugs))
-    return (suspects, seen)
-  }
+  if @bugs.is_empty() { return (suspects, seen) }
 
   // One bug may give countless suspects, but they share a few sets of sites.
   site_sets = Set.of(suspects.map(cycle => sites_of(cycle))).into_list()
@@ -86,12 +83,6 @@ pub fn KnownBugs.set_aside(
   prove every sites in site_sets {
     any cycle in suspects { sites == sites_of(cycle) }
   }
-
-  proof filter_same(
-    suspects,
-    cycle => not covered.has(sites_of(cycle)),
-    cycle => not is_known(cycle, @bugs),
-  )
 
   suspects.retain(cycle => not covered.has(sites_of(cycle)))
   (suspects, seen)

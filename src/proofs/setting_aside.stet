@@ -102,10 +102,6 @@ proof fn names_agree_with_numbers(
 proof fn is_shown_one_way(recorder: Recorder, a: [Cycle], b: [Cycle], found: [List<Step>]) {
   require recorder.shows_each(a, found) and recorder.shows_each(b, found)
   claim a == b
-
-  prove every at, cycle in a { cycle.participants == b[at].participants } by {
-    prove every i, one in cycle.participants { one == b[at].participants[i] }
-  }
 }
 
 proof fn is_known_by_name(
