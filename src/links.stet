@@ -133,17 +133,7 @@ pub fn Links.of(requests: Set<Request>, timeline: Timeline, components: [u32]) -
     }
   } by {
     prove every step in cycle { links.has(step) } by {
-      prove are_all_sighted(
-        step.request,
-        step.request.obstacles().size,
-        components,
-        sightings,
-        singles,
-      )
-      prove step.link == Link { held: step.link.held, wanted: step.request.wanted }
-      prove sightings.get(step.link) is some(by_task)
-        and any (_, part) in by_task { singles.requests(part) == [step.request] }
-      prove links.lists(step.link, step.request)
+      sighted_step_is_kept(step, components, sightings, singles, links)
     }
   }
 

@@ -66,6 +66,37 @@ spec fn Links.lists(self, link: Link, request: Request) -> Bool {
   }
 }
 
+proof fn sighted_step_is_kept(
+  step: Step,
+  components: [u32],
+  sightings: Map<Link, List<(Int, GroupId)>>,
+  singles: Groups,
+  links: Links,
+) {
+  require step.request.makes(step.link)
+  require components.get(step.link.held.lock) == components.get(step.link.wanted.lock)
+  require are_all_sighted(
+    step.request,
+    step.request.obstacles().size,
+    components,
+    sightings,
+    singles,
+  )
+  require every link, by_task in sightings {
+    every (_, part) in by_task {
+      singles.requests(part).size == 1 and links.lists(link, singles.requests(part)[0])
+    }
+  }
+
+  claim links.has(step)
+
+  prove step.link == Link { held: step.link.held, wanted: step.request.wanted }
+  prove step.request.obstacles().has(step.link.held)
+  prove sightings.get(step.link) is some(by_task)
+    and any (_, part) in by_task { singles.requests(part) == [step.request] }
+  prove links.lists(step.link, step.request)
+}
+
 // The stops of a component, at the locks that are numbered below `end`.
 spec fn stops_in(component: Int, components: [u32], has_queue: [Bool], end: Int) -> [(Int, Bool)] {
   require 0 <= end <= components.size and has_queue.size == components.size
