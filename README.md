@@ -54,17 +54,52 @@ tasks by job, and not by thread, or two jobs that one thread happened to run are
 ## Verdicts
 `analyze(max_length)` looks for cycles of up to that many tasks. Print its verdict, or match on it.
 
-| Verdict | Meaning |
-|-|-|
-| `:order(locks)` | Every blocking nested acquisition follows this order. |
-| `:suspects(cycles)` | These could deadlock. Each of a cycle's `participants` has a `task`, what it `holds` and what it `wants`, each with a `lock`, a `mode` and a `site`. |
-| `:all_dismissed(cycle)` | No cycle of any length is a suspect, but this one rules out an order. |
-| `:inconclusive(rest)` | There's no order, and no suspect this short. A search up to `rest.length_needed` would settle it. |
+| Verdict | Meaning | A build should |
+|-|-|-|
+| `:order(locks)` | Every blocking nested acquisition follows this order. | pass |
+| `:suspects(cycles)` | These could deadlock. Each of a cycle's `participants` has a `task`, what it `holds` and what it `wants`, each with a `lock`, a `mode` and a `site`. | fail |
+| `:all_dismissed(cycle)` | No cycle of any length is a suspect, but this one rules out an order. | pass |
+| `:inconclusive(rest)` | There's no order, and no new suspect this short. A search up to `rest.length_needed` would settle it. | fail |
+| `:nothing_new(count)` | No suspect of any length is new, and this many within `max_length` are [known](#known-bugs). | pass |
 
 A cycle is dismissed if two of its participants are the same task, held one guard lock that either
 had exclusively, ran one after the other, or made requests that starts and joins keep apart. Only
 locks that are in the traces are judged, so a suspect may be harmless for a reason that they don't
 show, and code that never ran may still deadlock. [NOTES.md](NOTES.md) has the finer rules.
+
+## Known bugs
+To fail a build only on new deadlocks, give `analyze` the bugs that you already know, each as a list
+of sites:
+```stet
+const known_bugs: List<List<Text>> = [
+  ["bank.c:11", "bank.c:12"],  // A transfer locks its accounts in either order.
+  ["save.c:10", "save.c:11", "load.c:20", "load.c:21"],
+]
+
+fn main() -> u8 {
+  var recorder = Recorder.new()
+  record_test_runs(edit recorder)
+  verdict = recorder.analyze(max_length: 3, known_bugs)
+  Console.print("{verdict}")
+  match verdict {
+    :order(_) | :all_dismissed(_) | :nothing_new(_) => 0
+    :suspects(_) | :inconclusive(_) => 1
+  }
+}
+```
+```text
+Nothing new: 5 known suspects.
+```
+A suspect is *known* if a single known bug has every site that it shows, held or wanted, a queued
+writer's too. Any other is *new*, and `:suspects` lists and counts only those. Sites must match
+exactly, and tasks, locks and modes make no difference. So give each bug its own list: one list of
+them all would also hide a deadlock between two bugs' code.
+
+**Don't pass on `:inconclusive`.** You get it if all the suspects that were found are known, but a
+longer one could be new. Its "No suspect was found" leaves out the known ones. Search again, up to
+`rest.length_needed`. No longer search is needed among locks whose cycles are all at one known bug's
+sites, once a suspect of that bug has been found. So an unordered transfer among 100 accounts can pass
+at a length of 3.
 
 ## Starts and joins
 All that a task did before it started another comes before all that the other does. All that a joined
@@ -125,7 +160,8 @@ again whenever it's repeated after another of that task's starts or joins. Ten m
 3 seconds, a million short tasks about 4 seconds and 1 GB, and 2,000 runs of 64 tasks under a second
 and 130 MB. With `prefers_writers`, each blocking exclusive request is stored too, so a nested one
 takes twice the memory. 100,000 tasks that are started and joined take about a second and 250 MB,
-and a million about 10 seconds and 2.5 GB. Four things cost much more:
+and a million about 10 seconds and 2.5 GB. Known suspects are still searched for and counted, so an
+analysis costs about the same with known bugs as without. Five things cost much more:
 - **Long searches.** At worst, the search and the number of suspects grow exponentially with
   `max_length`, so start with 3 or 4. A search up to `length_needed` may be out of reach.
 - **Many locks held at once.** Memory grows with the square of their number: 4,000 take 1 GB.
@@ -134,6 +170,8 @@ and a million about 10 seconds and 2.5 GB. Four things cost much more:
   tasks run a few at a time, in a new order each run. If it's starts and joins that order them, 20,000
   take about that long.
 - **Tangled joins.** 100,000 tasks that each join two earlier ones at random take 20 seconds and 2.5 GB.
+- **A huge list of different bugs that share their sites.** 20,000 among 80 sites add under a second,
+  but 330,000 among 200 add 35 seconds.
 
 ## How sure it is
 Here a *deadlock* is a cycle of blocking nested acquisitions and any queued writers, each waiting for
@@ -161,17 +199,26 @@ on or off.
   were recorded, and `is_queued()` picks out just its queued writers. The shortest come first.
 - A suspect has a queued writer only with `prefers_writers`, and only between a task that wants that
   lock shared and one that holds it shared.
-- If there's a deadlock within `max_length`, the verdict is `:suspects`. Each one that has two tasks,
-  or passes through each of its locks once, is listed, though perhaps with other tasks.
+- With no known bugs, if there's a deadlock within `max_length`, the verdict is `:suspects`. Each one
+  that has two tasks, or passes through each of its locks once, is listed, though perhaps with other
+  tasks.
 - No suspect has two requests that are kept apart. If one run made all of a cycle's requests with none
   before another, starts and joins don't dismiss it, however safely they were made at other times.
 - If there's a deadlock of any length, the verdict is neither `:order` nor `:all_dismissed`. After
-  `:inconclusive`, a search up to `length_needed` would find one.
-- If two recorders differ only in that one has recorded more waits, it lists each of the other's
-  suspects, though perhaps with other tasks.
+  `:inconclusive` with no known bugs, a search up to `length_needed` would find one.
+- If two recorders differ only in that one has recorded more waits, then with no known bugs it
+  lists each of the other's suspects, though perhaps with other tasks.
 - A search up to `length_needed` is never `:inconclusive` again.
 - A suggested order lists each lock once, and agrees with every blocking nested acquisition.
 - `analyze` always ends, though it may take very long, and no index or lookup in the package fails.
+
+**Proved of known bugs:**
+- The suspects that are listed are just those of the same analysis with no list, in the same order,
+  less each one whose sites are all in a single known bug. If that removes none, the verdict is the
+  same.
+- If it removes them all, the verdict is `:nothing_new`, with their number, or `:inconclusive`.
+- After `:nothing_new`, no suspect of any length is new. After `:inconclusive`, none that's new is
+  longer than `length_needed`.
 
 **Checked on every call:** Stet's `graph` library only tests the components and paths that it finds,
 so `analyze` checks them, and would panic at a wrong one. The proofs that no deadlock is missed rest
@@ -179,8 +226,10 @@ on that. So does the proof that the cycle in `:all_dismissed` or `:inconclusive`
 closes, which is why an order is suggested whenever there is one.
 
 **Only tested:** that no suspect is listed twice, or starts with a queued writer; that turning
-`prefers_writers` on changes nothing but to record more waits, and so loses no suspect; the printed
-text; and time and memory, on traces of some awkward shapes.
+`prefers_writers` on changes nothing but to record more waits, and so loses no suspect; that a short
+search passes when one known bug has all the sites that are left; that a known bug which covers no
+suspect changes nothing beside others that do; the printed text; and time and memory, on traces of
+some awkward shapes.
 
 **Where the proofs stop.** They assume the claims of `graph` and Stet's standard library, and that
 their unproved code works as documented. Nor can they show that the definition of a deadlock is the
@@ -188,7 +237,8 @@ right one. So the package is also compared with a brute-force model on random tr
 and ones with up to 40 tasks over several runs. Small programs are run under every schedule too, and
 any that can get stuck has to yield a suspect from a run that didn't. Both are done with
 `prefers_writers` on and off, and with and without starts and joins. Only those runs show that
-"none before another" covers each cycle that another schedule could reach.
+"none before another" covers each cycle that another schedule could reach. Random lists of known bugs
+are compared with the model too.
 
 The package can still panic if it runs out of memory or stack, if a 64-bit counter overflows, or if
 there are over 2^30 locks or nested pairs of them. `stet add` doesn't try the claims, so it warns of
