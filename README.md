@@ -175,20 +175,22 @@ analysis costs about the same with known bugs as without. Five things cost much 
 
 ## How sure it is
 Here a *deadlock* is a cycle of blocking nested acquisitions and any queued writers, each waiting for
-the next, that none of the rules above dismisses. [src/deadlocks.stet](src/deadlocks.stet) defines it,
-and the claims are in [nearmiss.stet](nearmiss.stet) and its parts. They hold with `prefers_writers`
-on or off.
+the next, that none of the rules above dismisses. So nothing here covers a wait for a join, or a cycle
+that was dismissed by luck. [src/deadlocks.stet](src/deadlocks.stet) has the definition, and the claims
+are in [nearmiss.stet](nearmiss.stet) and its parts. They hold with `prefers_writers` on or off.
 
 **Proved of recording,** for every call that returns:
-- A task holds just what it has taken in this run and not released. In each run, one task comes
-  ran before another just if its `finish` was recorded before the other's `begin`.
+- A task holds just what it has taken in this run and not released.
+- In each run, a task counts as running before another just if its `finish` was recorded before the
+  other's `begin`.
 - Each start and join is recorded, in order, and makes both tasks take part in the run. It changes no
   lock, request, begin or finish, and no other event adds or loses one.
 - A blocking call that may wait, made while the task holds any lock, is recorded with its task, mode
   and site, and all that it held. With `prefers_writers`, that includes a repeated read, and every
   exclusive call that may wait is recorded in the same way as a queued writer. Nothing else is, so an
-  attempt never counts as waiting, and is never queued. Each making is recorded with its run and its
-  place among the starts and joins. No later event loses one.
+  attempt never counts as waiting, and is never queued.
+- Each time that such a call is made, its run and its place among the starts and joins are recorded.
+  No later event erases that, though one may get its cycle dismissed.
 - An event is refused just if it's a late `begin`, comes after its task has finished or been joined,
   releases a lock that the task doesn't hold, takes one that another task's hold rules out, starts a
   task that has already appeared, or starts or joins its own task. It then changes nothing, and its
@@ -204,11 +206,12 @@ on or off.
   tasks.
 - No suspect has two requests that are kept apart. If one run made all of a cycle's requests with none
   before another, starts and joins don't dismiss it, however safely they were made at other times.
-- If there's a deadlock of any length, the verdict is neither `:order` nor `:all_dismissed`. After
-  `:inconclusive` with no known bugs, a search up to `length_needed` would find one.
-- If two recorders differ only in that one has recorded more waits, then with no known bugs it
-  lists each of the other's suspects, though perhaps with other tasks.
-- A search up to `length_needed` is never `:inconclusive` again.
+- If there's a deadlock of any length, the verdict is neither `:order` nor `:all_dismissed`.
+- After `:inconclusive`, the same analysis up to `length_needed` is never `:inconclusive` again. With no
+  known bugs, it finds a deadlock if there is one.
+- With no known bugs, recording new kinds of request loses no suspect, though it may be shown with other
+  tasks. That's only if the same tasks take part in the same runs, and all else is unchanged. Even
+  repeating an old request in another run can get its cycle dismissed.
 - A suggested order lists each lock once, and agrees with every blocking nested acquisition.
 - `analyze` always ends, though it may take very long, and no index or lookup in the package fails.
 
@@ -220,16 +223,20 @@ on or off.
 - After `:nothing_new`, no suspect of any length is new. After `:inconclusive`, none that's new is
   longer than `length_needed`.
 
+**`:inconclusive` can be a false alarm.** Nothing proves that a longer suspect exists, or that the
+search it asks for is within reach. So a build can fail when it has no deadlock, or only known ones.
+Harmless code that nests the same locks as a known bug, at other sites, can be enough.
+
 **Checked on every call:** Stet's `graph` library only tests the components and paths that it finds,
 so `analyze` checks them, and would panic at a wrong one. The proofs that no deadlock is missed rest
 on that. So does the proof that the cycle in `:all_dismissed` or `:inconclusive` was recorded and
 closes, which is why an order is suggested whenever there is one.
 
 **Only tested:** that no suspect is listed twice, or starts with a queued writer; that turning
-`prefers_writers` on changes nothing but to record more waits, and so loses no suspect; that a short
-search passes when one known bug has all the sites that are left; that a known bug which covers no
-suspect changes nothing beside others that do; the printed text; and time and memory, on traces of
-some awkward shapes.
+`prefers_writers` on only adds new kinds of request, and so loses no suspect; that a short
+search passes among locks whose cycles are all at one known bug's sites; that adding a known bug which
+covers no suspect to a list of others changes nothing; the printed text; and time and memory, on traces
+of some awkward shapes. [REVIEWS.md](REVIEWS.md) has other shapes, which take minutes at a length of 4.
 
 **Where the proofs stop.** They assume the claims of `graph` and Stet's standard library, and that
 their unproved code works as documented. Nor can they show that the definition of a deadlock is the
@@ -237,8 +244,8 @@ right one. So the package is also compared with a brute-force model on random tr
 and ones with up to 40 tasks over several runs. Small programs are run under every schedule too, and
 any that can get stuck has to yield a suspect from a run that didn't. Both are done with
 `prefers_writers` on and off, and with and without starts and joins. Only those runs show that
-"none before another" covers each cycle that another schedule could reach. Random lists of known bugs
-are compared with the model too.
+starts and joins hide no cycle that another schedule could reach. Random lists of known bugs are
+compared with the model too.
 
 The package can still panic if it runs out of memory or stack, if a 64-bit counter overflows, or if
 there are over 2^30 locks or nested pairs of them. `stet add` doesn't try the claims, so it warns of
