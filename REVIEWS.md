@@ -95,3 +95,96 @@ the program that was traced can deadlock.
 
 One more fails the build, and is NOTES.md's open question: `:inconclusive` prints "No suspect was
 found" when it has found thousands of known ones, as in bug 1.
+
+## 2027-01-07, a second review, at 5a5bd0e
+
+**Tried,** through a caller that isn't committed, and looking where the first review didn't:
+- 3,000 random histories of up to 130 runs and 40 tasks, each changed in ways that shouldn't matter:
+  shuffling the runs, recording them twice, mixing in refused events, analyzing midway, and adding known
+  bugs that cover nothing. None changed the suspects. `prefers_writers` lost none, no suspect was listed
+  twice, and none began with a queued writer. Odd names print and match as they should.
+- A million random transfers among 100,000 accounts, transactions of up to 40 rows, a million pairs
+  that are only read, and a ring of 5,000 tasks searched in full. Each took under 10 seconds.
+- README.md's advice on pools and on lists of known bugs, followed to the letter, and traces with many
+  runs or many locks held at once. These found the bugs below. The first hides a deadlock.
+
+"Nests" is as above, and the bugs are numbered on from there. Up to four trials ran at once, on 4 cores.
+
+### Bug 4: a pool that waits for whichever job ends first hides a deadlock
+**Input.** `main` keeps two jobs going, and submits the next when either is done. As README.md says for
+a pool, it starts each job as it submits it, and joins each as it gets its result.
+1. `main` starts `j1` and `j2`, and `j1` nests `a`, `b`.
+2. `j1` happens to end first, so `main` joins it and starts `j3`.
+3. `j3` nests `b`, `a`, and `main` joins `j2` and `j3`.
+
+**Right answer.** The suspect of `j1` and `j3`. Had `j2` ended first, they'd have run together, and the
+trace of that schedule does give the suspect. README.md says that starts and joins "hold in every
+schedule", and rule 8 of NOTES.md says that they never hide such a cycle.
+
+**What it did.** `:all_dismissed`, on which the README's build passes. The trace can't show that this
+join was luck, but nothing tells a user to leave such a join out. Without it, the suspect is found.
+
+### Bug 5: two known bugs that share one lock fail the build
+**Input.** Each of 8 tellers makes every transfer among 100 accounts, at `bank:1` and `bank:2`. `save`
+nests `a0`, `disk` at `save:1` and `save:2`, and `load` nests `disk`, `a0` at `load:1` and `load:2`. As
+README.md advises, each bug has its own list: the two `bank` sites, and the other four. The length is 3.
+
+**Right answer.** `Nothing new: 328,351 known suspects.` The bugs share only `a0`, and a suspect passes
+through a lock once, so none of any length draws on both. The ticket and NOTES.md promise this verdict.
+
+**What it did.** `No suspect was found, but there may be a longer one, of up to 10 tasks`. Even with
+just 10 accounts, I stopped that longer search after 100 s. One list of all six sites passes, but
+README.md warns against that.
+
+It ends as bug 1 does, but here there's no harmless code, and no guard, start or join. The bank and its
+one known bug are also `:inconclusive` if just one of these is added:
+- A new task reads `a0` and upgrades it, at sites of its own.
+- One teller nests `a0`, `disk` and later `disk`, `a0`, and no other task takes `disk`.
+
+### Bug 6: a trace of 4,100 events takes 6 minutes
+**Input.** A table has 1,024 stripe locks, `s0` to `s1023`. `up` takes them all in ascending order, at
+one site, and releases them. `down` does so in descending order, at another. `w0` nests `s0`, `s1`, and
+`w1` nests `s2`, `s3`. The length is 4.
+
+**Right answer.** 1,025 suspects, all of two tasks, within seconds. Length 2 finds them in 1.3 s, and
+without `w0` and `w1`, length 4 takes 2 s. Of many locks held at once, README.md warns only of memory.
+
+**What it did.** It gave the 1,025 after **372 s**. 256 stripes take 1.9 s, and 512 take 29 s, or 16 s
+at length 3.
+
+### Bug 7: if jobs have names of their own, time grows with the square of the runs
+**Input.** There are 20,000 runs, and in each, `main` does this 10 times: it nests two new locks, starts
+a job, which nests them in the other order, and joins it. No lock's or job's name is used again, as when
+jobs are named by their ids. That's 2 million events, and the length is 2.
+
+**Right answer.** `:all_dismissed`, in a second or two. It takes 0.6 s if each run's jobs have the same
+10 names, and 1.1 s if `main` has a new name in each run. README.md says to name a pool's tasks by job,
+and gives a second for 100,000 that are started and joined. Here no job shares a lock with another.
+
+**What it did.** It gave that verdict after **124 s**. 5,000 runs take 8 s, and 10,000 take 34 s.
+
+### More gaps for the owner to decide
+README.md or NOTES.md names or implies each of these, and I ran each.
+
+The README's build passes on these two, although the program can deadlock:
+- **An upgraded lock that one unlock frees,** logged as one release. The task is taken to hold it shared
+  still, and that becomes a guard. `w` nests `g`, `b`, `a`. Then `u` reads `g`, upgrades it, releases it
+  once, and nests `a`, `b`. The verdict is `:all_dismissed`, and with two releases it's a suspect.
+- **Tasks that are named for their role.** If `handler` nests `a`, `b` and later `b`, `a`, the verdict is
+  `:all_dismissed`, though two handlers could deadlock. The printed text doesn't say why it's dismissed.
+
+It fails on these, although the traces show no deadlock:
+- **Runs that are ordered in different ways.** `p` nests `a`, `b`, and `q` nests `b`, `a`. Begins and
+  finishes put them in turn in run 1, and starts and joins do in run 2. The second run makes it a suspect.
+- **Requests that no run had both of.** In run 1, `main` nests `a`, `b` before it starts `w`. In run 2,
+  only `w` nests, as `b`, `a`. That's a suspect.
+- **Three tasks that only ever run two at a time** are a suspect, since requests are judged in pairs.
+- **Readers alone.** 8 tasks read 5 locks in every order, and nothing writes. Length 4 is `:inconclusive`.
+- **Two phases.** 4 workers nest each pair of 300 locks in ascending order and are joined, and 4 others
+  then do so in descending order. Length 4 takes 283 s, is `:inconclusive`, and asks for 8.
+
+And two that could cost a user time:
+- **`:inconclusive` can point at the wrong code.** One task nests `x` and `y` both ways, and five others
+  form a ring on other locks. Length 4 shows only the harmless `x` and `y`, and nothing of the ring.
+- **The README's bank, with its known bug, takes 70 s and 11 GB at length 4,** which README.md suggests
+  and the ticket's cases use. Length 3 passes in 0.7 s, and length 2 in 0.04 s.
