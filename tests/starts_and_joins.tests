@@ -136,3 +136,13 @@ test "requests are the same whatever order their locks were taken in, and despit
   other = each("main: ( +g/s +a +b )", "main: ( +g@other +a +b )", "main: ( +a +b )")
   expect suspects(ordered + [other]) == ["main here, w y:2"]
 }
+
+// `main` submits j3 when either of two jobs ends, and that happens to be j1.
+fn pool(after_the_wait: [Text]) -> List<Text> {
+  submitted: List<Text> = ["main: >j1 >j2", ab("j1")]
+  submitted + after_the_wait + ["main: >j3", ba("j3"), "main: <j1 <j2 <j3"]
+}
+
+test "a pool that waits for whichever job ends first has a suspect, recorded as README.md says" {
+  expect suspects(pool(after_the_wait: ["main: <j1"])) == ["j1 x:2, j3 y:2"]
+}
