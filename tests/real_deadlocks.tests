@@ -5,7 +5,16 @@ import nearmiss { Mode, Recorder }
 import random { Rng }
 
 data Claim { lock: Int, mode: Mode }
-type Instruction = lock(Claim) | unlock(Int) | start(Size) | join(Size)
+
+type Instruction =
+  | lock(Claim)
+  | unlock(Int)
+  | start(Size)
+  | join(Size)
+
+  // Takes the results that are in, once there are this many. A poll or a timed wait needs none.
+  | collect(Size)
+
 type Program = List<Instruction>
 
 fn random_program(edit rng: Rng, lock_count: Int, share_rate: F64) -> Program {
@@ -32,7 +41,7 @@ fn claims_after(done: [Instruction]) -> List<Claim> {
       :lock(wanted) => claims.push(wanted)
       :unlock(lock) =>
         _ = claims.remove(claims.find_last_where(it => it.lock == lock) else panic("held"))
-      :start(_) | :join(_) => {}
+      :start(_) | :join(_) | :collect(_) => {}
     }
   }
 
@@ -52,9 +61,14 @@ fn next_instruction(programs: [Program], progress: [Int], task: Size) -> Instruc
   if is_started(programs, progress, task) { programs[task].get(progress[task]) } else { none }
 }
 
+fn ended_tasks(programs: [Program], progress: [Int]) -> List<Int> {
+  List.filled_by(programs.size, task => task).filter(task => progress[task] == programs[task].size)
+}
+
 fn can_step(programs: [Program], progress: [Int], task: Size) -> Bool {
   next = next_instruction(programs, progress, task) else return false
   if next is :join(other) { return progress[other] == programs[other].size }
+  if next is :collect(count) { return ended_tasks(programs, progress).size >= count }
   :lock(wanted) = next else return true
   for other, program in programs {
     if other == task { continue }
@@ -107,6 +121,7 @@ fn record(edit recorder: Recorder, task: Size, instruction: Instruction, site: S
     :unlock(lock) => recorder.release("{task}", "{lock}")
     :start(other) => recorder.start("{task}", "{other}")
     :join(other) => recorder.join("{task}", "{other}")
+    :collect(_) => {}
   }
 }
 
@@ -192,6 +207,11 @@ fn random_run(edit rng: Rng, programs: [Program], prefers_writers: Bool) -> Reco
       .filter(task => can_step(programs, progress, task))
     task = try rng.choice(ready)
     record(edit recorder, task, programs[task][progress[task]], site: "here")
+    if programs[task][progress[task]] is :collect(_) {
+      // README.md says that a task joins each job whose result it gets.
+      for job in ended_tasks(programs, progress) { recorder.join("{task}", "{job}") }
+    }
+
     progress[task] += 1
   }
 
@@ -213,4 +233,36 @@ test "starts and joins hide no deadlock that another schedule could reach" {
   }
 
   expect stuck_count > 100 and dismissed_count > 100
+}
+
+// Task 0 submits the jobs, and waits in some way before each. At the end it waits for them all.
+fn random_pool(edit rng: Rng) -> List<Program> {
+  var programs: List<Program> = [[]]
+  job_count = rng.between(2, 4)
+  for job in 1..=job_count {
+    programs.push(random_program(edit rng, lock_count: 4, share_rate: 0.2))
+    ended = rng.below(job)
+    programs[0].push(if ended > 0 and rng.chance(0.4) { :join(ended) } else { :collect(ended) })
+    programs[0].push(:start(job))
+  }
+
+  for job in 1..=job_count { programs[0].push(:join(job)) }
+  programs[0].append(random_program(edit rng, lock_count: 4, share_rate: 0.2))
+  programs
+}
+
+test "a pool that's recorded as README.md says hides no deadlock, however it waits for its jobs" {
+  set_time_limit(120s)
+  var rng = random.new(5), stuck_count = 0, dismissed_count = 0
+  for _ in 0..600 {
+    programs = random_pool(edit rng)
+    recorder = random_run(edit rng, programs, prefers_writers: false) else continue
+    verdict = recorder.analyze(max_length: programs.size)
+    if verdict is :all_dismissed(_) { dismissed_count += 1 }
+    if not can_get_stuck(programs, prefers_writers: false) { continue }
+    stuck_count += 1
+    expect verdict is :suspects(_)
+  }
+
+  expect stuck_count > 50 and dismissed_count > 50
 }
