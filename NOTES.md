@@ -21,7 +21,11 @@
 7. Saying that my locks prefer writers never loses a suspect.
 8. Starts and joins never hide a cycle whose tasks could have entered it together in another schedule
    of the same run. A request that's made once where it's safe, and again where it isn't, is still
-   reported.
+   reported. This has two limits:
+   - A recorded join is trusted, and means that the task would have waited for that very task in every
+     schedule. So a wait for whichever task ends first, a poll or a timed wait mustn't be recorded as one.
+   - Only runs that had both requests count. One that had just one of them is ignored, even if the other
+     could have been made beside it.
 9. A suspect is never left out unless one known bug has all of its sites.
 10. With no known bugs, every answer is what it would be if there were no such thing.
 

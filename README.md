@@ -39,7 +39,7 @@ Tasks, locks and sites are names of your choice. `mode` is `:exclusive` unless y
 | `acquire(task, lock, site, mode)` | The task took the lock, by a call that would have waited. |
 | `try_acquire(task, lock, site, succeeded, mode)` | It tried for the lock, by a call that never waits. |
 | `release(task, lock)` | It let go of the lock. |
-| `start(task, other)`, `join(task, other)` | Optional. The task started the other, or waited for it to end. See [Starts and joins](#starts-and-joins). |
+| `start(task, other)`, `join(task, other)` | Optional. The task started the other, or waited for that very task to end. See [Starts and joins](#starts-and-joins). |
 | `begin(task)`, `finish(task)` | Optional. They let a cycle be dismissed if one task finished before another began. |
 | `next_run()` | Another trace of the same program starts here. |
 
@@ -112,24 +112,36 @@ work(edit recorder, "worker")
 recorder.join("main", "worker")   // and this just after the wait for it returns.
 tear_down(edit recorder, "main")
 ```
-For a pool, the task that submits a job starts it, and any task that waits for its result joins it.
+For a pool, the task that submits a job starts it, and a task that waits for that very job joins it.
 Leave the pool's threads out, since it's luck which jobs share one.
 ```stet
 for job in jobs { recorder.start("main", job) }  // As each is submitted.
 for job in jobs { work(edit recorder, job) }     // These can still be suspects together.
 for job in jobs { recorder.join("main", job) }   // As each result is awaited.
 ```
-**Prefer these to `begin` and `finish`** wherever starting and waiting are what keep your tasks in
-order. They hold in every schedule, and can order just a part of a task. `begin` and `finish` only say
-what happened in this run, so they also dismiss two tasks that missed each other by luck. Keep those
-for whole tasks that something else is sure to keep in turn. If you record both kinds, either can
-dismiss a cycle.
+**A recorded join is trusted.** It means that the task would have waited for that very task in every
+schedule. A trace can't show that a join was luck, and one that was can hide a deadlock. So record no
+join for a wait for whichever job ends first, nor for a poll or a timed wait, even one that got a
+result. Record joins for all the jobs once the task has waited for them all:
+```stet
+for job in ["j1", "j2"] { recorder.start("main", job) }
+work(edit recorder, "j1")     // main waits for either, and j1 happens to end first. That's no join.
+recorder.start("main", "j3")  // Had j2 ended first, j3 would have run beside j1.
+for job in ["j2", "j3"] { work(edit recorder, job) }
+for job in ["j1", "j2", "j3"] { recorder.join("main", job) }  // main has now waited for them all.
+```
+**Prefer starts and joins to `begin` and `finish`** wherever starting and waiting are what keep your
+tasks in order. Recorded as above, they hold in every schedule, and can order just a part of a task.
+`begin` and `finish` only say what happened in this run, so they also dismiss two tasks that missed each
+other by luck. Keep those for whole tasks that something else is sure to keep in turn. If you record
+both kinds, either can dismiss a cycle.
 
 A task can only be started before it has appeared in the run, and does nothing after it's joined.
 
 A *request* is a task's asking for a lock while it holds others, or queuing as a writer, with all their
 modes and sites. Two are *kept apart* if some run had both, and in every run that did, each making of
-one came before or after each making of the other. That has three limits:
+one came before or after each making of the other. That has four limits:
+- **A join is never taken for luck,** so record only those that every schedule would have.
 - **Requests are judged in pairs.** A cycle of three or more is a suspect if no two of its requests are
   kept apart, even if no one moment suits them all.
 - **Only runs that had both count.** Two requests that were never in one run aren't kept apart. A run

@@ -121,6 +121,8 @@ fn record(edit recorder: Recorder, task: Size, instruction: Instruction, site: S
     :unlock(lock) => recorder.release("{task}", "{lock}")
     :start(other) => recorder.start("{task}", "{other}")
     :join(other) => recorder.join("{task}", "{other}")
+
+    // It's luck which results are in, so README.md says to record no join.
     :collect(_) => {}
   }
 }
@@ -207,11 +209,6 @@ fn random_run(edit rng: Rng, programs: [Program], prefers_writers: Bool) -> Reco
       .filter(task => can_step(programs, progress, task))
     task = try rng.choice(ready)
     record(edit recorder, task, programs[task][progress[task]], site: "here")
-    if programs[task][progress[task]] is :collect(_) {
-      // README.md says that a task joins each job whose result it gets.
-      for job in ended_tasks(programs, progress) { recorder.join("{task}", "{job}") }
-    }
-
     progress[task] += 1
   }
 

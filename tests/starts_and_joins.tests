@@ -144,5 +144,7 @@ fn pool(after_the_wait: [Text]) -> List<Text> {
 }
 
 test "a pool that waits for whichever job ends first has a suspect, recorded as README.md says" {
-  expect suspects(pool(after_the_wait: ["main: <j1"])) == ["j1 x:2, j3 y:2"]
+  expect suspects(pool(after_the_wait: [])) == ["j1 x:2, j3 y:2"]
 }
+
+test "a recorded join is trusted" { expect suspects(pool(after_the_wait: ["main: <j1"])) == [] }
