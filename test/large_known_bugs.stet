@@ -1,7 +1,7 @@
 // Runs analyses with many known suspects or many known bugs, which could make each other blow up.
 
 import nearmiss { Recorder }
-import ./large_traces { check, names, timed }
+import ./large_traces { check, names, nest_at, timed }
 
 fn main() {
   timed("one bug among 100 accounts", one_bug)
@@ -10,20 +10,13 @@ fn main() {
   timed("50,000 rings with the same bug, listed once for each", many_rings)
 }
 
-fn transfer(edit recorder: Recorder, task: Str, payer: Str, payee: Str, site: Str = "bank") {
-  recorder.acquire(task, payer, "{site}:1")
-  recorder.acquire(task, payee, "{site}:2")
-  recorder.release(task, payee)
-  recorder.release(task, payer)
-}
-
 // Each of 8 tellers makes every transfer among 100 accounts.
 fn bank() -> Recorder {
   accounts = names("account", 100)
   var recorder = Recorder.new()
   for teller in names("teller", 8) {
     for payer in accounts {
-      for payee in accounts { transfer(edit recorder, teller, payer, payee) }
+      for payee in accounts { nest_at(edit recorder, teller, payer, payee, "bank") }
     }
   }
 
@@ -38,7 +31,7 @@ fn one_bug() {
   var recorder = bank()
   check(recorder.analyze(max_length: 3, known_bugs) == :nothing_new(bank_suspect_count))
 
-  transfer(edit recorder, "audit", "account 0", "account 1", site: "audit")
+  nest_at(edit recorder, "audit", "account 0", "account 1", "audit")
   check(recorder.analyze(max_length: 3, known_bugs) is :suspects(new) and new.size == 1 + 98)
 }
 
@@ -73,10 +66,10 @@ fn many_rings() {
   for ring in names("ring", 50_000) {
     locks = names(ring, 3)
     for at, task in names("task", 3) {
-      transfer(edit recorder, task, locks[at], locks[(at + 1) % 3])
+      nest_at(edit recorder, task, locks[at], locks[(at + 1) % 3], "bank")
     }
 
-    transfer(edit recorder, "task 1", locks[1], locks[0])
+    nest_at(edit recorder, "task 1", locks[1], locks[0], "bank")
   }
 
   check(recorder.analyze(max_length: 2, bugs_of(recorder, 2)) == :nothing_new(50_000))

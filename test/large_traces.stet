@@ -258,6 +258,14 @@ pub fn nest(edit recorder: Recorder, task: Str, locks: [Text], mode: Mode = :exc
   for lock in reverse locks { recorder.release(task, lock) }
 }
 
+// The same of two locks, at the site's lines 1 and 2.
+pub fn nest_at(edit recorder: Recorder, task: Str, outer: Str, inner: Str, site: Str) {
+  recorder.acquire(task, outer, "{site}:1")
+  recorder.acquire(task, inner, "{site}:2")
+  recorder.release(task, inner)
+  recorder.release(task, outer)
+}
+
 pub fn names(kind: Str, count: Size) -> List<Text> { List.filled_by(count, n => "{kind} {n}") }
 
 fn tasks_of(cycle: Cycle) -> List<Text> { cycle.participants.map(one => one.task) }
