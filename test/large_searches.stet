@@ -1,11 +1,13 @@
 // Runs ordinary traces in which there are countless ways to almost close a cycle.
 
 import nearmiss { Recorder }
+import random { Rng }
 import ./large_traces { check, names, nest_at, timed }
 
 fn main() {
   timed("3 tellers that hold a new lock for each of 10,800 orders", a_lock_for_each_order)
   timed("8 waves of 2,400 jobs, none of which has all four kinds", waves_of_three_kinds)
+  timed("40 random programs whose waves are each one task short of a ring", short_handed_programs)
 }
 
 fn a_lock_for_each_order() {
@@ -52,4 +54,82 @@ fn waves(has_a_stray: Bool) -> Recorder {
   }
 
   recorder
+}
+
+// Why a wave can't close a ring of four locks.
+type Shortage = kind_of_job | fourth_task | unguarded_task
+
+// A task nests each of these locks of the ring with the next, once for each of its orders.
+data Job { task: Text, kinds: List<Int>, order_count: Size, is_guarded: Bool = false }
+
+fn short_handed_programs() {
+  var rng = random.new(1)
+  for _ in 0..40 {
+    var plan = List.filled_by(rng.between(4, 8), wave => short_handed_wave(edit rng, wave))
+    uses_joins = rng.chance(0.5)
+    check(run_plan(plan, uses_joins, edit rng).analyze(max_length: 4) is :all_dismissed(_))
+
+    plan[rng.below(plan.size)].push(Job { task: "stray", kinds: [0, 1, 2, 3], order_count: 1 })
+    check(run_plan(plan, uses_joins, edit rng).analyze(max_length: 4) is :suspects([_]))
+  }
+}
+
+fn short_handed_wave(edit rng: Rng, wave: Int) -> List<Job> {
+  var kinds: List<Int> = [0, 1, 2, 3]
+  size = rng.between(100, 300)
+  match Shortage.all[rng.below(3)] {
+    :kind_of_job => {
+      _ = kinds.remove(rng.below(4))
+      List.filled_by(3 * size, at => Job {
+        task: "{wave}.{at}",
+        kinds: [kinds[at % 3]],
+        order_count: 1,
+      })
+    }
+    :fourth_task => List.filled_by(3, at => Job { task: "{wave}.{at}", kinds, order_count: size })
+    :unguarded_task => List.filled_by(4, at => Job {
+      task: "{wave}.{at}",
+      kinds,
+      order_count: size,
+      is_guarded: at < 2,
+    })
+  }
+}
+
+// Without joins, all the jobs are submitted first, in any order, and then begin and finish in
+// waves.
+fn run_plan(plan: [List<Job>], uses_joins: Bool, edit rng: Rng) -> Recorder {
+  var recorder = Recorder.new()
+  if not uses_joins {
+    var submitted = plan.flat_map(jobs => jobs.map(job => job.task))
+    rng.shuffle(edit submitted)
+    for task in submitted { recorder.start("main", task) }
+  }
+
+  for jobs in plan {
+    for job in jobs {
+      if uses_joins { recorder.start("main", job.task) } else { recorder.begin(job.task) }
+    }
+
+    for job in jobs { run_job(edit recorder, job) }
+    for job in jobs {
+      if uses_joins { recorder.join("main", job.task) } else { recorder.finish(job.task) }
+    }
+  }
+
+  recorder
+}
+
+fn run_job(edit recorder: Recorder, job: Job) {
+  if job.is_guarded { recorder.acquire(job.task, "guard", "guard:1") }
+  for order in names("order of {job.task}", job.order_count) {
+    recorder.acquire(job.task, order, "order:1")
+    for kind in job.kinds {
+      nest_at(edit recorder, job.task, "l{kind}", "l{(kind + 1) % 4}", "kind {kind}")
+    }
+
+    recorder.release(job.task, order)
+  }
+
+  if job.is_guarded { recorder.release(job.task, "guard") }
 }
