@@ -5,7 +5,7 @@ import ./locks { TaskId }
 import ./timeline { Lifetime, RunId, Span, Timeline }
 
 // One or more tasks. `only_task` is none if there are several.
-pub type Crowd { only_task: TaskId?, runs: Map<RunId, Presence> }
+pub type Crowd { pub readonly only_task: TaskId?, runs: Map<RunId, Presence> }
 
 // The span reaches from the first begin to the last finish of the tasks that took part in the run.
 type Presence { span: Span, has_everyone: Bool }

@@ -14,12 +14,18 @@ import ./timeline { Timeline }
 
 pub type GroupId = Size
 
+// If different tasks made this many requests, it's quickest to try each by itself.
+const few_requests = 16
+
 type Group {
   crowd: CrowdId,
   guards: Frozen<Guards>,
   occasions: Frozen<Occasions>?,
   size: Int,
   members: Members,
+
+  // The group of just its first request.
+  first: GroupId,
   requests: ProofOnly<List<Request>>,
 }
 
@@ -51,6 +57,11 @@ pub type Groups {
 
   // A group is one request, which it describes exactly, or else two earlier groups.
   claim every group in @groups { group.size == group.requests.size and group.size > 0 }
+  claim every group in @groups {
+    group.first < @groups.size
+      and @groups[group.first].size == 1
+      and @groups[group.first].requests[0] == group.requests[0]
+  }
   claim every group in @groups {
     if group.members is :request_by(task) {
       group.size == 1
@@ -101,6 +112,7 @@ pub fn Groups.add(edit self, request: Request) -> GroupId {
     },
     size: 1,
     members: :request_by(request.task),
+    first: @groups.size,
     requests: proof_only([request]),
   })
 
@@ -109,7 +121,7 @@ pub fn Groups.add(edit self, request: Request) -> GroupId {
 
 // Joins groups of one request into a group of them all. Picking is quickest if they're in order of
 // task, since neighbors then ran at about the same time.
-// allow(deep-input): each call halves the list.
+// allow(deep-input): each call about halves the list, or parts one task from the rest.
 pub fn Groups.add_union(edit self, parts: [GroupId]) -> GroupId {
   require parts.size > 0
   decreases parts.size
@@ -119,19 +131,44 @@ pub fn Groups.add_union(edit self, parts: [GroupId]) -> GroupId {
   claim every at, part in parts { @requests(result)[at] == (old self).requests(part)[0] }
 
   if parts.size == 1 { return parts[0] }
-  left = @add_union(parts[..parts.size / 2])
-  right = @add_union(parts[parts.size / 2..])
+  middle = @middle_of(parts)
+  left = @add_union(parts[..middle])
+  right = @add_union(parts[middle..])
   if @group_unions.get((left, right)) is some(known) { return known }
 
   crowd = @roster.join(@groups[left].crowd, @groups[right].crowd)
   guards = common_guards(@groups[left].guards, @groups[right].guards)
   occasions = @joint_occasions(left, right)
   size = @groups[left].size + @groups[right].size
+  first = @groups[left].first
   requests: ProofOnly<List<Request>> = proof_only(@requests(left) + @requests(right))
   @group_unions[(left, right)] = @groups.size
-  @groups.push(Group { crowd, guards, occasions, size, members: :halves(left, right), requests })
+  @groups.push(Group {
+    crowd,
+    guards,
+    occasions,
+    size,
+    members: :halves(left, right),
+    first,
+    requests,
+  })
 
   @groups.size - 1
+}
+
+// The nearest place to the middle that's between two tasks, if there's any. Each task's requests
+// then make one group, and can be dismissed together.
+fn Groups.middle_of(self, parts: [GroupId]) -> Size {
+  proved require parts.size > 1 and every part in parts { part < @count() }
+  claim 0 < result < parts.size
+
+  for margin in reverse 1..=parts.size / 2 {
+    for at in [margin, parts.size - margin] {
+      if @groups[parts[at - 1]].crowd != @groups[parts[at]].crowd { return at }
+    }
+  }
+
+  parts.size / 2
 }
 
 fn Groups.joint_occasions(self, left: GroupId, right: GroupId) -> Frozen<Occasions>? {
@@ -178,8 +215,8 @@ pub fn Groups.pick(self, groups: [GroupId]) -> List<GroupId>? {
   @narrow(groups, last)
 }
 
-// Halves the groups until each is one request. Only the one at `unchecked` may be apart from
-// another.
+// Halves the groups until their first requests could all be waiting. Only the one at `unchecked`
+// may be apart from another.
 fn Groups.narrow(self, groups: [GroupId], unchecked: Size) -> List<GroupId>? {
   proved require unchecked < groups.size and every group in groups { group < @count() }
   proved require @are_checked(groups, unchecked)
@@ -202,8 +239,8 @@ fn Groups.narrow(self, groups: [GroupId], unchecked: Size) -> List<GroupId>? {
       }
     }
 
-    if @is_apart_from_any(choice, changed) { continue }
-    at = @smallest_to_halve(choice) else return choice
+    if @is_apart_from_any(choice, changed) or @lacks_a_partner(choice, changed) { continue }
+    at = @next_to_halve(choice) else return choice.map(group => @groups[group].first)
     (left, right) = @halve(choice, at)
     pending.push((right, at))
     pending.push((left, at))
@@ -236,24 +273,103 @@ fn Groups.halve(self, choice: [GroupId], at: Size) -> (List<GroupId>, List<Group
   (with_left, with_right)
 }
 
-// Taking the smallest settles one group before the next, starting with the one that has least
-// choice.
-fn Groups.smallest_to_halve(self, choice: [GroupId]) -> Size? {
-  proved require every group in choice { group < @count() }
+// One of two groups whose first requests are apart, or none if no two are. Halving any other group
+// would only repeat the same failure for each of its parts.
+fn Groups.next_to_halve(self, choice: [GroupId]) -> Size? {
+  proved require (every group in choice { group < @count() }) and @are_checked(choice, -1)
   claim if result is some(at) {
     at < choice.size and @requests(choice[at]).size > 1
   } else {
-    every group in choice { @requests(group).size == 1 }
+    every at in 0..choice.size { @first_suits_all(choice, at) }
   }
 
-  var smallest: Size? = none
+  // Taking the smallest settles one group before the next, starting with the one that has least
+  // choice.
+  var smallest: (Size, Size)? = none
   for at, group in choice {
+    invariant if smallest is some((best, rival)) {
+      max(best, rival) < choice.size and @requests(choice[best]).size > 1
+    } else {
+      every done in 0..at {
+        @requests(choice[done]).size == 1 or @first_suits_all(choice, done)
+      }
+    }
+
     size = @groups[group].size
-    if size == 1 or smallest is some(best) and @groups[choice[best]].size <= size { continue }
-    smallest = at
+    if size == 1 or smallest is some((best, _)) and @groups[choice[best]].size <= size { continue }
+    if @find_rival(choice, at) is some(rival) { smallest = (at, rival) }
   }
 
-  smallest
+  (at, rival) = try smallest
+  if @groups[choice[at]].size <= few_requests and @only_task(choice[at]) is none { return at }
+  if @is_to_blame(choice[rival], choice[at]) and not @is_to_blame(choice[at], choice[rival]) {
+    rival
+  } else {
+    at
+  }
+}
+
+// Another group whose first request is apart from that of the one at `at`.
+fn Groups.find_rival(self, choice: [GroupId], at: Size) -> Size? {
+  proved require at < choice.size and every group in choice { group < @count() }
+  claim if result is some(rival) { rival < choice.size } else { @first_suits_all(choice, at) }
+
+  first = @groups[choice[at]].first
+  for rival, other in choice {
+    if rival != at and @are_apart(first, @groups[other].first) { return rival }
+  }
+
+  none
+}
+
+// Whether the group can be halved, and its first request would suit no part of the other.
+fn Groups.is_to_blame(self, group: GroupId, other: GroupId) -> Bool {
+  proved require group < @count() and other < @count()
+  claim if result { @requests(group).size > 1 }
+
+  @groups[group].size > 1 and @are_apart(@groups[group].first, other)
+}
+
+// Whether the group at `at` is down to one task, and some other has no request to wait beside it.
+// That might otherwise be found again for each choice from the rest.
+fn Groups.lacks_a_partner(self, choice: [GroupId], at: Size) -> Bool {
+  proved require at < choice.size and every group in choice { group < @count() }
+  claim if result {
+    every chosen: List<Request> { not @can_choose(chosen, choice) }
+  }
+
+  if @only_task(choice[at]) is none { return false }
+  for other_at, other in choice {
+    if other_at != at and @groups[other].size > 1 and not @has_partner(other, [choice[at]]) {
+      return true
+    }
+  }
+
+  false
+}
+
+// Whether the group has a request that's apart from none of the others.
+// allow(deep-input): each call takes one of the group's halves.
+fn Groups.has_partner(self, group: GroupId, others: [GroupId]) -> Bool {
+  decreases group
+  proved require group < @count() and every other in others { other < @count() }
+  claim terminates
+  claim result or every request in @requests(group) {
+    any other in others {
+      every theirs in @requests(other) { not can_wait_together(@timeline(), request, theirs) }
+    }
+  }
+
+  if others.any(other => @are_apart(group, other)) { return false }
+  :halves(left, right) = @groups[group].members else return true
+  @has_partner(left, others) or @has_partner(right, others)
+}
+
+// The task that made all of the group's requests, if just one did.
+fn Groups.only_task(self, group: GroupId) -> TaskId? {
+  proved require group < @count()
+
+  @roster.crowd(@groups[group].crowd).only_task
 }
 
 fn Groups.is_apart_from_any(self, choice: [GroupId], at: Size) -> Bool {
@@ -405,6 +521,18 @@ pub spec fn Groups.is_checked(self, a: GroupId, b: GroupId) -> Bool {
   @requests(a).size != 1
     or @requests(b).size != 1
     or can_wait_together(@timeline(), @requests(a)[0], @requests(b)[0])
+}
+
+// Whether the first request of the group at `at` can wait beside that of each other group.
+spec fn Groups.first_suits_all(self, choice: [GroupId], at: Int) -> Bool {
+  every other_at, other in choice {
+    other_at == at
+      or (choice.get(at) is some(group)
+        and @requests(group).first() is some(ours)
+        and @requests(other).first() is some(theirs)
+        and can_wait_together(@timeline(), ours, theirs)
+        and can_wait_together(@timeline(), theirs, ours))
+  }
 }
 
 spec fn Groups.request_count(self, groups: [GroupId]) -> Int {
