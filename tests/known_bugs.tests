@@ -114,6 +114,23 @@ test "a known suspect doesn't pass a search that's too short to find a new one" 
   expect outlines(recorder.analyze(max_length: 3, known_bugs: [k])) == ["t c>d, u d>e, v e>c"]
 }
 
+test "a search that's too short shows a cycle that needs the longer one, and not the known bug" {
+  longer: List<Text> = [does("r0", "cd", "r0"), does("r1", "de", "r1"), does("r2", "ec", "r2")]
+  verdict = if each(true, false) {
+    trace(old_bug() + longer).analyze(max_length: 2, known_bugs: [k])
+  } else {
+    trace([does("p", "ab", "x"), does("p", "ba", "y")] + longer).analyze(max_length: 2)
+  }
+
+  expect "{verdict}" == """
+    This search can't rule out a longer suspect, of up to 3 tasks.
+    This cycle rules out a lock order:
+      r0 holds c (exclusive, at r0:1) and wants d (exclusive, at r0:2)
+      r1 holds d (exclusive, at r1:1) and wants e (exclusive, at r1:2)
+      r2 holds e (exclusive, at r2:1) and wants c (exclusive, at r2:2)
+    """
+}
+
 // Five accounts form a ring, and each neighboring pair has a transfer each way, by its own task.
 fn large_bank() -> List<Text> {
   ["hi", "ij", "jk", "kl", "lh"].flat_map(pair => [
@@ -138,7 +155,8 @@ test "the length that's needed leaves out the locks whose suspects would all be 
 test "a longer suspect among a known bug's own locks can be new" {
   recorder = trace(large_bank() + [does("audit", "hj", "audit")])
   known_bugs: List<List<Text>> = [["bank:1", "bank:2"], ["audit:1", "audit:2"]]
-  expect recorder.analyze(max_length: 2, known_bugs) is :inconclusive(_)
+  expect recorder.analyze(max_length: 2, known_bugs) is :inconclusive(rest)
+    and rest.example.participants.any(one => one.task == "audit")
   expect outlines(recorder.analyze(max_length: 3, known_bugs))
     == ["from hi i>h, audit h>j, from ij j>i"]
 }
@@ -146,7 +164,8 @@ test "a longer suspect among a known bug's own locks can be new" {
 test "so can one that joins two known bugs" {
   recorder = trace(old_bug() + [does("r", "bc", "z"), does("s", "cb", "z"), does("t", "ca", "x")])
   known_bugs: List<List<Text>> = [k, ["z:1", "z:2"]]
-  expect recorder.analyze(max_length: 2, known_bugs) is :inconclusive(_)
+  expect recorder.analyze(max_length: 2, known_bugs) is :inconclusive(rest)
+    and outline(rest.example) == "p a>b, r b>c, t c>a"
   expect outlines(recorder.analyze(max_length: 3, known_bugs)) == ["p a>b, r b>c, t c>a"]
 }
 
