@@ -1,11 +1,5 @@
 # Notes
 
-## Open questions
-- **What's the verdict if every suspect within `max_length` is known, but a longer one could be new?**
-  It's taken to be `:inconclusive`, and not `Nothing new`, since a build passes on that, and rule 5
-  forbids it. It prints as it always has, so "No suspect was found" there leaves out the known ones.
-  To say more, `Unsearched` would need another field, which would break users' patterns.
-
 ## Rules that must always hold
 1. If different tasks could enter a cycle together, and it's within my chosen length, I'm told of
    it, once, with the sites where its locks were taken. If my locks prefer writers, that includes a
@@ -32,6 +26,8 @@
 ## Other rules
 - No order agrees with a cycle, even one that's dismissed or too long to search. If there's no
   suspect either, the verdict is `:all_dismissed` or `:inconclusive`, and shows one such cycle.
+- `:inconclusive` says only that the search can't rule out a longer suspect, and not whether it found
+  known ones. Its cycle is among locks that still need a search of the length that it asks for.
 - The order of `finish` and `begin` in the trace decides whether tasks ran one after the other, even
   if it's luck, or differs between runs. A task with no `begin` counts as running from the start of
   its run, and one with no `finish` until the end.
@@ -103,7 +99,8 @@
   difference, nor do tasks, locks, modes, or the sites of other locks that were held.
 - If there are new suspects within `max_length`, the verdict lists and counts only those.
 - If there are only known ones, and no longer suspect could be new, the verdict is `:nothing_new`, with
-  the number of known suspects within `max_length`. If a longer one could be new, it's `:inconclusive`.
+  the number of known suspects within `max_length`. If a longer one could be new, it's `:inconclusive`,
+  since a build passes on `:nothing_new`.
 - Longer suspects needn't be searched for among locks that lie on cycles together, if one known bug has
   the sites of all the nestings and queued writers that could still deadlock there.
 - A known bug that's empty, or that covers no suspect within `max_length`, changes nothing.

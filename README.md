@@ -96,7 +96,7 @@ exactly, and tasks, locks and modes make no difference. So give each bug its own
 them all would also hide a deadlock between two bugs' code.
 
 **Don't pass on `:inconclusive`.** You get it if all the suspects that were found are known, but a
-longer one could be new. Its "No suspect was found" leaves out the known ones. Search again, up to
+longer one could be new. Its cycle is among the locks that are still in doubt. Search again, up to
 `rest.length_needed`. No longer search is needed among locks whose cycles are all at one known bug's
 sites, once a suspect of that bug has been found. So an unordered transfer among 100 accounts can pass
 at a length of 3.

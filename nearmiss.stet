@@ -10,14 +10,13 @@ part src/terms, src/proofs/queued_writers, src/proofs/starts_and_joins, src/proo
 import ./src/deadlocks { is_deadlock, is_known, is_simple, was_made }
 import ./src/handoffs { Handoff, Point }
 import ./src/holdings { Holdings }
-import ./src/known_bugs { KnownBugs, longer_search_needs_no_more }
-import ./src/links { Links }
+import ./src/known_bugs { KnownBugs }
 import ./src/lock_graph { LockGraph, comes_before }
 import ./src/locks { Hold, LockId, Request, SiteId, Step, TaskId }
 import ./src/makings { Making }
 import ./src/names { Names }
 import ./src/report
-import ./src/search
+import ./src/survey { Survey }
 import ./src/timeline { RunId, Timeline }
 
 // `:shared` or `:exclusive`.
@@ -341,11 +340,7 @@ pub fn Recorder.analyze(self, max_length: CycleLength, known_bugs: [List<Text>] 
   // With no known bugs, the length that's needed doesn't depend on `max_length`.
   claim if result is :inconclusive(rest) and known_bugs.is_empty() {
     rest.length_needed
-      == Links.of(
-        @requests(),
-        @timeline,
-        LockGraph.of(@locks.count(), @requests()).components(),
-      ).length_bound
+      == @survey(LockGraph.of(@locks.count(), @requests())).refined().length_bound()
   }
 
   claim if result is :all_dismissed(example) { @shows_a_conflict(example) }
@@ -395,14 +390,6 @@ pub proof fn length_needed_settles_it(
       later is not :inconclusive(_)
     }
   }
-
-  if first <= second
-      and LockGraph.of(recorder.locks.count(), recorder.requests()) returns nestings
-      and nestings.components() returns components
-      and Links.of(recorder.requests(), recorder.timeline, components) returns links
-      and KnownBugs.of(recorder.number_sites(known_bugs)) returns known {
-    longer_search_needs_no_more(known, links, components, first, second)
-  }
 }
 
 fn Recorder.requests(self) -> read Set<Request> { @timeline.makings.requests }
@@ -422,22 +409,24 @@ fn Recorder.judge_cycles(
   }
 
   // The verdict is settled by what the search finds, which doesn't depend on the bugs.
-  spec links = Links.of(@requests(), @timeline, nestings.components())
-  spec all = search.find_suspects(links, min(max_length, links.length_bound))
+  spec surveyed = @survey(nestings).suited_to(max_length)
+  spec all = surveyed.find_suspects(max_length)
   spec sifted = KnownBugs.of(bugs).set_aside(all)
-  spec needed = KnownBugs.of(bugs).length_bound(links, nestings.components(), sifted.1)
+  spec left = surveyed.find_doubt(max_length, KnownBugs.of(bugs).select(sifted.1))
   claim match result {
     :suspects(cycles) => sifted.0.size > 0 and @shows_each(cycles, sifted.0)
-    :inconclusive(rest) =>
-      sifted.0.size == 0 and max_length < needed and rest.length_needed == needed
-    :nothing_new(count) => sifted.0.size == 0 and max_length >= needed and count == all.size
-    :all_dismissed(_) => all.size == 0 and max_length >= needed
+    :inconclusive(rest) => sifted.0.size == 0
+      and left is some(doubt)
+      and rest.length_needed == doubt.length_bound
+      and @shows(rest.example, doubt.example)
+    :nothing_new(count) => sifted.0.size == 0 and left is none and count == all.size
+    :all_dismissed(cycle) => all.size == 0 and left is none and cycle == example
     :order(_) => false
   }
 
-  claim if result is :all_dismissed(cycle) { cycle == example }
   claim if result is :inconclusive(rest) {
-    rest.example == example and (rest.length_needed == links.length_bound or not bugs.is_empty())
+    @shows_a_conflict(rest.example)
+      and (rest.length_needed == @survey(nestings).refined().length_bound() or not bugs.is_empty())
   }
 
   claim if result is :all_dismissed(_) {
@@ -462,9 +451,8 @@ fn Recorder.judge_cycles(
 
   claim if result is :suspects(cycles) { @are_suspects(cycles, max_length) }
 
-  components = nestings.components()
-  cyclic = Links.of(@requests(), @timeline, components)
-  suspects = search.find_suspects(cyclic, min(max_length, cyclic.length_bound))
+  survey = @survey(nestings).suited_to(max_length)
+  suspects = survey.find_suspects(max_length)
   found_count = suspects.size
   known = KnownBugs.of(bugs)
   spec found = suspects
@@ -501,9 +489,19 @@ fn Recorder.judge_cycles(
     return :suspects(cycles)
   }
 
-  length_needed = known.length_bound(cyclic, components, seen)
-  if max_length < length_needed { return :inconclusive(Unsearched { example, length_needed }) }
+  // Only the bugs that were seen count, since one that covers no suspect has to change nothing.
+  if survey.find_doubt(max_length, known.select(seen)) is some(doubt) {
+    return :inconclusive(Unsearched {
+      example: @name_cycle(doubt.example),
+      length_needed: doubt.length_bound,
+    })
+  }
+
   if found_count > 0 { :nothing_new(found_count) } else { :all_dismissed(example) }
+}
+
+fn Recorder.survey(self, nestings: LockGraph) -> Survey {
+  Survey.of(@requests(), @timeline, nestings.components())
 }
 
 // A site that was never recorded gets a number that no acquisition has.

@@ -154,6 +154,15 @@ pub spec fn is_simple(cycle: [Step]) -> Bool {
   cycle.size == 2 or cycle.all_distinct(step => (step.link.wanted.lock, step.link.is_queued()))
 }
 
+// Whether it leads from lock to lock, and passes through each once. Any other simple deadlock has
+// just two steps, at one lock.
+pub spec fn is_ring(cycle: [Step]) -> Bool {
+  opaque
+  closes(cycle) and cycle.all_distinct(step => step.link.stop()) and every step in cycle {
+    step.link.is_queued() or step.link.held.lock != step.link.wanted.lock
+  }
+}
+
 // A simple cycle is settled by its links, wherever it starts and whichever tasks make them.
 pub spec fn have_same_links(a: [Step], b: [Step]) -> Bool {
   a.size == b.size and has_links_of(a, b) and has_links_of(b, a)

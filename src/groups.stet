@@ -456,14 +456,14 @@ fn Groups.are_kept_apart(self, first: GroupId, second: GroupId) -> Bool {
     and ours.is_apart_from(theirs, schedule)
 }
 
-// The link, as made by a group's only request.
+// The link, as made by a group's first request.
 pub fn Groups.step(self, group: GroupId, link: Link) -> Step {
-  proved require @requests(group).size == 1
+  proved require group < @count()
   claim result.link == link
     and result.request == @requests(group)[0]
     and result.task == result.request.task
 
-  :request_by(task) = @groups[group].members else never
+  :request_by(task) = @groups[@groups[group].first].members else never
   Step { task, link, request: proof_only(@requests(group)[0]) }
 }
 

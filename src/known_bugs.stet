@@ -3,9 +3,7 @@
 part proofs/known_bugs
 
 import ./deadlocks { is_covered_by, is_known }
-import ./links { Links }
 import ./locks { SiteId, Step }
-import ./search { find_suspects, is_suspect, is_wanted }
 
 // A known bug's position in the user's list.
 pub type BugId = Size
@@ -65,8 +63,8 @@ pub fn KnownBugs.set_aside(
       seen.has(bug) == any done in site_sets[..at] { @has_all(bug, done) }
     }
 
-    invariant every done in covered { @cover(done) }
-    invariant every done in site_sets[..at] { covered.has(done) or not @cover(done) }
+    invariant every done in covered { @are_in_one(done) }
+    invariant every done in site_sets[..at] { covered.has(done) or not @are_in_one(done) }
 
     covering = @having(sites)
     if not covering.is_empty() { covered.add(sites) }
@@ -88,44 +86,25 @@ pub fn KnownBugs.set_aside(
   (suspects, seen)
 }
 
-// No new suspect is longer than this. A component has none if one bug has all of its sites. Only
-// the bugs that were `seen` count, since one that covers no suspect has to change nothing.
-pub fn KnownBugs.length_bound(self, links: Links, components: [u32], seen: Set<BugId>) -> Size {
-  proved require links.outgoing.size == components.size
-    and every component in components { component < links.length_bounds.size }
-  claim result <= links.length_bound and (result == links.length_bound or not seen.is_empty())
-  claim every cycle: List<Step> {
-    if links.has_room_for(cycle, components) { cycle.size <= result or is_known(cycle, @bugs) }
-  }
+// The sites of each of these bugs.
+pub fn KnownBugs.select(self, chosen: Set<BugId>) -> List<List<SiteId>> {
+  proved require every bug in chosen { bug < @bugs.size }
 
-  claim every length: Int {
-    (result <= length) == @is_enough(length, links, bounds_by_sites(links, components), seen)
-  }
+  chosen.map(bug => @bugs[bug])
+}
 
-  if seen.is_empty() { return links.length_bound }
+// Whether a single bug has all of these sites.
+pub fn KnownBugs.cover(self, sites: [SiteId]) -> Bool {
+  claim result == @are_in_one(sites)
 
-  var bound: Size = 0
-  bounds = bounds_by_sites(links, components)
-  for sites, longest in bounds {
-    invariant bound <= links.length_bound
-    invariant every done, its_longest in bounds {
-      _rest.has(done) or its_longest <= bound or @are_settled(done, seen)
-    }
-
-    invariant bound == 0
-      or any done, its_longest in bounds { its_longest == bound and not @are_settled(done, seen) }
-
-    if not @having(sites).any(bug => seen.has(bug)) { bound = max(bound, longest) }
-  }
-
-  bound
+  if sites.is_empty() { not @bugs.is_empty() } else { not @having(sites).is_empty() }
 }
 
 // The bugs that have all of these sites.
 fn KnownBugs.having(self, sites: [SiteId]) -> List<BugId> {
   proved require sites.size > 0
   claim every bug: BugId { result.has(bug) == @has_all(bug, sites) }
-  claim result.is_empty() == not @cover(sites)
+  claim result.is_empty() == not @are_in_one(sites)
 
   var bugs_by_site = List<read Set<BugId>>()
   for at, site in sites {
@@ -140,7 +119,7 @@ fn KnownBugs.having(self, sites: [SiteId]) -> List<BugId> {
   fewest.keys().filter(bug => bugs_by_site.all(bugs => bugs.has(bug)))
 }
 
-fn sites_of(cycle: [Step]) -> List<SiteId> {
+pub fn sites_of(cycle: [Step]) -> List<SiteId> {
   claim are_sites_of(result, cycle)
 
   var sites = List<SiteId>()
@@ -153,71 +132,4 @@ fn sites_of(cycle: [Step]) -> List<SiteId> {
   sites.sort()
   sites.dedup()
   sites
-}
-
-// The sites of each component's links, and how long a suspect among those sites could be.
-fn bounds_by_sites(links: Links, components: [u32]) -> Map<List<SiteId>, Size> {
-  proved require links.outgoing.size == components.size
-    and every component in components { component < links.length_bounds.size }
-  claim every sites, longest in result { sites.size > 0 and longest <= links.length_bound }
-  claim every cycle: List<Step> {
-    if links.has_room_for(cycle, components) {
-      any sites, longest in result { is_covered_by(cycle, sites) and cycle.size <= longest }
-    }
-  }
-
-  var by_component = Map<u32, Set<SiteId>>()
-  for id in 0..links.count() {
-    invariant every component, sites in by_component {
-      component < links.length_bounds.size and sites.size > 0
-    }
-
-    invariant every done in 0..id {
-      link = links.link(done)
-      by_component.get(components[link.held.lock]) is some(sites)
-        and sites.has(link.held.site)
-        and sites.has(link.wanted.site)
-    }
-
-    link = links.link(id)
-    edit sites = by_component.get_or_insert(components[link.held.lock], Set())
-    sites.add(link.held.site)
-    sites.add(link.wanted.site)
-  }
-
-  var bounds = Map<List<SiteId>, Size>()
-  for component, sites in by_component {
-    invariant every listed, longest in bounds { listed.size > 0 and longest <= links.length_bound }
-    invariant every done, its_sites in by_component {
-      _rest.has(done) or any listed, longest in bounds {
-        longest >= links.length_bounds[done] and every site in its_sites { listed.has(site) }
-      }
-    }
-
-    edit bound = bounds.get_or_insert(sites.keys().sorted(), 0)
-    bound = max(bound, links.length_bounds[component])
-  }
-
-  prove every cycle: List<Step> {
-    if links.has_room_for(cycle, components) {
-      any sites, longest in bounds { is_covered_by(cycle, sites) and cycle.size <= longest }
-    }
-  } by {
-    component = components[cycle[0].link.held.lock]
-    prove every step in cycle {
-      by_component.get(component) is some(sites)
-        and sites.has(step.link.held.site)
-        and sites.has(step.link.wanted.site)
-    } by {
-      prove links.has(step) and components[step.link.held.lock] == component
-    }
-
-    prove by_component.has(component)
-    prove any listed, longest in bounds {
-      longest >= links.length_bounds[component]
-        and every site in by_component[component] { listed.has(site) }
-    }
-  }
-
-  bounds
 }

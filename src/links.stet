@@ -29,9 +29,8 @@ pub type Links {
   // The links in which each lock is held shared, which are all that a queued writer can wait for.
   pub readonly reading: List<List<LinkId>>,
 
-  // No suspect is longer than this, or than the bound of its own component.
-  pub readonly length_bound: Size,
-  pub readonly length_bounds: List<Size>,
+  // No deadlock has more tasks than this, for its component.
+  pub readonly task_counts: List<Size>,
 
   pub readonly requests: ProofOnly<Set<Request>>,
 }
@@ -42,7 +41,6 @@ pub type Links {
     }
   }
   claim @incoming.size == @outgoing.size and @reading.size == @outgoing.size
-  claim every bound in @length_bounds { bound <= @length_bound }
   claim every entry in @entries {
     max(entry.link.held.lock, entry.link.wanted.lock) < @outgoing.size and entry.link.is_valid()
   }
@@ -75,27 +73,17 @@ pub fn Links.of(requests: Set<Request>, timeline: Timeline, components: [u32]) -
   proved require never_descends(requests, components)
     and every component in components { component < components.size }
   claim identical(result.requests, requests) and identical(result.timeline(), timeline)
-  claim result.outgoing.size == components.size and result.length_bounds.size == components.size
+  claim result.outgoing.size == components.size and result.task_counts.size == components.size
 
   // Nothing that a deadlock needs is left out.
   claim every cycle: List<Step> {
-    if is_deadlock(cycle, requests, timeline) {
-      (every step in cycle { result.has(step) })
-        and (cycle.size <= result.length_bound or not is_simple(cycle))
-    }
-  }
-
-  claim every cycle: List<Step> {
-    if is_deadlock(cycle, requests, timeline) and is_simple(cycle) {
-      result.has_room_for(cycle, components)
-    }
+    if is_deadlock(cycle, requests, timeline) { result.has_room_for(cycle, components) }
   }
 
   schedule = Schedule.of(timeline)
   candidates = find_candidates(requests, components, timeline, schedule)
-  bounds = length_bounds(candidates, components)
-  bound = bounds.max() else 0
-  spec kept_bounds = bounds
+  task_counts = count_tasks(candidates, components)
+  spec kept_counts = task_counts
   tasks = Set.of(candidates.map(request => request.task).sorted())
   var groups = Groups.new(Roster.of(tasks, timeline), schedule)
   sightings = find_sightings(candidates, components, edit groups)
@@ -106,8 +94,7 @@ pub fn Links.of(requests: Set<Request>, timeline: Timeline, components: [u32]) -
     outgoing: List.filled(components.size, []),
     incoming: List.filled(components.size, []),
     reading: List.filled(components.size, []),
-    length_bound: bound,
-    length_bounds: bounds,
+    task_counts,
     requests: proof_only(requests),
   }
 
@@ -115,7 +102,7 @@ pub fn Links.of(requests: Set<Request>, timeline: Timeline, components: [u32]) -
     invariant links.groups.extends(singles)
       and links.outgoing.size == components.size
       and identical(links.requests, requests)
-    invariant links.length_bound == bound and links.length_bounds == kept_bounds
+    invariant links.task_counts == kept_counts
     invariant every done, its_sightings in sightings {
       _rest.has(done)
         or every (_, part) in its_sightings { links.lists(done, singles.requests(part)[0]) }
@@ -298,8 +285,7 @@ fn Links.add(edit self, link: Link, parts: [GroupId]) {
   claim @groups.extends(old @groups)
     and @outgoing.size == old @outgoing.size
     and identical(@requests, old @requests)
-    and @length_bound == old @length_bound
-    and @length_bounds == old @length_bounds
+    and @task_counts == old @task_counts
 
   claim every part in parts { @lists(link, (old @groups).requests(part)[0]) }
   claim every other: Link, request: Request {
@@ -517,69 +503,35 @@ fn is_guarded_by(request: Request, common: Guards) -> Bool {
   Guards.of(request.held).exclude(common)
 }
 
-// A suspect stays in one component, and each of its links needs a task of its own. Each needs a
-// stop of its own too, except that two upgrades make do with one. A lock is one stop, or two if a
-// writer may be queued for it.
-fn length_bounds(requests: [read Request], components: [u32]) -> List<Size> {
+fn count_tasks(requests: [read Request], components: [u32]) -> List<Size> {
   proved require every request in requests { request.wanted.lock < components.size }
   proved require every component in components { component < components.size }
   claim result.size == components.size
   claim every cycle: List<Step> {
-    if are_candidates(cycle, requests, components) and is_simple(cycle) {
+    if are_candidates(cycle, requests, components) {
       cycle.size <= result[components[cycle[0].link.held.lock]]
     }
   }
 
-  var has_queue = List.filled(components.size, false)
-  for at, request in requests {
-    invariant has_queue.size == components.size
-    invariant every done in requests[..at] { not done.is_queued or has_queue[done.wanted.lock] }
-
-    if request.is_queued { has_queue[request.wanted.lock] = true }
-  }
-
-  var stop_counts = List.filled(components.size, 0)
-  for at, component in components {
-    invariant stop_counts.size == components.size
-    invariant every label, count in stop_counts {
-      count == stops_in(label, components, has_queue, at).size
-    }
-
-    stop_counts[component] += if has_queue[at] { 2 } else { 1 }
-  }
-
   tasks = tasks_by_component(requests, components)
-  var bounds = List.filled(components.size, Size(0))
+  var counts = List.filled(components.size, Size(0))
   for component, its_tasks in tasks {
-    invariant bounds.size == components.size
-    invariant every done, done_tasks in tasks {
-      _rest.has(done) or bounds[done] == min(done_tasks.size, max(stop_counts[done], 2))
-    }
+    invariant counts.size == components.size
+    invariant every done, done_tasks in tasks { _rest.has(done) or counts[done] == done_tasks.size }
 
-    bounds[component] = min(its_tasks.size, max(stop_counts[component], 2))
+    counts[component] = its_tasks.size
   }
 
   prove every cycle: List<Step> {
-    if are_candidates(cycle, requests, components) and is_simple(cycle) {
-      cycle.size <= bounds[components[cycle[0].link.held.lock]]
+    if are_candidates(cycle, requests, components) {
+      cycle.size <= counts[components[cycle[0].link.held.lock]]
     }
   } by {
     component = components[cycle[0].link.held.lock]
     pigeonhole(cycle, step => step.request.task, tasks[component].keys())
-    if cycle.size != 2 {
-      prove every step in cycle {
-        not step.link.is_queued() or has_queue[step.link.wanted.lock]
-      }
-
-      pigeonhole(
-        cycle,
-        step => (Int(step.link.wanted.lock), step.link.is_queued()),
-        stops_in(component, components, has_queue, components.size),
-      )
-    }
   }
 
-  bounds
+  counts
 }
 
 pub fn Links.count(self) -> Size { @entries.size }
@@ -588,6 +540,14 @@ pub fn Links.link(self, id: LinkId) -> Link {
   proved require id < @count()
 
   @entries[id].link
+}
+
+// The link, as made by the first of its tasks.
+pub fn Links.first_step(self, id: LinkId) -> Step {
+  proved require id < @count()
+  claim result.link == @link(id) and is_recorded(result, @requests)
+
+  @groups.step(@entries[id].group, @link(id))
 }
 
 // Gives each link of a path a task, so that all of them could be waiting at once, if that can be
@@ -637,13 +597,13 @@ pub spec fn Links.has(self, step: Step) -> Bool {
   any id in 0..@count() { @stands_for(id, step) }
 }
 
-// Whether the cycle is made of one component's links, and is within that component's bound.
+// Whether the cycle is made of one component's links, and that component has enough tasks.
 pub spec fn Links.has_room_for(self, cycle: [Step], components: [u32]) -> Bool {
   cycle.size > 0
     and stays_in_one_component(cycle, components)
     and (every step in cycle { @has(step) })
-    and @length_bounds.get(components[cycle[0].link.held.lock]) is some(bound)
-    and cycle.size <= bound
+    and @task_counts.get(components[cycle[0].link.held.lock]) is some(count)
+    and cycle.size <= count
 }
 
 // Whether the step is that link, as made by one of the requests in its group.

@@ -36,6 +36,9 @@ pub fn Link.is_queued(self) -> Bool { @held == @wanted and @wanted.mode is :excl
 // once may stop there twice: for a reader, and for the writer that the reader waits behind.
 pub fn Link.stop(self) -> (LockId, Bool) { (@wanted.lock, @is_queued()) }
 
+// The lock that it holds, and the one that it wants.
+pub fn Link.locks(self) -> (LockId, LockId) { (@held.lock, @wanted.lock) }
+
 // Whether it wants exclusively the lock that it holds shared.
 pub fn Link.is_upgrade(self) -> Bool {
   @held.lock == @wanted.lock and @held.mode is :shared and @wanted.mode is :exclusive
@@ -80,3 +83,5 @@ pub spec fn Link.is_valid(self) -> Bool {
 pub spec fn Request.makes(self, link: Link) -> Bool {
   @wanted == link.wanted and @is_queued == link.is_queued() and (@is_queued or @held.has(link.held))
 }
+
+pub spec fn Link.shows(self, site: SiteId) -> Bool { site == @held.site or site == @wanted.site }

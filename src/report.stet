@@ -31,7 +31,8 @@ pub type Verdict =
   // No suspect of any length is new, and this many within the chosen length are known.
   | nothing_new(Int)
 
-// `example` rules out an order. A search up to `length_needed` would leave nothing new out.
+// A search up to `length_needed` would leave nothing new out. `example` rules out an order, and is
+// among locks that need so long a search.
 pub data Unsearched { example: Cycle, length_needed: Int }
 
 pub Verdict is Shown {
@@ -46,7 +47,7 @@ pub Verdict is Shown {
       :all_dismissed(example) =>
         "Every cycle was dismissed, but this one rules out a lock order:\n{example}"
       :inconclusive(unsearched) => """
-        No suspect was found, but there may be a longer one, of up to {unsearched.length_needed} tasks.
+        This search can't rule out a longer suspect, of up to {unsearched.length_needed} tasks.
         This cycle rules out a lock order:
         {unsearched.example}
         """

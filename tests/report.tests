@@ -25,7 +25,7 @@ test "a verdict with neither suspects nor an order says why" {
       t holds a (shared, at 1) and wants a (exclusive, at 2)
     """
   expect shown(["t: ( +a@1 +b@2 )", "u: ( +b@3 +c@4 )", "v: ( +c@5 +a@6 )"]) == """
-    No suspect was found, but there may be a longer one, of up to 3 tasks.
+    This search can't rule out a longer suspect, of up to 3 tasks.
     This cycle rules out a lock order:
       t holds a (exclusive, at 1) and wants b (exclusive, at 2)
       u holds b (exclusive, at 3) and wants c (exclusive, at 4)

@@ -97,21 +97,6 @@ proof fn sighted_step_is_kept(
   prove links.lists(step.link, step.request)
 }
 
-// The stops of a component, at the locks that are numbered below `end`.
-spec fn stops_in(component: Int, components: [u32], has_queue: [Bool], end: Int) -> [(Int, Bool)] {
-  require 0 <= end <= components.size and has_queue.size == components.size
-  claim result.size <= 2 * end and every lock in 0..end {
-    if components[lock] == component {
-      result.has((lock, false)) and (not has_queue[lock] or result.has((lock, true)))
-    }
-  }
-
-  if end == 0 { return [] }
-  earlier = stops_in(component, components, has_queue, end - 1)
-  if components[end - 1] != component { return earlier }
-  earlier + [(end - 1, false)] + if has_queue[end - 1] { [(end - 1, true)] } else { [] }
-}
-
 spec fn is_lone_in_component(
   request: Request,
   requests: [read Request],

@@ -32,9 +32,9 @@ pub proof fn only_known_suspects_are_set_aside(
   if recorder.analyze(max_length) returns plain
       and recorder.analyze(max_length, known_bugs) returns verdict
       and LockGraph.of(recorder.locks.count(), recorder.requests()) returns nestings
-      and nestings.components() returns components
-      and Links.of(recorder.requests(), recorder.timeline, components) returns links
-      and search.find_suspects(links, min(max_length, links.length_bound)) returns found {
+      and recorder.survey(nestings) returns coarse
+      and coarse.suited_to(max_length) returns survey
+      and survey.find_suspects(max_length) returns found {
     no_bugs = recorder.number_sites([])
     bugs = recorder.number_sites(known_bugs)
     new = found.filter(steps => not is_known(steps, bugs))

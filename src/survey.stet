@@ -1,0 +1,101 @@
+// Where suspects could lie, and how long they could be, which tells whether a search was enough.
+
+import ./blocks { Block, by_component, has_room }
+import ./deadlocks { is_known, is_ring, never_descends, rules_out_an_order }
+import ./known_bugs { KnownBugs, sites_of }
+import ./links { LinkId, Links }
+import ./locks { Request, SiteId, Step }
+import ./search { is_suspect }
+import ./timeline { Timeline }
+
+// No search is shorter than this.
+const shortest_search = 2
+
+// How many cycles are tried, for one that isn't known. Each takes a pass over its block.
+const most_examples = 8
+
+pub type Survey { pub readonly links: Links, blocks: List<Block>, is_refined: Bool }
+  claim every block in @blocks { block.is_in(@links) }
+
+// A cycle among links that may have a new suspect, and how long that suspect could be.
+pub data Doubt { example: List<Step>, length_bound: Size }
+
+pub fn Survey.of(requests: Set<Request>, timeline: Timeline, components: [u32]) -> Survey {
+  links = Links.of(requests, timeline, components)
+  Survey { blocks: by_component(links, components), links, is_refined: false }
+}
+
+// A search for pairs is quicker than refining, which may then not be needed at all.
+pub fn Survey.suited_to(take self, max_length: Int) -> Survey {
+  if max_length > shortest_search { @refined() } else { self }
+}
+
+// The same survey, with its blocks as small as they can be made.
+pub fn Survey.refined(take self) -> Survey {
+  if @is_refined { return self }
+  Survey { links, blocks, .. } = take self
+  var done = List<Block>()
+  for block in take blocks {
+    if block.length_bound <= shortest_search {
+      done.push(block)
+    } else {
+      done.append(block.split(links))
+    }
+  }
+
+  Survey { links, blocks: done, is_refined: true }
+}
+
+// No suspect is longer than this.
+pub fn Survey.length_bound(self) -> Size {
+  max(@blocks.map(block => block.length_bound).max() else 0, shortest_search)
+}
+
+// Every suspect with at most `max_length` links, shortest first.
+pub fn Survey.find_suspects(self, max_length: Int) -> List<List<Step>> {
+  proved require max_length >= shortest_search
+
+  search.find_suspects(@links, min(max_length, @length_bound()))
+}
+
+// The longest search that's still needed after one of `max_length`, if these bugs are known.
+pub fn Survey.find_doubt(take self, max_length: Int, take bugs: List<List<SiteId>>) -> Doubt? {
+  known = KnownBugs.of(bugs)
+  _ = try @longest_unsettled(max_length, known)
+  fine = @refined()
+  block = try fine.longest_unsettled(max_length, known)
+  Doubt { example: find_example(block, fine.links, known), length_bound: block.length_bound }
+}
+
+// A block is settled if the search was long enough for it, or one bug has all of its sites.
+fn Survey.longest_unsettled(self, max_length: Int, known: KnownBugs) -> read Block? {
+  from self
+
+  // Countless blocks may have the same sites.
+  var longest: read Block? = none, covered = Set<List<SiteId>>()
+  for block in @blocks {
+    if block.length_bound <= (longest?.length_bound else max_length) { continue }
+    sites = block.sites(@links)
+    if covered.has(sites) or known.cover(sites) { covered.add(sites) } else { longest = block }
+  }
+
+  longest
+}
+
+// A cycle that's likely to be why the block isn't settled. The first links to be tried are at sites
+// that no bug has, and that the fewest others share.
+fn find_example(block: Block, links: Links, known: KnownBugs) -> List<Step> {
+  proved require block.is_in(links)
+  claim rules_out_an_order(result, links.requests)
+
+  holders = block.ids.filter(id => not links.link(id).is_queued())
+  by_sites = holders.group_by(id => [links.link(id).held.site, links.link(id).wanted.site])
+  ranked = by_sites.map((sites, ids) => (known.cover(sites), ids.size, ids[0])).sorted()
+  for (_, _, id) in ranked.first_items(most_examples) {
+    cycle = block.cycle_through(id, links)
+    if not known.cover(sites_of(cycle)) { return cycle }
+  }
+
+  (_, _, first) = ranked.first() else panic("a block has a cycle")
+  block.cycle_through(first, links)
+}
