@@ -5,6 +5,7 @@ import ./large_traces { check, names, nest_at, timed }
 
 fn main() {
   timed("one bug among 100 accounts", one_bug)
+  timed("that bug, beside other cycles that share one account", cycles_that_share_an_account)
   timed("a copy of that bug for each of its 328,350 suspects", a_copy_for_each_suspect)
   timed("200,000 bugs, each with a writer's site of its own", a_bug_for_each_writer)
   timed("50,000 rings with the same bug, listed once for each", many_rings)
@@ -33,6 +34,31 @@ fn one_bug() {
 
   nest_at(edit recorder, "audit", "account 0", "account 1", "audit")
   check(recorder.analyze(max_length: 3, known_bugs) is :suspects(new) and new.size == 1 + 98)
+}
+
+fn cycles_that_share_an_account() {
+  known_bugs: List<List<Text>> = [["bank:1", "bank:2"], ["save:1", "save:2", "load:1", "load:2"]]
+  var two_bugs = bank()
+  nest_at(edit two_bugs, "save", "account 0", "disk", "save")
+  nest_at(edit two_bugs, "load", "disk", "account 0", "load")
+  check(two_bugs.analyze(max_length: 3, known_bugs) == :nothing_new(bank_suspect_count + 1))
+
+  // These link the two bugs at a second account, and make a new suspect of four tasks.
+  nest_at(edit two_bugs, "u", "disk", "log", "u")
+  nest_at(edit two_bugs, "v", "log", "account 1", "v")
+  check(
+    two_bugs.analyze(max_length: 3, known_bugs) is :inconclusive(rest)
+      and rest.example.participants.any(one => one.task == "v")
+  )
+
+  var upgraded = bank(), one_teller = bank()
+  upgraded.acquire("new", "account 0", "upgrade:1", :shared)
+  upgraded.acquire("new", "account 0", "upgrade:2")
+  nest_at(edit one_teller, "teller 0", "account 0", "disk", "save")
+  nest_at(edit one_teller, "teller 0", "disk", "account 0", "load")
+  for recorder in [upgraded, one_teller] {
+    check(recorder.analyze(max_length: 3, known_bugs[..1]) == :nothing_new(bank_suspect_count))
+  }
 }
 
 // The list that a user would get by setting aside each suspect of an earlier analysis.
