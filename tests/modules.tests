@@ -25,10 +25,10 @@ fn random_module(edit rng: Rng, name: Str) -> Module {
   Module { name, lines, known_bugs: if rng.chance(0.7) { [["{name}.usual"]] } else { [] } }
 }
 
-fn judged(modules: [Module], max_length: Int) -> Verdict {
+fn judged(modules: [Module], max_length: Int, prefers_writers: Bool = false) -> Verdict {
   lines = modules.flat_map(module => module.lines)
   known_bugs = modules.flat_map(module => module.known_bugs)
-  recorded(lines.map(line => line[..])).analyze(max_length, known_bugs)
+  recorded(lines.map(line => line[..]), prefers_writers).analyze(max_length, known_bugs)
 }
 
 test "a search that's too short shows a module that needs just the length that it asks for" {
@@ -50,4 +50,39 @@ test "a search that's too short shows a module that needs just the length that i
   }
 
   expect short_count > 50
+}
+
+fn passes(verdict: Verdict) -> Bool { verdict is :order(_) | :all_dismissed(_) | :nothing_new(_) }
+
+// The module, with that lock in place of its first.
+fn Module.attached_to(self, lock: Str) -> Module {
+  Module { ..self, lines: @lines.map(line => line.replace("{@name}.l0", lock)) }
+}
+
+fn Module.reads(self, lock: Str) -> Bool { @lines.any(line => line.contains("{lock}/s")) }
+
+test "modules that meet at single locks pass together if each passes alone" {
+  set_time_limit(120s)
+  prefers_writers = each(false, true)
+  var rng = random.new(2), pass_count = 0
+  for _ in 0..1000 {
+    max_length = rng.between(2, 3)
+    joints = ["a.l0", ["a.l0", "a.l1", "b.l1"][rng.below(3)]]
+    modules = [
+      random_module(edit rng, "a"),
+      random_module(edit rng, "b").attached_to(joints[0]),
+      random_module(edit rng, "c").attached_to(joints[1]),
+    ]
+
+    // One module's writer could hold up another's reader, and that would link them.
+    if prefers_writers and modules.any(module => joints.any(lock => module.reads(lock))) {
+      continue
+    }
+
+    if not modules.all(module => passes(judged([module], max_length, prefers_writers))) { continue }
+    pass_count += 1
+    expect passes(judged(modules, max_length, prefers_writers))
+  }
+
+  expect pass_count > 100
 }
