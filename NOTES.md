@@ -48,6 +48,9 @@
 - Cycles with the same locks, modes and sites are one suspect, shown with one choice of tasks.
   Suspects come shortest first, and longer ones than `max_length` may exist beside them.
 - A suspect passes through each lock once, apart from two upgrades of one lock.
+- Where two sets of cycles meet at just one lock, and nothing else links them, the analysis passes if
+  each would pass alone. They're linked if both upgrade that lock, or if a writer in one could be
+  queued ahead of a reader in the other.
 - The order also lists locks that were never nested, or only tried for.
 - A task may finish, and a run may end, with locks still held. They stay held until the next run.
 - A task's name can't be used again in the same run after it has finished.
@@ -102,5 +105,5 @@
   the number of known suspects within `max_length`. If a longer one could be new, it's `:inconclusive`,
   since a build passes on `:nothing_new`.
 - Longer suspects needn't be searched for among locks that lie on cycles together, if one known bug has
-  the sites of all the nestings and queued writers that could still deadlock there.
+  the sites of all the nestings and queued writers that could still be in a longer one there.
 - A known bug that's empty, or that covers no suspect within `max_length`, changes nothing.

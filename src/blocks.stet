@@ -1,8 +1,9 @@
 // Sets of links that can be judged apart, since no ring draws on two of them.
 
-import ./deadlocks { is_recorded, is_ring, rules_out_an_order }
-import ./layout { Layout, graph_of }
+import ./deadlocks { is_recorded, rules_out_an_order, stays_in_one_component }
+import ./layout { Layout }
 import ./links { LinkId, Links }
+import ./lock_graph { graph_of }
 import ./locks { LockId, SiteId, Step }
 
 // No ring of these links is longer than `length_bound`.
@@ -11,46 +12,42 @@ pub data Block { ids: List<LinkId>, length_bound: Size }
 // A block for each component that has any links.
 pub fn by_component(links: Links, components: [u32]) -> List<Block> {
   proved require links.outgoing.size == components.size
-    and every component in components { component < links.task_counts.size }
   claim every block in result { block.is_in(links) }
   claim every cycle: List<Step> {
-    if is_ring(cycle) and links.has_room_for(cycle, components) { has_room(result, cycle, links) }
+    if links.is_ring(cycle)
+        and stays_in_one_component(cycle, components)
+        and every step in cycle { links.has(step) } {
+      has_room(result, cycle, links)
+    }
   }
 
-  var ids = Map<u32, List<LinkId>>()
-  for id in 0..links.count() {
-    invariant every component, listed in ids {
-      component < links.task_counts.size and every one in listed { one < links.count() }
-    }
-
-    invariant every done in 0..id {
-      ids.get(components[links.link(done).held.lock]) is some(listed) and listed.has(done)
-    }
-
-    ids.get_or_insert(components[links.link(id).held.lock], []).push(id)
-  }
-
-  ids.map((component, listed) => Block.new(listed, links.task_counts[component], links))
+  all = List.filled_by(links.count(), id => LinkId(id))
+  parts = all.group_by(id => components[links.link(id).held.lock])
+  parts.map((_, ids) => Block.new(ids, links))
 }
 
 // Each link of a ring needs a task of its own, and a stop of its own.
-fn Block.new(take ids: List<LinkId>, task_count: Size, links: Links) -> Block {
+fn Block.new(take ids: List<LinkId>, links: Links) -> Block {
   proved require every id in ids { id < links.count() }
   claim result.ids == old ids
   claim every cycle: List<Step> {
-    if is_ring(cycle) and cycle.size <= task_count and are_among(cycle, old ids, links) {
+    if links.is_ring(cycle) and are_among(cycle, old ids, links) {
       result.has_room_for(cycle, links)
     }
   }
 
   stops = Set.of(ids.map(id => links.link(id).stop()))
+  tasks = links.tasks(ids, enough: stops.size)
   prove every cycle: List<Step> {
-    if is_ring(cycle) and are_among(cycle, ids, links) { cycle.size <= stops.size }
+    if links.is_ring(cycle) and are_among(cycle, ids, links) {
+      cycle.size <= min(tasks.size, stops.size)
+    }
   } by {
     pigeonhole(cycle, step => step.link.stop(), stops.keys())
+    if tasks.size < stops.size { pigeonhole(cycle, step => step.request.task, tasks.keys()) }
   }
 
-  Block { ids, length_bound: min(task_count, stops.size) }
+  Block { ids, length_bound: min(tasks.size, stops.size) }
 }
 
 // The smaller blocks that this one falls into, without the links that are on no cycle.
@@ -58,7 +55,7 @@ pub fn Block.split(self, links: Links) -> List<Block> {
   proved require @is_in(links)
   claim every block in result { block.is_in(links) }
   claim every cycle: List<Step> {
-    if is_ring(cycle) and @has_room_for(cycle, links) { has_room(result, cycle, links) }
+    if links.is_ring(cycle) and @has_room_for(cycle, links) { has_room(result, cycle, links) }
   }
 
   layout = Layout.of(@ids.map(id => links.link(id).locks()))
@@ -66,7 +63,7 @@ pub fn Block.split(self, links: Links) -> List<Block> {
   var parts = List<Block>()
   for number, holders in @ids.group_by(id => layout.block(links.link(id).locks())) {
     if number is none { continue }
-    parts.push(Block.new(with_writers(holders, writers, links), @length_bound, links))
+    parts.push(Block.new(with_writers(holders, writers, links), links))
   }
 
   parts

@@ -154,13 +154,15 @@ pub spec fn is_simple(cycle: [Step]) -> Bool {
   cycle.size == 2 or cycle.all_distinct(step => (step.link.wanted.lock, step.link.is_queued()))
 }
 
-// Whether it leads from lock to lock, and passes through each once. Any other simple deadlock has
-// just two steps, at one lock.
-pub spec fn is_ring(cycle: [Step]) -> Bool {
+// A deadlock that leads from lock to lock, and passes through each once. Any other that's simple
+// has just two steps, at one lock.
+pub spec fn is_ring(cycle: [Step], requests: Set<Request>, timeline: Timeline) -> Bool {
   opaque
-  closes(cycle) and cycle.all_distinct(step => step.link.stop()) and every step in cycle {
-    step.link.is_queued() or step.link.held.lock != step.link.wanted.lock
-  }
+  is_deadlock(cycle, requests, timeline)
+    and cycle.all_distinct(step => step.link.stop())
+    and every step in cycle {
+      step.link.is_queued() or step.link.held.lock != step.link.wanted.lock
+    }
 }
 
 // A simple cycle is settled by its links, wherever it starts and whichever tasks make them.

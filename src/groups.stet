@@ -365,9 +365,34 @@ fn Groups.has_partner(self, group: GroupId, others: [GroupId]) -> Bool {
   @has_partner(left, others) or @has_partner(right, others)
 }
 
+// Adds the tasks that made the group's requests, until there are `enough`.
+// allow(deep-input): each call takes one of the group's halves.
+pub fn Groups.add_tasks(self, group: GroupId, edit tasks: Set<TaskId>, enough: Size) {
+  decreases group
+  proved require group < @count()
+  claim terminates
+  claim tasks.has_all(old tasks) and tasks.size >= old tasks.size
+  claim tasks.size >= enough or every request in @requests(group) { tasks.has(request.task) }
+
+  if tasks.size >= enough { return }
+  if @only_task(group) is some(task) {
+    tasks.add(task)
+    return
+  }
+
+  :halves(left, right) = @groups[group].members else never
+  @add_tasks(left, edit tasks, enough)
+  @add_tasks(right, edit tasks, enough)
+}
+
 // The task that made all of the group's requests, if just one did.
 fn Groups.only_task(self, group: GroupId) -> TaskId? {
   proved require group < @count()
+  claim if result is some(task) {
+    every request in @requests(group) { request.task == task }
+  } else {
+    @requests(group).size > 1
+  }
 
   @roster.crowd(@groups[group].crowd).only_task
 }

@@ -1,14 +1,20 @@
-// Which nestings lie on cycles together.
+// Which nestings could lie on a ring together.
+//
+// Locks that lie on a cycle together make a component. That falls into blocks, which meet at single
+// locks and form a tree. A ring passes through each lock once, so it can't leave a block and
+// return.
 
 import graph { Graph }
 import ./deadlocks { is_ring }
+import ./lock_graph { graph_of }
 import ./locks { LockId, Step }
 
 // The lock that was held, and the one that was wanted.
 pub type Nesting = (LockId, LockId)
 
-// Locks that lie on a cycle together are in the same component.
-data Place { component: u32 }
+// A lock belongs to the one of its blocks that's nearest the root, and that hangs from the lock
+// `joint`. Blocks that are nearer the root have higher numbers.
+data Place { component: u32, block: Int, joint: LockId }
 
 pub type Layout { places: Map<LockId, Place> }
 
@@ -24,7 +30,9 @@ pub fn Layout.of(nestings: [Nesting]) -> Layout {
 pub fn Layout.fits(self, nesting: Nesting) -> Bool {
   held = @places.get(nesting.0) else return false
   wanted = @places.get(nesting.1) else return false
-  held.component >= wanted.component
+  if held.component != wanted.component { return held.component > wanted.component }
+  if held.block == wanted.block { return true }
+  if held.block < wanted.block { held.joint == nesting.1 } else { wanted.joint == nesting.0 }
 }
 
 // A number that all the nestings of a ring share, or none if this one is in no ring.
@@ -32,7 +40,7 @@ pub fn Layout.block(self, nesting: Nesting) -> Int? {
   held = try @places.get(nesting.0)
   wanted = try @places.get(nesting.1)
   if nesting.0 == nesting.1 or held.component != wanted.component { return none }
-  held.component
+  min(held.block, wanted.block)
 }
 
 fn find_places(nestings: [Nesting]) -> Map<LockId, Place> {
@@ -43,14 +51,52 @@ fn find_places(nestings: [Nesting]) -> Map<LockId, Place> {
   }
 
   components = graph_of(nodes.size, edges).strongly_connected_components().labels
+  edges.retain(((from, to)) => components.get(from) == components.get(to))
+  edges.append(edges.map(((from, to)) => (to, from)))
+
+  // A node starts a block unless something below it has an edge that goes around its parent.
+  visits = walk(graph_of(nodes.size, edges))
   var places = Map<LockId, Place>()
-  for node, component in components { places[nodes.key_at(node)] = Place { component } }
+  for at, visit in reverse visits {
+    parent = nodes.key_at(visits[visit.parent].node)
+    places[nodes.key_at(visit.node)] = if visit.reach > visit.parent {
+      places.get(parent) else panic("a parent is placed before its children")
+    } else {
+      Place { component: components[visit.node], block: at, joint: parent }
+    }
+  }
+
   places
 }
 
-pub fn graph_of(lock_count: Size, edges: [(Int, Int)]) -> Graph {
-  claim result.node_count == lock_count
+// A node of a depth-first tree, with the position of its parent, and the highest that an edge leads
+// to from it or below it. A root is its own parent.
+data Visit { node: Size, parent: Size, reach: Size }
 
-  Graph.from_edges(lock_count, edges)
-    else panic("a graph has room for 2^30 locks, and as many pairs of them")
+// Lists the nodes of an undirected graph, each after those below it. In that order, a node's later
+// neighbors are its ancestors.
+fn walk(neighbors: Graph) -> List<Visit> {
+  claim every visit in result {
+    visit.node < neighbors.node_count and visit.parent < result.size
+  }
+
+  order = neighbors.postorder(List.filled_by(neighbors.node_count, node => node))
+  var positions = List.filled(neighbors.node_count, Size(0))
+  for at, node in order { positions[node] = at }
+
+  var visits = List<Visit>()
+  for at, node in order {
+    var visit = Visit { node, parent: at, reach: at }
+    for neighbor in neighbors.successors(node) {
+      position = positions.get(neighbor) else panic("an edge leads to a node")
+      visit.reach = max(visit.reach, if position < at { visits[position].reach } else { position })
+      if position > at and (visit.parent == at or position < visit.parent) {
+        visit.parent = position
+      }
+    }
+
+    visits.push(visit)
+  }
+
+  visits
 }

@@ -29,9 +29,6 @@ pub type Links {
   // The links in which each lock is held shared, which are all that a queued writer can wait for.
   pub readonly reading: List<List<LinkId>>,
 
-  // No deadlock has more tasks than this, for its component.
-  pub readonly task_counts: List<Size>,
-
   pub readonly requests: ProofOnly<Set<Request>>,
 }
   // Each request in a link's group was recorded, and made that link.
@@ -73,17 +70,17 @@ pub fn Links.of(requests: Set<Request>, timeline: Timeline, components: [u32]) -
   proved require never_descends(requests, components)
     and every component in components { component < components.size }
   claim identical(result.requests, requests) and identical(result.timeline(), timeline)
-  claim result.outgoing.size == components.size and result.task_counts.size == components.size
+  claim result.outgoing.size == components.size
 
   // Nothing that a deadlock needs is left out.
   claim every cycle: List<Step> {
-    if is_deadlock(cycle, requests, timeline) { result.has_room_for(cycle, components) }
+    if is_deadlock(cycle, requests, timeline) {
+      every step in cycle { result.has(step) }
+    }
   }
 
   schedule = Schedule.of(timeline)
   candidates = find_candidates(requests, components, timeline, schedule)
-  task_counts = count_tasks(candidates, components)
-  spec kept_counts = task_counts
   tasks = Set.of(candidates.map(request => request.task).sorted())
   var groups = Groups.new(Roster.of(tasks, timeline), schedule)
   sightings = find_sightings(candidates, components, edit groups)
@@ -94,7 +91,6 @@ pub fn Links.of(requests: Set<Request>, timeline: Timeline, components: [u32]) -
     outgoing: List.filled(components.size, []),
     incoming: List.filled(components.size, []),
     reading: List.filled(components.size, []),
-    task_counts,
     requests: proof_only(requests),
   }
 
@@ -102,7 +98,6 @@ pub fn Links.of(requests: Set<Request>, timeline: Timeline, components: [u32]) -
     invariant links.groups.extends(singles)
       and links.outgoing.size == components.size
       and identical(links.requests, requests)
-    invariant links.task_counts == kept_counts
     invariant every done, its_sightings in sightings {
       _rest.has(done)
         or every (_, part) in its_sightings { links.lists(done, singles.requests(part)[0]) }
@@ -285,7 +280,6 @@ fn Links.add(edit self, link: Link, parts: [GroupId]) {
   claim @groups.extends(old @groups)
     and @outgoing.size == old @outgoing.size
     and identical(@requests, old @requests)
-    and @task_counts == old @task_counts
 
   claim every part in parts { @lists(link, (old @groups).requests(part)[0]) }
   claim every other: Link, request: Request {
@@ -503,37 +497,6 @@ fn is_guarded_by(request: Request, common: Guards) -> Bool {
   Guards.of(request.held).exclude(common)
 }
 
-fn count_tasks(requests: [read Request], components: [u32]) -> List<Size> {
-  proved require every request in requests { request.wanted.lock < components.size }
-  proved require every component in components { component < components.size }
-  claim result.size == components.size
-  claim every cycle: List<Step> {
-    if are_candidates(cycle, requests, components) {
-      cycle.size <= result[components[cycle[0].link.held.lock]]
-    }
-  }
-
-  tasks = tasks_by_component(requests, components)
-  var counts = List.filled(components.size, Size(0))
-  for component, its_tasks in tasks {
-    invariant counts.size == components.size
-    invariant every done, done_tasks in tasks { _rest.has(done) or counts[done] == done_tasks.size }
-
-    counts[component] = its_tasks.size
-  }
-
-  prove every cycle: List<Step> {
-    if are_candidates(cycle, requests, components) {
-      cycle.size <= counts[components[cycle[0].link.held.lock]]
-    }
-  } by {
-    component = components[cycle[0].link.held.lock]
-    pigeonhole(cycle, step => step.request.task, tasks[component].keys())
-  }
-
-  counts
-}
-
 pub fn Links.count(self) -> Size { @entries.size }
 
 pub fn Links.link(self, id: LinkId) -> Link {
@@ -548,6 +511,25 @@ pub fn Links.first_step(self, id: LinkId) -> Step {
   claim result.link == @link(id) and is_recorded(result, @requests)
 
   @groups.step(@entries[id].group, @link(id))
+}
+
+// The tasks that made these links, or else `enough` of them.
+pub fn Links.tasks(self, ids: [LinkId], enough: Size) -> Set<TaskId> {
+  proved require every id in ids { id < @count() }
+  claim result.size >= enough or every id in ids {
+    every step: Step { not @stands_for(id, step) or result.has(step.request.task) }
+  }
+
+  var tasks = Set<TaskId>()
+  for at, id in ids {
+    invariant tasks.size >= enough or every done in ids[..at] {
+      every request in @groups.requests(@entries[done].group) { tasks.has(request.task) }
+    }
+
+    @groups.add_tasks(@entries[id].group, edit tasks, enough)
+  }
+
+  tasks
 }
 
 // Gives each link of a path a task, so that all of them could be waiting at once, if that can be
@@ -597,13 +579,9 @@ pub spec fn Links.has(self, step: Step) -> Bool {
   any id in 0..@count() { @stands_for(id, step) }
 }
 
-// Whether the cycle is made of one component's links, and that component has enough tasks.
-pub spec fn Links.has_room_for(self, cycle: [Step], components: [u32]) -> Bool {
-  cycle.size > 0
-    and stays_in_one_component(cycle, components)
-    and (every step in cycle { @has(step) })
-    and @task_counts.get(components[cycle[0].link.held.lock]) is some(count)
-    and cycle.size <= count
+// Whether it's a ring, and could deadlock.
+pub spec fn Links.is_ring(self, cycle: [Step]) -> Bool {
+  deadlocks.is_ring(cycle, @requests, @timeline())
 }
 
 // Whether the step is that link, as made by one of the requests in its group.

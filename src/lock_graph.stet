@@ -55,9 +55,20 @@ pub fn LockGraph.of(lock_count: Size, requests: Set<Request>) -> LockGraph {
     }
   }
 
-  earlier = Graph.from_edges(lock_count, examples.keys())
-    else panic("a graph has room for 2^30 locks, and as many pairs of them")
+  earlier = graph_of(lock_count, examples.keys())
   LockGraph { examples, earlier, requests: proof_only(requests) }
+}
+
+pub fn graph_of(lock_count: Size, edges: [(Int, Int)]) -> Graph {
+  claim result.node_count == lock_count
+  claim every (from, to) in edges {
+    0 <= from < lock_count
+      and 0 <= to < lock_count
+      and any lock in result.successors(from) { lock == to }
+  }
+
+  Graph.from_edges(lock_count, edges)
+    else panic("a graph has room for 2^30 locks, and as many pairs of them")
 }
 
 spec fn are_examples_from(examples: Map<(Int, Int), Step>, requests: Set<Request>) -> Bool {

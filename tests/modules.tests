@@ -61,11 +61,15 @@ fn Module.attached_to(self, lock: Str) -> Module {
 
 fn Module.reads(self, lock: Str) -> Bool { @lines.any(line => line.contains("{lock}/s")) }
 
+fn Module.upgrades(self, lock: Str) -> Bool {
+  @lines.any(line => line.contains("( +{lock}/s") and line.contains("+{lock}@"))
+}
+
 test "modules that meet at single locks pass together if each passes alone" {
   set_time_limit(120s)
   prefers_writers = each(false, true)
   var rng = random.new(2), pass_count = 0
-  for _ in 0..1000 {
+  for _ in 0..3000 {
     max_length = rng.between(2, 3)
     joints = ["a.l0", ["a.l0", "a.l1", "b.l1"][rng.below(3)]]
     modules = [
@@ -80,8 +84,13 @@ test "modules that meet at single locks pass together if each passes alone" {
     }
 
     if not modules.all(module => passes(judged([module], max_length, prefers_writers))) { continue }
-    pass_count += 1
-    expect passes(judged(modules, max_length, prefers_writers))
+    verdict = judged(modules, max_length, prefers_writers)
+    if joints.any(lock => modules.count(module => module.upgrades(lock)) > 1) {
+      expect verdict is :suspects(_)
+    } else {
+      pass_count += 1
+      expect passes(verdict)
+    }
   }
 
   expect pass_count > 100
