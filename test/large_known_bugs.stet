@@ -1,26 +1,27 @@
 // Runs analyses with many known suspects or many known bugs, which could make each other blow up.
 
-import nearmiss { Recorder }
+import nearmiss { Mode, Recorder }
 import ./large_traces { check, names, nest_at, timed }
 
 fn main() {
   timed("one bug among 100 accounts", one_bug)
   timed("that bug, beside other cycles that share one account", cycles_that_share_an_account)
+  timed("that bug, beside harmless code", harmless_code)
   timed("a copy of that bug for each of its 328,350 suspects", a_copy_for_each_suspect)
   timed("200,000 bugs, each with a writer's site of its own", a_bug_for_each_writer)
   timed("50,000 rings with the same bug, listed once for each", many_rings)
 }
 
-// Each of 8 tellers makes every transfer among 100 accounts.
-fn bank() -> Recorder {
+fn make_every_transfer(edit recorder: Recorder, teller: Str) {
   accounts = names("account", 100)
-  var recorder = Recorder.new()
-  for teller in names("teller", 8) {
-    for payer in accounts {
-      for payee in accounts { nest_at(edit recorder, teller, payer, payee, "bank") }
-    }
+  for payer in accounts {
+    for payee in accounts { nest_at(edit recorder, teller, payer, payee, "bank") }
   }
+}
 
+fn bank() -> Recorder {
+  var recorder = Recorder.new()
+  for teller in names("teller", 8) { make_every_transfer(edit recorder, teller) }
   recorder
 }
 
@@ -58,6 +59,55 @@ fn cycles_that_share_an_account() {
   nest_at(edit one_teller, "teller 0", "disk", "account 0", "load")
   for recorder in [upgraded, one_teller] {
     check(recorder.analyze(max_length: 3, known_bugs[..1]) == :nothing_new(bank_suspect_count))
+  }
+}
+
+fn harmless_code() {
+  known_bugs: List<List<Text>> = [["bank:1", "bank:2"]]
+  var loaded = Recorder.new()
+  loaders = names("loader", 2)
+  for loader in loaders { loaded.start("main", loader) }
+  for loader in loaders {
+    nest_at(edit loaded, loader, "account 0", "account 1", "load")
+  }
+
+  for loader in loaders { loaded.join("main", loader) }
+  run_guarded_tellers(edit loaded)
+  for recorder in [audited_bank(:exclusive, sets_up_first: true), loaded] {
+    check(recorder.analyze(max_length: 3, known_bugs) == :nothing_new(bank_suspect_count))
+  }
+
+  for recorder in [
+    audited_bank(:shared, sets_up_first: true),
+    audited_bank(:exclusive, sets_up_first: false),
+  ] {
+    check(recorder.analyze(max_length: 3, known_bugs) is :suspects(new) and new.size == 99)
+  }
+}
+
+fn audited_bank(audit_mode: Mode, sets_up_first: Bool) -> Recorder {
+  var recorder = Recorder.new()
+  if sets_up_first {
+    nest_at(edit recorder, "main", "account 0", "account 1", "init")
+  }
+
+  run_guarded_tellers(edit recorder)
+  recorder.start("main", "audit")
+  recorder.acquire("audit", "g", "audit:0", audit_mode)
+  nest_at(edit recorder, "audit", "account 0", "account 1", "audit")
+  if not sets_up_first {
+    nest_at(edit recorder, "main", "account 0", "account 1", "init")
+  }
+
+  recorder
+}
+
+fn run_guarded_tellers(edit recorder: Recorder) {
+  for teller in names("teller", 8) {
+    recorder.start("main", teller)
+    recorder.acquire(teller, "g", "bank:0", :shared)
+    make_every_transfer(edit recorder, teller)
+    recorder.release(teller, "g")
   }
 }
 

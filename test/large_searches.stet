@@ -8,6 +8,7 @@ fn main() {
   timed("3 tellers that hold a new lock for each of 10,800 orders", a_lock_for_each_order)
   timed("8 waves of 2,400 jobs, none of which has all four kinds", waves_of_three_kinds)
   timed("40 random programs whose waves are each one task short of a ring", short_handed_programs)
+  timed("300 accounts that a guard lets be nested both ways, after a set-up", rebalancing)
 }
 
 fn a_lock_for_each_order() {
@@ -132,4 +133,50 @@ fn run_job(edit recorder: Recorder, job: Job) {
   }
 
   if job.is_guarded { recorder.release(job.task, "guard") }
+}
+
+fn rebalancing() {
+  var set_up = Recorder.new(), loaded = Recorder.new(), late = Recorder.new()
+  nest_at(edit set_up, "main", "account 1", "account 0", "init")
+  work_and_rebalance(edit set_up)
+  check(set_up.analyze(max_length: 4) is :all_dismissed(_))
+
+  loaders = names("loader", 2)
+  for loader in loaders { loaded.start("main", loader) }
+  for loader in loaders {
+    nest_at(edit loaded, loader, "account 1", "account 0", "load")
+  }
+
+  for loader in loaders { loaded.join("main", loader) }
+  work_and_rebalance(edit loaded)
+  check(loaded.analyze(max_length: 4) is :all_dismissed(_))
+
+  // A suspect elsewhere calls for the whole search, which still has to leave the accounts out.
+  for at in 0..4 {
+    nest_at(edit loaded, "job {at}", "l{at}", "l{(at + 1) % 4}", "job")
+  }
+
+  check(loaded.analyze(max_length: 4) is :suspects([_]))
+
+  work_and_rebalance(edit late)
+  nest_at(edit late, "main", "account 1", "account 0", "init")
+  check(late.analyze(max_length: 2) is :suspects([_]))
+}
+
+fn work_and_rebalance(edit recorder: Recorder) {
+  accounts = names("account", 300)
+  workers = names("worker", 4)
+  var rng = random.new(1)
+  for task in workers + ["rebalance"] { recorder.start("main", task) }
+  for at, low in accounts {
+    for high in accounts[at + 1..] {
+      worker = workers[rng.below(workers.size)]
+      recorder.acquire(worker, "g", "work:0", :shared)
+      nest_at(edit recorder, worker, low, high, "work")
+      recorder.release(worker, "g")
+      recorder.acquire("rebalance", "g", "re:0")
+      nest_at(edit recorder, "rebalance", high, low, "re")
+      recorder.release("rebalance", "g")
+    }
+  }
 }
