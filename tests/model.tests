@@ -18,7 +18,7 @@ data Waiter { participant: Participant, held: List<Acquisition>, is_queued: Bool
 
 pub type Model {
   prefers_writers: Bool,
-  events: List<Event> = [],
+  pub readonly events: List<Event> = [],
   waiters: List<Waiter> = [],
 
   // The positions of the events that made each request, by its `request_name`.
@@ -187,6 +187,19 @@ fn waits_for(waiter: Waiter, next: Waiter) -> Bool {
   } else {
     clash(wants, holds)
   }
+}
+
+// For each request that's dismissed beside all that it could wait for, the events that made it.
+pub fn Model.harmless_requests(self) -> List<List<Int>> {
+  var harmless = copy @makings
+  for waiter in @waiters {
+    if @waiters.any(next => waits_for(waiter, next) and @can_wait_together(waiter, next)) {
+      one = waiter.participant
+      _ = harmless.swap_remove(request_name(one.task, waiter.held, one.wants))
+    }
+  }
+
+  harmless.values()
 }
 
 // Every cycle that tasks could enter together and that may be listed, from each of its holders.

@@ -1,6 +1,6 @@
 // Compares the package with the model, on random traces that include impossible events.
 
-import nearmiss { Acquisition, Cycle, Mode, Participant, Problem, Recorder }
+import nearmiss { Acquisition, Cycle, Mode, Participant, Problem, Recorder, Verdict }
 import random { Rng }
 import ./model { Action, Event, Model, is_known }
 
@@ -525,4 +525,79 @@ test "random known bugs reach every verdict, and hide no longer suspect that's n
 
   expect kinds["inconclusive, then some new"] >= 10
     and kinds["inconclusive, then nothing new"] >= 10
+}
+
+// The same trace, in which those acquisitions were attempts, and so never waited.
+fn without_waits(trace: Trace, positions: [Int], prefers_writers: Bool) -> Recorder {
+  var recorder = Recorder.new(prefers_writers), run = 0
+  for at, event in trace.model.events {
+    for _ in run..event.run { recorder.next_run() }
+    run = event.run
+    action: Action = match event.action {
+      :acquire(taken) if positions.has(at) => :attempt(taken, true)
+      else => event.action
+    }
+
+    expect record(edit recorder, Event { ..event, action }) is none
+  }
+
+  recorder
+}
+
+// A verdict without its tasks and examples. An order counts as every cycle's being dismissed.
+fn gist(verdict: Verdict) -> Text {
+  match verdict {
+    :order(_) | :all_dismissed(_) => "all is well"
+    :suspects(cycles) => "{cycles.map(cycle => habit(cycle.participants)).sorted()}"
+    :inconclusive(rest) => "it needs {rest.length_needed}"
+    :nothing_new(count) => "{count} known"
+  }
+}
+
+// Tasks nest locks around a ring, and each of the rules keeps some pairs of them apart.
+fn trace_of_mixed_rules(edit rng: Rng, prefers_writers: Bool) -> Trace {
+  shape = Shape {
+    tasks: rng.between(3, 8),
+    locks: rng.between(2, 4),
+    share_rate: [0.0, 0.6][rng.below(2)],
+    is_ring: true,
+  }
+
+  var trace = Trace.new(shape, prefers_writers)
+  for _ in 0..rng.between(4, 14) {
+    task = "t{rng.below(shape.tasks)}"
+    if rng.chance(0.5) { trace.step("t0", :start(task)) } else { trace.step(task, :begin) }
+    modes =
+      List.filled_by(2, _ => if rng.chance(shape.share_rate) { Mode.shared } else { :exclusive })
+    guard: Mode? = if rng.chance(0.6) { Mode.all[rng.below(2)] } else { none }
+    trace.nest(task, rng.below(shape.locks), modes, [guard])
+    if rng.chance(0.15) { trace.step(task, :finish) }
+    if rng.chance(0.15) { trace.step("t0", :join(task)) }
+  }
+
+  trace
+}
+
+test "requests that are dismissed beside all that they could wait for change no verdict" {
+  set_time_limit(120s)
+  prefers_writers = each(false, true)
+  var rng = random.new(1)
+  for round in 0..1200 {
+    trace = match round % 4 {
+      0 => tangled_trace(edit rng, prefers_writers)
+      1 => trace_of_functions(edit rng, prefers_writers)
+      else => trace_of_mixed_rules(edit rng, prefers_writers)
+    }
+
+    left_out = trace.model.harmless_requests().filter(_ => rng.chance(0.7)).flat_map(it => it)
+    known_bugs = random_bugs(edit rng) + [["s0"]]
+    max_length = rng.between(2, 3)
+    expect gist(trace.recorder.analyze(max_length, known_bugs))
+      == gist(without_waits(trace, left_out, prefers_writers).analyze(max_length, known_bugs))
+  }
+}
+
+test "the package agrees with the model when the rules are mixed" (seed: u64) {
+  var rng = random.new(seed)
+  _ = compare(trace_of_mixed_rules(edit rng, prefers_writers: each(false, true)), rng.between(2, 4))
 }
