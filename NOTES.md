@@ -48,6 +48,8 @@
 - Cycles with the same locks, modes and sites are one suspect, shown with one choice of tasks.
   Suspects come shortest first, and longer ones than `max_length` may exist beside them.
 - A suspect passes through each lock once, apart from two upgrades of one lock.
+- A request that's dismissed beside everything that it could wait for, by any mix of rules, never turns a
+  pass into `:inconclusive`, or changes the length that's needed. It may still rule out an order.
 - Where two sets of cycles meet at just one lock, and nothing else links them, the analysis passes if
   each would pass alone. They're linked if both upgrade that lock, or if a writer in one could be
   queued ahead of a reader in the other.

@@ -27,7 +27,7 @@ pub fn by_component(links: Links, components: [u32]) -> List<Block> {
 }
 
 // Each link of a ring needs a task of its own, and a stop of its own.
-fn Block.new(take ids: List<LinkId>, links: Links) -> Block {
+pub fn Block.new(take ids: List<LinkId>, links: Links) -> Block {
   proved require every id in ids { id < links.count() }
   claim result.ids == old ids
   claim every cycle: List<Step> {
@@ -48,6 +48,10 @@ fn Block.new(take ids: List<LinkId>, links: Links) -> Block {
   }
 
   Block { ids, length_bound: min(tasks.size, stops.size) }
+}
+
+pub fn Block.limited_to(take self, task_count: Size) -> Block {
+  Block { length_bound: min(@length_bound, task_count), ids: @ids }
 }
 
 // The smaller blocks that this one falls into, without the links that are on no cycle.

@@ -156,9 +156,11 @@ pub spec fn is_simple(cycle: [Step]) -> Bool {
 
 // A deadlock that leads from lock to lock, and passes through each once. Any other that's simple
 // has just two steps, at one lock.
-pub spec fn is_ring(cycle: [Step], requests: Set<Request>, timeline: Timeline) -> Bool {
+pub spec fn is_ring(cycle: [Step], timeline: Timeline) -> Bool {
   opaque
-  is_deadlock(cycle, requests, timeline)
+  closes(cycle)
+    and can_all_be_reached(timeline, cycle)
+    and (every step in cycle { step.request.makes(step.link) })
     and cycle.all_distinct(step => step.link.stop())
     and every step in cycle {
       step.link.is_queued() or step.link.held.lock != step.link.wanted.lock

@@ -6,7 +6,7 @@
 import ./crowds
 import ./deadlocks { can_all_wait, can_wait_together }
 import ./guards { Guards }
-import ./locks { Hold, Link, Request, Step, TaskId }
+import ./locks { Access, Hold, Link, Request, Step, TaskId }
 import ./occasions { Occasions }
 import ./roster { CrowdId, Roster }
 import ./schedule { Schedule, suits }
@@ -29,7 +29,7 @@ type Group {
   requests: ProofOnly<List<Request>>,
 }
 
-type Members = request_by(TaskId) | halves(GroupId, GroupId)
+type Members = request_by(TaskId, Access) | halves(GroupId, GroupId)
 
 pub type Groups {
   groups: List<Group> = [],
@@ -63,9 +63,10 @@ pub type Groups {
       and @groups[group.first].requests[0] == group.requests[0]
   }
   claim every group in @groups {
-    if group.members is :request_by(task) {
+    if group.members is :request_by(task, wait) {
       group.size == 1
         and group.requests[0].task == task
+        and group.requests[0].wait() == wait
         and group.guards.are_all_of(group.requests[0].held)
         and @roster.crowd(group.crowd).is_only(task, @timeline())
         and if @schedule is not none {
@@ -111,7 +112,7 @@ pub fn Groups.add(edit self, request: Request) -> GroupId {
       none
     },
     size: 1,
-    members: :request_by(request.task),
+    members: :request_by(request.task, request.wait()),
     first: @groups.size,
     requests: proof_only([request]),
   })
@@ -119,16 +120,18 @@ pub fn Groups.add(edit self, request: Request) -> GroupId {
   @groups.size - 1
 }
 
-// Joins groups of one request into a group of them all. Picking is quickest if they're in order of
+// Joins groups into a group of all their requests. Picking is quickest if they're in order of
 // task, since neighbors then ran at about the same time.
 // allow(deep-input): each call about halves the list, or parts one task from the rest.
 pub fn Groups.add_union(edit self, parts: [GroupId]) -> GroupId {
   require parts.size > 0
   decreases parts.size
-  proved require every part in parts { part < @count() and @requests(part).size == 1 }
+  proved require every part in parts { part < @count() }
   claim terminates
-  claim @extends(old self) and result < @count() and @requests(result).size == parts.size
-  claim every at, part in parts { @requests(result)[at] == (old self).requests(part)[0] }
+  claim @extends(old self) and result < @count()
+  claim every request: Request {
+    @requests(result).has(request) == any part in parts { (old self).requests(part).has(request) }
+  }
 
   if parts.size == 1 { return parts[0] }
   middle = @middle_of(parts)
@@ -350,7 +353,7 @@ fn Groups.lacks_a_partner(self, choice: [GroupId], at: Size) -> Bool {
 
 // Whether the group has a request that's apart from none of the others.
 // allow(deep-input): each call takes one of the group's halves.
-fn Groups.has_partner(self, group: GroupId, others: [GroupId]) -> Bool {
+pub fn Groups.has_partner(self, group: GroupId, others: [GroupId]) -> Bool {
   decreases group
   proved require group < @count() and every other in others { other < @count() }
   claim terminates
@@ -386,7 +389,7 @@ pub fn Groups.add_tasks(self, group: GroupId, edit tasks: Set<TaskId>, enough: S
 }
 
 // The task that made all of the group's requests, if just one did.
-fn Groups.only_task(self, group: GroupId) -> TaskId? {
+pub fn Groups.only_task(self, group: GroupId) -> TaskId? {
   proved require group < @count()
   claim if result is some(task) {
     every request in @requests(group) { request.task == task }
@@ -412,7 +415,7 @@ fn Groups.is_apart_from_any(self, choice: [GroupId], at: Size) -> Bool {
   false
 }
 
-fn Groups.are_apart(self, first: GroupId, second: GroupId) -> Bool {
+pub fn Groups.are_apart(self, first: GroupId, second: GroupId) -> Bool {
   proved require first < @count() and second < @count()
   claim if result {
     every a in @requests(first) {
@@ -481,6 +484,46 @@ fn Groups.are_kept_apart(self, first: GroupId, second: GroupId) -> Bool {
     and ours.is_apart_from(theirs, schedule)
 }
 
+pub fn Groups.count(self) -> Size { @groups.size }
+
+// The number of its requests.
+pub fn Groups.size(self, group: GroupId) -> Int {
+  proved require group < @count()
+
+  @groups[group].size
+}
+
+// It's none for a group of one request.
+pub fn Groups.halves(self, group: GroupId) -> (GroupId, GroupId)? {
+  proved require group < @count()
+  claim if result is some((left, right)) {
+    max(left, right) < group and @requests(group) == @requests(left) + @requests(right)
+  } else {
+    @requests(group).size == 1
+  }
+
+  :halves(left, right) = @groups[group].members else return none
+  (left, right)
+}
+
+// What the group's first request waits for.
+pub fn Groups.wait(self, group: GroupId) -> Access {
+  proved require group < @count()
+  claim @requests(group).size > 0 and result == @requests(group)[0].wait()
+
+  :request_by(_, wait) = @groups[@groups[group].first].members else never
+  wait
+}
+
+// The task of the group's first request.
+pub fn Groups.first_task(self, group: GroupId) -> TaskId {
+  proved require group < @count()
+  claim @requests(group).size > 0 and result == @requests(group)[0].task
+
+  :request_by(task, _) = @groups[@groups[group].first].members else never
+  task
+}
+
 // The link, as made by a group's first request.
 pub fn Groups.step(self, group: GroupId, link: Link) -> Step {
   proved require group < @count()
@@ -488,15 +531,12 @@ pub fn Groups.step(self, group: GroupId, link: Link) -> Step {
     and result.request == @requests(group)[0]
     and result.task == result.request.task
 
-  :request_by(task) = @groups[@groups[group].first].members else never
-  Step { task, link, request: proof_only(@requests(group)[0]) }
+  Step { task: @first_task(group), link, request: proof_only(@requests(group)[0]) }
 }
 
 pub spec fn Groups.timeline(self) -> Timeline { @roster.timeline }
 
 pub spec fn Groups.knows(self, task: TaskId) -> Bool { @roster.has(task) }
-
-pub spec fn Groups.count(self) -> Int { @groups.size }
 
 pub spec fn Groups.requests(self, group: Int) -> [Request] {
   if @groups.get(group) is some(it) { it.requests } else { [] }

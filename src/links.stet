@@ -19,7 +19,7 @@ import ./timeline { Timeline }
 pub type LinkId = Size
 
 pub type Links {
-  groups: Groups,
+  pub readonly groups: Groups,
   entries: List<Entry>,
 
   // The links in which each lock is held, and those in which it's wanted.
@@ -59,7 +59,8 @@ pub type Links {
     entry.link.held.mode is :exclusive or @reading[entry.link.held.lock].has(id)
   }
 
-type Entry { link: Link, group: GroupId }
+// A link is dropped once it's known to be in no suspect.
+type Entry { link: Link, group: GroupId, is_dropped: Bool = false }
 
 // Locks that lie on a cycle together have the same number in `components`.
 pub fn Links.of(requests: Set<Request>, timeline: Timeline, components: [u32]) -> Links {
@@ -505,6 +506,36 @@ pub fn Links.link(self, id: LinkId) -> Link {
   @entries[id].link
 }
 
+// The group of the requests that made the link.
+pub fn Links.group(self, id: LinkId) -> GroupId {
+  proved require id < @count()
+  claim result < @groups.count()
+
+  @entries[id].group
+}
+
+pub fn Links.join_groups(edit self, parts: [GroupId]) -> GroupId {
+  proved require parts.size > 0 and every part in parts { part < @groups.count() }
+  claim @extends(old self) and result < @groups.count()
+  claim every part in parts {
+    every request in (old @groups).requests(part) { @groups.requests(result).has(request) }
+  }
+
+  @groups.add_union(parts.sorted_by(part => @groups.first_task(part)))
+}
+
+// Drops each other link, so that no path is given tasks if it ends with one.
+pub fn Links.keep_only(edit self, is_kept: [Bool]) {
+  proved require is_kept.size == @count()
+  claim identical(self, Links { ..old self, entries: @entries }) and @count() == (old self).count()
+  claim every id in 0..@count() { @link(id) == (old self).link(id) }
+  claim every id: LinkId, step: Step {
+    if (old self).stands_for(id, step) and is_kept[id] { @stands_for(id, step) }
+  }
+
+  for id, kept in is_kept { @entries[id].is_dropped = not kept }
+}
+
 // The link, as made by the first of its tasks.
 pub fn Links.first_step(self, id: LinkId) -> Step {
   proved require id < @count()
@@ -544,6 +575,7 @@ pub fn Links.with_tasks(self, path: [LinkId]) -> List<Step>? {
     if @leads_into(path, cycle) and can_all_be_reached(@timeline(), cycle) { result is not none }
   }
 
+  if @entries[path[path.size - 1]].is_dropped { return none }
   groups = path.map(id => @entries[id].group)
   prove every cycle: List<Step> {
     if @leads_into(path, cycle) and can_all_be_reached(@timeline(), cycle) {
@@ -579,14 +611,20 @@ pub spec fn Links.has(self, step: Step) -> Bool {
   any id in 0..@count() { @stands_for(id, step) }
 }
 
-// Whether it's a ring, and could deadlock.
-pub spec fn Links.is_ring(self, cycle: [Step]) -> Bool {
-  deadlocks.is_ring(cycle, @requests, @timeline())
+// Whether it's the same but for some more groups.
+pub spec fn Links.extends(self, earlier: Links) -> Bool {
+  @groups.extends(earlier.groups)
+    and identical(@entries, earlier.entries)
+    and identical(@requests, earlier.requests)
 }
+
+// Whether it's a ring, and could deadlock.
+pub spec fn Links.is_ring(self, cycle: [Step]) -> Bool { deadlocks.is_ring(cycle, @timeline()) }
 
 // Whether the step is that link, as made by one of the requests in its group.
 pub spec fn Links.stands_for(self, id: Int, step: Step) -> Bool {
   0 <= id < @count()
+    and not @entries[id].is_dropped
     and @entries[id].link == step.link
     and @groups.requests(@entries[id].group).has(step.request)
 }

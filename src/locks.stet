@@ -25,6 +25,17 @@ pub fn Request.is_reread(self) -> Bool {
   @wanted.mode is :shared and @held.any(hold => hold.lock == @wanted.lock)
 }
 
+// A way of holding or wanting a lock, whatever the site. It settles who can wait for whom.
+pub data Access { lock: LockId, mode: Mode, is_queued: Bool = false }
+
+pub fn Access.in_queue(lock: LockId) -> Access {
+  Access { lock, mode: :exclusive, is_queued: true }
+}
+
+pub fn Request.wait(self) -> Access {
+  Access { lock: @wanted.lock, mode: @wanted.mode, is_queued: @is_queued }
+}
+
 // A habit of the code: wanting one lock while holding another. Cycles are made of these.
 pub data Link { held: Hold, wanted: Hold }
 
@@ -35,6 +46,11 @@ pub fn Link.is_queued(self) -> Bool { @held == @wanted and @wanted.mode is :excl
 // The lock that it waits for, and whether as a queued writer. A cycle that passes through a lock
 // once may stop there twice: for a reader, and for the writer that the reader waits behind.
 pub fn Link.stop(self) -> (LockId, Bool) { (@wanted.lock, @is_queued()) }
+
+// What others may wait for.
+pub fn Link.obstacle(self) -> Access {
+  Access { lock: @held.lock, mode: @held.mode, is_queued: @is_queued() }
+}
 
 // The lock that it holds, and the one that it wants.
 pub fn Link.locks(self) -> (LockId, LockId) { (@held.lock, @wanted.lock) }

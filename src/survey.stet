@@ -6,6 +6,7 @@ import ./known_bugs { KnownBugs, sites_of }
 import ./links { LinkId, Links }
 import ./locks { Request, SiteId, Step }
 import ./search { is_suspect }
+import ./sieve { without_dead_ends }
 import ./timeline { Timeline }
 
 // No search is shorter than this.
@@ -30,20 +31,58 @@ pub fn Survey.suited_to(take self, max_length: Int) -> Survey {
   if max_length > shortest_search { @refined() } else { self }
 }
 
-// The same survey, with its blocks as small as they can be made.
+// The same survey, with its blocks as small as they can be made, and the other links dropped.
 pub fn Survey.refined(take self) -> Survey {
   if @is_refined { return self }
-  Survey { links, blocks, .. } = take self
-  var done = List<Block>()
-  for block in take blocks {
-    if block.length_bound <= shortest_search {
-      done.push(block)
-    } else {
-      done.append(block.split(links))
+  var pending = @blocks, links = take @links, done = List<Block>()
+
+  // A split can leave dead ends, and taking those out can allow another split. Each round makes
+  // every pending block smaller.
+  for round in 0..links.count() {
+    if pending.is_empty() { break }
+    for block in replace(edit pending, []) {
+      refine(block, is_sifted: round > 0, edit pending, edit done, edit links)
     }
   }
 
+  done.append(pending)
+  links.keep_only(useful_links(done, links))
   Survey { links, blocks: done, is_refined: true }
+}
+
+// The block is done if any search covers it, or it has no dead ends and can't be split.
+fn refine(
+  take block: Block,
+  is_sifted: Bool,
+  edit pending: List<Block>,
+  edit done: List<Block>,
+  edit links: Links,
+) {
+  if block.length_bound <= shortest_search {
+    done.push(block)
+    return
+  }
+
+  for part in block.split(links) {
+    if part.length_bound <= shortest_search or (is_sifted and part.ids.size == block.ids.size) {
+      done.push(part.limited_to(block.length_bound))
+      continue
+    }
+
+    sifted = without_dead_ends(part, edit links)
+    if sifted.ids.size == part.ids.size { done.push(sifted) } else { pending.push(sifted) }
+  }
+}
+
+// A flag for each link, which is set if it's in a block, or could be in a suspect at one lock.
+fn useful_links(blocks: [Block], links: Links) -> List<Bool> {
+  var is_useful =
+    List.filled_by(links.count(), id => links.link(id).held.lock == links.link(id).wanted.lock)
+  for block in blocks {
+    for id in block.ids { is_useful[id] = true }
+  }
+
+  is_useful
 }
 
 // No suspect is longer than this.

@@ -514,7 +514,7 @@ test "random known bugs reach every verdict, and hide no longer suspect that's n
   set_time_limit(120s)
   prefers_writers = each(false, true)
   var rng = random.new(1), kinds = Map<Text, Int>()
-  for _ in 0..2000 {
+  for _ in 0..3000 {
     trace = trace_of_functions(edit rng, prefers_writers)
     kinds.increment(compare_known(trace, rng.between(2, 3), random_bugs(edit rng)))
   }

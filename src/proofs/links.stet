@@ -62,7 +62,7 @@ spec fn has_reads(locks: Set<LockId>, holds: [Hold]) -> Bool {
 
 spec fn Links.lists(self, link: Link, request: Request) -> Bool {
   any entry in @entries {
-    entry.link == link and @groups.requests(entry.group).has(request)
+    not entry.is_dropped and entry.link == link and @groups.requests(entry.group).has(request)
   }
 }
 

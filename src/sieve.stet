@@ -1,0 +1,80 @@
+// Takes the dead ends out of a block.
+//
+// A request is a dead end if it's dismissed beside everything that it could wait for, apart from
+// other dead ends. A link or a task that has nothing else counts for as little as if it were never
+// recorded.
+
+import ./blocks { Block }
+import ./groups { GroupId, Groups }
+import ./links { LinkId, Links }
+import ./locks { Request, Step, TaskId }
+import ./waits { Waits }
+
+type Sieve {
+  // The groups that are known to have only dead ends.
+  spent: Set<GroupId> = Set(),
+
+  // The requests that have been followed. Each is spent, or leads to a cycle, or is being followed
+  // now.
+  followed: Set<GroupId> = Set(),
+
+  // The tasks of some requests that lead to a cycle. More than `enough` would make no difference.
+  tasks: Set<TaskId> = Set(),
+  enough: Size,
+}
+
+pub fn without_dead_ends(block: Block, edit links: Links) -> Block {
+  proved require block.is_in(links)
+  claim links.extends(old links) and result.is_in(links)
+  claim every cycle: List<Step> {
+    if links.is_ring(cycle) and block.has_room_for(cycle, links) {
+      result.has_room_for(cycle, links)
+    }
+  }
+
+  waits = Waits.of(block.ids, edit links)
+  var sieve = Sieve { enough: block.length_bound }, ids = List<LinkId>()
+  for id in block.ids {
+    if sieve.sift(links.group(id), is_kept: false, waits, links.groups) { ids.push(id) }
+  }
+
+  Block.new(ids, links).limited_to(sieve.tasks.size)
+}
+
+// Returns whether the link is kept, after this part of its group. Requests are only followed while
+// they could make a difference: by keeping the link, or by adding a task.
+// allow(deep-input): each call takes one of the group's halves.
+fn Sieve.sift(edit self, group: GroupId, is_kept: Bool, waits: Waits, groups: Groups) -> Bool {
+  decreases group
+  claim terminates
+
+  task = groups.only_task(group)
+  if is_kept and (@tasks.size >= @enough or task is some(only) and @tasks.has(only)) { return true }
+  if groups.halves(group) is some((left, right)) {
+    if waits.find_holder(group, edit @spent, groups) is none { return is_kept }
+    return @sift(right, @sift(left, is_kept, waits, groups), waits, groups)
+  }
+
+  @follow(group, waits, groups)
+  if @spent.has(group) { return is_kept }
+  @tasks.add(task else never)
+  true
+}
+
+// Follows waits from the request, depth first, until it meets a cycle or the request is spent.
+fn Sieve.follow(edit self, first: GroupId, waits: Waits, groups: Groups) {
+  claim terminates
+
+  if not @followed.add(first) { return }
+  var path: List<GroupId> = [first]
+  while path.pop() is some(waiter) {
+    decreases 2 * (groups.count() - @followed.size) + path.size
+
+    if waits.find_holder(waiter, edit @spent, groups) is some(holder) {
+      if not @followed.add(holder) { return }
+      path.extend([waiter, holder])
+    } else {
+      @spent.add(waiter)
+    }
+  }
+}

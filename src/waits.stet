@@ -1,0 +1,161 @@
+// Finds a request that another could be waiting for, among those that made some links.
+
+part proofs/waits
+
+import ./deadlocks { can_wait_together, is_ring }
+import ./groups { GroupId, Groups }
+import ./links { LinkId, Links }
+import ./locks { Access, LockId, Mode, Request, Step }
+
+// If more requests than this wait for a lock, and more groups hold it, it pays to join those
+// groups, so that they can be dismissed in bulk.
+const many = 32
+
+// The groups that hold each lock in each mode, or are queued for it.
+pub type Waits { obstacles: Map<Access, List<GroupId>> }
+
+pub fn Waits.of(ids: [LinkId], edit links: Links) -> Waits {
+  proved require every id in ids { id < links.count() }
+  claim links.extends(old links) and result.is_in(links.groups)
+  claim every id in ids {
+    every request in links.groups.requests(links.group(id)) {
+      result.lists(links.link(id).obstacle(), request, links.groups)
+    }
+  }
+
+  busy = busy_locks(ids, links)
+  var waits = Waits { obstacles: Map() }
+  by_obstacle = ids.group_by(id => links.link(id).obstacle())
+  for obstacle, its_ids in by_obstacle {
+    invariant links.extends(old links) and waits.is_in(links.groups)
+    invariant every id in ids {
+      _rest.has((old links).link(id).obstacle())
+        or every request in (old links).groups.requests((old links).group(id)) {
+          waits.lists((old links).link(id).obstacle(), request, links.groups)
+        }
+    }
+
+    parts = its_ids.map(id => links.group(id))
+    is_crowded = parts.size > many and busy.has(obstacle.lock)
+    waits.obstacles[obstacle] = if is_crowded { [links.join_groups(parts)] } else { parts }
+  }
+
+  waits
+}
+
+// The locks that many requests wait for.
+fn busy_locks(ids: [LinkId], links: Links) -> Set<LockId> {
+  proved require every id in ids { id < links.count() }
+
+  var busy = Set<LockId>(), counts = Map<LockId, Int>(), counted = Set<GroupId>()
+  for id in ids {
+    lock = links.link(id).wanted.lock
+    if busy.has(lock) or not counted.add(links.group(id)) { continue }
+    edit count = counts.get_or_insert(lock, 0)
+    count += links.groups.size(links.group(id))
+    if count > many { busy.add(lock) }
+  }
+
+  busy
+}
+
+// The group of one holder that the waiters could be held up by, leaving out those in `spent`. For
+// several waiters, it may be one that none of them could be after all.
+pub fn Waits.find_holder(
+  self,
+  waiters: GroupId,
+  edit spent: Set<GroupId>,
+  groups: Groups,
+) -> GroupId? {
+  proved require @is_in(groups) and waiters < groups.count() and @are_needless(spent, groups)
+  claim @are_needless(spent, groups)
+  claim if result is some(holder) {
+    holder < groups.count() and groups.requests(holder).size == 1
+  } else {
+    every request in groups.requests(waiters) {
+      request.wait() != groups.wait(waiters) or not @is_needed(request, groups)
+    }
+  }
+
+  wait = groups.wait(waiters)
+  if not wait.is_queued and @find_in_mode(waiters, :exclusive, edit spent, groups) is some(holder) {
+    return holder
+  }
+
+  @find_in_mode(waiters, :shared, edit spent, groups)
+}
+
+fn Waits.find_in_mode(
+  self,
+  waiters: GroupId,
+  mode: Mode,
+  edit spent: Set<GroupId>,
+  groups: Groups,
+) -> GroupId? {
+  proved require @is_in(groups) and waiters < groups.count() and @are_needless(spent, groups)
+  claim @are_needless(spent, groups)
+  claim if result is some(holder) {
+    holder < groups.count() and groups.requests(holder).size == 1
+  } else {
+    every holders in @get(Access { lock: groups.wait(waiters).lock, mode }) {
+      @need_none_of(waiters, holders, mode, groups)
+    }
+  }
+
+  for holders in @get(Access { lock: groups.wait(waiters).lock, mode }) {
+    if @find_among(waiters, holders, mode, edit spent, groups) is some(holder) { return holder }
+  }
+
+  none
+}
+
+// A group is spent once both of its halves are, so that it's passed over in one step.
+// allow(deep-input): each call takes one of the holders' halves.
+fn Waits.find_among(
+  self,
+  waiters: GroupId,
+  holders: GroupId,
+  mode: Mode,
+  edit spent: Set<GroupId>,
+  groups: Groups,
+) -> GroupId? {
+  decreases holders
+  proved require @is_in(groups)
+    and max(waiters, holders) < groups.count()
+    and @are_needless(spent, groups)
+  claim terminates
+  claim @are_needless(spent, groups)
+  claim if result is some(holder) {
+    holder < groups.count() and groups.requests(holder).size == 1
+  } else {
+    @need_none_of(waiters, holders, mode, groups)
+  }
+
+  if spent.has(holders) or not @may_wait_for(waiters, holders, mode, groups) { return none }
+  (left, right) = groups.halves(holders) else return holders
+  if @find_among(waiters, left, mode, edit spent, groups) is some(holder) { return holder }
+  if @find_among(waiters, right, mode, edit spent, groups) is some(holder) { return holder }
+  if spent.has(left) and spent.has(right) { spent.add(holders) }
+  none
+}
+
+// A reader only waits for a reader by way of a writer, which has to be able to wait beside both.
+fn Waits.may_wait_for(
+  self,
+  waiters: GroupId,
+  holders: GroupId,
+  mode: Mode,
+  groups: Groups,
+) -> Bool {
+  proved require @is_in(groups) and max(waiters, holders) < groups.count()
+  claim result or @need_none_of(waiters, holders, mode, groups)
+
+  if groups.are_apart(waiters, holders) { return false }
+  wait = groups.wait(waiters)
+  if wait.mode is :exclusive or mode is :exclusive { return true }
+  @get(Access.in_queue(wait.lock)).any(writers => groups.has_partner(writers, [waiters, holders]))
+}
+
+fn Waits.get(self, obstacle: Access) -> [GroupId] {
+  if @obstacles.get(obstacle) is some(groups) { groups[..] } else { [] }
+}
