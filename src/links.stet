@@ -18,6 +18,10 @@ import ./timeline { Timeline }
 // Links are numbered in the order that they were first seen.
 pub type LinkId = Size
 
+// What one rule leaves out can let another leave out more. Stopping costs time later, but changes
+// no answer.
+const most_rounds = 3
+
 pub type Links {
   pub readonly groups: Groups,
   entries: List<Entry>,
@@ -224,8 +228,25 @@ fn without_isolated(
     }
   }
 
-  kept = without_globally_guarded(without_loners(requests, components, timeline), components)
-  if schedule is some(known) { without_lone_requests(kept, components, known) } else { kept }
+  for _ in 0..most_rounds {
+    invariant every request in requests { (old requests).has(request) }
+    invariant every request in old requests {
+      requests.has(request) or every other in old requests {
+        components[other.wanted.lock] != components[request.wanted.lock]
+          or not can_wait_together(timeline, request, other)
+      }
+    }
+
+    count = requests.size
+    requests = without_globally_guarded(without_loners(requests, components, timeline), components)
+    if schedule is some(known) {
+      requests = without_lone_requests(requests, components, known)
+    }
+
+    if requests.size == count { break }
+  }
+
+  requests
 }
 
 // Adds a group for each request, and lists those that made each link, with their tasks.

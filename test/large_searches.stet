@@ -9,6 +9,7 @@ fn main() {
   timed("8 waves of 2,400 jobs, none of which has all four kinds", waves_of_three_kinds)
   timed("40 random programs whose waves are each one task short of a ring", short_handed_programs)
   timed("300 accounts that a guard lets be nested both ways, after a set-up", rebalancing)
+  timed("100,000 tasks that take turns in any order, beside a guarded audit", audited_turns)
 }
 
 fn a_lock_for_each_order() {
@@ -179,4 +180,31 @@ fn work_and_rebalance(edit recorder: Recorder) {
       recorder.release("rebalance", "g")
     }
   }
+}
+
+// The jobs run in batches, and nest the neighboring locks of a ring while they hold `g` shared.
+fn run_in_batches(edit recorder: Recorder, jobs: [Int], batch_size: Size, lock_count: Size) {
+  for batch in jobs.chunks(batch_size) {
+    for job in batch { recorder.begin("job {job}") }
+    for job in batch {
+      task = "job {job}"
+      recorder.acquire(task, "g", "job:0", :shared)
+      nest_at(edit recorder, task, "l{job % lock_count}", "l{(job + 1) % lock_count}", "job")
+      recorder.release(task, "g")
+      recorder.finish(task)
+    }
+  }
+}
+
+fn audited_turns() {
+  var recorder = Recorder.new(), rng = random.new(1), jobs = List.filled_by(100_000, n => n)
+  for _ in 0..2 {
+    run_in_batches(edit recorder, jobs, batch_size: 1, lock_count: 3)
+    recorder.acquire("audit", "g", "audit:0")
+    nest_at(edit recorder, "audit", "l0", "l1", "audit")
+    recorder.next_run()
+    rng.shuffle(edit jobs)
+  }
+
+  check(recorder.analyze(max_length: 4) is :all_dismissed(_))
 }
