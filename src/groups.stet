@@ -14,7 +14,7 @@ import ./timeline { Timeline }
 
 pub type GroupId = Size
 
-// If different tasks made this many requests, it's quickest to try each by itself.
+// In a group of up to this many requests, it's quickest just to try each one.
 const few_requests = 16
 
 type Group {
@@ -343,7 +343,9 @@ fn Groups.lacks_a_partner(self, choice: [GroupId], at: Size) -> Bool {
 
   if @only_task(choice[at]) is none { return false }
   for other_at, other in choice {
-    if other_at != at and @groups[other].size > 1 and not @has_partner(other, [choice[at]]) {
+    if other_at != at
+        and @groups[other].size > few_requests
+        and not @has_partner(other, [choice[at]]) {
       return true
     }
   }
@@ -504,6 +506,14 @@ pub fn Groups.halves(self, group: GroupId) -> (GroupId, GroupId)? {
 
   :halves(left, right) = @groups[group].members else return none
   (left, right)
+}
+
+// The group of just its first request.
+pub fn Groups.first(self, group: GroupId) -> GroupId {
+  proved require group < @count()
+  claim result < @count() and @requests(result).size == 1
+
+  @groups[group].first
 }
 
 // What the group's first request waits for.

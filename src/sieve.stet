@@ -5,6 +5,7 @@
 // recorded.
 
 import ./blocks { Block }
+import ./budget { Budget }
 import ./groups { GroupId, Groups }
 import ./links { LinkId, Links }
 import ./locks { Request, Step, TaskId }
@@ -12,18 +13,20 @@ import ./waits { Waits }
 
 type Sieve {
   // The groups that are known to have only dead ends.
-  spent: Set<GroupId> = Set(),
+  dead: Set<GroupId> = Set(),
 
-  // The requests that have been followed. Each is spent, or leads to a cycle, or is being followed
+  // The requests that have been followed. Each is dead, or leads to a cycle, or is being followed
   // now.
   followed: Set<GroupId> = Set(),
 
   // The tasks of some requests that lead to a cycle. More than `enough` would make no difference.
   tasks: Set<TaskId> = Set(),
   enough: Size,
+  budget: Budget,
 }
 
-pub fn without_dead_ends(block: Block, edit links: Links) -> Block {
+// Some may be left if the budget is used up.
+pub fn without_dead_ends(block: Block, edit links: Links, edit budget: Budget) -> Block {
   proved require block.is_in(links)
   claim links.extends(old links) and result.is_in(links)
   claim every cycle: List<Step> {
@@ -33,11 +36,12 @@ pub fn without_dead_ends(block: Block, edit links: Links) -> Block {
   }
 
   waits = Waits.of(block.ids, edit links)
-  var sieve = Sieve { enough: block.length_bound }, ids = List<LinkId>()
+  var sieve = Sieve { enough: block.length_bound, budget }, ids = List<LinkId>()
   for id in block.ids {
     if sieve.sift(links.group(id), is_kept: false, waits, links.groups) { ids.push(id) }
   }
 
+  budget = sieve.budget
   Block.new(ids, links).limited_to(sieve.tasks.size)
 }
 
@@ -51,17 +55,17 @@ fn Sieve.sift(edit self, group: GroupId, is_kept: Bool, waits: Waits, groups: Gr
   task = groups.only_task(group)
   if is_kept and (@tasks.size >= @enough or task is some(only) and @tasks.has(only)) { return true }
   if groups.halves(group) is some((left, right)) {
-    if waits.find_holder(group, edit @spent, groups) is none { return is_kept }
+    if waits.find_holder(group, edit @dead, edit @budget, groups) is none { return is_kept }
     return @sift(right, @sift(left, is_kept, waits, groups), waits, groups)
   }
 
   @follow(group, waits, groups)
-  if @spent.has(group) { return is_kept }
+  if @dead.has(group) { return is_kept }
   @tasks.add(task else never)
   true
 }
 
-// Follows waits from the request, depth first, until it meets a cycle or the request is spent.
+// Follows waits from the request, depth first, until it meets a cycle or the request is dead.
 fn Sieve.follow(edit self, first: GroupId, waits: Waits, groups: Groups) {
   claim terminates
 
@@ -70,11 +74,11 @@ fn Sieve.follow(edit self, first: GroupId, waits: Waits, groups: Groups) {
   while path.pop() is some(waiter) {
     decreases 2 * (groups.count() - @followed.size) + path.size
 
-    if waits.find_holder(waiter, edit @spent, groups) is some(holder) {
+    if waits.find_holder(waiter, edit @dead, edit @budget, groups) is some(holder) {
       if not @followed.add(holder) { return }
       path.extend([waiter, holder])
     } else {
-      @spent.add(waiter)
+      @dead.add(waiter)
     }
   }
 }

@@ -1,6 +1,7 @@
 // Where suspects could lie, and how long they could be, which tells whether a search was enough.
 
 import ./blocks { Block, by_component, has_room }
+import ./budget { Budget }
 import ./deadlocks { is_known, is_ring, never_descends, rules_out_an_order }
 import ./known_bugs { KnownBugs, sites_of }
 import ./links { LinkId, Links }
@@ -15,39 +16,67 @@ const shortest_search = 2
 // How many cycles are tried, for one that isn't known. Each takes a pass over its block.
 const most_examples = 8
 
-pub type Survey { pub readonly links: Links, blocks: List<Block>, is_refined: Bool }
+// A hasty refining gets this many steps for each that a short search might take.
+const steps_per_search_step = 16
+
+pub type Survey { pub readonly links: Links, blocks: List<Block>, stage: Stage }
   claim every block in @blocks { block.is_in(@links) }
+
+// How far the blocks have been refined: not at all, until a budget was used up, or all the way.
+type Stage = coarse | hasty | fine
 
 // A cycle among links that may have a new suspect, and how long that suspect could be.
 pub data Doubt { example: List<Step>, length_bound: Size }
 
 pub fn Survey.of(requests: Set<Request>, timeline: Timeline, components: [u32]) -> Survey {
   links = Links.of(requests, timeline, components)
-  Survey { blocks: by_component(links, components), links, is_refined: false }
+  Survey { blocks: by_component(links, components), links, stage: :coarse }
 }
 
 // A search for pairs is quicker than refining, which may then not be needed at all.
 pub fn Survey.suited_to(take self, max_length: Int) -> Survey {
-  if max_length > shortest_search { @refined() } else { self }
+  if max_length > shortest_search { @hastily_refined() } else { self }
 }
 
 // The same survey, with its blocks as small as they can be made, and the other links dropped.
 pub fn Survey.refined(take self) -> Survey {
-  if @is_refined { return self }
-  var pending = @blocks, links = take @links, done = List<Block>()
+  hasty = @hastily_refined()
+  if hasty.stage is :fine { hasty } else { hasty.refined_within(Budget.unlimited()) }
+}
+
+fn Survey.hastily_refined(take self) -> Survey {
+  if @stage is not :coarse { return self }
+  budget = budget_for(@links)
+  @refined_within(budget)
+}
+
+// Refining may take time in the square of the requests. So until the verdict hangs on it, it's kept
+// in proportion to a search of three links, which goes on from each link by its less busy lock.
+fn budget_for(links: Links) -> Budget {
+  var steps = Int(links.groups.count())
+  for id in 0..links.count() {
+    (held, wanted) = links.link(id).locks()
+    steps = steps.saturating_add(min(links.incoming[held].size, links.outgoing[wanted].size))
+  }
+
+  Budget.of(steps.saturating_mul(steps_per_search_step))
+}
+
+fn Survey.refined_within(take self, limit: Budget) -> Survey {
+  var pending = @blocks, links = take @links, done = List<Block>(), budget = limit
 
   // A split can leave dead ends, and taking those out can allow another split. Each round makes
   // every pending block smaller.
   for round in 0..links.count() {
-    if pending.is_empty() { break }
+    if pending.is_empty() or budget.is_used_up() { break }
     for block in replace(edit pending, []) {
-      refine(block, is_sifted: round > 0, edit pending, edit done, edit links)
+      refine(block, is_sifted: round > 0, edit pending, edit done, edit links, edit budget)
     }
   }
 
   done.append(pending)
   links.keep_only(useful_links(done, links))
-  Survey { links, blocks: done, is_refined: true }
+  Survey { links, blocks: done, stage: if budget.is_used_up() { :hasty } else { :fine } }
 }
 
 // The block is done if any search covers it, or it has no dead ends and can't be split.
@@ -57,6 +86,7 @@ fn refine(
   edit pending: List<Block>,
   edit done: List<Block>,
   edit links: Links,
+  edit budget: Budget,
 ) {
   if block.length_bound <= shortest_search {
     done.push(block)
@@ -69,7 +99,7 @@ fn refine(
       continue
     }
 
-    sifted = without_dead_ends(part, edit links)
+    sifted = without_dead_ends(part, edit links, edit budget)
     if sifted.ids.size == part.ids.size { done.push(sifted) } else { pending.push(sifted) }
   }
 }

@@ -2,6 +2,7 @@
 
 part proofs/waits
 
+import ./budget { Budget }
 import ./deadlocks { can_wait_together, is_ring }
 import ./groups { GroupId, Groups }
 import ./links { LinkId, Links }
@@ -59,16 +60,17 @@ fn busy_locks(ids: [LinkId], links: Links) -> Set<LockId> {
   busy
 }
 
-// The group of one holder that the waiters could be held up by, leaving out those in `spent`. For
-// several waiters, it may be one that none of them could be after all.
+// The group of one holder that the waiters could be held up by, leaving out those in `dead`. For
+// several waiters, or once the budget is used up, it may be one that they couldn't be after all.
 pub fn Waits.find_holder(
   self,
   waiters: GroupId,
-  edit spent: Set<GroupId>,
+  edit dead: Set<GroupId>,
+  edit budget: Budget,
   groups: Groups,
 ) -> GroupId? {
-  proved require @is_in(groups) and waiters < groups.count() and @are_needless(spent, groups)
-  claim @are_needless(spent, groups)
+  proved require @is_in(groups) and waiters < groups.count() and @are_needless(dead, groups)
+  claim @are_needless(dead, groups)
   claim if result is some(holder) {
     holder < groups.count() and groups.requests(holder).size == 1
   } else {
@@ -78,22 +80,24 @@ pub fn Waits.find_holder(
   }
 
   wait = groups.wait(waiters)
-  if not wait.is_queued and @find_in_mode(waiters, :exclusive, edit spent, groups) is some(holder) {
+  if not wait.is_queued
+      and @find_in_mode(waiters, :exclusive, edit dead, edit budget, groups) is some(holder) {
     return holder
   }
 
-  @find_in_mode(waiters, :shared, edit spent, groups)
+  @find_in_mode(waiters, :shared, edit dead, edit budget, groups)
 }
 
 fn Waits.find_in_mode(
   self,
   waiters: GroupId,
   mode: Mode,
-  edit spent: Set<GroupId>,
+  edit dead: Set<GroupId>,
+  edit budget: Budget,
   groups: Groups,
 ) -> GroupId? {
-  proved require @is_in(groups) and waiters < groups.count() and @are_needless(spent, groups)
-  claim @are_needless(spent, groups)
+  proved require @is_in(groups) and waiters < groups.count() and @are_needless(dead, groups)
+  claim @are_needless(dead, groups)
   claim if result is some(holder) {
     holder < groups.count() and groups.requests(holder).size == 1
   } else {
@@ -103,39 +107,50 @@ fn Waits.find_in_mode(
   }
 
   for holders in @get(Access { lock: groups.wait(waiters).lock, mode }) {
-    if @find_among(waiters, holders, mode, edit spent, groups) is some(holder) { return holder }
+    if @find_among(waiters, holders, mode, edit dead, edit budget, groups) is some(holder) {
+      return holder
+    }
   }
 
   none
 }
 
-// A group is spent once both of its halves are, so that it's passed over in one step.
+// A group is dead once both of its halves are, so that it's passed over in one step.
 // allow(deep-input): each call takes one of the holders' halves.
 fn Waits.find_among(
   self,
   waiters: GroupId,
   holders: GroupId,
   mode: Mode,
-  edit spent: Set<GroupId>,
+  edit dead: Set<GroupId>,
+  edit budget: Budget,
   groups: Groups,
 ) -> GroupId? {
   decreases holders
   proved require @is_in(groups)
     and max(waiters, holders) < groups.count()
-    and @are_needless(spent, groups)
+    and @are_needless(dead, groups)
   claim terminates
-  claim @are_needless(spent, groups)
+  claim @are_needless(dead, groups)
   claim if result is some(holder) {
     holder < groups.count() and groups.requests(holder).size == 1
   } else {
     @need_none_of(waiters, holders, mode, groups)
   }
 
-  if spent.has(holders) or not @may_wait_for(waiters, holders, mode, groups) { return none }
+  if budget.is_used_up() { return groups.first(holders) }
+  budget.take_step()
+  if dead.has(holders) or not @may_wait_for(waiters, holders, mode, groups) { return none }
   (left, right) = groups.halves(holders) else return holders
-  if @find_among(waiters, left, mode, edit spent, groups) is some(holder) { return holder }
-  if @find_among(waiters, right, mode, edit spent, groups) is some(holder) { return holder }
-  if spent.has(left) and spent.has(right) { spent.add(holders) }
+  if @find_among(waiters, left, mode, edit dead, edit budget, groups) is some(holder) {
+    return holder
+  }
+
+  if @find_among(waiters, right, mode, edit dead, edit budget, groups) is some(holder) {
+    return holder
+  }
+
+  if dead.has(left) and dead.has(right) { dead.add(holders) }
   none
 }
 

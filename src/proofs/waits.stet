@@ -25,8 +25,8 @@ pub spec fn Waits.has_ring(self, cycle: [Step], groups: Groups) -> Bool {
     and every step in cycle { @lists(step.link.obstacle(), step.request, groups) }
 }
 
-pub spec fn Waits.are_needless(self, spent: Set<GroupId>, groups: Groups) -> Bool {
-  every group in spent {
+pub spec fn Waits.are_needless(self, dead: Set<GroupId>, groups: Groups) -> Bool {
+  every group in dead {
     every request in groups.requests(group) { not @is_needed(request, groups) }
   }
 }
