@@ -16,7 +16,7 @@ import ./src/locks { Hold, LockId, Request, SiteId, Step, TaskId }
 import ./src/makings { Making }
 import ./src/names { Names }
 import ./src/report
-import ./src/survey { Survey }
+import ./src/survey { Survey, longer_search_sees_more, longer_search_settles_it }
 import ./src/timeline { RunId, Timeline }
 
 // `:shared` or `:exclusive`.
@@ -390,6 +390,22 @@ pub proof fn length_needed_settles_it(
       later is not :inconclusive(_)
     }
   }
+
+  if first <= second
+      and LockGraph.of(recorder.locks.count(), recorder.requests()) returns nestings
+      and recorder.survey(nestings) returns coarse
+      and coarse.suited_to(first) returns short
+      and coarse.suited_to(second) returns long
+      and short.find_suspects(first) returns earlier
+      and long.find_suspects(second) returns later
+      and KnownBugs.of(recorder.number_sites(known_bugs)) returns known
+      and known.set_aside(earlier) returns before
+      and known.set_aside(later) returns after
+      and known.select(before.1) returns fewer
+      and known.select(after.1) returns more {
+    longer_search_sees_more(known, short, long, first, second)
+    longer_search_settles_it(short, long, first, second, fewer, more)
+  }
 }
 
 fn Recorder.requests(self) -> read Set<Request> { @timeline.makings.requests }
@@ -501,6 +517,16 @@ fn Recorder.judge_cycles(
 }
 
 fn Recorder.survey(self, nestings: LockGraph) -> Survey {
+  proved require nestings.lock_count() == @locks.count()
+  proved require every request in @requests() {
+    every held in request.held {
+      request.is_queued or nestings.nests(held.lock, request.wanted.lock)
+    }
+  }
+
+  claim identical(result.links.requests, @requests())
+    and identical(result.links.timeline(), @timeline)
+
   Survey.of(@requests(), @timeline, nestings.components())
 }
 

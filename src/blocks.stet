@@ -1,7 +1,9 @@
 // Sets of links that can be judged apart, since no ring draws on two of them.
 
+part proofs/blocks
+
 import ./deadlocks { is_recorded, rules_out_an_order, stays_in_one_component }
-import ./layout { Layout }
+import ./layout { Layout, ring_stays_in_one_block }
 import ./links { LinkId, Links }
 import ./lock_graph { graph_of }
 import ./locks { LockId, SiteId, Step }
@@ -11,7 +13,6 @@ pub data Block { ids: List<LinkId>, length_bound: Size }
 
 // A block for each component that has any links.
 pub fn by_component(links: Links, components: [u32]) -> List<Block> {
-  proved require links.outgoing.size == components.size
   claim every block in result { block.is_in(links) }
   claim every cycle: List<Step> {
     if links.is_ring(cycle)
@@ -22,8 +23,27 @@ pub fn by_component(links: Links, components: [u32]) -> List<Block> {
   }
 
   all = List.filled_by(links.count(), id => LinkId(id))
-  parts = all.group_by(id => components[links.link(id).held.lock])
-  parts.map((_, ids) => Block.new(ids, links))
+  lists = links.by_key(all, link => components.get(link.held.lock))
+  parts = lists.values()
+  prove every cycle: List<Step> {
+    if cycle.size > 0
+        and stays_in_one_component(cycle, components)
+        and every step in cycle { links.has(step) } {
+      any ids in parts { are_among(cycle, ids, links) }
+    }
+  } by {
+    component = components.get(cycle[0].link.held.lock)
+    prove every id in 0..links.count() { all[id] == id }
+    prove every step in cycle {
+      lists.get(component) is some(ids) and any id in ids { links.stands_for(id, step) }
+    }
+
+    prove lists.has(component)
+      and parts.has(lists[component])
+      and are_among(cycle, lists[component], links)
+  }
+
+  parts.map(ids => Block.new(ids, links))
 }
 
 // Each link of a ring needs a task of its own, and a stop of its own.
@@ -44,7 +64,7 @@ pub fn Block.new(take ids: List<LinkId>, links: Links) -> Block {
     }
   } by {
     pigeonhole(cycle, step => step.link.stop(), stops.keys())
-    if tasks.size < stops.size { pigeonhole(cycle, step => step.request.task, tasks.keys()) }
+    deadlocks.needs_a_task_for_each_step(cycle, links.timeline(), tasks)
   }
 
   Block { ids, length_bound: min(tasks.size, stops.size) }
@@ -64,8 +84,35 @@ pub fn Block.split(self, links: Links) -> List<Block> {
 
   layout = Layout.of(@ids.map(id => links.link(id).locks()))
   writers = writers_by_lock(@ids, links)
+  by_number = links.by_key(@ids, link => layout.block(link.locks()))
+  prove every cycle: List<Step> {
+    if links.is_ring(cycle) and are_among(cycle, @ids, links) {
+      any number, holders in by_number {
+        number is not none and are_holders_or_writers(cycle, holders, writers, links)
+      }
+    }
+  } by {
+    ring_stays_in_one_block(layout, cycle, links.timeline())
+    deadlocks.leads_to_a_holder(cycle, 0)
+    number = layout.block(cycle[deadlocks.holder_after(cycle, 0)].link.locks())
+    prove number is not none and by_number.has(number)
+    prove are_holders_or_writers(cycle, by_number[number], writers, links)
+  }
+
   var parts = List<Block>()
-  for number, holders in @ids.group_by(id => layout.block(links.link(id).locks())) {
+  for number, holders in by_number {
+    invariant every block in parts { block.is_in(links) }
+    invariant every done, its_holders in by_number {
+      every cycle: List<Step> {
+        if not _rest.has(done)
+            and done is not none
+            and links.is_ring(cycle)
+            and are_holders_or_writers(cycle, its_holders, writers, links) {
+          has_room(parts, cycle, links)
+        }
+      }
+    }
+
     if number is none { continue }
     parts.push(Block.new(with_writers(holders, writers, links), links))
   }
@@ -75,8 +122,23 @@ pub fn Block.split(self, links: Links) -> List<Block> {
 
 fn writers_by_lock(ids: [LinkId], links: Links) -> Map<LockId, List<LinkId>> {
   proved require every id in ids { id < links.count() }
+  claim every _, queued in result {
+    every id in queued { id < links.count() }
+  }
 
-  ids.filter(id => links.link(id).is_queued()).group_by(id => links.link(id).wanted.lock)
+  claim every id in ids {
+    not links.link(id).is_queued()
+      or (result.get(links.link(id).wanted.lock) is some(queued) and queued.has(id))
+  }
+
+  writers = ids.filter(id => links.link(id).is_queued())
+  prove every id in ids { writers.has(id) or not links.link(id).is_queued() }
+  by_lock = links.by_key(writers, link => link.wanted.lock)
+  prove every id in writers {
+    by_lock.get(links.link(id).wanted.lock) is some(queued) and queued.has(id)
+  }
+
+  by_lock
 }
 
 // The holders, and the queued writers that they may wait behind.
@@ -86,14 +148,46 @@ fn with_writers(
   links: Links,
 ) -> List<LinkId> {
   proved require every id in holders { id < links.count() }
+  proved require every _, queued in writers {
+    every id in queued { id < links.count() }
+  }
+
+  claim every id in result { id < links.count() }
+  claim every cycle: List<Step> {
+    if links.is_ring(cycle) and are_holders_or_writers(cycle, holders, writers, links) {
+      are_among(cycle, result, links)
+    }
+  }
 
   var ids = copy holders, locks = Set<LockId>()
-  for id in holders {
-    wanted = links.link(id).wanted
+  for at, holder in holders {
+    invariant (every id in ids { id < links.count() }) and every id in holders { ids.has(id) }
+    invariant every lock in locks {
+      writers.get(lock) is some(queued) and every id in queued { ids.has(id) }
+    }
+
+    invariant every done in holders[..at] {
+      hold = links.link(done).wanted
+      hold.mode is :exclusive or not writers.has(hold.lock) or locks.has(hold.lock)
+    }
+
+    wanted = links.link(holder).wanted
     if wanted.mode is :shared
         and writers.get(wanted.lock) is some(queued)
         and locks.add(wanted.lock) {
       ids.extend(queued)
+    }
+  }
+
+  prove every cycle: List<Step> {
+    if links.is_ring(cycle) and are_holders_or_writers(cycle, holders, writers, links) {
+      are_among(cycle, ids, links)
+    }
+  } by {
+    prove every at, step in cycle {
+      not step.link.is_queued() or locks.has(step.link.wanted.lock)
+    } by {
+      prove deadlocks.is_held_up_by(cycle[deadlocks.before(cycle, at)].link, step.link)
     }
   }
 
@@ -123,13 +217,13 @@ pub fn Block.sites(self, links: Links) -> List<SiteId> {
 // A short cycle through that holder's link, in a block that came from `split`. Every search covers
 // the cycles of two links, so it's one of those only if there's no other.
 pub fn Block.cycle_through(self, first: LinkId, links: Links) -> List<Step> {
-  proved require @is_in(links) and first < links.count()
-  claim rules_out_an_order(result, links.requests)
+  proved require @is_in(links) and @ids.has(first)
+  claim rules_out_an_order(result, links.requests) and @has_links_of(result, links)
 
   var by_locks = Map<(Int, Int), LinkId>()
   for id in [first] + @ids {
     invariant every (held, wanted), listed in by_locks {
-      listed < links.count()
+      @ids.has(listed)
         and not links.link(listed).is_queued()
         and links.link(listed).held.lock == held
         and links.link(listed).wanted.lock == wanted
@@ -148,22 +242,4 @@ pub fn Block.cycle_through(self, first: LinkId, links: Links) -> List<Step> {
   List.filled_by(path.size - 1, at => {
     links.first_step(by_locks.get((path[at], path[at + 1])) else panic("each link is on a cycle"))
   })
-}
-
-pub spec fn Block.is_in(self, links: Links) -> Bool {
-  every id in @ids { id < links.count() }
-}
-
-pub spec fn Block.has_room_for(self, cycle: [Step], links: Links) -> Bool {
-  cycle.size <= @length_bound and are_among(cycle, @ids, links)
-}
-
-pub spec fn has_room(blocks: [Block], cycle: [Step], links: Links) -> Bool {
-  any block in blocks { block.has_room_for(cycle, links) }
-}
-
-pub spec fn are_among(cycle: [Step], ids: [LinkId], links: Links) -> Bool {
-  every step in cycle {
-    any id in ids { links.stands_for(id, step) }
-  }
 }

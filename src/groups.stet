@@ -142,7 +142,8 @@ pub fn Groups.add_union(edit self, parts: [GroupId]) -> GroupId {
   crowd = @roster.join(@groups[left].crowd, @groups[right].crowd)
   guards = common_guards(@groups[left].guards, @groups[right].guards)
   occasions = @joint_occasions(left, right)
-  size = @groups[left].size + @groups[right].size
+  size = @groups[left].size.checked_add(@groups[right].size)
+    else panic("each request of a group was stored")
   first = @groups[left].first
   requests: ProofOnly<List<Request>> = proof_only(@requests(left) + @requests(right))
   @group_unions[(left, right)] = @groups.size

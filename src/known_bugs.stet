@@ -89,6 +89,10 @@ pub fn KnownBugs.set_aside(
 // The sites of each of these bugs.
 pub fn KnownBugs.select(self, chosen: Set<BugId>) -> List<List<SiteId>> {
   proved require every bug in chosen { bug < @bugs.size }
+  claim result.size == chosen.size and every bug in chosen { result.has(@bugs[bug]) }
+  claim every sites in result {
+    any bug in chosen { sites == @bugs[bug] }
+  }
 
   chosen.map(bug => @bugs[bug])
 }

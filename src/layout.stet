@@ -4,25 +4,28 @@
 // locks and form a tree. A ring passes through each lock once, so it can't leave a block and
 // return.
 
+part proofs/layout
+
 import graph { Graph }
-import ./deadlocks { is_ring }
+import ./deadlocks { after, before, is_ring }
 import ./lock_graph { graph_of }
 import ./locks { LockId, Step }
+import ./timeline { Timeline }
 
 // The lock that was held, and the one that was wanted.
 pub type Nesting = (LockId, LockId)
 
-// A lock belongs to the one of its blocks that's nearest the root, and that hangs from the lock
-// `joint`. Blocks that are nearer the root have higher numbers.
-data Place { component: u32, block: Int, joint: LockId }
+// A lock belongs to the one of its blocks that's nearest the root, which has the highest number.
+data Place { component: u32, block: Int }
 
-pub type Layout { places: Map<LockId, Place> }
+// `joints` has the lock that each block hangs from.
+pub type Layout { places: Map<LockId, Place>, joints: List<LockId> }
 
-// The places aren't proved, and a wrong one would hide a deadlock, so what matters is checked here.
+// Laying out isn't proved, and a mistake would hide a deadlock, so what matters is checked here.
 pub fn Layout.of(nestings: [Nesting]) -> Layout {
   claim every nesting in nestings { result.fits(nesting) }
 
-  layout = Layout { places: find_places(nestings) }
+  layout = lay_out(nestings)
   if not nestings.all(nesting => layout.fits(nesting)) { panic("each nesting fits the layout") }
   layout
 }
@@ -32,7 +35,11 @@ pub fn Layout.fits(self, nesting: Nesting) -> Bool {
   wanted = @places.get(nesting.1) else return false
   if held.component != wanted.component { return held.component > wanted.component }
   if held.block == wanted.block { return true }
-  if held.block < wanted.block { held.joint == nesting.1 } else { wanted.joint == nesting.0 }
+  if held.block < wanted.block {
+    @joints.get(held.block) == nesting.1
+  } else {
+    @joints.get(wanted.block) == nesting.0
+  }
 }
 
 // A number that all the nestings of a ring share, or none if this one is in no ring.
@@ -43,7 +50,7 @@ pub fn Layout.block(self, nesting: Nesting) -> Int? {
   min(held.block, wanted.block)
 }
 
-fn find_places(nestings: [Nesting]) -> Map<LockId, Place> {
+fn lay_out(nestings: [Nesting]) -> Layout {
   var nodes = Map<LockId, Int>(), edges = List<(Int, Int)>()
   for (held, wanted) in nestings {
     from = copy nodes.get_or_insert(held, nodes.size)
@@ -56,17 +63,17 @@ fn find_places(nestings: [Nesting]) -> Map<LockId, Place> {
 
   // A node starts a block unless something below it has an edge that goes around its parent.
   visits = walk(graph_of(nodes.size, edges))
+  joints = visits.map(visit => nodes.key_at(visits[visit.parent].node))
   var places = Map<LockId, Place>()
   for at, visit in reverse visits {
-    parent = nodes.key_at(visits[visit.parent].node)
     places[nodes.key_at(visit.node)] = if visit.reach > visit.parent {
-      places.get(parent) else panic("a parent is placed before its children")
+      places.get(joints[at]) else panic("a parent is placed before its children")
     } else {
-      Place { component: components[visit.node], block: at, joint: parent }
+      Place { component: components[visit.node], block: at }
     }
   }
 
-  places
+  Layout { places, joints }
 }
 
 // A node of a depth-first tree, with the position of its parent, and the highest that an edge leads
@@ -82,12 +89,22 @@ fn walk(neighbors: Graph) -> List<Visit> {
 
   order = neighbors.postorder(List.filled_by(neighbors.node_count, node => node))
   var positions = List.filled(neighbors.node_count, Size(0))
-  for at, node in order { positions[node] = at }
+  for at, node in order {
+    invariant every position in positions { position <= max(at - 1, 0) }
+
+    positions[node] = at
+  }
 
   var visits = List<Visit>()
   for at, node in order {
+    invariant visits.size == at and every done in visits {
+      done.node < neighbors.node_count and done.parent < order.size
+    }
+
     var visit = Visit { node, parent: at, reach: at }
     for neighbor in neighbors.successors(node) {
+      invariant visit.node == node and visit.parent < order.size
+
       position = positions.get(neighbor) else panic("an edge leads to a node")
       visit.reach = max(visit.reach, if position < at { visits[position].reach } else { position })
       if position > at and (visit.parent == at or position < visit.parent) {

@@ -220,33 +220,49 @@ fn without_isolated(
       and timeline.makings.requests.has(request)
   }
 
-  claim every request in result { requests.has(request) }
-  claim every request in requests {
-    result.has(request) or every other in requests {
-      components[other.wanted.lock] != components[request.wanted.lock]
-        or not can_wait_together(timeline, request, other)
-    }
+  claim every request in result { (old requests).has(request) }
+  claim every request in old requests {
+    result.has(request) or is_isolated(request, old requests, components, timeline)
   }
 
   for _ in 0..most_rounds {
     invariant every request in requests { (old requests).has(request) }
     invariant every request in old requests {
-      requests.has(request) or every other in old requests {
-        components[other.wanted.lock] != components[request.wanted.lock]
-          or not can_wait_together(timeline, request, other)
-      }
+      requests.has(request) or is_isolated(request, old requests, components, timeline)
     }
 
     count = requests.size
-    requests = without_globally_guarded(without_loners(requests, components, timeline), components)
-    if schedule is some(known) {
-      requests = without_lone_requests(requests, components, known)
-    }
-
+    spec earlier = requests
+    requests = after_each_rule(requests, components, timeline, schedule)
+    proof isolation_carries_over(old requests, earlier, components, timeline)
     if requests.size == count { break }
   }
 
   requests
+}
+
+// One round of that.
+fn after_each_rule(
+  take requests: List<read Request>,
+  components: [u32],
+  timeline: Timeline,
+  schedule: Schedule?,
+) -> List<read Request> {
+  from requests, components, timeline
+  proved require suits(schedule, timeline)
+  proved require every request in requests {
+    request.wanted.lock < components.size
+      and timeline.knows(request.task)
+      and timeline.makings.requests.has(request)
+  }
+
+  claim every request in result { (old requests).has(request) }
+  claim every request in old requests {
+    result.has(request) or is_isolated(request, old requests, components, timeline)
+  }
+
+  kept = without_globally_guarded(without_loners(requests, components, timeline), components)
+  if schedule is some(known) { without_lone_requests(kept, components, known) } else { kept }
 }
 
 // Adds a group for each request, and lists those that made each link, with their tasks.
@@ -525,6 +541,37 @@ pub fn Links.link(self, id: LinkId) -> Link {
   proved require id < @count()
 
   @entries[id].link
+}
+
+// Sorts some links into lists, by a key of each.
+pub fn Links.by_key<K: Key + Plain>(
+  self,
+  ids: [LinkId],
+  key: pure fn(Link) -> K,
+) -> Map<K, List<LinkId>> {
+  proved require every id in ids { id < @count() }
+  claim every id in ids {
+    result.get(key(@link(id))) is some(listed) and listed.has(id)
+  }
+
+  claim every _, listed in result {
+    listed.size > 0 and every id in listed { ids.has(id) }
+  }
+
+  var lists = Map<K, List<LinkId>>()
+  for at, id in ids {
+    invariant every done in ids[..at] {
+      lists.get(key(@link(done))) is some(listed) and listed.has(done)
+    }
+
+    invariant every _, listed in lists {
+      listed.size > 0 and every one in listed { ids.has(one) }
+    }
+
+    lists.get_or_insert(key(@link(id)), []).push(id)
+  }
+
+  lists
 }
 
 // The group of the requests that made the link.

@@ -1,8 +1,10 @@
 // Where suspects could lie, and how long they could be, which tells whether a search was enough.
 
+part proofs/survey
+
 import ./blocks { Block, by_component, has_room }
 import ./budget { Budget }
-import ./deadlocks { is_known, is_ring, never_descends, rules_out_an_order }
+import ./deadlocks { have_same_links, is_covered_by, is_known, never_descends, rules_out_an_order }
 import ./known_bugs { KnownBugs, sites_of }
 import ./links { LinkId, Links }
 import ./locks { Request, SiteId, Step }
@@ -21,6 +23,7 @@ const steps_per_search_step = 16
 
 pub type Survey { pub readonly links: Links, blocks: List<Block>, stage: Stage }
   claim every block in @blocks { block.is_in(@links) }
+  claim are_all_placed(@blocks, @links)
 
 // How far the blocks have been refined: not at all, until a budget was used up, or all the way.
 type Stage = coarse | hasty | fine
@@ -29,22 +32,42 @@ type Stage = coarse | hasty | fine
 pub data Doubt { example: List<Step>, length_bound: Size }
 
 pub fn Survey.of(requests: Set<Request>, timeline: Timeline, components: [u32]) -> Survey {
+  proved require every request in requests {
+    timeline.knows(request.task) and timeline.makings.requests.has(request)
+  }
+
+  proved require never_descends(requests, components)
+    and every component in components { component < components.size }
+  claim identical(result.links.requests, requests) and identical(result.links.timeline(), timeline)
+
   links = Links.of(requests, timeline, components)
+  prove every cycle: List<Step> {
+    if is_suspect(links, cycle) { deadlocks.stays_in_one_component(cycle, components) }
+  } by {
+    deadlocks.deadlock_stays_level(cycle, requests, timeline, components)
+  }
+
   Survey { blocks: by_component(links, components), links, stage: :coarse }
 }
 
 // A search for pairs is quicker than refining, which may then not be needed at all.
 pub fn Survey.suited_to(take self, max_length: Int) -> Survey {
+  claim result.agrees_with(old self)
+
   if max_length > shortest_search { @hastily_refined() } else { self }
 }
 
 // The same survey, with its blocks as small as they can be made, and the other links dropped.
 pub fn Survey.refined(take self) -> Survey {
+  claim result.agrees_with(old self)
+
   hasty = @hastily_refined()
   if hasty.stage is :fine { hasty } else { hasty.refined_within(Budget.unlimited()) }
 }
 
 fn Survey.hastily_refined(take self) -> Survey {
+  claim result.agrees_with(old self) and result.stage is not :coarse
+
   if @stage is not :coarse { return self }
   budget = budget_for(@links)
   @refined_within(budget)
@@ -63,37 +86,62 @@ fn budget_for(links: Links) -> Budget {
 }
 
 fn Survey.refined_within(take self, limit: Budget) -> Survey {
+  claim result.agrees_with(old self) and result.stage is not :coarse
+
   var pending = @blocks, links = take @links, done = List<Block>(), budget = limit
 
   // A split can leave dead ends, and taking those out can allow another split. Each round makes
   // every pending block smaller.
   for round in 0..links.count() {
+    invariant links.extends(old @links) and keep_rings(pending, done, old @blocks, old @links)
+
     if pending.is_empty() or budget.is_used_up() { break }
-    for block in replace(edit pending, []) {
+    blocks = replace(edit pending, [])
+    spec earlier = done
+    for at, block in blocks {
+      invariant links.extends(old @links) and keep_rings(pending, done, earlier, old @links)
+      invariant keep_rings(pending, done, blocks[..at], old @links)
+
       refine(block, is_sifted: round > 0, edit pending, edit done, edit links, edit budget)
     }
   }
 
   done.append(pending)
-  links.keep_only(useful_links(done, links))
-  Survey { links, blocks: done, stage: if budget.is_used_up() { :hasty } else { :fine } }
+  Survey.of_blocks(links, done, if budget.is_used_up() { :hasty } else { :fine })
 }
 
 // The block is done if any search covers it, or it has no dead ends and can't be split.
 fn refine(
-  take block: Block,
+  block: Block,
   is_sifted: Bool,
   edit pending: List<Block>,
   edit done: List<Block>,
   edit links: Links,
   edit budget: Budget,
 ) {
+  proved require block.is_in(links) and keep_rings(pending, done, [], links)
+  claim links.extends(old links) and keep_rings(pending, done, [block], old links)
+  claim keep_rings(pending, done, old pending, old links)
+    and keep_rings(pending, done, old done, old links)
+
   if block.length_bound <= shortest_search {
     done.push(block)
     return
   }
 
-  for part in block.split(links) {
+  parts = block.split(links)
+  for at, part in parts {
+    invariant links.extends(old links) and keep_rings(pending, done, [], old links)
+    invariant (every one in old pending { pending.has(one) })
+      and every one in old done { done.has(one) }
+    invariant every cycle: List<Step> {
+      if (old links).is_ring(cycle)
+          and cycle.size <= block.length_bound
+          and has_room(parts[..at], cycle, old links) {
+        has_room(pending, cycle, old links) or has_room(done, cycle, old links)
+      }
+    }
+
     if part.length_bound <= shortest_search or (is_sifted and part.ids.size == block.ids.size) {
       done.push(part.limited_to(block.length_bound))
       continue
@@ -104,8 +152,31 @@ fn refine(
   }
 }
 
+// It drops the links that the blocks leave out.
+fn Survey.of_blocks(take links: Links, take blocks: List<Block>, stage: Stage) -> Survey {
+  proved require are_all_placed(blocks, links) and every block in blocks { block.is_in(links) }
+  claim identical(result.links.requests, old links.requests)
+    and identical(result.links.timeline(), (old links).timeline())
+  claim result.stage == stage
+
+  spec all = links
+  links.keep_only(useful_links(blocks, links))
+  proof dropped_links_are_in_no_suspect(blocks, links, all)
+  Survey { links, blocks, stage }
+}
+
 // A flag for each link, which is set if it's in a block, or could be in a suspect at one lock.
 fn useful_links(blocks: [Block], links: Links) -> List<Bool> {
+  proved require every block in blocks { block.is_in(links) }
+  claim result.size == links.count()
+  claim every block in blocks {
+    every id in block.ids { result[id] }
+  }
+
+  claim every id, is_useful in result {
+    is_useful or links.link(id).held.lock != links.link(id).wanted.lock
+  }
+
   var is_useful =
     List.filled_by(links.count(), id => links.link(id).held.lock == links.link(id).wanted.lock)
   for block in blocks {
@@ -117,34 +188,88 @@ fn useful_links(blocks: [Block], links: Links) -> List<Bool> {
 
 // No suspect is longer than this.
 pub fn Survey.length_bound(self) -> Size {
+  claim result >= shortest_search and @is_settled_by(result, [])
+  claim result == shortest_search or any block in @blocks { block.length_bound == result }
+
   max(@blocks.map(block => block.length_bound).max() else 0, shortest_search)
 }
 
 // Every suspect with at most `max_length` links, shortest first.
 pub fn Survey.find_suspects(self, max_length: Int) -> List<List<Step>> {
   proved require max_length >= shortest_search
+  claim every cycle in result { is_suspect(@links, cycle) and 2 <= cycle.size <= max_length }
+  claim every at in 1..result.size { result[at - 1].size <= result[at].size }
+  claim every cycle: List<Step> {
+    if is_suspect(@links, cycle) and cycle.size <= max_length {
+      any found in result { have_same_links(cycle, found) }
+    }
+  }
 
-  search.find_suspects(@links, min(max_length, @length_bound()))
+  bound = @length_bound()
+  proof longer_suspects_are_known(self, bound, [])
+  search.find_suspects(@links, min(max_length, bound))
 }
 
 // The longest search that's still needed after one of `max_length`, if these bugs are known.
 pub fn Survey.find_doubt(take self, max_length: Int, take bugs: List<List<SiteId>>) -> Doubt? {
+  proved require max_length >= shortest_search
+  claim every cycle: List<Step> {
+    if is_suspect(old @links, cycle) and not is_known(cycle, old bugs) {
+      cycle.size <= (result?.length_bound else max_length)
+    }
+  }
+
+  claim if result is some(doubt) {
+    doubt.length_bound > max_length and rules_out_an_order(doubt.example, old @links.requests)
+  }
+
+  claim if result is some(doubt) {
+    (old self).refined().bears_out(doubt, old bugs)
+      and (old self).refined().is_settled_by(doubt.length_bound, old bugs)
+  }
+
   known = KnownBugs.of(bugs)
+  proof longer_suspects_are_known(self, max_length, known.bugs)
   _ = try @longest_unsettled(max_length, known)
   fine = @refined()
+  proof longer_suspects_are_known(fine, max_length, known.bugs)
   block = try fine.longest_unsettled(max_length, known)
+  proof longer_suspects_are_known(fine, block.length_bound, known.bugs)
   Doubt { example: find_example(block, fine.links, known), length_bound: block.length_bound }
 }
 
 // A block is settled if the search was long enough for it, or one bug has all of its sites.
 fn Survey.longest_unsettled(self, max_length: Int, known: KnownBugs) -> read Block? {
   from self
+  claim @is_settled_by(result?.length_bound else max_length, known.bugs)
+  claim if result is some(block) {
+    @blocks.has(block)
+      and block.length_bound > max_length
+      and not is_one_bug(block, @links, known.bugs)
+  }
 
   // Countless blocks may have the same sites.
   var longest: read Block? = none, covered = Set<List<SiteId>>()
-  for block in @blocks {
+  for at, block in @blocks {
+    invariant every sites in covered { known.are_in_one(sites) }
+    invariant every done in @blocks[..at] {
+      done.length_bound <= (longest?.length_bound else max_length)
+        or is_one_bug(done, @links, known.bugs)
+    }
+
+    invariant if longest is some(best) {
+      @blocks.has(best)
+        and best.length_bound > max_length
+        and not is_one_bug(best, @links, known.bugs)
+    }
+
     if block.length_bound <= (longest?.length_bound else max_length) { continue }
     sites = block.sites(@links)
+    prove every id, bug in known.bugs {
+      known.has_all(id, sites) == block.is_covered_by(bug, @links)
+    }
+
+    prove known.are_in_one(sites) == is_one_bug(block, @links, known.bugs)
     if covered.has(sites) or known.cover(sites) { covered.add(sites) } else { longest = block }
   }
 
@@ -155,11 +280,18 @@ fn Survey.longest_unsettled(self, max_length: Int, known: KnownBugs) -> read Blo
 // that no bug has, and that the fewest others share.
 fn find_example(block: Block, links: Links, known: KnownBugs) -> List<Step> {
   proved require block.is_in(links)
-  claim rules_out_an_order(result, links.requests)
+  claim rules_out_an_order(result, links.requests) and block.has_links_of(result, links)
 
   holders = block.ids.filter(id => not links.link(id).is_queued())
-  by_sites = holders.group_by(id => [links.link(id).held.site, links.link(id).wanted.site])
-  ranked = by_sites.map((sites, ids) => (known.cover(sites), ids.size, ids[0])).sorted()
+  by_sites = links.by_key(holders, link => [link.held.site, link.wanted.site])
+  var ranked = List<(Bool, Size, LinkId)>()
+  for sites, ids in by_sites {
+    invariant every (_, _, id) in ranked { block.ids.has(id) }
+
+    ranked.push((known.cover(sites), ids.size, ids[0]))
+  }
+
+  ranked.sort()
   for (_, _, id) in ranked.first_items(most_examples) {
     cycle = block.cycle_through(id, links)
     if not known.cover(sites_of(cycle)) { return cycle }

@@ -26,22 +26,31 @@ pub fn Waits.of(ids: [LinkId], edit links: Links) -> Waits {
 
   busy = busy_locks(ids, links)
   var waits = Waits { obstacles: Map() }
-  by_obstacle = ids.group_by(id => links.link(id).obstacle())
+  by_obstacle = links.by_key(ids, link => link.obstacle())
   for obstacle, its_ids in by_obstacle {
     invariant links.extends(old links) and waits.is_in(links.groups)
-    invariant every id in ids {
-      _rest.has((old links).link(id).obstacle())
-        or every request in (old links).groups.requests((old links).group(id)) {
-          waits.lists((old links).link(id).obstacle(), request, links.groups)
-        }
+    invariant every done, done_ids in by_obstacle {
+      _rest.has(done)
+        or (waits.obstacles.get(done) is some(listed) and stand_for(listed, done_ids, links))
     }
 
-    parts = its_ids.map(id => links.group(id))
-    is_crowded = parts.size > many and busy.has(obstacle.lock)
-    waits.obstacles[obstacle] = if is_crowded { [links.join_groups(parts)] } else { parts }
+    spec earlier = links
+    groups = groups_of(its_ids, is_busy: busy.has(obstacle.lock), edit links)
+    proof more_groups_change_no_list(links, earlier)
+    waits.obstacles[obstacle] = groups
   }
 
   waits
+}
+
+fn groups_of(ids: [LinkId], is_busy: Bool, edit links: Links) -> List<GroupId> {
+  proved require every id in ids { id < links.count() }
+  claim links.extends(old links) and stand_for(result, ids, links)
+  claim every group in result { group < links.groups.count() }
+
+  parts = ids.map(id => links.group(id))
+  prove every id in ids { parts.has(links.group(id)) }
+  if is_busy and parts.size > many { [links.join_groups(parts)] } else { parts }
 }
 
 // The locks that many requests wait for.
@@ -53,7 +62,7 @@ fn busy_locks(ids: [LinkId], links: Links) -> Set<LockId> {
     lock = links.link(id).wanted.lock
     if busy.has(lock) or not counted.add(links.group(id)) { continue }
     edit count = counts.get_or_insert(lock, 0)
-    count += links.groups.size(links.group(id))
+    count = count.saturating_add(links.groups.size(links.group(id)))
     if count > many { busy.add(lock) }
   }
 
@@ -77,6 +86,14 @@ pub fn Waits.find_holder(
     every request in groups.requests(waiters) {
       request.wait() != groups.wait(waiters) or not @is_needed(request, groups)
     }
+  }
+
+  prove every request in groups.requests(waiters) {
+    not @is_needed(request, groups)
+      or (not request.is_queued and @leads_on(request, :exclusive, groups))
+      or @leads_on(request, :shared, groups)
+  } by {
+    needs_a_holder(self, request, groups)
   }
 
   wait = groups.wait(waiters)

@@ -67,7 +67,7 @@ pub spec fn holder_after(cycle: [Step], at: Int) -> Int {
   if cycle[next].link.is_queued() { after(cycle, next) } else { next }
 }
 
-pub spec fn after(cycle: [Step], at: Int) -> Int {
+pub spec fn after<T: Exact>(cycle: [T], at: Int) -> Int {
   if at + 1 < cycle.size { at + 1 } else { 0 }
 }
 
@@ -143,5 +143,38 @@ proof fn takes_a_shortcut(
 pub proof fn same_links_have_same_sites(a: [Step], b: [Step]) {
   claim if have_same_links(a, b) {
     every bug: List<SiteId> { is_covered_by(a, bug) == is_covered_by(b, bug) }
+  }
+}
+
+pub proof fn is_ring_or_at_one_lock(cycle: [Step], requests: Set<Request>, timeline: Timeline) {
+  require is_deadlock(cycle, requests, timeline) and is_simple(cycle)
+  claim is_ring(cycle, timeline)
+    or (cycle.size == 2 and every step in cycle { step.link.held.lock == step.link.wanted.lock })
+
+  if cycle.size > 2 {
+    // A holder that wants its own lock would make the same stop as the holder that waits for it.
+    prove every at, step in cycle {
+      step.link.is_queued() or step.link.held.lock != step.link.wanted.lock
+    } by {
+      waiter = before(cycle, at)
+      prove is_held_up_by(cycle[waiter].link, step.link)
+      prove is_held_up_by(cycle[before(cycle, waiter)].link, cycle[waiter].link)
+    }
+  }
+}
+
+pub proof fn needs_a_task_for_each_step(cycle: [Step], timeline: Timeline, tasks: Set<TaskId>) {
+  require is_ring(cycle, timeline)
+  claim cycle.size <= tasks.size or any step in cycle { not tasks.has(step.request.task) }
+
+  prove can_all_be_reached(timeline, cycle)
+  prove every i, ours in cycle {
+    every j, theirs in cycle { i == j or ours.request.task != theirs.request.task }
+  } by {
+    prove i == j or can_wait_together(timeline, ours.request, theirs.request)
+  }
+
+  if every step in cycle { tasks.has(step.request.task) } {
+    pigeonhole(cycle, step => step.request.task, tasks.keys())
   }
 }

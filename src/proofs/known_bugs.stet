@@ -6,7 +6,7 @@ spec fn lists(by_site: Map<SiteId, Set<BugId>>, site: SiteId, bug: BugId) -> Boo
   by_site.get(site) is some(bugs) and bugs.has(bug)
 }
 
-spec fn KnownBugs.has_all(self, bug: Int, sites: [SiteId]) -> Bool {
+pub spec fn KnownBugs.has_all(self, bug: Int, sites: [SiteId]) -> Bool {
   0 <= bug < @bugs.size and every site in sites { @bugs[bug].has(site) }
 }
 

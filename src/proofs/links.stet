@@ -109,3 +109,41 @@ spec fn is_lone_in_component(
       or are_kept_apart(timeline, request, other)
   }
 }
+
+spec fn is_isolated(
+  request: Request,
+  requests: [read Request],
+  components: [u32],
+  timeline: Timeline,
+) -> Bool {
+  every other in requests {
+    components.get(other.wanted.lock) != components.get(request.wanted.lock)
+      or not can_wait_together(timeline, request, other)
+  }
+}
+
+// A request that's isolated among those that were kept can't wait beside the others either.
+proof fn isolation_carries_over(
+  all: [read Request],
+  kept: [read Request],
+  components: [u32],
+  timeline: Timeline,
+) {
+  require every request in all {
+    kept.has(request) or is_isolated(request, all, components, timeline)
+  }
+
+  claim every request in all {
+    if is_isolated(request, kept, components, timeline) {
+      is_isolated(request, all, components, timeline)
+    }
+  }
+
+  prove every a in all {
+    every b in all {
+      can_wait_together(timeline, a, b) == can_wait_together(timeline, b, a)
+    }
+  } by {
+    deadlocks.waiting_together_is_mutual(timeline, a, b)
+  }
+}

@@ -12,6 +12,23 @@ pub spec fn Waits.lists(self, obstacle: Access, request: Request, groups: Groups
   any group in @get(obstacle) { groups.requests(group).has(request) }
 }
 
+// Whether the groups have each request that made one of these links.
+spec fn stand_for(groups: [GroupId], ids: [LinkId], links: Links) -> Bool {
+  opaque
+  every id in ids {
+    id < links.count() and every request in links.groups.requests(links.group(id)) {
+      any group in groups { links.groups.requests(group).has(request) }
+    }
+  }
+}
+
+proof fn more_groups_change_no_list(links: Links, earlier: Links) {
+  require links.extends(earlier)
+  claim every groups: List<GroupId>, ids: List<LinkId> {
+    if stand_for(groups, ids, earlier) { stand_for(groups, ids, links) }
+  }
+}
+
 // Whether the request is in a ring whose steps are all listed.
 pub spec fn Waits.is_needed(self, request: Request, groups: Groups) -> Bool {
   opaque
@@ -61,5 +78,40 @@ spec fn Waits.need_none_of(
         or not @is_needed(holder, groups)
         or not @can_wait_for(waiter, holder, mode, groups)
     }
+  }
+}
+
+// A request of a ring waits for a holder that's in the ring too.
+proof fn needs_a_holder(waits: Waits, request: Request, groups: Groups) {
+  claim if waits.is_needed(request, groups) {
+    (not request.is_queued and waits.leads_on(request, :exclusive, groups))
+      or waits.leads_on(request, :shared, groups)
+  }
+
+  prove every cycle: List<Step> {
+    every at, step in cycle {
+      if waits.has_ring(cycle, groups) and step.request == request {
+        (not request.is_queued and waits.leads_on(request, :exclusive, groups))
+          or waits.leads_on(request, :shared, groups)
+      }
+    }
+  } by {
+    next = cycle[deadlocks.after(cycle, at)]
+    holder = cycle[deadlocks.holder_after(cycle, at)]
+    deadlocks.leads_to_a_holder(cycle, at)
+    prove deadlocks.is_held_up_by(step.link, next.link)
+    prove not next.link.is_queued() or deadlocks.is_held_up_by(next.link, holder.link)
+    prove deadlocks.holder_after(cycle, at) != at
+    prove waits.is_needed(holder.request, groups)
+    prove waits.can_wait_for(request, holder.request, holder.link.held.mode, groups)
+    prove waits.leads_on(request, holder.link.held.mode, groups)
+  }
+}
+
+spec fn Waits.leads_on(self, waiter: Request, mode: Mode, groups: Groups) -> Bool {
+  any holder: Request {
+    @lists(Access { lock: waiter.wanted.lock, mode }, holder, groups)
+      and @is_needed(holder, groups)
+      and @can_wait_for(waiter, holder, mode, groups)
   }
 }
