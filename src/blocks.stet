@@ -133,12 +133,7 @@ fn writers_by_lock(ids: [LinkId], links: Links) -> Map<LockId, List<LinkId>> {
 
   writers = ids.filter(id => links.link(id).is_queued())
   prove every id in ids { writers.has(id) or not links.link(id).is_queued() }
-  by_lock = links.by_key(writers, link => link.wanted.lock)
-  prove every id in writers {
-    by_lock.get(links.link(id).wanted.lock) is some(queued) and queued.has(id)
-  }
-
-  by_lock
+  links.by_key(writers, link => link.wanted.lock)
 }
 
 // The holders, and the queued writers that they may wait behind.

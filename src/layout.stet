@@ -103,8 +103,6 @@ fn walk(neighbors: Graph) -> List<Visit> {
 
     var visit = Visit { node, parent: at, reach: at }
     for neighbor in neighbors.successors(node) {
-      invariant visit.node == node and visit.parent < order.size
-
       position = positions.get(neighbor) else panic("an edge leads to a node")
       visit.reach = max(visit.reach, if position < at { visits[position].reach } else { position })
       if position > at and (visit.parent == at or position < visit.parent) {

@@ -57,7 +57,8 @@ pub fn Survey.suited_to(take self, max_length: Int) -> Survey {
   if max_length > shortest_search { @hastily_refined() } else { self }
 }
 
-// The same survey, with its blocks as small as they can be made, and the other links dropped.
+// The same survey, with its blocks as small as they can be made, and the other links dropped. It
+// always starts hastily, so that the blocks don't depend on the search's length.
 pub fn Survey.refined(take self) -> Survey {
   claim result.agrees_with(old self)
 
@@ -230,6 +231,8 @@ pub fn Survey.find_doubt(take self, max_length: Int, take bugs: List<List<SiteId
 
   known = KnownBugs.of(bugs)
   proof longer_suspects_are_known(self, max_length, known.bugs)
+
+  // If the blocks are settled as they are, there's no need to refine them.
   _ = try @longest_unsettled(max_length, known)
   fine = @refined()
   proof longer_suspects_are_known(fine, max_length, known.bugs)
@@ -257,46 +260,52 @@ fn Survey.longest_unsettled(self, max_length: Int, known: KnownBugs) -> read Blo
         or is_one_bug(done, @links, known.bugs)
     }
 
-    invariant if longest is some(best) {
-      @blocks.has(best)
-        and best.length_bound > max_length
-        and not is_one_bug(best, @links, known.bugs)
-    }
-
     if block.length_bound <= (longest?.length_bound else max_length) { continue }
     sites = block.sites(@links)
     prove every id, bug in known.bugs {
       known.has_all(id, sites) == block.is_covered_by(bug, @links)
     }
 
-    prove known.are_in_one(sites) == is_one_bug(block, @links, known.bugs)
     if covered.has(sites) or known.cover(sites) { covered.add(sites) } else { longest = block }
   }
 
   longest
 }
 
-// A cycle that's likely to be why the block isn't settled. The first links to be tried are at sites
-// that no bug has, and that the fewest others share.
+// A cycle that's likely to be why the block isn't settled.
 fn find_example(block: Block, links: Links, known: KnownBugs) -> List<Step> {
   proved require block.is_in(links)
+  claim terminates
   claim rules_out_an_order(result, links.requests) and block.has_links_of(result, links)
 
-  holders = block.ids.filter(id => not links.link(id).is_queued())
-  by_sites = links.by_key(holders, link => [link.held.site, link.wanted.site])
-  var ranked = List<(Bool, Size, LinkId)>()
-  for sites, ids in by_sites {
-    invariant every (_, _, id) in ranked { block.ids.has(id) }
-
-    ranked.push((known.cover(sites), ids.size, ids[0]))
-  }
-
-  ranked.sort()
-  for (_, _, id) in ranked.first_items(most_examples) {
-    cycle = block.cycle_through(id, links)
+  firsts = oddest_first(block, links, known)
+  for first in firsts.first_items(most_examples) {
+    cycle = block.cycle_through(first, links)
     if not known.cover(sites_of(cycle)) { return cycle }
   }
 
-  (_, _, first) = ranked.first() else panic("a block has a cycle")
-  block.cycle_through(first, links)
+  block.cycle_through(firsts.first() else panic("a block has a cycle"), links)
+}
+
+// One holder's link for each pair of sites. The first are at sites that no bug has, and that the
+// fewest links share.
+fn oddest_first(block: Block, links: Links, known: KnownBugs) -> List<LinkId> {
+  proved require block.is_in(links)
+  claim every id in result { block.ids.has(id) }
+
+  var firsts = List<(LinkId, List<SiteId>)>(), counts = Map<List<SiteId>, Int>()
+  for id in block.ids {
+    invariant every (first, _) in firsts { block.ids.has(first) }
+
+    link = links.link(id)
+    if link.is_queued() { continue }
+    sites: List<SiteId> = [link.held.site, link.wanted.site]
+    if not counts.has(sites) { firsts.push((id, sites)) }
+    counts.increment(sites)
+  }
+
+  ranked = firsts.map(
+    ((id, sites)) => (known.cover(sites), counts.get(sites) else panic("it was counted"), id)
+  )
+  ranked.sorted().map(((_, _, id)) => id)
 }

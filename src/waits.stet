@@ -49,7 +49,6 @@ fn groups_of(ids: [LinkId], is_busy: Bool, edit links: Links) -> List<GroupId> {
   claim every group in result { group < links.groups.count() }
 
   parts = ids.map(id => links.group(id))
-  prove every id in ids { parts.has(links.group(id)) }
   if is_busy and parts.size > many { [links.join_groups(parts)] } else { parts }
 }
 

@@ -158,7 +158,6 @@ pub proof fn is_ring_or_at_one_lock(cycle: [Step], requests: Set<Request>, timel
     } by {
       waiter = before(cycle, at)
       prove is_held_up_by(cycle[waiter].link, step.link)
-      prove is_held_up_by(cycle[before(cycle, waiter)].link, cycle[waiter].link)
     }
   }
 }
@@ -167,7 +166,6 @@ pub proof fn needs_a_task_for_each_step(cycle: [Step], timeline: Timeline, tasks
   require is_ring(cycle, timeline)
   claim cycle.size <= tasks.size or any step in cycle { not tasks.has(step.request.task) }
 
-  prove can_all_be_reached(timeline, cycle)
   prove every i, ours in cycle {
     every j, theirs in cycle { i == j or ours.request.task != theirs.request.task }
   } by {

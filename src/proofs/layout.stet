@@ -14,7 +14,6 @@ pub proof fn ring_stays_in_one_block(layout: Layout, cycle: [Step], timeline: Ti
   }
 
   levels = cycle.map(step => -layout.component_of(step.link.held.lock))
-  prove every at in 1..levels.size { levels[at - 1] <= levels[at] }
   deadlocks.rises_throughout(levels)
   prove every at, step in cycle {
     levels[at] == levels[0]
@@ -81,17 +80,9 @@ proof fn never_leaves(numbers: [Int], lowest: Int) {
     numbers[out] == lowest and numbers[after(numbers, out)] > lowest
   }
 
+  // Whichever of the two they don't do, these levels never descend.
   levels = numbers.map(number => Int((number > lowest) == rises))
-  prove every at in 0..levels.size { levels[at] <= levels[after(numbers, at)] }
-  prove every at in 1..levels.size { levels[at - 1] <= levels[at] } by {
-    prove after(numbers, at - 1) == at
-  }
-
-  deadlocks.rises_throughout(levels)
-  prove levels[levels.size - 1] <= levels[after(numbers, levels.size - 1)]
-  prove every at in 0..numbers.size {
-    levels[at] == levels[0] and (numbers[at] > lowest) == (numbers[0] > lowest)
-  }
+  prove every at in 1..levels.size { levels[at - 1] <= levels[at] }
 }
 
 spec fn Layout.component_of(self, lock: LockId) -> Int {

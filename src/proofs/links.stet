@@ -139,6 +139,7 @@ proof fn isolation_carries_over(
     }
   }
 
+  // Each of the others is isolated, and the rules hold both ways.
   prove every a in all {
     every b in all {
       can_wait_together(timeline, a, b) == can_wait_together(timeline, b, a)

@@ -58,8 +58,6 @@ pub proof fn only_known_suspects_are_set_aside(
       prove verdict == plain
     } else {
       prove found.is_empty()
-      prove KnownBugs.of(no_bugs).set_aside(found).1.is_empty()
-      prove KnownBugs.of(bugs).set_aside(found).1.is_empty()
       prove verdict == plain
     }
   }

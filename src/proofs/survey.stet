@@ -78,7 +78,6 @@ proof fn dropped_links_are_in_no_suspect(blocks: [Block], kept: Links, all: Link
     prove is_suspect(all, cycle)
     deadlocks.is_ring_or_at_one_lock(cycle, all.requests, all.timeline())
     prove every step in cycle { all.has(step) }
-    prove not all.is_ring(cycle) or has_room(blocks, cycle, all)
     prove not all.is_ring(cycle) or has_room(blocks, cycle, kept)
   }
 }
@@ -169,7 +168,6 @@ pub proof fn longer_search_settles_it(
       prove ours.is_settled_by(doubt.length_bound, fewer)
       prove ours.is_settled_by(doubt.length_bound, more)
       prove ours.bears_out(left, more)
-      prove second < doubt.length_bound
     }
   }
 }
