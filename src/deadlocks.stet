@@ -4,7 +4,7 @@
 part proofs/chains, proofs/deadlocks
 
 import ./handoffs { Handoff, Point, is_time_of }
-import ./locks { Hold, Link, Request, SiteId, Step, TaskId }
+import ./locks { Hold, Link, LockId, Request, SiteId, Step, TaskId }
 import ./makings { Making }
 import ./timeline { RunId, Timeline }
 

@@ -10,7 +10,7 @@ fn main() {
   timed("40 random programs whose waves are each one task short of a ring", short_handed_programs)
   timed("300 accounts that a guard lets be nested both ways, after a set-up", rebalancing)
   timed("100,000 tasks that take turns in any order, beside a guarded audit", audited_turns)
-  timed("a suspect, beside a longer ring of 200,000 tasks in changing pairs", suspect_beside_pairs)
+  timed("a suspect, beside a longer ring of 100,000 tasks in changing pairs", suspect_beside_pairs)
 }
 
 fn a_lock_for_each_order() {
@@ -210,15 +210,23 @@ fn audited_turns() {
   check(recorder.analyze(max_length: 4) is :all_dismissed(_))
 }
 
-// The ring can only be dismissed pair by pair, and the verdict doesn't hang on it.
-fn suspect_beside_pairs() {
-  var recorder = Recorder.new(), rng = random.new(1), jobs = List.filled_by(200_000, n => n)
+// A ring of five locks, which can only be dismissed pair by pair.
+fn changing_pairs(job_count: Size) -> Recorder {
+  var recorder = Recorder.new(), rng = random.new(1), jobs = List.filled_by(job_count, n => n)
   for _ in 0..2 {
     run_in_batches(edit recorder, jobs, batch_size: 2, lock_count: 5)
     recorder.next_run()
     rng.shuffle(edit jobs)
   }
 
+  recorder
+}
+
+// The ring is dismissed if the verdict hangs on it, and otherwise it's soon left alone.
+fn suspect_beside_pairs() {
+  check(changing_pairs(2000).analyze(max_length: 4) is :all_dismissed(_))
+
+  var recorder = changing_pairs(100_000)
   nest_at(edit recorder, "p", "a", "b", "x")
   nest_at(edit recorder, "q", "b", "a", "y")
   check(recorder.analyze(max_length: 4) is :suspects([_]))

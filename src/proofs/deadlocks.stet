@@ -176,3 +176,14 @@ pub proof fn needs_a_task_for_each_step(cycle: [Step], timeline: Timeline, tasks
     pigeonhole(cycle, step => step.request.task, tasks.keys())
   }
 }
+
+pub proof fn needs_a_stop_for_each_step(
+  cycle: [Step],
+  timeline: Timeline,
+  stops: Set<(LockId, Bool)>,
+) {
+  require is_ring(cycle, timeline) and every step in cycle { stops.has(step.link.stop()) }
+  claim cycle.size <= stops.size
+
+  pigeonhole(cycle, step => step.link.stop(), stops.keys())
+}
