@@ -1,5 +1,11 @@
 # Notes
 
+## Open questions
+- **Should an analysis give up on harmless nestings if they take long to dismiss?** They must never
+  cause `:inconclusive`, and what was fast must stay about as fast. Those clash if tens of thousands of
+  tasks can only be dismissed pair by pair, on cycles that are longer than `max_length`. It's taken
+  that the verdict matters more, so such an analysis may take a minute and pass, and not fail at once.
+
 ## Rules that must always hold
 1. If different tasks could enter a cycle together, and it's within my chosen length, I'm told of
    it, once, with the sites where its locks were taken. If my locks prefer writers, that includes a
@@ -27,7 +33,8 @@
 - No order agrees with a cycle, even one that's dismissed or too long to search. If there's no
   suspect either, the verdict is `:all_dismissed` or `:inconclusive`, and shows one such cycle.
 - `:inconclusive` says only that the search can't rule out a longer suspect, and not whether it found
-  known ones. Its cycle is among locks that still need a search of the length that it asks for.
+  known ones. Its cycle is among locks that still need a search of the length that it asks for. It's
+  usually one that isn't known, and is shown with the first task that made each nesting.
 - The order of `finish` and `begin` in the trace decides whether tasks ran one after the other, even
   if it's luck, or differs between runs. A task with no `begin` counts as running from the start of
   its run, and one with no `finish` until the end.

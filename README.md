@@ -59,7 +59,7 @@ tasks by job, and not by thread, or two jobs that one thread happened to run are
 | `:order(locks)` | Every blocking nested acquisition follows this order. | pass |
 | `:suspects(cycles)` | These could deadlock. Each of a cycle's `participants` has a `task`, what it `holds` and what it `wants`, each with a `lock`, a `mode` and a `site`. | fail |
 | `:all_dismissed(cycle)` | No cycle of any length is a suspect, but this one rules out an order. | pass |
-| `:inconclusive(rest)` | There's no order, and no new suspect this short. A search up to `rest.length_needed` would settle it. | fail |
+| `:inconclusive(rest)` | There's no order, and no new suspect this short. A search up to `rest.length_needed` would settle it, and `rest.example` is a cycle among the locks that need it. | fail |
 | `:nothing_new(count)` | No suspect of any length is new, and this many within `max_length` are [known](#known-bugs). | pass |
 
 A cycle is dismissed if two of its participants are the same task, held one guard lock that either
@@ -99,7 +99,8 @@ them all would also hide a deadlock between two bugs' code.
 longer one could be new. Its cycle is among the locks that are still in doubt. Search again, up to
 `rest.length_needed`. No longer search is needed among locks whose cycles are all at one known bug's
 sites, once a suspect of that bug has been found. So an unordered transfer among 100 accounts can pass
-at a length of 3.
+at a length of 3. It still does beside nestings that are dismissed beside everything that they could wait
+for, and beside other cycles that would pass alone and meet it at just one lock.
 
 ## Starts and joins
 All that a task did before it started another comes before all that the other does. All that a joined
@@ -173,14 +174,22 @@ again whenever it's repeated after another of that task's starts or joins. Ten m
 and 130 MB. With `prefers_writers`, each blocking exclusive request is stored too, so a nested one
 takes twice the memory. 100,000 tasks that are started and joined take about a second and 250 MB,
 and a million about 10 seconds and 2.5 GB. Known suspects are still searched for and counted, so an
-analysis costs about the same with known bugs as without. Five things cost much more:
+analysis costs about the same with known bugs as without. Finding the nestings that needn't be searched
+adds about 1.5 seconds for a million different ones. These cost much more:
 - **Long searches.** At worst, the search and the number of suspects grow exponentially with
-  `max_length`, so start with 3 or 4. A search up to `length_needed` may be out of reach.
-- **Many locks held at once.** Memory grows with the square of their number: 4,000 take 1 GB.
+  `max_length`, so start with 3 or 4. A search up to `length_needed` may be out of reach. Every transfer
+  among 100 accounts takes under a second at a length of 3, but over a minute and 11 GB at 4.
+- **Many locks held at once.** Memory grows with the square of their number: 4,000 take 1 GB. If two
+  of four tasks take 1,024 in opposite orders, a length of 2 takes a second, but 4 takes minutes.
 - **Many tasks that have to be dismissed pair by pair.** Time grows with the square of their number:
   40,000 take about 30 seconds. That can happen if different guards keep different pairs apart, or if
   tasks run a few at a time, in a new order each run. If it's starts and joins that order them, 20,000
-  take about that long.
+  take about that long. An analysis that would be `:inconclusive` does this work even for cycles that are
+  too long to search: 40,000 tasks in changing pairs, on a ring of five locks, take 50 seconds.
+- **Many tasks that share too few guards.** If 50 tasks make every transfer among 10 accounts, each under
+  any one of three guards, a length of 4 takes over a minute.
+- **Many runs, each with locks or jobs of its own.** Time can grow with the square of the runs, if some
+  task is in them all: 20,000 runs with 10 new jobs and 20 new locks each take two minutes.
 - **Tangled joins.** 100,000 tasks that each join two earlier ones at random take 20 seconds and 2.5 GB.
 - **A huge list of different bugs that share their sites.** 20,000 among 80 sites add under a second,
   but 330,000 among 200 add 35 seconds.
@@ -188,8 +197,9 @@ analysis costs about the same with known bugs as without. Five things cost much 
 ## How sure it is
 Here a *deadlock* is a cycle of blocking nested acquisitions and any queued writers, each waiting for
 the next, that none of the rules above dismisses. So nothing here covers a wait for a join, or a cycle
-that was dismissed by luck. [src/deadlocks.stet](src/deadlocks.stet) has the definition, and the claims
-are in [nearmiss.stet](nearmiss.stet) and its parts. They hold with `prefers_writers` on or off.
+that was dismissed by luck, as it is by a join that another schedule wouldn't have.
+[src/deadlocks.stet](src/deadlocks.stet) has the definition, and the claims are
+in [nearmiss.stet](nearmiss.stet) and its parts. They hold with `prefers_writers` on or off.
 
 **Proved of recording,** for every call that returns:
 - A task holds just what it has taken in this run and not released.
@@ -237,18 +247,22 @@ are in [nearmiss.stet](nearmiss.stet) and its parts. They hold with `prefers_wri
 
 **`:inconclusive` can be a false alarm.** Nothing proves that a longer suspect exists, or that the
 search it asks for is within reach. So a build can fail when it has no deadlock, or only known ones.
-Harmless code that nests the same locks as a known bug, at other sites, can be enough.
+A cycle stays in doubt if each of its requests could wait for the next, even if two that aren't
+neighbors are dismissed. Two known bugs that share two or more locks can be enough as well.
 
 **Checked on every call:** Stet's `graph` library only tests the components and paths that it finds,
-so `analyze` checks them, and would panic at a wrong one. The proofs that no deadlock is missed rest
-on that. So does the proof that the cycle in `:all_dismissed` or `:inconclusive` was recorded and
-closes, which is why an order is suggested whenever there is one.
+and the code that splits a component where cycles meet at one lock isn't proved either. So `analyze`
+checks them, and would panic at a wrong one. The proofs that no deadlock is missed rest on that. So
+does the proof that the cycle in `:all_dismissed` or `:inconclusive` was recorded and closes,
+which is why an order is suggested whenever there is one.
 
 **Only tested:** that no suspect is listed twice, or starts with a queued writer; that turning
 `prefers_writers` on only adds new kinds of request, and so loses no suspect; that a short
 search passes among locks whose cycles are all at one known bug's sites; that adding a known bug which
-covers no suspect to a list of others changes nothing; the printed text; and time and memory, on traces
-of some awkward shapes. [REVIEWS.md](REVIEWS.md) has other shapes, which take minutes at a length of 4.
+covers no suspect to a list of others changes nothing; that a nesting which is dismissed beside
+everything that it could wait for never turns a pass into `:inconclusive`; that sets of cycles which
+meet at one lock pass if each does alone; that the cycle in `:inconclusive` is among locks that would
+need that search alone; the printed text; and time and memory, on traces of some awkward shapes.
 
 **Where the proofs stop.** They assume the claims of `graph` and Stet's standard library, and that
 their unproved code works as documented. Nor can they show that the definition of a deadlock is the
@@ -256,11 +270,11 @@ right one. So the package is also compared with a brute-force model on random tr
 and ones with up to 40 tasks over several runs. Small programs are run under every schedule too, and
 any that can get stuck has to yield a suspect from a run that didn't. Both are done with
 `prefers_writers` on and off, and with and without starts and joins. Only those runs show that
-starts and joins hide no cycle that another schedule could reach. Random lists of known bugs are
-compared with the model too.
+starts and joins hide no cycle that another schedule could reach, and they include pools that are
+recorded as above. Random lists of known bugs are compared with the model too.
 
 The package can still panic if it runs out of memory or stack, if a 64-bit counter overflows, or if
 there are over 2^30 locks or nested pairs of them. `stet add` doesn't try the claims, so it warns of
-the calls of `panic`, of 5 counters, and of 2 loops that `stet prove deps` shows to end. In your own
+the calls of `panic`, of 5 counters, and of 3 loops that `stet prove deps` shows to end. In your own
 program, `claim terminates` can be proved of a function that calls `analyze`, but `must terminate` is
-refused for those two loops.
+refused for those three loops.

@@ -1,5 +1,7 @@
 # Reviews
 
+Bugs 1 to 5 have been fixed since. Bugs 6 and 7 are open, and README.md lists them under Cost.
+
 ## 2027-01-07, at 0c34d08
 
 **Tried,** through callers that aren't committed:
