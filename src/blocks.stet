@@ -2,7 +2,7 @@
 
 part proofs/blocks
 
-import ./deadlocks { is_recorded, rules_out_an_order, stays_in_one_component }
+import ./deadlocks { rules_out_an_order, stays_in_one_component }
 import ./layout { Layout, ring_stays_in_one_block }
 import ./links { LinkId, Links }
 import ./lock_graph { graph_of }

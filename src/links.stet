@@ -3,8 +3,8 @@
 part proofs/links
 
 import ./deadlocks {
-  are_kept_apart, can_all_be_reached, can_wait_together, is_deadlock, is_recorded, is_simple,
-  never_descends, ran_in_turn, share_a_guard, stays_in_one_component,
+  are_kept_apart, can_all_be_reached, can_wait_together, is_deadlock, is_recorded, never_descends,
+  ran_in_turn, share_a_guard, stays_in_one_component,
 }
 import ./groups { GroupId, Groups }
 import ./guards { Guards }

@@ -9,7 +9,7 @@ import ./budget { Budget }
 import ./deadlocks
 import ./groups { GroupId, Groups }
 import ./links { LinkId, Links }
-import ./locks { Request, Step, TaskId }
+import ./locks { Step, TaskId }
 import ./waits { Waits }
 
 type Sieve {
