@@ -4,7 +4,7 @@
 import nearmiss { Recorder, Verdict }
 import random
 import tasks { Limits }
-import ./large_traces { check, names, nest, timed }
+import ./helpers { check, names, nest, timed }
 
 fn main() {
   timed("100,000 workers, each joined before the next is started", joined_in_turn)

@@ -1,7 +1,7 @@
 // Runs analyses with many known suspects or many known bugs, which could make each other blow up.
 
 import nearmiss { Mode, Recorder }
-import ./large_traces { check, names, nest_at, timed }
+import ./helpers { check, names, nest, timed }
 
 fn main() {
   timed("one bug among 100 accounts", one_bug)
@@ -15,7 +15,7 @@ fn main() {
 fn make_every_transfer(edit recorder: Recorder, teller: Str) {
   accounts = names("account", 100)
   for payer in accounts {
-    for payee in accounts { nest_at(edit recorder, teller, payer, payee, "bank") }
+    for payee in accounts { nest(edit recorder, teller, [payer, payee], site: "bank") }
   }
 }
 
@@ -33,20 +33,20 @@ fn one_bug() {
   var recorder = bank()
   check(recorder.analyze(max_length: 3, known_bugs) == :nothing_new(bank_suspect_count))
 
-  nest_at(edit recorder, "audit", "account 0", "account 1", "audit")
+  nest(edit recorder, "audit", ["account 0", "account 1"], site: "audit")
   check(recorder.analyze(max_length: 3, known_bugs) is :suspects(new) and new.size == 1 + 98)
 }
 
 fn cycles_that_share_an_account() {
   known_bugs: List<List<Text>> = [["bank:1", "bank:2"], ["save:1", "save:2", "load:1", "load:2"]]
   var two_bugs = bank()
-  nest_at(edit two_bugs, "save", "account 0", "disk", "save")
-  nest_at(edit two_bugs, "load", "disk", "account 0", "load")
+  nest(edit two_bugs, "save", ["account 0", "disk"], site: "save")
+  nest(edit two_bugs, "load", ["disk", "account 0"], site: "load")
   check(two_bugs.analyze(max_length: 3, known_bugs) == :nothing_new(bank_suspect_count + 1))
 
   // These link the two bugs at a second account, and make a new suspect of four tasks.
-  nest_at(edit two_bugs, "u", "disk", "log", "u")
-  nest_at(edit two_bugs, "v", "log", "account 1", "v")
+  nest(edit two_bugs, "u", ["disk", "log"], site: "u")
+  nest(edit two_bugs, "v", ["log", "account 1"], site: "v")
   check(
     two_bugs.analyze(max_length: 3, known_bugs) is :inconclusive(rest)
       and rest.example.participants.any(one => one.task == "v")
@@ -55,8 +55,8 @@ fn cycles_that_share_an_account() {
   var upgraded = bank(), one_teller = bank()
   upgraded.acquire("new", "account 0", "upgrade:1", :shared)
   upgraded.acquire("new", "account 0", "upgrade:2")
-  nest_at(edit one_teller, "teller 0", "account 0", "disk", "save")
-  nest_at(edit one_teller, "teller 0", "disk", "account 0", "load")
+  nest(edit one_teller, "teller 0", ["account 0", "disk"], site: "save")
+  nest(edit one_teller, "teller 0", ["disk", "account 0"], site: "load")
   for recorder in [upgraded, one_teller] {
     check(recorder.analyze(max_length: 3, known_bugs[..1]) == :nothing_new(bank_suspect_count))
   }
@@ -68,7 +68,7 @@ fn harmless_code() {
   loaders = names("loader", 2)
   for loader in loaders { loaded.start("main", loader) }
   for loader in loaders {
-    nest_at(edit loaded, loader, "account 0", "account 1", "load")
+    nest(edit loaded, loader, ["account 0", "account 1"], site: "load")
   }
 
   for loader in loaders { loaded.join("main", loader) }
@@ -88,15 +88,15 @@ fn harmless_code() {
 fn audited_bank(audit_mode: Mode, sets_up_first: Bool) -> Recorder {
   var recorder = Recorder.new()
   if sets_up_first {
-    nest_at(edit recorder, "main", "account 0", "account 1", "init")
+    nest(edit recorder, "main", ["account 0", "account 1"], site: "init")
   }
 
   run_guarded_tellers(edit recorder)
   recorder.start("main", "audit")
   recorder.acquire("audit", "g", "audit:0", audit_mode)
-  nest_at(edit recorder, "audit", "account 0", "account 1", "audit")
+  nest(edit recorder, "audit", ["account 0", "account 1"], site: "audit")
   if not sets_up_first {
-    nest_at(edit recorder, "main", "account 0", "account 1", "init")
+    nest(edit recorder, "main", ["account 0", "account 1"], site: "init")
   }
 
   recorder
@@ -142,10 +142,10 @@ fn many_rings() {
   for ring in names("ring", 50_000) {
     locks = names(ring, 3)
     for at, task in names("task", 3) {
-      nest_at(edit recorder, task, locks[at], locks[(at + 1) % 3], "bank")
+      nest(edit recorder, task, [locks[at], locks[(at + 1) % 3]], site: "bank")
     }
 
-    nest_at(edit recorder, "task 1", locks[1], locks[0], "bank")
+    nest(edit recorder, "task 1", [locks[1], locks[0]], site: "bank")
   }
 
   check(recorder.analyze(max_length: 2, bugs_of(recorder, 2)) == :nothing_new(50_000))

@@ -2,7 +2,7 @@
 
 import nearmiss { Recorder }
 import random { Rng }
-import ./large_traces { check, names, nest_at, timed }
+import ./helpers { check, names, nest, timed }
 
 fn main() {
   timed("3 tellers that hold a new lock for each of 10,800 orders", a_lock_for_each_order)
@@ -22,14 +22,14 @@ fn a_lock_for_each_order() {
         for payee in accounts.filter(account => account != payer) {
           order = "order {round} by {teller} from {payer} to {payee}"
           recorder.acquire(teller, order, "order:1")
-          nest_at(edit recorder, teller, payer, payee, "bank")
+          nest(edit recorder, teller, [payer, payee], site: "bank")
           recorder.release(teller, order)
         }
       }
     }
   }
 
-  nest_at(edit recorder, "audit", accounts[0], accounts[1], "audit")
+  nest(edit recorder, "audit", [accounts[0], accounts[1]], site: "audit")
   check(recorder.analyze(max_length: 4) is :suspects(all) and all.size == 350)
 }
 
@@ -50,7 +50,7 @@ fn waves(has_a_stray: Bool) -> Recorder {
     jobs = names("job {wave}", kinds.size)
     for job in jobs { recorder.start("main", job) }
     for at, kind in kinds {
-      nest_at(edit recorder, jobs[at], "l{kind}", "l{(kind + 1) % 4}", "kind {kind}")
+      nest(edit recorder, jobs[at], ["l{kind}", "l{(kind + 1) % 4}"], site: "kind {kind}")
     }
 
     for job in jobs { recorder.join("main", job) }
@@ -128,7 +128,7 @@ fn run_job(edit recorder: Recorder, job: Job) {
   for order in names("order of {job.task}", job.order_count) {
     recorder.acquire(job.task, order, "order:1")
     for kind in job.kinds {
-      nest_at(edit recorder, job.task, "l{kind}", "l{(kind + 1) % 4}", "kind {kind}")
+      nest(edit recorder, job.task, ["l{kind}", "l{(kind + 1) % 4}"], site: "kind {kind}")
     }
 
     recorder.release(job.task, order)
@@ -139,14 +139,14 @@ fn run_job(edit recorder: Recorder, job: Job) {
 
 fn rebalancing() {
   var set_up = Recorder.new(), loaded = Recorder.new(), late = Recorder.new()
-  nest_at(edit set_up, "main", "account 1", "account 0", "init")
+  nest(edit set_up, "main", ["account 1", "account 0"], site: "init")
   work_and_rebalance(edit set_up)
   check(set_up.analyze(max_length: 4) is :all_dismissed(_))
 
   loaders = names("loader", 2)
   for loader in loaders { loaded.start("main", loader) }
   for loader in loaders {
-    nest_at(edit loaded, loader, "account 1", "account 0", "load")
+    nest(edit loaded, loader, ["account 1", "account 0"], site: "load")
   }
 
   for loader in loaders { loaded.join("main", loader) }
@@ -155,13 +155,13 @@ fn rebalancing() {
 
   // A suspect elsewhere calls for the whole search, which still has to leave the accounts out.
   for at in 0..4 {
-    nest_at(edit loaded, "job {at}", "l{at}", "l{(at + 1) % 4}", "job")
+    nest(edit loaded, "job {at}", ["l{at}", "l{(at + 1) % 4}"], site: "job")
   }
 
   check(loaded.analyze(max_length: 4) is :suspects([_]))
 
   work_and_rebalance(edit late)
-  nest_at(edit late, "main", "account 1", "account 0", "init")
+  nest(edit late, "main", ["account 1", "account 0"], site: "init")
   check(late.analyze(max_length: 2) is :suspects([_]))
 }
 
@@ -174,10 +174,10 @@ fn work_and_rebalance(edit recorder: Recorder) {
     for high in accounts[at + 1..] {
       worker = workers[rng.below(workers.size)]
       recorder.acquire(worker, "g", "work:0", :shared)
-      nest_at(edit recorder, worker, low, high, "work")
+      nest(edit recorder, worker, [low, high], site: "work")
       recorder.release(worker, "g")
       recorder.acquire("rebalance", "g", "re:0")
-      nest_at(edit recorder, "rebalance", high, low, "re")
+      nest(edit recorder, "rebalance", [high, low], site: "re")
       recorder.release("rebalance", "g")
     }
   }
@@ -190,7 +190,7 @@ fn run_in_batches(edit recorder: Recorder, jobs: [Int], batch_size: Size, lock_c
     for job in batch {
       task = "job {job}"
       recorder.acquire(task, "g", "job:0", :shared)
-      nest_at(edit recorder, task, "l{job % lock_count}", "l{(job + 1) % lock_count}", "job")
+      nest(edit recorder, task, ["l{job % lock_count}", "l{(job + 1) % lock_count}"], site: "job")
       recorder.release(task, "g")
       recorder.finish(task)
     }
@@ -202,7 +202,7 @@ fn audited_turns() {
   for _ in 0..2 {
     run_in_batches(edit recorder, jobs, batch_size: 1, lock_count: 3)
     recorder.acquire("audit", "g", "audit:0")
-    nest_at(edit recorder, "audit", "l0", "l1", "audit")
+    nest(edit recorder, "audit", ["l0", "l1"], site: "audit")
     recorder.next_run()
     rng.shuffle(edit jobs)
   }
@@ -227,7 +227,7 @@ fn suspect_beside_pairs() {
   check(changing_pairs(2000).analyze(max_length: 4) is :all_dismissed(_))
 
   var recorder = changing_pairs(100_000)
-  nest_at(edit recorder, "p", "a", "b", "x")
-  nest_at(edit recorder, "q", "b", "a", "y")
+  nest(edit recorder, "p", ["a", "b"], site: "x")
+  nest(edit recorder, "q", ["b", "a"], site: "y")
   check(recorder.analyze(max_length: 4) is :suspects([_]))
 }

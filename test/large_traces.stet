@@ -1,8 +1,9 @@
 // Runs traces far larger than the tests', each of a shape that could make the analysis blow up.
 
-import nearmiss { Cycle, Mode, Recorder, TraceError, Verdict }
+import nearmiss { Cycle, Recorder, Verdict }
 import random
-import tasks { Limits, StopReport }
+import tasks { Limits }
+import ./helpers { check, names, nest, timed }
 
 fn main() {
   timed("10 million events that follow one order", many_events)
@@ -20,13 +21,6 @@ fn main() {
   timed("a reader, and writers at 200,000 sites", many_writer_sites)
   timed("200,000 readers and writers that take turns in any order", readers_and_writers_in_turn)
   timed("a ring of 500 readers, with a writer for each lock", ring_of_readers)
-}
-
-// Each takes a few seconds at most, so only a blowup would reach the limit.
-pub fn timed(title: Str, scenario: fn() fails TraceError | StopReport) {
-  start = Clock.monotonic()
-  tasks.isolated(limits: Limits { cpu: :total(60s) }, () => scenario())
-  Console.print("{title}: {Clock.monotonic() - start}")
 }
 
 fn many_events() {
@@ -198,7 +192,7 @@ fn long_histories() {
 
 fn readers_and_writers() {
   var recorder = Recorder.new(prefers_writers: true)
-  for task in names("reader", 50_000) { nest(edit recorder, task, ["rw", "rw"], :shared) }
+  for task in names("reader", 50_000) { nest(edit recorder, task, ["rw", "rw"], mode: :shared) }
   for task in names("writer", 50_000) { nest(edit recorder, task, ["rw"]) }
   check(
     recorder.analyze(max_length: 4) is :suspects([cycle])
@@ -208,7 +202,7 @@ fn readers_and_writers() {
 
 fn many_writer_sites() {
   var recorder = Recorder.new(prefers_writers: true)
-  nest(edit recorder, "reader", ["rw", "rw"], :shared)
+  nest(edit recorder, "reader", ["rw", "rw"], mode: :shared)
   for site in names("site", 200_000) {
     recorder.acquire("writer", "rw", site)
     recorder.release("writer", "rw")
@@ -226,7 +220,12 @@ fn readers_and_writers_in_turn() {
     for number in order {
       task = "task {number}"
       recorder.begin(task)
-      nest(edit recorder, task, ["rw", "rw"], if number % 2 == 0 { :shared } else { :exclusive })
+      nest(
+        edit recorder,
+        task,
+        ["rw", "rw"],
+        mode: if number % 2 == 0 { :shared } else { :exclusive },
+      )
       recorder.finish(task)
     }
 
@@ -241,7 +240,7 @@ fn ring_of_readers() {
   locks = names("lock", 500)
   var recorder = Recorder.new(prefers_writers: true)
   for at, lock in locks {
-    nest(edit recorder, "reader {at}", [lock, locks[(at + 1) % locks.size]], :shared)
+    nest(edit recorder, "reader {at}", [lock, locks[(at + 1) % locks.size]], mode: :shared)
     nest(edit recorder, "writer {at}", [lock])
   }
 
@@ -253,23 +252,4 @@ fn analyze_within(recorder: Recorder, memory: Int) -> Verdict {
   tasks.isolated(limits: Limits { memory }, () => recorder.analyze(max_length: 2))
 }
 
-pub fn nest(edit recorder: Recorder, task: Str, locks: [Text], mode: Mode = :exclusive) {
-  for lock in locks { recorder.acquire(task, lock, "here", mode) }
-  for lock in reverse locks { recorder.release(task, lock) }
-}
-
-// The same of two locks, at the site's lines 1 and 2.
-pub fn nest_at(edit recorder: Recorder, task: Str, outer: Str, inner: Str, site: Str) {
-  recorder.acquire(task, outer, "{site}:1")
-  recorder.acquire(task, inner, "{site}:2")
-  recorder.release(task, inner)
-  recorder.release(task, outer)
-}
-
-pub fn names(kind: Str, count: Size) -> List<Text> { List.filled_by(count, n => "{kind} {n}") }
-
 fn tasks_of(cycle: Cycle) -> List<Text> { cycle.participants.map(one => one.task) }
-
-pub fn check(is_right: Bool) {
-  if not is_right { panic("the verdict is wrong") }
-}

@@ -3,18 +3,15 @@
 
 import nearmiss { Mode, Recorder }
 import random { Rng }
-
-fn nest(edit recorder: Recorder, task: Str, locks: [Int], mode: Mode = :exclusive) {
-  for lock in locks { recorder.acquire(task, "l{lock}", "here", mode) }
-  for lock in reverse locks { recorder.release(task, "l{lock}") }
-}
+import /test/helpers { names, nest }
 
 // Between them, the workers nest every pair of locks, always in ascending order.
 fn work_in_order(edit recorder: Recorder, workers: [Text], lock_count: Size) {
+  locks = names("lock", lock_count)
   for worker in workers { recorder.begin(worker) }
-  for outer in 0..lock_count {
-    for inner in outer + 1..lock_count {
-      nest(edit recorder, workers[outer % workers.size], [outer, inner])
+  for at, outer in locks {
+    for inner in locks[at + 1..] {
+      nest(edit recorder, workers[at % workers.size], [outer, inner])
     }
   }
 
@@ -23,32 +20,32 @@ fn work_in_order(edit recorder: Recorder, workers: [Text], lock_count: Size) {
 
 test "a task that breaks the order after the workers have finished is dismissed at any length" {
   var recorder = Recorder.new()
-  work_in_order(edit recorder, List.filled_by(12, n => "worker {n}"), lock_count: 60)
+  work_in_order(edit recorder, names("worker", 12), lock_count: 60)
   recorder.begin("shutdown")
-  nest(edit recorder, "shutdown", [59, 0])
+  nest(edit recorder, "shutdown", ["lock 59", "lock 0"])
   expect recorder.analyze(max_length: 60) is :all_dismissed(_)
 }
 
 test "that task is dismissed too if a writer that may be queued ran beside it" {
   var recorder = Recorder.new(prefers_writers: true)
-  nest(edit recorder, "flusher", [0])
-  nest(edit recorder, "reader", [0, 1], :shared)
-  work_in_order(edit recorder, List.filled_by(12, n => "worker {n}"), lock_count: 60)
+  nest(edit recorder, "flusher", ["lock 0"])
+  nest(edit recorder, "reader", ["lock 0", "lock 1"], mode: :shared)
+  work_in_order(edit recorder, names("worker", 12), lock_count: 60)
   recorder.finish("reader")
   recorder.begin("shutdown")
-  nest(edit recorder, "shutdown", [59, 0], :shared)
+  nest(edit recorder, "shutdown", ["lock 59", "lock 0"], mode: :shared)
   expect recorder.analyze(max_length: 60) is :all_dismissed(_)
 }
 
 test "a task that breaks the order before it starts the workers and after it joins them is dismissed too" {
   var recorder = Recorder.new(prefers_writers: each(false, true))
-  workers = List.filled_by(12, n => "worker {n}")
+  workers = names("worker", 12)
   for _ in 0..2 {
-    nest(edit recorder, "main", [59, 0], each(Mode.all))
+    nest(edit recorder, "main", ["lock 59", "lock 0"], mode: each(Mode.all))
     for worker in workers { recorder.start("main", worker) }
     work_in_order(edit recorder, workers, lock_count: 60)
     for worker in workers { recorder.join("main", worker) }
-    nest(edit recorder, "main", [58, 1])
+    nest(edit recorder, "main", ["lock 58", "lock 1"])
     recorder.next_run()
   }
 
@@ -64,7 +61,7 @@ test "if each task is joined before the next is started, the shortest search set
     rng.shuffle(edit tasks)
     for (task, outer, inner) in tasks {
       recorder.start("main", task)
-      nest(edit recorder, task, [outer, inner])
+      nest(edit recorder, task, ["lock {outer}", "lock {inner}"])
       recorder.join("main", task)
     }
 
@@ -78,7 +75,7 @@ test "if each task is joined before the next is started, the shortest search set
 fn take_a_turn(edit recorder: Recorder, edit rng: Rng, task: Str, lock_count: Size) {
   recorder.begin(task)
   for _ in 0..rng.between(1, 3) {
-    nest(edit recorder, task, [rng.below(lock_count), rng.below(lock_count)])
+    nest(edit recorder, task, ["lock {rng.below(lock_count)}", "lock {rng.below(lock_count)}"])
   }
 
   recorder.finish(task)
