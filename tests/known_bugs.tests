@@ -1,18 +1,11 @@
 // Suspects that are set aside because the user already knows their sites.
 
-import nearmiss { Recorder, Verdict }
+import nearmiss { Verdict }
 import ./scripts { outline, recorded }
 
 const k: List<Text> = ["x:1", "x:2", "y:1", "y:2"]
 
-// The task nests two locks, at the site's lines 1 and 2.
-fn does(task: Str, locks: Str, site: Str) -> Text {
-  "{task}: ( +{locks[..1]}@{site}:1 +{locks[1..]}@{site}:2 )"
-}
-
-fn trace(lines: [Text]) -> Recorder { recorded(lines.map(line => line[..])) }
-
-fn old_bug() -> List<Text> { [does("p", "ab", "x"), does("q", "ba", "y")] }
+fn old_bug() -> List<Text> { ["p: [a,b]@x", "q: [b,a]@y"] }
 
 fn outlines(verdict: Verdict) -> List<Text> {
   :suspects(cycles) = verdict else panic("there are new suspects")
@@ -21,16 +14,17 @@ fn outlines(verdict: Verdict) -> List<Text> {
 
 test "a suspect is known if one bug has its sites, in any order and among any others" {
   known_bugs: List<List<Text>> = each([k], [k.reversed()], [k, k], [k + k], [k + ["z:9"]])
-  expect "{trace(old_bug()).analyze(max_length: 4, known_bugs)}" == "Nothing new: 1 known suspect."
+  expect "{recorded(old_bug()).analyze(max_length: 4, known_bugs)}"
+    == "Nothing new: 1 known suspect."
 }
 
 test "the site of another lock that was held needn't be known" {
-  recorder = trace(["p: +c@c:1"] + old_bug() + ["p: -c"])
+  recorder = recorded(["p: +c@c:1"] + old_bug() + ["p: -c"])
   expect recorder.analyze(max_length: 4, known_bugs: [k]) == :nothing_new(1)
 }
 
 test "the list holds for one analysis" {
-  recorder = trace(old_bug())
+  recorder = recorded(old_bug())
   expect recorder.analyze(max_length: 4, known_bugs: [k]) == :nothing_new(1)
   expect outlines(recorder.analyze(max_length: 4)) == ["p a>b, q b>a"]
 }
@@ -45,13 +39,13 @@ test "a suspect is new unless a single bug has exactly each of its sites" {
     [[]],
   )
 
-  recorder = trace(old_bug())
+  recorder = recorded(old_bug())
   verdict = recorder.analyze(max_length: 4, known_bugs)
   expect outlines(verdict) == ["p a>b, q b>a"] and verdict == recorder.analyze(max_length: 4)
 }
 
 test "only the new suspects are listed and counted" {
-  recorder = trace(old_bug() + [does("r", "ba", "z")])
+  recorder = recorded(old_bug() + ["r: [b,a]@z"])
   expect "{recorder.analyze(max_length: 4, known_bugs: [k])}" == """
     1 possible deadlock:
       p holds a (exclusive, at x:1) and wants b (exclusive, at x:2)
@@ -66,7 +60,7 @@ test "only the new suspects are listed and counted" {
 fn bank() -> List<Text> {
   var lines = List<Text>()
   for task in ["p", "q", "r"] {
-    for locks in ["ab", "ac", "ba", "bc", "ca", "cb"] { lines.push(does(task, locks, "bank")) }
+    for locks in ["a,b", "a,c", "b,a", "b,c", "c,a", "c,b"] { lines.push("{task}: [{locks}]@bank") }
   }
 
   lines
@@ -74,9 +68,9 @@ fn bank() -> List<Text> {
 
 test "one bug covers all its suspects, but none that it makes with other code" {
   known_bugs: List<List<Text>> = [["bank:1", "bank:2"]]
-  expect "{trace(bank()).analyze(max_length: 4, known_bugs)}" == "Nothing new: 5 known suspects."
+  expect "{recorded(bank()).analyze(max_length: 4, known_bugs)}" == "Nothing new: 5 known suspects."
 
-  audited = trace(bank() + [does("audit", "ab", "audit")]).analyze(max_length: 4, known_bugs)
+  audited = recorded(bank() + ["audit: [a,b]@audit"]).analyze(max_length: 4, known_bugs)
   :suspects(cycles) = audited else panic("the audit is new")
   expect cycles.map(cycle => cycle.participants.size) == [2, 3]
   expect cycles.all(cycle => cycle.participants.any(one => one.task == "audit"))
@@ -96,30 +90,28 @@ test "a queued writer's site has to be known too" {
 }
 
 test "with no suspect, the list changes nothing" {
-  guarded = trace(["p: ( +g +a@x:1 +b@x:2 )", "q: ( +g +b@y:1 +a@y:2 )"])
+  guarded = recorded(["p: ( +g +a@x:1 +b@x:2 )", "q: ( +g +b@y:1 +a@y:2 )"])
   expect guarded.analyze(max_length: 4, known_bugs: [k]) is :all_dismissed(_)
   expect guarded.analyze(max_length: 4, known_bugs: [k]) == guarded.analyze(max_length: 4)
-  expect trace([does("p", "ab", "x")]).analyze(max_length: 4, known_bugs: [k]) == :order(["a", "b"])
+  expect recorded(["p: [a,b]@x"]).analyze(max_length: 4, known_bugs: [k]) == :order(["a", "b"])
 }
 
 // Three tasks that could only deadlock all together.
-fn ring(site: Str) -> List<Text> {
-  [does("t", "cd", site), does("u", "de", site), does("v", "ec", site)]
-}
+fn ring(site: Str) -> List<Text> { ["t: [c,d]@{site}", "u: [d,e]@{site}", "v: [e,c]@{site}"] }
 
 test "a known suspect doesn't pass a search that's too short to find a new one" {
-  recorder = trace(old_bug() + ring("new"))
+  recorder = recorded(old_bug() + ring("new"))
   expect recorder.analyze(max_length: 2, known_bugs: [k]) is :inconclusive(rest)
     and rest.length_needed == 3
   expect outlines(recorder.analyze(max_length: 3, known_bugs: [k])) == ["t c>d, u d>e, v e>c"]
 }
 
 test "a search that's too short shows a cycle that needs the longer one, and not the known bug" {
-  longer: List<Text> = [does("r0", "cd", "r0"), does("r1", "de", "r1"), does("r2", "ec", "r2")]
+  longer: List<Text> = ["r0: [c,d]@r0", "r1: [d,e]@r1", "r2: [e,c]@r2"]
   verdict = if each(true, false) {
-    trace(old_bug() + longer).analyze(max_length: 2, known_bugs: [k])
+    recorded(old_bug() + longer).analyze(max_length: 2, known_bugs: [k])
   } else {
-    trace([does("p", "ab", "x"), does("p", "ba", "y")] + longer).analyze(max_length: 2)
+    recorded(["p: [a,b]@x", "p: [b,a]@y"] + longer).analyze(max_length: 2)
   }
 
   expect "{verdict}" == """
@@ -134,26 +126,26 @@ test "a search that's too short shows a cycle that needs the longer one, and not
 // Five accounts form a ring, and each neighboring pair has a transfer each way, by its own task.
 fn large_bank() -> List<Text> {
   ["hi", "ij", "jk", "kl", "lh"].flat_map(pair => [
-    does("to {pair}", pair, "bank"),
-    does("from {pair}", pair[1..] + pair[..1], "bank"),
+    "to {pair}: [{pair[..1]},{pair[1..]}]@bank",
+    "from {pair}: [{pair[1..]},{pair[..1]}]@bank",
   ])
 }
 
 test "a short search passes if any longer suspect would be known too" {
   known_bugs: List<List<Text>> = [k, ["bank:1", "bank:2"]]
-  recorder = trace(large_bank() + old_bug() + ring("bank"))
+  recorder = recorded(large_bank() + old_bug() + ring("bank"))
   expect recorder.analyze(max_length: 2, known_bugs) == :nothing_new(6)
   expect recorder.analyze(max_length: 5, known_bugs) == :nothing_new(9)
 }
 
 test "the length that's needed leaves out the locks whose suspects would all be known" {
-  recorder = trace(large_bank() + ring("new"))
+  recorder = recorded(large_bank() + ring("new"))
   expect recorder.analyze(max_length: 2, known_bugs: [["bank:1", "bank:2"]]) is :inconclusive(rest)
     and rest.length_needed == 3
 }
 
 test "a longer suspect among a known bug's own locks can be new" {
-  recorder = trace(large_bank() + [does("audit", "hj", "audit")])
+  recorder = recorded(large_bank() + ["audit: [h,j]@audit"])
   known_bugs: List<List<Text>> = [["bank:1", "bank:2"], ["audit:1", "audit:2"]]
   expect recorder.analyze(max_length: 2, known_bugs) is :inconclusive(rest)
     and rest.example.participants.any(one => one.task == "audit")
@@ -162,7 +154,7 @@ test "a longer suspect among a known bug's own locks can be new" {
 }
 
 test "so can one that joins two known bugs" {
-  recorder = trace(old_bug() + [does("r", "bc", "z"), does("s", "cb", "z"), does("t", "ca", "x")])
+  recorder = recorded(old_bug() + ["r: [b,c]@z", "s: [c,b]@z", "t: [c,a]@x"])
   known_bugs: List<List<Text>> = [k, ["z:1", "z:2"]]
   expect recorder.analyze(max_length: 2, known_bugs) is :inconclusive(rest)
     and outline(rest.example) == "p a>b, r b>c, t c>a"
@@ -170,19 +162,19 @@ test "so can one that joins two known bugs" {
 }
 
 test "other code that's dismissed in bulk doesn't keep a short search from passing" {
-  set_up = [does("main", "hj", "init") + " finish"]
+  set_up: List<Text> = ["main: [h,j]@init finish"]
   begins = large_bank().map(line => "{line.cut(':').0}: begin")
-  expect trace(set_up + begins + large_bank())
+  expect recorded(set_up + begins + large_bank())
       .analyze(max_length: 2, known_bugs: [["bank:1", "bank:2"]])
     == :nothing_new(5)
 }
 
 test "a bug that covers no suspect within the length doesn't settle a short search" {
   longer: List<Text> = ["ring:1", "ring:2"]
-  alone = trace(ring("ring"))
+  alone = recorded(ring("ring"))
   expect alone.analyze(max_length: 2, known_bugs: [longer]) == alone.analyze(max_length: 2)
 
-  both = trace(old_bug() + ring("ring"))
+  both = recorded(old_bug() + ring("ring"))
   expect both.analyze(max_length: 2, known_bugs: [k, longer])
     == both.analyze(max_length: 2, known_bugs: [k])
   expect both.analyze(max_length: 3, known_bugs: [k, longer]) == :nothing_new(2)

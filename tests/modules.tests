@@ -28,7 +28,7 @@ fn random_module(edit rng: Rng, name: Str) -> Module {
 fn judged(modules: [Module], max_length: Int, prefers_writers: Bool = false) -> Verdict {
   lines = modules.flat_map(module => module.lines)
   known_bugs = modules.flat_map(module => module.known_bugs)
-  recorded(lines.map(line => line[..]), prefers_writers).analyze(max_length, known_bugs)
+  recorded(lines, prefers_writers).analyze(max_length, known_bugs)
 }
 
 test "a search that's too short shows a module that needs just the length that it asks for" {

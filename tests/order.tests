@@ -2,7 +2,7 @@ import nearmiss
 import ./scripts { outline, recorded }
 
 // The suggested order, or the cycle that rules one out.
-fn order(lines: [Str], prefers_writers: Bool = false) -> Text {
+fn order(lines: [Text], prefers_writers: Bool = false) -> Text {
   match recorded(lines, prefers_writers).analyze(max_length: 3) {
     :order(locks) => locks.join(" ")
     :suspects(_) => "suspects"

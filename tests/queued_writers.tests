@@ -6,12 +6,12 @@ import ./scripts { outline, recorded }
 const reader = "reader: ( +rw/s@get:1 +rw/s@len:1 )"
 const writer = "writer: ( +rw@put:1 )"
 
-fn judged(lines: [Str], max_length: Int = 4) -> Verdict {
+fn judged(lines: [Text], max_length: Int = 4) -> Verdict {
   recorded(lines, prefers_writers: true).analyze(max_length)
 }
 
 // There are none only if the verdict is that every cycle was dismissed.
-fn suspects(lines: [Str]) -> List<Text> {
+fn suspects(lines: [Text]) -> List<Text> {
   match judged(lines) {
     :suspects(cycles) => cycles.map(cycle => outline(cycle))
     :all_dismissed(_) => []
@@ -57,7 +57,7 @@ test "a queued writer's guards are the locks that it held when it asked" {
 }
 
 test "a queued writer counts toward a cycle's length" {
-  lines: List<Str> = ["p: ( +a/s@p:1 +b@p:2 )", "q: ( +b@q:1 +a/s@q:2 )", "w: ( +a@w:1 )"]
+  lines: List<Text> = ["p: ( +a/s@p:1 +b@p:2 )", "q: ( +b@q:1 +a/s@q:2 )", "w: ( +a@w:1 )"]
   expect recorded(lines).analyze(max_length: 4) is :all_dismissed(_)
   expect judged(lines, 2) is :inconclusive(rest) and rest.length_needed == 3
   expect "{judged(lines, 3)}" == """
@@ -74,13 +74,13 @@ test "a queued writer appears only between two readers" {
 }
 
 test "a cycle may have a queued writer at each lock, if they're different tasks" {
-  readers: List<Str> = ["p: ( +a/s +b/s )", "q: ( +b/s +a/s )"]
+  readers: List<Text> = ["p: ( +a/s +b/s )", "q: ( +b/s +a/s )"]
   expect suspects(readers + ["w: ( +a )", "v: ( +b )"]) == ["p a>b, v >b, q b>a, w >a"]
   expect suspects(readers + ["w: ( +a ) ( +b )"]) == []
 }
 
 test "an upgrade may be queued" {
-  lines: List<Str> = [reader, "u: ( +rw/s@u:1 +rw@u:2 )"]
+  lines: List<Text> = [reader, "u: ( +rw/s@u:1 +rw@u:2 )"]
   expect suspects(lines) == ["reader rw>rw, u >rw"]
   expect judged(lines) is :suspects([cycle]) and cycle.participants[1].wants.site == "u:2"
 }
@@ -100,6 +100,6 @@ test "the option holds for every run" {
 }
 
 test "a writer that no reader could wait behind doesn't call for a longer search" {
-  lines: List<Str> = ["t: ( +a +b ) ( +b +c )", "u: ( +c +a )", "w: ( +a )"]
+  lines: List<Text> = ["t: ( +a +b ) ( +b +c )", "u: ( +c +a )", "w: ( +a )"]
   expect judged(lines, 2) is :all_dismissed(_)
 }

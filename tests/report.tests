@@ -1,7 +1,7 @@
 import nearmiss
 import ./scripts { recorded }
 
-fn shown(lines: [Str]) -> Text { "{recorded(lines).analyze(max_length: 2)}" }
+fn shown(lines: [Text]) -> Text { "{recorded(lines).analyze(max_length: 2)}" }
 
 test "an order is shown on one line" {
   expect shown([]) == "No locks were seen."

@@ -1,11 +1,13 @@
 // A short way to write traces in tests.
 
 import nearmiss { Cycle, Mode, Recorder }
+import /test/helpers { nest }
 
 // Records lines such as "t: begin +a +b -b -a finish", or "next" for another run. `+a` acquires a,
 // `?a` tries for it and succeeds, `!a` tries and fails, and `-a` releases it. `+a/s` is shared, and
 // `+a@x` is at site x. `( … )` releases what was taken inside it. `>u` starts u, and `<u` joins it.
-pub fn recorded(lines: [Str], prefers_writers: Bool = false) -> Recorder {
+// `[a,b]@x` nests a and b, at sites x:1 and x:2, and releases both.
+pub fn recorded(lines: [Text], prefers_writers: Bool = false) -> Recorder {
   var recorder = Recorder.new(prefers_writers)
   for line in lines {
     (task, words) = line.cut(':')
@@ -30,6 +32,12 @@ fn record(edit recorder: Recorder, task: Str, events: Str) {
       '+' => recorder.acquire(task, lock, site, mode)
       '?' | '!' => recorder.try_acquire(task, lock, site, word[0] == '?', mode)
       '-' => recorder.release(task, lock)
+      '[' => nest(
+        edit recorder,
+        task,
+        rest.trim_suffix("]").split(',').map(it => Text(it)),
+        named_site,
+      )
       '(' => taken.clear()
       ')' => for held in reverse taken { recorder.release(task, held) }
       else => panic("an unknown event")

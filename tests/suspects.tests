@@ -1,7 +1,7 @@
 import nearmiss { Acquisition, Cycle, Participant }
 import ./scripts { outline, recorded }
 
-fn suspects(lines: [Str], max_length: Int = 4) -> List<Text> {
+fn suspects(lines: [Text], max_length: Int = 4) -> List<Text> {
   :suspects(cycles) = recorded(lines).analyze(max_length) else return []
   cycles.map(cycle => outline(cycle))
 }
@@ -24,7 +24,7 @@ test "opposite orders are a suspect, with the sites of all four acquisitions" {
 }
 
 test "cycles are found up to the chosen length, shortest first" {
-  lines: List<Str> = ["t: ( +a +b )", "u: ( +b +c )", "v: ( +c +a ) ( +c +b )"]
+  lines: List<Text> = ["t: ( +a +b )", "u: ( +b +c )", "v: ( +c +a ) ( +c +b )"]
   expect suspects(lines, 2) == ["u b>c, v c>b"]
   expect suspects(lines, each(3, Int.max_value())) == ["u b>c, v c>b", "t a>b, u b>c, v c>a"]
 }
@@ -81,7 +81,7 @@ test "a reader waits for a writer, but not for a reader" {
 test "a cycle can draw on several runs, and a repeated run adds nothing" {
   expect suspects(["t: ( +a +b ) finish", "next", "u: begin ( +b +a )"]) == ["t a>b, u b>a"]
 
-  run: List<Str> = ["t: ( +a +b ) finish", "u: begin ( +b +a )", "next"]
+  run: List<Text> = ["t: ( +a +b ) finish", "u: begin ( +b +a )", "next"]
   expect suspects(run + run) == []
   expect suspects(run + ["t: begin", "u: begin"]) == ["t a>b, u b>a"]
 }
