@@ -1,16 +1,11 @@
 // Suspects that are set aside because the user already knows their sites.
 
-import nearmiss { Verdict }
-import ./scripts { outline, recorded }
+import nearmiss
+import ./scripts { outline, recorded, suspects }
 
 const k: List<Text> = ["x:1", "x:2", "y:1", "y:2"]
 
 fn old_bug() -> List<Text> { ["p: [a,b]@x", "q: [b,a]@y"] }
-
-fn outlines(verdict: Verdict) -> List<Text> {
-  :suspects(cycles) = verdict else panic("there are new suspects")
-  cycles.map(cycle => outline(cycle))
-}
 
 test "a suspect is known if one bug has its sites, in any order and among any others" {
   known_bugs: List<List<Text>> = each([k], [k.reversed()], [k, k], [k + k], [k + ["z:9"]])
@@ -26,7 +21,7 @@ test "the site of another lock that was held needn't be known" {
 test "the list holds for one analysis" {
   recorder = recorded(old_bug())
   expect recorder.analyze(max_length: 4, known_bugs: [k]) == :nothing_new(1)
-  expect outlines(recorder.analyze(max_length: 4)) == ["p a>b, q b>a"]
+  expect suspects(recorder.analyze(max_length: 4)) == ["p a>b@x:2, q b>a@y:2"]
 }
 
 test "a suspect is new unless a single bug has exactly each of its sites" {
@@ -41,7 +36,8 @@ test "a suspect is new unless a single bug has exactly each of its sites" {
 
   recorder = recorded(old_bug())
   verdict = recorder.analyze(max_length: 4, known_bugs)
-  expect outlines(verdict) == ["p a>b, q b>a"] and verdict == recorder.analyze(max_length: 4)
+  expect suspects(verdict) == ["p a>b@x:2, q b>a@y:2"]
+    and verdict == recorder.analyze(max_length: 4)
 }
 
 test "only the new suspects are listed and counted" {
@@ -103,7 +99,8 @@ test "a known suspect doesn't pass a search that's too short to find a new one" 
   recorder = recorded(old_bug() + ring("new"))
   expect recorder.analyze(max_length: 2, known_bugs: [k]) is :inconclusive(rest)
     and rest.length_needed == 3
-  expect outlines(recorder.analyze(max_length: 3, known_bugs: [k])) == ["t c>d, u d>e, v e>c"]
+  expect suspects(recorder.analyze(max_length: 3, known_bugs: [k]))
+    == ["t c>d@new:2, u d>e@new:2, v e>c@new:2"]
 }
 
 test "a search that's too short shows a cycle that needs the longer one, and not the known bug" {
@@ -149,16 +146,17 @@ test "a longer suspect among a known bug's own locks can be new" {
   known_bugs: List<List<Text>> = [["bank:1", "bank:2"], ["audit:1", "audit:2"]]
   expect recorder.analyze(max_length: 2, known_bugs) is :inconclusive(rest)
     and rest.example.participants.any(one => one.task == "audit")
-  expect outlines(recorder.analyze(max_length: 3, known_bugs))
-    == ["from hi i>h, audit h>j, from ij j>i"]
+  expect suspects(recorder.analyze(max_length: 3, known_bugs))
+    == ["from hi i>h@bank:2, audit h>j@audit:2, from ij j>i@bank:2"]
 }
 
 test "so can one that joins two known bugs" {
   recorder = recorded(old_bug() + ["r: [b,c]@z", "s: [c,b]@z", "t: [c,a]@x"])
   known_bugs: List<List<Text>> = [k, ["z:1", "z:2"]]
   expect recorder.analyze(max_length: 2, known_bugs) is :inconclusive(rest)
-    and outline(rest.example) == "p a>b, r b>c, t c>a"
-  expect outlines(recorder.analyze(max_length: 3, known_bugs)) == ["p a>b, r b>c, t c>a"]
+    and outline(rest.example) == "p a>b@x:2, r b>c@z:2, t c>a@x:2"
+  expect suspects(recorder.analyze(max_length: 3, known_bugs))
+    == ["p a>b@x:2, r b>c@z:2, t c>a@x:2"]
 }
 
 test "other code that's dismissed in bulk doesn't keep a short search from passing" {

@@ -1,9 +1,9 @@
 import nearmiss
-import ./scripts { outline, recorded }
+import ./scripts { judged, outline }
 
 // The suggested order, or the cycle that rules one out.
 fn order(lines: [Text], prefers_writers: Bool = false) -> Text {
-  match recorded(lines, prefers_writers).analyze(max_length: 3) {
+  match judged(lines, max_length: 3, prefers_writers) {
     :order(locks) => locks.join(" ")
     :suspects(_) => "suspects"
     :all_dismissed(cycle) => "none: {outline(cycle)}"

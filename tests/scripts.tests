@@ -1,6 +1,6 @@
 // A short way to write traces in tests.
 
-import nearmiss { Cycle, Mode, Recorder }
+import nearmiss { Cycle, Mode, Recorder, Verdict }
 import /test/helpers { nest }
 
 // Records lines such as "t: begin +a +b -b -a finish", or "next" for another run. `+a` acquires a,
@@ -47,10 +47,27 @@ fn record(edit recorder: Recorder, task: Str, events: Str) {
   }
 }
 
-// A cycle as in "t a>b, u b>a", where "w >a" is a writer that's queued for a.
+pub fn judged(lines: [Text], max_length: Int = 4, prefers_writers: Bool = false) -> Verdict {
+  recorded(lines, prefers_writers).analyze(max_length)
+}
+
+// The outline of each suspect. There are none only if the verdict is that every cycle was
+// dismissed.
+pub fn suspects(verdict: Verdict) -> List<Text> {
+  match verdict {
+    :suspects(cycles) => cycles.map(cycle => outline(cycle))
+    :all_dismissed(_) => []
+    :order(_) | :inconclusive(_) | :nothing_new(_) => panic("the verdict is: {verdict}")
+  }
+}
+
+// A cycle as in "t a>b, u b>a@x", where u wants a at site x, and t was given no site. "w >a" is a
+// writer that's queued for a.
 pub fn outline(cycle: Cycle) -> Text {
   outlines = cycle.participants.map(one => {
-    "{one.task} {if one.is_queued() { "" } else { one.holds.lock }}>{one.wants.lock}"
+    held = if one.is_queued() { "" } else { one.holds.lock }
+    site = if one.wants.site == "here" { "" } else { "@{one.wants.site}" }
+    "{one.task} {held}>{one.wants.lock}{site}"
   })
 
   outlines.join(", ")
