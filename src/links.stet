@@ -1,26 +1,18 @@
-// The links that lie on some cycle of locks, each with the group of requests that made it.
+// The table that the search works from: each link that the candidates made on a cycle of locks,
+// with the group of requests that made it.
 
 part proofs/links
 
-import ./deadlocks {
-  are_kept_apart, can_all_be_reached, can_wait_together, is_deadlock, is_recorded, never_descends,
-  ran_in_turn, share_a_guard, stays_in_one_component,
-}
+import ./candidates { are_candidates, find_candidates }
+import ./deadlocks { can_all_be_reached, is_deadlock, is_recorded, never_descends }
 import ./groups { GroupId, Groups }
-import ./guards { Guards }
-import ./locks { Hold, Link, LockId, Request, Step, TaskId }
-import ./lone_requests { find_lone_requests }
-import ./loners { are_loners, find_loners }
+import ./locks { Link, Request, Step, TaskId }
 import ./roster { Roster }
-import ./schedule { Schedule, suits }
+import ./schedule { Schedule }
 import ./timeline { Timeline }
 
 // Links are numbered in the order that they were first seen.
 pub type LinkId = Size
-
-// What one rule leaves out can let another leave out more. Stopping costs time later, but changes
-// no answer.
-const most_rounds = 3
 
 pub type Links {
   pub readonly groups: Groups,
@@ -127,144 +119,6 @@ pub fn Links.of(requests: Set<Request>, timeline: Timeline, components: [u32]) -
   links
 }
 
-// The requests that may be part of a deadlock.
-fn find_candidates(
-  requests: Set<Request>,
-  components: [u32],
-  timeline: Timeline,
-  schedule: Schedule?,
-) -> List<read Request> {
-  // Borrowing from the schedule too would make `Links.of` copy it.
-  from requests, components, timeline
-  proved require every request in requests {
-    timeline.knows(request.task) and timeline.makings.requests.has(request)
-  }
-
-  proved require never_descends(requests, components) and suits(schedule, timeline)
-  claim every request in result { requests.has(request) }
-  claim every cycle: List<Step> {
-    if is_deadlock(cycle, requests, timeline) { are_candidates(cycle, result, components) }
-  }
-
-  // A deadlock has two holders, unless it's just a repeated read and a queued writer. So holders
-  // are first judged among themselves, or one writer that ran beside them all would keep them all
-  // in.
-  cyclic = on_cycles(requests, components)
-  spec nested = cyclic
-  rereads = cyclic.filter(request => request.is_reread())
-  holders = without_isolated(cyclic, components, timeline, schedule)
-  waiters = holders.filter(request => not request.is_reread()) + rereads
-  writers = queued_between(waiters, requests)
-  spec kept_holders = holders
-  spec kept_waiters = waiters
-  spec kept_writers = writers
-  candidates = if writers.is_empty() {
-    holders
-  } else {
-    without_isolated(waiters + writers, components, timeline, schedule)
-  }
-
-  prove every cycle: List<Step> {
-    if is_deadlock(cycle, requests, timeline) { are_candidates(cycle, candidates, components) }
-  } by {
-    deadlocks.deadlock_stays_level(cycle, requests, timeline, components)
-    prove every step in cycle { step.link.is_queued() or nested.has(step.request) }
-    prove every at, step in cycle {
-      step.link.is_queued()
-        or deadlocks.holder_after(cycle, at) == at
-        or kept_holders.has(step.request)
-    } by {
-      deadlocks.leads_to_a_holder(cycle, at)
-    }
-
-    prove every at, step in cycle { step.link.is_queued() or kept_waiters.has(step.request) } by {
-      deadlocks.leads_to_a_holder(cycle, at)
-
-      // A holder that only waits for itself, by way of a writer, is reading again.
-      prove deadlocks.holder_after(cycle, at) != at
-        or step.link.is_queued()
-        or step.request.is_reread()
-    }
-
-    prove every at, step in cycle {
-      not step.link.is_queued() or kept_writers.has(step.request)
-    } by {
-      reader = cycle[deadlocks.before(cycle, at)]
-      holder = cycle[deadlocks.after(cycle, at)]
-      prove deadlocks.is_held_up_by(reader.link, step.link)
-        and deadlocks.is_held_up_by(step.link, holder.link)
-    }
-
-    prove every at, step in cycle { candidates.has(step.request) } by {
-      // It can wait beside the next step, so it isn't isolated.
-      other = cycle[deadlocks.after(cycle, at)]
-      prove can_wait_together(timeline, step.request, other.request)
-    }
-  }
-
-  candidates
-}
-
-// Leaves out some requests that can't wait beside any other in their component.
-fn without_isolated(
-  take requests: List<read Request>,
-  components: [u32],
-  timeline: Timeline,
-  schedule: Schedule?,
-) -> List<read Request> {
-  from requests, components, timeline
-  proved require suits(schedule, timeline)
-  proved require every request in requests {
-    request.wanted.lock < components.size
-      and timeline.knows(request.task)
-      and timeline.makings.requests.has(request)
-  }
-
-  claim every request in result { (old requests).has(request) }
-  claim every request in old requests {
-    result.has(request) or is_isolated(request, old requests, components, timeline)
-  }
-
-  for _ in 0..most_rounds {
-    invariant every request in requests { (old requests).has(request) }
-    invariant every request in old requests {
-      requests.has(request) or is_isolated(request, old requests, components, timeline)
-    }
-
-    count = requests.size
-    spec earlier = requests
-    requests = after_each_rule(requests, components, timeline, schedule)
-    proof isolation_carries_over(old requests, earlier, components, timeline)
-    if requests.size == count { break }
-  }
-
-  requests
-}
-
-// One round of that.
-fn after_each_rule(
-  take requests: List<read Request>,
-  components: [u32],
-  timeline: Timeline,
-  schedule: Schedule?,
-) -> List<read Request> {
-  from requests, components, timeline
-  proved require suits(schedule, timeline)
-  proved require every request in requests {
-    request.wanted.lock < components.size
-      and timeline.knows(request.task)
-      and timeline.makings.requests.has(request)
-  }
-
-  claim every request in result { (old requests).has(request) }
-  claim every request in old requests {
-    result.has(request) or is_isolated(request, old requests, components, timeline)
-  }
-
-  kept = without_globally_guarded(without_loners(requests, components, timeline), components)
-  if schedule is some(known) { without_lone_requests(kept, components, known) } else { kept }
-}
-
 // Adds a group for each request, and lists those that made each link, with their tasks.
 fn find_sightings(
   requests: [read Request],
@@ -328,211 +182,6 @@ fn Links.add(edit self, link: Link, parts: [GroupId]) {
   @incoming[link.wanted.lock].push(@entries.size)
   if link.held.mode is :shared { @reading[link.held.lock].push(@entries.size) }
   @entries.push(Entry { link, group: @groups.add_union(parts) })
-}
-
-// The nested acquisitions that lie on a cycle of locks.
-fn on_cycles(requests: Set<Request>, components: [u32]) -> List<read Request> {
-  proved require every request in requests { request.is_valid(components.size) }
-  claim every request in result { requests.has(request) }
-  claim every request in requests {
-    if not request.is_queued
-        and any held in request.held { components[held.lock] == components[request.wanted.lock] } {
-      result.has(request)
-    }
-  }
-
-  var kept = List<read Request>()
-  for request in requests {
-    if request.is_queued { continue }
-    component = components[request.wanted.lock]
-    if request.held.any(held => components[held.lock] == component) { kept.push(request) }
-  }
-
-  kept
-}
-
-// The writers that are queued for a lock which one of `nested` wants shared, and one holds shared.
-fn queued_between(nested: [read Request], requests: Set<Request>) -> List<read Request> {
-  claim every request in result { requests.has(request) }
-  claim every request in requests {
-    lock = request.wanted.lock
-    if request.is_queued
-        and (any reader in nested { reader.wanted.lock == lock and reader.wanted.mode is :shared })
-        and any holder in nested {
-          any hold in holder.held { hold.lock == lock and hold.mode is :shared }
-        } {
-      result.has(request)
-    }
-  }
-
-  var wanted = Set<LockId>(), held = Set<LockId>()
-  for at, request in nested {
-    invariant every done in nested[..at] {
-      (done.wanted.mode is :exclusive or wanted.has(done.wanted.lock))
-        and has_reads(held, done.held)
-    }
-
-    if request.wanted.mode is :shared { wanted.add(request.wanted.lock) }
-    for held_at, hold in request.held {
-      invariant every done in nested[..at] { has_reads(held, done.held) }
-      invariant has_reads(held, request.held[..held_at])
-
-      if hold.mode is :shared { held.add(hold.lock) }
-    }
-  }
-
-  var writers = List<read Request>()
-  for request in requests {
-    invariant every done in requests {
-      _rest.has(done)
-        or writers.has(done)
-        or not (done.is_queued and wanted.has(done.wanted.lock) and held.has(done.wanted.lock))
-    }
-
-    lock = request.wanted.lock
-    if request.is_queued and wanted.has(lock) and held.has(lock) { writers.push(request) }
-  }
-
-  writers
-}
-
-// Leaves out each request whose task ran in turn with all the others in its component. Such a task
-// may close countless cycles, and the search might only come to it at the end of each.
-fn without_loners(
-  take requests: List<read Request>,
-  components: [u32],
-  timeline: Timeline,
-) -> List<read Request> {
-  proved require every request in requests {
-    request.wanted.lock < components.size and timeline.knows(request.task)
-  }
-
-  claim every request in result { requests.has(request) }
-  claim every request in requests {
-    result.has(request) or every other in requests {
-      components[other.wanted.lock] != components[request.wanted.lock]
-        or other.task == request.task
-        or ran_in_turn(timeline, request.task, other.task)
-    }
-  }
-
-  // A few tasks with many runs may make any number of components, so each team is judged once.
-  var by_team = Map<List<TaskId>, Set<TaskId>>(), loners = Map<u32, Set<TaskId>>()
-  teams = tasks_by_component(requests, components)
-  for component, tasks in teams {
-    invariant every team, found in by_team { are_loners(found, team, timeline) }
-    invariant every done, done_tasks in teams {
-      _rest.has(done)
-        or (loners.get(done) is some(found) and are_loners(found, done_tasks.keys(), timeline))
-    }
-
-    team = tasks.keys().sorted()
-    loners[component] = by_team.get_or_insert_by(team, () => find_loners(team, timeline))
-  }
-
-  requests.retain(request => not loners[components[request.wanted.lock]].has(request.task))
-  requests
-}
-
-// The same of each request that starts and joins keep apart from all the others in its component.
-fn without_lone_requests(
-  take requests: List<read Request>,
-  components: [u32],
-  schedule: Schedule,
-) -> List<read Request> {
-  from requests
-  proved require every request in requests {
-    request.wanted.lock < components.size and schedule.timeline.makings.requests.has(request)
-  }
-
-  claim every request in result { requests.has(request) }
-  claim every request in requests {
-    result.has(request) or is_lone_in_component(request, requests, components, schedule.timeline)
-  }
-
-  var lone = Set<Request>()
-  for component, team in requests.group_by(request => components.get(request.wanted.lock)) {
-    invariant every request in lone {
-      is_lone_in_component(request, requests, components, schedule.timeline)
-    }
-
-    prove every request in team {
-      requests.has(request) and components.get(request.wanted.lock) == component
-    }
-
-    prove every request in requests {
-      components.get(request.wanted.lock) != component or team.has(request)
-    }
-
-    for request in find_lone_requests(team, schedule) {
-      invariant every found in lone {
-        is_lone_in_component(found, requests, components, schedule.timeline)
-      }
-
-      lone.add(request)
-    }
-  }
-
-  requests.retain(request => not lone.has(request))
-  requests
-}
-
-fn tasks_by_component(requests: [read Request], components: [u32]) -> Map<u32, Set<TaskId>> {
-  proved require every request in requests { request.wanted.lock < components.size }
-  claim are_tasks_of(result, requests, components)
-  claim every request in requests {
-    result.get(components[request.wanted.lock]) is some(tasks) and tasks.has(request.task)
-  }
-
-  var tasks = Map<u32, Set<TaskId>>()
-  for at, request in requests {
-    invariant are_tasks_of(tasks, requests, components)
-    invariant every done in requests[..at] {
-      tasks.get(components[done.wanted.lock]) is some(its_tasks) and its_tasks.has(done.task)
-    }
-
-    tasks.get_or_insert(components[request.wanted.lock], Set()).add(request.task)
-  }
-
-  tasks
-}
-
-// Leaves out each request that a guard keeps apart from all the others in its component. Code under
-// one big lock may nest the rest in every order, and the search would try each pair of its links.
-fn without_globally_guarded(
-  take requests: List<read Request>,
-  components: [u32],
-) -> List<read Request> {
-  proved require every request in requests { request.wanted.lock < components.size }
-  claim every request in result { requests.has(request) }
-  claim every request in requests {
-    result.has(request) or every other in requests {
-      components[other.wanted.lock] != components[request.wanted.lock]
-        or share_a_guard(request.held, other.held)
-    }
-  }
-
-  var common = Map<u32, Guards>()
-  for at, request in requests {
-    invariant every done in requests[..at] {
-      common.get(components[done.wanted.lock]) is some(shared) and shared.are_held_by(done.held)
-    }
-
-    own = Guards.of(request.held)
-    edit so_far = common.get_or_insert(components[request.wanted.lock], own)
-    so_far = so_far.common_with(own)
-  }
-
-  requests.retain(request => not is_guarded_by(request, common[components[request.wanted.lock]]))
-  requests
-}
-
-fn is_guarded_by(request: Request, common: Guards) -> Bool {
-  claim every held: List<Hold> {
-    if result and common.are_held_by(held) { share_a_guard(request.held, held) }
-  }
-
-  Guards.of(request.held).exclude(common)
 }
 
 pub fn Links.count(self) -> Size { @entries.size }
