@@ -1,16 +1,76 @@
-// Finds the tasks that ran in turn with every other, and so can be in no deadlock with them.
+// The quick rule for begins and finishes. A request is isolated if its task ran in turn with all
+// the others in its component. Such a task may close countless cycles, and the search might only
+// come to it at the end of each.
 
 import ./deadlocks { ran_in_turn }
-import ./locks { TaskId }
+import ./locks { Request, TaskId }
 import ./timeline { RunId, Span, Timeline }
 
 // A task's part in one run.
 type Turn { task: TaskId, span: Span }
 
-// It only finds those that were in every run, unless there's a run that had all of the tasks.
-pub fn find_loners(tasks: [TaskId], timeline: Timeline) -> Set<TaskId> {
+pub fn leave_out(
+  take requests: List<read Request>,
+  components: [u32],
+  timeline: Timeline,
+) -> List<read Request> {
+  proved require every request in requests {
+    request.wanted.lock < components.size and timeline.knows(request.task)
+  }
+
+  claim every request in result { requests.has(request) }
+  claim every request in requests {
+    result.has(request) or every other in requests {
+      components[other.wanted.lock] != components[request.wanted.lock]
+        or other.task == request.task
+        or ran_in_turn(timeline, request.task, other.task)
+    }
+  }
+
+  // A few tasks with many runs may make any number of components, so each team is judged once.
+  var by_team = Map<List<TaskId>, Set<TaskId>>(), isolated = Map<u32, Set<TaskId>>()
+  teams = tasks_by_component(requests, components)
+  for component, tasks in teams {
+    invariant every team, found in by_team { ran_in_turn_with_all(found, team, timeline) }
+    invariant every done, done_tasks in teams {
+      _rest.has(done)
+        or (isolated.get(done) is some(found)
+          and ran_in_turn_with_all(found, done_tasks.keys(), timeline))
+    }
+
+    team = tasks.keys().sorted()
+    isolated[component] = by_team.get_or_insert_by(team, () => find_isolated_tasks(team, timeline))
+  }
+
+  requests.retain(request => not isolated[components[request.wanted.lock]].has(request.task))
+  requests
+}
+
+fn tasks_by_component(requests: [read Request], components: [u32]) -> Map<u32, Set<TaskId>> {
+  proved require every request in requests { request.wanted.lock < components.size }
+  claim are_tasks_of(result, requests, components)
+  claim every request in requests {
+    result.get(components[request.wanted.lock]) is some(tasks) and tasks.has(request.task)
+  }
+
+  var tasks = Map<u32, Set<TaskId>>()
+  for at, request in requests {
+    invariant are_tasks_of(tasks, requests, components)
+    invariant every done in requests[..at] {
+      tasks.get(components[done.wanted.lock]) is some(its_tasks) and its_tasks.has(done.task)
+    }
+
+    tasks.get_or_insert(components[request.wanted.lock], Set()).add(request.task)
+  }
+
+  tasks
+}
+
+// The tasks that ran in turn with all the others. It only finds those that were in every run,
+// unless there's a run that had all of the tasks.
+fn find_isolated_tasks(tasks: [TaskId], timeline: Timeline) -> Set<TaskId> {
   proved require every task in tasks { timeline.knows(task) }
-  claim are_loners(result, tasks, timeline)
+  claim ran_in_turn_with_all(result, tasks, timeline)
 
   runs = turns_by_run(tasks, timeline)
   var overlapping = Set<TaskId>()
@@ -21,9 +81,9 @@ pub fn find_loners(tasks: [TaskId], timeline: Timeline) -> Set<TaskId> {
   }
 
   have_all_met = runs.any((run, _) => tasks.all(task => timeline.span(task, run) is not none))
-  var loners = Set<TaskId>()
+  var isolated = Set<TaskId>()
   for task in tasks {
-    invariant are_loners(loners, tasks, timeline)
+    invariant ran_in_turn_with_all(isolated, tasks, timeline)
 
     has_met_all = have_all_met or runs.all((run, _) => timeline.span(task, run) is not none)
     if overlapping.has(task) or not has_met_all { continue }
@@ -45,10 +105,10 @@ pub fn find_loners(tasks: [TaskId], timeline: Timeline) -> Set<TaskId> {
       }
     }
 
-    loners.add(task)
+    isolated.add(task)
   }
 
-  loners
+  isolated
 }
 
 fn turns_by_run(tasks: [TaskId], timeline: Timeline) -> Map<RunId, List<Turn>> {
@@ -93,9 +153,22 @@ fn add_overlapping(edit tasks: Set<TaskId>, turns: [Turn]) {
   }
 }
 
-pub spec fn are_loners(loners: Set<TaskId>, tasks: [TaskId], timeline: Timeline) -> Bool {
-  every loner in loners {
-    every other in tasks { other == loner or ran_in_turn(timeline, loner, other) }
+// Whether each of these components and tasks is that of a request.
+spec fn are_tasks_of(
+  tasks: Map<u32, Set<TaskId>>,
+  requests: [read Request],
+  components: [u32],
+) -> Bool {
+  every component, its_tasks in tasks {
+    components.has(component) and every task in its_tasks {
+      any request in requests { request.task == task }
+    }
+  }
+}
+
+spec fn ran_in_turn_with_all(isolated: Set<TaskId>, tasks: [TaskId], timeline: Timeline) -> Bool {
+  every task in isolated {
+    every other in tasks { other == task or ran_in_turn(timeline, task, other) }
   }
 }
 

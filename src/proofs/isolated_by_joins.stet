@@ -1,20 +1,34 @@
 // Why a request that's found is kept apart from all the others.
 
-part of lone_requests
+part of isolated_by_joins
 
-pub spec fn is_lone(request: Request, requests: [read Request], timeline: Timeline) -> Bool {
+spec fn is_apart_in_component(
+  request: Request,
+  requests: [read Request],
+  components: [u32],
+  timeline: Timeline,
+) -> Bool {
+  every other in requests {
+    components.get(other.wanted.lock) != components.get(request.wanted.lock)
+      or other == request
+      or are_kept_apart(timeline, request, other)
+  }
+}
+
+spec fn is_apart_from_all(request: Request, requests: [read Request], timeline: Timeline) -> Bool {
   requests.has(request)
     and every other in requests { other == request or are_kept_apart(timeline, request, other) }
 }
 
-spec fn has_turn(runs: Map<RunId, Run>, at: Size, request: Request, making: Making) -> Bool {
-  runs.get(making.run) is some(run)
-    and run.requests.has(at)
-    and run.turns.has(Turn { request: at, point: Point { task: request.task, time: making.time } })
+spec fn has_making(runs: Map<RunId, Run>, at: Size, request: Request, making: Making) -> Bool {
+  runs.get(making.run) is some(run) and run.requests.has(at) and run.makings.has(MakingOf {
+    request: at,
+    point: Point { task: request.task, time: making.time },
+  })
 }
 
 // Whether each making of the first `count` requests is here.
-spec fn has_turns(
+spec fn has_makings(
   runs: Map<RunId, Run>,
   requests: [read Request],
   count: Int,
@@ -22,7 +36,7 @@ spec fn has_turns(
 ) -> Bool {
   every at: Size, making: Making {
     if at < min(count, requests.size) and was_made(timeline, requests[at], making) {
-      has_turn(runs, at, requests[at], making)
+      has_making(runs, at, requests[at], making)
     }
   }
 }
@@ -38,17 +52,22 @@ spec fn has_only(runs: Map<RunId, Run>, requests: [read Request], timeline: Time
   }
 }
 
-spec fn has_unordered(requests: Set<Size>, turns: [Turn], side: Side, log: [Handoff]) -> Bool {
-  every j in 0..turns.size {
+spec fn has_unordered_on_side(
+  requests: Set<Size>,
+  makings: [MakingOf],
+  side: Side,
+  log: [Handoff],
+) -> Bool {
+  every j in 0..makings.size {
     every i in 0..j {
-      requests.has(turns[j].request) or is_on(log, turns[i].point, side, turns[j].point)
+      requests.has(makings[j].request) or is_on(log, makings[i].point, side, makings[j].point)
     }
   }
 }
 
-spec fn has_overlapping(requests: Set<Size>, turns: [Turn], log: [Handoff]) -> Bool {
-  every a in turns {
-    every b in turns {
+spec fn has_unordered(requests: Set<Size>, makings: [MakingOf], log: [Handoff]) -> Bool {
+  every a in makings {
+    every b in makings {
       a.request == b.request or requests.has(a.request) or are_in_order(log, a.point, b.point)
     }
   }
@@ -57,15 +76,16 @@ spec fn has_overlapping(requests: Set<Size>, turns: [Turn], log: [Handoff]) -> B
 proof fn is_kept_apart(
   runs: Map<RunId, Run>,
   requests: [read Request],
-  overlapping: Set<Size>,
+  unordered: Set<Size>,
   ours: Size,
   theirs: Size,
   timeline: Timeline,
 ) {
-  require max(ours, theirs) < requests.size and ours != theirs and not overlapping.has(ours)
-  require has_turns(runs, requests, requests.size, timeline) and has_only(runs, requests, timeline)
+  require max(ours, theirs) < requests.size and ours != theirs and not unordered.has(ours)
+  require has_makings(runs, requests, requests.size, timeline)
+    and has_only(runs, requests, timeline)
   require every id, run in runs {
-    has_overlapping(overlapping, run.turns, timeline.handoffs.of(id))
+    has_unordered(unordered, run.makings, timeline.handoffs.of(id))
   }
 
   require any _, run in runs { run.requests.has(ours) and run.requests.has(theirs) }
@@ -79,6 +99,6 @@ proof fn was_in_some_run(
   timeline: Timeline,
 ) {
   require at < requests.size and timeline.makings.requests.has(requests[at])
-  require has_turns(runs, requests, requests.size, timeline)
+  require has_makings(runs, requests, requests.size, timeline)
   claim any _, run in runs { run.requests.has(at) }
 }
