@@ -71,8 +71,9 @@ pub fn Block.new(take ids: List<LinkId>, links: Links) -> Block {
   Block { ids, length_bound: min(tasks.size, stops.size) }
 }
 
-pub fn Block.limited_to(take self, task_count: Size) -> Block {
-  Block { length_bound: min(@length_bound, task_count), ids: @ids }
+// The same block, once it's known that no ring of it is longer than `length`.
+pub fn Block.limited_to(take self, length: Size) -> Block {
+  Block { length_bound: min(@length_bound, length), ids: @ids }
 }
 
 // The smaller blocks that this one falls into, without the links that are on no cycle.

@@ -12,13 +12,14 @@ import ./timeline { RunId }
 // The run in which a request was made, and its task's time in that run.
 pub data Making { run: RunId, time: Size }
 
-// Makings at one time, in some of 64 neighboring runs. `runs` has a bit for each.
-type Batch { time: Size, block: Block, runs: u64 }
+// Makings at one time, in some of the runs of one chunk. `runs` has a bit for each.
+type Batch { time: Size, chunk: Chunk, runs: u64 }
   claim every bit in 0..64 {
-    not has_bit(@runs, bit) or @block * 64 + bit <= Size.largest()
+    not has_bit(@runs, bit) or @chunk * 64 + bit <= Size.largest()
   }
 
-type Block = Int where 0 <= it <= Size.largest() / 64
+// Runs are counted off in chunks of 64.
+type Chunk = Int where 0 <= it <= Size.largest() / 64
 
 pub type Makings {
   pub readonly requests: Set<Request> = Set(),
@@ -61,7 +62,7 @@ pub fn Makings.add(edit self, take request: Request, making: Making) {
 fn Batch.of(making: Making) -> Batch {
   claim every one: Making { result.has(one) == (one == making) }
 
-  Batch { time: making.time, block: making.run / 64, runs: u64(1) << (making.run % 64) }
+  Batch { time: making.time, chunk: making.run / 64, runs: u64(1) << (making.run % 64) }
 }
 
 fn Batch.merged_with(self, other: Batch) -> Batch? {
@@ -69,7 +70,7 @@ fn Batch.merged_with(self, other: Batch) -> Batch? {
     every one: Making { merged.has(one) == (@has(one) or other.has(one)) }
   }
 
-  if @time != other.time or @block != other.block { return none }
+  if @time != other.time or @chunk != other.chunk { return none }
   Batch { ..self, runs: @runs | other.runs }
 }
 
@@ -82,7 +83,7 @@ fn Batch.list(self) -> List<Making> {
       makings.has(making) == (@has(making) and making.run % 64 < bit)
     }
 
-    if (@runs >> bit) & 1 == 1 { makings.push(Making { run: @block * 64 + bit, time: @time }) }
+    if (@runs >> bit) & 1 == 1 { makings.push(Making { run: @chunk * 64 + bit, time: @time }) }
   }
 
   makings
@@ -90,7 +91,7 @@ fn Batch.list(self) -> List<Making> {
 
 spec fn Batch.has(self, making: Making) -> Bool {
   opaque
-  making.time == @time and making.run / 64 == @block and has_bit(@runs, making.run % 64)
+  making.time == @time and making.run / 64 == @chunk and has_bit(@runs, making.run % 64)
 }
 
 // Whether the request was made then, with its held locks in just this order.

@@ -11,13 +11,13 @@ test "a making that repeats takes a bit for each run" {
   }
 
   expect makings.requests.size == 1
-  expect makings.earlier == [(0, Batch { time: 0, block: 0, runs: u64.max_value() })]
-  expect makings.latest == [Batch { time: 0, block: 1, runs: u64.max_value() }]
+  expect makings.earlier == [(0, Batch { time: 0, chunk: 0, runs: u64.max_value() })]
+  expect makings.latest == [Batch { time: 0, chunk: 1, runs: u64.max_value() }]
 }
 
 test "a making at another time is kept beside the first" {
   var makings = Makings.new()
   for time in [0, 5] { makings.add(request([1]), Making { run: 2, time }) }
-  expect makings.earlier == [(0, Batch { time: 0, block: 0, runs: 4 })]
-  expect makings.latest == [Batch { time: 5, block: 0, runs: 4 }]
+  expect makings.earlier == [(0, Batch { time: 0, chunk: 0, runs: 4 })]
+  expect makings.latest == [Batch { time: 5, chunk: 0, runs: 4 }]
 }

@@ -208,7 +208,7 @@ fn cycles_through(links: Links, start: LockId, is_done: [Bool], max_length: Size
 
     path.truncate(depth)
     match search.try_link(links, edit path, id) {
-      :dead_end => {}
+      :given_up => {}
       :closed(suspect) => suspects.push(suspect)
       :open => {
         next = search.next_links(links, path)
@@ -230,7 +230,7 @@ type Search {
   is_done: ProofOnly<List<Bool>>,
 }
 
-type Outcome = dead_end | open | closed(Suspect)
+type Outcome = given_up | open | closed(Suspect)
 
 fn Search.new(links: Links, start: LockId, is_done: [Bool], max_length: Size) -> Search {
   proved require start < links.outgoing.size and is_done.size == links.outgoing.size
@@ -248,14 +248,14 @@ fn Search.new(links: Links, start: LockId, is_done: [Bool], max_length: Size) ->
   }
 }
 
-// Adds the link to the path, unless that's plainly a dead end.
+// Adds the link to the path, unless it plainly can't lead to a suspect.
 fn Search.try_link(self, links: Links, edit path: List<LinkId>, id: LinkId) -> Outcome {
   proved require @suits(links)
     and is_chain(links, path)
     and links.is_checked(path)
     and id < links.count()
   claim is_chain(links, path)
-    and (path == old path + [id] or result is :dead_end and path == old path)
+    and (path == old path + [id] or result is :given_up and path == old path)
   claim if result is :open { links.is_checked(path) and @can_go_on(links, path) }
   claim if result is :closed(suspect) {
     is_suspect(links, suspect.steps) and suspect.steps.size <= @max_length
@@ -284,13 +284,13 @@ fn Search.try_link(self, links: Links, edit path: List<LinkId>, id: LinkId) -> O
   }
 
   link = links.link(id)
-  distance = @distances.get(link.wanted.lock) else return :dead_end
-  if path.size + 1 + distance > @max_length or not can_extend(links, path, id) { return :dead_end }
+  distance = @distances.get(link.wanted.lock) else return :given_up
+  if path.size + 1 + distance > @max_length or not can_extend(links, path, id) { return :given_up }
 
   path.push(id)
-  steps = links.with_tasks(path) else return :dead_end
+  steps = links.with_tasks(path) else return :given_up
   if link.is_queued() or link.wanted.lock != @start { return :open }
-  if not waits_for(link, steps[0].link) { return :dead_end }
+  if not waits_for(link, steps[0].link) { return :given_up }
   proof closed_chain_is_suspect(links, path, steps)
   prove every cycle: List<Step> {
     if links.leads_into(path, cycle) and path.size == cycle.size { have_same_links(cycle, steps) }

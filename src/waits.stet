@@ -1,4 +1,5 @@
-// Finds a request that another could be waiting for, among those that made some links.
+// Finds a request that another could be waiting for, among those that made some links. If there's
+// none, sieve.stet takes that other for a dead end.
 
 part proofs/waits
 
@@ -68,62 +69,62 @@ fn busy_locks(ids: [LinkId], links: Links) -> Set<LockId> {
   busy
 }
 
-// The group of one holder that the waiters could be held up by, leaving out those in `dead`. For
+// The group of one holder that the waiters could be held up by, leaving out `dead_ends`. For
 // several waiters, or once the budget is used up, it may be one that they couldn't be after all.
 pub fn Waits.find_holder(
   self,
   waiters: GroupId,
-  edit dead: Set<GroupId>,
+  edit dead_ends: Set<GroupId>,
   edit budget: Budget,
   groups: Groups,
 ) -> GroupId? {
-  proved require @is_in(groups) and waiters < groups.count() and @are_needless(dead, groups)
-  claim @are_needless(dead, groups)
+  proved require @is_in(groups) and waiters < groups.count() and @are_in_no_ring(dead_ends, groups)
+  claim @are_in_no_ring(dead_ends, groups)
   claim if result is some(holder) {
     holder < groups.count() and groups.requests(holder).size == 1
   } else {
     every request in groups.requests(waiters) {
-      request.wait() != groups.wait(waiters) or not @is_needed(request, groups)
+      request.wait() != groups.wait(waiters) or not @is_in_a_ring(request, groups)
     }
   }
 
   prove every request in groups.requests(waiters) {
-    not @is_needed(request, groups)
+    not @is_in_a_ring(request, groups)
       or (not request.is_queued and @leads_on(request, :exclusive, groups))
       or @leads_on(request, :shared, groups)
   } by {
-    needs_a_holder(self, request, groups)
+    ring_leads_to_a_holder(self, request, groups)
   }
 
   wait = groups.wait(waiters)
   if not wait.is_queued
-      and @find_in_mode(waiters, :exclusive, edit dead, edit budget, groups) is some(holder) {
+      and @find_in_mode(waiters, :exclusive, edit dead_ends, edit budget, groups) is some(holder) {
     return holder
   }
 
-  @find_in_mode(waiters, :shared, edit dead, edit budget, groups)
+  @find_in_mode(waiters, :shared, edit dead_ends, edit budget, groups)
 }
 
 fn Waits.find_in_mode(
   self,
   waiters: GroupId,
   mode: Mode,
-  edit dead: Set<GroupId>,
+  edit dead_ends: Set<GroupId>,
   edit budget: Budget,
   groups: Groups,
 ) -> GroupId? {
-  proved require @is_in(groups) and waiters < groups.count() and @are_needless(dead, groups)
-  claim @are_needless(dead, groups)
+  proved require @is_in(groups) and waiters < groups.count() and @are_in_no_ring(dead_ends, groups)
+  claim @are_in_no_ring(dead_ends, groups)
   claim if result is some(holder) {
     holder < groups.count() and groups.requests(holder).size == 1
   } else {
     every holders in @get(Access { lock: groups.wait(waiters).lock, mode }) {
-      @need_none_of(waiters, holders, mode, groups)
+      @no_ring_leads(waiters, holders, mode, groups)
     }
   }
 
   for holders in @get(Access { lock: groups.wait(waiters).lock, mode }) {
-    if @find_among(waiters, holders, mode, edit dead, edit budget, groups) is some(holder) {
+    if @find_among(waiters, holders, mode, edit dead_ends, edit budget, groups) is some(holder) {
       return holder
     }
   }
@@ -131,42 +132,42 @@ fn Waits.find_in_mode(
   none
 }
 
-// A group is dead once both of its halves are, so that it's passed over in one step.
+// A group joins `dead_ends` once both of its halves have, so that it's passed over in one step.
 // allow(deep-input): each call takes one of the holders' halves.
 fn Waits.find_among(
   self,
   waiters: GroupId,
   holders: GroupId,
   mode: Mode,
-  edit dead: Set<GroupId>,
+  edit dead_ends: Set<GroupId>,
   edit budget: Budget,
   groups: Groups,
 ) -> GroupId? {
   decreases holders
   proved require @is_in(groups)
     and max(waiters, holders) < groups.count()
-    and @are_needless(dead, groups)
+    and @are_in_no_ring(dead_ends, groups)
   claim terminates
-  claim @are_needless(dead, groups)
+  claim @are_in_no_ring(dead_ends, groups)
   claim if result is some(holder) {
     holder < groups.count() and groups.requests(holder).size == 1
   } else {
-    @need_none_of(waiters, holders, mode, groups)
+    @no_ring_leads(waiters, holders, mode, groups)
   }
 
   if budget.is_used_up() { return groups.first(holders) }
   budget.take_step()
-  if dead.has(holders) or not @may_wait_for(waiters, holders, mode, groups) { return none }
+  if dead_ends.has(holders) or not @may_wait_for(waiters, holders, mode, groups) { return none }
   (left, right) = groups.halves(holders) else return holders
-  if @find_among(waiters, left, mode, edit dead, edit budget, groups) is some(holder) {
+  if @find_among(waiters, left, mode, edit dead_ends, edit budget, groups) is some(holder) {
     return holder
   }
 
-  if @find_among(waiters, right, mode, edit dead, edit budget, groups) is some(holder) {
+  if @find_among(waiters, right, mode, edit dead_ends, edit budget, groups) is some(holder) {
     return holder
   }
 
-  if dead.has(left) and dead.has(right) { dead.add(holders) }
+  if dead_ends.has(left) and dead_ends.has(right) { dead_ends.add(holders) }
   none
 }
 
@@ -179,7 +180,7 @@ fn Waits.may_wait_for(
   groups: Groups,
 ) -> Bool {
   proved require @is_in(groups) and max(waiters, holders) < groups.count()
-  claim result or @need_none_of(waiters, holders, mode, groups)
+  claim result or @no_ring_leads(waiters, holders, mode, groups)
 
   if groups.are_apart(waiters, holders) { return false }
   wait = groups.wait(waiters)

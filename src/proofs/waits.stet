@@ -1,4 +1,4 @@
-// Why a request that has nothing to wait for is in no ring.
+// Why a dead end, which has nothing to wait for, is in no ring.
 
 part of waits
 
@@ -30,7 +30,7 @@ proof fn more_groups_change_no_list(links: Links, earlier: Links) {
 }
 
 // Whether the request is in a ring whose steps are all listed.
-pub spec fn Waits.is_needed(self, request: Request, groups: Groups) -> Bool {
+pub spec fn Waits.is_in_a_ring(self, request: Request, groups: Groups) -> Bool {
   opaque
   any cycle: List<Step> {
     @has_ring(cycle, groups) and any step in cycle { step.request == request }
@@ -42,9 +42,9 @@ pub spec fn Waits.has_ring(self, cycle: [Step], groups: Groups) -> Bool {
     and every step in cycle { @lists(step.link.obstacle(), step.request, groups) }
 }
 
-pub spec fn Waits.are_needless(self, dead: Set<GroupId>, groups: Groups) -> Bool {
-  every group in dead {
-    every request in groups.requests(group) { not @is_needed(request, groups) }
+pub spec fn Waits.are_in_no_ring(self, dead_ends: Set<GroupId>, groups: Groups) -> Bool {
+  every group in dead_ends {
+    every request in groups.requests(group) { not @is_in_a_ring(request, groups) }
   }
 }
 
@@ -65,7 +65,7 @@ spec fn Waits.can_wait_for(
 }
 
 // Whether no ring leads from one of the waiters to one of the holders.
-spec fn Waits.need_none_of(
+spec fn Waits.no_ring_leads(
   self,
   waiters: GroupId,
   holders: GroupId,
@@ -75,15 +75,15 @@ spec fn Waits.need_none_of(
   every waiter in groups.requests(waiters) {
     every holder in groups.requests(holders) {
       waiter.wait() != groups.requests(waiters)[0].wait()
-        or not @is_needed(holder, groups)
+        or not @is_in_a_ring(holder, groups)
         or not @can_wait_for(waiter, holder, mode, groups)
     }
   }
 }
 
 // A request of a ring waits for a holder that's in the ring too.
-proof fn needs_a_holder(waits: Waits, request: Request, groups: Groups) {
-  claim if waits.is_needed(request, groups) {
+proof fn ring_leads_to_a_holder(waits: Waits, request: Request, groups: Groups) {
+  claim if waits.is_in_a_ring(request, groups) {
     (not request.is_queued and waits.leads_on(request, :exclusive, groups))
       or waits.leads_on(request, :shared, groups)
   }
@@ -102,7 +102,7 @@ proof fn needs_a_holder(waits: Waits, request: Request, groups: Groups) {
     prove deadlocks.is_held_up_by(step.link, next.link)
     prove not next.link.is_queued() or deadlocks.is_held_up_by(next.link, holder.link)
     prove deadlocks.holder_after(cycle, at) != at
-    prove waits.is_needed(holder.request, groups)
+    prove waits.is_in_a_ring(holder.request, groups)
     prove waits.can_wait_for(request, holder.request, holder.link.held.mode, groups)
     prove waits.leads_on(request, holder.link.held.mode, groups)
   }
@@ -111,7 +111,7 @@ proof fn needs_a_holder(waits: Waits, request: Request, groups: Groups) {
 spec fn Waits.leads_on(self, waiter: Request, mode: Mode, groups: Groups) -> Bool {
   any holder: Request {
     @lists(Access { lock: waiter.wanted.lock, mode }, holder, groups)
-      and @is_needed(holder, groups)
+      and @is_in_a_ring(holder, groups)
       and @can_wait_for(waiter, holder, mode, groups)
   }
 }
