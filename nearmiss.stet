@@ -16,7 +16,7 @@ import ./src/locks { Hold, LockId, Request, SiteId, Step, TaskId }
 import ./src/makings { Making }
 import ./src/names { Names }
 import ./src/report
-import ./src/survey { Survey, longer_search_sees_more, longer_search_settles_it }
+import ./src/survey { Survey, longer_search_sees_more, longer_search_settles_it, stage_for }
 import ./src/timeline { RunId, Timeline }
 
 // `:shared` or `:exclusive`.
@@ -340,7 +340,7 @@ pub fn Recorder.analyze(self, max_length: CycleLength, known_bugs: [List<Text>] 
   // With no known bugs, the length that's needed doesn't depend on `max_length`.
   claim if result is :inconclusive(rest) and known_bugs.is_empty() {
     rest.length_needed
-      == @survey(LockGraph.of(@locks.count(), @requests())).refined().length_bound()
+      == @survey(LockGraph.of(@locks.count(), @requests())).refined_to(:fine).length_bound()
   }
 
   claim if result is :all_dismissed(example) { @shows_a_conflict(example) }
@@ -394,8 +394,8 @@ pub proof fn length_needed_settles_it(
   if first <= second
       and LockGraph.of(recorder.locks.count(), recorder.requests()) returns nestings
       and recorder.survey(nestings) returns coarse
-      and coarse.suited_to(first) returns short
-      and coarse.suited_to(second) returns long
+      and coarse.refined_to(stage_for(first)) returns short
+      and coarse.refined_to(stage_for(second)) returns long
       and short.find_suspects(first) returns earlier
       and long.find_suspects(second) returns later
       and KnownBugs.of(recorder.number_sites(known_bugs)) returns known
@@ -425,7 +425,7 @@ fn Recorder.judge_cycles(
   }
 
   // The verdict is settled by what the search finds, which doesn't depend on the bugs.
-  spec surveyed = @survey(nestings).suited_to(max_length)
+  spec surveyed = @survey(nestings).refined_to(stage_for(max_length))
   spec all = surveyed.find_suspects(max_length)
   spec sifted = KnownBugs.of(bugs).set_aside(all)
   spec left = surveyed.find_doubt(max_length, KnownBugs.of(bugs).select(sifted.1))
@@ -442,7 +442,8 @@ fn Recorder.judge_cycles(
 
   claim if result is :inconclusive(rest) {
     @shows_a_conflict(rest.example)
-      and (rest.length_needed == @survey(nestings).refined().length_bound() or not bugs.is_empty())
+      and (rest.length_needed == @survey(nestings).refined_to(:fine).length_bound()
+        or not bugs.is_empty())
   }
 
   claim if result is :all_dismissed(_) {
@@ -467,7 +468,7 @@ fn Recorder.judge_cycles(
 
   claim if result is :suspects(cycles) { @are_suspects(cycles, max_length) }
 
-  survey = @survey(nestings).suited_to(max_length)
+  survey = @survey(nestings).refined_to(stage_for(max_length))
   suspects = survey.find_suspects(max_length)
   found_count = suspects.size
   known = KnownBugs.of(bugs)

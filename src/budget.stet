@@ -1,9 +1,24 @@
 // A limit on work that only saves time later, and so mustn't take long itself.
 
+import ./links { Links }
+
+// A hasty refining gets this many steps for each that a short search might take.
+const steps_per_search_step = 16
+
 // It has no limit if `steps_left` is none.
 pub type Budget { steps_left: Int? }
 
-pub fn Budget.of(steps: Int) -> Budget { Budget { steps_left: steps } }
+// Refining may take time in the square of the requests. So until the verdict hangs on it, it's kept
+// in proportion to a search of three links, which goes on from each link by its less busy lock.
+pub fn Budget.for_hasty_refining(links: Links) -> Budget {
+  var steps = Int(links.groups.count())
+  for id in 0..links.count() {
+    (held, wanted) = links.link(id).locks()
+    steps = steps.saturating_add(min(links.incoming[held].size, links.outgoing[wanted].size))
+  }
+
+  Budget { steps_left: steps.saturating_mul(steps_per_search_step) }
+}
 
 pub fn Budget.unlimited() -> Budget { Budget { steps_left: none } }
 

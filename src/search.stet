@@ -9,6 +9,9 @@ import ./deadlocks { have_same_links, is_deadlock, is_simple }
 import ./links { LinkId, Links }
 import ./locks { Link, LockId, Step, conflicts }
 
+// No search is shorter than this.
+pub const shortest_search = 2
+
 // `path` starts with the holder's link that was seen first, and `steps` follow it.
 type Suspect { path: List<LinkId>, steps: List<Step> }
   claim @path.size == @steps.size

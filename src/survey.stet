@@ -8,25 +8,19 @@ import ./deadlocks { have_same_links, is_covered_by, is_known, never_descends, r
 import ./known_bugs { KnownBugs, sites_of }
 import ./links { LinkId, Links }
 import ./locks { Request, SiteId, Step }
-import ./search { is_suspect }
-import ./sieve { without_dead_ends }
+import ./refining { refine }
+import ./search { is_suspect, shortest_search }
 import ./timeline { Timeline }
-
-// No search is shorter than this.
-const shortest_search = 2
 
 // How many cycles are tried, for one that isn't known. Each takes a pass over its block.
 const most_examples = 8
-
-// A hasty refining gets this many steps for each that a short search might take.
-const steps_per_search_step = 16
 
 pub type Survey { pub readonly links: Links, blocks: List<Block>, stage: Stage }
   claim every block in @blocks { block.is_in(@links) }
   claim are_all_placed(@blocks, @links)
 
 // How far the blocks have been refined: not at all, until a budget was used up, or all the way.
-type Stage = coarse | hasty | fine
+pub type Stage = coarse | hasty | fine
 
 // A cycle among links that may have a new suspect, and how long that suspect could be.
 pub data Doubt { example: List<Step>, length_bound: Size }
@@ -50,107 +44,34 @@ pub fn Survey.of(requests: Set<Request>, timeline: Timeline, components: [u32]) 
   Survey { blocks: by_component(links, components), links, stage: :coarse }
 }
 
-// A search for pairs is quicker than refining, which may then not be needed at all.
-pub fn Survey.suited_to(take self, max_length: Int) -> Survey {
+// How far to refine before a search of that length. A search for pairs is quicker than refining,
+// which may then not be needed at all.
+pub fn stage_for(max_length: Int) -> Stage {
+  if max_length > shortest_search { :hasty } else { :coarse }
+}
+
+// The same survey, at that stage or beyond. No stage is skipped, so that the fine blocks don't
+// depend on how long the search was.
+pub fn Survey.refined_to(take self, goal: Stage) -> Survey {
   claim result.agrees_with(old self)
 
-  if max_length > shortest_search { @hastily_refined() } else { self }
+  hasty = if @stage is :coarse and goal is not :coarse { @at_next_stage() } else { self }
+  if hasty.stage is :hasty and goal is :fine { hasty.at_next_stage() } else { hasty }
 }
 
-// The same survey, with its blocks as small as they can be made, and the other links dropped. It
-// always starts hastily, so that the blocks don't depend on the search's length.
-pub fn Survey.refined(take self) -> Survey {
-  claim result.agrees_with(old self)
-
-  hasty = @hastily_refined()
-  if hasty.stage is :fine { hasty } else { hasty.refined_within(Budget.unlimited()) }
-}
-
-fn Survey.hastily_refined(take self) -> Survey {
+// A refining that ends within its budget goes straight from coarse to fine.
+fn Survey.at_next_stage(take self) -> Survey {
   claim result.agrees_with(old self) and result.stage is not :coarse
 
-  if @stage is not :coarse { return self }
-  budget = budget_for(@links)
-  @refined_within(budget)
-}
-
-// Refining may take time in the square of the requests. So until the verdict hangs on it, it's kept
-// in proportion to a search of three links, which goes on from each link by its less busy lock.
-fn budget_for(links: Links) -> Budget {
-  var steps = Int(links.groups.count())
-  for id in 0..links.count() {
-    (held, wanted) = links.link(id).locks()
-    steps = steps.saturating_add(min(links.incoming[held].size, links.outgoing[wanted].size))
+  var budget = if @stage is :coarse {
+    Budget.for_hasty_refining(@links)
+  } else {
+    Budget.unlimited()
   }
 
-  Budget.of(steps.saturating_mul(steps_per_search_step))
-}
-
-fn Survey.refined_within(take self, limit: Budget) -> Survey {
-  claim result.agrees_with(old self) and result.stage is not :coarse
-
-  var pending = @blocks, links = take @links, done = List<Block>(), budget = limit
-
-  // A split can leave dead ends, and taking those out can allow another split. Each round makes
-  // every pending block smaller.
-  for round in 0..links.count() {
-    invariant links.extends(old @links) and keep_rings(pending, done, old @blocks, old @links)
-
-    if pending.is_empty() or budget.is_used_up() { break }
-    blocks = replace(edit pending, [])
-    spec earlier = done
-    for at, block in blocks {
-      invariant links.extends(old @links) and keep_rings(pending, done, earlier, old @links)
-      invariant keep_rings(pending, done, blocks[..at], old @links)
-
-      refine(block, is_sifted: round > 0, edit pending, edit done, edit links, edit budget)
-    }
-  }
-
-  done.append(pending)
-  Survey.of_blocks(links, done, if budget.is_used_up() { :hasty } else { :fine })
-}
-
-// The block is done if any search covers it, or it has no dead ends and can't be split.
-fn refine(
-  block: Block,
-  is_sifted: Bool,
-  edit pending: List<Block>,
-  edit done: List<Block>,
-  edit links: Links,
-  edit budget: Budget,
-) {
-  proved require block.is_in(links) and keep_rings(pending, done, [], links)
-  claim links.extends(old links) and keep_rings(pending, done, [block], old links)
-  claim keep_rings(pending, done, old pending, old links)
-    and keep_rings(pending, done, old done, old links)
-
-  if block.length_bound <= shortest_search {
-    done.push(block)
-    return
-  }
-
-  parts = block.split(links)
-  for at, part in parts {
-    invariant links.extends(old links) and keep_rings(pending, done, [], old links)
-    invariant (every one in old pending { pending.has(one) })
-      and every one in old done { done.has(one) }
-    invariant every cycle: List<Step> {
-      if (old links).is_ring(cycle)
-          and cycle.size <= block.length_bound
-          and has_room(parts[..at], cycle, old links) {
-        has_room(pending, cycle, old links) or has_room(done, cycle, old links)
-      }
-    }
-
-    if part.length_bound <= shortest_search or (is_sifted and part.ids.size == block.ids.size) {
-      done.push(part.limited_to(block.length_bound))
-      continue
-    }
-
-    sifted = without_dead_ends(part, edit links, edit budget)
-    if sifted.ids.size == part.ids.size { done.push(sifted) } else { pending.push(sifted) }
-  }
+  var links = take @links
+  blocks = refine(take @blocks, edit links, edit budget)
+  Survey.of_blocks(links, blocks, if budget.is_used_up() { :hasty } else { :fine })
 }
 
 // It drops the links that the blocks leave out.
@@ -225,8 +146,8 @@ pub fn Survey.find_doubt(take self, max_length: Int, take bugs: List<List<SiteId
   }
 
   claim if result is some(doubt) {
-    (old self).refined().bears_out(doubt, old bugs)
-      and (old self).refined().is_settled_by(doubt.length_bound, old bugs)
+    (old self).refined_to(:fine).bears_out(doubt, old bugs)
+      and (old self).refined_to(:fine).is_settled_by(doubt.length_bound, old bugs)
   }
 
   known = KnownBugs.of(bugs)
@@ -234,7 +155,7 @@ pub fn Survey.find_doubt(take self, max_length: Int, take bugs: List<List<SiteId
 
   // If the blocks are settled as they are, there's no need to refine them.
   _ = try @longest_unsettled(max_length, known)
-  fine = @refined()
+  fine = @refined_to(:fine)
   proof longer_suspects_are_known(fine, max_length, known.bugs)
   block = try fine.longest_unsettled(max_length, known)
   proof longer_suspects_are_known(fine, block.length_bound, known.bugs)

@@ -33,7 +33,7 @@ pub proof fn only_known_suspects_are_set_aside(
       and recorder.analyze(max_length, known_bugs) returns verdict
       and LockGraph.of(recorder.locks.count(), recorder.requests()) returns nestings
       and recorder.survey(nestings) returns coarse
-      and coarse.suited_to(max_length) returns survey
+      and coarse.refined_to(stage_for(max_length)) returns survey
       and survey.find_suspects(max_length) returns found {
     no_bugs = recorder.number_sites([])
     bugs = recorder.number_sites(known_bugs)

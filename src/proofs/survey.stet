@@ -13,17 +13,6 @@ spec fn are_all_placed(blocks: [Block], links: Links) -> Bool {
   }
 }
 
-// Whether each ring that fits in one of the `earlier` blocks fits in one that's pending or done.
-spec fn keep_rings(pending: [Block], done: [Block], earlier: [Block], links: Links) -> Bool {
-  (every block in pending { block.is_in(links) })
-    and (every block in done { block.is_in(links) })
-    and every cycle: List<Step> {
-      if links.is_ring(cycle) and has_room(earlier, cycle, links) {
-        has_room(pending, cycle, links) or has_room(done, cycle, links)
-      }
-    }
-}
-
 // Whether both are surveys of the same traces.
 pub spec fn Survey.agrees_with(self, other: Survey) -> Bool {
   identical(@links.requests, other.links.requests)
@@ -152,7 +141,7 @@ pub proof fn longer_search_settles_it(
   more: List<List<SiteId>>,
 ) {
   require shortest_search <= first <= second and every bug in fewer { more.has(bug) }
-  require if short.hastily_refined() returns ours and long.hastily_refined() returns theirs {
+  require if short.refined_to(:hasty) returns ours and long.refined_to(:hasty) returns theirs {
     identical(ours, theirs)
   }
 
@@ -163,7 +152,7 @@ pub proof fn longer_search_settles_it(
 
   if short.find_doubt(first, fewer) returns some(doubt)
       and long.find_doubt(second, more) returns some(left) {
-    if short.refined() returns ours and long.refined() returns theirs {
+    if short.refined_to(:fine) returns ours and long.refined_to(:fine) returns theirs {
       prove identical(ours, theirs)
       prove ours.is_settled_by(doubt.length_bound, fewer)
       prove ours.is_settled_by(doubt.length_bound, more)
