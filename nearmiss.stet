@@ -8,6 +8,7 @@ must terminate
 part src/terms, src/proofs/queued_writers, src/proofs/starts_and_joins, src/proofs/setting_aside
 
 import ./src/deadlocks { is_deadlock, is_known, is_simple, was_made }
+import ./src/doubt { find_doubt, longer_search_sees_more, longer_search_settles_it }
 import ./src/handoffs { Handoff, Point }
 import ./src/holdings { Holdings }
 import ./src/known_bugs { KnownBugs }
@@ -16,7 +17,7 @@ import ./src/locks { Hold, LockId, Request, SiteId, Step, TaskId }
 import ./src/makings { Making }
 import ./src/names { Names }
 import ./src/report
-import ./src/survey { Survey, longer_search_sees_more, longer_search_settles_it, stage_for }
+import ./src/survey { Survey, stage_for }
 import ./src/timeline { RunId, Timeline }
 
 // `:shared` or `:exclusive`.
@@ -428,7 +429,7 @@ fn Recorder.judge_cycles(
   spec surveyed = @survey(nestings).refined_to(stage_for(max_length))
   spec all = surveyed.find_suspects(max_length)
   spec sifted = KnownBugs.of(bugs).set_aside(all)
-  spec left = surveyed.find_doubt(max_length, KnownBugs.of(bugs).select(sifted.1))
+  spec left = find_doubt(surveyed, max_length, KnownBugs.of(bugs).select(sifted.1))
   claim match result {
     :suspects(cycles) => sifted.0.size > 0 and @shows_each(cycles, sifted.0)
     :inconclusive(rest) => sifted.0.size == 0
@@ -507,7 +508,7 @@ fn Recorder.judge_cycles(
   }
 
   // Only the bugs that were seen count, since one that covers no suspect has to change nothing.
-  if survey.find_doubt(max_length, known.select(seen)) is some(doubt) {
+  if find_doubt(survey, max_length, known.select(seen)) is some(doubt) {
     return :inconclusive(Unsearched {
       example: @name_cycle(doubt.example),
       length_needed: doubt.length_bound,

@@ -2,10 +2,9 @@
 
 part proofs/blocks
 
-import ./deadlocks { rules_out_an_order, stays_in_one_component }
+import ./deadlocks { stays_in_one_component }
 import ./layout { Layout, ring_stays_in_one_block }
 import ./links { LinkId, Links }
-import ./lock_graph { graph_of }
 import ./locks { LockId, SiteId, Step }
 
 // No ring of these links is longer than `length_bound`.
@@ -209,34 +208,4 @@ pub fn Block.sites(self, links: Links) -> List<SiteId> {
   }
 
   sites.keys().sorted()
-}
-
-// A short cycle through that holder's link, in a block that came from `split`. Every search covers
-// the cycles of two links, so it's one of those only if there's no other.
-pub fn Block.cycle_through(self, first: LinkId, links: Links) -> List<Step> {
-  proved require @is_in(links) and @ids.has(first)
-  claim rules_out_an_order(result, links.requests) and @has_links_of(result, links)
-
-  var by_locks = Map<(Int, Int), LinkId>()
-  for id in [first] + @ids {
-    invariant every (held, wanted), listed in by_locks {
-      @ids.has(listed)
-        and not links.link(listed).is_queued()
-        and links.link(listed).held.lock == held
-        and links.link(listed).wanted.lock == wanted
-    }
-
-    link = links.link(id)
-    if not link.is_queued() {
-      _ = by_locks.get_or_insert((link.held.lock, link.wanted.lock), id)
-    }
-  }
-
-  (start, next) = links.link(first).locks()
-  others = graph_of(links.outgoing.size, by_locks.keys().filter(edge => edge != (next, start)))
-  path = [start] + (others.shortest_path(next, lock => lock == start) else [next, start])
-  if path.size < 2 or path[path.size - 1] != start { panic("the path leads back to its start") }
-  List.filled_by(path.size - 1, at => {
-    links.first_step(by_locks.get((path[at], path[at + 1])) else panic("each link is on a cycle"))
-  })
 }

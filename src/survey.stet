@@ -1,29 +1,23 @@
-// Where suspects could lie, and how long they could be, which tells whether a search was enough.
+// Where suspects could lie, and how long they could be: the links, and the blocks that they fall
+// into.
 
 part proofs/survey
 
 import ./blocks { Block, by_component, has_room }
 import ./budget { Budget }
-import ./deadlocks { have_same_links, is_covered_by, is_known, never_descends, rules_out_an_order }
-import ./known_bugs { KnownBugs, sites_of }
+import ./deadlocks { have_same_links, is_covered_by, is_known, never_descends }
 import ./links { LinkId, Links }
 import ./locks { Request, SiteId, Step }
 import ./refining { refine }
 import ./search { is_suspect, shortest_search }
 import ./timeline { Timeline }
 
-// How many cycles are tried, for one that isn't known. Each takes a pass over its block.
-const most_examples = 8
-
-pub type Survey { pub readonly links: Links, blocks: List<Block>, stage: Stage }
+pub type Survey { pub readonly links: Links, pub readonly blocks: List<Block>, stage: Stage }
   claim every block in @blocks { block.is_in(@links) }
   claim are_all_placed(@blocks, @links)
 
 // How far the blocks have been refined: not at all, until a budget was used up, or all the way.
 pub type Stage = coarse | hasty | fine
-
-// A cycle among links that may have a new suspect, and how long that suspect could be.
-pub data Doubt { example: List<Step>, length_bound: Size }
 
 pub fn Survey.of(requests: Set<Request>, timeline: Timeline, components: [u32]) -> Survey {
   proved require every request in requests {
@@ -130,103 +124,4 @@ pub fn Survey.find_suspects(self, max_length: Int) -> List<List<Step>> {
   bound = @length_bound()
   proof longer_suspects_are_known(self, bound, [])
   search.find_suspects(@links, min(max_length, bound))
-}
-
-// The longest search that's still needed after one of `max_length`, if these bugs are known.
-pub fn Survey.find_doubt(take self, max_length: Int, take bugs: List<List<SiteId>>) -> Doubt? {
-  proved require max_length >= shortest_search
-  claim every cycle: List<Step> {
-    if is_suspect(old @links, cycle) and not is_known(cycle, old bugs) {
-      cycle.size <= (result?.length_bound else max_length)
-    }
-  }
-
-  claim if result is some(doubt) {
-    doubt.length_bound > max_length and rules_out_an_order(doubt.example, old @links.requests)
-  }
-
-  claim if result is some(doubt) {
-    (old self).refined_to(:fine).bears_out(doubt, old bugs)
-      and (old self).refined_to(:fine).is_settled_by(doubt.length_bound, old bugs)
-  }
-
-  known = KnownBugs.of(bugs)
-  proof longer_suspects_are_known(self, max_length, known.bugs)
-
-  // If the blocks are settled as they are, there's no need to refine them.
-  _ = try @longest_unsettled(max_length, known)
-  fine = @refined_to(:fine)
-  proof longer_suspects_are_known(fine, max_length, known.bugs)
-  block = try fine.longest_unsettled(max_length, known)
-  proof longer_suspects_are_known(fine, block.length_bound, known.bugs)
-  Doubt { example: find_example(block, fine.links, known), length_bound: block.length_bound }
-}
-
-// A block is settled if the search was long enough for it, or one bug has all of its sites.
-fn Survey.longest_unsettled(self, max_length: Int, known: KnownBugs) -> read Block? {
-  from self
-  claim @is_settled_by(result?.length_bound else max_length, known.bugs)
-  claim if result is some(block) {
-    @blocks.has(block)
-      and block.length_bound > max_length
-      and not is_one_bug(block, @links, known.bugs)
-  }
-
-  // Countless blocks may have the same sites.
-  var longest: read Block? = none, covered = Set<List<SiteId>>()
-  for at, block in @blocks {
-    invariant every sites in covered { known.are_in_one(sites) }
-    invariant every done in @blocks[..at] {
-      done.length_bound <= (longest?.length_bound else max_length)
-        or is_one_bug(done, @links, known.bugs)
-    }
-
-    if block.length_bound <= (longest?.length_bound else max_length) { continue }
-    sites = block.sites(@links)
-    prove every id, bug in known.bugs {
-      known.has_all(id, sites) == block.is_covered_by(bug, @links)
-    }
-
-    if covered.has(sites) or known.cover(sites) { covered.add(sites) } else { longest = block }
-  }
-
-  longest
-}
-
-// A cycle that's likely to be why the block isn't settled.
-fn find_example(block: Block, links: Links, known: KnownBugs) -> List<Step> {
-  proved require block.is_in(links)
-  claim terminates
-  claim rules_out_an_order(result, links.requests) and block.has_links_of(result, links)
-
-  firsts = oddest_first(block, links, known)
-  for first in firsts.first_items(most_examples) {
-    cycle = block.cycle_through(first, links)
-    if not known.cover(sites_of(cycle)) { return cycle }
-  }
-
-  block.cycle_through(firsts.first() else panic("a block has a cycle"), links)
-}
-
-// One holder's link for each pair of sites. The first are at sites that no bug has, and that the
-// fewest links share.
-fn oddest_first(block: Block, links: Links, known: KnownBugs) -> List<LinkId> {
-  proved require block.is_in(links)
-  claim every id in result { block.ids.has(id) }
-
-  var firsts = List<(LinkId, List<SiteId>)>(), counts = Map<List<SiteId>, Int>()
-  for id in block.ids {
-    invariant every (first, _) in firsts { block.ids.has(first) }
-
-    link = links.link(id)
-    if link.is_queued() { continue }
-    sites: List<SiteId> = [link.held.site, link.wanted.site]
-    if not counts.has(sites) { firsts.push((id, sites)) }
-    counts.increment(sites)
-  }
-
-  ranked = firsts.map(
-    ((id, sites)) => (known.cover(sites), counts.get(sites) else panic("it was counted"), id)
-  )
-  ranked.sorted().map(((_, _, id)) => id)
 }

@@ -26,16 +26,7 @@ pub spec fn Survey.is_settled_by(self, length: Int, bugs: [List<SiteId>]) -> Boo
   }
 }
 
-// Whether the doubt is about one block, which has that bound, and whose sites aren't all one bug's.
-pub spec fn Survey.bears_out(self, doubt: Doubt, bugs: [List<SiteId>]) -> Bool {
-  any block in @blocks {
-    block.length_bound == doubt.length_bound
-      and not is_one_bug(block, @links, bugs)
-      and block.has_links_of(doubt.example, @links)
-  }
-}
-
-spec fn is_one_bug(block: Block, links: Links, bugs: [List<SiteId>]) -> Bool {
+pub spec fn is_one_bug(block: Block, links: Links, bugs: [List<SiteId>]) -> Bool {
   any bug in bugs { block.is_covered_by(bug, links) }
 }
 
@@ -71,7 +62,7 @@ proof fn dropped_links_are_in_no_suspect(blocks: [Block], kept: Links, all: Link
   }
 }
 
-proof fn longer_suspects_are_known(survey: Survey, length: Int, bugs: [List<SiteId>]) {
+pub proof fn longer_suspects_are_known(survey: Survey, length: Int, bugs: [List<SiteId>]) {
   claim if length >= shortest_search and survey.is_settled_by(length, bugs) {
     every cycle: List<Step> {
       if is_suspect(survey.links, cycle) { cycle.size <= length or is_known(cycle, bugs) }
@@ -93,70 +84,6 @@ proof fn longer_suspects_are_known(survey: Survey, length: Int, bugs: [List<Site
           is_covered_by(cycle, bug)
         }
       }
-    }
-  }
-}
-
-// A longer search sees each bug that a shorter one does.
-pub proof fn longer_search_sees_more(
-  known: KnownBugs,
-  short: Survey,
-  long: Survey,
-  first: Int,
-  second: Int,
-) {
-  require shortest_search <= first <= second and short.agrees_with(long)
-  claim if short.find_suspects(first) returns earlier
-      and long.find_suspects(second) returns later
-      and known.set_aside(earlier) returns before
-      and known.set_aside(later) returns after {
-    after.1.has_all(before.1)
-  }
-
-  if short.find_suspects(first) returns earlier and long.find_suspects(second) returns later {
-    prove every cycle in earlier {
-      any same in later {
-        every bug in known.bugs { is_covered_by(cycle, bug) == is_covered_by(same, bug) }
-      }
-    } by {
-      prove is_suspect(long.links, cycle)
-      prove every same in later {
-        if deadlocks.have_same_links(cycle, same) {
-          every bug in known.bugs { is_covered_by(cycle, bug) == is_covered_by(same, bug) }
-        }
-      } by {
-        deadlocks.same_links_have_same_sites(cycle, same)
-      }
-    }
-  }
-}
-
-// The search that a doubt asks for leaves no doubt.
-pub proof fn longer_search_settles_it(
-  short: Survey,
-  long: Survey,
-  first: Int,
-  second: Int,
-  fewer: List<List<SiteId>>,
-  more: List<List<SiteId>>,
-) {
-  require shortest_search <= first <= second and every bug in fewer { more.has(bug) }
-  require if short.refined_to(:hasty) returns ours and long.refined_to(:hasty) returns theirs {
-    identical(ours, theirs)
-  }
-
-  claim if short.find_doubt(first, fewer) returns some(doubt)
-      and long.find_doubt(second, more) returns some(_) {
-    second < doubt.length_bound
-  }
-
-  if short.find_doubt(first, fewer) returns some(doubt)
-      and long.find_doubt(second, more) returns some(left) {
-    if short.refined_to(:fine) returns ours and long.refined_to(:fine) returns theirs {
-      prove identical(ours, theirs)
-      prove ours.is_settled_by(doubt.length_bound, fewer)
-      prove ours.is_settled_by(doubt.length_bound, more)
-      prove ours.bears_out(left, more)
     }
   }
 }

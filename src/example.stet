@@ -1,0 +1,79 @@
+// Picks the cycle that `:inconclusive` shows, from the block that's still in doubt.
+
+import ./blocks { Block }
+import ./deadlocks { rules_out_an_order }
+import ./known_bugs { KnownBugs, sites_of }
+import ./links { LinkId, Links }
+import ./lock_graph { graph_of }
+import ./locks { SiteId, Step }
+
+// How many cycles are tried, for one that isn't known. Each takes a pass over its block.
+const most_examples = 8
+
+// A cycle that's likely to be why the block isn't settled.
+pub fn find_example(block: Block, links: Links, known: KnownBugs) -> List<Step> {
+  proved require block.is_in(links)
+  claim terminates
+  claim rules_out_an_order(result, links.requests) and block.has_links_of(result, links)
+
+  firsts = oddest_first(block, links, known)
+  for first in firsts.first_items(most_examples) {
+    cycle = cycle_through(block, first, links)
+    if not known.cover(sites_of(cycle)) { return cycle }
+  }
+
+  cycle_through(block, firsts.first() else panic("a block has a cycle"), links)
+}
+
+// One holder's link for each pair of sites. The first are at sites that no bug has, and that the
+// fewest links share.
+fn oddest_first(block: Block, links: Links, known: KnownBugs) -> List<LinkId> {
+  proved require block.is_in(links)
+  claim every id in result { block.ids.has(id) }
+
+  var firsts = List<(LinkId, List<SiteId>)>(), counts = Map<List<SiteId>, Int>()
+  for id in block.ids {
+    invariant every (first, _) in firsts { block.ids.has(first) }
+
+    link = links.link(id)
+    if link.is_queued() { continue }
+    sites: List<SiteId> = [link.held.site, link.wanted.site]
+    if not counts.has(sites) { firsts.push((id, sites)) }
+    counts.increment(sites)
+  }
+
+  ranked = firsts.map(
+    ((id, sites)) => (known.cover(sites), counts.get(sites) else panic("it was counted"), id)
+  )
+  ranked.sorted().map(((_, _, id)) => id)
+}
+
+// A short cycle through that holder's link, in a block that came from `Block.split`. Every search
+// covers the cycles of two links, so it's one of those only if there's no other.
+fn cycle_through(block: Block, first: LinkId, links: Links) -> List<Step> {
+  proved require block.is_in(links) and block.ids.has(first)
+  claim rules_out_an_order(result, links.requests) and block.has_links_of(result, links)
+
+  var by_locks = Map<(Int, Int), LinkId>()
+  for id in [first] + block.ids {
+    invariant every (held, wanted), listed in by_locks {
+      block.ids.has(listed)
+        and not links.link(listed).is_queued()
+        and links.link(listed).held.lock == held
+        and links.link(listed).wanted.lock == wanted
+    }
+
+    link = links.link(id)
+    if not link.is_queued() {
+      _ = by_locks.get_or_insert((link.held.lock, link.wanted.lock), id)
+    }
+  }
+
+  (start, next) = links.link(first).locks()
+  others = graph_of(links.outgoing.size, by_locks.keys().filter(edge => edge != (next, start)))
+  path = [start] + (others.shortest_path(next, lock => lock == start) else [next, start])
+  if path.size < 2 or path[path.size - 1] != start { panic("the path leads back to its start") }
+  List.filled_by(path.size - 1, at => {
+    links.first_step(by_locks.get((path[at], path[at + 1])) else panic("each link is on a cycle"))
+  })
+}
