@@ -83,9 +83,9 @@ pub fn Block.split(self, links: Links) -> List<Block> {
     if links.is_ring(cycle) and @has_room_for(cycle, links) { has_room(result, cycle, links) }
   }
 
-  layout = Layout.of(@ids.map(id => links.link(id).locks()))
+  layout = Layout.of(@ids.map(id => links.link(id).nesting()))
   writers = writers_by_lock(@ids, links)
-  by_number = links.by_key(@ids, link => layout.block(link.locks()))
+  by_number = links.by_key(@ids, link => layout.block(link.nesting()))
   prove every cycle: List<Step> {
     if links.is_ring(cycle) and are_among(cycle, @ids, links) {
       any number, holders in by_number {
@@ -95,7 +95,7 @@ pub fn Block.split(self, links: Links) -> List<Block> {
   } by {
     ring_stays_in_one_block(layout, cycle, links.timeline())
     deadlocks.leads_to_a_holder(cycle, 0)
-    number = layout.block(cycle[deadlocks.holder_after(cycle, 0)].link.locks())
+    number = layout.block(cycle[deadlocks.holder_after(cycle, 0)].link.nesting())
     prove number is not none and by_number.has(number)
     prove are_holders_or_writers(cycle, by_number[number], writers, links)
   }

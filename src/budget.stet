@@ -1,6 +1,7 @@
 // A limit on work that only saves time later, and so mustn't take long itself.
 
 import ./links { Links }
+import ./locks { Nesting }
 
 // A hasty refining gets this many steps for each that a short search might take.
 const steps_per_search_step = 16
@@ -13,7 +14,7 @@ pub type Budget { steps_left: Int? }
 pub fn Budget.for_hasty_refining(links: Links) -> Budget {
   var steps = Int(links.groups.count())
   for id in 0..links.count() {
-    (held, wanted) = links.link(id).locks()
+    Nesting { held, wanted } = links.link(id).nesting()
     steps = steps.saturating_add(min(links.incoming[held].size, links.outgoing[wanted].size))
   }
 

@@ -4,8 +4,8 @@ import ./blocks { Block }
 import ./deadlocks { rules_out_an_order }
 import ./known_bugs { KnownBugs, sites_of }
 import ./links { LinkId, Links }
-import ./lock_graph { graph_of }
-import ./locks { SiteId, Step }
+import ./lock_graph { graph_of, steps_around }
+import ./locks { Nesting, SiteId, Step }
 
 // How many cycles are tried, for one that isn't known. Each takes a pass over its block.
 const most_examples = 8
@@ -54,26 +54,21 @@ fn cycle_through(block: Block, first: LinkId, links: Links) -> List<Step> {
   proved require block.is_in(links) and block.ids.has(first)
   claim rules_out_an_order(result, links.requests) and block.has_links_of(result, links)
 
-  var by_locks = Map<(Int, Int), LinkId>()
+  var by_nesting = Map<Nesting, LinkId>()
   for id in [first] + block.ids {
-    invariant every (held, wanted), listed in by_locks {
+    invariant every nesting, listed in by_nesting {
       block.ids.has(listed)
         and not links.link(listed).is_queued()
-        and links.link(listed).held.lock == held
-        and links.link(listed).wanted.lock == wanted
+        and links.link(listed).nesting() == nesting
     }
 
     link = links.link(id)
-    if not link.is_queued() {
-      _ = by_locks.get_or_insert((link.held.lock, link.wanted.lock), id)
-    }
+    if not link.is_queued() { _ = by_nesting.get_or_insert(link.nesting(), id) }
   }
 
-  (start, next) = links.link(first).locks()
-  others = graph_of(links.outgoing.size, by_locks.keys().filter(edge => edge != (next, start)))
+  Nesting { held: start, wanted: next } = links.link(first).nesting()
+  edges = by_nesting.map((nesting, _) => (Int(nesting.held), Int(nesting.wanted)))
+  others = graph_of(links.outgoing.size, edges.filter(edge => edge != (next, start)))
   path = [start] + (others.shortest_path(next, lock => lock == start) else [next, start])
-  if path.size < 2 or path[path.size - 1] != start { panic("the path leads back to its start") }
-  List.filled_by(path.size - 1, at => {
-    links.first_step(by_locks.get((path[at], path[at + 1])) else panic("each link is on a cycle"))
-  })
+  steps_around(path, nesting => by_nesting.get(nesting).map(id => links.first_step(id)))
 }

@@ -9,11 +9,8 @@ part proofs/layout
 import graph { Graph }
 import ./deadlocks { after, before, is_ring }
 import ./lock_graph { graph_of }
-import ./locks { LockId, Step }
+import ./locks { LockId, Nesting, Step }
 import ./timeline { Timeline }
-
-// The lock that was held, and the one that was wanted.
-pub type Nesting = (LockId, LockId)
 
 // A lock belongs to the one of its blocks that's nearest the root, which has the highest number.
 data Place { component: u32, block: Int }
@@ -31,30 +28,30 @@ pub fn Layout.of(nestings: [Nesting]) -> Layout {
 }
 
 pub fn Layout.fits(self, nesting: Nesting) -> Bool {
-  held = @places.get(nesting.0) else return false
-  wanted = @places.get(nesting.1) else return false
+  held = @places.get(nesting.held) else return false
+  wanted = @places.get(nesting.wanted) else return false
   if held.component != wanted.component { return held.component > wanted.component }
   if held.block == wanted.block { return true }
   if held.block < wanted.block {
-    @joints.get(held.block) == nesting.1
+    @joints.get(held.block) == nesting.wanted
   } else {
-    @joints.get(wanted.block) == nesting.0
+    @joints.get(wanted.block) == nesting.held
   }
 }
 
 // A number that all the nestings of a ring share, or none if this one is in no ring.
 pub fn Layout.block(self, nesting: Nesting) -> Int? {
-  held = try @places.get(nesting.0)
-  wanted = try @places.get(nesting.1)
-  if nesting.0 == nesting.1 or held.component != wanted.component { return none }
+  held = try @places.get(nesting.held)
+  wanted = try @places.get(nesting.wanted)
+  if nesting.held == nesting.wanted or held.component != wanted.component { return none }
   min(held.block, wanted.block)
 }
 
 fn lay_out(nestings: [Nesting]) -> Layout {
   var nodes = Map<LockId, Int>(), edges = List<(Int, Int)>()
-  for (held, wanted) in nestings {
-    from = copy nodes.get_or_insert(held, nodes.size)
-    edges.push((from, nodes.get_or_insert(wanted, nodes.size)))
+  for nesting in nestings {
+    from = copy nodes.get_or_insert(nesting.held, nodes.size)
+    edges.push((from, nodes.get_or_insert(nesting.wanted, nodes.size)))
   }
 
   components = graph_of(nodes.size, edges).strongly_connected_components().labels

@@ -131,27 +131,27 @@ fn find_sightings(
 
   claim groups.extends(old groups) and are_sightings_in(result, requests, groups)
   claim every request in requests {
-    are_all_sighted(request, request.obstacles().size, components, result, groups)
+    are_all_sighted(request, request.links().size, components, result, groups)
   }
 
   var sightings = Map<Link, List<(Int, GroupId)>>()
   for at, request in requests {
     invariant groups.extends(old groups) and are_sightings_in(sightings, requests, groups)
     invariant every done in requests[..at] {
-      are_all_sighted(done, done.obstacles().size, components, sightings, groups)
+      are_all_sighted(done, done.links().size, components, sightings, groups)
     }
 
     group = groups.add(request)
-    for held_at, held in request.obstacles() {
+    for link_at, link in request.links() {
       invariant are_sightings_in(sightings, requests, groups)
       invariant every done in requests[..at] {
-        are_all_sighted(done, done.obstacles().size, components, sightings, groups)
+        are_all_sighted(done, done.links().size, components, sightings, groups)
       }
 
-      invariant are_all_sighted(request, held_at, components, sightings, groups)
+      invariant are_all_sighted(request, link_at, components, sightings, groups)
 
-      if components[held.lock] != components[request.wanted.lock] { continue }
-      sightings.get_or_insert(Link { held, wanted: request.wanted }, []).push((request.task, group))
+      if components[link.held.lock] != components[link.wanted.lock] { continue }
+      sightings.get_or_insert(link, []).push((request.task, group))
     }
   }
 

@@ -2,12 +2,12 @@
 
 import graph { Graph }
 import ./deadlocks { is_deadlock, is_recorded, rules_out_an_order }
-import ./locks { Link, LockId, Request, Step }
+import ./locks { Link, LockId, Nesting, Request, Step }
 import ./timeline { Timeline }
 
 pub type LockGraph {
-  // The first sighting of each pair of locks, by the lock that was wanted and the one held.
-  examples: Map<(Int, Int), Step>,
+  // The first sighting of each nesting.
+  examples: Map<Nesting, Step>,
 
   // Each lock leads to those that have to come before it.
   earlier: Graph,
@@ -15,10 +15,9 @@ pub type LockGraph {
   pub readonly requests: ProofOnly<Set<Request>>,
 }
   claim are_examples_from(@examples, @requests)
-  claim every (wanted, held), _ in @examples {
-    0 <= wanted < @earlier.node_count
-      and 0 <= held < @earlier.node_count
-      and any lock in @earlier.successors(wanted) { lock == held }
+  claim every nesting, _ in @examples {
+    max(nesting.held, nesting.wanted) < @earlier.node_count
+      and any lock in @earlier.successors(nesting.wanted) { lock == nesting.held }
   }
 
 // An order of all the locks, or a cycle that rules one out.
@@ -33,17 +32,19 @@ pub fn LockGraph.of(lock_count: Size, requests: Set<Request>) -> LockGraph {
     }
   }
 
-  var examples = Map<(Int, Int), Step>()
+  var examples = Map<Nesting, Step>()
   for request in requests {
-    invariant every done in requests { _rest.has(done) or has_pairs(examples, done) }
+    invariant every done in requests { _rest.has(done) or has_nestings(examples, done) }
 
     invariant are_examples_from(examples, requests)
 
     if request.is_queued { continue }
     spec before = examples
     for at, held in request.held {
-      invariant every pair, _ in before { examples.has(pair) }
-      invariant every done in request.held[..at] { examples.has((request.wanted.lock, done.lock)) }
+      invariant every nesting, _ in before { examples.has(nesting) }
+      invariant every done in request.held[..at] {
+        examples.has(Nesting { held: done.lock, wanted: request.wanted.lock })
+      }
 
       step = Step {
         task: request.task,
@@ -51,11 +52,12 @@ pub fn LockGraph.of(lock_count: Size, requests: Set<Request>) -> LockGraph {
         request: proof_only(request),
       }
 
-      _ = examples.get_or_insert((request.wanted.lock, held.lock), step)
+      _ = examples.get_or_insert(step.link.nesting(), step)
     }
   }
 
-  earlier = graph_of(lock_count, examples.keys())
+  earlier =
+    graph_of(lock_count, examples.map((nesting, _) => (Int(nesting.wanted), Int(nesting.held))))
   LockGraph { examples, earlier, requests: proof_only(requests) }
 }
 
@@ -71,23 +73,24 @@ pub fn graph_of(lock_count: Size, edges: [(Int, Int)]) -> Graph {
     else panic("a graph has room for 2^30 locks, and as many pairs of them")
 }
 
-spec fn are_examples_from(examples: Map<(Int, Int), Step>, requests: Set<Request>) -> Bool {
-  every (wanted, held), step in examples {
-    is_recorded(step, requests)
-      and not step.link.is_queued()
-      and step.link.wanted.lock == wanted
-      and step.link.held.lock == held
+spec fn are_examples_from(examples: Map<Nesting, Step>, requests: Set<Request>) -> Bool {
+  every nesting, step in examples {
+    is_recorded(step, requests) and not step.link.is_queued() and step.link.nesting() == nesting
   }
 }
 
-spec fn has_pairs(examples: Map<(Int, Int), Step>, request: Request) -> Bool {
-  request.is_queued or every held in request.held { examples.has((request.wanted.lock, held.lock)) }
+spec fn has_nestings(examples: Map<Nesting, Step>, request: Request) -> Bool {
+  request.is_queued or every held in request.held {
+    examples.has(Nesting { held: held.lock, wanted: request.wanted.lock })
+  }
 }
 
 pub spec fn LockGraph.lock_count(self) -> Int { @earlier.node_count }
 
 // Whether `wanted` was requested while `held` was held.
-pub spec fn LockGraph.nests(self, held: Int, wanted: Int) -> Bool { @examples.has((wanted, held)) }
+pub spec fn LockGraph.nests(self, held: LockId, wanted: LockId) -> Bool {
+  @examples.has(Nesting { held, wanted })
+}
 
 pub fn LockGraph.order(self) -> Ordering {
   claim if result is :sorted(order) {
@@ -120,8 +123,8 @@ pub fn LockGraph.components(self) -> List<u32> {
   }
 
   labels = @earlier.strongly_connected_components().labels
-  for (wanted, held), _ in @examples {
-    if labels[held] > labels[wanted] {
+  for nesting, _ in @examples {
+    if labels[nesting.held] > labels[nesting.wanted] {
       panic("a component's number is above that of any other that it reaches")
     }
   }
@@ -129,23 +132,32 @@ pub fn LockGraph.components(self) -> List<u32> {
   labels
 }
 
-// The library only tests the cycles and paths that it finds, so they're checked here.
 fn LockGraph.shortest_cycle_through(self, lock: LockId) -> List<Step> {
   claim rules_out_an_order(result, @requests)
 
   if lock >= @earlier.node_count { panic("a cycle is made of the graph's locks") }
   path = @earlier.shortest_path(lock, other => other == lock) else panic("the lock is on a cycle")
-  if path.size < 2 or path[0] != path[path.size - 1] { panic("the path leads back to its start") }
-  List.filled_by(path.size - 1, at => @example(path[at], path[at + 1])).reversed()
+
+  // That path leads from each lock that was wanted to one that was held.
+  steps_around(path.reversed(), nesting => @examples.get(nesting))
 }
 
-fn LockGraph.example(self, wanted: Int, held: Int) -> Step {
-  claim is_recorded(result, @requests)
-    and not result.link.is_queued()
-    and result.link.wanted.lock == wanted
-    and result.link.held.lock == held
+// The step for each nesting of a path that leads from lock to lock, and back to its start. The
+// library only tests the paths that it finds, so they're checked here.
+pub fn steps_around(path: [Int], step_for: pure fn(Nesting) -> Step?) -> List<Step> {
+  claim result.size == path.size - 1 and result.size > 0 and path[0] == path[result.size]
+  claim every at, step in result {
+    any nesting: Nesting {
+      nesting.held == path[at] and nesting.wanted == path[at + 1] and step_for(nesting) == step
+    }
+  }
 
-  @examples.get((wanted, held)) else panic("a path follows the graph's edges")
+  if path.size < 2 or path[0] != path[path.size - 1] { panic("the path leads back to its start") }
+  locks = path.map(node => LockId.of(node) else panic("a path is made of locks"))
+  List.filled_by(path.size - 1, at => {
+    step_for(Nesting { held: locks[at], wanted: locks[at + 1] })
+      else panic("a path follows the graph's edges")
+  })
 }
 
 pub spec fn comes_before<T: Exact>(order: [T], first: T, second: T) -> Bool {

@@ -15,11 +15,6 @@ pub data Hold { lock: LockId, mode: Mode, site: SiteId }
 // `held` is only its guards. If locks prefer writers, a nested write is recorded both ways.
 pub data Request { task: TaskId, held: List<Hold>, wanted: Hold, is_queued: Bool = false }
 
-// What others may wait for. A queued writer keeps new readers out as if it had the lock already.
-pub fn Request.obstacles(self) -> List<Hold> {
-  if @is_queued { [@wanted] } else { @held }
-}
-
 // Whether it's a read of a lock that the task holds already.
 pub fn Request.is_reread(self) -> Bool {
   @wanted.mode is :shared and @held.any(hold => hold.lock == @wanted.lock)
@@ -36,12 +31,22 @@ pub fn Request.wait(self) -> Access {
   Access { lock: @wanted.lock, mode: @wanted.mode, is_queued: @is_queued }
 }
 
+// One lock was wanted while another was held, whatever the modes and sites.
+pub data Nesting { held: LockId, wanted: LockId }
+
 // A habit of the code: wanting one lock while holding another. Cycles are made of these.
 pub data Link { held: Hold, wanted: Hold }
 
 // A queued writer's link has its request on both sides. No holder's link looks like that, since a
 // task never waits for a lock that it has exclusively.
 pub fn Link.is_queued(self) -> Bool { @held == @wanted and @wanted.mode is :exclusive }
+
+// A link for each lock that it holds. A queued writer has just the one, since it keeps new readers
+// out as if it had the lock already.
+pub fn Request.links(self) -> List<Link> {
+  if @is_queued { return [Link { held: @wanted, wanted: @wanted }] }
+  @held.map(held => Link { held, wanted: @wanted })
+}
 
 // The lock that it waits for, and whether as a queued writer. A cycle that passes through a lock
 // once may stop there twice: for a reader, and for the writer that the reader waits behind.
@@ -52,8 +57,7 @@ pub fn Link.obstacle(self) -> Access {
   Access { lock: @held.lock, mode: @held.mode, is_queued: @is_queued() }
 }
 
-// The lock that it holds, and the one that it wants.
-pub fn Link.locks(self) -> (LockId, LockId) { (@held.lock, @wanted.lock) }
+pub fn Link.nesting(self) -> Nesting { Nesting { held: @held.lock, wanted: @wanted.lock } }
 
 // Whether it wants exclusively the lock that it holds shared.
 pub fn Link.is_upgrade(self) -> Bool {

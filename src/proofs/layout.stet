@@ -3,13 +3,14 @@
 part of layout
 
 pub proof fn ring_stays_in_one_block(layout: Layout, cycle: [Step], timeline: Timeline) {
-  require is_ring(cycle, timeline) and every step in cycle { layout.fits(step.link.locks()) }
+  require is_ring(cycle, timeline) and every step in cycle { layout.fits(step.link.nesting()) }
   require cycle.size <= Size.max_items()
   claim every a in cycle {
     every b in cycle {
       a.link.is_queued()
         or b.link.is_queued()
-        or (layout.block(a.link.locks()) is some(block) and layout.block(b.link.locks()) == block)
+        or (layout.block(a.link.nesting()) is some(block)
+          and layout.block(b.link.nesting()) == block)
     }
   }
 
@@ -41,13 +42,13 @@ pub proof fn ring_stays_in_one_block(layout: Layout, cycle: [Step], timeline: Ti
   prove every at, step in cycle {
     step.link.is_queued()
       or (numbers[at] == lowest
-        and layout.block(step.link.locks()) is some(block)
+        and layout.block(step.link.nesting()) is some(block)
         and block == lowest)
   }
 }
 
 proof fn changes_blocks_at_a_joint(layout: Layout, cycle: [Step], timeline: Timeline, at: Int) {
-  require is_ring(cycle, timeline) and every step in cycle { layout.fits(step.link.locks()) }
+  require is_ring(cycle, timeline) and every step in cycle { layout.fits(step.link.nesting()) }
   require 0 <= at < cycle.size and every step in cycle {
     layout.component_of(step.link.held.lock) == layout.component_of(step.link.wanted.lock)
   }

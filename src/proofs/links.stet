@@ -18,8 +18,7 @@ spec fn are_sightings_in(
   }
 }
 
-// Whether each link that the request makes within a component, by its first `count` holds, is
-// listed with it.
+// Whether each of the request's first `count` links is listed with it, if it's within a component.
 spec fn are_all_sighted(
   request: Request,
   count: Int,
@@ -27,9 +26,9 @@ spec fn are_all_sighted(
   sightings: Map<Link, List<(Int, GroupId)>>,
   groups: Groups,
 ) -> Bool {
-  every at, held in request.obstacles() {
-    if at < count and components.get(held.lock) == components.get(request.wanted.lock) {
-      sightings.get(Link { held, wanted: request.wanted }) is some(by_task)
+  every at, link in request.links() {
+    if at < count and components.get(link.held.lock) == components.get(link.wanted.lock) {
+      sightings.get(link) is some(by_task)
         and any (_, part) in by_task { groups.requests(part) == [request] }
     }
   }
@@ -50,13 +49,7 @@ proof fn sighted_step_is_kept(
 ) {
   require step.request.makes(step.link)
   require components.get(step.link.held.lock) == components.get(step.link.wanted.lock)
-  require are_all_sighted(
-    step.request,
-    step.request.obstacles().size,
-    components,
-    sightings,
-    singles,
-  )
+  require are_all_sighted(step.request, step.request.links().size, components, sightings, singles)
   require every link, by_task in sightings {
     every (_, part) in by_task {
       singles.requests(part).size == 1 and links.lists(link, singles.requests(part)[0])
@@ -66,7 +59,7 @@ proof fn sighted_step_is_kept(
   claim links.has(step)
 
   prove step.link == Link { held: step.link.held, wanted: step.request.wanted }
-  prove step.request.obstacles().has(step.link.held)
+  prove step.request.links().has(step.link)
   prove sightings.get(step.link) is some(by_task)
     and any (_, part) in by_task { singles.requests(part) == [step.request] }
   prove links.lists(step.link, step.request)
