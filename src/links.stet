@@ -7,6 +7,7 @@ import ./candidates { are_candidates, find_candidates }
 import ./deadlocks { can_all_be_reached, is_deadlock, is_recorded, never_descends }
 import ./groups { GroupId, Groups }
 import ./locks { Link, Request, Step, TaskId }
+import ./picking { can_choose, pick }
 import ./roster { Roster }
 import ./schedule { Schedule }
 import ./timeline { Timeline }
@@ -296,11 +297,11 @@ pub fn Links.with_tasks(self, path: [LinkId]) -> List<Step>? {
   groups = path.map(id => @entries[id].group)
   prove every cycle: List<Step> {
     if @leads_into(path, cycle) and can_all_be_reached(@timeline(), cycle) {
-      @groups.can_choose(cycle[..path.size].map(step => step.request), groups)
+      can_choose(@groups, cycle[..path.size].map(step => step.request), groups)
     }
   }
 
-  picked = try @groups.pick(groups)
+  picked = try pick(@groups, groups)
   List.filled_by(path.size, at => @groups.step(picked[at], @link(path[at])))
 }
 

@@ -8,6 +8,7 @@ import ./deadlocks { can_wait_together, is_ring }
 import ./groups { GroupId, Groups }
 import ./links { LinkId, Links }
 import ./locks { Access, LockId, Mode, Request, Step }
+import ./picking { has_partner }
 
 // If more requests than this wait for a lock, and more groups hold it, it pays to join those
 // groups, so that they can be dismissed in bulk.
@@ -185,7 +186,7 @@ fn Waits.may_wait_for(
   if groups.are_apart(waiters, holders) { return false }
   wait = groups.wait(waiters)
   if wait.mode is :exclusive or mode is :exclusive { return true }
-  @get(Access.in_queue(wait.lock)).any(writers => groups.has_partner(writers, [waiters, holders]))
+  @get(Access.in_queue(wait.lock)).any(writers => has_partner(groups, writers, [waiters, holders]))
 }
 
 fn Waits.get(self, obstacle: Access) -> [GroupId] {

@@ -1,3 +1,7 @@
+import ./locks { Hold, Link, TaskId }
+import ./roster { Roster }
+import ./timeline { Timeline }
+
 // Tasks 0 and 1 overlap, as do 1 and 2, and 2 and 3. Tasks 4 and 5 run throughout.
 fn staggered() -> Timeline {
   var timeline = Timeline.new()
@@ -24,7 +28,7 @@ fn picked(requests: [List<(Int, Int)>]) -> List<TaskId>? {
     })
 
     path.push(groups.add_union(parts))
-    tasks = (try groups.pick(path)).map(picked => groups.step(picked, any_link).task)
+    tasks = (try pick(groups, path)).map(picked => groups.step(picked, any_link).task)
   }
 
   tasks
