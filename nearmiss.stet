@@ -11,7 +11,7 @@ import ./src/deadlocks { is_deadlock, is_known, is_simple, was_made }
 import ./src/doubt { find_doubt, longer_search_sees_more, longer_search_settles_it }
 import ./src/handoffs { Handoff, Point }
 import ./src/holdings { Holdings }
-import ./src/known_bugs { KnownBugs }
+import ./src/known_bugs { KnownBugs, Triage }
 import ./src/lock_graph { LockGraph, comes_before }
 import ./src/locks { Hold, LockId, Request, SiteId, Step, TaskId }
 import ./src/makings { Making }
@@ -402,8 +402,8 @@ pub proof fn length_needed_settles_it(
       and KnownBugs.of(recorder.number_sites(known_bugs)) returns known
       and known.set_aside(earlier) returns before
       and known.set_aside(later) returns after
-      and known.select(before.1) returns fewer
-      and known.select(after.1) returns more {
+      and known.select(before.seen_bugs) returns fewer
+      and known.select(after.seen_bugs) returns more {
     longer_search_sees_more(known, short, long, first, second)
     longer_search_settles_it(short, long, first, second, fewer, more)
   }
@@ -428,15 +428,15 @@ fn Recorder.judge_cycles(
   // The verdict is settled by what the search finds, which doesn't depend on the bugs.
   spec surveyed = @survey(nestings).refined_to(stage_for(max_length))
   spec all = surveyed.find_suspects(max_length)
-  spec sifted = KnownBugs.of(bugs).set_aside(all)
-  spec left = find_doubt(surveyed, max_length, KnownBugs.of(bugs).select(sifted.1))
+  spec triaged = KnownBugs.of(bugs).set_aside(all)
+  spec left = find_doubt(surveyed, max_length, KnownBugs.of(bugs).select(triaged.seen_bugs))
   claim match result {
-    :suspects(cycles) => sifted.0.size > 0 and @shows_each(cycles, sifted.0)
-    :inconclusive(rest) => sifted.0.size == 0
+    :suspects(cycles) => triaged.new_suspects.size > 0 and @shows_each(cycles, triaged.new_suspects)
+    :inconclusive(rest) => triaged.new_suspects.size == 0
       and left is some(doubt)
       and rest.length_needed == doubt.length_bound
       and @shows(rest.example, doubt.example)
-    :nothing_new(count) => sifted.0.size == 0 and left is none and count == all.size
+    :nothing_new(count) => triaged.new_suspects.size == 0 and left is none and count == all.size
     :all_dismissed(cycle) => all.size == 0 and left is none and cycle == example
     :order(_) => false
   }
@@ -473,42 +473,12 @@ fn Recorder.judge_cycles(
   suspects = survey.find_suspects(max_length)
   found_count = suspects.size
   known = KnownBugs.of(bugs)
-  spec found = suspects
-  prove every cycle: List<Step> {
-    if @could_deadlock(cycle) and is_simple(cycle) and cycle.size <= max_length {
-      any same in found { deadlocks.have_same_links(cycle, same) }
-    }
-  }
-
-  (new, seen) = known.set_aside(suspects)
-  proof stays_shortest_first(found, bugs)
-  prove every cycle in new {
-    @could_deadlock(cycle) and is_simple(cycle) and cycle.size <= max_length
-  }
-
-  prove every cycle: List<Step> {
-    if @is_new(cycle, bugs) and cycle.size <= max_length {
-      any same in new { deadlocks.have_same_links(cycle, same) }
-    }
-  } by {
-    prove every same in found {
-      if deadlocks.have_same_links(cycle, same) { new.has(same) }
-    } by {
-      deadlocks.same_links_have_same_sites(cycle, same)
-    }
-  }
-
-  if not new.is_empty() {
-    cycles = new.map(steps => @name_cycle(steps))
-    prove every steps in new {
-      any cycle in cycles { @shows(cycle, steps) }
-    }
-
-    return :suspects(cycles)
-  }
+  proof new_suspects_are_the_rest(self, suspects, bugs, max_length)
+  Triage { new_suspects, seen_bugs } = known.set_aside(suspects)
+  if not new_suspects.is_empty() { return :suspects(@name_cycles(new_suspects)) }
 
   // Only the bugs that were seen count, since one that covers no suspect has to change nothing.
-  if find_doubt(survey, max_length, known.select(seen)) is some(doubt) {
+  if find_doubt(survey, max_length, known.select(seen_bugs)) is some(doubt) {
     return :inconclusive(Unsearched {
       example: @name_cycle(doubt.example),
       length_needed: doubt.length_bound,
@@ -550,6 +520,19 @@ fn Recorder.name_locks(self, order: [LockId]) -> List<Text> {
   }
 
   order.map(lock => copy @locks.name(lock))
+}
+
+fn Recorder.name_cycles(self, found: [List<Step>]) -> List<Cycle> {
+  proved require every steps in found {
+    every step in steps { deadlocks.is_recorded(step, @requests()) }
+  }
+
+  claim @shows_each(result, found)
+  claim every steps in found {
+    any cycle in result { @shows(cycle, steps) }
+  }
+
+  found.map(steps => @name_cycle(steps))
 }
 
 fn Recorder.name_cycle(self, steps: [Step]) -> Cycle {

@@ -39,22 +39,21 @@ pub fn KnownBugs.of(take bugs: List<List<SiteId>>) -> KnownBugs {
   KnownBugs { by_site, bugs }
 }
 
-// Returns the suspects that no bug covers, and the bugs that cover any of the others.
-pub fn KnownBugs.set_aside(
-  self,
-  take suspects: List<List<Step>>,
-) -> (List<List<Step>>, Set<BugId>) {
+// The suspects that no bug covers, and the bugs that cover any of the others.
+pub data Triage { new_suspects: List<List<Step>>, seen_bugs: Set<BugId> }
+
+pub fn KnownBugs.set_aside(self, take suspects: List<List<Step>>) -> Triage {
   proved require every cycle in suspects { cycle.size > 0 }
-  claim identical(result.0, (old suspects).filter(cycle => not is_known(cycle, @bugs)))
+  claim identical(result.new_suspects, (old suspects).filter(cycle => not is_known(cycle, @bugs)))
   claim every bug: BugId {
-    result.1.has(bug)
+    result.seen_bugs.has(bug)
       == (bug < @bugs.size and any cycle in old suspects { is_covered_by(cycle, @bugs[bug]) })
   }
 
-  claim if (old suspects).is_empty() or @bugs.is_empty() { result.1.is_empty() }
+  claim if (old suspects).is_empty() or @bugs.is_empty() { result.seen_bugs.is_empty() }
 
   var seen = Set<BugId>(), covered = Set<List<SiteId>>()
-  if @bugs.is_empty() { return (suspects, seen) }
+  if @bugs.is_empty() { return Triage { new_suspects: suspects, seen_bugs: seen } }
 
   // One bug may give countless suspects, but they share a few sets of sites.
   site_sets = Set.of(suspects.map(cycle => sites_of(cycle))).into_list()
@@ -83,7 +82,7 @@ pub fn KnownBugs.set_aside(
   }
 
   suspects.retain(cycle => not covered.has(sites_of(cycle)))
-  (suspects, seen)
+  Triage { new_suspects: suspects, seen_bugs: seen }
 }
 
 // The sites of each of these bugs.

@@ -24,7 +24,7 @@ pub proof fn longer_search_sees_more(
       and long.find_suspects(second) returns later
       and known.set_aside(earlier) returns before
       and known.set_aside(later) returns after {
-    after.1.has_all(before.1)
+    after.seen_bugs.has_all(before.seen_bugs)
   }
 
   if short.find_suspects(first) returns earlier and long.find_suspects(second) returns later {

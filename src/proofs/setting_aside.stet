@@ -39,8 +39,8 @@ pub proof fn only_known_suspects_are_set_aside(
     bugs = recorder.number_sites(known_bugs)
     new = found.filter(steps => not is_known(steps, bugs))
     filter_all(found, steps => not is_known(steps, no_bugs))
-    prove KnownBugs.of(no_bugs).set_aside(found).0 == found
-    prove KnownBugs.of(bugs).set_aside(found).0 == new
+    prove KnownBugs.of(no_bugs).set_aside(found).new_suspects == found
+    prove KnownBugs.of(bugs).set_aside(found).new_suspects == new
     if plain is :suspects(all) {
       prove recorder.shows_each(all, found)
       prove (verdict is :suspects(_)) == (new.size > 0)
@@ -61,6 +61,45 @@ pub proof fn only_known_suspects_are_set_aside(
       prove verdict == plain
     }
   }
+}
+
+// If a search found just the suspects, then those that no bug covers are just the new ones.
+proof fn new_suspects_are_the_rest(
+  recorder: Recorder,
+  found: [List<Step>],
+  bugs: [List<SiteId>],
+  max_length: Int,
+) {
+  require every at in 1..found.size { found[at - 1].size <= found[at].size }
+  require every cycle in found {
+    recorder.could_deadlock(cycle) and is_simple(cycle) and cycle.size <= max_length
+  }
+
+  require every cycle: List<Step> {
+    if recorder.could_deadlock(cycle) and is_simple(cycle) and cycle.size <= max_length {
+      any same in found { deadlocks.have_same_links(cycle, same) }
+    }
+  }
+
+  spec new = found.filter(cycle => not is_known(cycle, bugs))
+  claim every at in 1..new.size { new[at - 1].size <= new[at].size }
+  claim every cycle in new {
+    recorder.could_deadlock(cycle) and is_simple(cycle) and cycle.size <= max_length
+  }
+
+  claim every cycle: List<Step> {
+    if recorder.is_new(cycle, bugs) and cycle.size <= max_length {
+      any same in new { deadlocks.have_same_links(cycle, same) }
+    }
+  } by {
+    prove every same in found {
+      if deadlocks.have_same_links(cycle, same) { new.has(same) }
+    } by {
+      deadlocks.same_links_have_same_sites(cycle, same)
+    }
+  }
+
+  stays_shortest_first(found, bugs)
 }
 
 proof fn stays_shortest_first(found: [List<Step>], bugs: [List<SiteId>]) {
