@@ -4,7 +4,7 @@ import ./blocks { Block }
 import ./deadlocks { rules_out_an_order }
 import ./known_bugs { KnownBugs, sites_of }
 import ./links { LinkId, Links }
-import ./lock_graph { graph_of, steps_around }
+import ./lock_graph { examples_around, graph_of }
 import ./locks { Nesting, SiteId, Step }
 
 // How many cycles are tried, for one that isn't known. Each takes a pass over its block.
@@ -70,5 +70,5 @@ fn cycle_through(block: Block, first: LinkId, links: Links) -> List<Step> {
   edges = by_nesting.map((nesting, _) => (Int(nesting.held), Int(nesting.wanted)))
   others = graph_of(links.outgoing.size, edges.filter(edge => edge != (next, start)))
   path = [start] + (others.shortest_path(next, lock => lock == start) else [next, start])
-  steps_around(path, nesting => by_nesting.get(nesting).map(id => links.first_step(id)))
+  examples_around(path, by_nesting).map(id => links.first_step(id))
 }

@@ -139,23 +139,23 @@ fn LockGraph.shortest_cycle_through(self, lock: LockId) -> List<Step> {
   path = @earlier.shortest_path(lock, other => other == lock) else panic("the lock is on a cycle")
 
   // That path leads from each lock that was wanted to one that was held.
-  steps_around(path.reversed(), nesting => @examples.get(nesting))
+  examples_around(path.reversed(), @examples)
 }
 
-// The step for each nesting of a path that leads from lock to lock, and back to its start. The
+// The example of each nesting on a path that leads from lock to lock, and back to its start. The
 // library only tests the paths that it finds, so they're checked here.
-pub fn steps_around(path: [Int], step_for: pure fn(Nesting) -> Step?) -> List<Step> {
+pub fn examples_around<T: Copy + Owned>(path: [Int], examples: Map<Nesting, T>) -> List<T> {
   claim result.size == path.size - 1 and result.size > 0 and path[0] == path[result.size]
-  claim every at, step in result {
-    any nesting: Nesting {
-      nesting.held == path[at] and nesting.wanted == path[at + 1] and step_for(nesting) == step
+  claim every at, found in result {
+    any nesting, example in examples {
+      nesting.held == path[at] and nesting.wanted == path[at + 1] and identical(example, found)
     }
   }
 
   if path.size < 2 or path[0] != path[path.size - 1] { panic("the path leads back to its start") }
   locks = path.map(node => LockId.of(node) else panic("a path is made of locks"))
   List.filled_by(path.size - 1, at => {
-    step_for(Nesting { held: locks[at], wanted: locks[at + 1] })
+    examples.get(Nesting { held: locks[at], wanted: locks[at + 1] })
       else panic("a path follows the graph's edges")
   })
 }
