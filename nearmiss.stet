@@ -312,17 +312,10 @@ pub fn Recorder.analyze(self, max_length: CycleLength, known_bugs: [List<Text>] 
   }
 
   claim if result is :suspects(cycles) { @are_suspects(cycles, max_length) }
+
+  // Each new suspect that's short enough is listed. With no known bugs, every suspect is new.
   claim every cycle: List<Step> {
     if @is_new(cycle, bugs) and cycle.size <= max_length {
-      result is :suspects(cycles) and @reports(cycles, cycle)
-    }
-  }
-
-  claim every cycle: List<Step> {
-    if known_bugs.is_empty()
-        and @could_deadlock(cycle)
-        and is_simple(cycle)
-        and cycle.size <= max_length {
       result is :suspects(cycles) and @reports(cycles, cycle)
     }
   }

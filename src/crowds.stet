@@ -127,12 +127,6 @@ pub spec fn Crowd.stands_for(self, part: Crowd) -> Bool {
   (@only_task is none or @only_task == part.only_task) and has_its_spans and has_its_absences
 }
 
-// Dismissing tasks in bulk dismisses none that would have stood on their own.
-pub proof fn bulk_dismissal_is_safe(a: Crowd, b: Crowd, other: Crowd) {
-  claim if a.union(b).is_apart_from(other) { a.is_apart_from(other) and b.is_apart_from(other) }
-  claim a.is_apart_from(b) == b.is_apart_from(a)
-}
-
 // Whether all that this says of its tasks is true of that one.
 pub spec fn Crowd.includes(self, task: TaskId, timeline: Timeline) -> Bool {
   opaque

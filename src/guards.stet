@@ -59,12 +59,6 @@ spec fn Guards.are_among(self, other: Guards) -> Bool {
   }
 }
 
-// Dismissing requests in bulk dismisses none that would have stood on their own.
-pub proof fn bulk_dismissal_is_safe(a: Guards, b: Guards, other: Guards) {
-  claim if a.common_with(b).exclude(other) { a.exclude(other) and b.exclude(other) }
-  claim a.exclude(b) == b.exclude(a)
-}
-
 // Whether these holds include each guard, at least as strongly.
 pub spec fn Guards.are_held_by(self, held: [Hold]) -> Bool {
   opaque

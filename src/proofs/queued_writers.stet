@@ -87,6 +87,12 @@ pub proof fn more_requests_lose_no_suspect(
     }
   }
 
+  // With no known bugs, every suspect is new, and so `analyze` lists it.
+  no_bugs = more.number_sites([])
+  prove every steps: List<Step> {
+    if fewer.could_deadlock(steps) and is_simple(steps) { more.is_new(steps, no_bugs) }
+  }
+
   prove every cycles: List<Cycle> {
     if fewer.are_suspects(cycles, max_length) {
       any steps: List<Step> {
