@@ -28,8 +28,6 @@ These are the ones that neither SPEC.md nor README.md gives.
   locks prefer writers, and the task is never queued for it.
 - Asking to hold a shared lock exclusively is a wait. It rules out any order, and two tasks that
   could both do it are a suspect.
-- A release undoes the task's latest acquisition of that lock. To record a downgrade, release the
-  lock and then record a shared attempt that succeeded.
 - A lock that an attempt won is held like any other: it can be a guard, and others can wait for it.
 - A task may finish or be joined, and a run may end, with locks still held. They stay held until the
   next run.

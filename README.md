@@ -1,10 +1,19 @@
 # nearmiss
 
-Finds the deadlocks that almost happened. Give it traces of tasks taking and releasing locks, from
-runs that went well. It returns each cycle that different tasks could have entered together, with
-the sites where the locks were taken, or else one lock order that agrees with all that it saw.
+This package finds the deadlocks that almost happened. Deadlocks are rare in tests, but the habits that
+cause them show up in every run. You give it traces of tasks taking and releasing locks, from runs that
+went well. It returns each cycle that different tasks could have entered together, which it calls a
+*suspect*, with the sites where the locks were taken. If there's no cycle, it returns one lock order
+that agrees with all that it saw.
 
-Add it to your project with `stet add DIR scope/nearmiss`, where DIR is this folder.
+It's proved that none of the package's rules dismisses a suspect that it shows, and that it never calls
+your traces harmless while they have a suspect. That those rules match real deadlocks is only tested, and so are
+its speed and its printed text. [How sure it is](#how-sure-it-is) has the details, and
+[Limits](#limits) lists what it gets wrong.
+
+## A first analysis
+Add the package to your project with `stet add DIR scope/nearmiss`, where DIR is this folder. Then save
+this program as src/main.stet, and run it with `stet run src/main.stet`.
 
 ```stet
 import scope/nearmiss { Recorder }
@@ -21,7 +30,7 @@ fn main() {
   recorder.release("load", "cache")
   recorder.release("load", "disk")
 
-  Console.print("{recorder.analyze(max_length: 4)}")
+  Console.print("{recorder.analyze(max_length: 3)}")
 }
 ```
 ```text
@@ -29,7 +38,11 @@ fn main() {
   save holds cache (exclusive, at save.c:10) and wants disk (exclusive, at save.c:11)
   load holds disk (shared, at load.c:20) and wants cache (exclusive, at load.c:21)
 ```
-[demo/main.stet](demo/main.stet) is a longer program to start from.
+`max_length` is the most tasks that a cycle may have. **Start with a length of 3,** and raise it only if
+the verdict asks you to, since each step up can [cost](#cost) a hundred times as much.
+
+[demo/main.stet](demo/main.stet) is a longer program to start from. To try it, run
+`stet run demo/main.stet` in this folder.
 
 ## Recording
 Tasks, locks and sites are names of your choice. `mode` is `:exclusive` unless you pass `:shared`.
@@ -48,8 +61,17 @@ acquisition just after the lock is taken, and a release just before it's let go.
 follow the earlier ones, such as taking a lock that another task still holds, fails with a
 `TraceError`, which names the task whose event it was.
 
-A name means the same task in every run, and a task never deadlocks with itself. So name a pool's
-tasks by job, and not by thread, or two jobs that one thread happened to run are dismissed.
+**Getting any of these three wrong can hide a deadlock,** and the recorder can't tell:
+- **Record a downgrade as a release and then a shared attempt that succeeded.** That's
+  `release(task, lock)`, followed by `try_acquire(task, lock, site, succeeded: true, mode: :shared)`. A
+  release undoes the task's latest acquisition of that lock. So if you record a shared acquisition and
+  then a release, the task seems to hold the lock exclusively still, and it's taken for a guard.
+- **An upgrade needs two releases.** Record it as an exclusive `acquire` of a lock that the task holds
+  shared. The task then has two holds, so call `release` twice, even if one unlock frees both. Otherwise
+  it seems to hold the lock shared from then on, and that's taken for a guard too.
+- **Two tasks that are named for one role count as one.** A name means the same task in every run, and a
+  task never deadlocks with itself. If every handler is called `handler`, no cycle between two of them
+  is reported. So give each task a name of its own, and name a pool's tasks by job and not by thread.
 
 ## Verdicts
 `analyze(max_length)` looks for cycles of up to that many tasks. Print its verdict, or match on it.
@@ -71,10 +93,26 @@ show, and code that never ran may still deadlock. [NOTES.md](NOTES.md) has the f
 To fail a build only on new deadlocks, give `analyze` the bugs that you already know, each as a list
 of sites:
 ```stet
+import scope/nearmiss { Recorder }
+
 const known_bugs: List<List<Text>> = [
   ["bank.c:11", "bank.c:12"],  // A transfer locks its accounts in either order.
-  ["save.c:10", "save.c:11", "load.c:20", "load.c:21"],
 ]
+
+// This stands for your tests. Each of three tellers makes every transfer among three accounts.
+fn record_test_runs(edit recorder: Recorder) {
+  accounts = ["ann", "bob", "cy"]
+  for teller in ["teller 1", "teller 2", "teller 3"] {
+    for payer in accounts {
+      for payee in accounts.filter(account => account != payer) {
+        recorder.acquire(teller, payer, site: "bank.c:11")
+        recorder.acquire(teller, payee, site: "bank.c:12")
+        recorder.release(teller, payee)
+        recorder.release(teller, payer)
+      }
+    }
+  }
+}
 
 fn main() -> u8 {
   var recorder = Recorder.new()
@@ -105,7 +143,8 @@ for, and beside other cycles that would pass alone and meet it at just one lock.
 ## Starts and joins
 All that a task did before it started another comes before all that the other does. All that a joined
 task did comes before all that the joiner does afterward. These orderings chain through any number of
-tasks. Here `main` can nest locks in any order while it sets up and tears down:
+tasks. Here `main` can nest locks in any order while it sets up and tears down. In these
+sketches, `set_up`, `work` and `tear_down` stand for your own code, which records its locks.
 ```stet
 set_up(edit recorder, "main")
 recorder.start("main", "worker")  // Log this just before the worker is started,

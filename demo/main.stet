@@ -19,7 +19,7 @@ fn judge(design: Design) -> Verdict {
   transfer(edit recorder, design, "teller 1", payer: "ann", payee: "bob")
   transfer(edit recorder, design, "teller 2", payer: "bob", payee: "cy")
   transfer(edit recorder, design, "teller 3", payer: "cy", payee: "ann")
-  recorder.analyze(max_length: 4)
+  recorder.analyze(max_length: 3)
 }
 
 // Records what a transfer does with its locks. A real program would do this in its lock wrapper.
