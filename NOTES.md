@@ -38,7 +38,7 @@ These are the ones that neither SPEC.md nor README.md gives.
   run.
 - A lock's name, like a task's, means the same in every run, and a cycle may draw on several runs.
 - Two tasks ran one after the other if they shared a run, and never overlapped in any, even if their
-  order differs between runs. So a further run can remove a suspect, even if it takes no locks.
+  order differs between runs.
 - Each run begins with no task started, joined or finished.
 - A task that has appeared in this run, even just by being joined, can't be started. A started task
   may still record its `begin`, if it has done nothing else.

@@ -6,10 +6,10 @@ went well. It returns each cycle that different tasks could have entered togethe
 *suspect*, with the sites where the locks were taken. If there's no cycle, it returns one lock order
 that agrees with all that it saw.
 
-It's proved that none of the package's rules dismisses a suspect that it shows, and that it never calls
-your traces harmless while they have a suspect. That those rules match real deadlocks is only tested, and so are
-its speed and its printed text. [How sure it is](#how-sure-it-is) has the details, and
-[Limits](#limits) lists what it gets wrong.
+It's proved that each suspect it shows is a recorded cycle which none of its rules dismisses, and that a
+passing verdict hides no such cycle, apart from the bugs that you've said you know. That those rules
+match real deadlocks is only tested, and so are its speed and its printed text.
+[How sure it is](#how-sure-it-is) has the details, and [Limits](#limits) lists what it gets wrong.
 
 ## A first analysis
 Add the package to your project with `stet add DIR scope/nearmiss`, where DIR is this folder. Then save
@@ -180,14 +180,7 @@ A task can only be started before it has appeared in the run, and does nothing a
 
 A *request* is a task's asking for a lock while it holds others, or queuing as a writer, with all their
 modes and sites. Two are *kept apart* if some run had both, and in every run that did, each making of
-one came before or after each making of the other. That has four limits:
-- **A join is never taken for luck,** so record only those that every schedule would have.
-- **Requests are judged in pairs.** A cycle of three or more is a suspect if no two of its requests are
-  kept apart, even if no one moment suits them all.
-- **Only runs that had both count.** Two requests that were never in one run aren't kept apart. A run
-  that had just one of them is ignored, even if the other could have been made beside it.
-- **A join isn't judged as a wait.** Joining a task while holding a lock that it needs can deadlock,
-  and isn't reported.
+one came before or after each making of the other. A run that had just one of them is ignored.
 
 ## Locks that prefer writers
 By default a reader doesn't wait for a reader, and taking a lock that the task already has, at least
@@ -206,32 +199,77 @@ use `Recorder.new(prefers_writers: true)`,** or the deadlocks that come of that 
 - It counts toward `max_length`, so two tasks that read two locks in opposite orders need 4.
 - A blocking read of a lock that the task holds only shared rules out an order, even with no writer.
 
+## Limits
+**A build can pass although the program can deadlock.** Besides the mistakes under
+[Recording](#recording), and code that never ran, these are the known ways:
+- **A join isn't judged as a wait.** Joining a task while holding a lock that it needs can deadlock,
+  and isn't reported.
+- **A join is never taken for luck,** so record only those that every schedule would have.
+- **`begin` and `finish` dismiss tasks that missed each other by luck.** They do so even if the nestings
+  were in separate runs, and the two tasks only took turns in a third that had no locks.
+- **A safe repeat can remove a suspect.** Say that `main` makes a request beside `w` in one run, and `w`
+  makes the opposite one in another. That's a suspect. If `main` also makes its request in the second
+  run, before it starts `w`, it's dismissed, since only the runs that had both count.
+- **A repeated read can deadlock with a writer,** and that's only found with `prefers_writers`.
+- **An upgrade never waits behind a queued writer,** even with `prefers_writers`. If one task reads a lock
+  and upgrades it, and another writes it, that's dismissed, but a lock that serves its writers in order
+  would stick.
+- **A known bug at a shared helper's sites hides new ones there,** even between other tasks and locks.
+
+**A build can fail although the traces show no deadlock:**
+- **Requests are judged in pairs.** A cycle of three or more is a suspect if every two of its requests
+  could wait together, even if no one moment suits them all. Three tasks that only ever run two at a time
+  are an example.
+- **Two requests that were never in one run aren't kept apart,** even if a start would have ordered them.
+- **Runs that are ordered in different ways don't add up.** If begins and finishes put two tasks in turn
+  in one run, and only starts and joins do in another, they're a suspect.
+- **`:inconclusive` can be a false alarm.** Nothing proves that a longer suspect exists, or that the
+  search it asks for is within reach. A cycle stays in doubt if each of its requests could wait for the
+  next, even if two that aren't neighbors are dismissed. Two known bugs that share two or more locks can
+  be enough as well.
+
+`:all_dismissed` doesn't say which rule dismissed the cycle that it shows.
+
 ## Cost
-A habit that repeats is stored once for each task, with about 32 bytes for each 64 runs, and as much
-again whenever it's repeated after another of that task's starts or joins. Ten million events on 1,000 locks take about
-3 seconds, a million short tasks about 4 seconds and 1 GB, and 2,000 runs of 64 tasks under a second
-and 130 MB. With `prefers_writers`, each blocking exclusive request is stored too, so a nested one
-takes twice the memory. 100,000 tasks that are started and joined take about a second and 250 MB,
-and a million about 10 seconds and 2.5 GB. Known suspects are still searched for and counted, so an
-analysis costs about the same with known bugs as without. Finding the nestings that needn't be searched
-adds about 1.5 seconds for a million different ones. These cost much more:
-- **Long searches.** At worst, the search and the number of suspects grow exponentially with
-  `max_length`, so start with 3 or 4. A search up to `length_needed` may be out of reach. Every transfer
-  among 100 accounts takes under a second at a length of 3, but over a minute and 11 GB at 4.
-- **Many locks held at once.** Memory grows with the square of their number: 4,000 take 1 GB. If two
-  of four tasks take 1,024 in opposite orders, a length of 2 takes a second, but 4 takes minutes.
-- **Many tasks that have to be dismissed pair by pair.** Time grows with the square of their number:
-  40,000 take about 30 seconds. That can happen if different guards keep different pairs apart, or if
-  tasks run a few at a time, in a new order each run. If it's starts and joins that order them, 20,000
-  take about that long. An analysis that would be `:inconclusive` does this work even for cycles that are
-  too long to search: 40,000 tasks in changing pairs, on a ring of five locks, take 50 seconds.
-- **Many tasks that share too few guards.** If 50 tasks make every transfer among 10 accounts, each under
-  any one of three guards, a length of 4 takes over a minute.
-- **Many runs, each with locks or jobs of its own.** Time can grow with the square of the runs, if some
-  task is in them all: 20,000 runs with 10 new jobs and 20 new locks each take two minutes.
-- **Tangled joins.** 100,000 tasks that each join two earlier ones at random take 20 seconds and 2.5 GB.
-- **A huge list of different bugs that share their sites.** 20,000 among 80 sites add under a second,
-  but 330,000 among 200 add 35 seconds.
+**Start with a length of 3.** At worst, the search and the number of suspects grow exponentially with
+`max_length`, so a search up to `length_needed` may be out of reach. This is the cost for a bank whose 8
+tellers make every transfer among 100 accounts:
+
+| Length | Time | Memory |
+|-|-|-|
+| 2 | under 0.1 seconds | 40 MB |
+| 3 | under a second | 200 MB |
+| 4 | over a minute | 11 GB |
+
+Most large traces are cheap. All the figures here are rough, and a blank wasn't measured.
+
+| Trace | Time | Memory |
+|-|-|-|
+| Ten million events on 1,000 locks | 3 seconds | |
+| A million short tasks | 4 seconds | 1 GB |
+| 2,000 runs of 64 tasks | under a second | 130 MB |
+| 100,000 tasks that are started and joined | a second | 250 MB |
+| A million tasks that are started and joined | 10 seconds | 2.5 GB |
+
+- A habit that repeats is stored once for each task, with about 32 bytes for each 64 runs. It takes as
+  much again whenever it's repeated after another of that task's starts or joins.
+- With `prefers_writers`, each blocking exclusive request is stored too, so a nested one takes twice the
+  memory.
+- Known suspects are still searched for and counted, so known bugs don't make an analysis cheaper.
+- Finding the nestings that needn't be searched adds about 1.5 seconds for a million different ones.
+
+These shapes cost much more:
+
+| Shape | Example | Cost |
+|-|-|-|
+| Many locks are held at once. Memory grows with the square of their number. | One task holds 4,000. | 1 GB |
+| Tasks take many locks in opposite orders. | Two of four tasks take 1,024. | a second at a length of 2, and 6 minutes at 4 |
+| Tasks have to be dismissed pair by pair. Time grows with the square of their number. | 40,000 are kept apart by different guards, or run a few at a time in a new order each run. It's the same for 20,000 that starts and joins order. | 30 seconds |
+| Such tasks are on a cycle that's too long to search, and the verdict hangs on them. | 40,000 run in changing pairs, on a ring of five locks. | 50 seconds |
+| Many tasks share too few guards. | 50 make every transfer among 10 accounts, each under any one of three guards. | over a minute at a length of 4 |
+| Each run has locks or jobs of its own, and some task is in them all. Time can grow with the square of the runs. | 20,000 runs have 10 new jobs and 20 new locks each. | 2 minutes |
+| Joins are tangled. | 100,000 tasks each join two earlier ones at random. | 20 seconds and 2.5 GB |
+| A huge list of different bugs share their sites. | 330,000 bugs are among 200 sites. (20,000 among 80 add under a second.) | 35 seconds more |
 
 ## How sure it is
 Here a *deadlock* is a cycle of blocking nested acquisitions and any queued writers, each waiting for
@@ -240,7 +278,7 @@ that was dismissed by luck, as it is by a join that another schedule wouldn't ha
 [src/deadlocks.stet](src/deadlocks.stet) has the definition, and the claims are
 in [nearmiss.stet](nearmiss.stet) and its parts. They hold with `prefers_writers` on or off.
 
-**Proved of recording,** for every call that returns:
+**These are proved of recording,** for every call that returns:
 - A task holds just what it has taken in this run and not released.
 - In each run, a task counts as running before another just if its `finish` was recorded before the
   other's `begin`.
@@ -257,7 +295,7 @@ in [nearmiss.stet](nearmiss.stet) and its parts. They hold with `prefers_writers
   task that has already appeared, or starts or joins its own task. It then changes nothing, and its
   `TraceError` names that task and problem, and any lock or other task.
 
-**Proved of verdicts:**
+**These are proved of verdicts:**
 - Each suspect is a deadlock within `max_length`, shown with the tasks, locks, modes and sites that
   were recorded, and `is_queued()` picks out just its queued writers. The shortest come first.
 - A suspect has a queued writer only with `prefers_writers`, and only between a task that wants that
@@ -276,7 +314,7 @@ in [nearmiss.stet](nearmiss.stet) and its parts. They hold with `prefers_writers
 - A suggested order lists each lock once, and agrees with every blocking nested acquisition.
 - `analyze` always ends, though it may take very long, and no index or lookup in the package fails.
 
-**Proved of known bugs:**
+**These are proved of known bugs:**
 - The suspects that are listed are just those of the same analysis with no list, in the same order,
   less each one whose sites are all in a single known bug. If that removes none, the verdict is the
   same.
@@ -284,24 +322,23 @@ in [nearmiss.stet](nearmiss.stet) and its parts. They hold with `prefers_writers
 - After `:nothing_new`, no suspect of any length is new. After `:inconclusive`, none that's new is
   longer than `length_needed`.
 
-**`:inconclusive` can be a false alarm.** Nothing proves that a longer suspect exists, or that the
-search it asks for is within reach. So a build can fail when it has no deadlock, or only known ones.
-A cycle stays in doubt if each of its requests could wait for the next, even if two that aren't
-neighbors are dismissed. Two known bugs that share two or more locks can be enough as well.
-
-**Checked on every call:** Stet's `graph` library only tests the components and paths that it finds,
+**Some steps are checked on every call.** Stet's `graph` library only tests the components and paths that it finds,
 and the code that splits a component where cycles meet at one lock isn't proved either. So `analyze`
 checks them, and would panic at a wrong one. The proofs that no deadlock is missed rest on that. So
 does the proof that the cycle in `:all_dismissed` or `:inconclusive` was recorded and closes,
 which is why an order is suggested whenever there is one.
 
-**Only tested:** that no suspect is listed twice, or starts with a queued writer; that turning
-`prefers_writers` on only adds new kinds of request, and so loses no suspect; that a short
-search passes among locks whose cycles are all at one known bug's sites; that adding a known bug which
-covers no suspect to a list of others changes nothing; that a nesting which is dismissed beside
-everything that it could wait for never turns a pass into `:inconclusive`; that sets of cycles which
-meet at one lock pass if each does alone; that the cycle in `:inconclusive` is among locks that would
-need that search alone; the printed text; and time and memory, on traces of some awkward shapes.
+**These are only tested:**
+- No suspect is listed twice, or starts with a queued writer.
+- Turning `prefers_writers` on only adds new kinds of request, and so loses no suspect.
+- A short search passes among locks whose cycles are all at one known bug's sites.
+- Adding a known bug that covers no suspect to a list of others changes nothing.
+- A nesting that's dismissed beside everything that it could wait for never turns a pass into
+  `:inconclusive`.
+- Sets of cycles that meet at one lock pass if each does alone.
+- The cycle in `:inconclusive` is among locks that would need that search alone.
+- The printed text is right, and the two whole programs above print what's shown.
+- Time and memory stay within bounds, on traces of some awkward shapes.
 
 **Where the proofs stop.** They assume the claims of `graph` and Stet's standard library, and that
 their unproved code works as documented. Nor can they show that the definition of a deadlock is the

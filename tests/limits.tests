@@ -1,7 +1,7 @@
 // The mistakes in recording that README.md warns of, and the limits that it lists.
 
 import nearmiss
-import ./scripts { judged, suspects }
+import ./scripts { judged, recorded, suspects }
 
 test "a downgrade hides a suspect unless it's recorded as a release and then an attempt" {
   rest: List<Text> = ["p: [a,b]@x -g", "q: +g/s [b,a]@y -g"]
@@ -49,4 +49,32 @@ test "three tasks that only ever run two at a time are a suspect" {
 
 test "a join isn't judged as a wait" {
   expect judged(["main: >w", "w: ( +a )", "main: ( +a <w )"]) == :order(["a"])
+}
+
+test "tasks that took turns in a run with no locks are dismissed" {
+  apart: List<Text> = ["p: [a,b]", "next", "q: [b,a]", "next"]
+  expect suspects(judged(apart)) == ["p a>b, q b>a"]
+  expect judged(apart + ["p: finish", "q: begin"]) is :all_dismissed(_)
+}
+
+test "a safe repeat in the other request's run removes a suspect" {
+  first_run: List<Text> = ["main: >w [a,b]", "next"]
+  expect suspects(judged(first_run + ["main: >w", "w: [b,a]"])) == ["main a>b, w b>a"]
+  expect judged(first_run + ["main: [a,b] >w", "w: [b,a]"]) is :all_dismissed(_)
+}
+
+test "an upgrade doesn't wait behind a queued writer" {
+  expect judged(["u: ( +rw/s +rw )", "w: ( +rw )"], prefers_writers: true) is :all_dismissed(_)
+}
+
+test "a known bug at a helper's sites covers other tasks and locks that use the helper" {
+  recorder = recorded(["p: [a,b]@pair", "q: [b,a]@pair", "r: [c,d]@pair", "s: [d,c]@pair"])
+  expect recorder.analyze(max_length: 4, known_bugs: [["pair:1", "pair:2"]]) == :nothing_new(2)
+}
+
+test "two runs that are ordered in different ways give a suspect, though neither does alone" {
+  in_turn: List<Text> = ["p: [a,b] finish", "q: begin [b,a]", "next"]
+  joined: List<Text> = ["main: >p", "p: [a,b]", "main: <p >q", "q: [b,a]", "next"]
+  expect judged(each(in_turn, joined)) is :all_dismissed(_)
+  expect suspects(judged(in_turn + joined)) == ["p a>b, q b>a"]
 }
