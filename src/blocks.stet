@@ -62,7 +62,6 @@ pub fn Block.new(take ids: List<LinkId>, links: Links) -> Block {
       cycle.size <= min(tasks.size, stops.size)
     }
   } by {
-    prove every step in cycle { stops.has(step.link.stop()) }
     deadlocks.needs_a_stop_for_each_step(cycle, links.timeline(), stops)
     deadlocks.needs_a_task_for_each_step(cycle, links.timeline(), tasks)
   }

@@ -58,8 +58,6 @@ pub fn find_candidates(
     }
 
     prove every at, step in cycle { step.link.is_queued() or kept_waiters.has(step.request) } by {
-      deadlocks.leads_to_a_holder(cycle, at)
-
       // A holder that only waits for itself, by way of a writer, is reading again.
       prove deadlocks.holder_after(cycle, at) != at
         or step.link.is_queued()

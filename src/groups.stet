@@ -376,6 +376,5 @@ proof fn guards_and_crowds_follow_the_rules(groups: Groups, first: GroupId, seco
       theirs.task,
       timeline,
     )
-    deadlocks.waiting_together_is_mutual(timeline, ours, theirs)
   }
 }

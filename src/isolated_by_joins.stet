@@ -172,6 +172,8 @@ fn add_unordered_on_side(
 
     while frontier.last() is some(last) and precedence.lies(last, side, made.point) {
       decreases frontier.size
+
+      // What was on that side of a point that has been dropped is on that side of this making too.
       invariant every done in makings[..at] {
         is_on(precedence.log, done.point, side, made.point)
           or any point in frontier { is_on(precedence.log, done.point, side, point) }

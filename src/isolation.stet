@@ -42,6 +42,7 @@ pub fn without_isolated(
   }
 
   for _ in 0..most_rounds {
+    // What has been left out is isolated among all the requests, and not just those of its round.
     invariant every request in requests { (old requests).has(request) }
     invariant every request in old requests {
       requests.has(request) or is_isolated(request, old requests, components, timeline)
@@ -112,12 +113,13 @@ proof fn isolation_carries_over(
     }
   }
 
-  // Each of the others is isolated, and the rules hold both ways.
+  // Each of the others is isolated.
   prove every a in all {
     every b in all {
       can_wait_together(timeline, a, b) == can_wait_together(timeline, b, a)
     }
   } by {
+    // The rules hold both ways.
     deadlocks.waiting_together_is_mutual(timeline, a, b)
   }
 }

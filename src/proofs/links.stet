@@ -58,9 +58,7 @@ proof fn sighted_step_is_kept(
 
   claim links.has(step)
 
-  prove step.link == Link { held: step.link.held, wanted: step.request.wanted }
   prove step.request.links().has(step.link)
   prove sightings.get(step.link) is some(by_task)
     and any (_, part) in by_task { singles.requests(part) == [step.request] }
-  prove links.lists(step.link, step.request)
 }

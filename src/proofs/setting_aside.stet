@@ -91,12 +91,6 @@ proof fn new_suspects_are_the_rest(
     if recorder.is_new(cycle, bugs) and cycle.size <= max_length {
       any same in new { deadlocks.have_same_links(cycle, same) }
     }
-  } by {
-    prove every same in found {
-      if deadlocks.have_same_links(cycle, same) { new.has(same) }
-    } by {
-      deadlocks.same_links_have_same_sites(cycle, same)
-    }
   }
 
   stays_shortest_first(found, bugs)
