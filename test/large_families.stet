@@ -4,7 +4,8 @@
 import nearmiss { Recorder, Verdict }
 import random
 import tasks { Limits }
-import ./helpers { check, names, nest, timed }
+import ../tests/nesting { names, nest }
+import ./helpers { check, timed }
 
 fn main() {
   timed("100,000 workers, each joined before the next is started", joined_in_turn)

@@ -1,7 +1,8 @@
 // Runs analyses with many known suspects or many known bugs, which could make each other blow up.
 
 import nearmiss { Mode, Recorder }
-import ./helpers { check, names, nest, timed }
+import ../tests/nesting { names, nest }
+import ./helpers { check, timed }
 
 fn main() {
   timed("one bug among 100 accounts", one_bug)

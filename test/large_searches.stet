@@ -2,7 +2,8 @@
 
 import nearmiss { Recorder }
 import random { Rng }
-import ./helpers { check, names, nest, timed }
+import ../tests/nesting { names, nest }
+import ./helpers { check, timed }
 
 fn main() {
   timed("3 tellers that hold a new lock for each of 10,800 orders", a_lock_for_each_order)

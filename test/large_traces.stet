@@ -3,7 +3,8 @@
 import nearmiss { Cycle, Recorder, Verdict }
 import random
 import tasks { Limits }
-import ./helpers { check, names, nest, timed }
+import ../tests/nesting { names, nest }
+import ./helpers { check, timed }
 
 fn main() {
   timed("10 million events that follow one order", many_events)

@@ -3,7 +3,7 @@
 
 import nearmiss { Mode, Recorder }
 import random { Rng }
-import /test/helpers { names, nest }
+import ./nesting { names, nest }
 
 // Between them, the workers nest every pair of locks, always in ascending order.
 fn work_in_order(edit recorder: Recorder, workers: [Text], lock_count: Size) {

@@ -1,7 +1,7 @@
 // A short way to write traces in tests.
 
 import nearmiss { Cycle, Mode, Recorder, Verdict }
-import /test/helpers { nest }
+import ./nesting { nest }
 
 // Records lines such as "t: begin +a +b -b -a finish", or "next" for another run. `+a` acquires a,
 // `?a` tries for it and succeeds, `!a` tries and fails, and `-a` releases it. `+a/s` is shared, and
